@@ -1,0 +1,174 @@
+// Assigns pages to readers' days. It's a maximum flow that grows a batch at a time: new pages take
+// the earliest spare day, and if there's none in time, other pages move to make way. So it only
+// gives up when no plan at all has room.
+import ./plan { Assignment, Batch, Calendar, is_sound, passes_check }
+
+data Slot { reader: Size, day: Size }
+data Booking { batch: Size, pages: Int }
+data Day { spare: Int, bookings: List<Booking> = [] }
+
+// One reader's days. All of those before `first_spare` are full.
+data Diary { days: List<Day>, first_spare: Size = 0 }
+
+// A batch that a search has reached. Except in the first link, it holds pages in a slot that an
+// earlier link's batch could use.
+data Link { batch: Size, makes_way: Handover? }
+data Handover { slot: Slot, to_link: Size }
+
+pub type Planner { batches: List<Batch>, readers_by_genre: List<List<Size>>, diaries: List<Diary> }
+
+// Starts with none of the batches' pages placed.
+pub fn Planner.new(calendars: [Calendar], batches: [Batch]) -> Planner {
+  var readers_by_genre = List<List<Size>>()
+  for batch in batches { readers_by_genre.grow_to(batch.genre + 1, []) }
+  for genre, edit readers in readers_by_genre {
+    for reader, calendar in calendars {
+      if calendar.genres.has(genre) { readers.push(reader) }
+    }
+  }
+
+  var diaries =
+    calendars.map(calendar => Diary { days: calendar.pages.map(spare => Day { spare }) })
+  for edit diary in diaries { diary.skip_full_days() }
+
+  Planner { batches, readers_by_genre, diaries }
+}
+
+// Returns a plan for all of the batches, or none if there isn't one. If they're in the order of
+// their dates, it reads them in about that order.
+pub fn find_plan(calendars: [Calendar], batches: [Batch]) -> List<Assignment>? {
+  claim if result is some(plan) { is_sound(calendars, batches, plan) }
+
+  var planner = Planner(calendars, batches)
+  if not planner.place_all() { return none }
+
+  plan = planner.assignments()
+  if not passes_check(calendars, batches, plan) { panic("the planner made an unsound plan") }
+  plan
+}
+
+// Places each batch's pages, and stops with false at the first batch that doesn't fit.
+pub fn Planner.place_all(edit self) -> Bool {
+  for batch in 0..@batches.size {
+    pages = @batches[batch].pages
+    if @place(batch, pages) < pages { return false }
+  }
+
+  true
+}
+
+// Places as many of these pages as fit, and returns how many that is.
+pub fn Planner.place(edit self, batch: Size, pages: Int) -> Int {
+  var placed = 0
+  while placed < pages {
+    (links, last, spare) = @search(batch) else break
+    placed += @shift(links, last, spare, pages - placed)
+  }
+
+  placed
+}
+
+pub fn Planner.assignments(self) -> List<Assignment> {
+  var plan = List<Assignment>()
+  for reader, diary in @diaries {
+    for day, booked in diary.days {
+      for booking in booked.bookings {
+        plan.push(Assignment { batch: booking.batch, reader, day, pages: booking.pages })
+      }
+    }
+  }
+
+  plan
+}
+
+// Searches breadth first for a chain of batches, each of which makes way for the one before, that
+// ends in a spare slot. Returns the links, the position of the chain's last one, and that slot.
+fn Planner.search(self, batch: Size) -> (List<Link>, Size, Slot)? {
+  var links: List<Link> = [Link { batch, makes_way: none }]
+  if @spare_slot(batch) is some(spare) { return (links, 0, spare) }
+
+  // A batch can use every slot that an earlier one of its genre can, so only later ones are worth
+  // following, and no day needs a second look.
+  var latest_due = List.filled(@readers_by_genre.size, -1)
+  var days_seen = List.filled(@diaries.size, Size(0))
+  latest_due[@batches[batch].genre] = @batches[batch].due
+
+  var at: Size = 0
+  while at < links.size {
+    wanting = @batches[links[at].batch]
+    for reader in @readers_by_genre[wanting.genre] {
+      days = @diaries[reader].days
+      while days_seen[reader] < days.size and days_seen[reader] <= wanting.due {
+        slot = Slot { reader, day: days_seen[reader] }
+        days_seen[reader] += 1
+        for booking in days[slot.day].bookings {
+          holder = @batches[booking.batch]
+          if holder.due <= latest_due[holder.genre] { continue }
+
+          latest_due[holder.genre] = holder.due
+          links.push(Link { batch: booking.batch, makes_way: Handover { slot, to_link: at } })
+          if @spare_slot(booking.batch) is some(spare) { return (links, links.size - 1, spare) }
+        }
+      }
+    }
+
+    at += 1
+  }
+
+  none
+}
+
+// The earliest slot that has room and suits the batch.
+fn Planner.spare_slot(self, batch: Size) -> Slot? {
+  Batch { genre, due, .. } = @batches[batch]
+  var earliest: Slot? = none
+  for reader in @readers_by_genre[genre] {
+    day = @diaries[reader].first_spare
+    if day >= @diaries[reader].days.size or day > due { continue }
+    if earliest is some(slot) and slot.day <= day { continue }
+    earliest = Slot { reader, day }
+  }
+
+  earliest
+}
+
+// Moves as many pages along a chain as it can carry, up to `wanted`, and returns how many.
+fn Planner.shift(edit self, links: [Link], last: Size, spare: Slot, wanted: Int) -> Int {
+  var pages = min(wanted, @diaries[spare.reader].days[spare.day].spare), at = last
+  while links[at].makes_way is some(handover) {
+    day = @diaries[handover.slot.reader].days[handover.slot.day]
+    pages = min(pages, day.pages_of(links[at].batch))
+    at = handover.to_link
+  }
+
+  @book(spare, links[last].batch, pages)
+  at = last
+  while links[at].makes_way is some(handover) {
+    @book(handover.slot, links[at].batch, -pages)
+    @book(handover.slot, links[handover.to_link].batch, pages)
+    at = handover.to_link
+  }
+
+  pages
+}
+
+// Adds to a batch's pages in a slot, or takes from them if `pages` is negative.
+fn Planner.book(edit self, slot: Slot, batch: Size, pages: Int) {
+  edit diary = @diaries[slot.reader]
+  edit day = diary.days[slot.day]
+  total = day.pages_of(batch) + pages
+  day.bookings.retain(booking => booking.batch != batch)
+  if total > 0 { day.bookings.push(Booking { batch, pages: total }) }
+  day.spare -= pages
+
+  diary.first_spare = min(diary.first_spare, slot.day)
+  diary.skip_full_days()
+}
+
+fn Day.pages_of(self, batch: Size) -> Int {
+  @bookings.sum(booking => if booking.batch == batch { booking.pages } else { 0 })
+}
+
+fn Diary.skip_full_days(edit self) {
+  while @first_spare < @days.size and @days[@first_spare].spare <= 0 { @first_spare += 1 }
+}

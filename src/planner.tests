@@ -1,0 +1,91 @@
+import graph
+import random
+
+test "a reader who covers two genres is counted once" {
+  calendars = [Calendar { genres: [0, 1], pages: [10] }]
+  first = Batch { genre: 0, due: 0, pages: 6 }
+  expect find_plan(calendars, [first, Batch { genre: 1, due: 0, pages: 4 }]) is not none
+  expect find_plan(calendars, [first, Batch { genre: 1, due: 0, pages: 5 }]) is none
+}
+
+test "pages move along a chain of readers to make way" {
+  calendars = [
+    Calendar { genres: [0, 2], pages: [10] },
+    Calendar { genres: [0, 1], pages: [10] },
+    Calendar { genres: [1], pages: [10] },
+  ]
+  batches = [0, 1, 2].map(genre => Batch { genre: Size(genre), due: 0, pages: 10 })
+  plan = find_plan(calendars, batches) else panic("there is a plan")
+  expect plan.map(work => (work.reader, work.batch)) == [(0, 2), (1, 0), (2, 1)]
+}
+
+test "pages aren't moved past their date to make way" {
+  calendars = [
+    Calendar { genres: [0, 1], pages: [10, 0] },
+    Calendar { genres: [0], pages: [0, 10] },
+  ]
+  later = Batch { genre: 1, due: 1, pages: 10 }
+  expect find_plan(calendars, [Batch { genre: 0, due: 0, pages: 10 }, later]) is none
+  expect find_plan(calendars, [Batch { genre: 0, due: 1, pages: 10 }, later]) is not none
+}
+
+test "late pages, and pages that nobody covers, have no plan" {
+  calendars = [Calendar { genres: [0], pages: [10] }]
+  expect find_plan(calendars, [Batch { genre: 0, due: -1, pages: 1 }]) is none
+  expect find_plan(calendars, [Batch { genre: 1, due: 0, pages: 1 }]) is none
+}
+
+// The most pages that any plan can place, as the library's maximum flow works it out. The nodes are
+// the source, the sink, each batch, and then each day of each reader.
+fn most_pages(calendars: [Calendar], batches: [Batch]) -> Int {
+  var edges = List<(Int, Int)>(), capacities = List<u32>(), node = 2 + batches.size
+  for at, batch in batches {
+    edges.push((0, 2 + at))
+    capacities.push(u32(batch.pages))
+  }
+
+  for calendar in calendars {
+    for day, pages in calendar.pages {
+      edges.push((node, 1))
+      capacities.push(u32(pages))
+      for at, batch in batches {
+        if calendar.genres.has(batch.genre) and day <= batch.due {
+          edges.push((2 + at, node))
+          capacities.push(u32(batch.pages))
+        }
+      }
+
+      node += 1
+    }
+  }
+
+  network = graph.Network.from_edges(node, edges) else panic("every node exists")
+  network.max_flow(0, 1, capacities).total
+}
+
+test "the planner places as many pages as any plan could" (seed: u64) {
+  var rng = random.new(seed)
+  for _ in 0..20 {
+    calendars = List.filled_by(rng.below(6), _ => Calendar {
+      genres: List.filled_by(rng.below(4), _ => Size(rng.below(4))),
+      pages: List.filled_by(5, _ => rng.below(6)),
+    })
+
+    batches = List.filled_by(rng.below(10), _ => Batch {
+      genre: rng.below(4),
+      due: rng.below(7) - 1,
+      pages: rng.below(12),
+    })
+
+    var planner = Planner(calendars, batches), placed = List<Batch>()
+    for at, batch in batches {
+      placed.push(Batch { ..batch, pages: planner.place(at, batch.pages) })
+    }
+
+    most = most_pages(calendars, batches)
+    expect placed.sum(batch => batch.pages) == most
+    expect passes_check(calendars, placed, planner.assignments())
+    expect (find_plan(calendars, batches) is not none)
+      == (most == batches.sum(batch => batch.pages))
+  }
+}
