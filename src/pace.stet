@@ -1,0 +1,76 @@
+// How fast a reader really reads, and what that gives them on each day to come.
+import ./days { Day }
+import ./plan { Calendar }
+
+// The pace comes from this many days before today.
+pub const window_days = 56
+
+// With fewer working days than this to go on, the reader's starting pace stands in for the rest.
+const enough_days = 14
+
+pub data PastDay { pages: Size, was_away: Bool, had_work: Bool }
+
+// A day with nothing to read says nothing about a reader's pace. If it counted, a quiet spell would
+// lower the allowances, which would make it quieter still.
+fn PastDay.is_working(self) -> Bool { @pages > 0 or (@had_work and not @was_away) }
+
+// Pages in a week, rounded down.
+pub fn estimate(starting_pace: Size, past: [PastDay]) -> Int {
+  spec worked = past.count(day => day.pages > 0 or (day.had_work and not day.was_away))
+  spec read = past.sum(day => day.pages)
+  claim if worked >= 14 { result == 7 * read / worked }
+  claim if worked == 0 { result == starting_pace }
+
+  working_days = past.count(day => day.is_working())
+  missing_days = max(enough_days - working_days, 0)
+  pages = past.sum(day => Int(day.pages))
+  (7 * pages + starting_pace * missing_days) / (working_days + missing_days)
+}
+
+pub data Absence { first: Day, last: Day } where first <= last
+
+pub fn Absence.covers(self, day: Day) -> Bool { @first <= day <= @last }
+
+// What planning needs to know about a reader.
+pub data Capacity { genres: List<Size>, pace: Size, absences: List<Absence>, read_today: Size }
+
+// One weekday's part of a weekly pace. The remainder is spread through the week.
+fn share(pace: Size, weekday: Int) -> Int { pace * (weekday + 1) / 7 - pace * weekday / 7 }
+
+pub proof fn a_week_has_exactly_the_pace(pace: Size) {
+  claim share(pace, 0)
+      + share(pace, 1)
+      + share(pace, 2)
+      + share(pace, 3)
+      + share(pace, 4)
+      + share(pace, 5)
+      + share(pace, 6)
+    == pace
+}
+
+pub fn Capacity.pages_on(self, day: Day) -> Int {
+  claim if any absence in @absences { absence.first <= day <= absence.last } { result == 0 }
+  claim 0 <= result <= @pace / 7 + 1
+
+  if @absences.any(absence => absence.covers(day)) { 0 } else { share(@pace, days.weekday(day)) }
+}
+
+// The pages that are left from today through `last`. What's been read today isn't offered again.
+pub fn Capacity.calendar(self, today: Day, last: Day) -> Calendar {
+  require today <= last
+  claim result.genres == @genres and result.pages.size == last - today + 1
+  claim result.pages[0] == max(@pages_on(today) - @read_today, 0)
+  claim every ahead in 1..result.pages.size { result.pages[ahead] == @pages_on(today + ahead) }
+
+  var pages = List.filled_by(last - today + 1, ahead => @pages_on(today + ahead))
+  pages[0] = max(pages[0] - @read_today, 0)
+  Calendar { genres: @genres, pages }
+}
+
+// The average of the weeks that start with today's, so that an absence lowers the intake before it.
+pub fn Capacity.weekly_pages(self, today: Day, weeks: Int) -> Int {
+  monday = days.monday(today)
+  var total = 0
+  for day in monday..monday + 7 * weeks { total += @pages_on(day) }
+  total / weeks
+}

@@ -1,0 +1,44 @@
+const monday = 20_878  // 2027-03-01
+
+fn spell(
+  length: Size,
+  pages: Size,
+  was_away: Bool = false,
+  had_work: Bool = true,
+) -> List<PastDay> {
+  List.filled(length, PastDay { pages, was_away, had_work })
+}
+
+test "the real pace takes over from the starting pace in two weeks" {
+  expect estimate(700, []) == 700
+  expect estimate(700, spell(7, 20)) == 420
+  expect estimate(700, spell(14, 20)) == 140
+}
+
+test "days without reading lower the pace only if the reader was there and had work" {
+  expect estimate(700, spell(14, 20) + spell(14, 0)) == 70
+  expect estimate(700, spell(14, 20) + spell(14, 0, was_away: true)) == 140
+  expect estimate(700, spell(14, 20) + spell(14, 0, had_work: false)) == 140
+}
+
+test "pages that were read while away count, and so does their day" {
+  expect estimate(700, spell(14, 20) + spell(14, 40, was_away: true)) == 210
+}
+
+test "a calendar leaves out absences and what was read today" {
+  away = Absence { first: monday + 2, last: monday + 3 }
+  reader = Capacity { genres: [0], pace: 70, absences: [away], read_today: 4 }
+  expect reader.calendar(monday, monday + 4).pages == [6, 10, 0, 0, 10]
+  expect Capacity { ..reader, read_today: 99 }.calendar(monday, monday + 1).pages == [0, 10]
+}
+
+test "a pace of under a page a day isn't rounded away" {
+  reader = Capacity { genres: [], pace: 3, absences: [], read_today: 0 }
+  expect reader.calendar(monday + 4, monday + 10).pages.sum() == 3
+}
+
+test "an absence lowers the weekly average, which is the same all week" {
+  away = Absence { first: monday + 7, last: monday + 13 }
+  reader = Capacity { genres: [], pace: 400, absences: [away], read_today: 30 }
+  expect reader.weekly_pages(monday + each(0..7), 4) == 300
+}
