@@ -38,6 +38,10 @@ pub spec fn is_sound(calendars: [Calendar], batches: [Batch], plan: [Assignment]
     }
 }
 
+pub spec fn can_be_read(calendars: [Calendar], batches: [Batch]) -> Bool {
+  any plan: List<Assignment> { is_sound(calendars, batches, plan) }
+}
+
 pub fn passes_check(calendars: [Calendar], batches: [Batch], plan: [Assignment]) -> Bool {
   claim if result { is_sound(calendars, batches, plan) }
 

@@ -68,6 +68,25 @@ pub fn Planner.place(edit self, batch: Size, pages: Int) -> Int {
   placed
 }
 
+// Takes back pages that were placed.
+pub fn Planner.release(edit self, batch: Size, pages: Int) {
+  var left = pages
+  for reader in 0..@diaries.size {
+    for day in 0..@diaries[reader].days.size {
+      taken = min(left, @diaries[reader].days[day].pages_of(batch))
+      if taken > 0 { @book(Slot { reader, day }, batch, -taken) }
+      left -= taken
+    }
+  }
+}
+
+// Places all of these pages, or else none of them.
+pub fn Planner.try_place(edit self, batch: Size, pages: Int) -> Bool {
+  placed = @place(batch, pages)
+  if placed < pages { @release(batch, placed) }
+  placed == pages
+}
+
 pub fn Planner.assignments(self) -> List<Assignment> {
   var plan = List<Assignment>()
   for reader, diary in @diaries {

@@ -1,6 +1,7 @@
 // The terms that the agency sets.
 
 pub type Pages = Int where 1 <= it <= 2_000
+pub type Weeks = Int where 1 <= it <= 26
 pub type Percent = Int where 0 <= it <= 100
 
 // Names have one spelling, so that "Crime" and "crime" can't be two genres.
@@ -13,3 +14,13 @@ pub data Genre {
   full_pages: Pages,      // The length of a typical full manuscript.
   full_percent: Percent,  // How many samples in a hundred lead to a request for one.
 }
+
+// The pages that are kept for a full manuscript while one sample waits for its answer.
+pub fn Genre.room_per_sample(self) -> Int {
+  claim 0 <= 100 * result - @full_pages * @full_percent < 100
+
+  (@full_pages * @full_percent).ceil_div(100)
+}
+
+// The most room that one new sample can take.
+pub fn Genre.sample_cost(self) -> Int { @sample_pages + @room_per_sample() }

@@ -1,0 +1,102 @@
+// How many more samples each genre can take this week.
+//
+// Samples are handed out one at a time, to the genre that has had the fewest. Each has to fit
+// twice: behind the waiting pages and the kept room, so that it's answered in time, and in one
+// week's reading, so that a quiet agency doesn't fill its whole promise on a Monday.
+import ./days
+import ./outlook { Outlook }
+import ./plan { Batch, Calendar, can_be_read, passes_check }
+import ./planner { Planner }
+
+pub const max_per_week = 500
+
+// The waiting pages and the kept room, with these counts of new samples at their longest.
+fn workload_with(outlook: Outlook, counts: [Int]) -> List<Batch> {
+  var kept = outlook.kept()
+  for genre, load in outlook.genres {
+    kept[genre].pages += counts[genre] * load.terms.sample_cost()
+  }
+
+  outlook.waiting + kept
+}
+
+pub fn remaining(outlook: Outlook) -> List<Int> {
+  claim result.size == outlook.genres.size
+
+  // Every genre's allowance can be used up together.
+  claim result.all(count => count == 0)
+    or can_be_read(outlook.calendars(), workload_with(outlook, result))
+
+  calendars = outlook.calendars()
+  var backlog = Planner(calendars, outlook.waiting + outlook.kept())
+  if not backlog.place_all() { return List.filled(outlook.genres.size, 0) }
+
+  counts = hand_out(outlook, edit backlog)
+  if not passes_check(calendars, workload_with(outlook, counts), backlog.assignments()) {
+    panic("the allowances don't fit their plan")
+  }
+
+  counts
+}
+
+fn hand_out(outlook: Outlook, edit backlog: Planner) -> List<Int> {
+  claim result.size == outlook.genres.size
+
+  var week = Week(outlook), open = turn_order(outlook)
+  var counts = List.filled(outlook.genres.size, 0)
+  for round in 0..max_per_week {
+    invariant counts.size == outlook.genres.size
+
+    for genre in copy open {
+      load = outlook.genres[genre]
+      if load.accepted_this_week > round { continue }
+
+      if week.try_add(genre) {
+        if backlog.try_place(outlook.waiting.size + genre, load.terms.sample_cost()) {
+          counts[genre] += 1
+          continue
+        }
+
+        week.take_back(genre)
+      }
+
+      open.retain(other => other != genre)
+    }
+  }
+
+  counts
+}
+
+// The first turn moves on each week, so that no genre always loses a tie.
+fn turn_order(outlook: Outlook) -> List<Size> {
+  week = days.monday(outlook.today).floor_div(7)
+  List.filled_by(outlook.genres.size, turn => Size((week + turn).floor_mod(outlook.genres.size)))
+}
+
+// One week's reading, planned as a single day with a batch for each genre.
+type Week { planner: Planner, sample_costs: List<Int> }
+
+// Starts with the samples that were accepted this week.
+fn Week.new(outlook: Outlook) -> Week {
+  calendars = outlook.readers.map(reader => Calendar {
+    genres: reader.genres,
+    pages: [reader.weekly_pages(outlook.today, outlook.response_weeks)],
+  })
+
+  batches = List.filled_by(outlook.genres.size, genre => Batch { genre, due: 0, pages: 0 })
+
+  var week = Week { planner: Planner(calendars, batches), sample_costs: [] }
+  for genre, load in outlook.genres {
+    // A sample takes at most its readers' whole week, or a slow genre could never open.
+    whole_week = calendars.sum(reader => if reader.genres.has(genre) { reader.pages[0] } else { 0 })
+    cost = min(load.terms.sample_cost(), max(whole_week, 1))
+    week.sample_costs.push(cost)
+    _ = week.planner.place(genre, load.accepted_this_week * cost)
+  }
+
+  week
+}
+
+fn Week.try_add(edit self, genre: Size) -> Bool { @planner.try_place(genre, @sample_costs[genre]) }
+
+fn Week.take_back(edit self, genre: Size) { @planner.release(genre, @sample_costs[genre]) }

@@ -1,0 +1,86 @@
+import ./fixtures { agency, monday, random_agency, reader }
+import ./pace { Absence }
+import ./terms
+
+test "a genre takes one week's reading, with room for full manuscripts" {
+  var outlook = agency(1, [reader([0], 700)])
+  expect remaining(outlook) == [7]
+
+  outlook.genres[0].terms.full_percent = 0
+  expect remaining(outlook) == [14]
+}
+
+test "a reader of two genres is counted once, and a genre with no reader gets nothing" {
+  expect remaining(agency(3, [reader([0, 1], 600)])) == [3, 3, 0]
+}
+
+test "a shared reader's time goes to the genre that has nobody else" {
+  expect remaining(agency(2, [reader([0, 1], 300), reader([0], 900)])) == [9, 3]
+}
+
+test "genres take turns to win a tie" {
+  outlook = agency(3, [reader([0, 1, 2], 100)])
+  weeks = [0, 7, 14].map(ahead => remaining(Outlook { ..outlook, today: monday + ahead }))
+  expect weeks.sorted() == [[0, 0, 1], [0, 1, 0], [1, 0, 0]]
+}
+
+test "waiting pages and kept room come off the allowance" {
+  // Today and the next 14 days have 1,500 pages.
+  var outlook = agency(1, [reader([0], 700)])
+  outlook.waiting = [Batch { genre: 0, due: 14, pages: 1_000 }]
+  expect remaining(outlook) == [5]
+
+  outlook.genres[0].kept_pages = 201
+  expect remaining(outlook) == [2]
+}
+
+test "an absence lowers the allowance" {
+  var outlook = agency(1, [reader([0], 700)])
+  outlook.readers[0].absences = [Absence { first: monday + 7, last: monday + 13 }]
+  expect remaining(outlook) == [3]
+}
+
+test "a late page closes every genre" {
+  var outlook = agency(2, [reader([0], 700), reader([1], 700)])
+  outlook.waiting = [Batch { genre: 0, due: -1, pages: 1 }]
+  expect remaining(outlook) == [0, 0]
+}
+
+test "a slow genre takes one sample a week, if that can be answered in time" {
+  expect remaining(agency(1, [reader([0], 70)])) == [1]
+  expect remaining(agency(1, [reader([0], 35)])) == [0]
+}
+
+test "room that a long sample can't use is left for shorter ones" {
+  var outlook = agency(2, [reader([0, 1], 700)])
+  outlook.genres[1].terms = terms.Genre { sample_pages: 10, full_pages: 1, full_percent: 0 }
+  outlook.waiting = [Batch { genre: 0, due: 14, pages: 1_410 }]
+  expect remaining(outlook) == [0, 9]
+}
+
+test "no genre takes more than 500 samples in a week" {
+  var outlook = agency(1, [reader([0], 100_000)])
+  outlook.genres[0].accepted_this_week = 20
+  expect remaining(outlook) == [480]
+}
+
+test "using one genre's allowance leaves the others' as they were" (seed: u64) {
+  outlook = random_agency(seed)
+  before = remaining(outlook)
+  for genre, count in before {
+    if count == 0 { continue }
+
+    var later = copy outlook, expected = copy before
+    edit load = later.genres[genre]
+    load.accepted_this_week += 1
+    load.kept_pages += load.terms.room_per_sample()
+    later.waiting.push(Batch {
+      genre,
+      due: outlook.days_to_answer(),
+      pages: load.terms.sample_pages,
+    })
+
+    expected[genre] -= 1
+    expect remaining(later) == expected
+  }
+}

@@ -1,0 +1,44 @@
+// The agency's readers and workload on one day, as plain values. Every decision is made from this.
+import ./days { Day }
+import ./pace { Capacity }
+import ./plan { Batch, Calendar }
+import ./terms { Genre, Weeks }
+
+pub data GenreLoad {
+  terms: Genre,
+  kept_pages: Int = 0,  // The room that's kept for full manuscripts which haven't arrived.
+  accepted_this_week: Int = 0,
+}
+
+pub data Outlook {
+  today: Day,
+  response_weeks: Weeks,
+  genres: List<GenreLoad>,
+  readers: List<Capacity>,
+  waiting: List<Batch>,  // The unread pages, in the order of their dates.
+}
+
+// What arrives today is due in this many days.
+pub fn Outlook.days_to_answer(self) -> Int { 7 * @response_weeks }
+
+// These reach the last date that's been promised, even if the agency has since shortened its promise.
+pub fn Outlook.calendars(self) -> List<Calendar> {
+  ahead = max(@days_to_answer(), @waiting.map(batch => batch.due).max() else 0)
+  @readers.map(reader => reader.calendar(@today, @today + ahead))
+}
+
+// The room that's kept, as a batch for each genre. A full manuscript could arrive at any time, so
+// it's planned as if it came today, which gives it the earliest date that it could have.
+pub fn Outlook.kept(self) -> List<Batch> {
+  claim result.size == @genres.size
+  claim every genre, batch in result {
+    batch.genre == genre
+      and batch.due == 7 * @response_weeks
+      and batch.pages == @genres[genre].kept_pages
+  }
+
+  List.filled_by(
+    @genres.size,
+    genre => Batch { genre, due: @days_to_answer(), pages: @genres[genre].kept_pages },
+  )
+}
