@@ -73,7 +73,7 @@ fn turn_order(outlook: Outlook) -> List<Size> {
   List.filled_by(outlook.genres.size, turn => Size((week + turn).floor_mod(outlook.genres.size)))
 }
 
-// One week's reading, planned as a single day with a batch for each genre.
+// One week's reading, and how much of it a sample of each genre takes.
 type Week { planner: Planner, sample_costs: List<Int> }
 
 // Starts with the samples that were accepted this week.
@@ -83,9 +83,9 @@ fn Week.new(outlook: Outlook) -> Week {
     pages: [reader.weekly_pages(outlook.today, outlook.response_weeks)],
   })
 
-  batches = List.filled_by(outlook.genres.size, genre => Batch { genre, due: 0, pages: 0 })
+  reading = Planner.for_one_period(calendars, outlook.genres.size)
 
-  var week = Week { planner: Planner(calendars, batches), sample_costs: [] }
+  var week = Week { planner: reading, sample_costs: [] }
   for genre, load in outlook.genres {
     // A sample takes at most its readers' whole week, or a slow genre could never open.
     whole_week = calendars.sum(reader => if reader.genres.has(genre) { reader.pages[0] } else { 0 })

@@ -1,0 +1,55 @@
+// Estimates when a manuscript that has no room today would be accepted, if the readers keep their
+// pace and nothing else arrives.
+import ./admission { Arrival }
+import ./days { Day }
+import ./outlook { Outlook }
+import ./plan { Calendar }
+import ./planner { Planner }
+
+const weeks_searched = 52
+
+// Tries `first`, the rest of its week, and then each Monday for a year. It's none if all of them
+// are closed, as when nobody reads the genre.
+pub fn estimate(take outlook: Outlook, arrival: Arrival, first: Day) -> Day? {
+  require first > outlook.today
+  claim if result is some(day) { day >= first }
+
+  next_monday = days.monday(first) + 7
+  var day = first
+  while day < next_monday + 7 * weeks_searched {
+    invariant day >= first
+
+    read_until(edit outlook, day)
+    if admission.expected_day(outlook, arrival) is not none { return day }
+    day += if day < next_monday { 1 } else { 7 }
+  }
+
+  none
+}
+
+// Moves an outlook on to the start of a later day. The readers take the waiting pages in the order
+// of their dates, late or not, and then the full manuscripts that room was kept for.
+fn read_until(edit outlook: Outlook, day: Day) {
+  calendars = outlook.readers.map(reader => Calendar {
+    genres: reader.genres,
+    pages: [reader.calendar(outlook.today, day - 1).pages.sum()],
+  })
+
+  var reading = Planner.for_one_period(calendars, outlook.genres.size)
+
+  for edit batch in outlook.waiting {
+    batch.pages -= reading.place(batch.genre, batch.pages)
+    batch.due -= day - outlook.today
+  }
+
+  outlook.waiting.retain(batch => batch.pages > 0)
+
+  is_new_week = days.monday(day) != days.monday(outlook.today)
+  for genre, edit load in outlook.genres {
+    load.kept_pages -= reading.place(genre, load.kept_pages)
+    if is_new_week { load.accepted_this_week = 0 }
+  }
+
+  for edit reader in outlook.readers { reader.read_today = 0 }
+  outlook.today = day
+}
