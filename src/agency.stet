@@ -1,11 +1,49 @@
-// The routes by which staff set the agency's terms.
+// The routes for the agency's terms, which staff set and anyone may read.
 import json { Json }
-import server/http { Request, Response, Staff }
+import server/http { Anyone, Request, Response, Staff }
 import server/verbs { Verbs }
 import ./state { database }
-import ./terms { Genre, GenreName, Pages, Percent }
+import ./terms { Genre, GenreName, LimitWeeks, Pages, Percent, Policy, SampleLimit, Weeks }
 
-pub fn add_routes(edit router: http.Router<Text>) { router.write("PUT /genres/:name", set_genre) }
+pub fn add_routes(edit router: http.Router<Text>) {
+  router.read("GET /policy", show_policy)
+  router.write("PUT /policy", set_policy)
+  router.read("GET /genres", list_genres)
+  router.write("PUT /genres/:name", set_genre)
+}
+
+data PolicyForm is Json {
+  response_weeks: Weeks,
+  writer_limit: SampleLimit,
+  limit_weeks: LimitWeeks,
+}
+
+fn show_policy(_: Anyone) -> PolicyForm {
+  Policy { response_weeks, writer_limit, limit_weeks } = database.state().policy
+  PolicyForm { response_weeks, writer_limit, limit_weeks }
+}
+
+fn set_policy(caller: Staff<Text>, request: Request, form: PolicyForm) -> Response {
+  PolicyForm { response_weeks, writer_limit, limit_weeks } = form
+  database.write(request, caller, (state, _) => {
+    state.policy = Policy { response_weeks, writer_limit, limit_weeks }
+    http.empty(204)
+  })
+}
+
+data GenreView { name: Text, sample_pages: Int, full_pages: Int, full_percent: Int }
+data GenreList is Json { genres: List<GenreView> }
+
+fn list_genres(_: Anyone, request: Request) -> GenreList {
+  database.read(request, state => {
+    genres = state.genres.all().to_list().map(((name, genre)) => {
+      Genre { sample_pages, full_pages, full_percent } = genre
+      GenreView { name, sample_pages, full_pages, full_percent }
+    })
+
+    GenreList { genres }
+  })
+}
 
 data GenreForm is Json { sample_pages: Pages, full_pages: Pages, full_percent: Percent }
 

@@ -32,6 +32,7 @@ pub fn random_agency(seed: u64) -> Outlook {
     kept_pages: rng.below(100),
     accepted_this_week: rng.below(3),
   })
+
   readers = List.filled_by(1 + rng.below(4), _ => {
     first = monday + rng.below(30)
     Capacity {
@@ -41,10 +42,12 @@ pub fn random_agency(seed: u64) -> Outlook {
       read_today: rng.below(50),
     }
   })
-  waiting = List.filled_by(
-    rng.below(6),
-    _ => Batch { genre: rng.below(3), due: rng.below(22) - 1, pages: 1 + rng.below(200) },
-  )
+
+  waiting = List.filled_by(rng.below(6), _ => Batch {
+    genre: rng.below(3),
+    due: rng.below(22) - 1,
+    pages: 1 + rng.below(200),
+  })
 
   Outlook {
     today: monday + rng.below(7),

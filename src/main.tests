@@ -1,6 +1,7 @@
 // These tests run the real server on a simulated network, disk and clock. Each one starts on Monday
 // 2027-03-01.
-import server/scenarios { Reply, TestClient, anonymous, as_user, kill, start, stored_rows }
+import json
+import server/scenarios { Reply, TestClient, anonymous, as_user, kill, start }
 
 with scenarios
 
@@ -22,6 +23,23 @@ fn add_genre(boss: TestClient, name: Str) -> Reply {
   boss.put("/genres/{name}", `{"sample_pages":50,"full_pages":500,"full_percent":10}`)
 }
 
+fn set_policy(boss: TestClient, weeks: Int, writer_limit: Int = 100) -> Reply {
+  form = json.object().put("response_weeks", weeks).put("writer_limit", writer_limit)
+  boss.put("/policy", form.put("limit_weeks", 4).finish())
+}
+
+test "staff set the policy, and anyone reads it" {
+  with_server(() => {
+    boss = log_in("boss")
+    expect anonymous().get("/policy").int_at("response_weeks") == 8
+    expect set_policy(sign_up("ann"), weeks: 2).status() == 403
+    for weeks in [0, 27] { expect set_policy(boss, weeks).status() == 400 }
+    expect set_policy(boss, weeks: 2, writer_limit: 5).status() == 204
+    expect anonymous().get("/policy").body
+      == `{"response_weeks":2,"writer_limit":5,"limit_weeks":4}`
+  })
+}
+
 test "staff add a genre, which outlasts a crash" {
   with_server(() => {
     boss = log_in("boss")
@@ -31,7 +49,8 @@ test "staff add a genre, which outlasts a crash" {
 
     kill()
     start([])
-    expect stored_rows("genres").size == 1
+    expect anonymous().get("/genres").json_at("genres")
+      == `[{"name":"crime","sample_pages":50,"full_pages":500,"full_percent":10}]`
   })
 }
 

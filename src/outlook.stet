@@ -21,7 +21,8 @@ pub data Outlook {
 // What arrives today is due in this many days.
 pub fn Outlook.days_to_answer(self) -> Int { 7 * @response_weeks }
 
-// These reach the last date that's been promised, even if the agency has since shortened its promise.
+// These reach the last date that's been promised, even if the agency has since shortened its
+// promise.
 pub fn Outlook.calendars(self) -> List<Calendar> {
   ahead = max(@days_to_answer(), @waiting.map(batch => batch.due).max() else 0)
   @readers.map(reader => reader.calendar(@today, @today + ahead))
@@ -37,10 +38,11 @@ pub fn Outlook.kept(self) -> List<Batch> {
       and batch.pages == @genres[genre].kept_pages
   }
 
-  List.filled_by(
-    @genres.size,
-    genre => Batch { genre, due: @days_to_answer(), pages: @genres[genre].kept_pages },
-  )
+  List.filled_by(@genres.size, genre => Batch {
+    genre,
+    due: @days_to_answer(),
+    pages: @genres[genre].kept_pages,
+  })
 }
 
 pub fn Outlook.with_room_for_sample(self, genre: Size) -> Outlook {

@@ -34,8 +34,8 @@ pub fn Planner.new(calendars: [Calendar], batches: [Batch]) -> Planner {
   Planner { batches, readers_by_genre, diaries }
 }
 
-// Plans a period as if it were one day, so each calendar has a single count of pages. Each genre has
-// one batch, at the genre's own position.
+// Plans a period as if it were one day, so each calendar has a single count of pages. Each genre
+// has one batch, at the genre's own position.
 pub fn Planner.for_one_period(calendars: [Calendar], genre_count: Size) -> Planner {
   Planner(calendars, List.filled_by(genre_count, genre => Batch { genre, due: 0, pages: 0 }))
 }

@@ -3,6 +3,15 @@
 pub type Pages = Int where 1 <= it <= 2_000
 pub type Weeks = Int where 1 <= it <= 26
 pub type Percent = Int where 0 <= it <= 100
+pub type SampleLimit = Int where 0 <= it <= 100
+pub type LimitWeeks = Int where 1 <= it <= 52
+
+// A writer may have `writer_limit` samples accepted in any `limit_weeks` weeks.
+pub data Policy {
+  response_weeks: Weeks = 8,
+  writer_limit: SampleLimit = 3,
+  limit_weeks: LimitWeeks = 26,
+}
 
 // Names have one spelling, so that "Crime" and "crime" can't be two genres.
 pub type GenreName = Text where 1 <= it.size <= 40 and it.bytes.all(is_name_byte)
