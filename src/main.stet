@@ -11,6 +11,7 @@ import server/members
 import server/saved_state
 import ./accounts
 import ./agency
+import ./readers
 import ./state { database }
 
 const staff_role = 1
@@ -18,6 +19,7 @@ const staff_role = 1
 fn add_routes(edit router: http.Router<Text>) {
   accounts.add_routes(edit router)
   agency.add_routes(edit router)
+  readers.add_routes(edit router)
   router.health("/healthz", () => true)
 }
 

@@ -62,3 +62,72 @@ test "there are at most 30 genres" {
     expect add_genre(boss, "genre-0").status() == 204
   })
 }
+
+fn set_genres(client: TestClient, name: Str, genres: [Text]) -> Reply {
+  client.put("/readers/{name}/genres", json.object().put("genres", genres).finish())
+}
+
+fn add_reader(boss: TestClient, name: Str, genres: [Text], pace: Int) -> TestClient {
+  reader = sign_up(name)
+  expect boss.put("/readers/{name}", `{"starting_pace":` + "{pace}}").status() == 204
+  expect set_genres(reader, name, genres).status() == 204
+  reader
+}
+
+fn set_absence(client: TestClient, name: Str, first: Str, last: Str) -> Reply {
+  client.put("/readers/{name}/absences/{first}", json.object().put("last", last).finish())
+}
+
+// The agency answers in two weeks, and Rae reads 700 pages of crime a week, which is 7 samples.
+fn with_agency(scene: fn(TestClient, TestClient)) {
+  with_server(() => {
+    boss = log_in("boss")
+    expect set_policy(boss, weeks: 2).status() == 204
+    for genre in ["crime", "poetry"] { expect add_genre(boss, genre).status() == 204 }
+    scene(boss, add_reader(boss, "rae", ["crime"], 700))
+  })
+}
+
+test "a reader records their genres and absences" {
+  with_agency((boss, rae) => {
+    expect set_genres(rae, "rae", ["poetry", "crime", "poetry"]).status() == 204
+    expect set_genres(rae, "rae", ["westerns"]).text_at("error") == "unknown_genre"
+    expect rae.get("/readers/rae").json_at("genres") == `["crime","poetry"]`
+
+    expect set_absence(rae, "rae", "2027-04-02", "2027-04-01").status() == 400
+    expect set_absence(rae, "rae", "2027-04-01", "2027-04-01").status() == 204
+    expect set_absence(boss, "rae", "2027-04-01", "9999-12-31").status() == 204
+    expect boss.get("/readers/rae").json_at("absences")
+      == `[{"first":"2027-04-01","last":"9999-12-31"}]`
+
+    expect rae.delete("/readers/rae/absences/2027-04-01").status() == 204
+    expect rae.delete("/readers/rae/absences/2027-04-01").status() == 404
+  })
+}
+
+test "only staff enroll and retire readers, and nobody else sees or edits another reader" {
+  with_agency((boss, rae) => {
+    ann = sign_up("ann")
+    expect ann.put("/readers/ann", `{"starting_pace":1}`).status() == 403
+    expect set_genres(ann, "ann", ["crime"]).status() == 404
+    expect set_genres(ann, "rae", []).status() == 403
+    expect ann.get("/readers/rae").status() == 403 and ann.get("/readers/nobody").status() == 403
+
+    expect boss.put("/readers/rae", `{"starting_pace":1}`).status() == 204
+    expect rae.get("/readers/rae").json_at("genres") == `["crime"]`
+
+    expect rae.delete("/readers/rae").status() == 403
+    expect boss.delete("/readers/rae").status() == 204
+    expect rae.get("/readers/rae").status() == 404
+  })
+}
+
+test "a reader has at most 50 absences, not counting old ones" {
+  with_agency((_, rae) => {
+    expect set_absence(rae, "rae", "2026-01-01", "2026-01-01").status() == 204
+    for year in 2030..=2080 {
+      status = set_absence(rae, "rae", "{year}-01-01", "{year}-01-01").status()
+      expect status == if year < 2080 { 204 } else { 409 }
+    }
+  })
+}

@@ -1,0 +1,128 @@
+// The routes for readers' genres and absences. Staff make a member a reader, and from then on
+// either of them may keep the record up to date.
+import error
+import json { Json }
+import time { Date }
+import server/http { MaybeStaff, Request, Response, Staff }
+import server/verbs { Verbs }
+import ./access
+import ./days
+import ./pace { Absence }
+import ./state { database, Reader, StartingPace, State }
+import ./terms { GenreName }
+
+const max_absences = 50
+
+pub fn add_routes(edit router: http.Router<Text>) {
+  router.write("PUT /readers/:name", enroll)
+  router.write("DELETE /readers/:name", retire)
+  router.read("GET /readers/:name", show)
+  router.write("PUT /readers/:name/genres", set_genres)
+  router.write("PUT /readers/:name/absences/:first", set_absence)
+  router.write("DELETE /readers/:name/absences/:first", cancel_absence)
+}
+
+data Enrollment is Json { starting_pace: StartingPace }
+
+fn enroll(caller: Staff<Text>, request: Request, name: Str, form: Enrollment) -> Response {
+  id = access.member_id(caller, name)
+  database.write(request, caller, (state, tx) => {
+    if not state.readers.update(id, reader => { reader.starting_pace = form.starting_pace }) {
+      joined = days.containing(tx.now)
+      state.readers.insert(id, Reader { name, joined, starting_pace: form.starting_pace })
+    }
+
+    http.empty(204)
+  })
+}
+
+fn retire(caller: Staff<Text>, request: Request, name: Str) -> Response {
+  id = access.member_id(caller, name)
+  database.write(request, caller, (state, _) => {
+    if not state.readers.has(id) { fail error.not_found() }
+    state.readers.remove(id)
+    http.empty(204)
+  })
+}
+
+data AbsenceView { first: Date, last: Date }
+
+data ReaderView is Json {
+  name: Text,
+  genres: List<Text>,
+  absences: List<AbsenceView>,
+  starting_pace: Int,
+}
+
+fn show(by: MaybeStaff<Text>, request: Request, name: Str) -> ReaderView {
+  id = access.own_or_managed_id(by, name)
+  database.read(request, state => {
+    reader = error.found(state.readers.get(id))
+    ReaderView {
+      name: reader.name,
+      genres: reader.genres,
+      absences: reader.absences.map(away => AbsenceView {
+        first: days.date(away.first),
+        last: days.date(away.last),
+      }),
+      starting_pace: reader.starting_pace,
+    }
+  })
+}
+
+data GenresForm is Json { genres: List<GenreName> }
+
+fn set_genres(by: MaybeStaff<Text>, request: Request, name: Str, form: GenresForm) -> Response {
+  id = access.own_or_managed_id(by, name)
+  var genres = form.genres.map(genre => Text(genre)).sorted()
+  genres.dedup()
+  database.write(request, by.caller, (state, _) => {
+    var reader = error.found(state.readers.get(id))
+    for genre in genres { _ = state.genre(genre) }
+    reader.genres = genres
+    state.readers.put(id, reader)
+    http.empty(204)
+  })
+}
+
+data AbsenceForm is Json { last: Date }
+
+// Adds an absence, or changes the one that starts on the same day.
+fn set_absence(
+  by: MaybeStaff<Text>,
+  request: Request,
+  name: Str,
+  first: Date,
+  form: AbsenceForm,
+) -> Response {
+  id = access.own_or_managed_id(by, name)
+  error.check(first <= form.last, "An absence can't end before it starts.")
+  absence = Absence { first: first.day_number(), last: form.last.day_number() }
+  database.write(request, by.caller, (state, tx) => {
+    var reader = error.found(state.readers.get(id))
+
+    // One that ended before the days which set the pace no longer affects anything.
+    oldest_day = days.containing(tx.now) - pace.window_days
+    reader.absences.retain(other => other.first != absence.first and other.last >= oldest_day)
+    if reader.absences.size >= max_absences {
+      fail error.conflict("A reader can have at most {max_absences} absences.", code: "too_many")
+    }
+
+    reader.absences.push(absence)
+    reader.absences.sort_by(away => away.first)
+    state.readers.put(id, reader)
+    http.empty(204)
+  })
+}
+
+fn cancel_absence(by: MaybeStaff<Text>, request: Request, name: Str, first: Date) -> Response {
+  id = access.own_or_managed_id(by, name)
+  database.write(request, by.caller, (state, _) => {
+    var reader = error.found(state.readers.get(id))
+    reader.absences.remove(
+      error.found(reader.absences.find_where(away => away.first == first.day_number()))
+    )
+    state.readers.put(id, reader)
+    http.empty(204)
+  })
+}
