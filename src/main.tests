@@ -131,3 +131,21 @@ test "a reader has at most 50 absences, not counting old ones" {
     }
   })
 }
+
+// The samples that crime and poetry can still take this week.
+fn remaining(client: TestClient) -> (Int, Int) {
+  reply = client.get("/allowances")
+  (reply.int_at("genres.0.remaining"), reply.int_at("genres.1.remaining"))
+}
+
+test "allowances follow the readers' genres and absences" {
+  with_agency((boss, rae) => {
+    expect remaining(boss) == (7, 0)
+
+    _ = add_reader(boss, "sam", ["crime", "poetry"], 300)
+    expect remaining(boss) == (7, 3)
+
+    expect set_absence(rae, "rae", "2027-03-01", "2027-03-31").status() == 204
+    expect remaining(boss) == (2, 1)
+  })
+}

@@ -4,6 +4,7 @@ import server/saved_state { Tx }
 import server/store
 import ./days { Day }
 import ./pace { Absence }
+import ./submission { Submission }
 import ./terms { Genre, Policy }
 
 pub const max_genres = 30
@@ -19,10 +20,27 @@ pub data Reader {
   absences: List<Absence> = [],
 }
 
+pub data SubmissionIndexes {
+  open_by_due: store.Index<Day>,
+  by_week: store.Index<(Text, Day)>,    // by genre, and the Monday of the week that it came in
+  by_writer: store.Index<(Text, Day)>,  // by writer, and the day that it came in
+}
+
+pub SubmissionIndexes is store.Indexes<Text, Submission> {
+  fn add_keys(edit self, _id: Text, submission: Submission) {
+    if submission.stage.is_open { @open_by_due.add(submission.manuscript.due) }
+    if submission.writer is some(writer) {
+      @by_week.add((submission.genre, days.monday(submission.submitted)))
+      @by_writer.add((writer, submission.submitted))
+    }
+  }
+}
+
 pub type State {
   pub policy: Policy = Policy {},
   pub genres: store.Table<Text, Genre> = store.Table(),    // by name
   pub readers: store.Table<Text, Reader> = store.Table(),  // by member id
+  pub submissions: store.Table<Text, Submission, store.InMemory, SubmissionIndexes> = store.Table(),
 }
 
 pub State is store.Tables
@@ -34,12 +52,16 @@ pub fn State.genre(self, name: Str) -> Genre {
   @genres.get(name) else fail error.bad_request("There's no such genre.", code: "unknown_genre")
 }
 
+pub fn State.accepted_in_week(self, genre: Str, day: Day) -> Int {
+  @submissions.count_by(it => it.by_week, (genre, days.monday(day)))
+}
+
 pub State is saved_state.Stored {
   keeps_members = true
 
   fn rules(_before: State, after: State, edit tx: Tx) {
     // A new table won't compile until it's listed here. Give it a rule, or write `name: _`.
-    State { policy: _, genres, readers } = after
+    State { policy: _, genres, readers, submissions: _ } = after
 
     tx.guard_rule(
       "the genres are few enough to plan",

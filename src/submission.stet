@@ -1,0 +1,45 @@
+// A submission, from its sample to the agency's answer.
+import ./days { Day }
+import ./terms { Genre, Pages }
+
+pub type Title = Text where 1 <= it.size <= 400
+
+pub table Stage  | is_open: Bool | has_manuscript: Bool {
+  sample         | true          | true
+  full_requested | true          | false
+  full           | true          | true
+  declined       | false         | false
+  offered        | false         | false
+  withdrawn      | false         | false
+}
+
+// The sample, until the full manuscript takes its place.
+pub data Manuscript {
+  pages: Pages,
+  pages_read: Size = 0,
+  received: Day,
+  due: Day,        // The promise.
+  expected: Day?,  // The estimate that was given on acceptance.
+} where pages_read <= pages
+
+pub data Submission {
+  writer: Text?,  // A member's id. It's none if staff entered it from the agency's earlier backlog.
+  genre: Text,
+  title: Title,
+  submitted: Day,
+  stage: Stage,
+  manuscript: Manuscript,
+}
+
+pub fn Submission.waiting_pages(self) -> Int {
+  if @stage.has_manuscript { @manuscript.pages - @manuscript.pages_read } else { 0 }
+}
+
+// The room that it keeps for a full manuscript which hasn't arrived.
+pub fn Submission.kept_pages(self, terms: Genre) -> Int {
+  match @stage {
+    :sample => terms.room_per_sample()
+    :full_requested => terms.full_pages
+    :full | :declined | :offered | :withdrawn => 0
+  }
+}
