@@ -1,7 +1,8 @@
 // Who may do what. Handlers ask these functions, and don't test the caller themselves.
 import error
 import server/http { MaybeStaff }
-import ./state { database }
+import ./state { database, State }
+import ./submission { Submission }
 
 // The id of the member with this name.
 pub fn member_id(_: http.Staff<Text>, name: Str) -> Text {
@@ -15,4 +16,46 @@ pub fn own_or_managed_id(by: MaybeStaff<Text>, name: Str) -> Text {
   if by.staff is some(staff) { return member_id(staff, name) }
   if database.members().by_name(name)?.id != by.caller.id { fail error.forbidden() }
   by.caller.id
+}
+
+// The plan counts on every reader of a genre, so it could give a reader their own pages.
+pub fn check_may_submit(state: State, member: Str) {
+  if state.readers.has(member) {
+    fail error.forbidden("The agency's readers can't submit to it.", code: "is_reader")
+  }
+}
+
+pub type Viewer { id: Text, is_staff: Bool }
+
+pub fn viewer_for(by: MaybeStaff<Text>) -> Viewer {
+  claim result.id == by.caller.id and result.is_staff == (by.staff is not none)
+
+  Viewer { id: by.caller.id, is_staff: by.staff is not none }
+}
+
+pub type Action = see
+
+pub fn may(state: State, viewer: Viewer, found: Submission, action: Action) -> Bool {
+  // Someone who is only a writer can't reach anyone else's submission.
+  claim if result and not viewer.is_staff and state.readers.row(viewer.id) is none {
+    found.writer == viewer.id
+  }
+
+  is_own = found.writer == viewer.id
+  reads_genre = state.readers.get(viewer.id) is some(reader) and reader.genres.has(found.genre)
+  match action {
+    :see => is_own or reads_genre or viewer.is_staff
+  }
+}
+
+// A submission that the viewer may not see gets 404, as if it didn't exist.
+pub fn submission(state: State, viewer: Viewer, id: Str, action: Action) -> Submission {
+  claim if succeeds {
+    state.submissions.row(id) == result and may(state, viewer, result, action)
+  }
+
+  found = error.found(state.submissions.get(id))
+  if not may(state, viewer, found, :see) { fail error.not_found() }
+  if not may(state, viewer, found, action) { fail error.forbidden() }
+  found
 }

@@ -14,6 +14,7 @@ import ./agency
 import ./readers
 import ./reports
 import ./state { database }
+import ./writers
 
 const staff_role = 1
 
@@ -22,6 +23,7 @@ fn add_routes(edit router: http.Router<Text>) {
   agency.add_routes(edit router)
   readers.add_routes(edit router)
   reports.add_routes(edit router)
+  writers.add_routes(edit router)
   router.health("/healthz", () => true)
 }
 

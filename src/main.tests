@@ -1,7 +1,7 @@
 // These tests run the real server on a simulated network, disk and clock. Each one starts on Monday
 // 2027-03-01.
 import json
-import server/scenarios { Reply, TestClient, anonymous, as_user, kill, start }
+import server/scenarios { Reply, TestClient, anonymous, as_user, day, kill, start, wait }
 
 with scenarios
 
@@ -147,5 +147,71 @@ test "allowances follow the readers' genres and absences" {
 
     expect set_absence(rae, "rae", "2027-03-01", "2027-03-31").status() == 204
     expect remaining(boss) == (2, 1)
+  })
+}
+
+fn submit(writer: TestClient, genre: Str = "crime", pages: Int = 50) -> Reply {
+  form = json.object().put("genre", genre).put("title", "The Long Wait").put("pages", pages)
+  writer.post("/submissions", form.finish())
+}
+
+// Expects a sample to be accepted, and returns its path.
+fn accepted(writer: TestClient, genre: Str = "crime") -> Text {
+  reply = submit(writer, genre)
+  expect reply.status() == 201
+  "/submissions/{reply.text_at("id")}"
+}
+
+test "a writer gets an expected date, or once the week is full, a reopening estimate" {
+  with_agency((_, _) => {
+    ann = sign_up("ann")
+    for date in ["01", "01", "02", "02", "03", "03", "04"] {
+      reply = submit(ann)
+      expect reply.text_at("expected_on") == "2027-03-{date}"
+      expect reply.text_at("due_on") == "2027-03-15"
+    }
+
+    refused = submit(ann)
+    expect refused.status() == 409 and refused.text_at("error") == "no_room"
+    expect refused.text_at("reopens_on") == "2027-03-08"
+    expect ann.get("/allowances").json_at("genres.0")
+      == `{"genre":"crime","allowance":7,"accepted":7,"remaining":0}`
+    expect ann.get("/submissions").int_at("submissions.size") == 7
+  })
+}
+
+test "a genre that nobody reads has no reopening date" {
+  with_agency((_, _) => {
+    expect submit(sign_up("ann"), "poetry").json_at("reopens_on") == "null"
+  })
+}
+
+test "a sample needs a genre, a length within its limit, and a writer who isn't a reader" {
+  with_agency((_, rae) => {
+    ann = sign_up("ann")
+    expect submit(ann, "westerns").text_at("error") == "unknown_genre"
+    expect submit(ann, pages: 51).text_at("error") == "too_long"
+    expect submit(ann, pages: 0).status() == 400
+    expect submit(rae).status() == 403
+  })
+}
+
+test "an overdue page closes the intake" {
+  with_agency((_, _) => {
+    ann = sign_up("ann")
+    _ = accepted(ann)
+    wait(15 * day)
+    expect remaining(ann) == (0, 0)
+    expect submit(ann).text_at("error") == "no_room"
+  })
+}
+
+test "a submission is seen by its writer, its genre's readers and staff" {
+  with_agency((boss, rae) => {
+    (ann, bo, sam) = (sign_up("ann"), sign_up("bo"), add_reader(boss, "sam", ["poetry"], 700))
+    path = accepted(ann)
+    expect [ann, rae, boss, bo, sam].map(client => client.get(path).status())
+      == [200, 200, 200, 404, 404]
+    expect bo.get("/submissions").int_at("submissions.size") == 0
   })
 }

@@ -1,0 +1,51 @@
+// Accepts manuscripts into the stored queue, or says why not and until when.
+import ./admission { Arrival }
+import ./days { Day }
+import ./reopening
+import ./snapshot
+import ./state { State }
+import ./submission { Manuscript, Submission, Title }
+import ./terms { GenreName, Pages }
+
+pub type Refusal = no_room
+
+pub data Sample { writer: Text, genre: GenreName, title: Title, pages: Pages }
+
+// The caller has checked that the genre exists, and takes a sample of this length.
+pub fn accept_sample(edit state: State, id: Str, sample: Sample, today: Day) -> Submission {
+  // A refusal leaves no trace, so it can't count against the writer.
+  claim if fails { identical(state, old state) }
+  claim if succeeds {
+    state.submissions.row(id) == result
+      and result.writer == sample.writer
+      and result.manuscript.pages == sample.pages
+      and result.manuscript.due == today + 7 * state.policy.response_weeks
+      and result.manuscript.expected is some(day)
+      and today <= day <= result.manuscript.due
+  }
+
+  Sample { writer, genre, title, .. } = sample
+  manuscript = admit(state, sample.arrival(state), today)
+  accepted = Submission { writer, genre, title, submitted: today, stage: :sample, manuscript }
+  state.submissions.insert(id, accepted)
+  accepted
+}
+
+pub fn sample_reopening(state: State, sample: Sample, today: Day) -> Day? {
+  reopening.estimate(snapshot.outlook(state, today), sample.arrival(state), today + 1)
+}
+
+fn Sample.arrival(self, state: State) -> Arrival {
+  Arrival { genre: snapshot.genre_position(state, @genre), kind: :sample, pages: @pages }
+}
+
+fn admit(state: State, arrival: Arrival, today: Day) -> Manuscript {
+  outlook = snapshot.outlook(state, today)
+  expected = admission.expected_day(outlook, arrival) else fail Refusal.no_room
+  Manuscript {
+    pages: arrival.pages,
+    received: today,
+    due: today + outlook.days_to_answer(),
+    expected,
+  }
+}

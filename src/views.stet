@@ -1,0 +1,43 @@
+// How submissions are shown. These types are apart from the stored ones, so that a new stored field
+// isn't sent to clients by accident.
+import json { Json }
+import time { Date }
+import server/http
+import ./days
+import ./submission { Stage, Submission }
+
+pub data SubmissionView {
+  id: Text,
+  genre: Text,
+  title: Text,
+  stage: Stage,
+  pages: Int,
+  pages_read: Int,
+  received_on: Date,
+  expected_on: Date?,
+  due_on: Date,
+}
+
+pub SubmissionView is Json { writes_null = true }
+
+pub data SubmissionPage { submissions: List<SubmissionView>, next: Text? }
+pub SubmissionPage is Json { writes_null = true }
+
+pub type PageSize = Int where 1 <= it <= 200
+pub data WantedPage { from: Text = "", limit: PageSize = 50 }
+pub WantedPage is http.Query
+
+pub fn of(id: Str, submission: Submission) -> SubmissionView {
+  manuscript = submission.manuscript
+  SubmissionView {
+    id,
+    genre: submission.genre,
+    title: submission.title,
+    stage: submission.stage,
+    pages: manuscript.pages,
+    pages_read: manuscript.pages_read,
+    received_on: days.date(manuscript.received),
+    expected_on: manuscript.expected.map(day => days.date(day)),
+    due_on: days.date(manuscript.due),
+  }
+}

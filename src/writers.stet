@@ -1,0 +1,84 @@
+// The routes by which writers submit, and follow what they've sent.
+import error
+import json { Json }
+import time { Date }
+import server/http { Created, MaybeStaff, Reply, Request, Response, SignedIn }
+import server/verbs { Verbs }
+import ./access
+import ./days { Day }
+import ./intake { Refusal, Sample }
+import ./state { database, State }
+import ./submission { Title }
+import ./terms { GenreName, Pages }
+import ./views { SubmissionPage, SubmissionView, WantedPage }
+
+pub fn add_routes(edit router: http.Router<Text>) {
+  router.write("POST /submissions", submit)
+  router.read("GET /submissions", list)
+  router.read("GET /submissions/:id", show)
+}
+
+data SampleForm is Json { genre: GenreName, title: Title, pages: Pages }
+
+fn submit(caller: SignedIn<Text>, request: Request, form: SampleForm) -> Response {
+  sample = Sample { writer: caller.id, genre: form.genre, title: form.title, pages: form.pages }
+  database.write(request, caller, (state, tx) => {
+    access.check_may_submit(state, tx.user_id)
+    check_length(state, sample)
+    id = tx.new_id()
+    accepted = intake.accept_sample(edit state, id, sample, days.containing(tx.now)) catch refusal {
+      fail to_error(refusal)
+    }
+
+    Created(views.of(id, accepted)).respond()
+  }) catch e {
+    refuse(request, e, (state, today) => {
+      check_length(state, sample)
+      intake.sample_reopening(state, sample, today)
+    })
+  }
+}
+
+fn check_length(state: State, sample: Sample) {
+  longest = state.genre(sample.genre).sample_pages
+  if sample.pages > longest {
+    fail error.bad_request("A sample can have at most {longest} pages.", code: "too_long")
+  }
+}
+
+fn to_error(refusal: Refusal) -> error.Error {
+  match refusal {
+    :no_room => error.conflict("The readers have no room for this yet.", code: "no_room")
+  }
+}
+
+data RefusalView { error: Refusal, message: Text, reopens_on: Date? }
+RefusalView is Json { writes_null = true }
+
+// Adds a reopening estimate to a refusal, and passes any other failure on. The estimate is worked
+// out after the change has ended, so that other writes don't wait for it.
+fn refuse(
+  request: Request,
+  failure: error.Error,
+  reopening: pure fn(State, Day) -> Day? fails error.Error,
+) -> Response {
+  refusal = Refusal.from_name(failure.client_code()) else fail failure
+  today = days.containing(Clock.now())
+  reopens_on = database.read(request, state => reopening(state, today)).map(day => days.date(day))
+  view = RefusalView { error: refusal, message: failure.public_message(), reopens_on }
+  http.json(409, json.encode(view))
+}
+
+// The caller's own submissions, from the newest day back.
+fn list(caller: SignedIn<Text>, request: Request, wanted: WantedPage) -> SubmissionPage {
+  database.read(request, state => {
+    own = state.submissions.all_by(it => it.by_writer).under(caller.id).reversed()
+    page = own.page(wanted.from, wanted.limit, (id, found) => views.of(id, found))
+    SubmissionPage { submissions: page.items, next: page.next }
+  })
+}
+
+fn show(by: MaybeStaff<Text>, request: Request, id: Str) -> SubmissionView {
+  viewer = access.viewer_for(by)
+  database.read(request, state => views.of(id, access.submission(state, viewer, id, :see)))
+}
