@@ -7,7 +7,7 @@ import ./state { State }
 import ./submission { Manuscript, Submission, Title }
 import ./terms { GenreName, Pages }
 
-pub type Refusal = no_room
+pub type Refusal = no_room | writer_limit
 
 pub data Sample { writer: Text, genre: GenreName, title: Title, pages: Pages }
 
@@ -15,6 +15,11 @@ pub data Sample { writer: Text, genre: GenreName, title: Title, pages: Pages }
 pub fn accept_sample(edit state: State, id: Str, sample: Sample, today: Day) -> Submission {
   // A refusal leaves no trace, so it can't count against the writer.
   claim if fails { identical(state, old state) }
+  claim if succeeds {
+    (old state).usage(sample.writer, today).used(today)
+      < (old state).usage(sample.writer, today).limit
+  }
+
   claim if succeeds {
     state.submissions.row(id) == result
       and result.writer == sample.writer
@@ -25,14 +30,19 @@ pub fn accept_sample(edit state: State, id: Str, sample: Sample, today: Day) -> 
   }
 
   Sample { writer, genre, title, .. } = sample
+  usage = state.usage(writer, today)
+  if usage.used(today) >= usage.limit { fail Refusal.writer_limit }
+
   manuscript = admit(state, sample.arrival(state), today)
   accepted = Submission { writer, genre, title, submitted: today, stage: :sample, manuscript }
   state.submissions.insert(id, accepted)
   accepted
 }
 
+// The first day on which both the writer's limit and the readers are expected to allow it.
 pub fn sample_reopening(state: State, sample: Sample, today: Day) -> Day? {
-  reopening.estimate(snapshot.outlook(state, today), sample.arrival(state), today + 1)
+  first = try state.usage(sample.writer, today).next_free_day(today + 1)
+  reopening.estimate(snapshot.outlook(state, today), sample.arrival(state), first)
 }
 
 fn Sample.arrival(self, state: State) -> Arrival {

@@ -215,3 +215,36 @@ test "a submission is seen by its writer, its genre's readers and staff" {
     expect bo.get("/submissions").int_at("submissions.size") == 0
   })
 }
+
+test "a refusal for lack of room doesn't use the writer's limit" {
+  with_agency((boss, _) => {
+    expect set_policy(boss, weeks: 2, writer_limit: 1).status() == 204
+    ann = sign_up("ann")
+    for _ in 0..3 { expect submit(ann, "poetry").text_at("error") == "no_room" }
+    expect ann.get("/writers/ann/limit").int_at("used") == 0
+
+    _ = accepted(ann)
+    expect ann.get("/writers/ann/limit").body
+      == `{"limit":1,"limit_weeks":4,"used":1,"free_on":"2027-03-29"}`
+
+    refused = submit(ann)
+    expect refused.status() == 409 and refused.text_at("error") == "writer_limit"
+    expect refused.text_at("reopens_on") == "2027-03-29"
+    _ = accepted(sign_up("bo"))
+  })
+}
+
+test "staff give one writer a limit of their own" {
+  with_agency((boss, _) => {
+    ann = sign_up("ann")
+    expect ann.put("/writers/ann/limit", `{"limit":9}`).status() == 403
+    expect sign_up("bo").get("/writers/ann/limit").status() == 403
+
+    expect boss.put("/writers/ann/limit", `{"limit":0}`).status() == 204
+    refused = submit(ann)
+    expect refused.text_at("error") == "writer_limit" and refused.json_at("reopens_on") == "null"
+
+    expect boss.delete("/writers/ann/limit").status() == 204
+    _ = accepted(ann)
+  })
+}

@@ -5,7 +5,8 @@ import server/store
 import ./days { Day }
 import ./pace { Absence }
 import ./submission { Submission }
-import ./terms { Genre, Policy }
+import ./terms { Genre, Policy, SampleLimit }
+import ./writer_limit { Usage }
 
 pub const max_genres = 30
 pub const max_readers = 50
@@ -38,8 +39,9 @@ pub SubmissionIndexes is store.Indexes<Text, Submission> {
 
 pub type State {
   pub policy: Policy = Policy {},
-  pub genres: store.Table<Text, Genre> = store.Table(),    // by name
-  pub readers: store.Table<Text, Reader> = store.Table(),  // by member id
+  pub genres: store.Table<Text, Genre> = store.Table(),               // by name
+  pub readers: store.Table<Text, Reader> = store.Table(),             // by member id
+  pub writer_limits: store.Table<Text, SampleLimit> = store.Table(),  // those that staff have set
   pub submissions: store.Table<Text, Submission, store.InMemory, SubmissionIndexes> = store.Table(),
 }
 
@@ -56,12 +58,24 @@ pub fn State.accepted_in_week(self, genre: Str, day: Day) -> Int {
   @submissions.count_by(it => it.by_week, (genre, days.monday(day)))
 }
 
+// It's counted from the submissions themselves, so there's no counter that a refusal could touch.
+pub fn State.usage(self, writer: Str, today: Day) -> Usage {
+  period_days = 7 * @policy.limit_weeks
+  recent =
+    @submissions.all_by(it => it.by_writer).under(writer).after((writer, today - period_days))
+  Usage {
+    limit: @writer_limits.get(writer) else @policy.writer_limit,
+    period_days,
+    accepted: recent.values().map(submission => submission.submitted),
+  }
+}
+
 pub State is saved_state.Stored {
   keeps_members = true
 
   fn rules(_before: State, after: State, edit tx: Tx) {
     // A new table won't compile until it's listed here. Give it a rule, or write `name: _`.
-    State { policy: _, genres, readers, submissions: _ } = after
+    State { policy: _, genres, readers, writer_limits: _, submissions: _ } = after
 
     tx.guard_rule(
       "the genres are few enough to plan",

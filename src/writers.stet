@@ -2,20 +2,23 @@
 import error
 import json { Json }
 import time { Date }
-import server/http { Created, MaybeStaff, Reply, Request, Response, SignedIn }
+import server/http { Created, MaybeStaff, Reply, Request, Response, SignedIn, Staff }
 import server/verbs { Verbs }
 import ./access
 import ./days { Day }
 import ./intake { Refusal, Sample }
 import ./state { database, State }
 import ./submission { Title }
-import ./terms { GenreName, Pages }
+import ./terms { GenreName, Pages, SampleLimit }
 import ./views { SubmissionPage, SubmissionView, WantedPage }
 
 pub fn add_routes(edit router: http.Router<Text>) {
   router.write("POST /submissions", submit)
   router.read("GET /submissions", list)
   router.read("GET /submissions/:id", show)
+  router.read("GET /writers/:name/limit", show_limit)
+  router.write("PUT /writers/:name/limit", set_limit)
+  router.write("DELETE /writers/:name/limit", reset_limit)
 }
 
 data SampleForm is Json { genre: GenreName, title: Title, pages: Pages }
@@ -49,6 +52,7 @@ fn check_length(state: State, sample: Sample) {
 fn to_error(refusal: Refusal) -> error.Error {
   match refusal {
     :no_room => error.conflict("The readers have no room for this yet.", code: "no_room")
+    :writer_limit => error.conflict("You've reached your limit of samples.", code: "writer_limit")
   }
 }
 
@@ -81,4 +85,40 @@ fn list(caller: SignedIn<Text>, request: Request, wanted: WantedPage) -> Submiss
 fn show(by: MaybeStaff<Text>, request: Request, id: Str) -> SubmissionView {
   viewer = access.viewer_for(by)
   database.read(request, state => views.of(id, access.submission(state, viewer, id, :see)))
+}
+
+data LimitView { limit: Int, limit_weeks: Int, used: Int, free_on: Date? }
+LimitView is Json { writes_null = true }
+
+fn show_limit(by: MaybeStaff<Text>, request: Request, name: Str) -> LimitView {
+  writer = access.own_or_managed_id(by, name)
+  today = days.containing(Clock.now())
+  database.read(request, state => {
+    usage = state.usage(writer, today)
+    LimitView {
+      limit: usage.limit,
+      limit_weeks: state.policy.limit_weeks,
+      used: usage.used(today),
+      free_on: usage.next_free_day(today).map(day => days.date(day)),
+    }
+  })
+}
+
+data LimitForm is Json { limit: SampleLimit }
+
+fn set_limit(caller: Staff<Text>, request: Request, name: Str, form: LimitForm) -> Response {
+  writer = access.member_id(caller, name)
+  database.write(request, caller, (state, _) => {
+    state.writer_limits.put(writer, form.limit)
+    http.empty(204)
+  })
+}
+
+// Puts the writer back on the policy's limit.
+fn reset_limit(caller: Staff<Text>, request: Request, name: Str) -> Response {
+  writer = access.member_id(caller, name)
+  database.write(request, caller, (state, _) => {
+    state.writer_limits.remove(writer)
+    http.empty(204)
+  })
 }
