@@ -33,7 +33,11 @@ pub fn viewer_for(by: MaybeStaff<Text>) -> Viewer {
   Viewer { id: by.caller.id, is_staff: by.staff is not none }
 }
 
-pub type Action = see
+pub fn check_works_here(state: State, viewer: Viewer) {
+  if not viewer.is_staff and not state.readers.has(viewer.id) { fail error.forbidden() }
+}
+
+pub type Action = see | read | answer
 
 pub fn may(state: State, viewer: Viewer, found: Submission, action: Action) -> Bool {
   // Someone who is only a writer can't reach anyone else's submission.
@@ -45,6 +49,8 @@ pub fn may(state: State, viewer: Viewer, found: Submission, action: Action) -> B
   reads_genre = state.readers.get(viewer.id) is some(reader) and reader.genres.has(found.genre)
   match action {
     :see => is_own or reads_genre or viewer.is_staff
+    :read => reads_genre and not is_own
+    :answer => (reads_genre or viewer.is_staff) and not is_own
   }
 }
 

@@ -12,6 +12,7 @@ import server/saved_state
 import ./accounts
 import ./agency
 import ./readers
+import ./reading
 import ./reports
 import ./state { database }
 import ./writers
@@ -22,6 +23,7 @@ fn add_routes(edit router: http.Router<Text>) {
   accounts.add_routes(edit router)
   agency.add_routes(edit router)
   readers.add_routes(edit router)
+  reading.add_routes(edit router)
   reports.add_routes(edit router)
   writers.add_routes(edit router)
   router.health("/healthz", () => true)

@@ -248,3 +248,63 @@ test "staff give one writer a limit of their own" {
     _ = accepted(ann)
   })
 }
+
+fn read(reader: TestClient, path: Str, pages: Int) -> Reply {
+  reader.post("{path}/pages", json.object().put("pages", pages).finish())
+}
+
+fn answer(reader: TestClient, path: Str, word: Str) -> Reply {
+  reader.post("{path}/answer", json.object().put("answer", word).finish())
+}
+
+test "a reader records pages and answers, which takes a submission off the queue" {
+  with_agency((boss, rae) => {
+    (ann, sam) = (sign_up("ann"), add_reader(boss, "sam", ["poetry"], 700))
+    path = accepted(ann)
+    expect [rae, boss, sam].map(client => client.get("/queue").int_at("submissions.size"))
+      == [1, 1, 0]
+    expect ann.get("/queue").status() == 403
+
+    expect [ann, boss, sam].map(client => read(client, path, 1).status()) == [403, 403, 404]
+    expect read(rae, path, 30).int_at("pages_read") == 30
+    expect read(rae, path, 21).text_at("error") == "too_many_pages"
+
+    expect answer(ann, path, "offer").status() == 403
+    expect answer(rae, path, "decline").status() == 200
+    expect answer(rae, path, "offer").text_at("error") == "wrong_stage"
+    expect read(rae, path, 1).status() == 409
+    expect ann.get(path).text_at("stage") == "declined"
+    expect rae.get("/queue").int_at("submissions.size") == 0
+  })
+}
+
+test "a writer who becomes a reader can't answer their own submission" {
+  with_agency((boss, _) => {
+    ann = sign_up("ann")
+    path = accepted(ann)
+    expect boss.put("/readers/ann", `{"starting_pace":700}`).status() == 204
+    expect set_genres(ann, "ann", ["crime"]).status() == 204
+    expect answer(ann, path, "offer").status() == 403 and read(ann, path, 1).status() == 403
+  })
+}
+
+test "pages that were read today aren't promised again" {
+  with_agency((_, rae) => {
+    ann = sign_up("ann")
+    for _ in 0..2 { expect read(rae, accepted(ann), 50).status() == 200 }
+    expect submit(ann).text_at("expected_on") == "2027-03-02"
+  })
+}
+
+test "a writer's limit comes back on the day that they were told" {
+  with_agency((boss, rae) => {
+    expect set_policy(boss, weeks: 2, writer_limit: 1).status() == 204
+    ann = sign_up("ann")
+    expect answer(rae, accepted(ann), "decline").status() == 200
+
+    wait(27 * day)
+    expect submit(ann).text_at("reopens_on") == "2027-03-29"
+    wait(day)
+    _ = accepted(ann)
+  })
+}

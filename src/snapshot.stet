@@ -26,11 +26,11 @@ pub fn outlook(state: State, today: Day) -> Outlook {
     }
   }
 
-  readers = state.readers.all().values().map(reader => Capacity {
+  readers = state.readers.all().to_list().map(((id, reader)) => Capacity {
     genres: reader.genres.map(name => positions.get(name) else panic("a reader's genres exist")),
     pace: reader.starting_pace,
     absences: reader.absences,
-    read_today: 0,
+    read_today: state.pages_read_on(id, today),
   })
 
   Outlook {

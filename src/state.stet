@@ -41,6 +41,7 @@ pub type State {
   pub policy: Policy = Policy {},
   pub genres: store.Table<Text, Genre> = store.Table(),               // by name
   pub readers: store.Table<Text, Reader> = store.Table(),             // by member id
+  pub pages_read: store.Table<(Text, Day), Size> = store.Table(),     // by reader and day
   pub writer_limits: store.Table<Text, SampleLimit> = store.Table(),  // those that staff have set
   pub submissions: store.Table<Text, Submission, store.InMemory, SubmissionIndexes> = store.Table(),
 }
@@ -52,6 +53,10 @@ pub const database = saved_state.Database<State>.new()
 // Looks up a genre that a request's body names.
 pub fn State.genre(self, name: Str) -> Genre {
   @genres.get(name) else fail error.bad_request("There's no such genre.", code: "unknown_genre")
+}
+
+pub fn State.pages_read_on(self, reader: Str, day: Day) -> Size {
+  @pages_read.get((reader, day)) else 0
 }
 
 pub fn State.accepted_in_week(self, genre: Str, day: Day) -> Int {
@@ -75,7 +80,7 @@ pub State is saved_state.Stored {
 
   fn rules(_before: State, after: State, edit tx: Tx) {
     // A new table won't compile until it's listed here. Give it a rule, or write `name: _`.
-    State { policy: _, genres, readers, writer_limits: _, submissions: _ } = after
+    State { policy: _, genres, readers, pages_read: _, writer_limits: _, submissions: _ } = after
 
     tx.guard_rule(
       "the genres are few enough to plan",

@@ -13,6 +13,19 @@ pub table Stage  | is_open: Bool | has_manuscript: Bool {
   withdrawn      | false         | false
 }
 
+pub table can_follow(from: Stage, to: Stage) -> Bool {
+  :sample                             | :full_requested                     => true
+  :full_requested                     | :full                               => true
+  :sample or :full_requested or :full | :declined or :offered or :withdrawn => true
+  _                                   | _                                   => false
+}
+
+pub table Answer | stage: Stage {
+  decline        | :declined
+  request_full   | :full_requested
+  offer          | :offered
+}
+
 // The sample, until the full manuscript takes its place.
 pub data Manuscript {
   pages: Pages,
@@ -42,4 +55,21 @@ pub fn Submission.kept_pages(self, terms: Genre) -> Int {
     :full_requested => terms.full_pages
     :full | :declined | :offered | :withdrawn => 0
   }
+}
+
+// Returns false if fewer pages than that are waiting.
+pub fn Submission.read(edit self, pages: Pages) -> Bool {
+  claim result == (pages <= (old self).waiting_pages())
+  claim @waiting_pages() == (old self).waiting_pages() - if result { pages } else { 0 }
+
+  if pages > @waiting_pages() { return false }
+  @manuscript.pages_read += pages
+  true
+}
+
+// Returns false if it can't go to that stage from this one.
+pub fn Submission.move_to(edit self, stage: Stage) -> Bool {
+  if not can_follow(@stage, stage) { return false }
+  @stage = stage
+  true
 }

@@ -1,5 +1,6 @@
 // How submissions are shown. These types are apart from the stored ones, so that a new stored field
 // isn't sent to clients by accident.
+import error
 import json { Json }
 import time { Date }
 import server/http
@@ -40,4 +41,8 @@ pub fn of(id: Str, submission: Submission) -> SubmissionView {
     expected_on: manuscript.expected.map(day => days.date(day)),
     due_on: days.date(manuscript.due),
   }
+}
+
+pub fn wrong_stage(submission: Submission) -> error.Error {
+  error.conflict("That can't be done at the stage {submission.stage}.", code: "wrong_stage")
 }

@@ -1,0 +1,61 @@
+// The routes by which readers work through the queue.
+import error
+import json { Json }
+import server/http { MaybeStaff, Request, Response }
+import server/verbs { Verbs }
+import ./access
+import ./days
+import ./state { database }
+import ./submission { Answer }
+import ./terms { Pages }
+import ./views { SubmissionPage, WantedPage }
+
+pub fn add_routes(edit router: http.Router<Text>) {
+  router.read("GET /queue", show_queue)
+  router.write("POST /submissions/:id/pages", record_pages)
+  router.write("POST /submissions/:id/answer", answer)
+}
+
+// The open submissions that the caller may answer, with the earliest due first.
+fn show_queue(by: MaybeStaff<Text>, request: Request, wanted: WantedPage) -> SubmissionPage {
+  viewer = access.viewer_for(by)
+  database.read(request, state => {
+    access.check_works_here(state, viewer)
+    open = state.submissions.all_by(it => it.open_by_due)
+    page = open.page(wanted.from, wanted.limit, (id, found) => {
+      if access.may(state, viewer, found, :answer) { views.of(id, found) } else { none }
+    })
+
+    SubmissionPage { submissions: page.items, next: page.next }
+  })
+}
+
+data PagesForm is Json { pages: Pages }
+
+// Records pages that the caller has just finished, on top of those that were read before.
+fn record_pages(by: MaybeStaff<Text>, request: Request, id: Str, form: PagesForm) -> Response {
+  viewer = access.viewer_for(by)
+  database.write(request, by.caller, (state, tx) => {
+    var found = access.submission(state, viewer, id, :read)
+    if not found.read(form.pages) {
+      fail error.conflict("Only {found.waiting_pages()} pages are waiting.", code: "too_many_pages")
+    }
+
+    today = days.containing(tx.now)
+    state.submissions.put(id, found)
+    state.pages_read.put((tx.user_id, today), state.pages_read_on(tx.user_id, today) + form.pages)
+    http.json_of(200, views.of(id, found))
+  })
+}
+
+data AnswerForm is Json { answer: Answer }
+
+fn answer(by: MaybeStaff<Text>, request: Request, id: Str, form: AnswerForm) -> Response {
+  viewer = access.viewer_for(by)
+  database.write(request, by.caller, (state, _) => {
+    var found = access.submission(state, viewer, id, :answer)
+    if not found.move_to(form.answer.stage) { fail views.wrong_stage(found) }
+    state.submissions.put(id, found)
+    http.json_of(200, views.of(id, found))
+  })
+}
