@@ -5,26 +5,33 @@ import ./plan { Calendar }
 // The pace comes from this many days before today.
 pub const window_days = 56
 
-// With fewer working days than this to go on, the reader's starting pace stands in for the rest.
+// With fewer days than this to go on, the reader's starting pace stands in for the rest.
 const enough_days = 14
 
+// `had_work` means that pages in the reader's genres were waiting all day.
 pub data PastDay { pages: Size, was_away: Bool, had_work: Bool }
 
-// A day with nothing to read says nothing about a reader's pace. If it counted, a quiet spell would
-// lower the allowances, which would make it quieter still.
-fn PastDay.is_working(self) -> Bool { @pages > 0 or (@had_work and not @was_away) }
-
 // Pages in a week, rounded down.
+//
+// A day on which the reader was away or ran out of work can raise their pace, but can't lower it.
+// Otherwise a quiet spell would lower the allowances, which would make it quieter still.
 pub fn estimate(starting_pace: Size, past: [PastDay]) -> Int {
-  spec worked = past.count(day => day.pages > 0 or (day.had_work and not day.was_away))
-  spec read = past.sum(day => day.pages)
-  claim if worked >= 14 { result == 7 * read / worked }
-  claim if worked == 0 { result == starting_pace }
+  claim if past.all(day => day.was_away or not day.had_work) { result >= starting_pace }
+  claim if past.size >= 14 and past.all(day => day.had_work and not day.was_away) {
+    result == 7 * past.sum(day => day.pages) / past.size
+  }
 
-  working_days = past.count(day => day.is_working())
-  missing_days = max(enough_days - working_days, 0)
-  pages = past.sum(day => Int(day.pages))
-  (7 * pages + starting_pace * missing_days) / (working_days + missing_days)
+  busy = past.filter(day => day.is_busy())
+  active = past.filter(day => day.is_busy() or day.pages > 0)
+  max(average(starting_pace, busy), average(starting_pace, active))
+}
+
+fn PastDay.is_busy(self) -> Bool { @had_work and not @was_away }
+
+fn average(starting_pace: Size, counted: [PastDay]) -> Int {
+  missing_days = max(enough_days - counted.size, 0)
+  pages = counted.sum(day => Int(day.pages))
+  (7 * pages + starting_pace * missing_days) / (counted.size + missing_days)
 }
 
 pub data Absence { first: Day, last: Day } where first <= last

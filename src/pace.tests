@@ -25,6 +25,15 @@ test "pages that were read while away count, and so does their day" {
   expect estimate(700, spell(14, 20) + spell(14, 40, was_away: true)) == 210
 }
 
+test "a trickle of samples that are read at once doesn't lower the pace" {
+  expect estimate(700, spell(56, 10, had_work: false)) == 700
+  expect estimate(700, spell(14, 50) + spell(14, 10, had_work: false)) == 350
+}
+
+test "a manuscript that's recorded all at once, on its last day, counts in full" {
+  expect estimate(700, spell(19, 0) + spell(1, 400, had_work: false)) == 140
+}
+
 test "a calendar leaves out absences and what was read today" {
   away = Absence { first: monday + 2, last: monday + 3 }
   reader = Capacity { genres: [0], pace: 70, absences: [away], read_today: 4 }
