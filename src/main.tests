@@ -308,3 +308,26 @@ test "a writer's limit comes back on the day that they were told" {
     _ = accepted(ann)
   })
 }
+
+test "a reader who is slower than they were said to be gets a smaller allowance" {
+  with_agency((boss, rae) => {
+    expect set_policy(boss, weeks: 8).status() == 204
+    ann = sign_up("ann")
+    paths = List.filled_by(7, _ => accepted(ann))
+    for count in 0..21 {
+      expect read(rae, paths[count / 5], 10).status() == 200
+      wait(day)
+    }
+
+    expect rae.get("/readers/rae").int_at("pace") == 70
+    expect remaining(ann) == (0, 0)
+  })
+}
+
+test "an idle spell leaves the pace and the allowance as they were" {
+  with_agency((_, rae) => {
+    wait(21 * day)
+    expect rae.get("/readers/rae").int_at("pace") == 700
+    expect remaining(rae) == (7, 0)
+  })
+}

@@ -8,6 +8,7 @@ import server/verbs { Verbs }
 import ./access
 import ./days
 import ./pace { Absence }
+import ./snapshot
 import ./state { database, Reader, StartingPace, State }
 import ./terms { GenreName }
 
@@ -52,12 +53,15 @@ data ReaderView is Json {
   genres: List<Text>,
   absences: List<AbsenceView>,
   starting_pace: Int,
+  pace: Int,
 }
 
 fn show(by: MaybeStaff<Text>, request: Request, name: Str) -> ReaderView {
   id = access.own_or_managed_id(by, name)
+  today = days.containing(Clock.now())
   database.read(request, state => {
     reader = error.found(state.readers.get(id))
+    outlook = snapshot.outlook(state, today)
     ReaderView {
       name: reader.name,
       genres: reader.genres,
@@ -66,6 +70,7 @@ fn show(by: MaybeStaff<Text>, request: Request, name: Str) -> ReaderView {
         last: days.date(away.last),
       }),
       starting_pace: reader.starting_pace,
+      pace: outlook.readers[snapshot.reader_position(state, id)].pace,
     }
   })
 }

@@ -42,7 +42,7 @@ fn record_pages(by: MaybeStaff<Text>, request: Request, id: Str, form: PagesForm
     }
 
     today = days.containing(tx.now)
-    state.submissions.put(id, found)
+    state.save(id, found, today)
     state.pages_read.put((tx.user_id, today), state.pages_read_on(tx.user_id, today) + form.pages)
     http.json_of(200, views.of(id, found))
   })
@@ -52,10 +52,10 @@ data AnswerForm is Json { answer: Answer }
 
 fn answer(by: MaybeStaff<Text>, request: Request, id: Str, form: AnswerForm) -> Response {
   viewer = access.viewer_for(by)
-  database.write(request, by.caller, (state, _) => {
+  database.write(request, by.caller, (state, tx) => {
     var found = access.submission(state, viewer, id, :answer)
     if not found.move_to(form.answer.stage) { fail views.wrong_stage(found) }
-    state.submissions.put(id, found)
+    state.save(id, found, days.containing(tx.now))
     http.json_of(200, views.of(id, found))
   })
 }

@@ -28,3 +28,30 @@ test "an outlook has the unread pages by date, the kept room and the week's coun
     == [Batch { genre: 0, due: -8, pages: 50 }, Batch { genre: 1, due: 12, pages: 80 }]
   expect seen.genres.map(load => (load.kept_pages, load.accepted_this_week)) == [(500, 1), (150, 2)]
 }
+
+test "a pace counts the days on which work waited, for eight weeks" {
+  var state = State {}
+  for name in ["poetry", "crime"] { state.genres.put(name, usual_terms) }
+  state.readers.put("rae", Reader {
+    name: "rae",
+    joined: monday,
+    starting_pace: 1_400,
+    genres: ["crime"],
+  })
+
+  add(edit state, "crime", :sample, monday)
+  add(edit state, "poetry", :sample, monday)
+
+  // Each whole day that the sample waits unread replaces a fourteenth of the starting pace.
+  expect [0, 1, 2, 5].map(ahead => outlook(state, monday + ahead).readers[0].pace)
+    == [1_400, 1_400, 1_300, 1_000]
+
+  declined = Submission {
+    ..(state.submissions.get("0") else panic("it was added")),
+    stage: :declined,
+  }
+
+  state.save("0", declined, monday + 5)
+  expect [5, 57, 58, 61].map(ahead => outlook(state, monday + ahead).readers[0].pace)
+    == [1_000, 1_000, 1_100, 1_400]
+}

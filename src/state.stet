@@ -39,9 +39,12 @@ pub SubmissionIndexes is store.Indexes<Text, Submission> {
 
 pub type State {
   pub policy: Policy = Policy {},
-  pub genres: store.Table<Text, Genre> = store.Table(),               // by name
-  pub readers: store.Table<Text, Reader> = store.Table(),             // by member id
-  pub pages_read: store.Table<(Text, Day), Size> = store.Table(),     // by reader and day
+  pub genres: store.Table<Text, Genre> = store.Table(),            // by name
+  pub readers: store.Table<Text, Reader> = store.Table(),          // by member id
+  pub pages_read: store.Table<(Text, Day), Size> = store.Table(),  // by reader and day
+
+  // By day and genre: when the oldest of the manuscripts that stopped waiting that day came in.
+  pub ended_waits: store.Table<(Day, Text), Day> = store.Table(),
   pub writer_limits: store.Table<Text, SampleLimit> = store.Table(),  // those that staff have set
   pub submissions: store.Table<Text, Submission, store.InMemory, SubmissionIndexes> = store.Table(),
 }
@@ -53,6 +56,20 @@ pub const database = saved_state.Database<State>.new()
 // Looks up a genre that a request's body names.
 pub fn State.genre(self, name: Str) -> Genre {
   @genres.get(name) else fail error.bad_request("There's no such genre.", code: "unknown_genre")
+}
+
+// Saves an edited submission. If its pages have stopped waiting, it notes how long they did, since
+// a reader's pace depends on which days had work.
+pub fn State.save(edit self, id: Str, submission: Submission, today: Day) {
+  if @submissions.get(id) is some(before)
+      and before.waiting_pages() > 0
+      and submission.waiting_pages() == 0 {
+    received = before.manuscript.received
+    key = (today, before.genre)
+    @ended_waits.put(key, min(received, @ended_waits.get(key) else received))
+  }
+
+  @submissions.put(id, submission)
 }
 
 pub fn State.pages_read_on(self, reader: Str, day: Day) -> Size {
@@ -80,7 +97,15 @@ pub State is saved_state.Stored {
 
   fn rules(_before: State, after: State, edit tx: Tx) {
     // A new table won't compile until it's listed here. Give it a rule, or write `name: _`.
-    State { policy: _, genres, readers, pages_read: _, writer_limits: _, submissions: _ } = after
+    State {
+      policy: _,
+      genres,
+      readers,
+      pages_read: _,
+      ended_waits: _,
+      writer_limits: _,
+      submissions: _,
+    } = after
 
     tx.guard_rule(
       "the genres are few enough to plan",
