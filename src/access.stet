@@ -37,7 +37,7 @@ pub fn check_works_here(state: State, viewer: Viewer) {
   if not viewer.is_staff and not state.readers.has(viewer.id) { fail error.forbidden() }
 }
 
-pub type Action = see | read | answer
+pub type Action = see | read | answer | send_or_withdraw
 
 pub fn may(state: State, viewer: Viewer, found: Submission, action: Action) -> Bool {
   // Someone who is only a writer can't reach anyone else's submission.
@@ -51,6 +51,7 @@ pub fn may(state: State, viewer: Viewer, found: Submission, action: Action) -> B
     :see => is_own or reads_genre or viewer.is_staff
     :read => reads_genre and not is_own
     :answer => (reads_genre or viewer.is_staff) and not is_own
+    :send_or_withdraw => is_own
   }
 }
 

@@ -45,6 +45,36 @@ pub fn sample_reopening(state: State, sample: Sample, today: Day) -> Day? {
   reopening.estimate(snapshot.outlook(state, today), sample.arrival(state), first)
 }
 
+// Takes the full manuscript that was requested for a submission, with a promise of its own. It
+// doesn't count against the writer's limit or the week's allowance.
+pub fn accept_full(
+  edit state: State,
+  id: Str,
+  requested: Submission,
+  pages: Pages,
+  today: Day,
+) -> Submission {
+  require requested.stage is :full_requested
+  claim if fails { identical(state, old state) }
+
+  manuscript = admit(state, full_arrival(state, requested, pages), today)
+  accepted = Submission { ..requested, stage: :full, manuscript }
+  state.save(id, accepted, today)
+  accepted
+}
+
+pub fn full_reopening(state: State, requested: Submission, pages: Pages, today: Day) -> Day? {
+  reopening.estimate(
+    snapshot.outlook(state, today),
+    full_arrival(state, requested, pages),
+    today + 1,
+  )
+}
+
+fn full_arrival(state: State, requested: Submission, pages: Pages) -> Arrival {
+  Arrival { genre: snapshot.genre_position(state, requested.genre), kind: :full, pages }
+}
+
 fn Sample.arrival(self, state: State) -> Arrival {
   Arrival { genre: snapshot.genre_position(state, @genre), kind: :sample, pages: @pages }
 }

@@ -331,3 +331,59 @@ test "an idle spell leaves the pace and the allowance as they were" {
     expect remaining(rae) == (7, 0)
   })
 }
+
+fn send_full(writer: TestClient, path: Str, pages: Int) -> Reply {
+  writer.post("{path}/full", json.object().put("pages", pages).finish())
+}
+
+test "a requested full manuscript has room kept for it, and gets a promise of its own" {
+  with_agency((boss, rae) => {
+    expect set_policy(boss, weeks: 1, writer_limit: 1).status() == 204
+    (ann, bo) = (sign_up("ann"), sign_up("bo"))
+    path = accepted(ann)
+    expect send_full(ann, path, 500).text_at("error") == "wrong_stage"
+    expect answer(rae, path, "request_full").text_at("stage") == "full_requested"
+
+    // Today and the next week have 800 pages, and 500 of them are kept.
+    wait(2 * day)
+    expect remaining(bo) == (3, 0)
+    for name in ["cy", "di", "ed"] { _ = accepted(sign_up(name)) }
+    expect submit(bo).text_at("error") == "no_room"
+
+    expect send_full(bo, path, 500).status() == 404 and send_full(rae, path, 500).status() == 403
+    full = send_full(ann, path, 500)
+    expect full.text_at("stage") == "full" and full.text_at("due_on") == "2027-03-10"
+    expect ann.get("/writers/ann/limit").int_at("used") == 1
+
+    expect answer(rae, path, "request_full").text_at("error") == "wrong_stage"
+    expect answer(rae, path, "offer").text_at("stage") == "offered"
+  })
+}
+
+test "a full manuscript that can't be read in time is refused, and its request stays open" {
+  with_agency((_, rae) => {
+    ann = sign_up("ann")
+    (path, other) = (accepted(ann), accepted(ann))
+    expect answer(rae, path, "request_full").status() == 200
+
+    refused = send_full(ann, path, 1_451)
+    expect refused.text_at("error") == "no_room" and refused.text_at("reopens_on") == "2027-03-02"
+
+    expect read(rae, other, 50).status() == 200
+    wait(day)
+    expect send_full(ann, path, 1_451).status() == 200
+  })
+}
+
+test "withdrawing takes pages off the queue, but doesn't give back the limit" {
+  with_agency((boss, rae) => {
+    ann = sign_up("ann")
+    path = accepted(ann)
+    expect [sign_up("bo"), rae, boss, ann, ann].map(
+      client => client.post("{path}/withdraw", "").status()
+    ) == [404, 403, 403, 200, 409]
+    expect rae.get("/queue").int_at("submissions.size") == 0
+    expect ann.get("/writers/ann/limit").int_at("used") == 1
+    expect remaining(ann) == (6, 0)
+  })
+}

@@ -4,11 +4,11 @@ import json { Json }
 import time { Date }
 import server/http { Created, MaybeStaff, Reply, Request, Response, SignedIn, Staff }
 import server/verbs { Verbs }
-import ./access
+import ./access { Viewer }
 import ./days { Day }
 import ./intake { Refusal, Sample }
 import ./state { database, State }
-import ./submission { Title }
+import ./submission { Submission, Title }
 import ./terms { GenreName, Pages, SampleLimit }
 import ./views { SubmissionPage, SubmissionView, WantedPage }
 
@@ -16,6 +16,8 @@ pub fn add_routes(edit router: http.Router<Text>) {
   router.write("POST /submissions", submit)
   router.read("GET /submissions", list)
   router.read("GET /submissions/:id", show)
+  router.write("POST /submissions/:id/full", send_full)
+  router.write("POST /submissions/:id/withdraw", withdraw)
   router.read("GET /writers/:name/limit", show_limit)
   router.write("PUT /writers/:name/limit", set_limit)
   router.write("DELETE /writers/:name/limit", reset_limit)
@@ -47,6 +49,41 @@ fn check_length(state: State, sample: Sample) {
   if sample.pages > longest {
     fail error.bad_request("A sample can have at most {longest} pages.", code: "too_long")
   }
+}
+
+data FullForm is Json { pages: Pages }
+
+fn send_full(by: MaybeStaff<Text>, request: Request, id: Str, form: FullForm) -> Response {
+  viewer = access.viewer_for(by)
+  database.write(request, by.caller, (state, tx) => {
+    requested = requested_full(state, viewer, id)
+    today = days.containing(tx.now)
+    accepted = intake.accept_full(edit state, id, requested, form.pages, today) catch refusal {
+      fail to_error(refusal)
+    }
+
+    http.json_of(200, views.of(id, accepted))
+  }) catch e {
+    refuse(request, e, (state, today) => {
+      intake.full_reopening(state, requested_full(state, viewer, id), form.pages, today)
+    })
+  }
+}
+
+fn requested_full(state: State, viewer: Viewer, id: Str) -> Submission {
+  found = access.submission(state, viewer, id, :send_or_withdraw)
+  if found.stage is not :full_requested { fail views.wrong_stage(found) }
+  found
+}
+
+fn withdraw(by: MaybeStaff<Text>, request: Request, id: Str) -> Response {
+  viewer = access.viewer_for(by)
+  database.write(request, by.caller, (state, tx) => {
+    var found = access.submission(state, viewer, id, :send_or_withdraw)
+    if not found.move_to(:withdrawn) { fail views.wrong_stage(found) }
+    state.save(id, found, days.containing(tx.now))
+    http.json_of(200, views.of(id, found))
+  })
 }
 
 fn to_error(refusal: Refusal) -> error.Error {
