@@ -51,7 +51,7 @@ pub fn may(state: State, viewer: Viewer, found: Submission, action: Action) -> B
     :see => is_own or reads_genre or viewer.is_staff
     :read => reads_genre and not is_own
     :answer => (reads_genre or viewer.is_staff) and not is_own
-    :send_or_withdraw => is_own
+    :send_or_withdraw => is_own or (found.writer is none and viewer.is_staff)
   }
 }
 

@@ -11,6 +11,7 @@ import server/members
 import server/saved_state
 import ./accounts
 import ./agency
+import ./backlog
 import ./readers
 import ./reading
 import ./reports
@@ -22,6 +23,7 @@ const staff_role = 1
 fn add_routes(edit router: http.Router<Text>) {
   accounts.add_routes(edit router)
   agency.add_routes(edit router)
+  backlog.add_routes(edit router)
   readers.add_routes(edit router)
   reading.add_routes(edit router)
   reports.add_routes(edit router)

@@ -387,3 +387,37 @@ test "withdrawing takes pages off the queue, but doesn't give back the limit" {
     expect remaining(ann) == (6, 0)
   })
 }
+
+fn enter_backlog(staff: TestClient, kind: Str, pages: Int, due_on: Str) -> Reply {
+  form = json.object().put("genre", "crime").put("title", "Old").put("kind", kind)
+  staff.post("/backlog", form.put("pages", pages).put("due_on", due_on).finish())
+}
+
+test "an earlier backlog closes the intake until it's read, on the day that was estimated" {
+  with_agency((boss, rae) => {
+    expect enter_backlog(rae, "full", 300, "2027-02-01").status() == 403
+    expect enter_backlog(boss, "full", 300, "9999-12-31").status() == 400
+    path = "/submissions/{enter_backlog(boss, "full", 300, "2027-02-01").text_at("id")}"
+
+    ann = sign_up("ann")
+    for _ in 0..3 {
+      expect submit(ann).text_at("reopens_on") == "2027-03-04"
+      expect read(rae, path, 100).status() == 200
+      wait(day)
+    }
+
+    _ = accepted(ann)
+  })
+}
+
+test "staff act for the writers of the earlier backlog, which isn't part of the week's intake" {
+  with_agency((boss, rae) => {
+    path = "/submissions/{enter_backlog(boss, "sample", 80, "2027-03-10").text_at("id")}"
+    expect remaining(boss) == (7, 0)
+    expect sign_up("ann").get(path).status() == 404
+
+    expect answer(rae, path, "request_full").status() == 200
+    expect send_full(boss, path, 400).text_at("due_on") == "2027-03-15"
+    expect boss.post("{path}/withdraw", "").status() == 200
+  })
+}

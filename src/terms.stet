@@ -1,7 +1,9 @@
 // The terms that the agency sets.
 
+pub const max_weeks = 26
+
 pub type Pages = Int where 1 <= it <= 2_000
-pub type Weeks = Int where 1 <= it <= 26
+pub type Weeks = Int where 1 <= it <= max_weeks
 pub type Percent = Int where 0 <= it <= 100
 pub type SampleLimit = Int where 0 <= it <= 100
 pub type LimitWeeks = Int where 1 <= it <= 52
