@@ -421,3 +421,31 @@ test "staff act for the writers of the earlier backlog, which isn't part of the 
     expect boss.post("{path}/withdraw", "").status() == 200
   })
 }
+
+test "staff see the capacity, with each reader counted once, and the pages at risk" {
+  with_agency((boss, rae) => {
+    _ = add_reader(boss, "sam", ["crime", "poetry"], 140)
+    _ = add_reader(boss, "tam", [], 999)
+    expect enter_backlog(boss, "sample", 300, "2027-03-02").status() == 201
+
+    report = boss.get("/capacity")
+    expect report.int_at("weekly_pages") == 840
+    expect report.json_at("genres.0")
+      == `{"genre":"crime","waiting_pages":300,"pages_at_risk":60,"kept_pages":50}`
+    expect rae.get("/capacity").status() == 403
+    expect rae.get("/readers/rae").json_at("plan") == "null"
+  })
+}
+
+test "a reader sees their part of the plan" {
+  with_agency((boss, rae) => {
+    sam = add_reader(boss, "sam", ["poetry"], 140)
+    _ = accepted(sign_up("ann"), "poetry")
+    expect rae.get("/readers/rae").json_at("plan") == "[]"
+
+    plan = sam.get("/readers/sam")
+    expect plan.int_at("plan.size") == 3
+    expect plan.json_at("plan.2")
+      == `{"on":"2027-03-03","genre":"poetry","due_on":"2027-03-15","pages":10}`
+  })
+}

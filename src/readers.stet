@@ -7,7 +7,9 @@ import server/http { MaybeStaff, Request, Response, Staff }
 import server/verbs { Verbs }
 import ./access
 import ./days
+import ./outlook { Outlook }
 import ./pace { Absence }
+import ./planner
 import ./snapshot
 import ./state { database, Reader, StartingPace, State }
 import ./terms { GenreName }
@@ -48,13 +50,18 @@ fn retire(caller: Staff<Text>, request: Request, name: Str) -> Response {
 
 data AbsenceView { first: Date, last: Date }
 
-data ReaderView is Json {
+data PlannedReading { on: Date, genre: Text, due_on: Date, pages: Int }
+
+data ReaderView {
   name: Text,
   genres: List<Text>,
   absences: List<AbsenceView>,
   starting_pace: Int,
   pace: Int,
+  plan: List<PlannedReading>?,
 }
+
+ReaderView is Json { writes_null = true }
 
 fn show(by: MaybeStaff<Text>, request: Request, name: Str) -> ReaderView {
   id = access.own_or_managed_id(by, name)
@@ -62,6 +69,7 @@ fn show(by: MaybeStaff<Text>, request: Request, name: Str) -> ReaderView {
   database.read(request, state => {
     reader = error.found(state.readers.get(id))
     outlook = snapshot.outlook(state, today)
+    position = snapshot.reader_position(state, id)
     ReaderView {
       name: reader.name,
       genres: reader.genres,
@@ -70,7 +78,22 @@ fn show(by: MaybeStaff<Text>, request: Request, name: Str) -> ReaderView {
         last: days.date(away.last),
       }),
       starting_pace: reader.starting_pace,
-      pace: outlook.readers[snapshot.reader_position(state, id)].pace,
+      pace: outlook.readers[position].pace,
+      plan: plan_for(outlook, position, state.genres.all().keys()),
+    }
+  })
+}
+
+// One reader's part of the plan. It's none if no plan reads everything in time.
+fn plan_for(outlook: Outlook, reader: Size, genre_names: [Text]) -> List<PlannedReading>? {
+  plan = try planner.find_plan(outlook.calendars(), outlook.waiting)
+  plan.filter(work => work.reader == reader).map(work => {
+    batch = outlook.waiting[work.batch]
+    PlannedReading {
+      on: days.date(outlook.today + work.day),
+      genre: genre_names[batch.genre],
+      due_on: days.date(outlook.today + batch.due),
+      pages: work.pages,
     }
   })
 }
