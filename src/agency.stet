@@ -1,4 +1,5 @@
 // The routes for the agency's terms, which staff set and anyone may read.
+import error
 import json { Json }
 import server/http { Anyone, Request, Response, Staff }
 import server/verbs { Verbs }
@@ -10,6 +11,7 @@ pub fn add_routes(edit router: http.Router<Text>) {
   router.write("PUT /policy", set_policy)
   router.read("GET /genres", list_genres)
   router.write("PUT /genres/:name", set_genre)
+  router.write("DELETE /genres/:name", remove_genre)
 }
 
 data PolicyForm is Json {
@@ -51,6 +53,18 @@ fn set_genre(caller: Staff<Text>, request: Request, name: GenreName, form: Genre
   GenreForm { sample_pages, full_pages, full_percent } = form
   database.write(request, caller, (state, _) => {
     state.genres.put(name, Genre { sample_pages, full_pages, full_percent })
+    http.empty(204)
+  })
+}
+
+fn remove_genre(caller: Staff<Text>, request: Request, name: GenreName) -> Response {
+  database.write(request, caller, (state, _) => {
+    if not state.genres.has(name) { fail error.not_found() }
+    if state.is_genre_in_use(name) {
+      fail error.conflict("The genre has readers or open submissions.", code: "in_use")
+    }
+
+    state.genres.remove(name)
     http.empty(204)
   })
 }

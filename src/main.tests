@@ -449,3 +449,20 @@ test "a reader sees their part of the plan" {
       == `{"on":"2027-03-03","genre":"poetry","due_on":"2027-03-15","pages":10}`
   })
 }
+
+test "a genre can be removed once it has no readers and no open submissions" {
+  with_agency((boss, rae) => {
+    ann = sign_up("ann")
+    expect boss.delete("/genres/crime").text_at("error") == "in_use"
+
+    path = accepted(ann)
+    expect set_genres(rae, "rae", ["poetry"]).status() == 204
+    expect boss.delete("/genres/crime").text_at("error") == "in_use"
+
+    expect answer(boss, path, "decline").status() == 200
+    expect [ann, boss, boss].map(client => client.delete("/genres/crime").status())
+      == [403, 204, 404]
+    expect ann.get(path).text_at("genre") == "crime"
+    _ = accepted(ann, "poetry")
+  })
+}

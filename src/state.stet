@@ -23,13 +23,18 @@ pub data Reader {
 
 pub data SubmissionIndexes {
   open_by_due: store.Index<Day>,
+  open_by_genre: store.Index<Text>,
   by_week: store.Index<(Text, Day)>,    // by genre, and the Monday of the week that it came in
   by_writer: store.Index<(Text, Day)>,  // by writer, and the day that it came in
 }
 
 pub SubmissionIndexes is store.Indexes<Text, Submission> {
   fn add_keys(edit self, _id: Text, submission: Submission) {
-    if submission.stage.is_open { @open_by_due.add(submission.manuscript.due) }
+    if submission.stage.is_open {
+      @open_by_due.add(submission.manuscript.due)
+      @open_by_genre.add(submission.genre)
+    }
+
     if submission.writer is some(writer) {
       @by_week.add((submission.genre, days.monday(submission.submitted)))
       @by_writer.add((writer, submission.submitted))
@@ -56,6 +61,11 @@ pub const database = saved_state.Database<State>.new()
 // Looks up a genre that a request's body names.
 pub fn State.genre(self, name: Str) -> Genre {
   @genres.get(name) else fail error.bad_request("There's no such genre.", code: "unknown_genre")
+}
+
+pub fn State.is_genre_in_use(self, name: Str) -> Bool {
+  @readers.all().values().any(reader => reader.genres.has(name))
+    or @submissions.count_by(it => it.open_by_genre, name) > 0
 }
 
 // Saves an edited submission. If its pages have stopped waiting, it notes how long they did, since
