@@ -1,15 +1,16 @@
-// The stored data, and the rules that every change to it has to pass.
+// The stored data. rules.stet has the rules that every change to it has to pass.
+part rules
+
 import error
 import server/saved_state { Tx }
 import server/store
 import ./days { Day }
 import ./pace { Absence }
-import ./submission { Submission }
+import ./planner
+import ./snapshot
+import ./submission { Submission, can_follow }
 import ./terms { Genre, Policy, SampleLimit }
 import ./writer_limit { Usage }
-
-pub const max_genres = 30
-pub const max_readers = 50
 
 pub type StartingPace = Int where 0 <= it <= 14_000
 
@@ -99,33 +100,5 @@ pub fn State.usage(self, writer: Str, today: Day) -> Usage {
     limit: @writer_limits.get(writer) else @policy.writer_limit,
     period_days,
     accepted: recent.values().map(submission => submission.submitted),
-  }
-}
-
-pub State is saved_state.Stored {
-  keeps_members = true
-
-  fn rules(_before: State, after: State, edit tx: Tx) {
-    // A new table won't compile until it's listed here. Give it a rule, or write `name: _`.
-    State {
-      policy: _,
-      genres,
-      readers,
-      pages_read: _,
-      ended_waits: _,
-      writer_limits: _,
-      submissions: _,
-    } = after
-
-    tx.guard_rule(
-      "the genres are few enough to plan",
-      genres.size() <= max_genres,
-      message: "There are too many genres.",
-    )
-    tx.guard_rule(
-      "the readers are few enough to plan",
-      readers.size() <= max_readers,
-      message: "There are too many readers.",
-    )
   }
 }
