@@ -1,6 +1,9 @@
 // These tests run the real server on a simulated network, disk and clock. Each one starts on Monday
 // 2027-03-01.
 import json
+import tasks
+import server/access_test { Customer }
+import server/request_search
 import server/scenarios { Reply, TestClient, anonymous, as_user, day, kill, start, wait }
 
 with scenarios
@@ -110,8 +113,13 @@ test "only staff enroll and retire readers, and nobody else sees or edits anothe
     ann = sign_up("ann")
     expect ann.put("/readers/ann", `{"starting_pace":1}`).status() == 403
     expect set_genres(ann, "ann", ["crime"]).status() == 404
-    expect set_genres(ann, "rae", []).status() == 403
-    expect ann.get("/readers/rae").status() == 403 and ann.get("/readers/nobody").status() == 403
+    for other in [ann, add_reader(boss, "sam", ["crime"], 700)] {
+      expect set_genres(other, "rae", []).status() == 403
+      expect set_absence(other, "rae", "2027-04-01", "2027-04-01").status() == 403
+      expect other.delete("/readers/rae/absences/2027-04-01").status() == 403
+      expect other.get("/readers/rae").status() == 403
+      expect other.get("/readers/nobody").status() == 403
+    }
 
     expect boss.put("/readers/rae", `{"starting_pace":1}`).status() == 204
     expect rae.get("/readers/rae").json_at("genres") == `["crime"]`
@@ -465,4 +473,111 @@ test "a genre can be removed once it has no readers and no open submissions" {
     expect ann.get(path).text_at("genre") == "crime"
     _ = accepted(ann, "poetry")
   })
+}
+
+test "writers who submit at once can't share the last places" {
+  with_agency((boss, rae) => {
+    expect boss.put("/readers/rae", `{"starting_pace":200}`).status() == 204
+    expect set_genres(rae, "rae", ["crime", "poetry"]).status() == 204
+    writers = ["ann", "bo", "cy", "di"].map(name => sign_up(name))
+    statuses = simulate(only: [], () => tasks.map_index(4, at => {
+      submit(writers[at], if at % 2 == 0 { "crime" } else { "poetry" }).status()
+    }))
+
+    expect [statuses[0], statuses[2]].sorted() == [201, 409]
+    expect [statuses[1], statuses[3]].sorted() == [201, 409]
+    for at, writer in writers {
+      used = writer.get("/writers/{writer.name}/limit").int_at("used")
+      expect used == if statuses[at] == 201 { 1 } else { 0 }
+    }
+  })
+}
+
+test "a writer can't get past their limit, nor readers past the last page, by acting at once" {
+  with_agency((boss, rae) => {
+    expect set_policy(boss, weeks: 2, writer_limit: 2).status() == 204
+    (ann, sam) = (sign_up("ann"), add_reader(boss, "sam", ["crime"], 700))
+    path = accepted(ann)
+    statuses = simulate(only: [], () => tasks.map_index(4, at => match at {
+      0 => read(rae, path, 30).status()
+      1 => read(sam, path, 30).status()
+      else => submit(ann).status()
+    }))
+
+    expect statuses.sorted() == [200, 201, 409, 409]
+  })
+}
+
+test "whatever fails, an accepted sample is kept, and a retry uses the limit only once" {
+  set_time_limit(2m)
+  with_agency((_, _) => {
+    ann = sign_up("ann")
+    keyed = [0, 1].map(key => ann.with_header("idempotency-key", "key-{key}"))
+    replies = simulate(() => tasks.map_index(2, at => submit(keyed[at])))
+
+    saved = ann.get("/submissions")
+    for reply in replies {
+      if reply.end is :status(201) { expect saved.contains(reply.text_at("id")) }
+    }
+
+    for client in keyed { expect submit(client).status() == 201 }
+    expect ann.get("/writers/ann/limit").int_at("used") == 2
+    expect remaining(ann) == (5, 0)
+  })
+}
+
+// The next two tests share an agency among writers, each of whom is a customer.
+fn with_shared_agency(pace: Int, scene: fn()) {
+  with_agency((boss, rae) => {
+    expect boss.put("/readers/rae", json.object().put("starting_pace", pace).finish()).status()
+      == 204
+    expect set_absence(rae, "rae", "2027-05-01", "2027-05-02").status() == 204
+    scene()
+  })
+}
+
+fn set_up_customer(name: Str) -> Customer {
+  (writer, spare, boss, rae) = (sign_up(name), log_in(name), log_in("boss"), log_in("rae"))
+  paths = List.filled_by(2, _ => {
+    form = json.object().put("genre", "crime").put("title", "A book by {name}").put("pages", 5)
+    "/submissions/{writer.post("/submissions", form.finish()).text_at("id")}"
+  })
+
+  expect read(rae, paths[0], 2).status() == 200
+  expect answer(rae, paths[0], "request_full").status() == 200
+  expect writer.get("/writers/{name}/limit").status() == 200
+
+  Customer {
+    people: [writer],
+    staff: [boss, rae],
+    staff_only: [
+      "PUT /policy",
+      "PUT DELETE /genres/:name",
+      "PUT DELETE /readers/:name",
+      "PUT DELETE /writers/:name/limit",
+      "/queue",
+      "/capacity",
+      "/backlog",
+      "/submissions/:id/pages",
+      "/submissions/:id/answer",
+    ],
+    leavers: [(spare, spare.new_request("POST", "/logout", ""))],
+  }
+}
+
+test "each route keeps writers apart" {
+  set_time_limit(5m)
+
+  // It sets up many writers on one server, so they need a fast reader.
+  access_test.run(scene => with_shared_agency(14_000, scene), set_up_customer, [
+    :shared_reply("GET /allowances"),  // These count every writer's samples.
+    // A writer has no reader's record to try these on, so a scene above tests who may use them.
+    :untested("GET /readers/:name"),
+    :untested("/readers/:name/*"),
+  ])
+}
+
+// This fails if a generated request breaks a rule, causes a panic or gets a 500.
+test "no sequence of requests breaks a rule" (seed: request_search.Seed) {
+  request_search.run(scene => with_shared_agency(700, scene), seed, set_up_customer)
 }
