@@ -573,7 +573,8 @@ test "each route keeps writers apart" {
     :shared_reply("GET /allowances"),  // These count every writer's samples.
     // A writer has no reader's record to try these on, so a scene above tests who may use them.
     :untested("GET /readers/:name"),
-    :untested("/readers/:name/*"),
+    :untested("PUT /readers/:name/genres"),
+    :untested("/readers/:name/absences/:first"),
   ])
 }
 
