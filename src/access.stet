@@ -45,6 +45,8 @@ pub fn may(state: State, viewer: Viewer, found: Submission, action: Action) -> B
     found.writer == viewer.id
   }
 
+  claim if found.writer == viewer.id { result == (action is :see | :send_or_withdraw) }
+
   is_own = found.writer == viewer.id
   reads_genre = state.readers.get(viewer.id) is some(reader) and reader.genres.has(found.genre)
   match action {

@@ -12,6 +12,17 @@ pub const max_per_week = 500
 
 // The waiting pages and the kept room, with these counts of new samples at their longest.
 fn workload_with(outlook: Outlook, counts: [Int]) -> List<Batch> {
+  require counts.size == outlook.genres.size
+  spec first_kept = outlook.waiting.size
+  claim result.size == first_kept + outlook.genres.size and result[..first_kept] == outlook.waiting
+  claim every genre, load in outlook.genres {
+    result[first_kept + genre].genre == genre
+      and result[first_kept + genre].due == 7 * outlook.response_weeks
+      and result[first_kept + genre].pages
+        == load.kept_pages
+          + counts[genre] * (load.terms.sample_pages + load.terms.room_per_sample())
+  }
+
   var kept = outlook.kept()
   for genre, load in outlook.genres {
     kept[genre].pages += counts[genre] * load.terms.sample_cost()

@@ -24,8 +24,15 @@ pub fn Outlook.days_to_answer(self) -> Int { 7 * @response_weeks }
 // These reach the last date that's been promised, even if the agency has since shortened its
 // promise.
 pub fn Outlook.calendars(self) -> List<Calendar> {
-  ahead = max(@days_to_answer(), @waiting.map(batch => batch.due).max() else 0)
-  @readers.map(reader => reader.calendar(@today, @today + ahead))
+  // Each reader has one calendar, which offers no more than their pace allows on any day.
+  claim result.size == @readers.size
+  claim every at, calendar in result {
+    calendar.genres == @readers[at].genres
+      and every ahead, pages in calendar.pages { pages <= @readers[at].pages_on(@today + ahead) }
+  }
+
+  last_due = max(@days_to_answer(), @waiting.map(batch => batch.due).max() else 0)
+  @readers.map(reader => reader.calendar(@today, @today + last_due))
 }
 
 // The room that's kept, as a batch for each genre. A full manuscript could arrive at any time, so

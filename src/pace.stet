@@ -56,7 +56,8 @@ pub proof fn a_week_has_exactly_the_pace(pace: Size) {
 }
 
 pub fn Capacity.pages_on(self, day: Day) -> Int {
-  claim if any absence in @absences { absence.first <= day <= absence.last } { result == 0 }
+  spec is_away = any absence in @absences { absence.first <= day <= absence.last }
+  claim result == if is_away { 0 } else { share(@pace, days.weekday(day)) }
   claim 0 <= result <= @pace / 7 + 1
 
   if @absences.any(absence => absence.covers(day)) { 0 } else { share(@pace, days.weekday(day)) }

@@ -43,7 +43,7 @@ pub spec fn can_be_read(calendars: [Calendar], batches: [Batch]) -> Bool {
 }
 
 pub fn passes_check(calendars: [Calendar], batches: [Batch], plan: [Assignment]) -> Bool {
-  claim if result { is_sound(calendars, batches, plan) }
+  claim result == is_sound(calendars, batches, plan)
 
   var unread = batches.map(batch => batch.pages)
   var spare = calendars.map(calendar => calendar.pages)

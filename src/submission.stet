@@ -45,6 +45,9 @@ pub data Submission {
 }
 
 pub fn Submission.waiting_pages(self) -> Int {
+  claim result
+    == if @stage is :sample | :full { @manuscript.pages - @manuscript.pages_read } else { 0 }
+
   if @stage.has_manuscript { @manuscript.pages - @manuscript.pages_read } else { 0 }
 }
 
