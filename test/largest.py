@@ -1,0 +1,136 @@
+#!/usr/bin/env python3
+"""Fills the built server to its limits, and times the routes that plan, before and after a kill."""
+import datetime
+import http.client
+import json
+import os
+import random
+import subprocess
+import time
+from concurrent.futures import ThreadPoolExecutor
+
+GENRES = [f"genre-{number:02}" for number in range(30)]
+READERS = [f"reader-{number}" for number in range(50)]
+MAX_OPEN = 10_000
+PASSWORD = "a long password"
+TODAY = datetime.datetime.now(datetime.timezone.utc).date()
+rng = random.Random(1)
+
+
+def start():
+    settings = dict(os.environ, ADMIN_NAME="boss", ADMIN_PASSWORD=PASSWORD)
+    with open("server.log", "a") as log:
+        server = subprocess.Popen(
+            [os.environ["PROGRAM"]], env=settings, stdout=subprocess.PIPE, stderr=log
+        )
+    assert server.stdout.readline(), "the server didn't start"
+    return server
+
+
+def call(token, method, path, body, status):
+    headers = {"content-type": "application/json"}
+    if token:
+        headers["authorization"] = f"Bearer {token}"
+    connection = http.client.HTTPConnection("127.0.0.1", int(os.environ["PORT"]), timeout=60)
+    connection.request(method, path, body and json.dumps(body), headers)
+    response = connection.getresponse()
+    text = response.read()
+    connection.close()
+    assert response.status == status, (method, path, response.status, text)
+    return json.loads(text) if text else None
+
+
+def timed(token, method, path, body, status):
+    began = time.monotonic()
+    reply = call(token, method, path, body, status)
+    print(f"{time.monotonic() - began:6.3f} s  {status} {method} {path}")
+    return reply
+
+
+def call_all(calls):
+    with ThreadPoolExecutor(8) as pool:
+        return list(pool.map(lambda each: call(*each), calls))
+
+
+def log_in(path, name):
+    return call(None, "POST", path, {"name": name, "password": PASSWORD}, 200)["token"]
+
+
+def date(days_ahead):
+    return str(TODAY + datetime.timedelta(days_ahead))
+
+
+def entry(genre, pages, days_ahead):
+    due_on = date(days_ahead)
+    return {"genre": genre, "title": "t" * 400, "kind": "sample", "pages": pages, "due_on": due_on}
+
+
+def sample(genre):
+    return {"genre": genre, "title": "t" * 400, "pages": 1}
+
+
+def set_up(boss):
+    policy = {"response_weeks": 26, "writer_limit": 100, "limit_weeks": 52}
+    call(boss, "PUT", "/policy", policy, 204)
+    terms = {"sample_pages": 1, "full_pages": 100, "full_percent": 1}
+    call_all((boss, "PUT", f"/genres/{genre}", terms, 204) for genre in GENRES)
+    for number, name in enumerate(READERS):
+        log_in("/join", name)
+        path = f"/readers/{name}"
+        call(boss, "PUT", path, {"starting_pace": 700}, 204)
+
+        # Half of them cover all but the last genre, which nobody reads.
+        genres = GENRES[:-1] if number % 2 else rng.sample(GENRES[:-1], 2)
+        call(boss, "PUT", f"{path}/genres", {"genres": genres}, 204)
+        away = [date(ahead) for ahead in rng.sample(range(700), 50)]
+        call_all((boss, "PUT", f"{path}/absences/{day}", {"last": day}, 204) for day in away)
+
+    # These take about nine tenths of the readers' time.
+    entries = [
+        entry(rng.choice(GENRES[:-1]), rng.randint(1, 150), rng.randint(7, 182))
+        for _ in range(MAX_OPEN - 3)
+    ]
+    call_all((boss, "POST", "/backlog", each, 201) for each in entries)
+
+
+def check(boss, ann):
+    allowances = timed(ann, "GET", "/allowances", None, 200)
+    assert sum(genre["remaining"] for genre in allowances["genres"]) > 10_000
+    assert timed(boss, "GET", f"/readers/{READERS[1]}", None, 200)["plan"]
+    assert len(timed(boss, "GET", "/queue?limit=200", None, 200)["submissions"]) == 200
+
+    # This searches the whole year.
+    assert timed(ann, "POST", "/submissions", sample(GENRES[-1]), 409)["reopens_on"] is None
+
+    sent = timed(ann, "POST", "/submissions", sample(GENRES[0]), 201)
+    path = f"/submissions/{sent['id']}"
+    call(boss, "POST", f"{path}/answer", {"answer": "request_full"}, 200)
+    timed(ann, "POST", f"{path}/full", {"pages": 2_000}, 200)
+
+    # With late pages, the intake closes until they've been read.
+    call_all((boss, "POST", "/backlog", entry(GENRES[0], 2_000, -1), 201) for _ in range(2))
+    call(boss, "POST", "/backlog", entry(GENRES[0], 1, 100), 409)
+    assert timed(ann, "POST", "/submissions", sample(GENRES[0]), 409)["reopens_on"]
+
+    # At a tenth of the pace, most pages are at risk.
+    call_all((boss, "PUT", f"/readers/{name}", {"starting_pace": 70}, 204) for name in READERS)
+    assert timed(boss, "GET", "/capacity", None, 200)["genres"][0]["pages_at_risk"] > 4_000
+    assert timed(ann, "POST", "/submissions", sample(GENRES[0]), 409)["reopens_on"] is None
+    return path
+
+
+server = start()
+try:
+    boss, ann = log_in("/login", "boss"), log_in("/join", "ann")
+    set_up(boss)
+    path = check(boss, ann)
+
+    server.kill()
+    server.wait()
+    server = start()
+    assert call(ann, "GET", path, None, 200)["stage"] == "full"
+
+    server.terminate()
+    assert server.wait(30) == 0, "the server didn't stop cleanly"
+finally:
+    server.kill()
