@@ -582,3 +582,24 @@ test "each route keeps writers apart" {
 test "no sequence of requests breaks a rule" (seed: request_search.Seed) {
   request_search.run(scene => with_shared_agency(700, scene), seed, set_up_customer)
 }
+
+test "a pace goes by the genres that the reader had at the time" {
+  with_agency((boss, rae) => {
+    sam = add_reader(boss, "sam", ["poetry"], 700)
+    path = "/submissions/{enter_backlog(boss, "full", 2_000, "2027-08-01").text_at("id")}"
+    for _ in 0..21 {
+      expect read(rae, path, 20).status() == 200
+      wait(day)
+    }
+
+    // They swap. Sam isn't blamed for the weeks that crime waited, and Rae is no faster than
+    // before.
+    expect set_genres(sam, "sam", ["crime"]).status() == 204
+    for genres in [List<Text>(), ["poetry"]] {
+      expect set_genres(rae, "rae", genres).status() == 204
+    }
+
+    expect sam.get("/readers/sam").int_at("pace") == 700
+    expect rae.get("/readers/rae").int_at("pace") == 140
+  })
+}

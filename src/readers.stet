@@ -104,9 +104,15 @@ fn set_genres(by: MaybeStaff<Text>, request: Request, name: Str, form: GenresFor
   id = access.own_or_managed_id(by, name)
   var genres = form.genres.map(genre => Text(genre)).sorted()
   genres.dedup()
-  database.write(request, by.caller, (state, _) => {
+  database.write(request, by.caller, (state, tx) => {
     var reader = error.found(state.readers.get(id))
     for genre in genres { _ = state.genre(genre) }
+
+    today = days.containing(tx.now)
+    if not state.former_genres.has((id, today)) {
+      state.former_genres.put((id, today), reader.genres)
+    }
+
     reader.genres = genres
     state.readers.put(id, reader)
     http.empty(204)

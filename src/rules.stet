@@ -15,6 +15,7 @@ pub State is saved_state.Stored {
       policy: _,
       genres,
       readers,
+      former_genres: _,
       pages_read: _,
       ended_waits: _,
       writer_limits: _,

@@ -51,7 +51,7 @@ fn estimate_pace(state: State, id: Str, reader: Reader, busy: BusyDays, today: D
     past.push(PastDay {
       pages: state.pages_read_on(id, day),
       was_away: reader.absences.any(absence => absence.covers(day)),
-      had_work: day > reader.joined and reader.genres.any(genre => busy.has(genre, day)),
+      had_work: state.genres_on(id, reader, day).any(genre => busy.has(genre, day)),
     })
   }
 

@@ -45,8 +45,11 @@ pub SubmissionIndexes is store.Indexes<Text, Submission> {
 
 pub type State {
   pub policy: Policy = Policy {},
-  pub genres: store.Table<Text, Genre> = store.Table(),            // by name
-  pub readers: store.Table<Text, Reader> = store.Table(),          // by member id
+  pub genres: store.Table<Text, Genre> = store.Table(),    // by name
+  pub readers: store.Table<Text, Reader> = store.Table(),  // by member id
+
+  // By reader, and a day on which their genres changed: those that they began the day with.
+  pub former_genres: store.Table<(Text, Day), List<Text>> = store.Table(),
   pub pages_read: store.Table<(Text, Day), Size> = store.Table(),  // by reader and day
 
   // By day and genre: when the oldest of the manuscripts that stopped waiting that day came in.
@@ -81,6 +84,12 @@ pub fn State.save(edit self, id: Str, submission: Submission, today: Day) {
   }
 
   @submissions.put(id, submission)
+}
+
+// The genres that a reader had at the start of a day.
+pub fn State.genres_on(self, id: Str, reader: Reader, day: Day) -> List<Text> {
+  for change in @former_genres.all().under(id).from((id, day)) { return change.value() }
+  reader.genres
 }
 
 pub fn State.pages_read_on(self, reader: Str, day: Day) -> Size {
