@@ -20,3 +20,49 @@
 5. New samples never take the room that's kept for full manuscripts.
 6. The date that I was promised never moves, and my accepted submission is never lost.
 7. No other writer can see or change my submission.
+
+## Other rules
+Time and pace
+- Days are in UTC, and weeks start on Monday. The policy starts as an answer in 8 weeks, and 3 samples
+  for each writer in 26 weeks. Changing it moves no date that was promised.
+- A reader's pace is their average over the 56 days before today, counting the days when they were
+  present and pages in their genres waited all day. Other days' pages can raise it but not lower it.
+- With fewer than 14 such days, the starting pace stands in for the missing ones. So it also comes
+  back after a long idle spell or absence.
+- A pace is spread over all seven days of the week. Today counts, less what's been recorded today.
+- Finished pages are dated when they're recorded, and can't be taken back.
+- An absence may be recorded afterward. Absences, genre changes and retirements are never refused
+  for putting pages at risk.
+
+Allowances
+- An unanswered sample keeps `full_percent` of `full_pages`, rounded up. A requested full manuscript
+  keeps all of `full_pages` until it arrives, is withdrawn or is answered: a request never lapses.
+- Kept room is planned as if the manuscript came today. If it no longer all fits, no genre takes
+  samples.
+- Allowances are worked out afresh on each request, so they can change during a week. They count
+  every sample at its genre's longest, and unused places don't carry over.
+- Together they take at most one week's reading, averaged over the weeks of the promise. A genre whose
+  readers need more than a week for one sample can still take one, if it can be read in time.
+- Genres get equal numbers of samples as far as their readers allow, and take turns by the week to
+  win a tie.
+
+Writers
+- A limit belongs to an account, and nothing stops one person from opening several.
+- A withdrawn or declined sample still counts toward the writer's limit and the week's allowance.
+  Full manuscripts and the earlier backlog count toward neither.
+- If both the writer's limit and the room would refuse a sample, the refusal is `writer_limit`. Its
+  date allows for both.
+- A reopening estimate supposes that readers keep their pace and nothing else arrives, and holds no
+  place. It tries the rest of the first possible week, and then each Monday for a year.
+- The expected date is when the plan finishes the pages. It's given once, on acceptance.
+- Nobody may record pages for their own submission, or answer it.
+- The earlier backlog is recorded even if it's late or has no room. Staff act for its writers.
+
+Sizes
+- There are at most 30 genres, 50 readers, 50 absences for each, and 10,000 open submissions. Past
+  those, a request gets 409 with no estimate.
+- A genre takes at most 500 samples a week. A manuscript has at most 2,000 pages, a title 400 bytes,
+  and a promise 26 weeks. A writer's limit is at most 100, in up to 52 weeks, and a starting pace at
+  most 14,000.
+- A genre's name has up to 40 lower-case letters, digits and hyphens. It can be removed only when it
+  has no readers and no open submissions.
