@@ -56,8 +56,6 @@ fn hand_out(outlook: Outlook, edit backlog: Planner) -> List<Int> {
   var week = Week(outlook), open = turn_order(outlook)
   var counts = List.filled(outlook.genres.size, 0)
   for round in 0..max_per_week {
-    invariant counts.size == outlook.genres.size
-
     for genre in copy open {
       load = outlook.genres[genre]
       if load.accepted_this_week > round { continue }

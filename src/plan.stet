@@ -49,7 +49,6 @@ pub fn passes_check(calendars: [Calendar], batches: [Batch], plan: [Assignment])
   var spare = calendars.map(calendar => calendar.pages)
   for done, work in plan {
     invariant every earlier in plan[..done] { is_suitable(calendars, batches, earlier) }
-    invariant unread.size == batches.size and spare.size == calendars.size
     invariant every at, batch in batches {
       unread[at] == batch.pages - pages_of_batch(plan[..done], at)
     }

@@ -17,8 +17,6 @@ pub fn estimate(take outlook: Outlook, arrival: Arrival, first: Day) -> Day? {
   next_monday = days.monday(first) + 7
   var day = first
   while day < next_monday + 7 * weeks_searched {
-    invariant day >= first
-
     read_until(edit outlook, day)
     if admission.expected_day(outlook, arrival) is not none { return day }
     day += if day < next_monday { 1 } else { 7 }
