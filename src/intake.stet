@@ -29,6 +29,16 @@ pub fn accept_sample(edit state: State, id: Str, sample: Sample, today: Day) -> 
       and today <= day <= result.manuscript.due
   }
 
+  // It was admitted as a sample, so all that admission claims of one holds.
+  claim if succeeds {
+    result.manuscript.expected
+      == admission.expected_day(snapshot.outlook(old state, today), Arrival {
+        genre: snapshot.genre_position(old state, sample.genre),
+        kind: :sample,
+        pages: sample.pages,
+      })
+  }
+
   Sample { writer, genre, title, .. } = sample
   usage = state.usage(writer, today)
   if usage.used(today) >= usage.limit { fail Refusal.writer_limit }
