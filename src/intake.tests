@@ -4,7 +4,8 @@ import ./fixtures { monday }
 import ./pace { Absence }
 import ./planner
 import ./state { Reader }
-import ./terms { Genre }
+import ./submission { Stage }
+import ./terms { Genre, Percent }
 
 const genre_names: List<Text> = ["crime", "fantasy", "poetry"]
 
@@ -109,4 +110,97 @@ test "under a flood of submissions, readers who keep their pace are never late" 
   }
 
   expect state.submissions.size() >= 6
+}
+
+// Each genre has a reader of its own, and the queue may be anything from empty to long overdue.
+fn crowded_agency(edit rng: random.Rng, full_percent: Percent) -> State {
+  var state = State {}
+  state.policy.response_weeks = 1 + rng.below(2)
+  for name in genre_names[..2] {
+    state.genres.put(name, Genre { sample_pages: 50, full_pages: 400, full_percent })
+    first = monday + rng.below(20)
+    state.readers.put(name, Reader {
+      name,
+      joined: monday,
+      starting_pace: 700,
+      genres: [name],
+      absences: [Absence { first, last: first + rng.below(10) }],
+    })
+  }
+
+  stages: List<Stage> = [:sample, :full_requested, :full]
+  for id in 0..rng.below(14) {
+    pages = 1 + rng.below(500)
+    manuscript = Manuscript {
+      pages,
+      pages_read: if rng.below(4) == 0 { pages } else { 0 },
+      received: monday,
+      due: monday - 2 + rng.below(20),
+      expected: none,
+    }
+
+    state.submissions.insert("{id}", Submission {
+      writer: none,
+      genre: genre_names[rng.below(2)],
+      title: "A",
+      submitted: monday,
+      stage: stages[rng.below(3)],
+      manuscript,
+    })
+  }
+
+  state
+}
+
+// Each reader keeps their pace, takes the earliest dates first, and declines what they finish.
+fn read_in_order(edit state: State, today: Day) {
+  for (reader_id, reader) in state.readers.all().to_list() {
+    if reader.absences.any(absence => absence.first <= today <= absence.last) { continue }
+
+    var left = reader.starting_pace / 7
+    state.pages_read.put((reader_id, today), left)
+    for (id, queued) in state.submissions.all_by(it => it.open_by_due).to_list() {
+      count = min(left, queued.waiting_pages())
+      if count == 0 or not reader.genres.has(queued.genre) { continue }
+
+      var found = copy queued
+      expect found.read(count)
+      if found.waiting_pages() == 0 { expect found.move_to(:declined) }
+      state.save(id, found, today)
+      left -= count
+    }
+  }
+}
+
+// What then happens: the first day on which a writer gets in, if they come back every day this week
+// and then on each Monday. Twelve weeks are enough to read all of a crowded agency's queue.
+fn first_day_in(take state: State, sample: Sample) -> Day? {
+  for today in monday + 1..=monday + 7 * 12 {
+    read_in_order(edit state, today - 1)
+    if today > monday + 7 and days.weekday(today) != 0 { continue }
+    _ = accept_sample(edit state, "new", sample, today) catch _ { continue }
+    return today
+  }
+
+  none
+}
+
+const hopeful = Sample { writer: "ann", genre: "crime", title: "A", pages: 50 }
+
+test "where only requests keep room, a reopening estimate is the day that it reopens" (seed: u64) {
+  var rng = random.new(seed)
+  state = crowded_agency(edit rng, full_percent: 0)
+  expect sample_reopening(state, hopeful, monday) == first_day_in(state, hopeful)
+}
+
+test "where samples keep room too, a writer who comes back on the day is accepted" (seed: u64) {
+  var rng = random.new(seed)
+  var state = crowded_agency(edit rng, full_percent: 1 + rng.below(100))
+  estimate = sample_reopening(state, hopeful, monday)
+  expect (estimate is none) == (first_day_in(copy state, hopeful) is none)
+
+  if estimate is some(day) {
+    for today in monday..day { read_in_order(edit state, today) }
+    expect accept_sample(edit state, "new", hopeful, day) succeeds
+  }
 }

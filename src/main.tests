@@ -603,3 +603,22 @@ test "a pace goes by the genres that the reader had at the time" {
     expect rae.get("/readers/rae").int_at("pace") == 140
   })
 }
+
+test "while full manuscripts that never come close the intake, no reopening date is given" {
+  with_agency((boss, rae) => {
+    terms = `{"sample_pages":50,"full_pages":400,"full_percent":10}`
+    expect boss.put("/genres/crime", terms).status() == 204
+    ann = sign_up("ann")
+    paths = List.filled_by(4, _ => accepted(ann))
+    for path in paths { expect answer(rae, path, "request_full").status() == 200 }
+    expect submit(ann).json_at("reopens_on") == "null"
+
+    wait(120 * day)
+    bo = sign_up("bo")
+    refused = submit(bo)
+    expect refused.text_at("error") == "no_room" and refused.json_at("reopens_on") == "null"
+
+    expect answer(log_in("rae"), paths[0], "decline").status() == 200
+    _ = accepted(bo)
+  })
+}

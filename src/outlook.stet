@@ -6,7 +6,8 @@ import ./terms { Genre, Weeks }
 
 pub data GenreLoad {
   terms: Genre,
-  kept_pages: Int = 0,  // The room that's kept for full manuscripts which haven't arrived.
+  kept_pages: Int = 0,     // The room that's kept for full manuscripts which haven't arrived.
+  stalled_pages: Int = 0,  // The part of that whose submissions have no pages left to read.
   accepted_this_week: Int = 0,
 }
 

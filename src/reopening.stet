@@ -9,7 +9,7 @@ import ./planner { Planner }
 const weeks_searched = 52
 
 // Tries `first`, the rest of its week, and then each Monday for a year. It's none if all of them
-// are closed, as when nobody reads the genre.
+// are closed, as when nobody reads the genre, or requests that haven't been met keep all the room.
 pub fn estimate(take outlook: Outlook, arrival: Arrival, first: Day) -> Day? {
   require first > outlook.today
   claim if result is some(day) { day >= first }
@@ -26,7 +26,9 @@ pub fn estimate(take outlook: Outlook, arrival: Arrival, first: Day) -> Day? {
 }
 
 // Moves an outlook on to the start of a later day. The readers take the waiting pages in the order
-// of their dates, late or not, and then the full manuscripts that room was kept for.
+// of their dates, late or not. Those samples may lead to requests, so their kept room only comes
+// free as the readers would have had time for it. Stalled room waits for a manuscript or an answer
+// that may never come, so it stays.
 fn read_until(edit outlook: Outlook, day: Day) {
   calendars = outlook.readers.map(reader => Calendar {
     genres: reader.genres,
@@ -44,7 +46,7 @@ fn read_until(edit outlook: Outlook, day: Day) {
 
   is_new_week = days.monday(day) != days.monday(outlook.today)
   for genre, edit load in outlook.genres {
-    load.kept_pages -= reading.place(genre, load.kept_pages)
+    load.kept_pages -= reading.place(genre, load.kept_pages - load.stalled_pages)
     if is_new_week { load.accepted_this_week = 0 }
   }
 

@@ -31,6 +31,18 @@ test "a full manuscript fits once enough of the queue has been read" {
   expect estimate(outlook, Arrival { genre: 0, kind: :full, pages: 500 }, monday + 1) == monday + 3
 }
 
+test "reading frees the room that unread samples keep, but not stalled room" {
+  var outlook = agency(1, [reader([0], 700)])
+  outlook.genres[0].kept_pages = 1_600
+  expect estimate(outlook, sample, monday + 1) == monday + 2
+
+  outlook.genres[0].stalled_pages = 1_400
+  expect estimate(outlook, sample, monday + 1) == monday + 2
+
+  outlook.genres[0].stalled_pages = 1_401
+  expect estimate(outlook, sample, monday + 1) is none
+}
+
 test "there's no estimate for a genre without readers, or for more than fits in the promise" {
   expect estimate(agency(2, [reader([1], 700)]), sample, monday + 1) is none
 

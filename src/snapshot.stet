@@ -22,10 +22,13 @@ pub fn outlook(state: State, today: Day) -> Outlook {
   for row in state.submissions.all_by(it => it.open_by_due) {
     open = row.value()
     genre = positions.get(open.genre) else panic("an open submission's genre exists")
-    genres[genre].kept_pages += open.kept_pages(genres[genre].terms)
+    kept_pages = open.kept_pages(genres[genre].terms)
+    genres[genre].kept_pages += kept_pages
     if open.waiting_pages() > 0 {
       unread.get_or_insert((genre, open.manuscript.due), 0) += open.waiting_pages()
       busy.add_wait(open.genre, open.manuscript.received, today)
+    } else {
+      genres[genre].stalled_pages += kept_pages
     }
   }
 

@@ -27,6 +27,7 @@ test "an outlook has the unread pages by date, the kept room and the week's coun
   expect seen.waiting
     == [Batch { genre: 0, due: -8, pages: 50 }, Batch { genre: 1, due: 12, pages: 80 }]
   expect seen.genres.map(load => (load.kept_pages, load.accepted_this_week)) == [(500, 1), (150, 2)]
+  expect seen.genres.map(load => load.stalled_pages) == [500, 50]
 }
 
 test "a pace counts the days on which work waited, for eight weeks" {
