@@ -18,7 +18,8 @@
 3. Being turned away for lack of room never uses up any of my own limit.
 4. No writer gets in more samples than their own limit, or than the genre's allowance for the week.
 5. New samples never take the room that's kept for full manuscripts.
-6. The date that I was promised never moves, and my accepted submission is never lost.
+6. The date that I was promised never moves, and my accepted submission is never lost, shortened or
+   retitled. Its expected date stays as it was given.
 7. No other writer can see or change my submission.
 
 ## Other rules

@@ -67,6 +67,28 @@ pub fn accept_full(
   require requested.stage is :full_requested
   claim if fails { identical(state, old state) }
 
+  // The manuscript takes the sample's place, unread and with a promise that starts today.
+  claim if succeeds {
+    state.submissions.row(id) == result
+      and state.submissions.differs_only_at((old state).submissions, id)
+      and result == Submission { ..requested, stage: :full, manuscript: result.manuscript }
+      and result.manuscript.pages == pages
+      and result.manuscript.pages_read == 0
+      and result.manuscript.received == today
+      and result.manuscript.due == today + 7 * state.policy.response_weeks
+      and result.manuscript.expected is some(day)
+      and today <= day <= result.manuscript.due
+  }
+
+  // It's accepted exactly when admission finds room, so all that admission claims of one holds.
+  spec expected = admission.expected_day(snapshot.outlook(old state, today), Arrival {
+    genre: snapshot.genre_position(old state, requested.genre),
+    kind: :full,
+    pages,
+  })
+
+  claim if succeeds { result.manuscript.expected == expected } else { expected is none }
+
   manuscript = admit(state, full_arrival(state, requested, pages), today)
   accepted = Submission { ..requested, stage: :full, manuscript }
   state.save(id, accepted, today)

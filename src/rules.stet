@@ -12,7 +12,7 @@ pub State is saved_state.Stored {
   fn rules(before: State, after: State, edit tx: Tx) {
     // A new table won't compile until it's listed here. Give it a rule, or write `name: _`.
     State {
-      policy: _,
+      policy,
       genres,
       readers,
       former_genres: _,
@@ -30,8 +30,20 @@ pub State is saved_state.Stored {
       tx.keeps_rule("a submission is never lost, and its date never moves", promises_stand)
     proved require kept_promises
 
+    starts_afresh = submissions.all_changes(before.submissions, (_, was, now) => {
+      if accepted(was, now) is some(new) {
+        is_new_promise(new.manuscript, policy, today)
+      } else {
+        true
+      }
+    })
+
+    kept_fresh_start =
+      tx.keeps_rule("an accepted manuscript is unread, and has the policy's promise", starts_afresh)
+    proved require kept_fresh_start
+
     accepts_nothing =
-      submissions.all_changes(before.submissions, (_, was, now) => not is_acceptance(was, now))
+      submissions.all_changes(before.submissions, (_, was, now) => accepted(was, now) is none)
     tx.guard_rule(
       "a manuscript is accepted only if every waiting page can be read in time",
       accepts_nothing or can_keep_up(after, today),
@@ -72,26 +84,46 @@ pub State is saved_state.Stored {
   }
 }
 
-// A full manuscript has a date of its own, once the sample has had its answer.
+// A manuscript only changes by being read, until the full one that was requested takes its place.
 fn keeps_promise(was: Submission?, now: Submission?) -> Bool {
   earlier = was else return true
   later = now else return false
-  brings_full = earlier.stage is :full_requested and later.stage is :full
   later.writer == earlier.writer
     and later.genre == earlier.genre
+    and later.title == earlier.title
     and later.submitted == earlier.submitted
     and (later.stage == earlier.stage or can_follow(earlier.stage, later.stage))
-    and (later.manuscript.due == earlier.manuscript.due or brings_full)
+    and (is_same_manuscript(earlier.manuscript, later.manuscript) or brings_full(earlier, later))
 }
 
-// Entering the earlier backlog isn't an acceptance, but every other way of adding pages is.
-fn is_acceptance(was: Submission?, now: Submission?) -> Bool {
-  later = now else return false
-  if was is some(earlier) {
-    later.waiting_pages() > earlier.waiting_pages()
+fn is_same_manuscript(earlier: Manuscript, later: Manuscript) -> Bool {
+  later.pages_read >= earlier.pages_read
+    and Manuscript { ..later, pages_read: 0 } == Manuscript { ..earlier, pages_read: 0 }
+}
+
+fn brings_full(earlier: Submission, later: Submission) -> Bool {
+  earlier.stage is :full_requested and later.stage is :full
+}
+
+// The submission, if this edit accepts a manuscript for it. Entering the earlier backlog isn't an
+// acceptance, and `keeps_promise` rules out any other way of adding pages.
+fn accepted(was: Submission?, now: Submission?) -> Submission? {
+  later = try now
+  is_accepted = if was is some(earlier) {
+    brings_full(earlier, later)
   } else {
     later.writer is not none
   }
+
+  if is_accepted { later } else { none }
+}
+
+fn is_new_promise(manuscript: Manuscript, policy: Policy, today: Day) -> Bool {
+  manuscript.pages_read == 0
+    and manuscript.received == today
+    and manuscript.due == today + 7 * policy.response_weeks
+    and manuscript.expected is some(day)
+    and today <= day <= manuscript.due
 }
 
 fn can_keep_up(state: State, today: Day) -> Bool {

@@ -8,7 +8,7 @@ import ./days { Day }
 import ./pace { Absence }
 import ./planner
 import ./snapshot
-import ./submission { Submission, can_follow }
+import ./submission { Manuscript, Submission, can_follow }
 import ./terms { Genre, Policy, SampleLimit }
 import ./writer_limit { Usage }
 

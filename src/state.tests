@@ -1,62 +1,113 @@
 // These tests break each rule on purpose. The routes never do, so nothing else would notice if a
 // rule were weakened.
-import ./fixtures { monday, usual_terms }
-import ./submission { Manuscript, Stage }
+import ./fixtures { monday }
+import ./submission { Stage }
 
-fn sent(writer: Text?, pages: Int, stage: Stage = :sample, due: Day = monday + 1) -> Submission {
-  manuscript = Manuscript { pages, received: monday, due, expected: none }
+// A sample keeps no room in this genre, and a requested full manuscript keeps 20 pages.
+const crime = Genre { sample_pages: 200, full_pages: 20, full_percent: 0 }
+
+fn sent(writer: Text?, pages: Int, stage: Stage = :sample) -> Submission {
+  manuscript = Manuscript { pages, received: monday, due: monday + 7, expected: monday + 1 }
   Submission { writer, genre: "crime", title: "A", submitted: monday, stage, manuscript }
 }
 
 fn reader(genres: [Text]) -> Reader {
-  Reader { name: "rae", joined: monday, starting_pace: 700, genres }
+  Reader { name: "rae", joined: monday, starting_pace: 175, genres }
 }
 
-// Rae can read 200 pages by tomorrow. Ann's sample takes 50, and Bo's full manuscript is requested.
-fn is_allowed(make_edit: fn(edit State)) -> Bool {
-  var before = State {}
-  for name in ["crime", "poetry"] { before.genres.put(name, usual_terms) }
-  before.readers.put("rae", reader(["crime"]))
-  before.submissions.put("a", sent("ann", 50))
-  before.submissions.put("b", sent("bo", 50, :full_requested))
+// Rae can read 200 pages within the promise of a week. Ann's sample takes 50, and Bo's full
+// manuscript is requested.
+fn agency() -> State {
+  var state = State { policy: Policy { response_weeks: 1 } }
+  for name in ["crime", "poetry"] { state.genres.put(name, crime) }
+  state.readers.put("rae", reader(["crime"]))
+  state.submissions.put("a", sent("ann", 50))
+  state.submissions.put("b", sent("bo", 50, :full_requested))
+  state
+}
 
+// The first rule that an edit breaks, or "" if it's allowed. Naming it keeps one rule from passing
+// another's test.
+fn broken_by(make_edit: fn(edit State), before: State = agency()) -> Text {
   var after = copy before, tx = saved_state.fake_tx("", days.date(monday).start_of_day())
   make_edit(edit after)
   saved_state.run_rules(before, after, edit tx)
-  tx.broken_rule is none
+  tx.broken_rule?.text() else ""
+}
+
+fn State.edit_row(edit self, id: Str, make_edit: fn(edit Submission)) {
+  expect @submissions.update(id, make_edit)
 }
 
 test "a submission is never lost, and its date never moves" {
-  expect is_allowed(state => state.submissions.put("a", sent("ann", 50, :declined)))
-  expect not is_allowed(state => state.submissions.remove("a"))
-  expect not is_allowed(state => state.submissions.put("a", sent("ann", 50, due: monday + 2)))
-  expect not is_allowed(state => state.submissions.put("a", sent("bo", 50)))
-  expect not is_allowed(state => state.submissions.put("a", sent("ann", 50, :full)))
+  rule = "a submission is never lost, and its date never moves"
+  expect broken_by(state => state.edit_row("a", row => row.stage = :declined)) == ""
+  expect broken_by(state => state.submissions.remove("a")) == rule
+  expect broken_by(state => state.edit_row("a", row => row.writer = "bo")) == rule
+  expect broken_by(state => state.edit_row("a", row => row.genre = "poetry")) == rule
+  expect broken_by(state => state.edit_row("a", row => row.submitted -= 1)) == rule
+  expect broken_by(state => state.edit_row("a", row => row.stage = :full)) == rule
+
+  (id, step) = (each("a", "b"), each(-1, 1))
+  expect broken_by(state => state.edit_row(id, row => row.title = "B")) == rule
+  expect broken_by(state => state.edit_row(id, row => row.manuscript.due += step)) == rule
+  expect broken_by(state => state.edit_row(id, row => row.manuscript.pages += step)) == rule
+  expect broken_by(state => state.edit_row(id, row => row.manuscript.received += step)) == rule
+  expect broken_by(state => state.edit_row(id, row => row.manuscript.expected = monday)) == rule
+}
+
+test "pages that were read stay read" {
+  var before = agency()
+  before.edit_row("a", row => row.manuscript.pages_read = 10)
+  expect broken_by(state => state.edit_row("a", row => row.manuscript.pages_read = 11), before)
+    == ""
+  expect broken_by(state => state.edit_row("a", row => row.manuscript.pages_read = 9), before)
+    == "a submission is never lost, and its date never moves"
+}
+
+test "an accepted manuscript is unread, and has the policy's promise" {
+  (id, fair) = each(("c", sent("cy", 10)), ("b", sent("bo", 10, :full)))
+  expect broken_by(state => state.submissions.put(id, fair)) == ""
+
+  manuscript = each(
+    Manuscript { ..fair.manuscript, pages_read: 10 },
+    Manuscript { ..fair.manuscript, received: monday - 1 },
+    Manuscript { ..fair.manuscript, due: monday + 6 },
+    Manuscript { ..fair.manuscript, due: monday + 8 },
+    Manuscript { ..fair.manuscript, expected: none },
+    Manuscript { ..fair.manuscript, expected: monday - 1 },
+    Manuscript { ..fair.manuscript, expected: monday + 8 },
+  )
+
+  expect broken_by(state => state.submissions.put(id, Submission { ..fair, manuscript }))
+    == "an accepted manuscript is unread, and has the policy's promise"
 }
 
 test "a manuscript is accepted only if every waiting page can be read in time" {
-  expect is_allowed(state => state.submissions.put("c", sent("cy", 150)))
-  expect not is_allowed(state => state.submissions.put("c", sent("cy", 151)))
-  expect is_allowed(state => state.submissions.put("b", sent("bo", 150, :full)))
-  expect not is_allowed(state => state.submissions.put("b", sent("bo", 151, :full)))
-  expect is_allowed(state => state.submissions.put("c", sent(none, 2_000)))
+  rule = "a manuscript is accepted only if every waiting page can be read in time"
+  expect broken_by(state => state.submissions.put("c", sent("cy", 150))) == ""
+  expect broken_by(state => state.submissions.put("c", sent("cy", 151))) == rule
+  expect broken_by(state => state.submissions.put("b", sent("bo", 150, :full))) == ""
+  expect broken_by(state => state.submissions.put("b", sent("bo", 151, :full))) == rule
+  expect broken_by(state => state.submissions.put("c", sent(none, 2_000))) == ""
 }
 
 test "no writer goes over their limit" {
-  expect is_allowed(state => for n in 0..2 { state.submissions.put("{n}", sent("ann", 1)) })
-  expect not is_allowed(state => for n in 0..3 { state.submissions.put("{n}", sent("ann", 1)) })
+  expect broken_by(state => for n in 0..2 { state.submissions.put("{n}", sent("ann", 1)) }) == ""
+  expect broken_by(state => for n in 0..3 { state.submissions.put("{n}", sent("ann", 1)) })
+    == "no writer goes over their limit"
 }
 
 test "a genre that's in use isn't removed" {
-  expect is_allowed(state => state.genres.remove("poetry"))
-  expect not is_allowed(state => state.genres.remove("crime"))
+  expect broken_by(state => state.genres.remove("poetry")) == ""
+  expect broken_by(state => state.genres.remove("crime")) == "a genre that's in use isn't removed"
 }
 
 test "there are at most 50 readers and 10,000 open submissions" {
   extra = each(0, 1)
-  expect is_allowed(state => for n in 0..49 + extra { state.readers.put("{n}", reader([])) })
-    == (extra == 0)
-  expect is_allowed(
+  expect broken_by(state => for n in 0..49 + extra { state.readers.put("{n}", reader([])) })
+    == if extra == 0 { "" } else { "There are too many readers." }
+  expect broken_by(
     state => for n in 0..9_998 + extra { state.submissions.put("{n}", sent(none, 1)) }
-  ) == (extra == 0)
+  ) == if extra == 0 { "" } else { "There are too many open submissions." }
 }
