@@ -21,6 +21,10 @@ pub spec fn is_suitable(calendars: [Calendar], batches: [Batch], work: Assignmen
     and work.pages > 0
 }
 
+pub spec fn pages_due(batches: [Batch], genre: Int, due: Int) -> Int {
+  batches.sum(batch => if batch.genre == genre and batch.due == due { batch.pages } else { 0 })
+}
+
 pub spec fn pages_of_batch(plan: [Assignment], batch: Int) -> Int {
   plan.sum(work => if work.batch == batch { work.pages } else { 0 })
 }

@@ -3,49 +3,135 @@
 import ./days { Day }
 import ./outlook { GenreLoad, Outlook }
 import ./pace { Capacity, PastDay }
-import ./plan { Batch }
-import ./state { Reader, State }
+import ./plan { Batch, pages_due }
+import ./state { Reader, State, kept_part, unread_part }
 
-pub fn genre_position(state: State, name: Str) -> Size { state.genres.all().before(name).count() }
+pub fn genre_position(state: State, name: Str) -> Size {
+  claim result < state.genres.entries().size and state.genres.entries()[result].0 == name
+
+  position(state.genres.all().keys(), name)
+}
+
+fn position(genre_names: [Text], name: Str) -> Size {
+  claim result < genre_names.size and genre_names[result] == name
+
+  genre_names.find_where(other => other == name) else panic("a genre that's in use exists")
+}
 
 pub fn reader_position(state: State, id: Str) -> Size { state.readers.all().before(id).count() }
 
 pub fn outlook(state: State, today: Day) -> Outlook {
-  positions = Map.of(state.genres.all().keys(), name => (name, genre_position(state, name)))
-  var genres = state.genres.all().to_list().map(((name, terms)) => GenreLoad {
-    terms,
-    accepted_this_week: state.accepted_in_week(name, today),
-  })
+  spec genres = state.genres.entries()
+  claim result.today == today and result.response_weeks == state.policy.response_weeks
+  claim result.genres.size == genres.size
 
-  // The walk is in the order of the dates, and the Map keeps that order.
-  var unread = Map<(Size, Day), Int>(), busy = BusyDays(state, today)
-  for row in state.submissions.all_by(it => it.open_by_due) {
-    open = row.value()
-    genre = positions.get(open.genre) else panic("an open submission's genre exists")
-    kept_pages = open.kept_pages(genres[genre].terms)
-    genres[genre].kept_pages += kept_pages
-    if open.waiting_pages() > 0 {
-      unread.get_or_insert((genre, open.manuscript.due), 0) += open.waiting_pages()
-      busy.add_wait(open.genre, open.manuscript.received, today)
-    } else {
-      genres[genre].stalled_pages += kept_pages
+  // Every unread page of every stored submission is there, once, with its genre and its date.
+  claim every at, (name, _) in genres {
+    every due: Day {
+      pages_due(result.waiting, at, due - today) == state.unread_pages(name, due)
     }
   }
 
+  // So is all the room that they keep.
+  claim every at, (name, terms) in genres {
+    result.genres[at].terms == terms
+      and result.genres[at].kept_pages == state.kept_room(name, terms)
+      and result.genres[at].accepted_this_week == state.accepted_in_week(name, today)
+  }
+
+  // Each reader is there once, with their own genres and absences, and what they've read today.
+  claim result.readers.size == state.readers.entries().size
+  claim every at, (id, reader) in state.readers.entries() {
+    result.readers[at].absences == reader.absences
+      and result.readers[at].read_today == (state.pages_read.row((id, today)) else 0)
+      and every genre in result.readers[at].genres {
+        genre < genres.size and reader.genres.has(genres[genre].0)
+      }
+  }
+
+  var busy = BusyDays(state, today)
+  (loads, waiting) = workload(state, edit busy, today)
+  names = state.genres.all().keys()
   readers = state.readers.all().to_list().map(((id, reader)) => Capacity {
-    genres: reader.genres.map(name => positions.get(name) else panic("a reader's genres exist")),
+    genres: reader.genres.map(name => position(names, name)),
     pace: estimate_pace(state, id, reader, busy, today),
     absences: reader.absences,
     read_today: state.pages_read_on(id, today),
   })
 
-  Outlook {
-    today,
-    response_weeks: state.policy.response_weeks,
-    genres,
-    readers,
-    waiting: unread.map(((genre, due), pages) => Batch { genre, due: due - today, pages }),
+  Outlook { today, response_weeks: state.policy.response_weeks, genres: loads, readers, waiting }
+}
+
+// Goes through the open submissions once, for each genre's load, the unread pages, and the days on
+// which those have waited.
+fn workload(state: State, edit busy: BusyDays, today: Day) -> (List<GenreLoad>, List<Batch>) {
+  spec genres = state.genres.entries()
+  claim result.0.size == genres.size
+  claim every at, (name, terms) in genres {
+    result.0[at].terms == terms
+      and result.0[at].kept_pages == state.kept_room(name, terms)
+      and result.0[at].accepted_this_week == state.accepted_in_week(name, today)
   }
+
+  claim every at, (name, _) in genres {
+    every due: Day {
+      pages_due(result.1, at, due - today) == state.unread_pages(name, due)
+    }
+  }
+
+  names = state.genres.all().keys()
+  var loads = state.genres.all().to_list().map(((name, terms)) => GenreLoad {
+    terms,
+    accepted_this_week: state.accepted_in_week(name, today),
+  })
+
+  // The ids are in the order of the dates, and the Map keeps that order.
+  ids = state.open_ids()
+  var unread = Map<(Size, Day), Int>()
+  for done, id in ids {
+    invariant loads.size == genres.size
+    invariant every at, (name, terms) in genres {
+      loads[at].terms == terms
+        and loads[at].kept_pages == state.total_of(ids[..done], row => kept_part(row, name, terms))
+        and loads[at].accepted_this_week == state.accepted_in_week(name, today)
+    }
+
+    invariant every at, (name, _) in genres {
+      every due: Day {
+        unread.entry_list().sum(entry => if entry.key == (at, due) { entry.value } else { 0 })
+          == state.total_of(ids[..done], row => unread_part(row, name, due))
+      }
+    }
+
+    open = state.submissions.get(id) else panic("it was just listed")
+    genre = position(names, open.genre)
+    kept_pages = open.kept_pages(loads[genre].terms)
+    loads[genre].kept_pages += kept_pages
+    if open.waiting_pages() > 0 {
+      unread.get_or_insert((genre, open.manuscript.due), 0) += open.waiting_pages()
+      busy.add_wait(open.genre, open.manuscript.received, today)
+    } else {
+      loads[genre].stalled_pages += kept_pages
+    }
+  }
+
+  prove every (name, terms) in genres {
+    state.total_of(ids, row => kept_part(row, name, terms)) == state.kept_room(name, terms)
+  } by {
+    state.rest_add_nothing(ids, row => kept_part(row, name, terms))
+  }
+
+  prove every name: Text {
+    every due: Day {
+      state.total_of(ids, row => unread_part(row, name, due)) == state.unread_pages(name, due)
+    }
+  } by {
+    state.rest_add_nothing(ids, row => unread_part(row, name, due))
+  }
+
+  waiting = unread.entry_list()
+    .map(entry => Batch { genre: entry.key.0, due: entry.key.1 - today, pages: entry.value })
+  (loads, waiting)
 }
 
 fn estimate_pace(state: State, id: Str, reader: Reader, busy: BusyDays, today: Day) -> Int {

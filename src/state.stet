@@ -1,5 +1,5 @@
 // The stored data. rules.stet has the rules that every change to it has to pass.
-part rules
+part rules, totals
 
 import error
 import server/saved_state { Tx }
@@ -70,6 +70,18 @@ pub fn State.genre(self, name: Str) -> Genre {
 pub fn State.is_genre_in_use(self, name: Str) -> Bool {
   @readers.all().values().any(reader => reader.genres.has(name))
     or @submissions.count_by(it => it.open_by_genre, name) > 0
+}
+
+// The open submissions, in the order of their dates. The store doesn't claim that an index gives a
+// row only once, so they go through a Set.
+pub fn State.open_ids(self) -> List<Text> {
+  claim result.all_distinct(id => id)
+  claim every id in result { @submissions.row(id) is not none }
+  claim every id: Text {
+    if @submissions.row(id) is some(row) and row.stage.is_open { result.has(id) }
+  }
+
+  Set.of(@submissions.all_by(it => it.open_by_due).keys()).keys()
 }
 
 // Saves an edited submission. If its pages have stopped waiting, it notes how long they did, since

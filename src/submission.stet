@@ -53,6 +53,13 @@ pub fn Submission.waiting_pages(self) -> Int {
 
 // The room that it keeps for a full manuscript which hasn't arrived.
 pub fn Submission.kept_pages(self, terms: Genre) -> Int {
+  claim if @stage is :sample {
+    0 <= 100 * result - terms.full_pages * terms.full_percent < 100
+  }
+
+  claim if @stage is :full_requested { result == terms.full_pages }
+  claim if @stage is not :sample | :full_requested { result == 0 }
+
   match @stage {
     :sample => terms.room_per_sample()
     :full_requested => terms.full_pages

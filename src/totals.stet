@@ -1,0 +1,54 @@
+// Totals over every stored submission, which claims use to say that a walk of an index missed none.
+part of state
+
+// The unread pages of a genre that are due on one day.
+pub spec fn State.unread_pages(self, genre: Str, due: Day) -> Int {
+  @submissions.sum(row => unread_part(row, genre, due))
+}
+
+pub spec fn unread_part(row: Submission, genre: Str, due: Day) -> Int {
+  if row.genre == genre and row.manuscript.due == due { row.waiting_pages() } else { 0 }
+}
+
+// The room that a genre keeps for full manuscripts.
+pub spec fn State.kept_room(self, genre: Str, terms: Genre) -> Int {
+  @submissions.sum(row => kept_part(row, genre, terms))
+}
+
+pub spec fn kept_part(row: Submission, genre: Str, terms: Genre) -> Int {
+  if row.genre == genre { row.kept_pages(terms) } else { 0 }
+}
+
+pub spec fn State.total_of(self, ids: [Text], amount: fn(Submission) -> Int) -> Int {
+  ids.sum(id => if @submissions.row(id) is some(row) { amount(row) } else { 0 })
+}
+
+// Some of the rows have the same total as all of them, if the rest add nothing.
+pub proof fn State.rest_add_nothing(self, ids: [Text], amount: pure fn(Submission) -> Int) {
+  require ids.all_distinct(id => id), every id in ids { @submissions.row(id) is not none }
+  require every id: Text {
+    if @submissions.row(id) is some(row) { ids.has(id) or amount(row) == 0 }
+  }
+
+  claim @total_of(ids, amount) == @submissions.sum(amount)
+
+  spec rows = @submissions.contents().entry_list()
+  spec all_ids = rows.map(entry => entry.key)
+  prove @submissions.sum(amount) == rows.sum(entry => amount(entry.value))
+  prove @submissions.sum(amount) == @total_of(all_ids, amount)
+  same_sum(ids, all_ids, id => if @submissions.row(id) is some(row) { amount(row) } else { 0 })
+}
+
+proof fn same_sum<T: Exact>(some_items: [T], items: [T], amount: fn(T) -> Int) {
+  require some_items.all_distinct(item => item), items.all_distinct(item => item)
+  require every item in some_items { items.has(item) }
+  require every item in items { some_items.has(item) or amount(item) == 0 }
+  claim some_items.sum(amount) == items.sum(amount)
+  decreases some_items.size
+
+  if some_items.last() is some(last) and items.find(last) is some(at) {
+    distinct_without(items, at, item => item)
+    sum_without(items, at, amount)
+    same_sum(some_items[..some_items.size - 1], items.without(at), amount)
+  }
+}
