@@ -15,10 +15,11 @@ pub data Sample { writer: Text, genre: GenreName, title: Title, pages: Pages }
 pub fn accept_sample(edit state: State, id: Str, sample: Sample, today: Day) -> Submission {
   // A refusal leaves no trace, so it can't count against the writer.
   claim if fails { identical(state, old state) }
-  claim if succeeds {
-    (old state).usage(sample.writer, today).used(today)
-      < (old state).usage(sample.writer, today).limit
-  }
+
+  // It's refused for the writer's limit exactly when their stored samples have used that up.
+  spec is_at_limit =
+    (old state).recent_samples(sample.writer, today) >= (old state).limit_of(sample.writer)
+  claim (fails :writer_limit) == is_at_limit
 
   claim if succeeds {
     state.submissions.row(id) == result

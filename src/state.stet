@@ -109,17 +109,46 @@ pub fn State.pages_read_on(self, reader: Str, day: Day) -> Size {
 }
 
 pub fn State.accepted_in_week(self, genre: Str, day: Day) -> Int {
-  @submissions.count_by(it => it.by_week, (genre, days.monday(day)))
+  claim result == @samples_in_week(genre, day)
+
+  ids = @submissions.all_with_key(it => it.by_week, (genre, days.monday(day))).keys()
+  proof @rest_add_nothing(ids, row => week_part(row, genre, day))
+  ids.size
 }
 
 // It's counted from the submissions themselves, so there's no counter that a refusal could touch.
 pub fn State.usage(self, writer: Str, today: Day) -> Usage {
+  claim result.limit == @limit_of(writer)
+  claim result.used(today) == @recent_samples(writer, today)
+
   period_days = 7 * @policy.limit_weeks
-  recent =
-    @submissions.all_by(it => it.by_writer).under(writer).after((writer, today - period_days))
-  Usage {
-    limit: @writer_limits.get(writer) else @policy.writer_limit,
-    period_days,
-    accepted: recent.values().map(submission => submission.submitted),
+  recent = @sent_after(writer, today - period_days)
+  accepted = recent.values().map(submission => submission.submitted)
+
+  spec ids = recent.entry_list().map(entry => entry.key)
+  spec since = today - 7 * @policy.limit_weeks
+  proof @rest_add_nothing(ids, row => recent_part(row, writer, since))
+  prove every id in ids {
+    @submissions.row(id) is some(row) and recent_part(row, writer, since) == 1
   }
+
+  prove @total_of(ids, row => recent_part(row, writer, since)) == ids.size
+  prove ids.size == @recent_samples(writer, today)
+  prove every day in accepted { day + period_days > today }
+  prove accepted.count(day => day + period_days > today) == ids.size
+
+  Usage { limit: @writer_limits.get(writer) else @policy.writer_limit, period_days, accepted }
+}
+
+// By id, with the oldest first.
+fn State.sent_after(self, writer: Str, day: Day) -> Map<Text, Submission> {
+  claim every id, row in result { @submissions.row(id) == row }
+  claim every _, row in result { row.writer == writer and row.submitted > day }
+  claim every id: Text {
+    if @submissions.row(id) is some(row) and row.writer == writer and row.submitted > day {
+      result.has(id)
+    }
+  }
+
+  @submissions.all_by(it => it.by_writer).under(writer).after((writer, day)).to_map()
 }

@@ -19,6 +19,29 @@ pub spec fn kept_part(row: Submission, genre: Str, terms: Genre) -> Int {
   if row.genre == genre { row.kept_pages(terms) } else { 0 }
 }
 
+// The samples that writers got into a genre in one day's week, whatever has become of them since.
+pub spec fn State.samples_in_week(self, genre: Str, day: Day) -> Int {
+  @submissions.sum(row => week_part(row, genre, day))
+}
+
+spec fn week_part(row: Submission, genre: Str, day: Day) -> Int {
+  is_in_week = days.monday(row.submitted) == days.monday(day)
+  if row.writer is not none and row.genre == genre and is_in_week { 1 } else { 0 }
+}
+
+// The samples that count toward a writer's limit today.
+pub spec fn State.recent_samples(self, writer: Str, today: Day) -> Int {
+  @submissions.sum(row => recent_part(row, writer, today - 7 * @policy.limit_weeks))
+}
+
+spec fn recent_part(row: Submission, writer: Str, since: Int) -> Int {
+  if row.writer == writer and row.submitted > since { 1 } else { 0 }
+}
+
+pub spec fn State.limit_of(self, writer: Str) -> Int {
+  @writer_limits.row(writer) else @policy.writer_limit
+}
+
 pub spec fn State.total_of(self, ids: [Text], amount: fn(Submission) -> Int) -> Int {
   ids.sum(id => if @submissions.row(id) is some(row) { amount(row) } else { 0 })
 }
