@@ -30,14 +30,16 @@ pub fn accept_sample(edit state: State, id: Str, sample: Sample, today: Day) -> 
       and today <= day <= result.manuscript.due
   }
 
-  // It was admitted as a sample, so all that admission claims of one holds.
-  claim if succeeds {
-    result.manuscript.expected
-      == admission.expected_day(snapshot.outlook(old state, today), Arrival {
-        genre: snapshot.genre_position(old state, sample.genre),
-        kind: :sample,
-        pages: sample.pages,
-      })
+  // Otherwise it's accepted exactly when admission finds room for a sample, so all that admission
+  // claims of one holds.
+  claim if not is_at_limit {
+    expected = admission.expected_day(snapshot.outlook(old state, today), Arrival {
+      genre: snapshot.genre_position(old state, sample.genre),
+      kind: :sample,
+      pages: sample.pages,
+    })
+
+    if succeeds { result.manuscript.expected == expected } else { expected is none }
   }
 
   Sample { writer, genre, title, .. } = sample

@@ -44,20 +44,42 @@ pub State is saved_state.Stored {
 
     accepts_nothing =
       submissions.all_changes(before.submissions, (_, was, now) => accepted(was, now) is none)
+    adds_sample =
+      not submissions.all_changes(before.submissions, (_, was, now) => new_sample(was, now) is none)
+
+    // A plan that leaves the kept room has every waiting page too, so one search does for both.
+    leaves_room = adds_sample and has_plan(after, today, with_kept_room: true)
     tx.guard_rule(
       "a manuscript is accepted only if every waiting page can be read in time",
-      accepts_nothing or can_keep_up(after, today),
+      accepts_nothing or leaves_room or has_plan(after, today, with_kept_room: false),
     )
 
+    tx.guard_rule("a sample never takes the room that's kept", not adds_sample or leaves_room)
+
+    // A sample that was backdated, or entered at a later stage, would escape the other rules.
+    samples_count = submissions.all_changes(before.submissions, (_, was, now) => {
+      if new_sample(was, now) is some(sample) { is_counted(before, sample, today) } else { true }
+    })
+
+    kept_samples_count =
+      tx.keeps_rule("a writer starts with a sample, dated today and not too long", samples_count)
+    proved require kept_samples_count
+
     within_limits = submissions.all_changes(before.submissions, (_, was, now) => {
-      if was is none and now?.writer is some(writer) {
+      if new_sample(was, now)?.writer is some(writer) {
         is_within_limit(after, writer, today)
       } else {
         true
       }
     })
 
-    tx.guard_rule("no writer goes over their limit", within_limits)
+    kept_limits = tx.keeps_rule("no writer goes over their limit", within_limits)
+    proved require kept_limits
+
+    // This one is only proved, since working out the allowances again would slow every acceptance.
+    if not tx.skips_proof {
+      proved require is_within_allowances(before, after, today)
+    }
 
     unused_if_removed = genres.all_changes(before.genres, (name, _, now) => {
       now is not none or not after.is_genre_in_use(name)
@@ -126,9 +148,43 @@ fn is_new_promise(manuscript: Manuscript, policy: Policy, today: Day) -> Bool {
     and today <= day <= manuscript.due
 }
 
-fn can_keep_up(state: State, today: Day) -> Bool {
+fn new_sample(was: Submission?, now: Submission?) -> Submission? {
+  if was is none { accepted(was, now) } else { none }
+}
+
+// Allowances count every sample at its genre's longest.
+fn is_counted(state: State, sample: Submission, today: Day) -> Bool {
+  sample.stage is :sample
+    and sample.submitted == today
+    and state.genres.get(sample.genre) is some(terms)
+    and sample.manuscript.pages <= terms.sample_pages
+}
+
+fn has_plan(state: State, today: Day, with_kept_room: Bool) -> Bool {
+  spec seen = snapshot.outlook(state, today)
+  claim if result and with_kept_room { can_be_read(seen.calendars(), seen.waiting + seen.kept()) }
+  claim if result and not with_kept_room { can_be_read(seen.calendars(), seen.waiting) }
+
   outlook = snapshot.outlook(state, today)
-  planner.find_plan(outlook.calendars(), outlook.waiting) is not none
+  batches = outlook.waiting + if with_kept_room { outlook.kept() } else { List<Batch>() }
+  planner.find_plan(outlook.calendars(), batches) is not none
+}
+
+// No genre gains more samples this week than it had places left.
+spec fn is_within_allowances(before: State, after: State, today: Day) -> Bool {
+  every id: Text {
+    if before.submissions.row(id) is none
+        and after.submissions.row(id) is some(sample)
+        and sample.writer is not none
+        and places_left(before, sample.genre, today) returns left {
+      after.samples_in_week(sample.genre, today) - before.samples_in_week(sample.genre, today)
+        <= left
+    }
+  }
+}
+
+fn places_left(state: State, genre: Str, today: Day) -> Int {
+  allowances.remaining(snapshot.outlook(state, today))[snapshot.genre_position(state, genre)]
 }
 
 fn is_within_limit(state: State, writer: Str, today: Day) -> Bool {

@@ -4,8 +4,10 @@ part rules, totals
 import error
 import server/saved_state { Tx }
 import server/store
+import ./allowances
 import ./days { Day }
 import ./pace { Absence }
+import ./plan { Batch, can_be_read }
 import ./planner
 import ./snapshot
 import ./submission { Manuscript, Submission, can_follow }

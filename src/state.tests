@@ -85,11 +85,39 @@ test "an accepted manuscript is unread, and has the policy's promise" {
 
 test "a manuscript is accepted only if every waiting page can be read in time" {
   rule = "a manuscript is accepted only if every waiting page can be read in time"
-  expect broken_by(state => state.submissions.put("c", sent("cy", 150))) == ""
+  var no_request = agency()
+  no_request.edit_row("b", row => row.stage = :withdrawn)
+  expect broken_by(state => state.submissions.put("c", sent("cy", 150)), no_request) == ""
   expect broken_by(state => state.submissions.put("c", sent("cy", 151))) == rule
   expect broken_by(state => state.submissions.put("b", sent("bo", 150, :full))) == ""
   expect broken_by(state => state.submissions.put("b", sent("bo", 151, :full))) == rule
   expect broken_by(state => state.submissions.put("c", sent(none, 2_000))) == ""
+}
+
+test "a sample never takes the room that's kept" {
+  rule = "a sample never takes the room that's kept"
+  expect broken_by(state => state.submissions.put("c", sent("cy", 130))) == ""
+  expect broken_by(state => state.submissions.put("c", sent("cy", 131))) == rule
+
+  // Now Ann's sample keeps 10 pages too, and so does the new one.
+  var before = agency()
+  before.genres.put("crime", Genre { ..crime, full_percent: 50 })
+  expect broken_by(state => state.submissions.put("c", sent("cy", 110)), before) == ""
+  expect broken_by(state => state.submissions.put("c", sent("cy", 111)), before) == rule
+}
+
+test "a writer starts with a sample, dated today and not too long" {
+  var before = agency()
+  before.genres.put("crime", Genre { ..crime, sample_pages: 10 })
+  expect broken_by(state => state.submissions.put("c", sent("cy", 10)), before) == ""
+
+  unfair = each(sent("cy", 11), sent("cy", 10, :full), sent("cy", 10, :full_requested), Submission {
+    ..sent("cy", 10),
+    submitted: monday - 1,
+  })
+
+  expect broken_by(state => state.submissions.put("c", unfair), before)
+    == "a writer starts with a sample, dated today and not too long"
 }
 
 test "no writer goes over their limit" {

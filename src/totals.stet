@@ -25,7 +25,7 @@ pub spec fn State.samples_in_week(self, genre: Str, day: Day) -> Int {
 }
 
 spec fn week_part(row: Submission, genre: Str, day: Day) -> Int {
-  is_in_week = days.monday(row.submitted) == days.monday(day)
+  is_in_week = (row.submitted - 4).floor_div(7) == (day - 4).floor_div(7)  // Day 4 was a Monday.
   if row.writer is not none and row.genre == genre and is_in_week { 1 } else { 0 }
 }
 
