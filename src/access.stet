@@ -1,7 +1,8 @@
 // Who may do what. Handlers ask these functions, and don't test the caller themselves.
 import error
 import server/http { MaybeStaff }
-import ./state { database, State }
+import server/saved_state { Tx }
+import ./state { database, State, staff_role }
 import ./submission { Submission }
 
 // The id of the member with this name.
@@ -31,6 +32,13 @@ pub fn viewer_for(by: MaybeStaff<Text>) -> Viewer {
   claim result.id == by.caller.id and result.is_staff == (by.staff is not none)
 
   Viewer { id: by.caller.id, is_staff: by.staff is not none }
+}
+
+// In a change, use this one. The rules know the caller by `tx`.
+pub fn viewer_in(tx: Tx) -> Viewer {
+  claim result.id == tx.user_id and result.is_staff == (tx.role >= staff_role)
+
+  Viewer { id: tx.user_id, is_staff: tx.role >= staff_role }
 }
 
 pub fn check_works_here(state: State, viewer: Viewer) {

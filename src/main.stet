@@ -15,10 +15,8 @@ import ./backlog
 import ./readers
 import ./reading
 import ./reports
-import ./state { database }
+import ./state { database, staff_role }
 import ./writers
-
-const staff_role = 1
 
 fn add_routes(edit router: http.Router<Text>) {
   accounts.add_routes(edit router)

@@ -1,7 +1,7 @@
 // The routes by which readers work through the queue.
 import error
 import json { Json }
-import server/http { MaybeStaff, Request, Response }
+import server/http { MaybeStaff, Request, Response, SignedIn }
 import server/verbs { Verbs }
 import ./access
 import ./days
@@ -33,9 +33,9 @@ fn show_queue(by: MaybeStaff<Text>, request: Request, wanted: WantedPage) -> Sub
 data PagesForm is Json { pages: Pages }
 
 // Records pages that the caller has just finished, on top of those that were read before.
-fn record_pages(by: MaybeStaff<Text>, request: Request, id: Str, form: PagesForm) -> Response {
-  viewer = access.viewer_for(by)
-  database.write(request, by.caller, (state, tx) => {
+fn record_pages(caller: SignedIn<Text>, request: Request, id: Str, form: PagesForm) -> Response {
+  database.write(request, caller, (state, tx) => {
+    viewer = access.viewer_in(tx)
     var found = access.submission(state, viewer, id, :read)
     if not found.read(form.pages) {
       fail error.conflict("Only {found.waiting_pages()} pages are waiting.", code: "too_many_pages")
@@ -50,9 +50,9 @@ fn record_pages(by: MaybeStaff<Text>, request: Request, id: Str, form: PagesForm
 
 data AnswerForm is Json { answer: Answer }
 
-fn answer(by: MaybeStaff<Text>, request: Request, id: Str, form: AnswerForm) -> Response {
-  viewer = access.viewer_for(by)
-  database.write(request, by.caller, (state, tx) => {
+fn answer(caller: SignedIn<Text>, request: Request, id: Str, form: AnswerForm) -> Response {
+  database.write(request, caller, (state, tx) => {
+    viewer = access.viewer_in(tx)
     var found = access.submission(state, viewer, id, :answer)
     if not found.move_to(form.answer.stage) { fail views.wrong_stage(found) }
     state.save(id, found, days.containing(tx.now))

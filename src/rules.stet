@@ -81,6 +81,16 @@ pub State is saved_state.Stored {
       proved require is_within_allowances(before, after, today)
     }
 
+    by_right_person = submissions.all_changes(before.submissions, (_, was, now) => {
+      may_make(before, tx.user_id, tx.role >= staff_role, was, now)
+    })
+
+    kept_right_person = tx.keeps_rule(
+      "only its writer sends a submission, and only the agency reads it",
+      by_right_person,
+    )
+    proved require kept_right_person
+
     unused_if_removed = genres.all_changes(before.genres, (name, _, now) => {
       now is not none or not after.is_genre_in_use(name)
     })
@@ -190,4 +200,16 @@ fn places_left(state: State, genre: Str, today: Day) -> Int {
 fn is_within_limit(state: State, writer: Str, today: Day) -> Bool {
   usage = state.usage(writer, today)
   usage.used(today) <= usage.limit
+}
+
+// Whether this member may make this edit. It doesn't ask access.stet, so that a slip there is
+// caught.
+fn may_make(state: State, member: Str, is_staff: Bool, was: Submission?, now: Submission?) -> Bool {
+  later = now else return false
+  acts_for_writer = if later.writer is some(writer) { writer == member } else { is_staff }
+  earlier = was else return acts_for_writer
+  if later.stage != earlier.stage and later.stage is :full | :withdrawn { return acts_for_writer }
+
+  reads_genre = state.readers.get(member) is some(reader) and reader.genres.has(earlier.genre)
+  (is_staff or reads_genre) and earlier.writer != member
 }

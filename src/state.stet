@@ -14,6 +14,8 @@ import ./submission { Manuscript, Submission, can_follow }
 import ./terms { Genre, Policy, SampleLimit }
 import ./writer_limit { Usage }
 
+pub const staff_role = 1
+
 pub type StartingPace = Int where 0 <= it <= 14_000
 
 pub data Reader {

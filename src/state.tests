@@ -28,8 +28,9 @@ fn agency() -> State {
 
 // The first rule that an edit breaks, or "" if it's allowed. Naming it keeps one rule from passing
 // another's test.
-fn broken_by(make_edit: fn(edit State), before: State = agency()) -> Text {
-  var after = copy before, tx = saved_state.fake_tx("", days.date(monday).start_of_day())
+fn broken_by(member: Str, make_edit: fn(edit State), before: State = agency()) -> Text {
+  role = if member == "boss" { staff_role } else { 0 }
+  var after = copy before, tx = saved_state.fake_tx(member, days.date(monday).start_of_day(), role)
   make_edit(edit after)
   saved_state.run_rules(before, after, edit tx)
   tx.broken_rule?.text() else ""
@@ -41,33 +42,41 @@ fn State.edit_row(edit self, id: Str, make_edit: fn(edit Submission)) {
 
 test "a submission is never lost, and its date never moves" {
   rule = "a submission is never lost, and its date never moves"
-  expect broken_by(state => state.edit_row("a", row => row.stage = :declined)) == ""
-  expect broken_by(state => state.submissions.remove("a")) == rule
-  expect broken_by(state => state.edit_row("a", row => row.writer = "bo")) == rule
-  expect broken_by(state => state.edit_row("a", row => row.genre = "poetry")) == rule
-  expect broken_by(state => state.edit_row("a", row => row.submitted -= 1)) == rule
-  expect broken_by(state => state.edit_row("a", row => row.stage = :full)) == rule
+  expect broken_by("boss", state => state.edit_row("a", row => row.stage = :declined)) == ""
+  expect broken_by("boss", state => state.submissions.remove("a")) == rule
+  expect broken_by("boss", state => state.edit_row("a", row => row.writer = "bo")) == rule
+  expect broken_by("boss", state => state.edit_row("a", row => row.genre = "poetry")) == rule
+  expect broken_by("boss", state => state.edit_row("a", row => row.submitted -= 1)) == rule
+  expect broken_by("boss", state => state.edit_row("a", row => row.stage = :full)) == rule
 
   (id, step) = (each("a", "b"), each(-1, 1))
-  expect broken_by(state => state.edit_row(id, row => row.title = "B")) == rule
-  expect broken_by(state => state.edit_row(id, row => row.manuscript.due += step)) == rule
-  expect broken_by(state => state.edit_row(id, row => row.manuscript.pages += step)) == rule
-  expect broken_by(state => state.edit_row(id, row => row.manuscript.received += step)) == rule
-  expect broken_by(state => state.edit_row(id, row => row.manuscript.expected = monday)) == rule
+  expect broken_by("boss", state => state.edit_row(id, row => row.title = "B")) == rule
+  expect broken_by("boss", state => state.edit_row(id, row => row.manuscript.due += step)) == rule
+  expect broken_by("boss", state => state.edit_row(id, row => row.manuscript.pages += step)) == rule
+  expect broken_by("boss", state => state.edit_row(id, row => row.manuscript.received += step))
+    == rule
+  expect broken_by("boss", state => state.edit_row(id, row => row.manuscript.expected = monday))
+    == rule
 }
 
 test "pages that were read stay read" {
   var before = agency()
   before.edit_row("a", row => row.manuscript.pages_read = 10)
-  expect broken_by(state => state.edit_row("a", row => row.manuscript.pages_read = 11), before)
-    == ""
-  expect broken_by(state => state.edit_row("a", row => row.manuscript.pages_read = 9), before)
-    == "a submission is never lost, and its date never moves"
+  expect broken_by(
+    "rae",
+    state => state.edit_row("a", row => row.manuscript.pages_read = 11),
+    before,
+  ) == ""
+  expect broken_by(
+    "rae",
+    state => state.edit_row("a", row => row.manuscript.pages_read = 9),
+    before,
+  ) == "a submission is never lost, and its date never moves"
 }
 
 test "an accepted manuscript is unread, and has the policy's promise" {
-  (id, fair) = each(("c", sent("cy", 10)), ("b", sent("bo", 10, :full)))
-  expect broken_by(state => state.submissions.put(id, fair)) == ""
+  (id, writer, fair) = each(("c", "cy", sent("cy", 10)), ("b", "bo", sent("bo", 10, :full)))
+  expect broken_by(writer, state => state.submissions.put(id, fair)) == ""
 
   manuscript = each(
     Manuscript { ..fair.manuscript, pages_read: 10 },
@@ -79,7 +88,7 @@ test "an accepted manuscript is unread, and has the policy's promise" {
     Manuscript { ..fair.manuscript, expected: monday + 8 },
   )
 
-  expect broken_by(state => state.submissions.put(id, Submission { ..fair, manuscript }))
+  expect broken_by(writer, state => state.submissions.put(id, Submission { ..fair, manuscript }))
     == "an accepted manuscript is unread, and has the policy's promise"
 }
 
@@ -87,55 +96,85 @@ test "a manuscript is accepted only if every waiting page can be read in time" {
   rule = "a manuscript is accepted only if every waiting page can be read in time"
   var no_request = agency()
   no_request.edit_row("b", row => row.stage = :withdrawn)
-  expect broken_by(state => state.submissions.put("c", sent("cy", 150)), no_request) == ""
-  expect broken_by(state => state.submissions.put("c", sent("cy", 151))) == rule
-  expect broken_by(state => state.submissions.put("b", sent("bo", 150, :full))) == ""
-  expect broken_by(state => state.submissions.put("b", sent("bo", 151, :full))) == rule
-  expect broken_by(state => state.submissions.put("c", sent(none, 2_000))) == ""
+  expect broken_by("cy", state => state.submissions.put("c", sent("cy", 150)), no_request) == ""
+  expect broken_by("cy", state => state.submissions.put("c", sent("cy", 151))) == rule
+  expect broken_by("bo", state => state.submissions.put("b", sent("bo", 150, :full))) == ""
+  expect broken_by("bo", state => state.submissions.put("b", sent("bo", 151, :full))) == rule
+  expect broken_by("boss", state => state.submissions.put("c", sent(none, 2_000))) == ""
 }
 
 test "a sample never takes the room that's kept" {
   rule = "a sample never takes the room that's kept"
-  expect broken_by(state => state.submissions.put("c", sent("cy", 130))) == ""
-  expect broken_by(state => state.submissions.put("c", sent("cy", 131))) == rule
+  expect broken_by("cy", state => state.submissions.put("c", sent("cy", 130))) == ""
+  expect broken_by("cy", state => state.submissions.put("c", sent("cy", 131))) == rule
 
   // Now Ann's sample keeps 10 pages too, and so does the new one.
   var before = agency()
   before.genres.put("crime", Genre { ..crime, full_percent: 50 })
-  expect broken_by(state => state.submissions.put("c", sent("cy", 110)), before) == ""
-  expect broken_by(state => state.submissions.put("c", sent("cy", 111)), before) == rule
+  expect broken_by("cy", state => state.submissions.put("c", sent("cy", 110)), before) == ""
+  expect broken_by("cy", state => state.submissions.put("c", sent("cy", 111)), before) == rule
 }
 
 test "a writer starts with a sample, dated today and not too long" {
   var before = agency()
   before.genres.put("crime", Genre { ..crime, sample_pages: 10 })
-  expect broken_by(state => state.submissions.put("c", sent("cy", 10)), before) == ""
+  expect broken_by("cy", state => state.submissions.put("c", sent("cy", 10)), before) == ""
 
   unfair = each(sent("cy", 11), sent("cy", 10, :full), sent("cy", 10, :full_requested), Submission {
     ..sent("cy", 10),
     submitted: monday - 1,
   })
 
-  expect broken_by(state => state.submissions.put("c", unfair), before)
+  expect broken_by("cy", state => state.submissions.put("c", unfair), before)
     == "a writer starts with a sample, dated today and not too long"
 }
 
 test "no writer goes over their limit" {
-  expect broken_by(state => for n in 0..2 { state.submissions.put("{n}", sent("ann", 1)) }) == ""
-  expect broken_by(state => for n in 0..3 { state.submissions.put("{n}", sent("ann", 1)) })
+  expect broken_by("ann", state => for n in 0..2 { state.submissions.put("{n}", sent("ann", 1)) })
+    == ""
+  expect broken_by("ann", state => for n in 0..3 { state.submissions.put("{n}", sent("ann", 1)) })
     == "no writer goes over their limit"
 }
 
+// Those who may make an edit. Sam reads another genre, and Ann has become a reader of her own.
+fn allowed_to(make_edit: fn(edit State)) -> List<Text> {
+  var before = agency()
+  before.readers.put("sam", reader(["poetry"]))
+  before.readers.put("ann", reader(["crime"]))
+  before.submissions.put("old", sent(none, 1))
+
+  members: List<Text> = ["", "ann", "bo", "cy", "rae", "sam", "boss"]
+  members.filter(member => {
+    broken = broken_by(member, make_edit, before)
+    expect broken is "" | "only its writer sends a submission, and only the agency reads it"
+    broken == ""
+  })
+}
+
+test "only its writer sends a submission, and only the agency reads it" {
+  expect allowed_to(state => state.submissions.put("c", sent("cy", 1))) == ["cy"]
+  expect allowed_to(state => state.submissions.put("b", sent("bo", 1, :full))) == ["bo"]
+  expect allowed_to(state => state.edit_row("a", row => row.stage = :withdrawn)) == ["ann"]
+  expect allowed_to(state => state.edit_row("a", row => row.stage = :offered)) == ["rae", "boss"]
+  expect allowed_to(state => state.edit_row("a", row => row.manuscript.pages_read = 1))
+    == ["rae", "boss"]
+
+  expect allowed_to(state => state.submissions.put("c", sent(none, 1))) == ["boss"]
+  expect allowed_to(state => state.edit_row("old", row => row.stage = :withdrawn)) == ["boss"]
+}
+
 test "a genre that's in use isn't removed" {
-  expect broken_by(state => state.genres.remove("poetry")) == ""
-  expect broken_by(state => state.genres.remove("crime")) == "a genre that's in use isn't removed"
+  expect broken_by("boss", state => state.genres.remove("poetry")) == ""
+  expect broken_by("boss", state => state.genres.remove("crime"))
+    == "a genre that's in use isn't removed"
 }
 
 test "there are at most 50 readers and 10,000 open submissions" {
   extra = each(0, 1)
-  expect broken_by(state => for n in 0..49 + extra { state.readers.put("{n}", reader([])) })
+  expect broken_by("boss", state => for n in 0..49 + extra { state.readers.put("{n}", reader([])) })
     == if extra == 0 { "" } else { "There are too many readers." }
   expect broken_by(
-    state => for n in 0..9_998 + extra { state.submissions.put("{n}", sent(none, 1)) }
+    "boss",
+    state => for n in 0..9_998 + extra { state.submissions.put("{n}", sent(none, 1)) },
   ) == if extra == 0 { "" } else { "There are too many open submissions." }
 }

@@ -25,9 +25,13 @@ pub fn add_routes(edit router: http.Router<Text>) {
 
 data SampleForm is Json { genre: GenreName, title: Title, pages: Pages }
 
+fn SampleForm.sent_by(self, writer: Str) -> Sample {
+  Sample { writer, genre: @genre, title: @title, pages: @pages }
+}
+
 fn submit(caller: SignedIn<Text>, request: Request, form: SampleForm) -> Response {
-  sample = Sample { writer: caller.id, genre: form.genre, title: form.title, pages: form.pages }
   database.write(request, caller, (state, tx) => {
+    sample = form.sent_by(tx.user_id)
     access.check_may_submit(state, tx.user_id)
     check_length(state, sample)
     id = tx.new_id()
@@ -38,6 +42,7 @@ fn submit(caller: SignedIn<Text>, request: Request, form: SampleForm) -> Respons
     Created(views.of(id, accepted)).respond()
   }) catch e {
     refuse(request, e, (state, today) => {
+      sample = form.sent_by(caller.id)
       check_length(state, sample)
       intake.sample_reopening(state, sample, today)
     })
@@ -54,8 +59,8 @@ fn check_length(state: State, sample: Sample) {
 data FullForm is Json { pages: Pages }
 
 fn send_full(by: MaybeStaff<Text>, request: Request, id: Str, form: FullForm) -> Response {
-  viewer = access.viewer_for(by)
   database.write(request, by.caller, (state, tx) => {
+    viewer = access.viewer_in(tx)
     requested = requested_full(state, viewer, id)
     today = days.containing(tx.now)
     accepted = intake.accept_full(edit state, id, requested, form.pages, today) catch refusal {
@@ -65,7 +70,8 @@ fn send_full(by: MaybeStaff<Text>, request: Request, id: Str, form: FullForm) ->
     http.json_of(200, views.of(id, accepted))
   }) catch e {
     refuse(request, e, (state, today) => {
-      intake.full_reopening(state, requested_full(state, viewer, id), form.pages, today)
+      requested = requested_full(state, access.viewer_for(by), id)
+      intake.full_reopening(state, requested, form.pages, today)
     })
   }
 }
@@ -76,9 +82,9 @@ fn requested_full(state: State, viewer: Viewer, id: Str) -> Submission {
   found
 }
 
-fn withdraw(by: MaybeStaff<Text>, request: Request, id: Str) -> Response {
-  viewer = access.viewer_for(by)
-  database.write(request, by.caller, (state, tx) => {
+fn withdraw(caller: SignedIn<Text>, request: Request, id: Str) -> Response {
+  database.write(request, caller, (state, tx) => {
+    viewer = access.viewer_in(tx)
     var found = access.submission(state, viewer, id, :send_or_withdraw)
     if not found.move_to(:withdrawn) { fail views.wrong_stage(found) }
     state.save(id, found, days.containing(tx.now))
