@@ -60,6 +60,8 @@ Writers
   to read that much more. The room of a requested full manuscript, or of a sample that's already read
   but unanswered, never does. So if that room alone closes the intake, there's no date.
 - The expected date is when the plan finishes the pages. It's given once, on acceptance.
+- Readers choose their own genres, so any reader can come to see any submission. Other writers can
+  tell from the allowances and their own dates that pages have arrived, but not whose or what.
 - Nobody may record pages for their own submission, or answer it.
 - The earlier backlog is recorded even if it's late or has no room. Staff act for its writers.
 

@@ -47,12 +47,21 @@ pub fn check_works_here(state: State, viewer: Viewer) {
 
 pub type Action = see | read | answer | send_or_withdraw
 
+// Its writer, staff and its genre's readers. Only proofs use this, to judge `may` and the routes.
+pub spec fn is_entitled(state: State, viewer: Viewer, found: Submission) -> Bool {
+  found.writer == viewer.id
+    or viewer.is_staff
+    or (state.readers.row(viewer.id) is some(reader) and reader.genres.has(found.genre))
+}
+
 pub fn may(state: State, viewer: Viewer, found: Submission, action: Action) -> Bool {
   // Someone who is only a writer can't reach anyone else's submission.
   claim if result and not viewer.is_staff and state.readers.row(viewer.id) is none {
     found.writer == viewer.id
   }
 
+  claim if result { is_entitled(state, viewer, found) }
+  claim if action is :see { result == is_entitled(state, viewer, found) }
   claim if found.writer == viewer.id { result == (action is :see | :send_or_withdraw) }
 
   is_own = found.writer == viewer.id

@@ -5,6 +5,7 @@ import json { Json }
 import time { Date }
 import server/http { Created, Reply, Request, Response, Staff }
 import server/verbs { Verbs }
+import ./access
 import ./admission { Kind }
 import ./days
 import ./state { database }
@@ -32,6 +33,6 @@ fn enter(caller: Staff<Text>, request: Request, entry: Entry) -> Response {
     entered = Submission { writer: none, genre, title, submitted: today, stage, manuscript }
     id = tx.new_id()
     state.submissions.insert(id, entered)
-    Created(views.of(id, entered)).respond()
+    Created(views.of(state, access.viewer_in(tx), id, entered)).respond()
   })
 }

@@ -12,6 +12,7 @@ import server/saved_state
 import ./accounts
 import ./agency
 import ./backlog
+import ./privacy
 import ./readers
 import ./reading
 import ./reports

@@ -5,6 +5,7 @@ import tasks
 import server/access_test { Customer }
 import server/request_search
 import server/scenarios { Reply, TestClient, anonymous, as_user, day, kill, start, wait }
+import server/two_worlds
 
 with scenarios
 
@@ -158,8 +159,13 @@ test "allowances follow the readers' genres and absences" {
   })
 }
 
-fn submit(writer: TestClient, genre: Str = "crime", pages: Int = 50) -> Reply {
-  form = json.object().put("genre", genre).put("title", "The Long Wait").put("pages", pages)
+fn submit(
+  writer: TestClient,
+  genre: Str = "crime",
+  pages: Int = 50,
+  title: Str = "The Long Wait",
+) -> Reply {
+  form = json.object().put("genre", genre).put("title", title).put("pages", pages)
   writer.post("/submissions", form.finish())
 }
 
@@ -576,6 +582,50 @@ test "each route keeps writers apart" {
     :untested("PUT /readers/:name/genres"),
     :untested("/readers/:name/absences/:first"),
   ])
+}
+
+type Secret = title | writer | answer
+
+// The allowances and dates do show that someone has sent some pages, so each world has a
+// submission.
+test "no other writer, nor a reader of another genre, can tell what's in a submission" {
+  set_time_limit(2m)
+  secret = each(Secret.all)
+  two_worlds.run(
+    scene => with_agency((_, _) => scene()),
+    worlds => {
+      (ann, bo, cy, rae) = (sign_up("ann"), sign_up("bo"), sign_up("cy"), log_in("rae"))
+      sam = add_reader(log_in("boss"), "sam", ["poetry"], 700)
+      _ = accepted(bo)
+      earlier = accepted(ann)
+
+      reply = worlds.secretly_either(
+        owner: ann,
+        outsiders: [bo, sam, anonymous()],
+        () => match secret {
+          :title | :writer => submit(ann)
+          :answer => answer(rae, earlier, "offer")
+        },
+        () => match secret {
+          :title => submit(ann, title: "A Short Pause")
+          :writer => submit(cy)
+          :answer => answer(rae, earlier, "decline")
+        },
+      )
+
+      path = "/submissions/{reply.text_at("id")}"
+      for outsider in [bo, sam] {
+        expect outsider.get(path).status() == 404
+        expect outsider.post("{path}/withdraw", "").status() == 404
+        expect send_full(outsider, path, 400).status() == 404
+        expect read(outsider, path, 1).status() == 404
+        expect answer(outsider, path, "decline").status() == 404
+      }
+
+      worlds.also_get(["/submissions?limit=1", "/queue?limit=1"])
+    },
+    except: ["PUT /readers/:name/genres"],  // A reader may take on the genre, and then sees it.
+  )
 }
 
 // This fails if a generated request breaks a rule, causes a panic or gets a 500.

@@ -23,7 +23,11 @@ fn show_queue(by: MaybeStaff<Text>, request: Request, wanted: WantedPage) -> Sub
     access.check_works_here(state, viewer)
     open = state.submissions.all_by(it => it.open_by_due)
     page = open.page(wanted.from, wanted.limit, (id, found) => {
-      if access.may(state, viewer, found, :answer) { views.of(id, found) } else { none }
+      if access.may(state, viewer, found, :answer) {
+        views.of(state, viewer, id, found)
+      } else {
+        none
+      }
     })
 
     SubmissionPage { submissions: page.items, next: page.next }
@@ -44,7 +48,7 @@ fn record_pages(caller: SignedIn<Text>, request: Request, id: Str, form: PagesFo
     today = days.containing(tx.now)
     state.save(id, found, today)
     state.pages_read.put((tx.user_id, today), state.pages_read_on(tx.user_id, today) + form.pages)
-    http.json_of(200, views.of(id, found))
+    http.json_of(200, views.of(state, viewer, id, found))
   })
 }
 
@@ -56,6 +60,6 @@ fn answer(caller: SignedIn<Text>, request: Request, id: Str, form: AnswerForm) -
     var found = access.submission(state, viewer, id, :answer)
     if not found.move_to(form.answer.stage) { fail views.wrong_stage(found) }
     state.save(id, found, days.containing(tx.now))
-    http.json_of(200, views.of(id, found))
+    http.json_of(200, views.of(state, viewer, id, found))
   })
 }

@@ -4,10 +4,13 @@ import error
 import json { Json }
 import time { Date }
 import server/http
+import ./access { Viewer }
 import ./days
+import ./state { State }
 import ./submission { Stage, Submission }
 
-pub data SubmissionView {
+// The fields are private, so that `of` is the way to make one.
+pub type SubmissionView {
   id: Text,
   genre: Text,
   title: Text,
@@ -28,7 +31,10 @@ pub type PageSize = Int where 1 <= it <= 200
 pub data WantedPage { from: Text = "", limit: PageSize = 50 }
 pub WantedPage is http.Query
 
-pub fn of(id: Str, submission: Submission) -> SubmissionView {
+// Each route that shows a submission has to prove that its caller may see it.
+pub fn of(state: State, viewer: Viewer, id: Str, submission: Submission) -> SubmissionView {
+  proved require access.is_entitled(state, viewer, submission)
+
   manuscript = submission.manuscript
   SubmissionView {
     id,

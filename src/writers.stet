@@ -39,7 +39,7 @@ fn submit(caller: SignedIn<Text>, request: Request, form: SampleForm) -> Respons
       fail to_error(refusal)
     }
 
-    Created(views.of(id, accepted)).respond()
+    Created(views.of(state, access.viewer_in(tx), id, accepted)).respond()
   }) catch e {
     refuse(request, e, (state, today) => {
       sample = form.sent_by(caller.id)
@@ -67,7 +67,7 @@ fn send_full(by: MaybeStaff<Text>, request: Request, id: Str, form: FullForm) ->
       fail to_error(refusal)
     }
 
-    http.json_of(200, views.of(id, accepted))
+    http.json_of(200, views.of(state, viewer, id, accepted))
   }) catch e {
     refuse(request, e, (state, today) => {
       requested = requested_full(state, access.viewer_for(by), id)
@@ -88,7 +88,7 @@ fn withdraw(caller: SignedIn<Text>, request: Request, id: Str) -> Response {
     var found = access.submission(state, viewer, id, :send_or_withdraw)
     if not found.move_to(:withdrawn) { fail views.wrong_stage(found) }
     state.save(id, found, days.containing(tx.now))
-    http.json_of(200, views.of(id, found))
+    http.json_of(200, views.of(state, viewer, id, found))
   })
 }
 
@@ -117,17 +117,24 @@ fn refuse(
 }
 
 // The caller's own submissions, from the newest day back.
-fn list(caller: SignedIn<Text>, request: Request, wanted: WantedPage) -> SubmissionPage {
+fn list(by: MaybeStaff<Text>, request: Request, wanted: WantedPage) -> SubmissionPage {
+  viewer = access.viewer_for(by)
   database.read(request, state => {
-    own = state.submissions.all_by(it => it.by_writer).under(caller.id).reversed()
-    page = own.page(wanted.from, wanted.limit, (id, found) => views.of(id, found))
+    own = state.submissions.all_by(it => it.by_writer).under(by.caller.id).reversed()
+    page = own.page(wanted.from, wanted.limit, (id, found) => {
+      if access.may(state, viewer, found, :see) { views.of(state, viewer, id, found) } else { none }
+    })
+
     SubmissionPage { submissions: page.items, next: page.next }
   })
 }
 
 fn show(by: MaybeStaff<Text>, request: Request, id: Str) -> SubmissionView {
   viewer = access.viewer_for(by)
-  database.read(request, state => views.of(id, access.submission(state, viewer, id, :see)))
+  database.read(
+    request,
+    state => views.of(state, viewer, id, access.submission(state, viewer, id, :see)),
+  )
 }
 
 data LimitView { limit: Int, limit_weeks: Int, used: Int, free_on: Date? }
