@@ -56,7 +56,7 @@ null if none is in sight.
 | `POST /submissions` | members who aren't readers | `genre`, `title`, `pages` |
 | `GET /submissions` | members | their own |
 | `GET /submissions/:id` | its writer, its genre's readers, staff | |
-| `POST /submissions/:id/full` | its writer | `pages`, once it's been requested |
+| `POST /submissions/:id/full` | its writer, unless they read its genre | `pages`, once it's been requested |
 | `POST /submissions/:id/withdraw` | its writer | |
 | `GET /writers/:name/limit` | that writer, staff | how much of it is used |
 

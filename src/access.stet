@@ -26,6 +26,15 @@ pub fn check_may_submit(state: State, member: Str) {
   }
 }
 
+// The same goes for a writer who has become a reader of the genre since their sample came in.
+pub fn check_may_send_full(state: State, requested: Submission) {
+  if requested.writer is some(writer)
+      and state.readers.get(writer) is some(reader)
+      and reader.genres.has(requested.genre) {
+    fail error.forbidden("A genre's readers can't send it a manuscript.", code: "is_reader")
+  }
+}
+
 pub type Viewer { id: Text, is_staff: Bool }
 
 pub fn viewer_for(by: MaybeStaff<Text>) -> Viewer {

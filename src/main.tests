@@ -389,6 +389,24 @@ test "a full manuscript that can't be read in time is refused, and its request s
   })
 }
 
+test "a full manuscript isn't accepted on the strength of its own writer's reading" {
+  with_agency((boss, rae) => {
+    ann = sign_up("ann")
+    path = accepted(ann)
+    expect answer(rae, path, "request_full").status() == 200
+    expect boss.put("/readers/ann", `{"starting_pace":700}`).status() == 204
+    expect set_genres(ann, "ann", ["crime"]).status() == 204
+
+    // Rae has time for 1,500 pages, and Ann may not read any of these.
+    refused = send_full(ann, path, 2_000)
+    expect refused.status() == 403 and refused.text_at("error") == "is_reader"
+
+    expect set_genres(ann, "ann", ["poetry"]).status() == 204
+    expect send_full(ann, path, 2_000).text_at("error") == "no_room"
+    expect send_full(ann, path, 1_500).status() == 200
+  })
+}
+
 test "withdrawing takes pages off the queue, but doesn't give back the limit" {
   with_agency((boss, rae) => {
     ann = sign_up("ann")

@@ -79,6 +79,7 @@ fn send_full(by: MaybeStaff<Text>, request: Request, id: Str, form: FullForm) ->
 fn requested_full(state: State, viewer: Viewer, id: Str) -> Submission {
   found = access.submission(state, viewer, id, :send_or_withdraw)
   if found.stage is not :full_requested { fail views.wrong_stage(found) }
+  access.check_may_send_full(state, found)
   found
 }
 
