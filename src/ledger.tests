@@ -1,0 +1,108 @@
+// A slow, plain record of an agency, which main.tests keeps beside the server. It's written from
+// NOTES.md and shares no code with the server, so that a slip in one isn't in the other.
+//
+// There are two genres, 0 and 1, which have the terms of `add_genre`. Day 0 is a Monday.
+
+pub data Entry {
+  path: Text,
+  writer: Int?,  // It's none for the earlier backlog.
+  genre: Int,
+  stage: Text,
+  unread: Int,
+  submitted: Int,
+  received: Int,
+  due: Int,
+}
+
+pub data Shift { pages: Int = 0, had_work: Bool = false }
+
+pub data Reader {
+  starting_pace: Int,
+  genres: List<Int>,
+  genres_this_morning: List<Int>,
+  days_away: Set<Int> = Set(),
+  shifts: List<Shift> = [Shift {}],  // One for each day so far, including today.
+}
+
+pub data Ledger { today: Int = 0, weeks: Int, readers: List<Reader>, entries: List<Entry> = [] }
+
+pub fn Ledger.end_day(edit self) {
+  waited = @entries.filter(entry => entry.unread > 0 and entry.received < @today)
+  for edit reader in @readers {
+    reader.shifts[@today].had_work =
+      waited.any(entry => reader.genres_this_morning.has(entry.genre))
+    reader.shifts.push(Shift {})
+    reader.genres_this_morning = reader.genres
+  }
+
+  @today += 1
+}
+
+pub fn Ledger.waiting(self, genre: Int, due_by: Int = Int.max_value()) -> Int {
+  @entries.sum(entry => if entry.genre == genre and entry.due <= due_by { entry.unread } else { 0 })
+}
+
+pub fn Ledger.kept(self, genre: Int) -> Int {
+  50 * @entries.count(entry => entry.genre == genre and entry.stage == "sample")
+    + 500 * @entries.count(entry => entry.genre == genre and entry.stage == "full_requested")
+}
+
+pub fn Ledger.accepted_this_week(self, genre: Int) -> Int {
+  sent = @entries.filter(entry => entry.writer is not none and entry.genre == genre)
+  sent.count(entry => entry.submitted / 7 == @today / 7)
+}
+
+// A writer's samples in the four weeks up to a day.
+pub fn Ledger.used(self, writer: Int, day: Int) -> Int {
+  @entries.count(entry => entry.writer == writer and day - entry.submitted < 28)
+}
+
+pub fn Ledger.pace(self, reader: Reader) -> Int {
+  var full_days = List<Int>(), other_days = List<Int>()
+  for day in max(@today - 56, 0)..@today {
+    shift = reader.shifts[day]
+    if shift.had_work and not reader.days_away.has(day) {
+      full_days.push(shift.pages)
+    } else if shift.pages > 0 {
+      other_days.push(shift.pages)
+    }
+  }
+
+  max(weekly(reader, full_days), weekly(reader, full_days + other_days))
+}
+
+fn weekly(reader: Reader, pages: [Int]) -> Int {
+  count = max(pages.size, 14)
+  (7 * pages.sum() + reader.starting_pace * (count - pages.size)) / count
+}
+
+// The pages that a reader has time for, from now through `last`.
+fn Ledger.time_until(self, reader: Reader, last: Int) -> Int {
+  pace = @pace(reader)
+  var total = 0
+  for day in @today..=last {
+    if reader.days_away.has(day) { continue }
+    share = pace * (day + 1) / 7 - pace * day / 7
+    total += if day == @today { max(share - reader.shifts[day].pages, 0) } else { share }
+  }
+
+  total
+}
+
+// This looks for no plan. By Hall's theorem there is one unless, for some cut-off in each genre,
+// more is due by then than their readers have time for.
+pub fn Ledger.can_keep_up(self, with_kept_room: Bool) -> Bool {
+  promised = @today + 7 * @weeks
+  cut_offs = [Int.min_value(), promised] + @entries.map(entry => entry.due)
+  cut_offs.all(first => cut_offs.all(second => {
+    by_genre = [first, second]
+    due = [0, 1].sum(genre => {
+      kept = if with_kept_room and promised <= by_genre[genre] { @kept(genre) } else { 0 }
+      @waiting(genre, by_genre[genre]) + kept
+    })
+
+    due <= @readers.sum(reader => {
+      @time_until(reader, reader.genres.map(genre => by_genre[genre]).max() else -1)
+    })
+  }))
+}
