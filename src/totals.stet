@@ -70,8 +70,6 @@ proof fn same_sum<T: Exact>(some_items: [T], items: [T], amount: fn(T) -> Int) {
   decreases some_items.size
 
   if some_items.last() is some(last) and items.find(last) is some(at) {
-    distinct_without(items, at, item => item)
-    sum_without(items, at, amount)
     same_sum(some_items[..some_items.size - 1], items.without(at), amount)
   }
 }
