@@ -43,6 +43,18 @@ test "reading frees the room that unread samples keep, but not stalled room" {
   expect estimate(outlook, sample, monday + 1) is none
 }
 
+test "a shared reader's other genre delays the reopening, or with stalled room prevents it" {
+  var outlook = agency(2, [reader([0, 1], 700)])
+  outlook.waiting = [Batch { genre: 1, due: 14, pages: 1_000 }]
+  outlook.genres[1].kept_pages = 700
+  outlook.genres[1].stalled_pages = 700
+  expect estimate(outlook, sample, monday + 1) == monday + 3
+
+  outlook.genres[1].kept_pages = 1_401
+  outlook.genres[1].stalled_pages = 1_401
+  expect estimate(outlook, sample, monday + 1) is none
+}
+
 test "there's no estimate for a genre without readers, or for more than fits in the promise" {
   expect estimate(agency(2, [reader([1], 700)]), sample, monday + 1) is none
 
