@@ -9,9 +9,10 @@
   if its pages can't be read in time. It may use the room that was kept for full manuscripts, and
   the request stays open.
 - **May readers share a manuscript?** SPEC.md assigns pages and not manuscripts, so they may.
-- **Should a writer with pages waiting be able to become a reader of that genre?** They can today. They
-  may not read their own pages, but the plan counts on every reader of a genre, so it can give them
-  those pages, and rule 1 then overstates the room until someone else has read or answered them.
+- **Should a writer with pages waiting be able to become a reader of that genre?** They can today.
+  They may not read their own pages, but the plan counts on every reader of a genre, so it can give
+  them those pages, and rule 1 then overstates the room until someone else has read or answered
+  them.
 
 ## Rules that must always hold
 1. My submission is accepted only if it, and everything else that's waiting, can be read on time by
@@ -27,8 +28,8 @@
 
 ## Other rules
 Time and pace
-- Days are in UTC, and weeks start on Monday. The policy starts as an answer in 8 weeks, and 3 samples
-  for each writer in 26 weeks. Changing it moves no date that was promised.
+- Days are in UTC, and weeks start on Monday. The policy starts as an answer in 8 weeks, and 3
+  samples for each writer in 26 weeks. Changing it moves no date that was promised.
 - A reader's pace is their average over the 56 days before today, counting the days when they were
   present and pages in their genres waited all day. Other days' pages can raise it but not lower it.
 - With fewer than 14 such days, the starting pace stands in for the missing ones. So it also comes
@@ -45,8 +46,8 @@ Allowances
   samples.
 - Allowances are worked out afresh on each request, so they can change during a week. They count
   every sample at its genre's longest, and unused places don't carry over.
-- Together they take at most one week's reading, averaged over the weeks of the promise. A genre whose
-  readers need more than a week for one sample can still take one, if it can be read in time.
+- Together they take at most one week's reading, averaged over the weeks of the promise. A genre
+  whose readers need more than a week for one sample can still take one, if it can be read in time.
 - Genres get equal numbers of samples as far as their readers allow, and take turns by the week to
   win a tie.
 
@@ -59,14 +60,15 @@ Writers
 - A reopening estimate supposes that readers keep their pace, answer each sample as they finish it,
   and that nothing else arrives. It holds no place. It tries the rest of the first possible week, and
   then each Monday for a year.
-- In an estimate, the room that an unread sample keeps comes free once its readers would have had time
-  to read that much more. The room of a requested full manuscript, or of a sample that's already read
-  but unanswered, never does. So if that room alone closes the intake, there's no date.
+- In an estimate, the room that an unread sample keeps comes free once its readers would have had
+  time to read that much more. The room of a requested full manuscript, or of a sample that's
+  already read but unanswered, never does. So if that room alone closes the intake, there's no date.
 - The expected date is when the plan finishes the pages. It's given once, on acceptance.
 - Readers choose their own genres, so any reader can come to see any submission. Other writers can
   tell from the allowances and their own dates that pages have arrived, but not whose or what.
 - Nobody may record pages for their own submission, or answer it.
-- A writer can't send their full manuscript while they're a reader of its genre. The request stays open.
+- A writer can't send their full manuscript while they're a reader of its genre. The request stays
+  open.
 - The earlier backlog is recorded even if it's late or has no room. Staff act for its writers.
 
 Sizes

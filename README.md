@@ -65,30 +65,56 @@ The two lists of submissions take `?limit=`, and `?from=` with the last reply's 
 
 ## How sure it is
 
-**Checked on every call,** by a check that's proved to pass exactly the sound plans:
-- A manuscript is accepted only with a plan that gives every waiting page to a reader of its genre by
-  its date, and promises no reader's day twice. For a sample, the plan also leaves all the room that's
-  kept for full manuscripts.
+The rules' numbers are those in NOTES.md. The proofs take the store and sign-in at their word, and
+most say nothing of a request that panics, which saves nothing.
+
+**Checked at run time,** by a check that's proved to pass exactly the sound plans:
+- A manuscript is accepted only with a plan that gives every waiting page to a reader of its genre
+  by its date, and promises no reader's day twice. For a sample, the plan also leaves all the room
+  that's kept for full manuscripts (rules 1, 2 and 5). That's checked on admission, and again on
+  every saved change, whichever route made it. The earlier backlog is exempt.
 - All the genres' remaining allowances fit in one such plan together.
 
-Checked on every saved change: no writer goes over their limit.
+Each saved change is also checked for the limits on genres, readers and open submissions, and for
+removing a genre that's in use.
 
-**Proved:**
-- A refusal changes no stored data, so it can't use a writer's limit.
-- A sample is accepted only while its genre has allowance left, and is expected no later than it's
-  due.
-- No route can remove a submission, change its writer or move its date. A full manuscript gets a date
-  of its own.
+**Proved for every route:**
+- No sample takes a writer over their limit, or a genre over the allowance that it had left (rule 4).
+  How large that allowance should be is only tested.
+- A writer's submission starts as a sample, dated today and no longer than its genre allows. Every
+  accepted manuscript starts unread, is due in the policy's weeks, and is expected no later.
+- No submission is removed, and its writer, genre and title never change. Nor do a manuscript's
+  length and dates, until the requested full manuscript takes its place with its own (rule 6).
+- Only its writer sends or withdraws a submission, or staff for the earlier backlog. Any other change
+  is made by staff or a reader of its genre, and never by its writer (rule 7).
+- A submission is shown only to its writer, staff and its genre's readers (rule 7). That covers every
+  reply that's made by `views.of`, as all of today's are. A route that copied a title into a reply of
+  its own would be left to the tests.
+
+**Proved of the functions that the routes call:**
+- Plans start from every stored submission's unread pages and kept room, each counted once, and from
+  each stored reader once, with their absences, today's pages and no genre that isn't theirs. A
+  writer's count and a week's count have every stored sample that they should, and no other.
 - A plan is offered nothing on a day that the reader is away, and no more than the day's share of
-  their pace.
-- The test for access gives someone who is only a writer no submission but their own. That every
-  route asks it is only tested.
+  their pace. The pace itself is mostly only tested.
+- A refusal changes no stored data, so it can't use a writer's limit (rule 3).
+- A sample is refused for the limit exactly when its writer has used that up. Otherwise a sample or a
+  full manuscript is accepted exactly when admission finds room.
+- Looking up an id gives the same row or refusal whether or not a submission that the caller may not
+  see exists.
 
 **Only tested:**
-- Gathering the waiting pages, the kept room, the readers' history and a writer's count from the
-  stored rows, and most of the pace estimate.
-- That a plan is found whenever there is one, which is compared with a library's maximum flow.
-- The sizes and fairness of the allowances, the expected date and the reopening estimate.
+- That admission finds room whenever there is some. The search for a plan is compared with a
+  library's maximum flow.
+- Gathering the readers' history, and most of the pace estimate. Over months of generated requests,
+  the paces, counts and acceptances are compared with a plain ledger that shares no code with them.
+- The sizes and fairness of the allowances, and the expected date.
+- The reopening estimate. Where each genre has one reader, it's compared with what then happens to
+  the stored queue, including when kept room closes the intake. With shared readers it has one
+  example.
+- That no other reply, count or cursor tells another writer a submission's title, its writer, or
+  whether it had an offer or was declined. Timing isn't tested.
+- Who may see or edit a reader's record, a writer's limit and the agency's terms.
 - That readers who keep their pace and follow the plan are never late, over six simulated weeks.
 - Simultaneous requests, crashes and disk faults, and the built server at its largest size. There an
   acceptance took about 40 ms, and the longest search for a reopening date about half a second.
