@@ -306,6 +306,19 @@ test "a writer who becomes a reader can't answer their own submission" {
   })
 }
 
+test "nothing is accepted while the only reader left for some pages is their own writer" {
+  with_agency((boss, _) => {
+    ann = sign_up("ann")
+    _ = accepted(ann)
+    expect boss.put("/readers/ann", `{"starting_pace":700}`).status() == 204
+    _ = set_genres(ann, "ann", ["crime"])
+    expect boss.delete("/readers/rae").status() == 204
+
+    expect boss.get("/capacity").int_at("genres.0.pages_at_risk") == 50
+    expect submit(sign_up("bo")).text_at("error") == "no_room"
+  })
+}
+
 test "pages that were read today aren't promised again" {
   with_agency((_, rae) => {
     ann = sign_up("ann")
