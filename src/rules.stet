@@ -81,6 +81,11 @@ pub State is saved_state.Stored {
       proved require is_within_allowances(before, after, today)
     }
 
+    // Plans count on every reader of a genre, so this is what makes each of them a suitable one.
+    if not tx.skips_proof {
+      proved require if nobody_reads_own_pages(before) { nobody_reads_own_pages(after) }
+    }
+
     by_right_person = submissions.all_changes(before.submissions, (_, was, now) => {
       may_make(before, tx.user_id, tx.role >= staff_role, was, now)
     })
@@ -196,6 +201,20 @@ spec fn is_within_allowances(before: State, after: State, today: Day) -> Bool {
 fn places_left(state: State, genre: Str, today: Day) -> Int {
   allowances.remaining(snapshot.outlook(state, today))[snapshot.genre_position(state, genre)]
 }
+
+// No pages wait in a genre that their own writer reads.
+spec fn nobody_reads_own_pages(state: State) -> Bool {
+  every id: Text {
+    if state.submissions.row(id) is some(sent)
+        and sent.waiting_pages() > 0
+        and sent.writer is some(writer)
+        and state.readers.row(writer) is some(reader) {
+      not reader.genres.has(sent.genre)
+    }
+  }
+}
+
+pub proof fn nobody_reads_own_pages_at_first() { claim nobody_reads_own_pages(State {}) }
 
 fn is_within_limit(state: State, writer: Str, today: Day) -> Bool {
   usage = state.usage(writer, today)
