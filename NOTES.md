@@ -9,10 +9,6 @@
   if its pages can't be read in time. It may use the room that was kept for full manuscripts, and
   the request stays open.
 - **May readers share a manuscript?** SPEC.md assigns pages and not manuscripts, so they may.
-- **Should a writer with pages waiting be able to become a reader of that genre?** They can today.
-  They may not read their own pages, but the plan counts on every reader of a genre, so it can give
-  them those pages, and rule 1 then overstates the room until someone else has read or answered
-  them.
 
 ## Rules that must always hold
 1. My submission is accepted only if it, and everything else that's waiting, can be read on time by
@@ -68,7 +64,7 @@ Writers
   tell from the allowances and their own dates that pages have arrived, but not whose or what.
 - Nobody may record pages for their own submission, or answer it.
 - A writer can't send their full manuscript while they're a reader of its genre. The request stays
-  open.
+  open. Nor can a reader take on a genre while their own pages wait in it (409 `own_pages`).
 - The earlier backlog is recorded even if it's late or has no room. Staff act for its writers.
 
 Sizes

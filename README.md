@@ -87,6 +87,8 @@ removing a genre that's in use.
   length and dates, until the requested full manuscript takes its place with its own (rule 6).
 - Only its writer sends or withdraws a submission, or staff for the earlier backlog. Any other change
   is made by staff or a reader of its genre, and never by its writer (rule 7).
+- Nobody comes to read a genre in which their own pages are waiting, so a plan never counts on a
+  writer to read their own (rule 1).
 - A submission is shown only to its writer, staff and its genre's readers (rule 7). That covers every
   reply that's made by `views.of`, as all of today's are. A route that copied a title into a reply of
   its own would be left to the tests.

@@ -35,6 +35,21 @@ pub fn check_may_send_full(state: State, requested: Submission) {
   }
 }
 
+// Nor may a writer take on a genre while their own pages are waiting in it.
+pub fn check_may_take_on(state: State, member: Str, genres: [Text]) {
+  claim fails == any id: Text {
+    state.submissions.row(id) is some(sent)
+      and sent.writer == member
+      and sent.waiting_pages() > 0
+      and genres.has(sent.genre)
+  }
+
+  own = state.submissions.all_by(it => it.by_writer).under(member).to_map()
+  if own.any((_, sent) => sent.waiting_pages() > 0 and genres.has(sent.genre)) {
+    fail error.conflict("The reader's own pages are waiting in that genre.", code: "own_pages")
+  }
+}
+
 pub type Viewer { id: Text, is_staff: Bool }
 
 pub fn viewer_for(by: MaybeStaff<Text>) -> Viewer {

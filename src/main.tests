@@ -296,11 +296,18 @@ test "a reader records pages and answers, which takes a submission off the queue
   })
 }
 
-test "a writer who becomes a reader can't answer their own submission" {
-  with_agency((boss, _) => {
+test "a writer takes on a genre only once their own pages are read, and can't answer those" {
+  with_agency((boss, rae) => {
     ann = sign_up("ann")
     path = accepted(ann)
     expect boss.put("/readers/ann", `{"starting_pace":700}`).status() == 204
+    expect set_genres(ann, "ann", ["poetry"]).status() == 204
+    for client in [ann, boss] {
+      refused = set_genres(client, "ann", ["crime", "poetry"])
+      expect refused.status() == 409 and refused.text_at("error") == "own_pages"
+    }
+
+    expect read(rae, path, 50).status() == 200
     expect set_genres(ann, "ann", ["crime"]).status() == 204
     expect answer(ann, path, "offer").status() == 403 and read(ann, path, 1).status() == 403
   })

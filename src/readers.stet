@@ -107,6 +107,7 @@ fn set_genres(by: MaybeStaff<Text>, request: Request, name: Str, form: GenresFor
   database.write(request, by.caller, (state, tx) => {
     var reader = error.found(state.readers.get(id))
     for genre in genres { _ = state.genre(genre) }
+    access.check_may_take_on(state, id, genres)
 
     today = days.containing(tx.now)
     if not state.former_genres.has((id, today)) {
