@@ -893,3 +893,44 @@ test "over some months, the server agrees with a plain ledger" (seed: u64) {
     }
   })
 }
+
+test "a sample isn't expected after a backlog that's due later than it is" {
+  with_agency((boss, rae) => {
+    expect enter_backlog(boss, "full", 1_000, "2027-08-01").status() == 201
+    reply = submit(sign_up("ann"))
+    expect rae.get("/readers/rae").json_at("plan.0")
+      == `{"on":"2027-03-01","genre":"crime","due_on":"2027-03-15","pages":50}`
+    expect reply.text_at("expected_on") == "2027-03-01"
+  })
+}
+
+test "the plan doesn't put a day's later samples ahead of one in another genre" {
+  with_agency((_, rae) => {
+    expect set_genres(rae, "rae", ["crime", "poetry"]).status() == 204
+    ann = sign_up("ann")
+    for genre in ["crime", "poetry"] {
+      expect submit(ann, genre).text_at("expected_on") == "2027-03-01"
+    }
+
+    for _ in 0..2 { expect submit(ann).text_at("expected_on") == "2027-03-02" }
+    reader = rae.get("/readers/rae")
+    expect [0, 1, 2].map(at => reader.json_at("plan.{at}")) == [
+      `{"on":"2027-03-01","genre":"crime","due_on":"2027-03-15","pages":50}`,
+      `{"on":"2027-03-01","genre":"poetry","due_on":"2027-03-15","pages":50}`,
+      `{"on":"2027-03-02","genre":"crime","due_on":"2027-03-15","pages":100}`,
+    ]
+  })
+}
+
+test "a full manuscript queues behind the samples that came before it" {
+  with_agency((_, rae) => {
+    ann = sign_up("ann")
+    path = accepted(ann)
+    expect answer(rae, path, "request_full").status() == 200
+    expect submit(sign_up("bo")).text_at("expected_on") == "2027-03-01"
+    expect send_full(ann, path, 1_000).text_at("expected_on") == "2027-03-11"
+
+    queue = rae.get("/queue")
+    expect [0, 1].map(at => queue.text_at("submissions.{at}.stage")) == ["sample", "full"]
+  })
+}
