@@ -59,6 +59,8 @@ Writers
 - In an estimate, the room that an unread sample keeps comes free once its readers would have had
   time to read that much more. The room of a requested full manuscript, or of a sample that's
   already read but unanswered, never does. So if that room alone closes the intake, there's no date.
+- The queue goes by the promised date, and then by when each manuscript arrived. So does the plan,
+  except where pages have to make way for others to be on time.
 - The expected date is when the plan finishes the pages. It's given once, on acceptance.
 - Readers choose their own genres, so any reader can come to see any submission. Other writers can
   tell from the allowances and their own dates that pages have arrived, but not whose or what.

@@ -30,15 +30,18 @@ pub fn expected_day(outlook: Outlook, arrival: Arrival) -> Day? {
     allowances.remaining(outlook)[arrival.genre] > 0
   }
 
-  var batches = outlook.waiting
-    + [Batch { genre: arrival.genre, due: outlook.days_to_answer(), pages: arrival.pages }]
+  (genre, due, calendars) = (arrival.genre, outlook.days_to_answer(), outlook.calendars())
+  batches = outlook.waiting + [Batch { genre, due, pages: arrival.pages }]
   if arrival.kind is :sample {
-    if allowances.remaining(outlook)[arrival.genre] <= 0 { return none }
-    batches += outlook.with_room_for_sample(arrival.genre).kept()
+    _ = try planner.find_plan(calendars, batches + outlook.with_room_for_sample(genre).kept())
+    if allowances.remaining(outlook)[genre] <= 0 { return none }
   }
 
-  plan = try planner.find_plan(outlook.calendars(), batches)
-  last = plan.filter(work => work.batch == outlook.waiting.size).max_by(work => work.day)
-    else panic("a plan reads every batch")
+  // This is the plan that readers will be shown, which has no kept room. It gives them a genre and
+  // a date, and the new pages are the last in line of those.
+  plan = try planner.find_plan(calendars, batches)
+  in_line =
+    plan.filter(work => batches[work.batch].genre == genre and batches[work.batch].due == due)
+  last = in_line.max_by(work => work.day) else panic("a plan reads every batch")
   outlook.today + last.day
 }

@@ -65,6 +65,7 @@ pub fn accept_full(
   id: Str,
   requested: Submission,
   pages: Pages,
+  arrival_id: Str,
   today: Day,
 ) -> Submission {
   require requested.stage is :full_requested
@@ -92,7 +93,8 @@ pub fn accept_full(
 
   claim if succeeds { result.manuscript.expected == expected } else { expected is none }
 
-  manuscript = admit(state, full_arrival(state, requested, pages), today)
+  admitted = admit(state, full_arrival(state, requested, pages), today)
+  manuscript = Manuscript { ..admitted, arrival_id }
   accepted = Submission { ..requested, stage: :full, manuscript }
   state.save(id, accepted, today)
   accepted

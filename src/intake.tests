@@ -45,7 +45,7 @@ fn carry_out(
   edit rng: random.Rng,
 ) {
   var left = pages
-  for id in state.submissions.all_with_key(it => it.open_by_due, due).keys() {
+  for id in state.submissions.all_by(it => it.open_by_due).under(due).keys() {
     var found = state.submissions.get(id) else panic("it was just listed")
     count = min(left, found.waiting_pages())
     if found.genre != genre or count == 0 { continue }
@@ -90,7 +90,8 @@ test "under a flood of submissions, readers who keep their pace are never late" 
   for today in monday..monday + 42 {
     for (id, found) in state.submissions.all_by(it => it.open_by_due).to_list() {
       if found.stage is :full_requested {
-        _ = accept_full(edit state, id, found, 200 + rng.below(200), today) catch _ { continue }
+        pages = 200 + rng.below(200)
+        _ = accept_full(edit state, id, found, pages, "{today}", today) catch _ { continue }
       }
     }
 
@@ -148,7 +149,8 @@ fn add_backlog(edit state: State, edit rng: random.Rng) {
 fn send_any(edit state: State, new_id: Str, edit rng: random.Rng) -> Text? {
   requests = state.submissions.all().to_list().filter(((_, row)) => row.stage is :full_requested)
   if rng.below(3) == 0 and requests.first() is some((id, requested)) {
-    _ = accept_full(edit state, id, requested, 1 + rng.below(300), monday) catch _ { return none }
+    pages = 1 + rng.below(300)
+    _ = accept_full(edit state, id, requested, pages, new_id, monday) catch _ { return none }
     return id
   }
 

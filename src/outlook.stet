@@ -16,7 +16,7 @@ pub data Outlook {
   response_weeks: Weeks,
   genres: List<GenreLoad>,
   readers: List<Capacity>,
-  waiting: List<Batch>,  // The unread pages, in the order of their dates.
+  waiting: List<Batch>,  // Each manuscript's unread pages, in the queue's order.
 }
 
 // What arrives today is due in this many days.

@@ -40,8 +40,8 @@ pub fn Planner.for_one_period(calendars: [Calendar], genre_count: Size) -> Plann
   Planner(calendars, List.filled_by(genre_count, genre => Batch { genre, due: 0, pages: 0 }))
 }
 
-// Returns a plan for all of the batches, or none if there isn't one. If they're in the order of
-// their dates, it reads them in about that order.
+// Returns a plan for all of the batches, or none if there isn't one. It reads them in about the
+// order of their dates, and then of their positions.
 pub fn find_plan(calendars: [Calendar], batches: [Batch]) -> List<Assignment>? {
   claim if result is some(plan) { is_sound(calendars, batches, plan) }
 
@@ -53,9 +53,12 @@ pub fn find_plan(calendars: [Calendar], batches: [Batch]) -> List<Assignment>? {
   plan
 }
 
-// Places each batch's pages, and stops with false at the first batch that doesn't fit.
+// Places each batch's pages, with the earliest due first, and stops with false at the first batch
+// that doesn't fit.
 pub fn Planner.place_all(edit self) -> Bool {
-  for batch in 0..@batches.size {
+  var in_order = List.filled_by(@batches.size, batch => Size(batch))
+  in_order.sort_by_int(batch => @batches[batch].due)
+  for batch in in_order {
     pages = @batches[batch].pages
     if @place(batch, pages) < pages { return false }
   }

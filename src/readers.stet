@@ -87,14 +87,17 @@ fn show(by: MaybeStaff<Text>, request: Request, name: Str) -> ReaderView {
 // One reader's part of the plan. It's none if no plan reads everything in time.
 fn plan_for(outlook: Outlook, reader: Size, genre_names: [Text]) -> List<PlannedReading>? {
   plan = try planner.find_plan(outlook.calendars(), outlook.waiting)
-  plan.filter(work => work.reader == reader).map(work => {
+  var totals = Map<(Size, Size, Int), Int>()
+  for work in plan.filter(work => work.reader == reader) {
     batch = outlook.waiting[work.batch]
-    PlannedReading {
-      on: days.date(outlook.today + work.day),
-      genre: genre_names[batch.genre],
-      due_on: days.date(outlook.today + batch.due),
-      pages: work.pages,
-    }
+    totals.get_or_insert((work.day, batch.genre, batch.due), 0) += work.pages
+  }
+
+  totals.map(((day, genre, due), pages) => PlannedReading {
+    on: days.date(outlook.today + day),
+    genre: genre_names[genre],
+    due_on: days.date(outlook.today + due),
+    pages,
   })
 }
 

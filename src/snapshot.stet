@@ -85,9 +85,8 @@ fn workload(state: State, edit busy: BusyDays, today: Day) -> (List<GenreLoad>, 
     accepted_this_week: state.accepted_in_week(name, today),
   })
 
-  // The ids are in the order of the dates, and the Map keeps that order.
   ids = state.open_ids()
-  var unread = Map<(Size, Day), Int>()
+  var waiting = List<Batch>()
   for done, id in ids {
     invariant loads.size == genres.size
     invariant every at, (name, terms) in genres {
@@ -98,7 +97,7 @@ fn workload(state: State, edit busy: BusyDays, today: Day) -> (List<GenreLoad>, 
 
     invariant every at, (name, _) in genres {
       every due: Day {
-        unread.entry_list().sum(entry => if entry.key == (at, due) { entry.value } else { 0 })
+        pages_due(waiting, at, due - today)
           == state.total_of(ids[..done], row => unread_part(row, name, due))
       }
     }
@@ -108,7 +107,7 @@ fn workload(state: State, edit busy: BusyDays, today: Day) -> (List<GenreLoad>, 
     kept_pages = open.kept_pages(loads[genre].terms)
     loads[genre].kept_pages += kept_pages
     if open.waiting_pages() > 0 {
-      unread.get_or_insert((genre, open.manuscript.due), 0) += open.waiting_pages()
+      waiting.push(Batch { genre, due: open.manuscript.due - today, pages: open.waiting_pages() })
       busy.add_wait(open.genre, open.manuscript.received, today)
     } else {
       loads[genre].stalled_pages += kept_pages
@@ -129,8 +128,6 @@ fn workload(state: State, edit busy: BusyDays, today: Day) -> (List<GenreLoad>, 
     state.rest_add_nothing(ids, row => unread_part(row, name, due))
   }
 
-  waiting = unread.entry_list()
-    .map(entry => Batch { genre: entry.key.0, due: entry.key.1 - today, pages: entry.value })
   (loads, waiting)
 }
 

@@ -24,8 +24,11 @@ test "an outlook has the unread pages by date, the kept room and the week's coun
   add(edit state, "crime", :withdrawn, monday + 1)
 
   seen = outlook(state, monday + 2)
-  expect seen.waiting
-    == [Batch { genre: 0, due: -8, pages: 50 }, Batch { genre: 1, due: 12, pages: 80 }]
+  expect seen.waiting == [
+    Batch { genre: 0, due: -8, pages: 50 },
+    Batch { genre: 1, due: 12, pages: 50 },
+    Batch { genre: 1, due: 12, pages: 30 },
+  ]
   expect seen.genres.map(load => (load.kept_pages, load.accepted_this_week)) == [(500, 1), (150, 2)]
   expect seen.genres.map(load => load.stalled_pages) == [500, 50]
 }

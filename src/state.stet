@@ -27,16 +27,16 @@ pub data Reader {
 }
 
 pub data SubmissionIndexes {
-  open_by_due: store.Index<Day>,
+  open_by_due: store.Index<(Day, Text)>,  // the queue: by date, and then by arrival
   open_by_genre: store.Index<Text>,
   by_week: store.Index<(Text, Day)>,    // by genre, and the Monday of the week that it came in
   by_writer: store.Index<(Text, Day)>,  // by writer, and the day that it came in
 }
 
 pub SubmissionIndexes is store.Indexes<Text, Submission> {
-  fn add_keys(edit self, _id: Text, submission: Submission) {
+  fn add_keys(edit self, id: Text, submission: Submission) {
     if submission.stage.is_open {
-      @open_by_due.add(submission.manuscript.due)
+      @open_by_due.add((submission.manuscript.due, submission.manuscript.arrival_id else id))
       @open_by_genre.add(submission.genre)
     }
 
@@ -76,7 +76,7 @@ pub fn State.is_genre_in_use(self, name: Str) -> Bool {
     or @submissions.count_by(it => it.open_by_genre, name) > 0
 }
 
-// The open submissions, in the order of their dates. The store doesn't claim that an index gives a
+// The open submissions, in the queue's order. The store doesn't claim that an index gives a
 // row only once, so they go through a Set.
 pub fn State.open_ids(self) -> List<Text> {
   claim result.all_distinct(id => id)

@@ -33,6 +33,10 @@ pub data Manuscript {
   received: Day,
   due: Day,        // The promise.
   expected: Day?,  // The estimate that was given on acceptance.
+
+  // Ids sort by when they were made, so this is its place among those that are due on the same day.
+  // It's none if the manuscript came with its submission, whose own id then serves.
+  arrival_id: Text? = none,
 } where pages_read <= pages
 
 pub data Submission {

@@ -62,8 +62,15 @@ fn send_full(by: MaybeStaff<Text>, request: Request, id: Str, form: FullForm) ->
   database.write(request, by.caller, (state, tx) => {
     viewer = access.viewer_in(tx)
     requested = requested_full(state, viewer, id)
-    today = days.containing(tx.now)
-    accepted = intake.accept_full(edit state, id, requested, form.pages, today) catch refusal {
+    (arrival_id, today) = (tx.new_id(), days.containing(tx.now))
+    accepted = intake.accept_full(
+      edit state,
+      id,
+      requested,
+      form.pages,
+      arrival_id,
+      today,
+    ) catch refusal {
       fail to_error(refusal)
     }
 
