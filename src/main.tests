@@ -444,8 +444,14 @@ test "withdrawing takes pages off the queue, but doesn't give back the limit" {
   })
 }
 
-fn enter_backlog(staff: TestClient, kind: Str, pages: Int, due_on: Str) -> Reply {
-  form = json.object().put("genre", "crime").put("title", "Old").put("kind", kind)
+fn enter_backlog(
+  staff: TestClient,
+  kind: Str,
+  pages: Int,
+  due_on: Str,
+  genre: Str = "crime",
+) -> Reply {
+  form = json.object().put("genre", genre).put("title", "Old").put("kind", kind)
   staff.post("/backlog", form.put("pages", pages).put("due_on", due_on).finish())
 }
 
@@ -932,5 +938,22 @@ test "a full manuscript queues behind the samples that came before it" {
 
     queue = rae.get("/queue")
     expect [0, 1].map(at => queue.text_at("submissions.{at}.stage")) == ["sample", "full"]
+  })
+}
+
+test "where genres share a reader, the intake reopens on the day that was estimated" {
+  with_agency((boss, rae) => {
+    (ann, sam) = (sign_up("ann"), add_reader(boss, "sam", ["crime", "poetry"], 700))
+    crime = enter_backlog(boss, "full", 1_400, "2027-03-14").text_at("id")
+    poetry = enter_backlog(boss, "full", 1_500, "2027-03-15", "poetry").text_at("id")
+    refused = submit(ann, "poetry")
+
+    // The crime is due first, but the poetry needs all of Sam's time.
+    expect sam.get("/readers/sam").text_at("plan.0.genre") == "poetry"
+    expect read(sam, "/submissions/{poetry}", 100).status() == 200
+    expect read(rae, "/submissions/{crime}", 100).status() == 200
+    wait(day)
+    _ = accepted(ann, "poetry")
+    expect refused.text_at("reopens_on") == "2027-03-02"
   })
 }
