@@ -275,3 +275,64 @@ test "where samples keep room too, a writer who comes back on the day is accepte
     expect accept_sample(edit state, "new", hopeful, day) succeeds
   }
 }
+
+// Readers share genres, and have about as much waiting as they can read in time.
+fn full_agency(edit rng: random.Rng) -> State {
+  var state = random_agency(edit rng)
+  for name in genre_names {
+    state.genres.put(name, Genre { sample_pages: 50, full_pages: 300, full_percent: 0 })
+  }
+
+  for number in 0..30 {
+    (id, due) = (number.zero_pad(2), monday + rng.below(22))
+    state.submissions.insert(id, Submission {
+      writer: none,
+      genre: genre_names[rng.below(3)],
+      title: "A",
+      submitted: monday,
+      stage: :full,
+      manuscript: Manuscript { pages: 1 + rng.below(400), received: monday, due, expected: none },
+    })
+
+    outlook = snapshot.outlook(state, monday)
+    if planner.find_plan(outlook.calendars(), outlook.waiting) is none {
+      state.submissions.remove(id)
+    }
+  }
+
+  state
+}
+
+// The readers keep their pace, and follow the plan that they're given on `first`.
+fn follow_plan(edit state: State, first: Day, last: Day, edit rng: random.Rng) {
+  outlook = snapshot.outlook(state, first)
+  plan = planner.find_plan(outlook.calendars(), outlook.waiting) else panic("it's on time")
+  for work in plan.filter(work => first + work.day <= last) {
+    batch = outlook.waiting[work.batch]
+    carry_out(edit state, genre_names[batch.genre], first + batch.due, work.pages, last, edit rng)
+  }
+
+  for (id, reader) in state.readers.all().to_list() {
+    for day in first..=last {
+      is_away = reader.absences.any(absence => absence.first <= day <= absence.last)
+      if not is_away { state.pages_read.put((id, day), reader.starting_pace / 7) }
+    }
+  }
+}
+
+test "where readers follow a shared plan, an estimate is the day that it reopens" (seed: u64) {
+  var rng = random.new(seed)
+  var state = full_agency(edit rng), today = monday
+  estimate = sample_reopening(state, hopeful, monday)
+
+  // The writer comes back every day this week, and then on each Monday.
+  while today < monday + 7 * 12 {
+    next = today + if today < monday + 7 { 1 } else { 7 }
+    follow_plan(edit state, today, next - 1, edit rng)
+    today = next
+    _ = accept_sample(edit state, "new", hopeful, today) catch _ { continue }
+    break
+  }
+
+  expect state.submissions.has("new") and estimate == today
+}

@@ -74,3 +74,22 @@ test "looking ahead never reads more than the readers can" (seed: u64) {
 fn workload(outlook: Outlook) -> Int {
   (outlook.waiting + outlook.kept()).sum(batch => batch.pages)
 }
+
+test "looking ahead never has an agency that's on time fall behind" (seed: u64) {
+  var outlook = random_agency(seed)
+  if not is_on_time(outlook) { return }
+
+  // This leaves no time to spare in one genre, which is when the order of reading matters.
+  outlook.waiting.push(Batch { genre: 0, due: 21, pages: 0 })
+  var filled = Planner(outlook.calendars(), outlook.waiting)
+  expect filled.place_all()
+  last = outlook.waiting.size - 1
+  outlook.waiting[last].pages = filled.place(last, 1_000_000)
+
+  read_until(edit outlook, outlook.today + each(1, 7))
+  expect is_on_time(outlook)
+}
+
+fn is_on_time(outlook: Outlook) -> Bool {
+  planner.find_plan(outlook.calendars(), outlook.waiting) is not none
+}
