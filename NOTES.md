@@ -53,9 +53,9 @@ Writers
   Full manuscripts and the earlier backlog count toward neither.
 - If both the writer's limit and the room would refuse a sample, the refusal is `writer_limit`. Its
   date allows for both.
-- A reopening estimate supposes that readers keep their pace, answer each sample as they finish it,
-  and that nothing else arrives. It holds no place. It tries the rest of the first possible week, and
-  then each Monday for a year.
+- A reopening estimate supposes that readers keep their pace, follow the plan (or the queue, while
+  there's no plan) and answer each sample as they finish it, and that nothing else arrives. It holds
+  no place. It tries the rest of the first possible week, and then each Monday for a year.
 - In an estimate, the room that an unread sample keeps comes free once its readers would have had
   time to read that much more. The room of a requested full manuscript, or of a sample that's
   already read but unanswered, never does. So if that room alone closes the intake, there's no date.

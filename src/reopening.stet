@@ -25,18 +25,19 @@ pub fn estimate(take outlook: Outlook, arrival: Arrival, first: Day) -> Day? {
   none
 }
 
-// Moves an outlook on to the start of a later day. The readers take the waiting pages in the order
-// of their dates, late or not. Those samples may lead to requests, so their kept room only comes
-// free as the readers would have had time for it. Stalled room waits for a manuscript or an answer
-// that may never come, so it stays.
+// Moves an outlook on to the start of a later day. The readers follow their plan, or while they're
+// behind and have none, take the waiting pages in the order of their dates, late or not. Those
+// samples may lead to requests, so their kept room only comes free as the readers would have had
+// time for it. Stalled room waits for a manuscript or an answer that may never come, so it stays.
 fn read_until(edit outlook: Outlook, day: Day) {
-  calendars = outlook.readers.map(reader => Calendar {
+  var time_left = outlook.readers.map(reader => Calendar {
     genres: reader.genres,
     pages: [reader.calendar(outlook.today, day - 1).pages.sum()],
   })
 
-  var reading = Planner.for_one_period(calendars, outlook.genres.size)
+  follow_plan(edit outlook, day, edit time_left)
 
+  var reading = Planner.for_one_period(time_left, outlook.genres.size)
   for edit batch in outlook.waiting {
     batch.pages -= reading.place(batch.genre, batch.pages)
     batch.due -= day - outlook.today
@@ -52,4 +53,23 @@ fn read_until(edit outlook: Outlook, day: Day) {
 
   for edit reader in outlook.readers { reader.read_today = 0 }
   outlook.today = day
+}
+
+// Takes what's planned before `day` off the waiting pages and the readers' time. Readers are given
+// a genre and a date, and take those pages in the queue's order.
+fn follow_plan(edit outlook: Outlook, day: Day, edit time_left: [Calendar]) {
+  plan = planner.find_plan(outlook.calendars(), outlook.waiting) else return
+  var planned = Map<(Size, Int), Int>()
+  for work in plan.filter(work => outlook.today + work.day < day) {
+    batch = outlook.waiting[work.batch]
+    planned.get_or_insert((batch.genre, batch.due), 0) += work.pages
+    time_left[work.reader].pages[0] -= work.pages
+  }
+
+  for edit batch in outlook.waiting {
+    edit left = planned.get((batch.genre, batch.due)) else continue
+    taken = min(left, batch.pages)
+    batch.pages -= taken
+    left -= taken
+  }
 }
