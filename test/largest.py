@@ -119,6 +119,29 @@ def check(boss, ann):
     return path
 
 
+def reshape(boss, weeks, readers):
+    """Keeps the queue, and changes the promise and each reader's pace and genres."""
+    policy = {"response_weeks": weeks, "writer_limit": 100, "limit_weeks": 52}
+    call(boss, "PUT", "/policy", policy, 204)
+    for name, (pace, genres) in zip(READERS, readers):
+        call(boss, "PUT", f"/readers/{name}", {"starting_pace": pace}, 204)
+        call(boss, "PUT", f"/readers/{name}/genres", {"genres": genres}, 204)
+
+
+def withdraw(token, sent):
+    call(token, "POST", f"/submissions/{sent['id']}/withdraw", None, 200)
+
+
+def check_short_promise(boss, ann):
+    """Every new sample has to go ahead of a backlog that's due later."""
+    for late in call(boss, "GET", "/queue?limit=2", None, 200)["submissions"]:
+        withdraw(boss, late)
+
+    reshape(boss, 16, [(700, GENRES[:-1])] * len(READERS))
+    assert timed(ann, "GET", "/allowances", None, 200)["genres"][0]["remaining"] > 400
+    withdraw(ann, timed(ann, "POST", "/submissions", sample(GENRES[0]), 201))
+
+
 server = start()
 try:
     boss, ann = log_in("/login", "boss"), log_in("/join", "ann")
@@ -129,6 +152,7 @@ try:
     server.wait()
     server = start()
     assert call(ann, "GET", path, None, 200)["stage"] == "full"
+    check_short_promise(boss, ann)
 
     server.terminate()
     assert server.wait(30) == 0, "the server didn't stop cleanly"
