@@ -12,6 +12,7 @@ from concurrent.futures import ThreadPoolExecutor
 GENRES = [f"genre-{number:02}" for number in range(30)]
 READERS = [f"reader-{number}" for number in range(50)]
 MAX_OPEN = 10_000
+SHAPES = 20
 PASSWORD = "a long password"
 TODAY = datetime.datetime.now(datetime.timezone.utc).date()
 rng = random.Random(1)
@@ -142,6 +143,37 @@ def check_short_promise(boss, ann):
     withdraw(ann, timed(ann, "POST", "/submissions", sample(GENRES[0]), 201))
 
 
+def draw_readers():
+    """Some cover everything, at about the queue's pace. The rest each cover a few genres."""
+    wide, width = rng.randint(0, 50), rng.randint(1, 6)
+    wide_pace = min(rng.randint(20_000, 40_000) // max(wide, 1), 14_000)
+    narrow_pace, covered = rng.choice([700, 1_400, 14_000]), rng.choice([10, 29])
+    in_a_row = rng.choice([False, True])
+
+    def few_genres(first):
+        if in_a_row:
+            return [GENRES[(first + step) % covered] for step in range(width)]
+        return rng.sample(GENRES[:covered], width)
+
+    narrow = [(narrow_pace, few_genres(first)) for first in range(50 - wide)]
+    return [(wide_pace, GENRES[:-1])] * wide + narrow
+
+
+def check_drawn_shapes(boss, ann):
+    """However the readers share the queue, a sample is accepted if its genre has a place left."""
+    accepted = 0
+    for _ in range(SHAPES):
+        reshape(boss, rng.randint(1, 26), draw_readers())
+        genre = rng.choice(timed(ann, "GET", "/allowances", None, 200)["genres"])
+        status = 201 if genre["remaining"] > 0 else 409
+        reply = timed(ann, "POST", "/submissions", sample(genre["genre"]), status)
+        if status == 201:
+            withdraw(ann, reply)
+            accepted += 1
+
+    assert accepted >= SHAPES // 4, "too few of the shapes had room"
+
+
 server = start()
 try:
     boss, ann = log_in("/login", "boss"), log_in("/join", "ann")
@@ -153,6 +185,7 @@ try:
     server = start()
     assert call(ann, "GET", path, None, 200)["stage"] == "full"
     check_short_promise(boss, ann)
+    check_drawn_shapes(boss, ann)
 
     server.terminate()
     assert server.wait(30) == 0, "the server didn't stop cleanly"
