@@ -40,7 +40,7 @@ pub fn remaining(outlook: Outlook) -> List<Int> {
 
   calendars = outlook.calendars()
   var backlog = Planner(calendars, outlook.waiting + outlook.kept())
-  if not backlog.place_all() { return List.filled(outlook.genres.size, 0) }
+  if not backlog.place_all_late() { return List.filled(outlook.genres.size, 0) }
 
   counts = hand_out(outlook, edit backlog)
   if not passes_check(calendars, workload_with(outlook, counts), backlog.assignments()) {

@@ -84,3 +84,28 @@ test "using one genre's allowance leaves the others' as they were" (seed: u64) {
     expect remaining(later) == expected
   }
 }
+
+// The plain way to hand out samples, which plans the whole queue afresh for each one.
+fn planned_afresh(outlook: Outlook) -> List<Int> {
+  var week = Week(outlook), open = turn_order(outlook)
+  var counts = List.filled(outlook.genres.size, 0)
+  for round in 0..max_per_week {
+    for genre in copy open {
+      if outlook.genres[genre].accepted_this_week > round { continue }
+
+      counts[genre] += 1
+      plan = planner.find_plan(outlook.calendars(), workload_with(outlook, counts))
+      if plan is none or not week.try_add(genre) {
+        counts[genre] -= 1
+        open.retain(other => other != genre)
+      }
+    }
+  }
+
+  counts
+}
+
+test "the allowances don't depend on where the waiting pages were first placed" (seed: u64) {
+  outlook = random_agency(seed)
+  expect remaining(outlook) == planned_afresh(outlook)
+}

@@ -8,14 +8,25 @@ data Booking { batch: Size, pages: Int }
 data Day { spare: Int, bookings: List<Booking> = [] }
 
 // One reader's days. All of those before `first_spare` are full.
-data Diary { days: List<Day>, first_spare: Size = 0 }
+data Diary { genres: List<Size>, days: List<Day>, first_spare: Size = 0 }
 
 // A batch that a search has reached. Except in the first link, it holds pages in a slot that an
 // earlier link's batch could use.
 data Link { batch: Size, makes_way: Handover? }
 data Handover { slot: Slot, to_link: Size }
 
-pub type Planner { batches: List<Batch>, readers_by_genre: List<List<Size>>, diaries: List<Diary> }
+// Links that end in a spare slot. Each one's `to_link` leads back from the last to the first.
+data Chain { links: List<Link>, spare: Slot }
+
+pub type Planner {
+  batches: List<Batch>,
+  readers_by_genre: List<List<Size>>,
+  diaries: List<Diary>,
+
+  // A search of every diary is slow, so these keep what earlier ones found for each genre.
+  last_to_make_way: List<List<Size>>,  // The readers whose slots were handed over.
+  full_through: List<Int>,             // No more pages fit by this day, until some are released.
+}
 
 // Starts with none of the batches' pages placed.
 pub fn Planner.new(calendars: [Calendar], batches: [Batch]) -> Planner {
@@ -27,11 +38,20 @@ pub fn Planner.new(calendars: [Calendar], batches: [Batch]) -> Planner {
     }
   }
 
-  var diaries =
-    calendars.map(calendar => Diary { days: calendar.pages.map(spare => Day { spare }) })
+  var diaries = calendars.map(calendar => Diary {
+    genres: calendar.genres,
+    days: calendar.pages.map(spare => Day { spare }),
+  })
+
   for edit diary in diaries { diary.skip_full_days() }
 
-  Planner { batches, readers_by_genre, diaries }
+  Planner {
+    batches,
+    readers_by_genre,
+    diaries,
+    last_to_make_way: List.filled(readers_by_genre.size, List<Size>()),
+    full_through: List.filled(readers_by_genre.size, -1),
+  }
 }
 
 // Plans a period as if it were one day, so each calendar has a single count of pages. Each genre
@@ -56,9 +76,7 @@ pub fn find_plan(calendars: [Calendar], batches: [Batch]) -> List<Assignment>? {
 // Places each batch's pages, with the earliest due first, and stops with false at the first batch
 // that doesn't fit.
 pub fn Planner.place_all(edit self) -> Bool {
-  var in_order = List.filled_by(@batches.size, batch => Size(batch))
-  in_order.sort_by_int(batch => @batches[batch].due)
-  for batch in in_order {
+  for batch in @by_date() {
     pages = @batches[batch].pages
     if @place(batch, pages) < pages { return false }
   }
@@ -66,12 +84,55 @@ pub fn Planner.place_all(edit self) -> Bool {
   true
 }
 
+// The same, but it puts pages as late as it can. More can then be added ahead of them, without a
+// whole queue having to make way.
+pub fn Planner.place_all_late(edit self) -> Bool {
+  var last_days = @diaries.map(diary => diary.days.size - 1), unplaced = List<(Size, Int)>()
+  for batch in reverse @by_date() {
+    var left = @batches[batch].pages
+    while left > 0 and @latest_slot(batch, edit last_days) is some(slot) {
+      pages = min(left, @diaries[slot.reader].days[slot.day].spare)
+      @book(slot, batch, pages)
+      left -= pages
+    }
+
+    unplaced.push((batch, left))
+  }
+
+  for (batch, pages) in reverse unplaced {
+    if @place(batch, pages) < pages { return false }
+  }
+
+  true
+}
+
+fn Planner.by_date(self) -> List<Size> {
+  var batches = List.filled_by(@batches.size, batch => Size(batch))
+  batches.sort_by_int(batch => @batches[batch].due)
+  batches
+}
+
+// The latest slot that has room and suits the batch. It looks back from each reader's day in
+// `last_days`, and moves that to where it stopped.
+fn Planner.latest_slot(self, batch: Size, edit last_days: [Int]) -> Slot? {
+  Batch { genre, due, .. } = @batches[batch]
+  var latest: Slot? = none
+  for reader in @readers_by_genre[genre] {
+    var day = min(last_days[reader], due)
+    while day >= 0 and @diaries[reader].days[day].spare <= 0 { day -= 1 }
+    last_days[reader] = day
+    if day > (latest?.day else -1) { latest = Slot { reader, day } }
+  }
+
+  latest
+}
+
 // Places as many of these pages as fit, and returns how many that is.
 pub fn Planner.place(edit self, batch: Size, pages: Int) -> Int {
   var placed = 0
   while placed < pages {
-    (links, last, spare) = @search(batch) else break
-    placed += @shift(links, last, spare, pages - placed)
+    chain = @find_chain(batch) else break
+    placed += @shift(chain, pages - placed)
   }
 
   placed
@@ -79,6 +140,8 @@ pub fn Planner.place(edit self, batch: Size, pages: Int) -> Int {
 
 // Takes back pages that were placed.
 pub fn Planner.release(edit self, batch: Size, pages: Int) {
+  for edit day in @full_through { day = -1 }
+
   var left = pages
   for reader in 0..@diaries.size {
     for day in 0..@diaries[reader].days.size {
@@ -109,11 +172,30 @@ pub fn Planner.assignments(self) -> List<Assignment> {
   plan
 }
 
-// Searches breadth first for a chain of batches, each of which makes way for the one before, that
-// ends in a spare slot. Returns the links, the position of the chain's last one, and that slot.
-fn Planner.search(self, batch: Size) -> (List<Link>, Size, Slot)? {
+// Finds a way to place some of a batch's pages, if there is one.
+fn Planner.find_chain(edit self, batch: Size) -> Chain? {
+  Batch { genre, due, .. } = @batches[batch]
+  if due <= @full_through[genre] { return none }
+  if @spare_slot(batch) is some(spare) {
+    return Chain { links: [Link { batch, makes_way: none }], spare }
+  }
+
+  // The readers who made way last time can usually do so again.
+  if @search(batch, @last_to_make_way[genre]) is some(chain) { return chain }
+
+  chain = @search(batch, List.filled_by(@diaries.size, reader => Size(reader))) else {
+    @full_through[genre] = due
+    return none
+  }
+
+  @last_to_make_way[genre] = chain.readers()
+  chain
+}
+
+// Searches these readers' diaries, breadth first, for a chain of batches, each of which makes way
+// for the one before, that ends in anyone's spare slot.
+fn Planner.search(self, batch: Size, readers: [Size]) -> Chain? {
   var links: List<Link> = [Link { batch, makes_way: none }]
-  if @spare_slot(batch) is some(spare) { return (links, 0, spare) }
 
   // A batch can use every slot that an earlier one of its genre can, so only later ones are worth
   // following, and no day needs a second look.
@@ -124,7 +206,11 @@ fn Planner.search(self, batch: Size) -> (List<Link>, Size, Slot)? {
   var at: Size = 0
   while at < links.size {
     wanting = @batches[links[at].batch]
-    for reader in @readers_by_genre[wanting.genre] {
+    for reader in readers {
+      if days_seen[reader] > wanting.due or not @diaries[reader].genres.has(wanting.genre) {
+        continue
+      }
+
       days = @diaries[reader].days
       while days_seen[reader] < days.size and days_seen[reader] <= wanting.due {
         slot = Slot { reader, day: days_seen[reader] }
@@ -135,7 +221,7 @@ fn Planner.search(self, batch: Size) -> (List<Link>, Size, Slot)? {
 
           latest_due[holder.genre] = holder.due
           links.push(Link { batch: booking.batch, makes_way: Handover { slot, to_link: at } })
-          if @spare_slot(booking.batch) is some(spare) { return (links, links.size - 1, spare) }
+          if @spare_slot(booking.batch) is some(spare) { return Chain { links, spare } }
         }
       }
     }
@@ -144,6 +230,16 @@ fn Planner.search(self, batch: Size) -> (List<Link>, Size, Slot)? {
   }
 
   none
+}
+
+fn Chain.readers(self) -> List<Size> {
+  var readers = List<Size>(), at = @links.size - 1
+  while @links[at].makes_way is some(handover) {
+    readers.push_unique(handover.slot.reader)
+    at = handover.to_link
+  }
+
+  readers
 }
 
 // The earliest slot that has room and suits the batch.
@@ -161,7 +257,9 @@ fn Planner.spare_slot(self, batch: Size) -> Slot? {
 }
 
 // Moves as many pages along a chain as it can carry, up to `wanted`, and returns how many.
-fn Planner.shift(edit self, links: [Link], last: Size, spare: Slot, wanted: Int) -> Int {
+fn Planner.shift(edit self, chain: Chain, wanted: Int) -> Int {
+  Chain { links, spare } = chain
+  last = links.size - 1
   var pages = min(wanted, @diaries[spare.reader].days[spare.day].spare), at = last
   while links[at].makes_way is some(handover) {
     day = @diaries[handover.slot.reader].days[handover.slot.day]

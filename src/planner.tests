@@ -87,5 +87,15 @@ test "the planner places as many pages as any plan could" (seed: u64) {
     expect passes_check(calendars, placed, planner.assignments())
     expect (find_plan(calendars, batches) is not none)
       == (most == batches.sum(batch => batch.pages))
+
+    // What fitted once fits again, after it's released or when it's placed late.
+    for at, batch in placed {
+      planner.release(at, batch.pages)
+      expect planner.place(at, batches[at].pages) == batch.pages
+    }
+
+    var late = Planner(calendars, placed), all_late = Planner(calendars, batches)
+    expect late.place_all_late() and passes_check(calendars, placed, late.assignments())
+    expect all_late.place_all_late() == (placed == batches)
   }
 }

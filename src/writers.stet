@@ -13,10 +13,15 @@ import ./terms { GenreName, Pages, SampleLimit }
 import ./views { SubmissionPage, SubmissionView, WantedPage }
 
 pub fn add_routes(edit router: http.Router<Text>) {
-  router.write("POST /submissions", submit)
+  // These plan the whole queue in their change, which at its largest may need more than the
+  // default.
+  router.with(http.Options { cpu: 10s }, group => {
+    group.write("POST /submissions", submit)
+    group.write("POST /submissions/:id/full", send_full)
+  })
+
   router.read("GET /submissions", list)
   router.read("GET /submissions/:id", show)
-  router.write("POST /submissions/:id/full", send_full)
   router.write("POST /submissions/:id/withdraw", withdraw)
   router.read("GET /writers/:name/limit", show_limit)
   router.write("PUT /writers/:name/limit", set_limit)

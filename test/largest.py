@@ -44,7 +44,9 @@ def call(token, method, path, body, status):
 def timed(token, method, path, body, status):
     began = time.monotonic()
     reply = call(token, method, path, body, status)
-    print(f"{time.monotonic() - began:6.3f} s  {status} {method} {path}")
+    seconds = time.monotonic() - began
+    print(f"{seconds:6.3f} s  {status} {method} {path}")
+    assert seconds < 4, "planning has become slow"
     return reply
 
 
