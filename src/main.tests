@@ -580,7 +580,7 @@ test "whatever fails, an accepted sample is kept, and a retry uses the limit onl
   })
 }
 
-// The next two tests share an agency among writers, each of whom is a customer.
+// The access test and the search share an agency among writers, each of whom is a customer.
 fn with_shared_agency(pace: Int, scene: fn()) {
   with_agency((boss, rae) => {
     expect boss.put("/readers/rae", json.object().put("starting_pace", pace).finish()).status()
@@ -625,10 +625,35 @@ test "each route keeps writers apart" {
   // It sets up many writers on one server, so they need a fast reader.
   access_test.run(scene => with_shared_agency(14_000, scene), set_up_customer, [
     :shared_reply("GET /allowances"),  // These count every writer's samples.
-    // A writer has no reader's record to try these on, so a scene above tests who may use them.
+    // A writer has no reader's record to try these on, so other tests have them.
     :untested("GET /readers/:name"),
     :untested("PUT /readers/:name/genres"),
     :untested("/readers/:name/absences/:first"),
+  ])
+}
+
+fn set_up_reader(name: Str) -> Customer {
+  boss = log_in("boss")
+  reader = add_reader(boss, name, ["crime"], 700)
+  expect set_absence(reader, name, "2027-05-01", "2027-05-02").status() == 204
+  Customer { people: [reader], staff: [boss], staff_only: ["PUT DELETE /readers/:name"] }
+}
+
+test "no reader can edit another's record" {
+  set_time_limit(5m)
+  access_test.run(scene => with_agency((_, _) => scene()), set_up_reader, [
+    // Only the name in its path marks this reply as one reader's, so a scene above tests it.
+    :untested("GET /readers/:name"),
+
+    // The test above has these.
+    :untested("/allowances"),
+    :untested("/backlog"),
+    :untested("/capacity"),
+    :untested("/genres/*"),
+    :untested("/policy"),
+    :untested("/queue"),
+    :untested("/submissions/*"),
+    :untested("/writers/*"),
   ])
 }
 
