@@ -109,3 +109,9 @@ test "the allowances don't depend on where the waiting pages were first placed" 
   outlook = random_agency(seed)
   expect remaining(outlook) == planned_afresh(outlook)
 }
+
+test "two genres that share a reader take turns, however many others there are" {
+  outlook = agency(10, [reader([0, 1], 100)])
+  weeks = List.filled_by(10, week => remaining(Outlook { ..outlook, today: monday + 7 * week }))
+  expect [0, 1].map(genre => weeks.sum(counts => counts[genre])) == [5, 5]
+}
