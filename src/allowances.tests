@@ -115,3 +115,14 @@ test "two genres that share a reader take turns, however many others there are" 
   weeks = List.filled_by(10, week => remaining(Outlook { ..outlook, today: monday + 7 * week }))
   expect [0, 1].map(genre => weeks.sum(counts => counts[genre])) == [5, 5]
 }
+
+test "a genre that shares no reader with the others doesn't affect their allowances" (seed: u64) {
+  var outlook = random_agency(seed)
+  outlook.today += 7 * each(0..3)
+  before = remaining(outlook)
+
+  outlook.genres.push(outlook.genres[0])
+  outlook.genres[3].kept_pages = 0
+  if each(false, true) { outlook.readers.push(reader([3], 700)) }
+  expect remaining(outlook)[..3] == before
+}
