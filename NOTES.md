@@ -44,8 +44,8 @@ Allowances
   every sample at its genre's longest, and unused places don't carry over.
 - Together they take at most one week's reading, averaged over the weeks of the promise. A genre
   whose readers need more than a week for one sample can still take one, if it can be read in time.
-- Genres get equal numbers of samples as far as their readers allow, and take turns by the week to
-  win a tie.
+- Genres get equal numbers of samples as far as their readers allow. Those that are linked by shared
+  readers take turns by the week to go first in a tie, in the order of their names.
 
 Writers
 - A limit belongs to an account, and nothing stops one person from opening several.

@@ -76,10 +76,20 @@ fn hand_out(outlook: Outlook, edit backlog: Planner) -> List<Int> {
   counts
 }
 
-// The first turn moves on each week, so that no genre always loses a tie.
+// Only genres that are linked by shared readers compete. In each such group, the first turn moves
+// on each week, so that no genre always loses a tie.
 fn turn_order(outlook: Outlook) -> List<Size> {
+  var groups = List.filled_by(outlook.genres.size, genre => List.filled(1, Size(genre)))
+  for reader in outlook.readers {
+    linked = groups.filter(group => group.any(genre => reader.genres.has(genre)))
+    groups.retain(group => not linked.has(group))
+    groups.push(linked.flat_map(group => group).sorted())
+  }
+
   week = days.monday(outlook.today).floor_div(7)
-  List.filled_by(outlook.genres.size, turn => Size((week + turn).floor_mod(outlook.genres.size)))
+  groups.flat_map(group => {
+    List.filled_by(group.size, turn => group[(week + turn).floor_mod(group.size)])
+  })
 }
 
 // One week's reading, and how much of it a sample of each genre takes.
