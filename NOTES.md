@@ -5,9 +5,22 @@
   waiting pages can be read in time, and the service takes that literally. While any page is overdue
   or can't be read by its date, nothing is accepted, even in a genre with other readers. Reading or
   answering the late manuscript reopens the intake.
+- **Should one genre's kept room close every genre?** It does, though SPEC.md doesn't ask for that.
+  If poetry's only reader takes 42 pages a week and requests a full manuscript of 400, it can't be
+  read in 8 weeks. Crime then closes too, with no date, until the request is answered or withdrawn.
+  The alternatives are to close only the genres that share those readers, or to let requests lapse.
+- **Should an estimate foresee a pace coming back?** It takes today's pace as fixed. If a genre's only
+  reader leaves a sample unread for two weeks and then declines it, their pace is near 0. Writers get
+  no date, though nothing is waiting and the intake reopens by itself in six weeks.
+- **Should a withdrawn sample give back its place in the week?** It doesn't, and anyone may open
+  several accounts. So one person can take a week's places, withdraw them all, and leave the genre
+  closed until Monday with nothing to read.
+- **Should staff approve a reader's genres?** SPEC.md has readers record their own, so any reader can
+  take on a genre, and then see and answer its submissions.
 - **May a requested full manuscript be refused?** It's taken to be a submission too, so it's refused
   if its pages can't be read in time. It may use the room that was kept for full manuscripts, and
-  the request stays open.
+  the request stays open. One that's longer than `full_pages` may use what was kept for other
+  writers, whose own manuscripts are then refused for a while.
 - **May readers share a manuscript?** SPEC.md assigns pages and not manuscripts, so they may.
 
 ## Rules that must always hold
@@ -32,6 +45,8 @@ Time and pace
   back after a long idle spell or absence.
 - A pace is spread over all seven days of the week. Today counts, less what's been recorded today.
 - Finished pages are dated when they're recorded, and can't be taken back.
+- Retiring a reader drops their genres and absences. If they're enrolled again, their pace starts
+  afresh.
 - An absence may be recorded afterward. Absences, genre changes and retirements are never refused
   for putting pages at risk.
 
@@ -62,8 +77,8 @@ Writers
 - The queue goes by the promised date, and then by when each manuscript arrived. So does the plan,
   except where pages have to make way for others to be on time.
 - The expected date is when the plan finishes the pages. It's given once, on acceptance.
-- Readers choose their own genres, so any reader can come to see any submission. Other writers can
-  tell from the allowances and their own dates that pages have arrived, but not whose or what.
+- Other writers can tell from the allowances and their own dates that pages have arrived, but not
+  whose or what.
 - Nobody may record pages for their own submission, or answer it.
 - A writer can't send their full manuscript while they're a reader of its genre. The request stays
   open. Nor can a reader take on a genre while their own pages wait in it (409 `own_pages`).

@@ -47,7 +47,7 @@ null if none is in sight.
 | `POST /backlog` | staff | what was already waiting: `genre`, `title`, `kind` (`sample` or `full`), `pages`, `due_on` |
 | `GET /capacity` | staff | paces, and the pages that are waiting, kept or at risk |
 | `GET /readers/:name` | that reader, staff | their pace, and their part of the plan, which is null while the agency is behind |
-| `PUT /readers/:name/genres` | that reader, staff | `genres` |
+| `PUT /readers/:name/genres` | that reader, staff | `genres`, none of which has the reader's own pages waiting |
 | `PUT`, `DELETE /readers/:name/absences/:first` | that reader, staff | `last`; both are dates such as 2027-03-01, and both are days away |
 | `GET /queue` | readers, staff | open submissions, with the earliest due first |
 | `POST /submissions/:id/pages` | its genre's readers | `pages` just finished; record them before answering |
@@ -88,7 +88,8 @@ removing a genre that's in use.
 - Only its writer sends or withdraws a submission, or staff for the earlier backlog. Any other change
   is made by staff or a reader of its genre, and never by its writer (rule 7).
 - Nobody comes to read a genre in which their own pages are waiting, so a plan never counts on a
-  writer to read their own (rule 1).
+  writer to read their own (rule 1). In data from a build without this rule, such a case lasts until
+  those pages stop waiting.
 - A submission is shown only to its writer, staff and its genre's readers (rule 7). That covers every
   reply that's made by `views.of`, as all of today's are. A route that copied a title into a reply of
   its own would be left to the tests.
@@ -110,13 +111,16 @@ removing a genre that's in use.
   library's maximum flow.
 - Gathering the readers' history, and most of the pace estimate. Over months of generated requests,
   the paces, counts and acceptances are compared with a plain ledger that shares no code with them.
-- The sizes and fairness of the allowances, and the expected date.
-- The reopening estimate. Where each genre has one reader, it's compared with what then happens to
-  the stored queue, including when kept room closes the intake. With shared readers it has one
-  example.
+- The sizes and fairness of the allowances.
+- The expected date, which is compared with the day on which following the plan finishes the pages.
+- The reopening estimate, which is compared with what then happens to the stored queue. Where each
+  genre has one reader, that includes late pages and kept room. With shared readers it's for an
+  agency that's on time and keeps no room, and kept room has one example.
 - That no other reply, count or cursor tells another writer a submission's title, its writer, or
   whether it had an offer or was declined. Timing isn't tested.
 - Who may see or edit a reader's record, a writer's limit and the agency's terms.
 - That readers who keep their pace and follow the plan are never late, over six simulated weeks.
-- Simultaneous requests, crashes and disk faults, and the built server at its largest size. There an
-  acceptance took about 40 ms, and the longest search for a reopening date about half a second.
+- Simultaneous requests, crashes and disk faults, and the built server at its largest size, under
+  drawn promises, paces and genres. There an acceptance usually took under 0.1 s, and the slowest
+  about a second, during which other writes wait. The longest search for a reopening date took about
+  two seconds.
