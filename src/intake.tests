@@ -83,10 +83,16 @@ fn work_for_a_day(edit state: State, today: Day, edit rng: random.Rng) {
   }
 }
 
-test "under a flood of submissions, readers who keep their pace are never late" (seed: u64) {
-  set_time_limit(2m)
+// While the readers couldn't fit in the requested manuscripts alone, no genre takes samples.
+fn is_closed_by_requests(state: State, today: Day) -> Bool {
+  var outlook = snapshot.outlook(state, today)
+  for edit load in outlook.genres { load.kept_pages = load.stalled_pages }
+  planner.find_plan(outlook.calendars(), outlook.kept()) is none
+}
+
+fn flood(seed: u64) {
   var rng = random.new(seed)
-  var state = random_agency(edit rng)
+  var state = random_agency(edit rng), open_days = 0
   for today in monday..monday + 42 {
     for (id, found) in state.submissions.all_by(it => it.open_by_due).to_list() {
       if found.stage is :full_requested {
@@ -95,6 +101,7 @@ test "under a flood of submissions, readers who keep their pace are never late" 
       }
     }
 
+    if not is_closed_by_requests(state, today) { open_days += 1 }
     for turn in 0..4 {
       id = "{today}-{turn}"
       sample = Sample { writer: id, genre: genre_names[rng.below(3)], title: "A", pages: 20 }
@@ -110,7 +117,16 @@ test "under a flood of submissions, readers who keep their pace are never late" 
       .all(sent => sent.waiting_pages() == 0 or sent.manuscript.due > today)
   }
 
-  expect state.submissions.size() >= 6
+  expect state.submissions.size() >= open_days / 7
+}
+
+test "under a flood of submissions, readers who keep their pace are never late" (seed: u64) {
+  set_time_limit(2m)
+  flood(seed)
+}
+
+test "nor are they if a request that they can never fit in closes the intake" {
+  flood(867_583_393_791)
 }
 
 // The day on which each waiting manuscript is finished, if the readers follow Monday's plan.
