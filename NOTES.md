@@ -1,10 +1,6 @@
 # Notes
 
 ## Open questions
-- **Should one late manuscript close every genre?** SPEC.md accepts a submission only if *all*
-  waiting pages can be read in time, and the service takes that literally. While any page is overdue
-  or can't be read by its date, nothing is accepted, even in a genre with other readers. Reading or
-  answering the late manuscript reopens the intake.
 - **Should one genre's kept room close every genre?** It does, though SPEC.md doesn't ask for that.
   If poetry's only reader takes 42 pages a week and requests a full manuscript of 400, it can't be
   read in 8 weeks. Crime then closes too, with no date, until the request is answered or withdrawn.
@@ -15,13 +11,6 @@
 - **Should a withdrawn sample give back its place in the week?** It doesn't, and anyone may open
   several accounts. So one person can take a week's places, withdraw them all, and leave the genre
   closed until Monday with nothing to read.
-- **Should staff approve a reader's genres?** SPEC.md has readers record their own, so any reader can
-  take on a genre, and then see and answer its submissions.
-- **May a requested full manuscript be refused?** It's taken to be a submission too, so it's refused
-  if its pages can't be read in time. It may use the room that was kept for full manuscripts, and
-  the request stays open. One that's longer than `full_pages` may use what was kept for other
-  writers, whose own manuscripts are then refused for a while.
-- **May readers share a manuscript?** SPEC.md assigns pages and not manuscripts, so they may.
 
 ## Rules that must always hold
 1. My submission is accepted only if it, and everything else that's waiting, can be read on time by
@@ -45,14 +34,23 @@ Time and pace
   back after a long idle spell or absence.
 - A pace is spread over all seven days of the week. Today counts, less what's been recorded today.
 - Finished pages are dated when they're recorded, and can't be taken back.
+- Readers choose their own genres, and then see and answer those submissions. Staff trust those whom
+  they enroll.
+- Readers may share a manuscript, since it's pages that are assigned.
 - Retiring a reader drops their genres and absences. If they're enrolled again, their pace starts
   afresh.
 - An absence may be recorded afterward. Absences, genre changes and retirements are never refused
   for putting pages at risk.
 
 Allowances
+- While any waiting page is late or can't be read in time, nothing is accepted in any genre, even one
+  with other readers. Reading or answering that manuscript reopens the intake.
 - An unanswered sample keeps `full_percent` of `full_pages`, rounded up. A requested full manuscript
-  keeps all of `full_pages` until it arrives, is withdrawn or is answered: a request never lapses.
+  keeps all of `full_pages` until it arrives, is withdrawn or is answered. A request doesn't lapse,
+  since staff can decline it.
+- A requested full manuscript is refused if its pages can't be read in time, and the request stays
+  open. It may use the kept room, so one that's longer than `full_pages` may use what was kept for
+  other writers.
 - Kept room is planned as if the manuscript came today. If it no longer all fits, no genre takes
   samples.
 - Allowances are worked out afresh on each request, so they can change during a week. They count
