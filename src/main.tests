@@ -982,3 +982,76 @@ test "where genres share a reader, the intake reopens on the day that was estima
     expect refused.text_at("reopens_on") == "2027-03-02"
   })
 }
+
+// The agency answers in eight weeks, and a sample takes 90 pages of room. Rae reads 700 pages of
+// crime a week, which is 7 samples.
+fn with_starting_policy(scene: fn(TestClient, TestClient)) {
+  with_server(() => {
+    boss = log_in("boss")
+    terms = `{"sample_pages":50,"full_pages":400,"full_percent":10}`
+    for genre in ["crime", "essays", "poetry"] {
+      expect boss.put("/genres/{genre}", terms).status() == 204
+    }
+
+    scene(boss, add_reader(boss, "rae", ["crime"], 700))
+  })
+}
+
+// The samples that crime, essays and poetry can still take this week.
+fn places_left(client: TestClient) -> List<Int> {
+  reply = client.get("/allowances")
+  List.filled_by(3, genre => reply.int_at("genres.{genre}.remaining"))
+}
+
+// Expects a sample to be refused, and returns the reason and the reopening date.
+fn refusal(writer: TestClient, genre: Str = "crime") -> (Text, Text) {
+  reply = submit(writer, genre)
+  expect reply.status() == 409
+  (reply.text_at("error"), reply.json_at("reopens_on").replace(`"`, ""))
+}
+
+// Sam has time for 342 pages of poetry within the promise, and requests a manuscript of 400.
+fn overfill_poetry(boss: TestClient) {
+  sam = add_reader(boss, "sam", ["poetry"], 42)
+  expect answer(sam, accepted(sign_up("ann"), "poetry"), "request_full").status() == 200
+}
+
+test "kept room that doesn't fit closes its own genre, and not one with other readers" {
+  with_starting_policy((boss, _) => {
+    overfill_poetry(boss)
+    expect places_left(boss) == [7, 0, 0]
+
+    bob = sign_up("bob")
+    expect refusal(bob, "poetry") == ("no_room", "null")
+    reply = submit(bob)
+    expect reply.status() == 201
+    expect reply.text_at("expected_on") == "2027-03-01" and reply.text_at("due_on") == "2027-04-26"
+  })
+}
+
+test "kept room that doesn't fit closes a genre that could only use the time that it needs" {
+  with_starting_policy((boss, _) => {
+    overfill_poetry(boss)
+    expect set_genres(boss, "sam", ["essays", "poetry"]).status() == 204
+    _ = add_reader(boss, "tom", ["crime", "poetry"], 7)
+    expect places_left(boss) == [7, 0, 0]
+  })
+}
+
+test "a late page closes every genre, even one that carries on beside an overfull genre" {
+  with_starting_policy((boss, _) => {
+    overfill_poetry(boss)
+    expect enter_backlog(boss, "sample", 1, "2027-02-28", "poetry").status() == 201
+    expect places_left(boss) == [0, 0, 0]
+    expect refusal(sign_up("bob")).0 == "no_room"
+  })
+}
+
+test "beside an overfull genre, a used allowance still reopens next Monday" {
+  with_starting_policy((boss, _) => {
+    overfill_poetry(boss)
+    writers = ["bob", "cat", "dan"].map(name => sign_up(name))
+    for turn in 0..7 { _ = accepted(writers[turn / 3]) }
+    expect refusal(writers[2]) == ("no_room", "2027-03-08")
+  })
+}
