@@ -1,4 +1,5 @@
-import ./fixtures { agency, monday, random_agency, reader }
+import ./fixtures { agency, monday, overfull_agency, random_agency, reader }
+import ./flow
 import ./pace { Absence }
 import ./terms
 
@@ -65,7 +66,7 @@ test "no genre takes more than 500 samples in a week" {
 }
 
 test "using one genre's allowance leaves the others' as they were" (seed: u64) {
-  outlook = random_agency(seed)
+  outlook = each(random_agency(seed), overfull_agency(seed))
   before = remaining(outlook)
   for genre, count in before {
     if count == 0 { continue }
@@ -94,8 +95,7 @@ fn planned_afresh(outlook: Outlook) -> List<Int> {
       if outlook.genres[genre].accepted_this_week > round { continue }
 
       counts[genre] += 1
-      plan = planner.find_plan(outlook.calendars(), workload_with(outlook, counts))
-      if plan is none or not week.try_add(genre) {
+      if not flow.has_room(outlook, counts) or not week.try_add(genre) {
         counts[genre] -= 1
         open.retain(other => other != genre)
       }
@@ -105,8 +105,8 @@ fn planned_afresh(outlook: Outlook) -> List<Int> {
   counts
 }
 
-test "the allowances don't depend on where the waiting pages were first placed" (seed: u64) {
-  outlook = random_agency(seed)
+test "within the week's reading, there's a place for each sample that has room" (seed: u64) {
+  outlook = each(random_agency(seed), overfull_agency(seed))
   expect remaining(outlook) == planned_afresh(outlook)
 }
 

@@ -57,3 +57,16 @@ pub fn random_agency(seed: u64) -> Outlook {
     waiting: waiting.sorted_by(batch => batch.due),
   }
 }
+
+// The same, with requests for full manuscripts that are often more than their readers can fit in.
+pub fn overfull_agency(seed: u64) -> Outlook {
+  var outlook = random_agency(seed), rng = random.new(~seed)
+  for _ in 0..1 + rng.below(2) {
+    edit load = outlook.genres[rng.below(3)]
+    requested = rng.below(2_000)
+    load.kept_pages += requested
+    load.stalled_pages += requested
+  }
+
+  outlook
+}

@@ -1,6 +1,8 @@
 import random
 import ./days
 import ./fixtures { monday }
+import ./flow
+import ./outlook { Outlook }
 import ./pace { Absence }
 import ./planner
 import ./state { Reader }
@@ -83,11 +85,17 @@ fn work_for_a_day(edit state: State, today: Day, edit rng: random.Rng) {
   }
 }
 
-// While the readers couldn't fit in the requested manuscripts alone, no genre takes samples.
+// Whether the requested manuscripts alone are what leaves no genre with room for a sample.
 fn is_closed_by_requests(state: State, today: Day) -> Bool {
-  var outlook = snapshot.outlook(state, today)
-  for edit load in outlook.genres { load.kept_pages = load.stalled_pages }
-  planner.find_plan(outlook.calendars(), outlook.kept()) is none
+  var idle = Outlook { ..snapshot.outlook(state, today), waiting: [] }
+  var requested = copy idle
+  for edit load in idle.genres { load.kept_pages = 0 }
+  for edit load in requested.genres { load.kept_pages = load.stalled_pages }
+  not has_open_genre(requested) and has_open_genre(idle)
+}
+
+fn has_open_genre(outlook: Outlook) -> Bool {
+  [[1, 0, 0], [0, 1, 0], [0, 0, 1]].any(counts => flow.has_room(outlook, counts))
 }
 
 fn flood(seed: u64) {
@@ -125,7 +133,7 @@ test "under a flood of submissions, readers who keep their pace are never late" 
   flood(seed)
 }
 
-test "nor are they if a request that they can never fit in closes the intake" {
+test "a flood goes on in the other genres when one has a request that can never fit" {
   flood(867_583_393_791)
 }
 

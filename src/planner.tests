@@ -1,5 +1,5 @@
-import graph
 import random
+import ./flow { most_pages }
 
 test "a reader who covers two genres is counted once" {
   calendars = [Calendar { genres: [0, 1], pages: [10] }]
@@ -33,34 +33,6 @@ test "late pages, and pages that nobody covers, have no plan" {
   calendars = [Calendar { genres: [0], pages: [10] }]
   expect find_plan(calendars, [Batch { genre: 0, due: -1, pages: 1 }]) is none
   expect find_plan(calendars, [Batch { genre: 1, due: 0, pages: 1 }]) is none
-}
-
-// The most pages that any plan can place, as the library's maximum flow works it out. The nodes are
-// the source, the sink, each batch, and then each day of each reader.
-fn most_pages(calendars: [Calendar], batches: [Batch]) -> Int {
-  var edges = List<(Int, Int)>(), capacities = List<u32>(), node = 2 + batches.size
-  for at, batch in batches {
-    edges.push((0, 2 + at))
-    capacities.push(u32(batch.pages))
-  }
-
-  for calendar in calendars {
-    for day, pages in calendar.pages {
-      edges.push((node, 1))
-      capacities.push(u32(pages))
-      for at, batch in batches {
-        if calendar.genres.has(batch.genre) and day <= batch.due {
-          edges.push((2 + at, node))
-          capacities.push(u32(batch.pages))
-        }
-      }
-
-      node += 1
-    }
-  }
-
-  network = graph.Network.from_edges(node, edges) else panic("every node exists")
-  network.max_flow(0, 1, capacities).total
 }
 
 test "the planner places as many pages as any plan could" (seed: u64) {
