@@ -1,10 +1,6 @@
 # Notes
 
 ## Open questions
-- **Should one genre's kept room close every genre?** It does, though SPEC.md doesn't ask for that.
-  If poetry's only reader takes 42 pages a week and requests a full manuscript of 400, it can't be
-  read in 8 weeks. Crime then closes too, with no date, until the request is answered or withdrawn.
-  The alternatives are to close only the genres that share those readers, or to let requests lapse.
 - **Should an estimate foresee a pace coming back?** It takes today's pace as fixed. If a genre's only
   reader leaves a sample unread for two weeks and then declines it, their pace is near 0. Writers get
   no date, though nothing is waiting and the intake reopens by itself in six weeks.
@@ -19,7 +15,7 @@
    promised while they're away.
 3. Being turned away for lack of room never uses up any of my own limit.
 4. No writer gets in more samples than their own limit, or than the genre's allowance for the week.
-5. New samples never take the room that's kept for full manuscripts.
+5. A new sample never lessens the room that can be kept for full manuscripts.
 6. The date that I was promised never moves, and my accepted submission is never lost, shortened or
    retitled. Its expected date stays as it was given.
 7. No other writer can see or change my submission.
@@ -51,8 +47,11 @@ Allowances
 - A requested full manuscript is refused if its pages can't be read in time, and the request stays
   open. It may use the kept room, so one that's longer than `full_pages` may use what was kept for
   other writers.
-- Kept room is planned as if the manuscript came today. If it no longer all fits, no genre takes
-  samples.
+- Kept room is planned as if the manuscript came today. If it no longer all fits, as much is kept as
+  the readers could fit along with the waiting pages. `GET /capacity` still shows all of it.
+- A genre has a place for each sample that fits as well, with its own kept room, without making that
+  amount smaller. So an overfull genre is closed, and so is one that could only use time which that
+  room needs. The others carry on. Acceptances and reopening estimates follow the same rule.
 - Allowances are worked out afresh on each request, so they can change during a week. They count
   every sample at its genre's longest, and unused places don't carry over.
 - Together they take at most one week's reading, averaged over the weeks of the promise. A genre

@@ -70,9 +70,10 @@ most say nothing of a request that panics, which saves nothing.
 
 **Checked at run time,** by a check that's proved to pass exactly the sound plans:
 - A manuscript is accepted only with a plan that gives every waiting page to a reader of its genre
-  by its date, and promises no reader's day twice. For a sample, the plan also leaves all the room
-  that's kept for full manuscripts (rules 1, 2 and 5). That's checked on admission, and again on
-  every saved change, whichever route made it. The earlier backlog is exempt.
+  by its date, and promises no reader's day twice. For a sample, the plan also has its own kept
+  room, and as much of the earlier kept room as was found to fit without it (rules 1, 2 and 5).
+  That's checked on admission, and again on every saved change, whichever route made it. The earlier
+  backlog is exempt.
 - All the genres' remaining allowances fit in one such plan together.
 
 Each saved change is also checked for the limits on genres, readers and open submissions, and for

@@ -1,6 +1,7 @@
 // Whether there's room for a manuscript, and when it's expected to have been read.
 import ./allowances
 import ./days { Day }
+import ./kept_room
 import ./outlook { Outlook }
 import ./plan { Batch, can_be_read }
 import ./planner
@@ -14,16 +15,18 @@ pub fn expected_day(outlook: Outlook, arrival: Arrival) -> Day? {
   spec new = Batch { genre: arrival.genre, due: 7 * outlook.response_weeks, pages: arrival.pages }
   claim if result is some(day) { outlook.today <= day <= outlook.today + new.due }
 
-  // A full manuscript may use the room that was kept. A sample leaves it all, and adds its own.
+  // A full manuscript may use the room that was kept. A sample leaves all of it that fits, and
+  // adds its own.
   claim if result is not none and arrival.kind is :full {
     can_be_read(outlook.calendars(), outlook.waiting + [new])
   }
 
   claim if result is not none and arrival.kind is :sample {
-    can_be_read(
-      outlook.calendars(),
-      outlook.waiting + [new] + outlook.with_room_for_sample(arrival.genre).kept(),
-    )
+    kept_room.fit(outlook) is some(kept)
+      and can_be_read(
+        outlook.calendars(),
+        outlook.waiting + with_sample(outlook, kept.batches, arrival),
+      )
   }
 
   claim if result is not none and arrival.kind is :sample {
@@ -32,16 +35,39 @@ pub fn expected_day(outlook: Outlook, arrival: Arrival) -> Day? {
 
   (genre, due, calendars) = (arrival.genre, outlook.days_to_answer(), outlook.calendars())
   batches = outlook.waiting + [Batch { genre, due, pages: arrival.pages }]
-  if arrival.kind is :sample {
-    _ = try planner.find_plan(calendars, batches + outlook.with_room_for_sample(genre).kept())
-    if allowances.remaining(outlook)[genre] <= 0 { return none }
-  }
-
-  // This is the plan that readers will be shown, which has no kept room. It gives them a genre and
-  // a date, and the new pages are the last in line of those.
   plan = try planner.find_plan(calendars, batches)
+  if arrival.kind is :sample and not has_place(outlook, arrival) { return none }
+
+  // That's the plan that readers will be shown, which has no kept room. It gives them a genre and a
+  // date, and the new pages are the last in line of those.
   in_line =
     plan.filter(work => batches[work.batch].genre == genre and batches[work.batch].due == due)
   last = in_line.max_by(work => work.day) else panic("a plan reads every batch")
   outlook.today + last.day
+}
+
+fn has_place(outlook: Outlook, sample: Arrival) -> Bool {
+  room = kept_room.fit(outlook) else return false
+  var tried = copy room
+  own_room = outlook.genres[sample.genre].terms.room_per_sample()
+  if not tried.try_add(sample.genre, sample.pages + own_room) { return false }
+
+  tried.check_plan(outlook, outlook.waiting + with_sample(outlook, room.batches, sample))
+  allowances.remaining_beside(outlook, room)[sample.genre] > 0
+}
+
+// A new sample is due on the same day as the kept room, so it joins its genre's batch.
+fn with_sample(outlook: Outlook, kept: [Batch], sample: Arrival) -> List<Batch> {
+  require sample.genre < outlook.genres.size
+  spec added = sample.pages + outlook.genres[sample.genre].terms.room_per_sample()
+  claim result.size == kept.size
+  claim every genre, batch in result {
+    batch.genre == kept[genre].genre
+      and batch.due == kept[genre].due
+      and batch.pages == kept[genre].pages + if genre == sample.genre { added } else { 0 }
+  }
+
+  var batches = copy kept
+  batches[sample.genre].pages += sample.pages + outlook.genres[sample.genre].terms.room_per_sample()
+  batches
 }

@@ -4,31 +4,32 @@
 // twice: behind the waiting pages and the kept room, so that it's answered in time, and in one
 // week's reading, so that a quiet agency doesn't fill its whole promise on a Monday.
 import ./days
+import ./kept_room { KeptRoom }
 import ./outlook { Outlook }
-import ./plan { Batch, Calendar, can_be_read, passes_check }
+import ./plan { Batch, Calendar, can_be_read }
 import ./planner { Planner }
 
 pub const max_per_week = 500
 
 // The waiting pages and the kept room, with these counts of new samples at their longest.
-fn workload_with(outlook: Outlook, counts: [Int]) -> List<Batch> {
-  require counts.size == outlook.genres.size
+fn workload_with(outlook: Outlook, kept: [Batch], counts: [Int]) -> List<Batch> {
+  require kept.size == outlook.genres.size and counts.size == outlook.genres.size
   spec first_kept = outlook.waiting.size
   claim result.size == first_kept + outlook.genres.size and result[..first_kept] == outlook.waiting
   claim every genre, load in outlook.genres {
-    result[first_kept + genre].genre == genre
-      and result[first_kept + genre].due == 7 * outlook.response_weeks
+    result[first_kept + genre].genre == kept[genre].genre
+      and result[first_kept + genre].due == kept[genre].due
       and result[first_kept + genre].pages
-        == load.kept_pages
+        == kept[genre].pages
           + counts[genre] * (load.terms.sample_pages + load.terms.room_per_sample())
   }
 
-  var kept = outlook.kept()
+  var batches = copy kept
   for genre, load in outlook.genres {
-    kept[genre].pages += counts[genre] * load.terms.sample_cost()
+    batches[genre].pages += counts[genre] * load.terms.sample_cost()
   }
 
-  outlook.waiting + kept
+  outlook.waiting + batches
 }
 
 pub fn remaining(outlook: Outlook) -> List<Int> {
@@ -36,21 +37,21 @@ pub fn remaining(outlook: Outlook) -> List<Int> {
 
   // Every genre's allowance can be used up together.
   claim result.all(count => count == 0)
-    or can_be_read(outlook.calendars(), workload_with(outlook, result))
+    or (kept_room.fit(outlook) is some(kept)
+      and can_be_read(outlook.calendars(), workload_with(outlook, kept.batches, result)))
 
-  calendars = outlook.calendars()
-  var backlog = Planner(calendars, outlook.waiting + outlook.kept())
-  if not backlog.place_all_late() { return List.filled(outlook.genres.size, 0) }
+  room = kept_room.fit(outlook) else return List.filled(outlook.genres.size, 0)
+  remaining_beside(outlook, room)
+}
 
-  counts = hand_out(outlook, edit backlog)
-  if not passes_check(calendars, workload_with(outlook, counts), backlog.assignments()) {
-    panic("the allowances don't fit their plan")
-  }
-
+// The same, for a caller that has already fitted the kept room.
+pub fn remaining_beside(outlook: Outlook, take room: KeptRoom) -> List<Int> {
+  counts = hand_out(outlook, edit room)
+  room.check_plan(outlook, workload_with(outlook, room.batches, counts))
   counts
 }
 
-fn hand_out(outlook: Outlook, edit backlog: Planner) -> List<Int> {
+fn hand_out(outlook: Outlook, edit room: KeptRoom) -> List<Int> {
   claim result.size == outlook.genres.size
 
   var week = Week(outlook), open = turn_order(outlook)
@@ -61,7 +62,7 @@ fn hand_out(outlook: Outlook, edit backlog: Planner) -> List<Int> {
       if load.accepted_this_week > round { continue }
 
       if week.try_add(genre) {
-        if backlog.try_place(outlook.waiting.size + genre, load.terms.sample_cost()) {
+        if room.try_add(genre, load.terms.sample_cost()) {
           counts[genre] += 1
           continue
         }

@@ -89,20 +89,24 @@ fn Ledger.time_until(self, reader: Reader, last: Int) -> Int {
   total
 }
 
-// This looks for no plan. By Hall's theorem there is one unless, for some cut-off in each genre,
-// more is due by then than their readers have time for.
-pub fn Ledger.can_keep_up(self, with_kept_room: Bool) -> Bool {
+// The pages that no plan has time for. This looks for no plan. By Hall's theorem it's the most, for
+// any cut-off in each genre, by which what's due by then exceeds their readers' time.
+pub fn Ledger.shortfall(self, with_kept_room: Bool) -> Int {
   promised = @today + 7 * @weeks
   cut_offs = [Int.min_value(), promised] + @entries.map(entry => entry.due)
-  cut_offs.all(first => cut_offs.all(second => {
-    by_genre = [first, second]
+  var most = 0
+  for by_genre in cut_offs.flat_map(first => cut_offs.map(second => [first, second])) {
     due = [0, 1].sum(genre => {
       kept = if with_kept_room and promised <= by_genre[genre] { @kept(genre) } else { 0 }
       @waiting(genre, by_genre[genre]) + kept
     })
 
-    due <= @readers.sum(reader => {
+    time = @readers.sum(reader => {
       @time_until(reader, reader.genres.map(genre => by_genre[genre]).max() else -1)
     })
-  }))
+
+    most = max(most, due - time)
+  }
+
+  most
 }

@@ -769,8 +769,10 @@ fn Trial.send_sample(edit self) {
   } else if places == 0 {
     expect reply.text_at("error") == "no_room"
   } else {
+    missing_room = @ledger.shortfall(with_kept_room: true)
     @add_entry(reply, writer, genre, pages, @ledger.today + 7 * @ledger.weeks)
-    expect @ledger.can_keep_up(with_kept_room: true)
+    expect @ledger.shortfall(with_kept_room: false) == 0
+    expect @ledger.shortfall(with_kept_room: true) == missing_room
   }
 }
 
@@ -827,7 +829,7 @@ fn Trial.send_full(edit self, sender: TestClient, at: Size) {
   hoped.entries[at] = Entry { ..hoped.entries[at], stage: "full", unread, received, due }
 
   reply = send_full(sender, hoped.entries[at].path, unread)
-  if hoped.can_keep_up(with_kept_room: false) {
+  if hoped.shortfall(with_kept_room: false) == 0 {
     expect reply.text_at("due_on") == date(due)
     @ledger = hoped
   } else {

@@ -52,15 +52,3 @@ pub fn Outlook.kept(self) -> List<Batch> {
     pages: @genres[genre].kept_pages,
   })
 }
-
-pub fn Outlook.with_room_for_sample(self, genre: Size) -> Outlook {
-  claim result.genres.size == @genres.size and result.response_weeks == @response_weeks
-  claim every at, load in @genres {
-    result.genres[at].kept_pages
-      == load.kept_pages + if at == genre { load.terms.room_per_sample() } else { 0 }
-  }
-
-  var outlook = copy self
-  outlook.genres[genre].kept_pages += @genres[genre].terms.room_per_sample()
-  outlook
-}

@@ -113,7 +113,8 @@ fn Planner.by_date(self) -> List<Size> {
 }
 
 // The latest slot that has room and suits the batch. It looks back from each reader's day in
-// `last_days`, and moves that to where it stopped.
+// `last_days`, and moves that to where it stopped. A tie goes to the reader with the fewest genres,
+// whose pages are the least likely to have to make way.
 fn Planner.latest_slot(self, batch: Size, edit last_days: [Int]) -> Slot? {
   Batch { genre, due, .. } = @batches[batch]
   var latest: Slot? = none
@@ -121,7 +122,10 @@ fn Planner.latest_slot(self, batch: Size, edit last_days: [Int]) -> Slot? {
     var day = min(last_days[reader], due)
     while day >= 0 and @diaries[reader].days[day].spare <= 0 { day -= 1 }
     last_days[reader] = day
-    if day > (latest?.day else -1) { latest = Slot { reader, day } }
+    wins_tie = latest is some(slot)
+      and day == slot.day
+      and @diaries[reader].genres.size < @diaries[slot.reader].genres.size
+    if day > (latest?.day else -1) or wins_tie { latest = Slot { reader, day } }
   }
 
   latest

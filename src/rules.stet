@@ -48,13 +48,16 @@ pub State is saved_state.Stored {
       not submissions.all_changes(before.submissions, (_, was, now) => new_sample(was, now) is none)
 
     // A plan that leaves the kept room has every waiting page too, so one search does for both.
-    leaves_room = adds_sample and has_plan(after, today, with_kept_room: true)
+    shortfall = if adds_sample { kept_room.shortfall(snapshot.outlook(after, today)) } else { none }
     tx.guard_rule(
       "a manuscript is accepted only if every waiting page can be read in time",
-      accepts_nothing or leaves_room or has_plan(after, today, with_kept_room: false),
+      accepts_nothing or shortfall is not none or has_plan(after, today),
     )
 
-    tx.guard_rule("a sample never takes the room that's kept", not adds_sample or leaves_room)
+    tx.guard_rule(
+      "a sample never takes the room that's kept",
+      not adds_sample or (shortfall is some(pages) and was_short_by(before, today, pages)),
+    )
 
     // A sample that was backdated, or entered at a later stage, would escape the other rules.
     samples_count = submissions.all_changes(before.submissions, (_, was, now) => {
@@ -175,14 +178,18 @@ fn is_counted(state: State, sample: Submission, today: Day) -> Bool {
     and sample.manuscript.pages <= terms.sample_pages
 }
 
-fn has_plan(state: State, today: Day, with_kept_room: Bool) -> Bool {
+fn has_plan(state: State, today: Day) -> Bool {
   spec seen = snapshot.outlook(state, today)
-  claim if result and with_kept_room { can_be_read(seen.calendars(), seen.waiting + seen.kept()) }
-  claim if result and not with_kept_room { can_be_read(seen.calendars(), seen.waiting) }
+  claim if result { can_be_read(seen.calendars(), seen.waiting) }
 
   outlook = snapshot.outlook(state, today)
-  batches = outlook.waiting + if with_kept_room { outlook.kept() } else { List<Batch>() }
-  planner.find_plan(outlook.calendars(), batches) is not none
+  planner.find_plan(outlook.calendars(), outlook.waiting) is not none
+}
+
+// Whether at least this many kept pages already didn't fit.
+fn was_short_by(before: State, today: Day, pages: Int) -> Bool {
+  pages == 0
+    or (kept_room.shortfall(snapshot.outlook(before, today)) is some(earlier) and earlier >= pages)
 }
 
 // No genre gains more samples this week than it had places left.

@@ -6,8 +6,9 @@ import server/saved_state { Tx }
 import server/store
 import ./allowances
 import ./days { Day }
+import ./kept_room
 import ./pace { Absence }
-import ./plan { Batch, can_be_read }
+import ./plan { can_be_read }
 import ./planner
 import ./snapshot
 import ./submission { Manuscript, Submission, can_follow }

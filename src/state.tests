@@ -115,6 +115,23 @@ test "a sample never takes the room that's kept" {
   expect broken_by("cy", state => state.submissions.put("c", sent("cy", 111)), before) == rule
 }
 
+test "a sample never lessens the kept room that fits, when some of it doesn't" {
+  rule = "a sample never takes the room that's kept"
+  var before = agency()
+  before.genres.put("poetry", Genre { ..crime, full_pages: 400 })
+  before.readers.put("sam", reader(["poetry"]))
+  before.submissions.put("p", Submission { ..sent("di", 50, :full_requested), genre: "poetry" })
+  expect broken_by("cy", state => state.submissions.put("c", sent("cy", 130)), before) == ""
+  expect broken_by("cy", state => state.submissions.put("c", sent("cy", 131)), before) == rule
+
+  poem = Submission { ..sent("cy", 1), genre: "poetry" }
+  expect broken_by("cy", state => state.submissions.put("c", poem), before) == rule
+
+  // Now the poetry needs all of Rae's spare time too.
+  before.readers.put("rae", reader(["crime", "poetry"]))
+  expect broken_by("cy", state => state.submissions.put("c", sent("cy", 1)), before) == rule
+}
+
 test "a writer starts with a sample, dated today and not too long" {
   var before = agency()
   before.genres.put("crime", Genre { ..crime, sample_pages: 10 })

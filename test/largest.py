@@ -161,19 +161,40 @@ def draw_readers():
     return [(wide_pace, GENRES[:-1])] * wide + narrow
 
 
+def try_sample(ann, genre):
+    """Returns whether it was accepted, which it has to be if the genre has a place left."""
+    has_place = genre["remaining"] > 0
+    reply = timed(ann, "POST", "/submissions", sample(genre["genre"]), 201 if has_place else 409)
+    if has_place:
+        withdraw(ann, reply)
+    return has_place
+
+
 def check_drawn_shapes(boss, ann):
     """However the readers share the queue, a sample is accepted if its genre has a place left."""
     accepted = 0
     for _ in range(SHAPES):
         reshape(boss, rng.randint(1, 26), draw_readers())
         genre = rng.choice(timed(ann, "GET", "/allowances", None, 200)["genres"])
-        status = 201 if genre["remaining"] > 0 else 409
-        reply = timed(ann, "POST", "/submissions", sample(genre["genre"]), status)
-        if status == 201:
-            withdraw(ann, reply)
+        if try_sample(ann, genre):
             accepted += 1
 
     assert accepted >= SHAPES // 4, "too few of the shapes had room"
+
+
+def check_overfull_shapes(boss, ann):
+    """Four genres keep more room than their readers usually have, and the others may carry on."""
+    terms = {"sample_pages": 1, "full_pages": 2_000, "full_percent": 100}
+    call_all((boss, "PUT", f"/genres/{genre}", terms, 204) for genre in GENRES[20:24])
+    carried_on = 0
+    for _ in range(SHAPES):
+        reshape(boss, rng.randint(1, 26), draw_readers())
+        genres = timed(ann, "GET", "/allowances", None, 200)["genres"]
+        is_overfull = not try_sample(ann, genres[20])
+        if try_sample(ann, max(genres, key=lambda genre: genre["remaining"])) and is_overfull:
+            carried_on += 1
+
+    assert carried_on >= SHAPES // 4, "too few of the shapes had room beside an overfull genre"
 
 
 server = start()
@@ -188,6 +209,7 @@ try:
     assert call(ann, "GET", path, None, 200)["stage"] == "full"
     check_short_promise(boss, ann)
     check_drawn_shapes(boss, ann)
+    check_overfull_shapes(boss, ann)
 
     server.terminate()
     assert server.wait(30) == 0, "the server didn't stop cleanly"
