@@ -1057,3 +1057,61 @@ test "beside an overfull genre, a used allowance still reopens next Monday" {
     expect refusal(writers[2]) == ("no_room", "2027-03-08")
   })
 }
+
+test "a reopening date foresees an idle reader's pace coming back" {
+  with_starting_policy((_, rae) => {
+    path = accepted(sign_up("ann"))
+    wait(15 * day)
+    expect answer(rae, path, "decline").status() == 200
+    expect refusal(sign_up("bob")) == ("no_room", "2027-05-03")
+
+    wait(41 * day)
+    expect places_left(log_in("bob"))[0] == 0
+    wait(7 * day)
+    expect log_in("rae").get("/readers/rae").int_at("pace") == 300
+    expect places_left(log_in("bob"))[0] == 3
+    _ = accepted(log_in("bob"))
+  })
+}
+
+test "an estimate keeps today's pace for just the readers who have pages waiting" {
+  with_starting_policy((boss, rae) => {
+    path = accepted(sign_up("ann"))
+    wait(15 * day)
+    bob = sign_up("bob")
+    expect refusal(bob) == ("no_room", "null")
+
+    expect answer(rae, path, "decline").status() == 200
+    _ = add_reader(boss, "sam", ["poetry"], 700)
+    _ = accepted(bob, "poetry")
+    expect refusal(bob) == ("no_room", "2027-05-03")
+
+    expect set_genres(rae, "rae", ["crime", "poetry"]).status() == 204
+    expect refusal(bob) == ("no_room", "null")
+  })
+}
+
+test "the date in a writer_limit refusal foresees an idle reader's pace coming back" {
+  with_starting_policy((_, rae) => {
+    ann = sign_up("ann")
+    paths = List.filled_by(3, _ => accepted(ann))
+    wait(15 * day)
+    for path in paths { expect answer(rae, path, "decline").status() == 200 }
+    expect refusal(ann) == ("writer_limit", "2027-08-30")
+  })
+}
+
+test "no date rests on a burst of reading that will have stopped counting by then" {
+  with_starting_policy((boss, rae) => {
+    ann = sign_up("ann")
+    for _ in 0..3 {
+      path = accepted(ann)
+      expect read(rae, path, 50).status() == 200 and answer(rae, path, "decline").status() == 200
+    }
+
+    expect boss.put("/readers/rae", `{"starting_pace":7}`).status() == 204
+    wait(7 * day)
+    expect places_left(ann)[0] == 1
+    expect refusal(ann) == ("writer_limit", "null")
+  })
+}
