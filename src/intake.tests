@@ -360,3 +360,68 @@ test "where readers follow a shared plan, an estimate is the day that it reopens
 
   expect state.submissions.has("new") and estimate == today
 }
+
+// Nothing is waiting, but earlier waits, reading and changes of genre still affect the paces. Some
+// of the samples were the hopeful writer's, and some have led to requests.
+fn idle_agency(today: Day, edit rng: random.Rng) -> State {
+  var state = random_agency(edit rng)
+  state.policy.limit_weeks = 1 + rng.below(12)
+  state.policy.writer_limit = 1 + rng.below(3)
+  for id in state.readers.all().keys() {
+    (joined, starting_pace) = (today - rng.below(80), rng.below(200))
+    expect state.readers.update(id, reader => reader = Reader { ..reader, joined, starting_pace })
+    state.former_genres.put((id, recent_day(today, edit rng)), [genre_names[rng.below(3)]])
+    for _ in 0..rng.below(3) {
+      state.pages_read.put((id, recent_day(today, edit rng)), rng.below(300))
+    }
+  }
+
+  stages: List<Stage> = [:declined, :offered, :withdrawn, :full_requested]
+  for id in 0..rng.below(8) {
+    received = recent_day(today, edit rng)
+    var sent = Submission {
+      writer: if rng.below(3) == 0 { hopeful.writer } else { "{id}" },
+      genre: genre_names[rng.below(3)],
+      title: "A",
+      submitted: received,
+      stage: :sample,
+      manuscript: Manuscript { pages: 20, received, due: received + 21, expected: received },
+    }
+
+    state.submissions.insert("{id}", sent)
+    expect sent.move_to(stages[rng.below(4)])
+    state.save("{id}", sent, max(received, recent_day(today, edit rng)))
+  }
+
+  state
+}
+
+// It's often today, which doesn't count toward a pace until tomorrow.
+fn recent_day(today: Day, edit rng: random.Rng) -> Day {
+  if rng.below(3) == 0 { today } else { today - rng.below(70) }
+}
+
+test "if nothing waits or happens, a sample gets in on its reopening date, and not before" (
+  seed: u64,
+) {
+  var rng = random.new(seed)
+  today = monday + rng.below(14)
+  var state = idle_agency(today, edit rng)
+  sample = Sample { ..hopeful, pages: 20 }
+  estimate = sample_reopening(state, sample, today)
+
+  // Once their limit allows, the writer comes back every day that week, and then on 52 Mondays.
+  var day = today + 1, mondays = 0
+  while state.usage(sample.writer, day).used(day) >= state.policy.writer_limit { day += 1 }
+  while mondays <= 52 {
+    _ = accept_sample(edit state, "new", sample, day) catch _ {
+      day += if mondays == 0 { 1 } else { 7 }
+      if days.weekday(day) == 0 { mondays += 1 }
+      continue
+    }
+
+    break
+  }
+
+  expect estimate == state.submissions.get("new")?.submitted
+}
