@@ -1,9 +1,6 @@
 # Notes
 
 ## Open questions
-- **Should an estimate foresee a pace coming back?** It takes today's pace as fixed. If a genre's only
-  reader leaves a sample unread for two weeks and then declines it, their pace is near 0. Writers get
-  no date, though nothing is waiting and the intake reopens by itself in six weeks.
 - **Should a withdrawn sample give back its place in the week?** It doesn't, and anyone may open
   several accounts. So one person can take a week's places, withdraw them all, and leave the genre
   closed until Monday with nothing to read.
@@ -19,6 +16,8 @@
 6. The date that I was promised never moves, and my accepted submission is never lost, shortened or
    retitled. Its expected date stays as it was given.
 7. No other writer can see or change my submission.
+8. If nothing is waiting and nobody does anything, my refused sample is accepted on its reopening
+   date, and on none of the earlier days that an estimate tries.
 
 ## Other rules
 Time and pace
@@ -65,9 +64,12 @@ Writers
   Full manuscripts and the earlier backlog count toward neither.
 - If both the writer's limit and the room would refuse a sample, the refusal is `writer_limit`. Its
   date allows for both.
-- A reopening estimate supposes that readers keep their pace, follow the plan (or the queue, while
-  there's no plan) and answer each sample as they finish it, and that nothing else arrives. It holds
-  no place. It tries the rest of the first possible week, and then each Monday for a year.
+- A reopening estimate supposes that readers follow the plan (or the queue, while there's no plan)
+  and answer each sample as they finish it, and that nothing else arrives. It holds no place. It
+  tries the rest of the first possible week, and then each Monday for a year.
+- For a reader who has no pages waiting in any of their genres, an estimate uses the pace that
+  they'll have on the day being tried, which may be higher or lower than today's. Other readers keep
+  today's pace. That also goes for the date in a `writer_limit` refusal.
 - In an estimate, the room that an unread sample keeps comes free once its readers would have had
   time to read that much more. The room of a requested full manuscript, or of a sample that's
   already read but unanswered, never does. So if that room alone closes the intake, there's no date.

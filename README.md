@@ -33,6 +33,10 @@ manuscript that it may lead to. Ann gets 201, with an `expected_on` and the prom
 refusal is a 409, whose `error` is `no_room` or `writer_limit`, and whose `reopens_on` is a date, or
 null if none is in sight.
 
+That date foresees a change of pace only for readers who have no pages waiting in any of their
+genres. The others are taken to keep today's pace, even after they'd have finished those pages. So
+while a stalled reader's pages still wait, writers may get a late date, or none.
+
 ## Routes
 
 | Route | Who | Body, or what it shows |
@@ -116,7 +120,8 @@ removing a genre that's in use.
 - The expected date, which is compared with the day on which following the plan finishes the pages.
 - The reopening estimate, which is compared with what then happens to the stored queue. Where each
   genre has one reader, that includes late pages and kept room. With shared readers it's for an
-  agency that's on time and keeps no room, and kept room has one example.
+  agency that's on time and keeps no room, and kept room has one example. Where nothing is waiting,
+  it includes shared readers, requests, changing paces and the writer's limit (rule 8).
 - That no other reply, count or cursor tells another writer a submission's title, its writer, or
   whether it had an offer or was declined. Timing isn't tested.
 - Who may see or edit a reader's record, a writer's limit and the agency's terms.

@@ -34,12 +34,36 @@ fn average(starting_pace: Size, counted: [PastDay]) -> Int {
   (7 * pages + starting_pace * missing_days) / (counted.size + missing_days)
 }
 
+// A reader's recent days, in order, ending with the day `last`.
+pub data History { starting_pace: Size, days: List<PastDay>, last: Day }
+
+// Their pace on the last day, or on a later one if they've had nothing to read since.
+pub fn History.pace_on(self, day: Day) -> Int {
+  require day >= @last
+
+  first = @last + 1 - @days.size
+  var past = List<PastDay>()
+  for at, past_day in @days {
+    if day - window_days <= first + at < day { past.push(past_day) }
+  }
+
+  estimate(@starting_pace, past)
+}
+
 pub data Absence { first: Day, last: Day } where first <= last
 
 pub fn Absence.covers(self, day: Day) -> Bool { @first <= day <= @last }
 
 // What planning needs to know about a reader.
-pub data Capacity { genres: List<Size>, pace: Size, absences: List<Absence>, read_today: Size }
+pub data Capacity {
+  genres: List<Size>,
+  pace: Size,
+  absences: List<Absence>,
+  read_today: Size,
+
+  // It's none if pages wait in any of their genres, when their later paces can't be foreseen.
+  idle_history: History? = none,
+}
 
 // One weekday's part of a weekly pace. The remainder is spread through the week.
 fn share(pace: Size, weekday: Int) -> Int { pace * (weekday + 1) / 7 - pace * weekday / 7 }

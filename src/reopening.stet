@@ -1,5 +1,5 @@
-// Estimates when a manuscript that has no room today would be accepted, if the readers keep their
-// pace and nothing else arrives.
+// Estimates when a manuscript that has no room today would be accepted, if nothing else arrives.
+// Readers who have pages waiting keep today's pace, and the others' goes where their history leads.
 import ./admission { Arrival }
 import ./days { Day }
 import ./outlook { Outlook }
@@ -51,7 +51,11 @@ fn read_until(edit outlook: Outlook, day: Day) {
     if is_new_week { load.accepted_this_week = 0 }
   }
 
-  for edit reader in outlook.readers { reader.read_today = 0 }
+  for edit reader in outlook.readers {
+    reader.read_today = 0
+    if reader.idle_history is some(history) { reader.pace = history.pace_on(day) }
+  }
+
   outlook.today = day
 }
 

@@ -2,7 +2,7 @@
 // their positions from the order of their keys.
 import ./days { Day }
 import ./outlook { GenreLoad, Outlook }
-import ./pace { Capacity, PastDay }
+import ./pace { Capacity, History, PastDay }
 import ./plan { Batch, pages_due }
 import ./state { Reader, State, kept_part, unread_part }
 
@@ -52,11 +52,17 @@ pub fn outlook(state: State, today: Day) -> Outlook {
   var busy = BusyDays(state, today)
   (loads, waiting) = workload(state, edit busy, today)
   names = state.genres.all().keys()
-  readers = state.readers.all().to_list().map(((id, reader)) => Capacity {
-    genres: reader.genres.map(name => position(names, name)),
-    pace: estimate_pace(state, id, reader, busy, today),
-    absences: reader.absences,
-    read_today: state.pages_read_on(id, today),
+  readers = state.readers.all().to_list().map(((id, reader)) => {
+    positions = reader.genres.map(name => position(names, name))
+    is_idle = not waiting.any(batch => positions.has(batch.genre))
+    history = history_of(state, id, reader, busy, today)
+    Capacity {
+      genres: positions,
+      pace: history.pace_on(today),
+      absences: reader.absences,
+      read_today: state.pages_read_on(id, today),
+      idle_history: if is_idle { history } else { none },
+    }
   })
 
   Outlook { today, response_weeks: state.policy.response_weeks, genres: loads, readers, waiting }
@@ -108,7 +114,7 @@ fn workload(state: State, edit busy: BusyDays, today: Day) -> (List<GenreLoad>, 
     loads[genre].kept_pages += kept_pages
     if open.waiting_pages() > 0 {
       waiting.push(Batch { genre, due: open.manuscript.due - today, pages: open.waiting_pages() })
-      busy.add_wait(open.genre, open.manuscript.received, today)
+      busy.add_wait(open.genre, open.manuscript.received, today + 1)
     } else {
       loads[genre].stalled_pages += kept_pages
     }
@@ -131,9 +137,10 @@ fn workload(state: State, edit busy: BusyDays, today: Day) -> (List<GenreLoad>, 
   (loads, waiting)
 }
 
-fn estimate_pace(state: State, id: Str, reader: Reader, busy: BusyDays, today: Day) -> Int {
+// It ends with today, as that will count if nothing more happens.
+fn history_of(state: State, id: Str, reader: Reader, busy: BusyDays, today: Day) -> History {
   var past = List<PastDay>()
-  for day in max(reader.joined, today - pace.window_days)..today {
+  for day in max(reader.joined, today - pace.window_days)..=today {
     past.push(PastDay {
       pages: state.pages_read_on(id, day),
       was_away: reader.absences.any(absence => absence.covers(day)),
@@ -141,10 +148,10 @@ fn estimate_pace(state: State, id: Str, reader: Reader, busy: BusyDays, today: D
     })
   }
 
-  pace.estimate(reader.starting_pace, past)
+  History { starting_pace: reader.starting_pace, days: past, last: today }
 }
 
-// For each genre, whether pages were waiting all day, on each of the days that set the pace.
+// For each genre, whether pages were waiting all day, on the days that set the pace and today.
 type BusyDays { first: Day, by_genre: Map<Text, List<Bool>> = Map() }
 
 // Starts with the waits that have ended.
@@ -160,7 +167,7 @@ fn BusyDays.new(state: State, today: Day) -> BusyDays {
 
 // Marks the days in between, since the wait took only part of its first and last.
 fn BusyDays.add_wait(edit self, genre: Str, received: Day, ended: Day) {
-  edit marks = @by_genre.get_or_insert_by(genre, () => List.filled(pace.window_days, false))
+  edit marks = @by_genre.get_or_insert_by(genre, () => List.filled(pace.window_days + 1, false))
   for day in max(received + 1, @first)..ended { marks[day - @first] = true }
 }
 
