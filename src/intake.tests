@@ -425,3 +425,24 @@ test "if nothing waits or happens, a sample gets in on its reopening date, and n
 
   expect estimate == state.submissions.get("new")?.submitted
 }
+
+test "there's no date while requests alone fill the limit on open submissions" {
+  var state = State {}
+  for name in genre_names { state.genres.put(name, fixtures.usual_terms) }
+  rae = Reader { name: "rae", joined: monday, starting_pace: 700, genres: ["crime"] }
+  state.readers.put("rae", rae)
+
+  (count, reopens_on) = each((9_999, some(monday + 1)), (10_000, none))
+  for id in 0..count {
+    state.submissions.insert("{id}", Submission {
+      writer: none,
+      genre: "poetry",
+      title: "A",
+      submitted: monday,
+      stage: :full_requested,
+      manuscript: Manuscript { pages: 1, received: monday, due: monday, expected: none },
+    })
+  }
+
+  expect sample_reopening(state, hopeful, monday) == reopens_on
+}
