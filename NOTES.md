@@ -73,6 +73,7 @@ Writers
 - In an estimate, the room that an unread sample keeps comes free once its readers would have had
   time to read that much more. The room of a requested full manuscript, or of a sample that's
   already read but unanswered, never does. So if that room alone closes the intake, there's no date.
+  Nor is there for a sample if those submissions alone fill the limit on open ones.
 - The queue goes by the promised date, and then by when each manuscript arrived. So does the plan,
   except where pages have to make way for others to be on time.
 - The expected date is when the plan finishes the pages. It's given once, on acceptance.

@@ -3,7 +3,7 @@ import ./admission { Arrival }
 import ./days { Day }
 import ./reopening
 import ./snapshot
-import ./state { State }
+import ./state { State, max_open_submissions }
 import ./submission { Manuscript, Submission, Title }
 import ./terms { GenreName, Pages }
 
@@ -55,7 +55,13 @@ pub fn accept_sample(edit state: State, id: Str, sample: Sample, today: Day) -> 
 // The first day on which both the writer's limit and the readers are expected to allow it.
 pub fn sample_reopening(state: State, sample: Sample, today: Day) -> Day? {
   first = try state.usage(sample.writer, today).next_free_day(today + 1)
-  reopening.estimate(snapshot.outlook(state, today), sample.arrival(state), first)
+  outlook = snapshot.outlook(state, today)
+
+  // In an estimate, the open submissions that have no pages left to read never close.
+  stalled = state.submissions.all_by(it => it.open_by_due).count() - outlook.waiting.size
+  if stalled >= max_open_submissions { return none }
+
+  reopening.estimate(outlook, sample.arrival(state), first)
 }
 
 // Takes the full manuscript that was requested for a submission, with a promise of its own. It

@@ -4,7 +4,7 @@ part of state
 // These keep the planning in one change short.
 const max_genres = 30
 const max_readers = 50
-const max_open_submissions = 10_000
+pub const max_open_submissions = 10_000
 
 pub State is saved_state.Stored {
   keeps_members = true
