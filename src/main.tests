@@ -1115,3 +1115,45 @@ test "no date rests on a burst of reading that will have stopped counting by the
     expect refusal(ann) == ("writer_limit", "null")
   })
 }
+
+fn withdraw(writer: TestClient, path: Str) -> Reply { writer.post("{path}/withdraw", "") }
+
+// Ann, Bob and Cat take all of crime's places, and Ann withdraws her three. Returns Bob's three.
+fn fill_and_withdraw(ann: TestClient, bob: TestClient) -> List<Text> {
+  (anns, bobs) = (List.filled_by(3, _ => accepted(ann)), List.filled_by(3, _ => accepted(bob)))
+  _ = accepted(sign_up("cat"))
+  for path in anns { expect withdraw(ann, path).status() == 200 }
+  bobs
+}
+
+const three_places_freed = `{"genre":"crime","allowance":7,"accepted":4,"remaining":3}`
+
+test "withdrawing an untouched sample frees its place in the week, but not its writer's limit" {
+  with_starting_policy((boss, _) => {
+    ann = sign_up("ann")
+    _ = fill_and_withdraw(ann, sign_up("bob"))
+    expect boss.get("/allowances").json_at("genres.0") == three_places_freed
+
+    kill()
+    start([])
+    expect boss.get("/allowances").json_at("genres.0") == three_places_freed
+    expect refusal(ann) == ("writer_limit", "2027-08-30")
+    _ = accepted(sign_up("dan"))
+  })
+}
+
+test "withdrawing frees no place once a sample has been answered or partly read" {
+  with_starting_policy((boss, rae) => {
+    bob = sign_up("bob")
+    paths = fill_and_withdraw(sign_up("ann"), bob)
+    expect read(rae, paths[0], 10).status() == 200
+    expect answer(rae, paths[1], "request_full").status() == 200
+    for path in paths[..2] { expect withdraw(bob, path).status() == 200 }
+    expect boss.get("/allowances").json_at("genres.0") == three_places_freed
+
+    expect answer(rae, paths[2], "request_full").status() == 200
+    expect send_full(bob, paths[2], 400).status() == 200
+    expect withdraw(bob, paths[2]).status() == 200
+    expect boss.get("/allowances").json_at("genres.0") == three_places_freed
+  })
+}
