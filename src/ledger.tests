@@ -9,9 +9,11 @@ pub data Entry {
   genre: Int,
   stage: Text,
   unread: Int,
+  was_read: Bool = false,
   submitted: Int,
   received: Int,
   due: Int,
+  was_withdrawn_untouched: Bool = false,
 }
 
 pub data Shift { pages: Int = 0, had_work: Bool = false }
@@ -49,7 +51,7 @@ pub fn Ledger.kept(self, genre: Int) -> Int {
 
 pub fn Ledger.accepted_this_week(self, genre: Int) -> Int {
   sent = @entries.filter(entry => entry.writer is not none and entry.genre == genre)
-  sent.count(entry => entry.submitted / 7 == @today / 7)
+  sent.count(entry => entry.submitted / 7 == @today / 7 and not entry.was_withdrawn_untouched)
 }
 
 // A writer's samples in the four weeks up to a day.

@@ -819,7 +819,8 @@ fn Trial.move_on(edit self) {
   }
 
   expect reply.text_at("stage") == stage
-  @ledger.entries[at] = Entry { ..entry, stage, unread: 0 }
+  was_withdrawn_untouched = stage == "withdrawn" and entry.stage == "sample" and not entry.was_read
+  @ledger.entries[at] = Entry { ..entry, stage, unread: 0, was_withdrawn_untouched }
 }
 
 fn Trial.send_full(edit self, sender: TestClient, at: Size) {
@@ -844,6 +845,7 @@ fn Trial.read(edit self, at: Size) {
   expect read(@readers[reader], entry.path, pages).status() == if is_suitable { 200 } else { 404 }
   if is_suitable {
     @ledger.entries[at].unread -= pages
+    @ledger.entries[at].was_read = true
     @ledger.readers[reader].shifts[@ledger.today].pages += pages
   }
 }

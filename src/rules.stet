@@ -84,6 +84,10 @@ pub State is saved_state.Stored {
       proved require is_within_allowances(before, after, today)
     }
 
+    if not tx.skips_proof {
+      proved require keeps_counts(before, after)
+    }
+
     // Plans count on every reader of a genre, so this is what makes each of them a suitable one.
     if not tx.skips_proof {
       proved require if nobody_reads_own_pages(before) { nobody_reads_own_pages(after) }
@@ -207,6 +211,28 @@ spec fn is_within_allowances(before: State, after: State, today: Day) -> Bool {
 
 fn places_left(state: State, genre: Str, today: Day) -> Int {
   allowances.remaining(snapshot.outlook(state, today))[snapshot.genre_position(state, genre)]
+}
+
+// A writer's sample takes a place in its week, and gives it up exactly when it's withdrawn unread
+// and unanswered. Nothing changes what it adds to a writer's count.
+spec fn keeps_counts(before: State, after: State) -> Bool {
+  every id: Text {
+    match (before.submissions.row(id), after.submissions.row(id)) {
+      (some(was), some(now)) => edit_keeps_counts(was, now)
+      (none, some(now)) => now.writer is none or week_part(now, now.genre, now.submitted) == 1
+      (was, none) => was is none
+    }
+  }
+}
+
+spec fn edit_keeps_counts(was: Submission, now: Submission) -> Bool {
+  frees_place = was.stage is :sample and now.stage is :withdrawn and now.manuscript.pages_read == 0
+  every name: Text {
+    every day: Day {
+      week_part(now, name, day) == (if frees_place { 0 } else { week_part(was, name, day) })
+        and recent_part(now, name, day) == recent_part(was, name, day)
+    }
+  }
 }
 
 // No pages wait in a genre that their own writer reads.
