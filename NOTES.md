@@ -1,9 +1,7 @@
 # Notes
 
 ## Open questions
-- **Should a withdrawn sample give back its place in the week?** It doesn't, and anyone may open
-  several accounts. So one person can take a week's places, withdraw them all, and leave the genre
-  closed until Monday with nothing to read.
+None.
 
 ## Rules that must always hold
 1. My submission is accepted only if it, and everything else that's waiting, can be read on time by
@@ -18,6 +16,8 @@
 7. No other writer can see or change my submission.
 8. If nothing is waiting and nobody does anything, my refused sample is accepted on its reopening
    date, and on none of the earlier days that an estimate tries.
+9. Withdrawing never gives me back any of my own limit, and never frees more than that sample's own
+   place in the week's count.
 
 ## Other rules
 Time and pace
@@ -60,8 +60,11 @@ Allowances
 
 Writers
 - A limit belongs to an account, and nothing stops one person from opening several.
-- A withdrawn or declined sample still counts toward the writer's limit and the week's allowance.
-  Full manuscripts and the earlier backlog count toward neither.
+- A sample that's withdrawn before it was answered, and before any of its pages were recorded, no
+  longer counts toward its week's allowance or its `accepted`. Every other sample does, including
+  any that was withdrawn under a build without this rule.
+- Every sample counts toward its writer's limit, whatever becomes of it. Full manuscripts and the
+  earlier backlog count toward neither the limit nor the allowance.
 - If both the writer's limit and the room would refuse a sample, the refusal is `writer_limit`. Its
   date allows for both.
 - A reopening estimate supposes that readers follow the plan (or the queue, while there's no plan)
@@ -77,8 +80,8 @@ Writers
 - The queue goes by the promised date, and then by when each manuscript arrived. So does the plan,
   except where pages have to make way for others to be on time.
 - The expected date is when the plan finishes the pages. It's given once, on acceptance.
-- Other writers can tell from the allowances and their own dates that pages have arrived, but not
-  whose or what.
+- Other writers can tell from the allowances and their own dates that pages have arrived, or that
+  a place was freed, but not whose or what.
 - Nobody may record pages for their own submission, or answer it.
 - A writer can't send their full manuscript while they're a reader of its genre. The request stays
   open. Nor can a reader take on a genre while their own pages wait in it (409 `own_pages`).

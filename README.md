@@ -86,6 +86,8 @@ removing a genre that's in use.
 **Proved for every route:**
 - No sample takes a writer over their limit, or a genre over the allowance that it had left (rule 4).
   How large that allowance should be is only tested.
+- A sample leaves its week's count exactly when it's withdrawn unread and unanswered, and takes no
+  other with it. No change to a sample takes it off its writer's count (rule 9).
 - A writer's submission starts as a sample, dated today and no longer than its genre allows. Every
   accepted manuscript starts unread, is due in the policy's weeks, and is expected no later.
 - No submission is removed, and its writer, genre and title never change. Nor do a manuscript's

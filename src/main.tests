@@ -440,7 +440,7 @@ test "withdrawing takes pages off the queue, but doesn't give back the limit" {
     ) == [404, 403, 403, 200, 409]
     expect rae.get("/queue").int_at("submissions.size") == 0
     expect ann.get("/writers/ann/limit").int_at("used") == 1
-    expect remaining(ann) == (6, 0)
+    expect remaining(ann) == (7, 0)
   })
 }
 
@@ -1157,5 +1157,19 @@ test "withdrawing frees no place once a sample has been answered or partly read"
     expect send_full(bob, paths[2], 400).status() == 200
     expect withdraw(bob, paths[2]).status() == 200
     expect boss.get("/allowances").json_at("genres.0") == three_places_freed
+  })
+}
+
+test "a sample that's withdrawn twice at once frees one place, which only one writer gets" {
+  with_starting_policy((boss, _) => {
+    expect boss.put("/readers/rae", `{"starting_pace":90}`).status() == 204
+    writers = ["ann", "bob", "cat"].map(name => sign_up(name))
+    path = accepted(writers[0])
+    statuses = simulate(only: [], () => tasks.map_index(2, at => {
+      (withdraw(writers[0], path).status(), submit(writers[1 + at]).status())
+    }))
+
+    expect statuses.map(pair => pair.0).sorted() == [200, 409]
+    expect statuses.map(pair => pair.1).sorted() == [201, 409]
   })
 }

@@ -30,7 +30,7 @@ pub data Reader {
 pub data SubmissionIndexes {
   open_by_due: store.Index<(Day, Text)>,  // the queue: by date, and then by arrival
   open_by_genre: store.Index<Text>,
-  by_week: store.Index<(Text, Day)>,    // by genre, and the Monday of the week that it came in
+  by_week: store.Index<(Text, Day)>,    // by genre, and the Monday of the week where it has a place
   by_writer: store.Index<(Text, Day)>,  // by writer, and the day that it came in
 }
 
@@ -42,8 +42,10 @@ pub SubmissionIndexes is store.Indexes<Text, Submission> {
     }
 
     if submission.writer is some(writer) {
-      @by_week.add((submission.genre, days.monday(submission.submitted)))
       @by_writer.add((writer, submission.submitted))
+      if not submission.freed_place {
+        @by_week.add((submission.genre, days.monday(submission.submitted)))
+      }
     }
   }
 }

@@ -46,6 +46,9 @@ pub data Submission {
   submitted: Day,
   stage: Stage,
   manuscript: Manuscript,
+
+  // Whether it was withdrawn unread and unanswered, and so no longer counts toward its week.
+  freed_place: Bool = false,
 }
 
 pub fn Submission.waiting_pages(self) -> Int {
@@ -84,6 +87,10 @@ pub fn Submission.read(edit self, pages: Pages) -> Bool {
 // Returns false if it can't go to that stage from this one.
 pub fn Submission.move_to(edit self, stage: Stage) -> Bool {
   if not can_follow(@stage, stage) { return false }
+  if @stage is :sample and stage is :withdrawn and @manuscript.pages_read == 0 {
+    @freed_place = true
+  }
+
   @stage = stage
   true
 }

@@ -19,14 +19,15 @@ pub spec fn kept_part(row: Submission, genre: Str, terms: Genre) -> Int {
   if row.genre == genre { row.kept_pages(terms) } else { 0 }
 }
 
-// The samples that writers got into a genre in one day's week, whatever has become of them since.
+// The samples that writers got into a genre in one day's week, less those that freed their places.
 pub spec fn State.samples_in_week(self, genre: Str, day: Day) -> Int {
   @submissions.sum(row => week_part(row, genre, day))
 }
 
 spec fn week_part(row: Submission, genre: Str, day: Day) -> Int {
   is_in_week = (row.submitted - 4).floor_div(7) == (day - 4).floor_div(7)  // Day 4 was a Monday.
-  if row.writer is not none and row.genre == genre and is_in_week { 1 } else { 0 }
+  has_place = row.writer is not none and not row.freed_place
+  if has_place and row.genre == genre and is_in_week { 1 } else { 0 }
 }
 
 // The samples that count toward a writer's limit today.
