@@ -78,6 +78,8 @@ most say nothing of a request that panics, which saves nothing.
   room, and as much of the earlier kept room as was found to fit without it (rules 1, 2 and 5).
   That's checked on admission, and again on every saved change, whichever route made it. The earlier
   backlog is exempt.
+- No plan could have kept more of that room than was found (rule 5). This has a check of its own,
+  which is proved to pass only if that's so.
 - All the genres' remaining allowances fit in one such plan together.
 
 Each saved change is also checked for the limits on genres, readers and open submissions, and for

@@ -1,5 +1,6 @@
 // Whether there's room for a manuscript, and when it's expected to have been read.
 import ./allowances
+import ./bottleneck { is_most }
 import ./days { Day }
 import ./kept_room
 import ./outlook { Outlook }
@@ -23,6 +24,7 @@ pub fn expected_day(outlook: Outlook, arrival: Arrival) -> Day? {
 
   claim if result is not none and arrival.kind is :sample {
     kept_room.fit(outlook) is some(kept)
+      and is_most(outlook.calendars(), outlook.waiting, outlook.kept(), kept.batches)
       and can_be_read(
         outlook.calendars(),
         outlook.waiting + with_sample(outlook, kept.batches, arrival),

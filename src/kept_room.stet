@@ -2,6 +2,7 @@
 //
 // If it doesn't all fit, genres that share readers may split what does in several ways. It doesn't
 // matter which is chosen: new pages can only use time that none of the missing room could.
+import ./bottleneck { is_most }
 import ./outlook { Outlook }
 import ./plan { Batch, can_be_read, passes_check }
 import ./planner { Planner }
@@ -15,13 +16,24 @@ pub type KeptRoom {
 // Keeps as much room as fits along with the waiting pages. It's none if those can't all be read in
 // time.
 pub fn fit(outlook: Outlook) -> KeptRoom? {
-  var batches = outlook.kept()
-  nothing_kept = batches.map(batch => Batch { ..batch, pages: 0 })
-  var planner = Planner(outlook.calendars(), outlook.waiting + nothing_kept)
+  claim if result is some(room) {
+    is_most(outlook.calendars(), outlook.waiting, outlook.kept(), room.batches)
+  }
+
+  (calendars, wanted, first_kept) = (outlook.calendars(), outlook.kept(), outlook.waiting.size)
+  var batches = wanted.map(batch => Batch { ..batch, pages: 0 })
+  var planner = Planner(calendars, outlook.waiting + batches)
   if not planner.place_all_late() { return none }
 
-  first_kept = outlook.waiting.size
-  for genre, edit batch in batches { batch.pages = planner.place(first_kept + genre, batch.pages) }
+  for genre, batch in wanted {
+    batches[genre].pages = planner.place(first_kept + genre, batch.pages)
+  }
+
+  stuck = wanted.filter(batch => not batches.has(batch))
+  if not planner.bottleneck(stuck).explains(calendars, outlook.waiting, wanted, batches) {
+    panic("more room could have been kept")
+  }
+
   KeptRoom { batches, planner, first_kept }
 }
 

@@ -1,6 +1,7 @@
 // Assigns pages to readers' days. It's a maximum flow that grows a batch at a time: new pages take
 // the earliest spare day, and if there's none in time, other pages move to make way. So it only
 // gives up when no plan at all has room.
+import ./bottleneck { Bottleneck }
 import ./plan { Assignment, Batch, Calendar, is_sound, passes_check }
 
 data Slot { reader: Size, day: Size }
@@ -174,6 +175,27 @@ pub fn Planner.assignments(self) -> List<Assignment> {
   }
 
   plan
+}
+
+// What keeps out the rest of these batches, once no more of them can be placed: the days that they
+// could use, those that the pages booked there could use instead, and so on.
+pub fn Planner.bottleneck(self, stuck: [Batch]) -> Bottleneck {
+  var found = Bottleneck { cut_offs: List.filled(@readers_by_genre.size, -1) }
+  var days_seen = List.filled(@diaries.size, Size(0)), reached = copy stuck
+  while reached.pop() is some(batch) {
+    if found.covers(batch.genre, batch.due) { continue }
+
+    found.cut_offs[batch.genre] = batch.due
+    for reader in @readers_by_genre[batch.genre] {
+      days = @diaries[reader].days
+      while days_seen[reader] < days.size and days_seen[reader] <= batch.due {
+        for booking in days[days_seen[reader]].bookings { reached.push(@batches[booking.batch]) }
+        days_seen[reader] += 1
+      }
+    }
+  }
+
+  found
 }
 
 // Finds a way to place some of a batch's pages, if there is one.
