@@ -27,9 +27,7 @@ fn Bottleneck.time(self, calendars: [Calendar]) -> Int {
   claim result == calendars.sum(calendar => @time_of(calendar))
 
   var total = 0
-  for reader, calendar in calendars {
-    invariant total == calendars[..reader].sum(earlier => @time_of(earlier))
-
+  for calendar in calendars {
     spec before = total
     for day, pages in calendar.pages {
       invariant total == before + range_list(0, day).sum(earlier => @time_on(calendar, earlier))
@@ -128,7 +126,6 @@ proof fn Bottleneck.limits_pages(
   })
 
   prove batches.sum(batch => @pages_in(batch)) == inside.sum(work => work.pages) by {
-    prove every at, batch in batches { pages_of_batch(inside, at) == @pages_in(batch) }
     @adds_up_by_batch(batches, inside)
   }
 
