@@ -117,7 +117,7 @@ removing a genre that's in use.
 
 **Only tested:**
 - That admission finds room whenever there is some. The search for a plan is compared with a
-  library's maximum flow.
+  library's maximum flow, and so are the allowances, including where the kept room doesn't all fit.
 - Gathering the readers' history, and most of the pace estimate. Over months of generated requests,
   the paces, counts and acceptances are compared with a plain ledger that shares no code with them.
 - The sizes and fairness of the allowances.
@@ -131,6 +131,6 @@ removing a genre that's in use.
 - Who may see or edit a reader's record, a writer's limit and the agency's terms.
 - That readers who keep their pace and follow the plan are never late, over six simulated weeks.
 - Simultaneous requests, crashes and disk faults, and the built server at its largest size, under
-  drawn promises, paces and genres. There an acceptance usually took under 0.1 s, and the slowest
-  about a second, during which other writes wait. The longest search for a reopening date took about
-  two seconds.
+  drawn promises, paces and genres, some of them overfull. There an acceptance usually took under
+  0.1 s, and the slowest about half a second, during which other writes wait. The longest search for
+  a reopening date took about two and a half seconds.
