@@ -1,7 +1,8 @@
 # Notes
 
 ## Open questions
-None.
+- May a writer join a list while 10,000 submissions are open? For now they may, since that limit is
+  taken as a lack of room. The entry waits until a submission closes.
 
 ## Rules that must always hold
 1. My submission is accepted only if it, and everything else that's waiting, can be read on time by
@@ -14,10 +15,15 @@ None.
 6. The date that I was promised never moves, and my accepted submission is never lost, shortened or
    retitled. Its expected date stays as it was given.
 7. No other writer can see or change my submission.
-8. If nothing is waiting and nobody does anything, my refused sample is accepted on its reopening
-   date, and on none of the earlier days that an estimate tries.
+8. If no pages and no entries are waiting, and nobody does anything, my refused sample is accepted
+   on its reopening date, and on none of the earlier days that an estimate tries.
 9. Withdrawing never gives me back any of my own limit, and never frees more than that sample's own
    place in the week's count.
+10. Nobody who came after me, by the list or directly, gets a sample into my genre while my entry is
+    waiting and isn't held.
+11. My entry becomes at most one sample, exactly as I sent it, and never after it has left, even
+    across crashes. Every rule for accepting a sample holds for it.
+12. Waiting or leaving never uses any of my own limit.
 
 ## Other rules
 Time and pace
@@ -87,11 +93,34 @@ Writers
   open. Nor can a reader take on a genre while their own pages wait in it (409 `own_pages`).
 - The earlier backlog is recorded even if it's late or has no room. Staff act for its writers.
 
+The waiting list
+- Joining has a sample's refusals, except that it needs no room, and then `already_waiting` and
+  `list_full`. A `writer_limit` refusal has the date that a direct sample would get. A refused
+  submission never joins by itself, and joining again after leaving starts at the back.
+- A waiting entry has no promise, keeps no room, and counts toward no limit, allowance or pace.
+- The oldest entry, over all genres, whose sample would be accepted is accepted, until there's none.
+  That starts within seconds of a change, a new day or a restart. Nothing is backdated.
+- An entry is held as the first of `is_reader`, `too_long` and `writer_limit` that would refuse its
+  sample now. It's passed over, and keeps its position.
+- While a genre has a waiting entry that isn't held, a direct sample there gets `no_room`, even from
+  that entry's writer, unless another refusal comes first. Full manuscripts and the earlier backlog
+  never wait for a list.
+- An accepted entry stays accepted, whatever becomes of its sample.
+- Only its writer and staff see an entry. Others can tell how many are waiting, and from their own
+  dates, how many of those are expected to go first.
+- Every estimate supposes that the lists are served, without the entries that are held today, and
+  that those samples are then read like any others. They're served today, on the days that an
+  estimate from tomorrow would try, and on each day that this one tries, ahead of what was refused.
+- In an estimate, a sample from the list uses its writer's limit, which may put off their other
+  entries and their refused sample. That changes neither the days that are tried nor any pace.
+- `turn_on` is today if the entry is about to be accepted.
+
 Sizes
 - There are at most 30 genres, 50 readers, 50 absences for each, and 10,000 open submissions. Past
   those, a request gets 409 with no estimate.
+- A genre has at most 200 waiting entries, held or not, and at most one for each writer.
 - A genre takes at most 500 samples a week. A manuscript has at most 2,000 pages, a title 400 bytes,
   and a promise 26 weeks. A writer's limit is at most 100, in up to 52 weeks, and a starting pace at
   most 14,000.
 - A genre's name has up to 40 lower-case letters, digits and hyphens. It can be removed only when it
-  has no readers and no open submissions.
+  has no readers, no open submissions and no waiting entries.
