@@ -2,6 +2,7 @@
 import error
 import server/http { MaybeStaff }
 import server/saved_state { Tx }
+import ./entry { Entry }
 import ./state { database, State, staff_role }
 import ./submission { Submission }
 
@@ -107,5 +108,16 @@ pub fn submission(state: State, viewer: Viewer, id: Str, action: Action) -> Subm
   found = error.found(state.submissions.get(id))
   if not may(state, viewer, found, :see) { fail error.not_found() }
   if not may(state, viewer, found, action) { fail error.forbidden() }
+  found
+}
+
+pub fn may_see_entry(viewer: Viewer, found: Entry) -> Bool {
+  found.writer == viewer.id or viewer.is_staff
+}
+
+// Whoever may see an entry may also make it leave. Anyone else gets 404.
+pub fn list_entry(state: State, viewer: Viewer, id: Str) -> Entry {
+  found = error.found(state.waitlist.get(id))
+  if not may_see_entry(viewer, found) { fail error.not_found() }
   found
 }

@@ -61,7 +61,10 @@ fn remove_genre(caller: Staff<Text>, request: Request, name: GenreName) -> Respo
   database.write(request, caller, (state, _) => {
     if not state.genres.has(name) { fail error.not_found() }
     if state.is_genre_in_use(name) {
-      fail error.conflict("The genre has readers or open submissions.", code: "in_use")
+      fail error.conflict(
+        "The genre has readers, open submissions or waiting entries.",
+        code: "in_use",
+      )
     }
 
     state.genres.remove(name)

@@ -1,4 +1,5 @@
 // Accepts manuscripts into the stored queue, or says why not and until when.
+import error
 import ./admission { Arrival }
 import ./days { Day }
 import ./reopening
@@ -8,6 +9,13 @@ import ./submission { Manuscript, Submission, Title }
 import ./terms { GenreName, Pages }
 
 pub type Refusal = no_room | writer_limit
+
+pub fn Refusal.to_error(self) -> error.Error {
+  match self {
+    :no_room => error.conflict("The readers have no room for this yet.", code: "no_room")
+    :writer_limit => error.conflict("You've reached your limit of samples.", code: "writer_limit")
+  }
+}
 
 pub data Sample { writer: Text, genre: GenreName, title: Title, pages: Pages }
 
@@ -43,8 +51,7 @@ pub fn accept_sample(edit state: State, id: Str, sample: Sample, today: Day) -> 
   }
 
   Sample { writer, genre, title, .. } = sample
-  usage = state.usage(writer, today)
-  if usage.used(today) >= usage.limit { fail Refusal.writer_limit }
+  if state.is_at_limit(writer, today) { fail Refusal.writer_limit }
 
   manuscript = admit(state, sample.arrival(state), today)
   accepted = Submission { writer, genre, title, submitted: today, stage: :sample, manuscript }

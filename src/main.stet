@@ -17,6 +17,7 @@ import ./readers
 import ./reading
 import ./reports
 import ./state { database, staff_role }
+import ./waiting
 import ./writers
 
 fn add_routes(edit router: http.Router<Text>) {
@@ -26,6 +27,7 @@ fn add_routes(edit router: http.Router<Text>) {
   readers.add_routes(edit router)
   reading.add_routes(edit router)
   reports.add_routes(edit router)
+  waiting.add_routes(edit router)
   writers.add_routes(edit router)
   router.health("/healthz", () => true)
 }

@@ -193,7 +193,7 @@ test "a writer gets an expected date, or once the week is full, a reopening esti
     expect refused.status() == 409 and refused.text_at("error") == "no_room"
     expect refused.text_at("reopens_on") == "2027-03-08"
     expect ann.get("/allowances").json_at("genres.0")
-      == `{"genre":"crime","allowance":7,"accepted":7,"remaining":0}`
+      == `{"genre":"crime","allowance":7,"accepted":7,"remaining":0,"waitlist":0}`
     expect ann.get("/submissions").int_at("submissions.size") == 7
   })
 }
@@ -601,6 +601,9 @@ fn set_up_customer(name: Str) -> Customer {
   expect answer(rae, paths[0], "request_full").status() == 200
   expect writer.get("/writers/{name}/limit").status() == 200
 
+  // Nobody reads poetry, so this goes on waiting.
+  expect join_list(writer, "poetry", title: "A poem by {name}").status() == 201
+
   Customer {
     people: [writer],
     staff: [boss, rae],
@@ -653,6 +656,7 @@ test "no reader can edit another's record" {
     :untested("/policy"),
     :untested("/queue"),
     :untested("/submissions/*"),
+    :untested("/waitlist/*"),
     :untested("/writers/*"),
   ])
 }
@@ -1128,7 +1132,7 @@ fn fill_and_withdraw(ann: TestClient, bob: TestClient) -> List<Text> {
   bobs
 }
 
-const three_places_freed = `{"genre":"crime","allowance":7,"accepted":4,"remaining":3}`
+const three_places_freed = `{"genre":"crime","allowance":7,"accepted":4,"remaining":3,"waitlist":0}`
 
 test "withdrawing an untouched sample frees its place in the week, but not its writer's limit" {
   with_starting_policy((boss, _) => {
@@ -1171,5 +1175,135 @@ test "a sample that's withdrawn twice at once frees one place, which only one wr
 
     expect statuses.map(pair => pair.0).sorted() == [200, 409]
     expect statuses.map(pair => pair.1).sorted() == [201, 409]
+  })
+}
+
+fn join_list(
+  writer: TestClient,
+  genre: Str = "crime",
+  pages: Int = 50,
+  title: Str = "The Long Wait",
+) -> Reply {
+  form = json.object().put("genre", genre).put("title", title).put("pages", pages)
+  writer.post("/waitlist", form.finish())
+}
+
+// Expects a writer to join a list, and returns the entry's path.
+fn joined(writer: TestClient, genre: Str = "crime", pages: Int = 50) -> Text {
+  reply = join_list(writer, genre, pages)
+  expect reply.status() == 201 and reply.text_at("status") == "waiting"
+  "/waitlist/{reply.text_at("id")}"
+}
+
+fn leave(client: TestClient, path: Str) -> Reply { client.post("{path}/leave", "") }
+
+// One field of each of these entries, without quotes.
+fn shown(client: TestClient, paths: [Text], field: Str) -> List<Text> {
+  paths.map(path => client.get(path).json_at(field).replace(`"`, ""))
+}
+
+fn listed(reply: Reply) -> List<Text> {
+  List.filled_by(reply.int_at("entries.size"), at => "/waitlist/{reply.text_at("entries.{at}.id")}")
+}
+
+// Crime's `accepted`, `remaining` and `waitlist`.
+fn crime_counts(client: TestClient) -> List<Int> {
+  reply = client.get("/allowances")
+  ["accepted", "remaining", "waitlist"].map(field => reply.int_at("genres.0.{field}"))
+}
+
+fn set_limit(boss: TestClient, name: Str, limit: Int) {
+  form = json.object().put("limit", limit).finish()
+  expect boss.put("/writers/{name}/limit", form).status() == 204
+}
+
+// Seven other writers have taken crime's places, and Rae has declined their samples unread.
+fn with_full_week(scene: fn(TestClient, TestClient)) {
+  with_starting_policy((boss, rae) => {
+    for number in 0..7 {
+      expect answer(rae, accepted(sign_up("other{number}")), "decline").status() == 200
+    }
+
+    scene(boss, rae)
+  })
+}
+
+test "joining has a sample's refusals, and then refuses a writer who is already waiting" {
+  with_full_week((boss, rae) => {
+    (ann, cat, dan) = (sign_up("ann"), sign_up("cat"), sign_up("dan"))
+    _ = joined(ann)
+    set_limit(boss, "dan", 0)
+    replies = [
+      join_list(ann),
+      join_list(rae),
+      join_list(cat, pages: 51),
+      join_list(cat, "westerns"),
+      join_list(dan),
+    ]
+
+    expect replies.map(reply => "{reply.status()} {reply.text_at("error")}") == [
+      "409 already_waiting",
+      "403 is_reader",
+      "400 too_long",
+      "400 unknown_genre",
+      "409 writer_limit",
+    ]
+    expect replies[4].json_at("reopens_on") == "null"
+
+    set_limit(boss, "ann", 0)
+    expect join_list(ann).text_at("error") == "writer_limit"
+    set_limit(boss, "other0", 1)
+    expect join_list(log_in("other0")).text_at("reopens_on") == "2027-08-30"
+
+    expect refusal(cat).0 == "no_room"
+    expect crime_counts(boss) == [7, 0, 1]
+  })
+}
+
+test "only its writer and staff see an entry, and one who leaves starts again at the back" {
+  with_full_week((boss, rae) => {
+    (ann, bob) = (sign_up("ann"), sign_up("bob"))
+    (first, bobs) = (joined(ann), joined(bob))
+    for other in [bob, rae] {
+      expect other.get(first).status() == 404 and leave(other, first).status() == 404
+    }
+
+    left = leave(ann, first)
+    expect left.status() == 200
+    expect left.body.replace(left.text_at("id"), "ID")
+      == `{"id":"ID","writer":"ann","genre":"crime","title":"The Long Wait","pages":50,`
+        + `"joined_on":"2027-03-01","status":"left","position":null,"held":null,"submission":null}`
+    expect leave(ann, first).text_at("error") == "wrong_stage"
+
+    second = joined(ann)
+    expect shown(boss, [first, bobs, second], "position") == ["null", "1", "2"]
+    expect listed(ann.get("/waitlist")) == [second, first]
+    expect listed(boss.get("/waitlist")) == [bobs, second]
+    expect listed(rae.get("/waitlist")).is_empty()
+    expect ann.get("/writers/ann/limit").int_at("used") == 0
+
+    for client in [ann, boss] {
+      page = client.get("/waitlist?limit=1")
+      rest = client.get("/waitlist?from={page.text_at("next")}")
+      expect listed(page) + listed(rest) == listed(client.get("/waitlist"))
+      expect rest.json_at("next") == "null"
+    }
+  })
+}
+
+test "a list takes 200 writers, and keeps its genre from being removed" {
+  with_starting_policy((boss, _) => {
+    var paths: List<Text> = [joined(sign_up("bob"), "essays")]
+    expect boss.delete("/genres/essays").text_at("error") == "in_use"
+
+    for number in 0..199 { paths.push(joined(sign_up("writer{number}"), "essays")) }
+    refused = join_list(sign_up("cat"), "essays")
+    expect refused.status() == 409 and refused.text_at("error") == "list_full"
+    expect join_list(log_in("bob"), "essays").text_at("error") == "already_waiting"
+    _ = joined(log_in("cat"), "poetry")
+
+    for path in paths { expect leave(boss, path).status() == 200 }
+    expect boss.delete("/genres/essays").status() == 204
+    expect boss.get(paths[0]).text_at("genre") == "essays"
   })
 }

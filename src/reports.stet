@@ -14,7 +14,7 @@ pub fn add_routes(edit router: http.Router<Text>) {
   router.read("GET /capacity", show_capacity)
 }
 
-data AllowanceView { genre: Text, allowance: Int, accepted: Int, remaining: Int }
+data AllowanceView { genre: Text, allowance: Int, accepted: Int, remaining: Int, waitlist: Int }
 data Allowances is Json { week_of: Date, genres: List<AllowanceView> }
 
 fn show_allowances(_: SignedIn<Text>, request: Request) -> Allowances {
@@ -24,7 +24,8 @@ fn show_allowances(_: SignedIn<Text>, request: Request) -> Allowances {
     (names, counts) = (state.genres.all().keys(), allowances.remaining(outlook))
     genres = List.filled_by(names.size, at => {
       (accepted, remaining) = (outlook.genres[at].accepted_this_week, counts[at])
-      AllowanceView { genre: names[at], allowance: accepted + remaining, accepted, remaining }
+      (genre, waitlist) = (names[at], state.list_size(names[at]))
+      AllowanceView { genre, allowance: accepted + remaining, accepted, remaining, waitlist }
     })
 
     Allowances { week_of: days.date(days.monday(today)), genres }

@@ -20,6 +20,7 @@ pub State is saved_state.Stored {
       ended_waits: _,
       writer_limits: _,
       submissions,
+      waitlist,
     } = after
 
     today = days.containing(tx.now)
@@ -102,6 +103,19 @@ pub State is saved_state.Stored {
       by_right_person,
     )
     proved require kept_right_person
+
+    entries_stand = waitlist.all_changes(before.waitlist, (_, was, now) => keeps_entry(was, now))
+    kept_entries =
+      tx.keeps_rule("an entry stays as it was sent, and stops waiting only once", entries_stand)
+    proved require kept_entries
+
+    by_own_choice = waitlist.all_changes(before.waitlist, (_, _, now) => {
+      now is some(entry) and may_set_status(tx.user_id, tx.role >= staff_role, entry)
+    })
+
+    kept_own_choice =
+      tx.keeps_rule("only its writer adds an entry, and only they or staff end it", by_own_choice)
+    proved require kept_own_choice
 
     unused_if_removed = genres.all_changes(before.genres, (name, _, now) => {
       now is not none or not after.is_genre_in_use(name)
@@ -264,4 +278,18 @@ fn may_make(state: State, member: Str, is_staff: Bool, was: Submission?, now: Su
 
   reads_genre = state.readers.get(member) is some(reader) and reader.genres.has(earlier.genre)
   (is_staff or reads_genre) and earlier.writer != member
+}
+
+fn keeps_entry(was: Entry?, now: Entry?) -> Bool {
+  later = now else return false
+  earlier = was else return later.status is :waiting
+  later == earlier or Entry { ..later, status: :waiting } == earlier
+}
+
+fn may_set_status(member: Str, is_staff: Bool, entry: Entry) -> Bool {
+  match entry.status {
+    :waiting => entry.writer == member
+    :left => entry.writer == member or is_staff
+    :accepted(_) => false
+  }
 }

@@ -1,11 +1,12 @@
 // The stored data. rules.stet has the rules that every change to it has to pass.
-part rules, totals
+part lists, rules, totals
 
 import error
 import server/saved_state { Tx }
 import server/store
 import ./allowances
 import ./days { Day }
+import ./entry { Entry, Hold }
 import ./kept_room
 import ./pace { Absence }
 import ./plan { can_be_read }
@@ -63,6 +64,7 @@ pub type State {
   pub ended_waits: store.Table<(Day, Text), Day> = store.Table(),
   pub writer_limits: store.Table<Text, SampleLimit> = store.Table(),  // those that staff have set
   pub submissions: store.Table<Text, Submission, store.InMemory, SubmissionIndexes> = store.Table(),
+  pub waitlist: store.Table<Text, Entry, store.InMemory, EntryIndexes> = store.Table(),
 }
 
 pub State is store.Tables
@@ -77,6 +79,7 @@ pub fn State.genre(self, name: Str) -> Genre {
 pub fn State.is_genre_in_use(self, name: Str) -> Bool {
   @readers.all().values().any(reader => reader.genres.has(name))
     or @submissions.count_by(it => it.open_by_genre, name) > 0
+    or @list_size(name) > 0
 }
 
 // The open submissions, in the queue's order. The store doesn't claim that an index gives a
@@ -145,6 +148,11 @@ pub fn State.usage(self, writer: Str, today: Day) -> Usage {
   prove accepted.count(day => day + period_days > today) == ids.size
 
   Usage { limit: @writer_limits.get(writer) else @policy.writer_limit, period_days, accepted }
+}
+
+pub fn State.is_at_limit(self, writer: Str, today: Day) -> Bool {
+  usage = @usage(writer, today)
+  usage.used(today) >= usage.limit
 }
 
 // By id, with the oldest first.

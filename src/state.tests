@@ -1,5 +1,6 @@
 // These tests break each rule on purpose. The routes never do, so nothing else would notice if a
 // rule were weakened.
+import ./entry { Status }
 import ./fixtures { monday }
 import ./submission { Stage }
 
@@ -184,6 +185,11 @@ test "a genre that's in use isn't removed" {
   expect broken_by("boss", state => state.genres.remove("poetry")) == ""
   expect broken_by("boss", state => state.genres.remove("crime"))
     == "a genre that's in use isn't removed"
+
+  var before = agency()
+  before.waitlist.put("1", Entry { ..joined("cy"), genre: "poetry" })
+  expect broken_by("boss", state => state.genres.remove("poetry"), before)
+    == "a genre that's in use isn't removed"
 }
 
 test "there are at most 50 readers and 10,000 open submissions" {
@@ -194,4 +200,51 @@ test "there are at most 50 readers and 10,000 open submissions" {
     "boss",
     state => for n in 0..9_998 + extra { state.submissions.put("{n}", sent(none, 1)) },
   ) == if extra == 0 { "" } else { "There are too many open submissions." }
+}
+
+fn joined(writer: Str, status: Status = :waiting) -> Entry {
+  Entry {
+    writer,
+    writer_name: writer,
+    genre: "crime",
+    title: "A",
+    pages: 1,
+    joined: monday,
+    status,
+  }
+}
+
+// Cy and then Di are waiting, Ed has left, and Ann's entry became her sample.
+fn agency_with_list() -> State {
+  var state = agency()
+  state.waitlist.put("1", joined("cy"))
+  state.waitlist.put("2", joined("di"))
+  state.waitlist.put("3", joined("ed", :left))
+  state.waitlist.put("4", joined("ann", :accepted("a")))
+  state
+}
+
+fn broken_by_entry(member: Str, id: Str, entry: Entry) -> Text {
+  broken_by(member, state => state.waitlist.put(id, entry), agency_with_list())
+}
+
+test "an entry stays as it was sent, and stops waiting only once" {
+  rule = "an entry stays as it was sent, and stops waiting only once"
+  expect broken_by("cy", state => state.waitlist.remove("1"), agency_with_list()) == rule
+  expect broken_by_entry("cy", "1", Entry { ..joined("cy"), title: "B" }) == rule
+  expect broken_by_entry("cy", "1", Entry { ..joined("cy", :left), pages: 2 }) == rule
+  expect broken_by_entry("ed", "3", joined("ed")) == rule
+  expect broken_by_entry("ed", "3", joined("ed", :accepted("c"))) == rule
+  expect broken_by_entry("ed", "5", joined("ed", :left)) == rule
+
+  status = each(Status.waiting, Status.left, Status.accepted("c"))
+  expect broken_by_entry("ann", "4", joined("ann", status)) == rule
+}
+
+test "only its writer adds an entry, and only they or staff end it" {
+  rule = "only its writer adds an entry, and only they or staff end it"
+  member = each("", "cy", "ed", "rae", "boss")
+  expect broken_by_entry(member, "5", joined("ed")) == if member == "ed" { "" } else { rule }
+  expect broken_by_entry(member, "1", joined("cy", :left))
+    == if member is "cy" | "boss" { "" } else { rule }
 }

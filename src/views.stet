@@ -1,11 +1,12 @@
-// How submissions are shown. These types are apart from the stored ones, so that a new stored field
-// isn't sent to clients by accident.
+// How submissions and entries are shown. These types are apart from the stored ones, so that a new
+// stored field isn't sent to clients by accident.
 import error
 import json { Json }
 import time { Date }
 import server/http
 import ./access { Viewer }
-import ./days
+import ./days { Day }
+import ./entry { Entry, Hold }
 import ./state { State }
 import ./submission { Stage, Submission }
 
@@ -51,4 +52,40 @@ pub fn of(state: State, viewer: Viewer, id: Str, submission: Submission) -> Subm
 
 pub fn wrong_stage(submission: Submission) -> error.Error {
   error.conflict("That can't be done at the stage {submission.stage}.", code: "wrong_stage")
+}
+
+pub type EntryView {
+  id: Text,
+  writer: Text,
+  genre: Text,
+  title: Text,
+  pages: Int,
+  joined_on: Date,
+  status: Text,
+  position: Int?,
+  held: Hold?,
+  submission: Text?,
+}
+
+pub EntryView is Json { writes_null = true }
+
+pub fn of_entry(state: State, viewer: Viewer, id: Str, entry: Entry, today: Day) -> EntryView {
+  proved require access.may_see_entry(viewer, entry)
+
+  EntryView {
+    id,
+    writer: entry.writer_name,
+    genre: entry.genre,
+    title: entry.title,
+    pages: entry.pages,
+    joined_on: days.date(entry.joined),
+    status: match entry.status {
+      :waiting => "waiting"
+      :accepted(_) => "accepted"
+      :left => "left"
+    },
+    position: if entry.status is :waiting { state.position(id, entry) } else { none },
+    held: state.hold(entry, today),
+    submission: if entry.status is :accepted(sample_id) { sample_id } else { none },
+  }
 }

@@ -28,9 +28,10 @@ pub fn add_routes(edit router: http.Router<Text>) {
   router.write("DELETE /writers/:name/limit", reset_limit)
 }
 
-data SampleForm is Json { genre: GenreName, title: Title, pages: Pages }
+pub data SampleForm { genre: GenreName, title: Title, pages: Pages }
+pub SampleForm is Json
 
-fn SampleForm.sent_by(self, writer: Str) -> Sample {
+pub fn SampleForm.sent_by(self, writer: Str) -> Sample {
   Sample { writer, genre: @genre, title: @title, pages: @pages }
 }
 
@@ -41,20 +42,23 @@ fn submit(caller: SignedIn<Text>, request: Request, form: SampleForm) -> Respons
     check_length(state, sample)
     id = tx.new_id()
     accepted = intake.accept_sample(edit state, id, sample, days.containing(tx.now)) catch refusal {
-      fail to_error(refusal)
+      fail refusal.to_error()
     }
 
     Created(views.of(state, access.viewer_in(tx), id, accepted)).respond()
   }) catch e {
-    refuse(request, e, (state, today) => {
-      sample = form.sent_by(caller.id)
-      check_length(state, sample)
-      intake.sample_reopening(state, sample, today)
-    })
+    refuse_sample(request, e, form.sent_by(caller.id))
   }
 }
 
-fn check_length(state: State, sample: Sample) {
+pub fn refuse_sample(request: Request, failure: error.Error, sample: Sample) -> Response {
+  refuse(request, failure, (state, today) => {
+    check_length(state, sample)
+    intake.sample_reopening(state, sample, today)
+  })
+}
+
+pub fn check_length(state: State, sample: Sample) {
   longest = state.genre(sample.genre).sample_pages
   if sample.pages > longest {
     fail error.bad_request("A sample can have at most {longest} pages.", code: "too_long")
@@ -76,7 +80,7 @@ fn send_full(by: MaybeStaff<Text>, request: Request, id: Str, form: FullForm) ->
       arrival_id,
       today,
     ) catch refusal {
-      fail to_error(refusal)
+      fail refusal.to_error()
     }
 
     http.json_of(200, views.of(state, viewer, id, accepted))
@@ -103,13 +107,6 @@ fn withdraw(caller: SignedIn<Text>, request: Request, id: Str) -> Response {
     state.save(id, found, days.containing(tx.now))
     http.json_of(200, views.of(state, viewer, id, found))
   })
-}
-
-fn to_error(refusal: Refusal) -> error.Error {
-  match refusal {
-    :no_room => error.conflict("The readers have no room for this yet.", code: "no_room")
-    :writer_limit => error.conflict("You've reached your limit of samples.", code: "writer_limit")
-  }
 }
 
 data RefusalView { error: Refusal, message: Text, reopens_on: Date? }
