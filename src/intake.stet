@@ -17,7 +17,13 @@ pub fn Refusal.to_error(self) -> error.Error {
   }
 }
 
-pub data Sample { writer: Text, genre: GenreName, title: Title, pages: Pages }
+pub data Sample {
+  writer: Text,
+  genre: GenreName,
+  title: Title,
+  pages: Pages,
+  entry: Text? = none,  // The id of its waiting entry. It's none if it was sent directly.
+}
 
 // The caller has checked that the genre exists, and takes a sample of this length.
 pub fn accept_sample(edit state: State, id: Str, sample: Sample, today: Day) -> Submission {
@@ -38,9 +44,13 @@ pub fn accept_sample(edit state: State, id: Str, sample: Sample, today: Day) -> 
       and today <= day <= result.manuscript.due
   }
 
+  // There's no room for one that would jump its genre's waiting list.
+  spec is_in_turn = (old state).first_in_line(sample.genre, today) == sample.entry
+  claim if not is_at_limit and not is_in_turn { fails :no_room }
+
   // Otherwise it's accepted exactly when admission finds room for a sample, so all that admission
   // claims of one holds.
-  claim if not is_at_limit {
+  claim if not is_at_limit and is_in_turn {
     expected = admission.expected_day(snapshot.outlook(old state, today), Arrival {
       genre: snapshot.genre_position(old state, sample.genre),
       kind: :sample,
@@ -52,6 +62,7 @@ pub fn accept_sample(edit state: State, id: Str, sample: Sample, today: Day) -> 
 
   Sample { writer, genre, title, .. } = sample
   if state.is_at_limit(writer, today) { fail Refusal.writer_limit }
+  if state.first_in_line(genre, today) != sample.entry { fail Refusal.no_room }
 
   manuscript = admit(state, sample.arrival(state), today)
   accepted = Submission { writer, genre, title, submitted: today, stage: :sample, manuscript }
@@ -65,7 +76,7 @@ pub fn sample_reopening(state: State, sample: Sample, today: Day) -> Day? {
   outlook = snapshot.outlook(state, today)
 
   // In an estimate, the open submissions that have no pages left to read never close.
-  stalled = state.submissions.all_by(it => it.open_by_due).count() - outlook.waiting.size
+  stalled = state.open_count() - outlook.waiting.size
   if stalled >= max_open_submissions { return none }
 
   reopening.estimate(outlook, sample.arrival(state), first)

@@ -41,3 +41,13 @@ pub fn State.hold(self, entry: Entry, today: Day) -> Hold? {
   if entry.pages > terms.sample_pages { return :too_long }
   if @is_at_limit(entry.writer, today) { :writer_limit } else { none }
 }
+
+// The id of a genre's oldest waiting entry that isn't held.
+pub fn State.first_in_line(self, genre: Str, today: Day) -> Text? {
+  for id in @waitlist.all_with_key(it => it.waiting_by_genre, genre).keys() {
+    entry = @waitlist.get(id) else panic("it was just listed")
+    if @hold(entry, today) is none { return id }
+  }
+
+  none
+}

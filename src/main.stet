@@ -16,6 +16,7 @@ import ./privacy
 import ./readers
 import ./reading
 import ./reports
+import ./serving
 import ./state { database, staff_role }
 import ./waiting
 import ./writers
@@ -29,6 +30,7 @@ fn add_routes(edit router: http.Router<Text>) {
   reports.add_routes(edit router)
   waiting.add_routes(edit router)
   writers.add_routes(edit router)
+  router.background(() => serving.run())
   router.health("/healthz", () => true)
 }
 

@@ -6,7 +6,9 @@ import tasks
 import time
 import server/access_test { Customer }
 import server/request_search
-import server/scenarios { Reply, TestClient, anonymous, as_user, day, kill, start, wait }
+import server/scenarios {
+  Reply, TestClient, anonymous, as_user, day, kill, move_clock, start, wait,
+}
 import server/two_worlds
 import ./fixtures
 import ./ledger { Entry, Ledger }
@@ -1305,5 +1307,193 @@ test "a list takes 200 writers, and keeps its genre from being removed" {
     for path in paths { expect leave(boss, path).status() == 200 }
     expect boss.delete("/genres/essays").status() == 204
     expect boss.get(paths[0]).text_at("genre") == "essays"
+  })
+}
+
+// The lists are served within this time.
+const moment = 2s
+
+// One field of the sample that each of these entries became.
+fn shown_of_samples(client: TestClient, paths: [Text], field: Str) -> List<Text> {
+  shown(client, shown(client, paths, "submission").map(id => "/submissions/{id}"), field)
+}
+
+// Writers 1 to `count` join crime's list in order.
+fn line_up(count: Size) -> List<Text> {
+  List.filled_by(count, at => joined(sign_up("writer{at + 1}")))
+}
+
+test "a list is served in order when the week begins, with no request" {
+  with_full_week((boss, _) => {
+    paths = line_up(16)
+    expect shown(boss, paths, "position") == List.filled_by(16, at => "{at + 1}")
+    expect crime_counts(boss) == [7, 0, 16]
+    expect boss.get("/writers/writer1/limit").int_at("used") == 0
+
+    wait(8 * day)
+    expect shown(boss, paths[..7], "status").all(status => status == "accepted")
+    expect shown_of_samples(boss, paths[..7], "received_on").all(on => on == "2027-03-08")
+    expect shown_of_samples(boss, paths[..7], "due_on").all(on => on == "2027-05-03")
+    expect shown_of_samples(boss, [paths[0], paths[6]], "expected_on")
+      == ["2027-03-08", "2027-03-11"]
+    expect boss.get("/writers/writer1/limit").int_at("used") == 1
+    expect boss.get(paths[7]).int_at("position") == 1
+
+    // The clock may also jump, as when the machine has been suspended.
+    move_clock(6 * day)
+    wait(moment)
+    expect boss.get(paths[7]).text_at("status") == "accepted"
+  })
+}
+
+test "a freed place goes to the list, and not to a direct sample" {
+  with_starting_policy((boss, _) => {
+    others = List.filled_by(7, number => accepted(sign_up("other{number}")))
+    (ann, bob, cat) = (sign_up("ann"), sign_up("bob"), sign_up("cat"))
+    (anns, bobs) = (joined(ann), joined(bob))
+    expect withdraw(log_in("other0"), others[0]).status() == 200
+    expect refusal(cat).0 == "no_room"
+
+    wait(moment)
+    expect shown_of_samples(ann, [anns], "due_on") == ["2027-04-26"]
+    expect bob.get(bobs).int_at("position") == 1
+    refused = leave(ann, anns)
+    expect refused.status() == 409 and refused.text_at("error") == "wrong_stage"
+
+    expect withdraw(ann, "/submissions/{ann.get(anns).text_at("submission")}").status() == 200
+    wait(moment)
+    expect shown(boss, [anns, bobs], "status") == ["accepted", "accepted"]
+    expect ann.get("/writers/ann/limit").int_at("used") == 1
+  })
+}
+
+test "a held entry is passed over, and keeps its position" {
+  with_full_week((boss, rae) => {
+    held: List<Text> = [("ann", 30), ("bob", 30), ("cat", 50)].map(((name, pages)) => {
+      joined(sign_up(name), "crime", pages)
+    })
+
+    dans = joined(sign_up("dan"), pages: 30)
+    set_limit(boss, "ann", 0)
+    expect boss.put("/readers/bob", `{"starting_pace":700}`).status() == 204
+    terms = `{"sample_pages":40,"full_pages":400,"full_percent":10}`
+    expect boss.put("/genres/crime", terms).status() == 204
+
+    wait(moment)
+    expect answer(rae, "/submissions/{boss.get(dans).text_at("submission")}", "decline").status()
+      == 200
+    expect shown(boss, held, "position") == ["1", "2", "3"]
+    expect shown(boss, held, "held") == ["writer_limit", "is_reader", "too_long"]
+
+    expect boss.delete("/writers/ann/limit").status() == 204
+    expect shown(boss, held, "held") == ["null", "is_reader", "too_long"]
+    wait(7 * day)
+    expect shown_of_samples(boss, held[..1], "received_on") == ["2027-03-08"]
+    expect submit(sign_up("eve"), pages: 30).status() == 201
+    expect crime_counts(boss) == [2, 6, 2]
+  })
+}
+
+test "the oldest entry of all the genres goes first, and may use up its writer's limit" {
+  with_starting_policy((boss, rae) => {
+    _ = add_reader(boss, "sam", ["poetry"], 700)
+    ann = sign_up("ann")
+    set_limit(boss, "ann", 1)
+    late = enter_backlog(boss, "sample", 1, "2027-02-28").text_at("id")
+    paths: List<Text> = [joined(ann, "poetry"), joined(ann), joined(sign_up("bob"))]
+    wait(moment)
+    expect shown(boss, paths, "status") == ["waiting", "waiting", "waiting"]
+
+    expect read(rae, "/submissions/{late}", 1).status() == 200
+    wait(moment)
+    expect shown(boss, paths, "status") == ["accepted", "waiting", "accepted"]
+    expect shown(boss, paths, "position") == ["null", "1", "null"]
+    expect shown(boss, paths, "held") == ["null", "writer_limit", "null"]
+  })
+}
+
+test "after a long stop, a list gets one week's places, and nothing is backdated" {
+  with_full_week((boss, _) => {
+    paths = line_up(10)
+    kill()
+    wait(16 * day)
+    for _ in 0..2 {
+      start([])
+      wait(moment)
+      expect shown_of_samples(boss, paths[..7], "received_on").all(on => on == "2027-03-17")
+      expect shown_of_samples(boss, paths[..7], "due_on").all(on => on == "2027-05-12")
+      expect crime_counts(boss) == [7, 0, 3]
+      kill()
+    }
+  })
+}
+
+test "a writer who joins where there's room is accepted that day" {
+  with_starting_policy((_, _) => {
+    ann = sign_up("ann")
+    path = joined(ann)
+    wait(moment)
+    expect shown_of_samples(ann, [path], "expected_on") == ["2027-03-01"]
+  })
+}
+
+test "a requested full manuscript and the earlier backlog don't wait for a list" {
+  with_starting_policy((boss, rae) => {
+    ann = sign_up("ann")
+    path = accepted(ann)
+    others = List.filled_by(6, number => accepted(sign_up("other{number}")))
+    expect answer(rae, path, "request_full").status() == 200
+    for other in others { expect answer(rae, other, "decline").status() == 200 }
+
+    bobs = joined(sign_up("bob"))
+    full = send_full(ann, path, 400)
+    expect full.status() == 200 and full.text_at("expected_on") == "2027-03-04"
+    expect enter_backlog(boss, "sample", 50, "2027-04-01").status() == 201
+    wait(moment)
+    expect boss.get(bobs).int_at("position") == 1
+  })
+}
+
+test "whatever fails, a retried entry joins once and becomes one sample" {
+  set_time_limit(2m)
+  with_agency((_, _) => {
+    ann = sign_up("ann")
+    keyed = ann.with_header("idempotency-key", "key")
+    simulate(() => {
+      _ = join_list(keyed, pages: 30)
+      wait(moment)
+    })
+
+    path = joined(keyed, pages: 30)
+    wait(moment)
+    expect listed(ann.get("/waitlist")) == [path]
+    expect shown_of_samples(ann, [path], "pages") == ["30"]
+    expect ann.get("/submissions").int_at("submissions.size") == 1
+  })
+}
+
+test "when writers leave, join and submit as a place comes free, it goes to the first who stays" {
+  set_time_limit(2m)
+  with_starting_policy((boss, _) => {
+    expect boss.put("/readers/rae", `{"starting_pace":90}`).status() == 204
+    (ann, bob, cat, dan) = (sign_up("ann"), sign_up("bob"), sign_up("cat"), sign_up("dan"))
+    (taken, anns, bobs) = (accepted(dan), joined(ann), joined(bob))
+    delay = each(0s, 500ms)
+    statuses = simulate(only: [], () => tasks.map_index(5, at => match at {
+      0 => withdraw(dan, taken).status()
+      1 => {
+        _ = tasks.sleep(delay)
+        leave(ann, anns).status()
+      }
+      2 => submit(cat).status()
+      else => join_list(cat).status()
+    }))
+
+    wait(moment)
+    has_left = statuses[1] == 200
+    expect statuses[2] == 409 and statuses[3..].sorted() == [201, 409]
+    expect shown(boss, [anns, bobs], "status").join(" ")
+      == if has_left { "left accepted" } else { "accepted waiting" }
+    expect ann.get("/writers/ann/limit").int_at("used") == if has_left { 0 } else { 1 }
   })
 }

@@ -94,8 +94,9 @@ pub State is saved_state.Stored {
       proved require if nobody_reads_own_pages(before) { nobody_reads_own_pages(after) }
     }
 
-    by_right_person = submissions.all_changes(before.submissions, (_, was, now) => {
+    by_right_person = submissions.all_changes(before.submissions, (id, was, now) => {
       may_make(before, tx.user_id, tx.role >= staff_role, was, now)
+        or (new_sample(was, now) is some(sample) and is_from_list(before, after, id, sample, today))
     })
 
     kept_right_person = tx.keeps_rule(
@@ -117,6 +118,30 @@ pub State is saved_state.Stored {
       tx.keeps_rule("only its writer adds an entry, and only they or staff end it", by_own_choice)
     proved require kept_own_choice
 
+    samples_match = waitlist.all_changes(before.waitlist, (id, was, now) => {
+      if now is some(entry) and entry.status is :accepted(sample_id) and was != now {
+        became_sample(before, after, id, sample_id, today)
+      } else {
+        true
+      }
+    })
+
+    kept_samples_match =
+      tx.keeps_rule("an accepted entry was first in line, and is a new sample", samples_match)
+    proved require kept_samples_match
+
+    in_turn = submissions.all_changes(before.submissions, (id, was, now) => {
+      if new_sample(was, now) is some(sample) {
+        before.first_in_line(sample.genre, today) is none
+          or is_from_list(before, after, id, sample, today)
+      } else {
+        true
+      }
+    })
+
+    kept_turns = tx.keeps_rule("no sample jumps its genre's waiting list", in_turn)
+    proved require kept_turns
+
     unused_if_removed = genres.all_changes(before.genres, (name, _, now) => {
       now is not none or not after.is_genre_in_use(name)
     })
@@ -136,7 +161,7 @@ pub State is saved_state.Stored {
     )
     tx.guard_rule(
       "open submissions are limited",
-      submissions.all_by(it => it.open_by_due).count() <= max_open_submissions,
+      after.open_count() <= max_open_submissions,
       message: "There are too many open submissions.",
     )
   }
@@ -290,6 +315,24 @@ fn may_set_status(member: Str, is_staff: Bool, entry: Entry) -> Bool {
   match entry.status {
     :waiting => entry.writer == member
     :left => entry.writer == member or is_staff
-    :accepted(_) => false
+    :accepted(_) => true  // The service does this, and `became_sample` judges it.
   }
+}
+
+// Whether this change accepts the first in line of a sample's genre as that sample, just as it was
+// sent.
+fn is_from_list(before: State, after: State, id: Str, sample: Submission, today: Day) -> Bool {
+  before.first_in_line(sample.genre, today) is some(first)
+    and after.waitlist.get(first) is some(entry)
+    and entry.status is :accepted(sample_id)
+    and sample_id == id
+    and sample.writer == entry.writer
+    and sample.genre == entry.genre
+    and sample.title == entry.title
+    and sample.manuscript.pages == entry.pages
+}
+
+fn became_sample(before: State, after: State, id: Str, sample_id: Str, today: Day) -> Bool {
+  new_sample(before.submissions.get(sample_id), after.submissions.get(sample_id)) is some(sample)
+    and before.first_in_line(sample.genre, today) == id
 }

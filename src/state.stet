@@ -94,6 +94,8 @@ pub fn State.open_ids(self) -> List<Text> {
   Set.of(@submissions.all_by(it => it.open_by_due).keys()).keys()
 }
 
+pub fn State.open_count(self) -> Int { @submissions.all_by(it => it.open_by_due).count() }
+
 // Saves an edited submission. If its pages have stopped waiting, it notes how long they did, since
 // a reader's pace depends on which days had work.
 pub fn State.save(edit self, id: Str, submission: Submission, today: Day) {

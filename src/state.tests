@@ -248,3 +248,41 @@ test "only its writer adds an entry, and only they or staff end it" {
   expect broken_by_entry(member, "1", joined("cy", :left))
     == if member is "cy" | "boss" { "" } else { rule }
 }
+
+// The rule that's broken if the service adds a sample, and says that these entries became it.
+fn broken_by_serving(member: Str, ids: [Text], sample: Submission) -> Text {
+  broken_by(member, state => {
+    state.submissions.put("c", sample)
+    for id in ids {
+      expect state.waitlist.update(id, entry => entry.status = :accepted("c"))
+    }
+  }, agency_with_list())
+}
+
+test "an accepted entry was first in line, and is a new sample" {
+  rule = "an accepted entry was first in line, and is a new sample"
+  expect broken_by_serving("", ["1"], sent("cy", 1)) == ""
+  expect broken_by_serving("", ["1", "2"], sent("cy", 1)) == rule
+  expect broken_by_serving("di", ["2"], sent("di", 1)) == rule
+  expect broken_by_entry("", "1", joined("cy", :accepted(each("a", "c")))) == rule
+}
+
+test "the service sends a sample only as its writer put it on the list" {
+  altered = each(sent("di", 1), sent("cy", 2), Submission { ..sent("cy", 1), title: "B" })
+  rule = "only its writer sends a submission, and only the agency reads it"
+  expect broken_by_serving("", ["1"], altered) == rule
+  expect broken_by_serving("", [], sent("cy", 1)) == rule
+}
+
+test "no sample jumps its genre's waiting list" {
+  rule = "no sample jumps its genre's waiting list"
+  expect broken_by_serving("cy", [], sent("cy", 1)) == rule
+
+  var before = agency_with_list()
+  for writer in ["cy", "di"] {
+    expect broken_by("ed", state => state.submissions.put("c", sent("ed", 1)), before) == rule
+    before.writer_limits.put(writer, 0)
+  }
+
+  expect broken_by("ed", state => state.submissions.put("c", sent("ed", 1)), before) == ""
+}
