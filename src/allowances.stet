@@ -51,6 +51,18 @@ pub fn remaining_beside(outlook: Outlook, take room: KeptRoom) -> List<Int> {
   counts
 }
 
+// Unless room is short, it's only the week that limits these counts.
+pub data Places { counts: List<Int>, is_room_short: Bool }
+
+// The same counts for an estimate, which promises nothing and so checks no plan.
+pub fn foresee(outlook: Outlook) -> Places {
+  var room = kept_room.fit(outlook)
+    else return Places { counts: List.filled(outlook.genres.size, 0), is_room_short: true }
+
+  counts = hand_out(outlook, edit room)
+  Places { counts, is_room_short: room.has_run_out }
+}
+
 fn hand_out(outlook: Outlook, edit room: KeptRoom) -> List<Int> {
   claim result.size == outlook.genres.size
 

@@ -70,16 +70,14 @@ pub fn accept_sample(edit state: State, id: Str, sample: Sample, today: Day) -> 
   accepted
 }
 
-// The first day on which both the writer's limit and the readers are expected to allow it.
+// The first day on which the writer's limit, the lists and the readers are expected to allow it.
 pub fn sample_reopening(state: State, sample: Sample, today: Day) -> Day? {
   first = try state.usage(sample.writer, today).next_free_day(today + 1)
   outlook = snapshot.outlook(state, today)
+  if snapshot.max_unread(state, outlook) <= 0 { return none }
 
-  // In an estimate, the open submissions that have no pages left to read never close.
-  stalled = state.open_count() - outlook.waiting.size
-  if stalled >= max_open_submissions { return none }
-
-  reopening.estimate(outlook, sample.arrival(state), first)
+  lineup = snapshot.lineup(state, outlook)
+  reopening.estimate(outlook, sample.arrival(state), first, lineup, sample.writer)
 }
 
 // Takes the full manuscript that was requested for a submission, with a promise of its own. It
@@ -125,11 +123,9 @@ pub fn accept_full(
 }
 
 pub fn full_reopening(state: State, requested: Submission, pages: Pages, today: Day) -> Day? {
-  reopening.estimate(
-    snapshot.outlook(state, today),
-    full_arrival(state, requested, pages),
-    today + 1,
-  )
+  outlook = snapshot.outlook(state, today)
+  lineup = snapshot.lineup(state, outlook)
+  reopening.estimate(outlook, full_arrival(state, requested, pages), today + 1, lineup)
 }
 
 fn full_arrival(state: State, requested: Submission, pages: Pages) -> Arrival {

@@ -11,6 +11,7 @@ pub type KeptRoom {
   pub readonly batches: List<Batch>,  // The part that fits, for each genre.
   planner: Planner,                   // Its batches are the waiting ones, and then those.
   first_kept: Size,
+  pub readonly has_run_out: Bool = false,  // Whether `try_add` has refused any pages.
 }
 
 // Keeps as much room as fits along with the waiting pages. It's none if those can't all be read in
@@ -39,7 +40,9 @@ pub fn fit(outlook: Outlook) -> KeptRoom? {
 
 // Plans pages that arrive today, on top of the kept room, or returns false if they don't all fit.
 pub fn KeptRoom.try_add(edit self, genre: Size, pages: Int) -> Bool {
-  @planner.try_place(@first_kept + genre, pages)
+  fits = @planner.try_place(@first_kept + genre, pages)
+  if not fits { @has_run_out = true }
+  fits
 }
 
 // `workload` is the waiting pages, and then each genre's kept room with what's been added to it.

@@ -1296,6 +1296,7 @@ test "only its writer and staff see an entry, and one who leaves starts again at
 test "a list takes 200 writers, and keeps its genre from being removed" {
   with_starting_policy((boss, _) => {
     var paths: List<Text> = [joined(sign_up("bob"), "essays")]
+    expect shown(boss, paths, "turn_on") == ["null"]
     expect boss.delete("/genres/essays").text_at("error") == "in_use"
 
     for number in 0..199 { paths.push(joined(sign_up("writer{number}"), "essays")) }
@@ -1328,6 +1329,9 @@ test "a list is served in order when the week begins, with no request" {
     paths = line_up(16)
     expect shown(boss, paths, "position") == List.filled_by(16, at => "{at + 1}")
     expect crime_counts(boss) == [7, 0, 16]
+    expect shown(boss, [paths[6], paths[7], paths[15]], "turn_on")
+      == ["2027-03-08", "2027-03-15", "2027-03-22"]
+    expect refusal(sign_up("ann")) == ("no_room", "2027-03-22")
     expect boss.get("/writers/writer1/limit").int_at("used") == 0
 
     wait(8 * day)
@@ -1338,6 +1342,7 @@ test "a list is served in order when the week begins, with no request" {
       == ["2027-03-08", "2027-03-11"]
     expect boss.get("/writers/writer1/limit").int_at("used") == 1
     expect boss.get(paths[7]).int_at("position") == 1
+    expect shown(boss, paths[6..8], "turn_on") == ["null", "2027-03-15"]
 
     // The clock may also jump, as when the machine has been suspended.
     move_clock(6 * day)
@@ -1384,9 +1389,11 @@ test "a held entry is passed over, and keeps its position" {
       == 200
     expect shown(boss, held, "position") == ["1", "2", "3"]
     expect shown(boss, held, "held") == ["writer_limit", "is_reader", "too_long"]
+    expect shown(boss, held, "turn_on") == ["null", "null", "null"]
 
     expect boss.delete("/writers/ann/limit").status() == 204
     expect shown(boss, held, "held") == ["null", "is_reader", "too_long"]
+    expect shown(boss, held, "turn_on") == ["2027-03-08", "null", "null"]
     wait(7 * day)
     expect shown_of_samples(boss, held[..1], "received_on") == ["2027-03-08"]
     expect submit(sign_up("eve"), pages: 30).status() == 201
@@ -1403,6 +1410,7 @@ test "the oldest entry of all the genres goes first, and may use up its writer's
     paths: List<Text> = [joined(ann, "poetry"), joined(ann), joined(sign_up("bob"))]
     wait(moment)
     expect shown(boss, paths, "status") == ["waiting", "waiting", "waiting"]
+    expect shown(boss, paths, "turn_on") == ["2027-03-02", "2027-09-06", "2027-03-02"]
 
     expect read(rae, "/submissions/{late}", 1).status() == 200
     wait(moment)
@@ -1495,5 +1503,51 @@ test "when writers leave, join and submit as a place comes free, it goes to the 
     expect shown(boss, [anns, bobs], "status").join(" ")
       == if has_left { "left accepted" } else { "accepted waiting" }
     expect ann.get("/writers/ann/limit").int_at("used") == if has_left { 0 } else { 1 }
+  })
+}
+
+test "a reopening date allows for the limit that the writer's own entry will use" {
+  with_full_week((boss, _) => {
+    ann = sign_up("ann")
+    _ = joined(ann)
+    expect refusal(ann) == ("no_room", "2027-03-08")
+    set_limit(boss, "ann", 1)
+    expect refusal(ann) == ("no_room", "2027-09-06")
+  })
+}
+
+test "a date supposes that the list is served while the writer waits for their limit" {
+  with_full_week((boss, _) => {
+    _ = line_up(14)
+    set_limit(boss, "other0", 1)
+    (weeks, reopens_on) = each((2, "2027-03-22"), (3, "2027-03-22"), (4, "2027-03-29"))
+    policy = json.object().put("response_weeks", 8).put("writer_limit", 3).put("limit_weeks", weeks)
+    expect boss.put("/policy", policy.finish()).status() == 204
+    expect refusal(log_in("other0")) == ("writer_limit", reopens_on)
+  })
+}
+
+test "dates leave out an entry that's held today" {
+  with_full_week((boss, _) => {
+    (paths, ann) = (line_up(8), sign_up("ann"))
+    set_limit(boss, "writer1", 0)
+    expect boss.get(paths[7]).text_at("turn_on") == "2027-03-08"
+    expect refusal(ann) == ("no_room", "2027-03-15")
+    set_limit(boss, "writer2", 0)
+    expect refusal(ann) == ("no_room", "2027-03-08")
+  })
+}
+
+test "a full manuscript's date allows for the samples that the list will add" {
+  with_agency((_, rae) => {
+    ann = sign_up("ann")
+    paths = List.filled_by(7, _ => accepted(ann))
+    expect answer(rae, paths[0], "request_full").status() == 200
+    for path in paths[1..] { expect answer(rae, path, "decline").status() == 200 }
+    expect set_absence(rae, "rae", "2027-03-01", "2027-03-07").status() == 204
+    expect send_full(ann, paths[0], 1_500).text_at("reopens_on") == "2027-03-08"
+
+    _ = joined(sign_up("bo"))
+    expect send_full(ann, paths[0], 1_500).text_at("reopens_on") == "2027-03-15"
   })
 }

@@ -1,28 +1,67 @@
-// Estimates when a manuscript that has no room today would be accepted, if nothing else arrives.
+// Estimates when a manuscript that has no room today would be accepted, if the waiting lists are
+// served and nothing else arrives.
 // Readers who have pages waiting keep today's pace, and the others' goes where their history leads.
 import ./admission { Arrival }
 import ./days { Day }
+import ./lineup { Lineup }
 import ./outlook { Outlook }
 import ./plan { Calendar }
 import ./planner { Planner }
 
 const weeks_searched = 52
 
-// Tries `first`, the rest of its week, and then each Monday for a year. It's none if all of them
-// are closed, as when nobody reads the genre, or requests that haven't been met keep all the room.
-pub fn estimate(take outlook: Outlook, arrival: Arrival, first: Day) -> Day? {
+// It's none if all the days that it tries are closed, as when nobody reads the genre, or requests
+// that haven't been met keep all the room. `writer` is a sample's, since it has to wait its turn.
+pub fn estimate(
+  take outlook: Outlook,
+  arrival: Arrival,
+  first: Day,
+  take lineup: Lineup = Lineup {},
+  writer: Text? = none,
+) -> Day? {
   require first > outlook.today
   claim if result is some(day) { day >= first }
 
-  next_monday = days.monday(first) + 7
-  var day = first
-  while day < next_monday + 7 * weeks_searched {
+  lineup.serve(edit outlook)
+  for day in days_tried(outlook.today + 1) {
+    if day >= first or lineup.waiters.is_empty() { break }
     read_until(edit outlook, day)
+    lineup.serve(edit outlook)
+  }
+
+  for day in days_tried(first) {
+    read_until(edit outlook, day)
+    lineup.serve(edit outlook)
+    if writer is some(id) and not lineup.allows(outlook, id, arrival.genre) { continue }
     if admission.expected_day(outlook, arrival) is not none { return day }
-    day += if day < next_monday { 1 } else { 7 }
   }
 
   none
+}
+
+// The day on which the entry with this id is expected to be accepted.
+pub fn turn(take outlook: Outlook, take lineup: Lineup, id: Str) -> Day? {
+  require lineup.has(id)
+
+  lineup.serve(edit outlook)
+  if not lineup.has(id) { return outlook.today }
+
+  for day in days_tried(outlook.today + 1) {
+    read_until(edit outlook, day)
+    lineup.serve(edit outlook)
+    if not lineup.has(id) { return day }
+  }
+
+  none
+}
+
+// `first`, the rest of its week, and then each Monday for a year.
+fn days_tried(first: Day) -> List<Day> {
+  claim every day in result { day >= first }
+
+  next_monday = days.monday(first) + 7
+  List.filled_by(next_monday - first, ahead => first + ahead)
+    + List.filled_by(weeks_searched, week => next_monday + 7 * week)
 }
 
 // Moves an outlook on to the start of a later day. The readers follow their plan, or while they're

@@ -1,10 +1,12 @@
 // Turns the stored rows into the Outlook that decisions are made from. Genres and readers take
 // their positions from the order of their keys.
 import ./days { Day }
+import ./lineup { Lineup, Waiter }
 import ./outlook { GenreLoad, Outlook }
 import ./pace { Capacity, History, PastDay }
 import ./plan { Batch, pages_due }
-import ./state { Reader, State, kept_part, unread_part }
+import ./state { Reader, State, kept_part, max_open_submissions, unread_part }
+import ./writer_limit { Usage }
 
 pub fn genre_position(state: State, name: Str) -> Size {
   claim result < state.genres.entries().size and state.genres.entries()[result].0 == name
@@ -135,6 +137,28 @@ fn workload(state: State, edit busy: BusyDays, today: Day) -> (List<GenreLoad>, 
   }
 
   (loads, waiting)
+}
+
+// How many manuscripts may have unread pages in an estimate. The open submissions that have none
+// left to read never close there, so they take up the rest of the limit on open ones.
+pub fn max_unread(state: State, seen: Outlook) -> Int {
+  max_open_submissions - (state.open_count() - seen.waiting.size)
+}
+
+// `seen` is today's outlook.
+pub fn lineup(state: State, seen: Outlook) -> Lineup {
+  names = state.genres.all().keys()
+  var waiters = List<Waiter>(), usages = Map<Text, Usage>()
+  for (id, entry) in state.waitlist.all_by(it => it.waiting).to_list() {
+    if state.hold(entry, seen.today) is not none { continue }
+
+    (writer, genre) = (entry.writer, position(names, entry.genre))
+    waiters.push(Waiter { id, writer, genre, pages: entry.pages })
+    if not usages.has(writer) { usages[writer] = state.usage(writer, seen.today) }
+  }
+
+  if waiters.is_empty() { return Lineup {} }
+  Lineup { waiters, usages, max_unread: max_unread(state, seen) }
 }
 
 // It ends with today, as that will count if nothing more happens.

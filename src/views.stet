@@ -65,6 +65,7 @@ pub type EntryView {
   position: Int?,
   held: Hold?,
   submission: Text?,
+  turn_on: Date?? = none,  // It's left out unless it has been estimated.
 }
 
 pub EntryView is Json { writes_null = true }
@@ -88,4 +89,8 @@ pub fn of_entry(state: State, viewer: Viewer, id: Str, entry: Entry, today: Day)
     held: state.hold(entry, today),
     submission: if entry.status is :accepted(sample_id) { sample_id } else { none },
   }
+}
+
+pub fn EntryView.with_turn(take self, turn: Day?) -> EntryView {
+  EntryView { ..self, turn_on: some(turn.map(day => days.date(day))) }
 }

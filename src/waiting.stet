@@ -12,9 +12,11 @@ import ./writers { SampleForm }
 
 pub fn add_routes(edit router: http.Router<Text>) {
   // An estimate plans the whole queue many times, which may need more than the default.
-  router.with(http.Options { cpu: 10s }, group => { group.write("POST /waitlist", join) })
+  router.with(http.Options { cpu: 10s }, group => {
+    group.write("POST /waitlist", join)
+    group.read("GET /waitlist/:id", show)
+  })
 
-  router.read("GET /waitlist/:id", show)
   router.read("GET /waitlist", list)
   router.write("POST /waitlist/:id/leave", leave)
 }
@@ -46,6 +48,7 @@ fn show(by: MaybeStaff<Text>, request: Request, id: Str) -> EntryView {
   database.read(request, state => {
     found = access.list_entry(state, viewer, id)
     views.of_entry(state, viewer, id, found, today)
+      .with_turn(waitlist.turn(state, id, found, today))
   })
 }
 

@@ -4,6 +4,7 @@ import ./allowances
 import ./days { Day }
 import ./entry { Entry }
 import ./intake { Refusal, Sample }
+import ./reopening
 import ./snapshot
 import ./state { State, max_open_submissions }
 
@@ -62,4 +63,13 @@ pub fn accept_next(edit state: State, sample_id: Str, today: Day) -> Bool {
 
   state.waitlist.put(id, Entry { ..entry, status: :accepted(sample_id) })
   true
+}
+
+// The day on which an entry is expected to be accepted.
+pub fn turn(state: State, id: Str, entry: Entry, today: Day) -> Day? {
+  if entry.status is not :waiting or state.hold(entry, today) is not none { return none }
+
+  outlook = snapshot.outlook(state, today)
+  lineup = snapshot.lineup(state, outlook)
+  reopening.turn(outlook, lineup, id)
 }
