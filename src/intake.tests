@@ -8,6 +8,7 @@ import ./planner
 import ./state { Reader }
 import ./submission { Stage }
 import ./terms { Genre, Percent }
+import ./waitlist
 
 const genre_names: List<Text> = ["crime", "fantasy", "poetry"]
 
@@ -445,4 +446,49 @@ test "there's no date while requests alone fill the limit on open submissions" {
   }
 
   expect sample_reopening(state, hopeful, monday) == reopens_on
+}
+
+test "where only requests keep room, the lists' dates are what then happens" (seed: u64) {
+  var rng = random.new(seed)
+  var state = crowded_agency(edit rng, full_percent: 0)
+  state.policy.writer_limit = 1 + rng.below(2)
+  state.policy.limit_weeks = 1 + rng.below(3)
+  for number in 0..rng.below(60) {
+    writer = if rng.below(20) == 0 { hopeful.writer } else { "{rng.below(40)}" }
+    sample = Sample {
+      writer,
+      genre: genre_names[rng.below(2)],
+      title: "A",
+      pages: 1 + rng.below(50),
+    }
+
+    if not state.is_waiting(writer, sample.genre) {
+      _ = waitlist.join(edit state, number.zero_pad(2), sample, writer, monday)
+    }
+  }
+
+  before = copy state
+  var reopened: Day? = none
+  for today in monday..=monday + 7 * 52 {
+    if today <= monday + 7 or days.weekday(today) == 0 {
+      while waitlist.accept_next(edit state, "a{state.submissions.size().zero_pad(2)}", today) {}
+      if today > monday and reopened is none {
+        var tried = copy state
+        _ = accept_sample(edit tried, "new", hopeful, today) catch _ {}
+        if tried.submissions.has("new") { reopened = today }
+      }
+    }
+
+    read_in_order(edit state, today)
+  }
+
+  expect sample_reopening(before, hopeful, monday) == reopened
+  for (id, entry) in before.waitlist.all().to_list() {
+    accepted_on = match state.waitlist.get(id)?.status {
+      some(:accepted(sample_id)) => state.submissions.get(sample_id)?.submitted
+      else => none
+    }
+
+    expect waitlist.turn(before, id, entry, monday) == accepted_on
+  }
 }

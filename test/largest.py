@@ -12,6 +12,8 @@ from concurrent.futures import ThreadPoolExecutor
 GENRES = [f"genre-{number:02}" for number in range(30)]
 READERS = [f"reader-{number}" for number in range(50)]
 MAX_OPEN = 10_000
+MAX_WAITING = 200
+SERVED = 50
 SHAPES = 20
 PASSWORD = "a long password"
 TODAY = datetime.datetime.now(datetime.timezone.utc).date()
@@ -197,6 +199,52 @@ def check_overfull_shapes(boss, ann):
     assert carried_on >= SHAPES // 4, "too few of the shapes had room beside an overfull genre"
 
 
+def count_waiting(token):
+    return sum(genre["waitlist"] for genre in timed(token, "GET", "/allowances", None, 200)["genres"])
+
+
+def check_full_lists(boss, ann):
+    """Fills every list while the intake is closed, and then opens it."""
+    reshape(boss, 26, [(0, GENRES[:-1])] * len(READERS))
+    terms = {"sample_pages": 250, "full_pages": 100, "full_percent": 1}
+    call_all((boss, "PUT", f"/genres/{genre}", terms, 204) for genre in GENRES)
+    writers = [log_in("/join", f"writer-{number}") for number in range(MAX_WAITING)]
+    call_all(
+        (writer, "POST", "/waitlist", dict(sample(genre), pages=rng.randint(1, 250)), 201)
+        for writer in writers
+        for genre in GENRES
+    )
+    assert timed(ann, "POST", "/waitlist", sample(GENRES[0]), 409)["error"] == "list_full"
+    assert len(timed(boss, "GET", "/waitlist?limit=200", None, 200)["entries"]) == 200
+
+    # These make way under the limit on open submissions, and a late page keeps the intake closed.
+    for sent in call(boss, "GET", f"/queue?limit={SERVED}", None, 200)["submissions"]:
+        withdraw(boss, sent)
+    late = call(boss, "POST", "/backlog", entry(GENRES[0], 1, -1), 201)
+
+    # Nobody reads the last genre, so its dates are searched for through the whole year.
+    own = call(writers[-1], "GET", "/waitlist", None, 200)["entries"]
+    paths = {each["genre"]: f"/waitlist/{each['id']}" for each in own}
+    shapes = [(rng.randint(1, 26), draw_readers()) for _ in range(SHAPES // 4)]
+    for weeks, readers in shapes + [(26, [(840, GENRES[:-1])] * len(READERS))]:
+        reshape(boss, weeks, readers)
+        assert timed(boss, "GET", paths[GENRES[-1]], None, 200)["turn_on"] is None
+        assert timed(ann, "POST", "/submissions", sample(GENRES[-1]), 409)["reopens_on"] is None
+        reopens_on = timed(ann, "POST", "/submissions", sample(GENRES[0]), 409)["reopens_on"]
+
+    assert timed(boss, "GET", paths[GENRES[0]], None, 200)["turn_on"] <= reopens_on
+
+    # Reads and writes are answered while the lists are served.
+    withdraw(boss, late)
+    total, deadline, counts = MAX_WAITING * len(GENRES), time.monotonic() + 60, set()
+    while total - SERVED not in counts:
+        assert time.monotonic() < deadline, "the lists weren't served"
+        timed(boss, "PUT", "/writers/ann/limit", {"limit": 100}, 204)
+        counts.add(count_waiting(ann))
+
+    assert len(counts) > 2, "requests waited for the whole list"
+
+
 server = start()
 try:
     boss, ann = log_in("/login", "boss"), log_in("/join", "ann")
@@ -210,6 +258,7 @@ try:
     check_short_promise(boss, ann)
     check_drawn_shapes(boss, ann)
     check_overfull_shapes(boss, ann)
+    check_full_lists(boss, ann)
 
     server.terminate()
     assert server.wait(30) == 0, "the server didn't stop cleanly"

@@ -1,0 +1,120 @@
+import random
+import ./fixtures { monday, usual_terms }
+import ./state { Reader }
+import ./submission { Manuscript, Stage, Submission }
+import ./terms { Genre }
+
+const genre_names: List<Text> = ["crime", "essays", "poetry"]
+
+fn backlog(genre: Str, stage: Stage, pages: Int, due: Day) -> Submission {
+  manuscript = Manuscript { pages, received: monday, due, expected: none }
+  Submission { writer: none, genre, title: "A", submitted: monday, stage, manuscript }
+}
+
+fn waiting(writer: Str, genre: Str, pages: Int, title: Str = "A") -> Entry {
+  Entry { writer, writer_name: writer, genre, title, pages, joined: monday, status: :waiting }
+}
+
+// The readers share genres and are often short of room. Writers wait in several genres, and some
+// are held for each reason, or have left.
+fn agency_with_lists(seed: u64) -> State {
+  var rng = random.new(seed), state = State {}
+  state.policy.response_weeks = 1 + rng.below(2)
+  for at, name in genre_names {
+    terms = Genre {
+      sample_pages: 40 + rng.below(200),
+      full_pages: 300,
+      full_percent: rng.below(10),
+    }
+
+    state.genres.put(name, terms)
+    state.readers.put("{at}", Reader {
+      name,
+      joined: monday,
+      starting_pace: 300 + rng.below(400),
+      genres: [name, genre_names[rng.below(3)]],
+    })
+
+    stage: Stage = if rng.below(3) == 0 { :full_requested } else { :full }
+    state.submissions.insert("a{at}", backlog(name, stage, 1 + rng.below(700), monday + 7))
+  }
+
+  for writer in 0..12 { state.writer_limits.put("{writer}", rng.below(4)) }
+  for number in 0..rng.below(40) {
+    (id, writer, genre) = (number.zero_pad(2), "{rng.below(12)}", genre_names[rng.below(3)])
+    var entry = waiting(writer, genre, 1 + rng.below(60), title: id)
+    if state.is_waiting(writer, genre) { entry.status = :left }
+    state.waitlist.insert(id, entry)
+  }
+
+  state
+}
+
+fn next_id(state: State) -> Text { "b{state.submissions.size().zero_pad(5)}" }
+
+fn served(take state: State) -> State {
+  while accept_next(edit state, next_id(state), monday) {}
+  state
+}
+
+// The rule as it's worded, in an agency that knows of no list: send each waiting entry's sample,
+// oldest first, and start again whenever one is accepted.
+fn served_plainly(take state: State) -> State {
+  var entries = state.waitlist.all().values().filter(entry => entry.status is :waiting), at = 0
+  state.waitlist.clear()
+  while at < entries.size {
+    if try_sending(edit state, entries[at]) {
+      _ = entries.remove(at)
+      at = 0
+    } else {
+      at += 1
+    }
+  }
+
+  state
+}
+
+fn try_sending(edit state: State, entry: Entry) -> Bool {
+  Entry { writer, genre, title, pages, .. } = entry
+  if state.readers.has(writer) or pages > state.genre(genre).sample_pages { return false }
+
+  sample = Sample { writer, genre, title, pages }
+  _ = intake.accept_sample(edit state, next_id(state), sample, monday) catch _ { return false }
+  true
+}
+
+test "serving accepts the same samples, in the same order, as trying every entry" (seed: u64) {
+  state = agency_with_lists(seed)
+  expect served(copy state).submissions.all().to_list()
+    == served_plainly(state).submissions.all().to_list()
+}
+
+test "an entry's turn is today exactly when it's about to be accepted" (seed: u64) {
+  before = agency_with_lists(seed)
+  after = served(copy before)
+  for (id, entry) in before.waitlist.all().to_list() {
+    expect (turn(before, id, entry, monday) == monday) == (after.waitlist.get(id) != entry)
+  }
+}
+
+test "a list isn't served past the limit on open submissions" {
+  var state = State {}
+  for name in genre_names { state.genres.put(name, usual_terms) }
+  rae = Reader { name: "rae", joined: monday, starting_pace: 700, genres: ["crime", "essays"] }
+  state.readers.put("rae", rae)
+  for id in 0..9_999 {
+    state.submissions.insert("{id}", backlog("poetry", :full_requested, 1, monday))
+  }
+
+  state.waitlist.insert("1", waiting("ann", "crime", 50))
+  state = served(state)
+  expect state.open_count() == 10_000
+
+  sample = Sample { writer: "bob", genre: "crime", title: "A", pages: 50 }
+  bobs = join(edit state, "2", sample, "bob", monday)
+  expect next_in_turn(state, monday) is none
+  expect turn(state, "2", bobs, monday) == monday + 1
+
+  direct = Sample { ..sample, writer: "cat", genre: "essays" }
+  expect intake.sample_reopening(state, direct, monday) == monday + 2
+}
