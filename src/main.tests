@@ -7,7 +7,7 @@ import time
 import server/access_test { Customer }
 import server/request_search
 import server/scenarios {
-  Reply, TestClient, anonymous, as_user, day, kill, move_clock, start, wait,
+  Reply, TestClient, anonymous, as_user, day, kill, move_clock, set_disk_fault, start, wait,
 }
 import server/two_worlds
 import ./fixtures
@@ -1550,4 +1550,77 @@ test "a full manuscript's date allows for the samples that the list will add" {
     _ = joined(sign_up("bo"))
     expect send_full(ann, paths[0], 1_500).text_at("reopens_on") == "2027-03-15"
   })
+}
+
+test "any change that ends a hold or makes room has the list served" {
+  with_agency((boss, rae) => {
+    ann = sign_up("ann")
+    late = enter_backlog(boss, "sample", 1, "2027-02-28").text_at("id")
+    path = joined(ann)
+    cause = each(0..5)
+    blocked = match cause {
+      0 => boss.put("/writers/ann/limit", `{"limit":0}`)
+      1 => set_policy(boss, weeks: 2, writer_limit: 0)
+      2 => boss.put("/readers/ann", `{"starting_pace":700}`)
+      3 => set_genres(rae, "rae", [])
+      else => set_absence(rae, "rae", "2027-03-01", "2027-04-01")
+    }
+
+    expect blocked.status() == 204 and withdraw(boss, "/submissions/{late}").status() == 200
+    wait(moment)
+    expect ann.get(path).text_at("status") == "waiting"
+
+    freed = match cause {
+      0 => boss.delete("/writers/ann/limit")
+      1 => set_policy(boss, weeks: 2)
+      2 => boss.delete("/readers/ann")
+      3 => set_genres(rae, "rae", ["crime"])
+      else => rae.delete("/readers/rae/absences/2027-03-01")
+    }
+
+    wait(moment)
+    expect freed.status() == 204 and ann.get(path).text_at("status") == "accepted"
+  })
+}
+
+test "a list is served as soon as a full disk has room again" {
+  with_full_week((boss, _) => {
+    paths = line_up(1)
+    set_disk_fault(:full)
+    move_clock(7 * day)
+    wait(5m)
+    expect shown(boss, paths, "turn_on") == ["2027-03-08"]
+
+    set_disk_fault(:ok)
+    wait(moment)
+    expect shown(boss, paths, "status") == ["accepted"]
+  })
+}
+
+test "no other writer, nor any reader, can tell an entry's title or its writer" {
+  set_time_limit(2m)
+  hides_title = each(true, false)
+  two_worlds.run(
+    scene => with_agency((_, _) => scene()),
+    worlds => {
+      (ann, bo, cy, rae) = (sign_up("ann"), sign_up("bo"), sign_up("cy"), log_in("rae"))
+      _ = accepted(bo)
+      expect log_in("boss").put("/readers/rae", `{"starting_pace":0}`).status() == 204
+      reply = worlds.secretly_either(
+        owner: ann,
+        outsiders: [bo, rae],
+        () => join_list(ann),
+        () => if hides_title { join_list(ann, title: "A Short Pause") } else { join_list(cy) },
+      )
+
+      path = "/waitlist/{reply.text_at("id")}"
+      for outsider in [bo, rae] {
+        expect outsider.get(path).status() == 404 and leave(outsider, path).status() == 404
+      }
+
+      expect refusal(bo) == ("no_room", "null") and submit(rae).status() == 403
+      expect bo.get(joined(bo)).int_at("position") == 2
+      worlds.also_get(["/waitlist?limit=1"])
+    },
+  )
 }

@@ -16,7 +16,10 @@ pub fn run() {
     news = database.watch(state => waitlist.next_in_turn(state, day) is not none)
     if news.is_due() {
       // The watch stays due, so a failure such as a full disk is tried again after the interval.
-      accept_all() catch e { Log.line("couldn't serve the waiting lists: {e}") }
+      accept_all() catch e {
+        if tasks.is_canceled() { return }
+        Log.line("couldn't serve the waiting lists: {e}")
+      }
     }
 
     loop {
