@@ -111,7 +111,14 @@ pub fn submission(state: State, viewer: Viewer, id: Str, action: Action) -> Subm
   found
 }
 
+// Only proofs use this, to judge `may_see_entry` and the routes.
+pub spec fn is_entitled_to_entry(viewer: Viewer, found: Entry) -> Bool {
+  viewer.is_staff or viewer.id == found.writer
+}
+
 pub fn may_see_entry(viewer: Viewer, found: Entry) -> Bool {
+  claim result == is_entitled_to_entry(viewer, found)
+
   found.writer == viewer.id or viewer.is_staff
 }
 

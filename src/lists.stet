@@ -32,8 +32,19 @@ pub fn State.position(self, id: Str, entry: Entry) -> Int {
   @waitlist.all_with_key(it => it.waiting_by_genre, entry.genre).through(id).count()
 }
 
+// Whether an entry is waiting and isn't held.
+spec fn State.is_in_line(self, entry: Entry, today: Day) -> Bool {
+  entry.status is :waiting
+    and @readers.row(entry.writer) is none
+    and @genres.row(entry.genre) is some(terms)
+    and entry.pages <= terms.sample_pages
+    and @recent_samples(entry.writer, today) < @limit_of(entry.writer)
+}
+
 // It's worked out each time, since a hold can end with nothing but the passing of a day.
 pub fn State.hold(self, entry: Entry, today: Day) -> Hold? {
+  claim (result is none) == (entry.status is not :waiting or @is_in_line(entry, today))
+
   if entry.status is not :waiting { return none }
   if @readers.has(entry.writer) { return :is_reader }
 
@@ -44,7 +55,22 @@ pub fn State.hold(self, entry: Entry, today: Day) -> Hold? {
 
 // The id of a genre's oldest waiting entry that isn't held.
 pub fn State.first_in_line(self, genre: Str, today: Day) -> Text? {
-  for id in @waitlist.all_with_key(it => it.waiting_by_genre, genre).keys() {
+  claim if result is some(first) {
+    @waitlist.row(first) is some(entry) and entry.genre == genre and @is_in_line(entry, today)
+  }
+
+  claim every id: Text {
+    if @waitlist.row(id) is some(entry) and entry.genre == genre and @is_in_line(entry, today) {
+      result is some(first) and first <= id
+    }
+  }
+
+  ids = @waitlist.all_with_key(it => it.waiting_by_genre, genre).keys()
+  for done, id in ids {
+    invariant every earlier in ids[..done] {
+      @waitlist.row(earlier) is some(held) and not @is_in_line(held, today)
+    }
+
     entry = @waitlist.get(id) else panic("it was just listed")
     if @hold(entry, today) is none { return id }
   }

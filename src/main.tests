@@ -1604,7 +1604,7 @@ test "no other writer, nor any reader, can tell an entry's title or its writer" 
     scene => with_agency((_, _) => scene()),
     worlds => {
       (ann, bo, cy, rae) = (sign_up("ann"), sign_up("bo"), sign_up("cy"), log_in("rae"))
-      _ = accepted(bo)
+      sample = accepted(bo)
       expect log_in("boss").put("/readers/rae", `{"starting_pace":0}`).status() == 204
       reply = worlds.secretly_either(
         owner: ann,
@@ -1618,6 +1618,7 @@ test "no other writer, nor any reader, can tell an entry's title or its writer" 
         expect outsider.get(path).status() == 404 and leave(outsider, path).status() == 404
       }
 
+      expect [bo, rae].map(outsider => send_full(outsider, sample, 400).status()) == [409, 403]
       expect refusal(bo) == ("no_room", "null") and submit(rae).status() == 403
       expect bo.get(joined(bo)).int_at("position") == 2
       worlds.also_get(["/waitlist?limit=1"])

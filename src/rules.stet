@@ -142,6 +142,10 @@ pub State is saved_state.Stored {
     kept_turns = tx.keeps_rule("no sample jumps its genre's waiting list", in_turn)
     proved require kept_turns
 
+    if not tx.skips_proof {
+      proved require nobody_is_overtaken(before, after, today)
+    }
+
     unused_if_removed = genres.all_changes(before.genres, (name, _, now) => {
       now is not none or not after.is_genre_in_use(name)
     })
@@ -335,4 +339,28 @@ fn is_from_list(before: State, after: State, id: Str, sample: Submission, today:
 fn became_sample(before: State, after: State, id: Str, sample_id: Str, today: Day) -> Bool {
   new_sample(before.submissions.get(sample_id), after.submissions.get(sample_id)) is some(sample)
     and before.first_in_line(sample.genre, today) == id
+}
+
+// If a writer gets a sample into a genre while an entry is in line there, it's that entry's, or an
+// older one's.
+spec fn nobody_is_overtaken(before: State, after: State, today: Day) -> Bool {
+  every id: Text {
+    every mine: Text {
+      if before.submissions.row(id) is none
+          and after.submissions.row(id) is some(sample)
+          and sample.writer is not none
+          and before.waitlist.row(mine) is some(entry)
+          and entry.genre == sample.genre
+          and before.is_in_line(entry, today) {
+        any ahead: Text {
+          ahead <= mine
+            and before.waitlist.row(ahead) is some(was)
+            and was.status is :waiting
+            and sample.writer == was.writer
+            and after.waitlist.row(ahead) is some(now)
+            and now.status == :accepted(id)
+        }
+      }
+    }
+  }
 }

@@ -153,6 +153,8 @@ pub fn State.usage(self, writer: Str, today: Day) -> Usage {
 }
 
 pub fn State.is_at_limit(self, writer: Str, today: Day) -> Bool {
+  claim result == (@recent_samples(writer, today) >= @limit_of(writer))
+
   usage = @usage(writer, today)
   usage.used(today) >= usage.limit
 }

@@ -71,7 +71,7 @@ pub type EntryView {
 pub EntryView is Json { writes_null = true }
 
 pub fn of_entry(state: State, viewer: Viewer, id: Str, entry: Entry, today: Day) -> EntryView {
-  proved require access.may_see_entry(viewer, entry)
+  proved require access.is_entitled_to_entry(viewer, entry)
 
   EntryView {
     id,

@@ -12,6 +12,14 @@ const max_waiting = 200
 
 // The caller has checked that the writer may submit, and that the genre takes this sample.
 pub fn join(edit state: State, id: Str, sample: Sample, writer_name: Str, today: Day) -> Entry {
+  // Only the list changes, so waiting counts toward no limit, allowance or pace.
+  claim identical(state, State { ..old state, waitlist: state.waitlist })
+  claim if succeeds {
+    state.waitlist.row(id) == result
+      and (result.writer, result.genre) == (sample.writer, sample.genre)
+      and (result.title, result.pages) == (sample.title, sample.pages)
+  }
+
   Sample { writer, genre, title, pages, entry: _ } = sample
   if state.is_at_limit(writer, today) { fail Refusal.writer_limit.to_error() }
   if state.is_waiting(writer, genre) {
@@ -28,6 +36,8 @@ pub fn join(edit state: State, id: Str, sample: Sample, writer_name: Str, today:
 }
 
 pub fn leave(edit state: State, id: Str, entry: Entry) -> Entry {
+  claim identical(state, State { ..old state, waitlist: state.waitlist })
+
   if entry.status is not :waiting {
     fail error.conflict("The entry is no longer waiting.", code: "wrong_stage")
   }
