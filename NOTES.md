@@ -113,7 +113,7 @@ The waiting list
   estimate from tomorrow would try, and on each day that this one tries, ahead of what was refused.
 - In an estimate, a sample from the list uses its writer's limit, which may put off their other
   entries and their refused sample. That changes neither the days that are tried nor any pace.
-- `turn_on` is today if the entry is about to be accepted.
+- `turn_on` tries today too, so an entry that's about to be accepted shows today.
 
 Sizes
 - There are at most 30 genres, 50 readers, 50 absences for each, and 10,000 open submissions. Past

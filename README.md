@@ -2,7 +2,8 @@
 
 An HTTP service that sets how many submissions a literary agency accepts in each genre, from its
 readers' real pace and the pages already waiting. A writer gets either acceptance with an expected
-date, or an estimate of when to try again. NOTES.md has the detailed rules and the open questions.
+date, or an estimate of when to try again. Or they can join a genre's waiting list, and be accepted
+in turn. NOTES.md has the detailed rules and the open questions.
 
 ## Running it
 
@@ -33,9 +34,36 @@ manuscript that it may lead to. Ann gets 201, with an `expected_on` and the prom
 refusal is a 409, whose `error` is `no_room` or `writer_limit`, and whose `reopens_on` is a date, or
 null if none is in sight.
 
-That date foresees a change of pace only for readers who have no pages waiting in any of their
-genres. The others are taken to keep today's pace, even after they'd have finished those pages. So
-while a stalled reader's pages still wait, writers may get a late date, or none.
+At a slower pace, Ann's sample fills the week, so Bob joins the waiting list:
+
+    api $boss PUT /readers/rae '{"starting_pace":90}'
+    bob=$(token join bob)
+    id=$(api $bob POST /waitlist '{"genre":"crime","title":"Next in Line","pages":50}' |
+      sed 's/.*"id":"\([^"]*\)".*/\1/')
+    api $bob GET /waitlist/$id
+
+His entry is `waiting` at `position` 1, with next Monday as its `turn_on`, and until it's accepted a
+direct crime sample gets `no_room`. The service accepts it within seconds of there being a place,
+and the entry then shows the id of its `submission`:
+
+    api $boss PUT /readers/rae '{"starting_pace":700}'
+    sleep 2; api $bob GET /waitlist/$id
+
+## What the dates can't foresee
+
+`reopens_on` and `turn_on` are estimates, and hold no place.
+- They foresee a change of pace only for readers who have no pages waiting today in any of their
+  genres. The others are taken to keep today's pace, even after they'd have finished those pages. So
+  while a stalled reader's pages still wait, writers may get a late date, or none.
+- They suppose that the lists are served as the weeks pass, that those samples are then read like
+  any others, and that nobody else joins, leaves or submits.
+- They leave out the entries that are held today. One whose hold ends still has its position, and
+  puts off those behind it.
+- After the first possible week they try only Mondays, for a year, so a turn may come sooner.
+- A reopening date is exact only where no pages and no entries are waiting.
+- Where room is short, a short sample may leave enough for another on the same day. An estimate
+  looks for that only so many times: several hundred in a small agency, and a dozen or so at the
+  largest. After that, it leaves the spare room for the next day that it tries.
 
 ## Routes
 
@@ -56,16 +84,20 @@ while a stalled reader's pages still wait, writers may get a late date, or none.
 | `GET /queue` | readers, staff | open submissions, with the earliest due first |
 | `POST /submissions/:id/pages` | its genre's readers | `pages` just finished; record them before answering |
 | `POST /submissions/:id/answer` | its genre's readers, staff | `answer`: `decline`, `request_full` or `offer` |
-| `GET /allowances` | members | each genre's allowance for this week, and what's left |
+| `GET /allowances` | members | each genre's allowance for this week, what's left, and how many are on its `waitlist` |
 | `POST /submissions` | members who aren't readers | `genre`, `title`, `pages` |
 | `GET /submissions` | members | their own |
 | `GET /submissions/:id` | its writer, its genre's readers, staff | |
 | `POST /submissions/:id/full` | its writer, unless they read its genre | `pages`, once it's been requested |
 | `POST /submissions/:id/withdraw` | its writer | |
+| `POST /waitlist` | members who aren't readers | `genre`, `title`, `pages` |
+| `GET /waitlist` | members | `entries`: their own, newest first, or for staff all that are waiting, oldest first |
+| `GET /waitlist/:id` | its writer, staff | the entry, with its `turn_on` |
+| `POST /waitlist/:id/leave` | its writer, staff | |
 | `GET /writers/:name/limit` | that writer, staff | how much of it is used |
 
-The two lists of submissions take `?limit=`, and `?from=` with the last reply's `next`. Send an
-`Idempotency-Key` header to make a submission or a record of pages safe to retry.
+The lists of submissions and entries take `?limit=`, and `?from=` with the last reply's `next`. Send
+an `Idempotency-Key` header to make a submission, an entry or a record of pages safe to retry.
 
 ## How sure it is
 
@@ -85,7 +117,7 @@ most say nothing of a request that panics, which saves nothing.
 Each saved change is also checked for the limits on genres, readers and open submissions, and for
 removing a genre that's in use.
 
-**Proved for every route:**
+**Proved for every route, and for the task that serves the lists:**
 - No sample takes a writer over their limit, or a genre over the allowance that it had left (rule 4).
   How large that allowance should be is only tested.
 - A sample leaves its week's count exactly when it's withdrawn unread and unanswered, and takes no
@@ -94,14 +126,21 @@ removing a genre that's in use.
   accepted manuscript starts unread, is due in the policy's weeks, and is expected no later.
 - No submission is removed, and its writer, genre and title never change. Nor do a manuscript's
   length and dates, until the requested full manuscript takes its place with its own (rule 6).
-- Only its writer sends or withdraws a submission, or staff for the earlier backlog. Any other change
-  is made by staff or a reader of its genre, and never by its writer (rule 7).
+- Only its writer sends a submission, directly or by their entry, or withdraws it. Staff do so for
+  the earlier backlog. Any other change is made by staff or a reader of its genre, and never by its
+  writer (rule 7).
+- While an entry is waiting and isn't held, the only writer's sample that can enter its genre is its
+  own, or an older entry's (rule 10).
+- An entry is never removed or altered, and stops waiting at most once. If it's accepted, the same
+  change adds one sample, with its writer, genre, title and pages (rule 11).
+- Only its writer adds an entry, and only they or staff make it leave.
 - Nobody comes to read a genre in which their own pages are waiting, so a plan never counts on a
   writer to read their own (rule 1). In data from a build without this rule, such a case lasts until
   those pages stop waiting.
 - A submission is shown only to its writer, staff and its genre's readers (rule 7). That covers every
   reply that's made by `views.of`, as all of today's are. A route that copied a title into a reply of
-  its own would be left to the tests.
+  its own would be left to the tests. In the same way, `views.of_entry` shows an entry only to its
+  writer and staff.
 
 **Proved of the functions that the routes call:**
 - Plans start from every stored submission's unread pages and kept room, each counted once, and from
@@ -110,9 +149,11 @@ removing a genre that's in use.
 - A plan is offered nothing on a day that the reader is away, and no more than the day's share of
   their pace. The pace itself is mostly only tested.
 - A refusal changes no stored data, so it can't use a writer's limit (rule 3).
-- A sample is refused for the limit exactly when its writer has used that up. Otherwise a sample or a
-  full manuscript is accepted exactly when admission finds room.
-- Looking up an id gives the same row or refusal whether or not a submission that the caller may not
+- Joining and leaving change nothing but the list, so they can't either (rule 12).
+- A sample is refused for the limit exactly when its writer has used that up. Otherwise a full
+  manuscript, or a sample that jumps no list, is accepted exactly when admission finds room.
+- A waiting entry is held exactly when its writer is a reader or at their limit, or it's too long.
+- Looking up a submission gives the same row or refusal whether or not one that the caller may not
   see exists.
 
 **Only tested:**
@@ -126,6 +167,13 @@ removing a genre that's in use.
   genre has one reader, that includes late pages and kept room. With shared readers it's for an
   agency that's on time and keeps no room, and kept room has one example. Where nothing is waiting,
   it includes shared readers, requests, changing paces and the writer's limit (rule 8).
+- That the lists are served promptly, oldest first over all genres, until no more would be accepted.
+  That's compared with trying every entry's sample in turn.
+- The refusals for joining, the limit of 200, the positions, and which word a hold shows.
+- The dates where entries are waiting. They're compared with what then happens where each genre has
+  one reader and only requests keep room. With shared readers and samples' kept room, only today's
+  turns are.
+- That no other reply tells another writer or a reader an entry's title or its writer.
 - That no other reply, count or cursor tells another writer a submission's title, its writer, or
   whether it had an offer or was declined. Timing isn't tested.
 - Who may see or edit a reader's record, a writer's limit and the agency's terms.
@@ -133,4 +181,6 @@ removing a genre that's in use.
 - Simultaneous requests, crashes and disk faults, and the built server at its largest size, under
   drawn promises, paces and genres, some of them overfull. There an acceptance usually took under
   0.1 s, and the slowest about half a second, during which other writes wait. The longest search for
-  a reopening date took about two and a half seconds.
+  a reopening date took about two and a half seconds, or with every list full, about four and a
+  half. Entries are accepted one at a time, with other requests in between, so thousands take
+  minutes.

@@ -200,7 +200,8 @@ def check_overfull_shapes(boss, ann):
 
 
 def count_waiting(token):
-    return sum(genre["waitlist"] for genre in timed(token, "GET", "/allowances", None, 200)["genres"])
+    genres = timed(token, "GET", "/allowances", None, 200)["genres"]
+    return sum(genre["waitlist"] for genre in genres)
 
 
 def check_full_lists(boss, ann):
