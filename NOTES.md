@@ -1,8 +1,9 @@
 # Notes
 
 ## Open questions
-- May a writer join a list while 10,000 submissions are open? For now they may, since that limit is
-  taken as a lack of room. The entry waits until a submission closes.
+- Should staff be able to move a writer's sample into a genre that has no place or no time for it,
+  or ahead of that genre's waiting list? The ticket doesn't say, and it would break rules 1, 2, 4, 5
+  or 10. For now those rules are kept, and such a move gets 409 `no_room` (see Moving a sample).
 
 ## Rules that must always hold
 1. My submission is accepted only if it, and everything else that's waiting, can be read on time by
@@ -24,6 +25,9 @@
 11. My entry becomes at most one sample, exactly as I sent it, and never after it has left, even
     across crashes. Every rule for accepting a sample holds for it.
 12. Waiting or leaving never uses any of my own limit.
+13. Moving my sample changes only its genre. Its id, writer, title, pages, pages read and three
+    dates stay as they were.
+14. A move never uses or gives back any of my own limit.
 
 ## Other rules
 Time and pace
@@ -88,7 +92,7 @@ Writers
 - The expected date is when the plan finishes the pages. It's given once, on acceptance.
 - Other writers can tell from the allowances and their own dates that pages have arrived, or that
   a place was freed, but not whose or what.
-- Nobody may record pages for their own submission, or answer it.
+- Nobody may record pages for their own submission, answer it or move it, even if they're staff.
 - A writer can't send their full manuscript while they're a reader of its genre. The request stays
   open. Nor can a reader take on a genre while their own pages wait in it (409 `own_pages`).
 - The earlier backlog is recorded even if it's late or has no room. Staff act for its writers.
@@ -97,6 +101,7 @@ The waiting list
 - Joining has a sample's refusals, except that it needs no room, and then `already_waiting` and
   `list_full`. A `writer_limit` refusal has the date that a direct sample would get. A refused
   submission never joins by itself, and joining again after leaving starts at the back.
+- A writer may join while 10,000 submissions are open. The entry waits until one closes.
 - A waiting entry has no promise, keeps no room, and counts toward no limit, allowance or pace.
 - The oldest entry, over all genres, whose sample would be accepted is accepted, until there's none.
   That starts within seconds of a change, a new day or a restart. Nothing is backdated.
@@ -105,7 +110,8 @@ The waiting list
 - While a genre has a waiting entry that isn't held, a direct sample there gets `no_room`, even from
   that entry's writer, unless another refusal comes first. Full manuscripts and the earlier backlog
   never wait for a list.
-- An accepted entry stays accepted, whatever becomes of its sample.
+- An accepted entry stays accepted, and shows the genre that was sent, whatever becomes of its
+  sample. A waiting entry can't be moved.
 - Only its writer and staff see an entry. Others can tell how many are waiting, and from their own
   dates, how many of those are expected to go first.
 - Every estimate supposes that the lists are served, without the entries that are held today, and
@@ -114,6 +120,24 @@ The waiting list
 - In an estimate, a sample from the list uses its writer's limit, which may put off their other
   entries and their refused sample. That changes neither the days that are tried nor any pace.
 - `turn_on` tries today too, so an entry that's about to be accepted shows today.
+
+Moving a sample
+- Staff may move a submission at the `sample` stage, however much has been read, including one from
+  the earlier backlog. The refusals are `wrong_stage`, `unknown_genre`, `too_long` (for a writer's
+  sample), `own_pages` and `no_room`, in that order. After the first two, naming the genre that it's
+  already in gives 200. Neither that nor a refusal changes anything.
+- Its new genre's readers see, read and answer it. Its unread pages wait there, it keeps room by
+  that genre's terms, and a writer's sample counts there for the week when it was received.
+- Recorded pages stay their reader's, and a move changes no earlier day of anyone's pace. On the day
+  of a move, the sample has waited all day only for readers who cover every genre that it was in.
+- Unread pages can't be moved into a genre that their own writer reads (409 `own_pages`, rule 1).
+- A writer's sample gets 409 `no_room`, with no estimate, in three cases. The earlier backlog never
+  does, just as when it's entered.
+  - The new genre has a waiting entry that isn't held, and that joined before the sample was sent,
+    or before the sample's own entry joined (rule 10).
+  - It was received this week, and with it left out, the new genre has no place remaining (rule 4).
+  - Its unread pages and its kept room don't fit in the new genre without taking time from other
+    waiting pages or kept room (rules 1, 2 and 5). Pages that are already late needn't fit.
 
 Sizes
 - There are at most 30 genres, 50 readers, 50 absences for each, and 10,000 open submissions. Past
