@@ -70,7 +70,7 @@ pub fn check_works_here(state: State, viewer: Viewer) {
   if not viewer.is_staff and not state.readers.has(viewer.id) { fail error.forbidden() }
 }
 
-pub type Action = see | read | answer | send_or_withdraw
+pub type Action = see | read | answer | move | send_or_withdraw
 
 // Its writer, staff and its genre's readers. Only proofs use this, to judge `may` and the routes.
 pub spec fn is_entitled(state: State, viewer: Viewer, found: Submission) -> Bool {
@@ -95,6 +95,7 @@ pub fn may(state: State, viewer: Viewer, found: Submission, action: Action) -> B
     :see => is_own or reads_genre or viewer.is_staff
     :read => reads_genre and not is_own
     :answer => (reads_genre or viewer.is_staff) and not is_own
+    :move => viewer.is_staff and not is_own
     :send_or_withdraw => is_own or (found.writer is none and viewer.is_staff)
   }
 }

@@ -12,6 +12,7 @@ import server/saved_state
 import ./accounts
 import ./agency
 import ./backlog
+import ./moving
 import ./privacy
 import ./readers
 import ./reading
@@ -25,6 +26,7 @@ fn add_routes(edit router: http.Router<Text>) {
   accounts.add_routes(edit router)
   agency.add_routes(edit router)
   backlog.add_routes(edit router)
+  moving.add_routes(edit router)
   readers.add_routes(edit router)
   reading.add_routes(edit router)
   reports.add_routes(edit router)

@@ -599,6 +599,7 @@ fn set_up_customer(name: Str) -> Customer {
     "/submissions/{writer.post("/submissions", form.finish()).text_at("id")}"
   })
 
+  expect move(boss, paths[1], "crime").status() == 200
   expect read(rae, paths[0], 2).status() == 200
   expect answer(rae, paths[0], "request_full").status() == 200
   expect writer.get("/writers/{name}/limit").status() == 200
@@ -619,6 +620,7 @@ fn set_up_customer(name: Str) -> Customer {
       "/backlog",
       "/submissions/:id/pages",
       "/submissions/:id/answer",
+      "/submissions/:id/move",
     ],
     leavers: [(spare, spare.new_request("POST", "/logout", ""))],
   }
@@ -699,6 +701,7 @@ test "no other writer, nor a reader of another genre, can tell what's in a submi
         expect send_full(outsider, path, 400).status() == 404
         expect read(outsider, path, 1).status() == 404
         expect answer(outsider, path, "decline").status() == 404
+        expect move(outsider, path).status() == 404
       }
 
       worlds.also_get(["/submissions?limit=1", "/queue?limit=1"])
@@ -1624,4 +1627,164 @@ test "no other writer, nor any reader, can tell an entry's title or its writer" 
       worlds.also_get(["/waitlist?limit=1"])
     },
   )
+}
+
+fn move(client: TestClient, path: Str, genre: Str = "poetry") -> Reply {
+  client.post("{path}/move", json.object().put("genre", genre).finish())
+}
+
+// A reply's status, and its error if it has one.
+fn outcome(reply: Reply) -> Text {
+  if reply.status() < 400 {
+    "{reply.status()}"
+  } else {
+    "{reply.status()} {reply.text_at("error")}"
+  }
+}
+
+// Rae reads crime and Sam reads poetry, at 7 samples a week each. There's no other genre.
+fn with_two_genres(scene: fn(TestClient, TestClient, TestClient)) {
+  with_starting_policy((boss, rae) => {
+    expect boss.delete("/genres/essays").status() == 204
+    scene(boss, rae, add_reader(boss, "sam", ["poetry"], 700))
+  })
+}
+
+// One field of a report, for crime and for poetry.
+fn by_genre(boss: TestClient, report: Str, field: Str) -> (Int, Int) {
+  reply = boss.get(report)
+  (reply.int_at("genres.0.{field}"), reply.int_at("genres.1.{field}"))
+}
+
+// A submission's `received_on`, `expected_on` and `due_on`.
+fn dates_of(reply: Reply) -> List<Text> {
+  ["received_on", "expected_on", "due_on"].map(field => reply.text_at(field))
+}
+
+test "a moved sample keeps its dates and belongs to its new genre, also after a restart" {
+  with_two_genres((boss, rae, sam) => {
+    ann = sign_up("ann")
+    path = accepted(ann)
+    (sent, moved) = (ann.get(path), move(boss, path))
+    expect moved.status() == 200 and moved.body == sent.body.replace("crime", "poetry")
+    expect dates_of(moved) == ["2027-03-01", "2027-03-01", "2027-04-26"]
+
+    for _ in 0..2 {
+      expect ann.get(path).body == moved.body
+      expect by_genre(boss, "/allowances", "accepted") == (0, 1)
+      expect by_genre(boss, "/allowances", "remaining") == (7, 6)
+      expect ann.get("/writers/ann/limit").int_at("used") == 1
+      expect sam.get("/queue").json_at("submissions") == "[{moved.body}]"
+      expect rae.get(path).status() == 404
+      kill()
+      start([])
+    }
+  })
+}
+
+test "a partly read sample takes its unread pages and its kept room with it" {
+  with_two_genres((boss, rae, sam) => {
+    ann = sign_up("ann")
+    path = accepted(ann)
+    expect read(rae, path, 20).status() == 200
+    expect move(boss, path).int_at("pages_read") == 20
+    expect by_genre(boss, "/capacity", "waiting_pages") == (0, 30)
+    expect by_genre(boss, "/capacity", "kept_pages") == (0, 40)
+
+    expect read(rae, path, 1).status() == 404 and answer(rae, path, "offer").status() == 404
+    expect outcome(read(sam, path, 31)) == "409 too_many_pages"
+    expect read(sam, path, 30).status() == 200
+    expect answer(sam, path, "request_full").status() == 200
+    full = send_full(ann, path, 400)
+    expect full.status() == 200 and full.text_at("genre") == "poetry"
+  })
+}
+
+test "a writer's sample has to be short enough for its new genre, and the backlog's doesn't" {
+  with_two_genres((boss, _, _) => {
+    terms = `{"sample_pages":30,"full_pages":100,"full_percent":5}`
+    expect boss.put("/genres/poetry", terms).status() == 204
+    paths = [
+      submit(sign_up("ann"), pages: 31),
+      submit(sign_up("bob"), pages: 30),
+      enter_backlog(boss, "sample", 60, "2027-04-01"),
+    ].map(reply => "/submissions/{reply.text_at("id")}")
+
+    expect paths.map(path => outcome(move(boss, path))) == ["400 too_long", "200", "200"]
+    expect shown(boss, paths, "genre") == ["crime", "poetry", "poetry"]
+    expect by_genre(boss, "/capacity", "waiting_pages") == (31, 90)
+    expect by_genre(boss, "/capacity", "kept_pages") == (40, 10)
+    expect by_genre(boss, "/allowances", "accepted") == (1, 1)
+
+    // Naming its own genre is no move, even if it's now too long for that.
+    expect boss.put("/genres/crime", terms).status() == 204
+    expect move(boss, paths[0], "crime").status() == 200
+  })
+}
+
+test "only staff move a submission, only as a sample, and only to a genre that exists" {
+  with_two_genres((boss, rae, sam) => {
+    ann = sign_up("ann")
+    path = accepted(ann)
+    sent = ann.get(path)
+    expect [ann, rae, sam, sign_up("bob")].map(client => move(client, path).status())
+      == [403, 403, 404, 404]
+    for genre in ["essays", "Poetry", ""] {
+      expect outcome(move(boss, path, genre)) == "400 unknown_genre"
+    }
+
+    unmoved = move(boss, path, "crime")
+    expect unmoved.status() == 200 and unmoved.body == sent.body
+    expect by_genre(boss, "/allowances", "accepted") == (1, 0)
+
+    expect answer(rae, path, "request_full").status() == 200
+    for genre in ["poetry", "essays", "crime"] {
+      expect outcome(move(boss, path, genre)) == "409 wrong_stage"
+    }
+
+    expect move(boss, accepted(boss)).status() == 403
+  })
+}
+
+test "a move frees a place for the list, and an entry still shows the genre that was sent" {
+  with_two_genres((boss, _, _) => {
+    others = List.filled_by(7, number => accepted(sign_up("other{number}")))
+    bobs = joined(sign_up("bob"))
+    expect move(boss, bobs.replace("waitlist", "submissions")).status() == 404
+    expect move(boss, others[0]).status() == 200
+    wait(moment)
+    expect shown_of_samples(boss, [bobs], "received_on") == ["2027-03-01"]
+    expect crime_counts(boss) == [7, 0, 0]
+
+    entry = boss.get(bobs)
+    expect entry.text_at("genre") == "crime" and entry.text_at("status") == "accepted"
+    expect move(boss, "/submissions/{entry.text_at("submission")}").status() == 200
+    expect boss.get(bobs).body == entry.body
+    expect by_genre(boss, "/allowances", "accepted") == (6, 2)
+  })
+}
+
+test "a sample's place follows it there and back, and is freed if it's withdrawn" {
+  with_two_genres((boss, _, _) => {
+    ann = sign_up("ann")
+    path = accepted(ann)
+    for genre in ["poetry", "crime"] { expect move(boss, path, genre).status() == 200 }
+    expect by_genre(boss, "/allowances", "accepted") == (1, 0)
+
+    expect move(boss, path).status() == 200 and withdraw(ann, path).status() == 200
+    expect by_genre(boss, "/allowances", "accepted") == (0, 0)
+    expect by_genre(boss, "/allowances", "remaining") == (7, 7)
+    expect ann.get("/writers/ann/limit").int_at("used") == 1
+  })
+}
+
+test "a sample from last week takes none of this week's places when it's moved" {
+  with_two_genres((boss, _, _) => {
+    wait(6 * day)
+    path = accepted(sign_up("ann"))
+    wait(day)
+    expect dates_of(move(boss, path)) == ["2027-03-07", "2027-03-07", "2027-05-02"]
+    expect by_genre(boss, "/allowances", "accepted") == (0, 0)
+    expect by_genre(boss, "/allowances", "remaining") == (7, 7)
+  })
 }

@@ -31,6 +31,18 @@ pub State is saved_state.Stored {
       tx.keeps_rule("a submission is never lost, and its date never moves", promises_stand)
     proved require kept_promises
 
+    moves_are_plain = submissions.all_changes(before.submissions, (_, was, now) => {
+      if was is some(earlier) and moved(was, now) is some(later) {
+        is_plain_move(before, earlier, later)
+      } else {
+        true
+      }
+    })
+
+    kept_plain_moves =
+      tx.keeps_rule("a move changes only a sample's genre, to one that takes it", moves_are_plain)
+    proved require kept_plain_moves
+
     starts_afresh = submissions.all_changes(before.submissions, (_, was, now) => {
       if accepted(was, now) is some(new) {
         is_new_promise(new.manuscript, policy, today)
@@ -176,7 +188,6 @@ fn keeps_promise(was: Submission?, now: Submission?) -> Bool {
   earlier = was else return true
   later = now else return false
   later.writer == earlier.writer
-    and later.genre == earlier.genre
     and later.title == earlier.title
     and later.submitted == earlier.submitted
     and (later.stage == earlier.stage or can_follow(earlier.stage, later.stage))
@@ -190,6 +201,19 @@ fn is_same_manuscript(earlier: Manuscript, later: Manuscript) -> Bool {
 
 fn brings_full(earlier: Submission, later: Submission) -> Bool {
   earlier.stage is :full_requested and later.stage is :full
+}
+
+// The submission, if this edit changes its genre.
+fn moved(was: Submission?, now: Submission?) -> Submission? {
+  (earlier, later) = (try was, try now)
+  if later.genre != earlier.genre { later } else { none }
+}
+
+fn is_plain_move(state: State, earlier: Submission, later: Submission) -> Bool {
+  earlier.stage is :sample
+    and later == Submission { ..earlier, genre: later.genre }
+    and state.genres.get(later.genre) is some(terms)
+    and (later.writer is none or later.manuscript.pages <= terms.sample_pages)
 }
 
 // The submission, if this edit accepts a manuscript for it. Entering the earlier backlog isn't an
@@ -257,7 +281,8 @@ fn places_left(state: State, genre: Str, today: Day) -> Int {
 }
 
 // A writer's sample takes a place in its week, and gives it up exactly when it's withdrawn unread
-// and unanswered. Nothing changes what it adds to a writer's count.
+// and unanswered. If it's moved, its place goes with it. Nothing changes what it adds to a writer's
+// count.
 spec fn keeps_counts(before: State, after: State) -> Bool {
   every id: Text {
     match (before.submissions.row(id), after.submissions.row(id)) {
@@ -272,7 +297,8 @@ spec fn edit_keeps_counts(was: Submission, now: Submission) -> Bool {
   frees_place = was.stage is :sample and now.stage is :withdrawn and now.manuscript.pages_read == 0
   every name: Text {
     every day: Day {
-      week_part(now, name, day) == (if frees_place { 0 } else { week_part(was, name, day) })
+      week_part(now, name, day)
+          == (if frees_place or name != now.genre { 0 } else { week_part(was, was.genre, day) })
         and recent_part(now, name, day) == recent_part(was, name, day)
     }
   }
@@ -304,6 +330,7 @@ fn may_make(state: State, member: Str, is_staff: Bool, was: Submission?, now: Su
   acts_for_writer = if later.writer is some(writer) { writer == member } else { is_staff }
   earlier = was else return acts_for_writer
   if later.stage != earlier.stage and later.stage is :full | :withdrawn { return acts_for_writer }
+  if later.genre != earlier.genre and not is_staff { return false }
 
   reads_genre = state.readers.get(member) is some(reader) and reader.genres.has(earlier.genre)
   (is_staff or reads_genre) and earlier.writer != member

@@ -46,7 +46,6 @@ test "a submission is never lost, and its date never moves" {
   expect broken_by("boss", state => state.edit_row("a", row => row.stage = :declined)) == ""
   expect broken_by("boss", state => state.submissions.remove("a")) == rule
   expect broken_by("boss", state => state.edit_row("a", row => row.writer = "bo")) == rule
-  expect broken_by("boss", state => state.edit_row("a", row => row.genre = "poetry")) == rule
   expect broken_by("boss", state => state.edit_row("a", row => row.submitted -= 1)) == rule
   expect broken_by("boss", state => state.edit_row("a", row => row.stage = :full)) == rule
 
@@ -58,6 +57,26 @@ test "a submission is never lost, and its date never moves" {
     == rule
   expect broken_by("boss", state => state.edit_row(id, row => row.manuscript.expected = monday))
     == rule
+}
+
+test "a move changes only a sample's genre, to one that takes it" {
+  rule = "a move changes only a sample's genre, to one that takes it"
+  poem = Submission { ..sent("ann", 50), genre: "poetry" }
+  expect broken_by("boss", state => state.submissions.put("a", poem)) == ""
+  expect broken_by("boss", state => state.edit_row("b", row => row.genre = "poetry")) == rule
+
+  altered = each(
+    Submission { ..poem, genre: "essays" },
+    Submission { ..poem, stage: :declined },
+    Submission { ..poem, freed_place: true },
+    Submission { ..poem, manuscript: Manuscript { ..poem.manuscript, pages_read: 1 } },
+  )
+
+  expect broken_by("boss", state => state.submissions.put("a", altered)) == rule
+
+  var before = agency()
+  before.genres.put("poetry", Genre { ..crime, sample_pages: 49 })
+  expect broken_by("boss", state => state.submissions.put("a", poem), before) == rule
 }
 
 test "pages that were read stay read" {
@@ -176,6 +195,7 @@ test "only its writer sends a submission, and only the agency reads it" {
   expect allowed_to(state => state.edit_row("a", row => row.stage = :offered)) == ["rae", "boss"]
   expect allowed_to(state => state.edit_row("a", row => row.manuscript.pages_read = 1))
     == ["rae", "boss"]
+  expect allowed_to(state => state.edit_row("a", row => row.genre = "poetry")) == ["boss"]
 
   expect allowed_to(state => state.submissions.put("c", sent(none, 1))) == ["boss"]
   expect allowed_to(state => state.edit_row("old", row => row.stage = :withdrawn)) == ["boss"]

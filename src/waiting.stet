@@ -25,7 +25,7 @@ fn join(caller: SignedIn<Text>, request: Request, form: SampleForm) -> Response 
   database.write(request, caller, (state, tx) => {
     sample = form.sent_by(tx.user_id)
     access.check_may_submit(state, tx.user_id)
-    writers.check_length(state, sample)
+    writers.check_length(state, sample.genre, sample.pages)
     member = tx.members.get(tx.user_id) else panic("a change checks that its caller is a member")
     (id, today) = (tx.new_id(), days.containing(tx.now))
     entry = waitlist.join(edit state, id, sample, member.name, today)

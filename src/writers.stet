@@ -39,7 +39,7 @@ fn submit(caller: SignedIn<Text>, request: Request, form: SampleForm) -> Respons
   database.write(request, caller, (state, tx) => {
     sample = form.sent_by(tx.user_id)
     access.check_may_submit(state, tx.user_id)
-    check_length(state, sample)
+    check_length(state, sample.genre, sample.pages)
     id = tx.new_id()
     accepted = intake.accept_sample(edit state, id, sample, days.containing(tx.now)) catch refusal {
       fail refusal.to_error()
@@ -53,14 +53,14 @@ fn submit(caller: SignedIn<Text>, request: Request, form: SampleForm) -> Respons
 
 pub fn refuse_sample(request: Request, failure: error.Error, sample: Sample) -> Response {
   refuse(request, failure, (state, today) => {
-    check_length(state, sample)
+    check_length(state, sample.genre, sample.pages)
     intake.sample_reopening(state, sample, today)
   })
 }
 
-pub fn check_length(state: State, sample: Sample) {
-  longest = state.genre(sample.genre).sample_pages
-  if sample.pages > longest {
+pub fn check_length(state: State, genre: Str, pages: Pages) {
+  longest = state.genre(genre).sample_pages
+  if pages > longest {
     fail error.bad_request("A sample can have at most {longest} pages.", code: "too_long")
   }
 }
