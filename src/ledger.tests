@@ -7,6 +7,7 @@ pub data Entry {
   path: Text,
   writer: Int?,  // It's none for the earlier backlog.
   genre: Int,
+  left_today: List<Int> = [],  // The genres that it has been moved out of today.
   stage: Text,
   unread: Int,
   was_read: Bool = false,
@@ -31,12 +32,15 @@ pub data Ledger { today: Int = 0, weeks: Int, readers: List<Reader>, entries: Li
 pub fn Ledger.end_day(edit self) {
   waited = @entries.filter(entry => entry.unread > 0 and entry.received < @today)
   for edit reader in @readers {
-    reader.shifts[@today].had_work =
-      waited.any(entry => reader.genres_this_morning.has(entry.genre))
+    reader.shifts[@today].had_work = waited.any(entry => {
+      (entry.left_today + [entry.genre]).all(genre => reader.genres_this_morning.has(genre))
+    })
+
     reader.shifts.push(Shift {})
     reader.genres_this_morning = reader.genres
   }
 
+  for edit entry in @entries { entry.left_today.clear() }
   @today += 1
 }
 

@@ -859,6 +859,15 @@ fn Trial.read(edit self, at: Size) {
   }
 }
 
+fn Trial.change_genre(edit self) {
+  samples = @ledger.entries.filter(entry => entry.stage == "sample")
+  entry = @rng.choice(samples) else return
+  at = @ledger.entries.find(entry) else panic("it was just listed")
+  genre = 1 - entry.genre
+  expect move(@boss, entry.path, genre_names[genre]).status() == 200
+  @ledger.entries[at] = Entry { ..entry, genre, left_today: entry.left_today + [entry.genre] }
+}
+
 fn Trial.change_reader(edit self) {
   at = @rng.below(2)
   client = @readers[at]
@@ -924,12 +933,13 @@ test "over some months, the server agrees with a plain ledger" (seed: u64) {
       writers,
     }
 
-    for _ in 0..100 {
-      match trial.rng.below(20) {
+    for _ in 0..120 {
+      match trial.rng.below(24) {
         0..=4 => trial.send_sample()
         5 => trial.enter_backlog()
         6..=15 => trial.move_on()
         16 => trial.change_reader()
+        17..=20 => trial.change_genre()
         else => trial.pass_days()
       }
 
@@ -1786,5 +1796,39 @@ test "a sample from last week takes none of this week's places when it's moved" 
     expect dates_of(move(boss, path)) == ["2027-03-07", "2027-03-07", "2027-05-02"]
     expect by_genre(boss, "/allowances", "accepted") == (0, 0)
     expect by_genre(boss, "/allowances", "remaining") == (7, 7)
+  })
+}
+
+test "a moved sample's days of waiting count for the readers who could have read it then" {
+  with_two_genres((boss, _, _) => {
+    _ = add_reader(boss, "tom", ["crime", "poetry"], 700)
+    records: List<Text> = ["/readers/rae", "/readers/sam", "/readers/tom"]
+    path = accepted(sign_up("ann"))
+
+    // Each whole day that it waits unread takes 50 off a pace.
+    wait(5 * day)
+    expect shown(boss, records, "pace") == ["500", "700", "500"]
+    expect move(boss, path).status() == 200
+    expect shown(boss, records, "pace") == ["500", "700", "500"]
+
+    // Only Tom has it for the whole day of the move, and not even he does if it's answered then.
+    (days_left, paces) = each((0, "500 700 500"), (1, "500 700 450"), (3, "500 600 350"))
+    wait(days_left * day)
+    expect shown(boss, records, "pace").join(" ") == paces
+    expect answer(boss, path, "decline").status() == 200
+
+    kill()
+    wait(2 * day)
+    start([])
+    expect shown(boss, records, "pace").join(" ") == paces
+  })
+}
+
+test "the pages that a reader recorded stay theirs when the sample is moved" {
+  with_two_genres((boss, rae, _) => {
+    path = "/submissions/{enter_backlog(boss, "sample", 400, "2027-04-01").text_at("id")}"
+    expect read(rae, path, 300).status() == 200 and move(boss, path).status() == 200
+    wait(day)
+    expect shown(boss, ["/readers/rae", "/readers/sam"], "pace") == ["800", "700"]
   })
 }

@@ -36,7 +36,7 @@ fn move_sample(
   _ = state.genre(genre)
   if genre == found.genre { return found }
 
-  moved = Submission { ..found, genre }
+  moved = Submission { ..found, genre, last_moved: today }
   if found.writer is not none { writers.check_length(state, genre, found.manuscript.pages) }
 
   state.save(id, moved, today)

@@ -18,6 +18,7 @@ pub State is saved_state.Stored {
       former_genres: _,
       pages_read: _,
       ended_waits: _,
+      split_waits: _,
       writer_limits: _,
       submissions,
       waitlist,
@@ -211,7 +212,7 @@ fn moved(was: Submission?, now: Submission?) -> Submission? {
 
 fn is_plain_move(state: State, earlier: Submission, later: Submission) -> Bool {
   earlier.stage is :sample
-    and later == Submission { ..earlier, genre: later.genre }
+    and later == Submission { ..earlier, genre: later.genre, last_moved: later.last_moved }
     and state.genres.get(later.genre) is some(terms)
     and (later.writer is none or later.manuscript.pages <= terms.sample_pages)
 }

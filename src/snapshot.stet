@@ -116,7 +116,7 @@ fn workload(state: State, edit busy: BusyDays, today: Day) -> (List<GenreLoad>, 
     loads[genre].kept_pages += kept_pages
     if open.waiting_pages() > 0 {
       waiting.push(Batch { genre, due: open.manuscript.due - today, pages: open.waiting_pages() })
-      busy.add_wait(open.genre, open.manuscript.received, today + 1)
+      busy.add_wait(open.genre, open.in_genre_since(), today + 1)
     } else {
       loads[genre].stalled_pages += kept_pages
     }
@@ -168,7 +168,7 @@ fn history_of(state: State, id: Str, reader: Reader, busy: BusyDays, today: Day)
     past.push(PastDay {
       pages: state.pages_read_on(id, day),
       was_away: reader.absences.any(absence => absence.covers(day)),
-      had_work: state.genres_on(id, reader, day).any(genre => busy.has(genre, day)),
+      had_work: busy.has(state.genres_on(id, reader, day), day),
     })
   }
 
@@ -176,9 +176,13 @@ fn history_of(state: State, id: Str, reader: Reader, busy: BusyDays, today: Day)
 }
 
 // For each genre, whether pages were waiting all day, on the days that set the pace and today.
-type BusyDays { first: Day, by_genre: Map<Text, List<Bool>> = Map() }
+type BusyDays {
+  first: Day,
+  by_genre: Map<Text, List<Bool>> = Map(),
+  splits: Map<Day, Set<List<Text>>> = Map(),  // Genres among which a moved sample waited all day.
+}
 
-// Starts with the waits that have ended.
+// Starts with the waits that have ended, and the days that a move has split.
 fn BusyDays.new(state: State, today: Day) -> BusyDays {
   var busy = BusyDays { first: today - pace.window_days }
   for row in state.ended_waits.all().from(busy.first).through(today) {
@@ -186,15 +190,21 @@ fn BusyDays.new(state: State, today: Day) -> BusyDays {
     busy.add_wait(genre, row.value(), ended)
   }
 
+  for row in state.split_waits.all().from(busy.first).through(today) {
+    busy.splits.get_or_insert(row.key().0, Set()).add(row.value())
+  }
+
   busy
 }
 
 // Marks the days in between, since the wait took only part of its first and last.
-fn BusyDays.add_wait(edit self, genre: Str, received: Day, ended: Day) {
+fn BusyDays.add_wait(edit self, genre: Str, began: Day, ended: Day) {
   edit marks = @by_genre.get_or_insert_by(genre, () => List.filled(pace.window_days + 1, false))
-  for day in max(received + 1, @first)..ended { marks[day - @first] = true }
+  for day in max(began + 1, @first)..ended { marks[day - @first] = true }
 }
 
-fn BusyDays.has(self, genre: Str, day: Day) -> Bool {
-  @by_genre.get(genre) is some(marks) and marks[day - @first]
+fn BusyDays.has(self, genres: [Text], day: Day) -> Bool {
+  genres.any(genre => @by_genre.get(genre) is some(marks) and marks[day - @first])
+    or (@splits.get(day) is some(splits)
+      and splits.any(split => split.all(genre => genres.has(genre))))
 }

@@ -62,6 +62,9 @@ pub type State {
 
   // By day and genre: when the oldest of the manuscripts that stopped waiting that day came in.
   pub ended_waits: store.Table<(Day, Text), Day> = store.Table(),
+
+  // By day, and a sample that was moved on that day and waited for all of it: the genres it was in.
+  pub split_waits: store.Table<(Day, Text), List<Text>> = store.Table(),
   pub writer_limits: store.Table<Text, SampleLimit> = store.Table(),  // those that staff have set
   pub submissions: store.Table<Text, Submission, store.InMemory, SubmissionIndexes> = store.Table(),
   pub waitlist: store.Table<Text, Entry, store.InMemory, EntryIndexes> = store.Table(),
@@ -96,15 +99,23 @@ pub fn State.open_ids(self) -> List<Text> {
 
 pub fn State.open_count(self) -> Int { @submissions.all_by(it => it.open_by_due).count() }
 
-// Saves an edited submission. If its pages have stopped waiting, it notes how long they did, since
-// a reader's pace depends on which days had work.
+// Saves an edited submission. If its pages have stopped waiting in their genre, it notes how long
+// they did, since a reader's pace depends on which days had work.
 pub fn State.save(edit self, id: Str, submission: Submission, today: Day) {
   if @submissions.get(id) is some(before)
       and before.waiting_pages() > 0
-      and submission.waiting_pages() == 0 {
-    received = before.manuscript.received
+      and (submission.waiting_pages() == 0 or submission.genre != before.genre) {
+    since = before.in_genre_since()
     key = (today, before.genre)
-    @ended_waits.put(key, min(received, @ended_waits.get(key) else received))
+    @ended_waits.put(key, min(since, @ended_waits.get(key) else since))
+
+    if submission.waiting_pages() > 0 and before.manuscript.received < today {
+      var genres = @split_waits.get((today, id)) else [before.genre]
+      genres.push_unique(submission.genre)
+      @split_waits.put((today, id), genres)
+    } else {
+      @split_waits.remove((today, id))
+    }
   }
 
   @submissions.put(id, submission)

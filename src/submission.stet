@@ -49,6 +49,12 @@ pub data Submission {
 
   // Whether it was withdrawn unread and unanswered, and so no longer counts toward its week.
   freed_place: Bool = false,
+  last_moved: Day? = none,  // When staff last changed its genre.
+}
+
+// The day on which its manuscript came into its present genre.
+pub fn Submission.in_genre_since(self) -> Day {
+  if @last_moved is some(day) { max(day, @manuscript.received) } else { @manuscript.received }
 }
 
 pub fn Submission.waiting_pages(self) -> Int {
