@@ -29,9 +29,7 @@ pub fn check_may_submit(state: State, member: Str) {
 
 // The same goes for a writer who has become a reader of the genre since their sample came in.
 pub fn check_may_send_full(state: State, requested: Submission) {
-  if requested.writer is some(writer)
-      and state.readers.get(writer) is some(reader)
-      and reader.genres.has(requested.genre) {
+  if writer_reads_genre(state, requested) {
     fail error.forbidden("A genre's readers can't send it a manuscript.", code: "is_reader")
   }
 }
@@ -49,6 +47,19 @@ pub fn check_may_take_on(state: State, member: Str, genres: [Text]) {
   if own.any((_, sent) => sent.waiting_pages() > 0 and genres.has(sent.genre)) {
     fail error.conflict("The reader's own pages are waiting in that genre.", code: "own_pages")
   }
+}
+
+// Nor may those pages be moved into a genre that they've taken on.
+pub fn check_may_move_in(state: State, moved: Submission) {
+  if moved.waiting_pages() > 0 and writer_reads_genre(state, moved) {
+    fail error.conflict("The sample's own writer reads that genre.", code: "own_pages")
+  }
+}
+
+fn writer_reads_genre(state: State, sent: Submission) -> Bool {
+  sent.writer is some(writer)
+    and state.readers.get(writer) is some(reader)
+    and reader.genres.has(sent.genre)
 }
 
 pub type Viewer { id: Text, is_staff: Bool }

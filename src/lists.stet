@@ -77,3 +77,12 @@ pub fn State.first_in_line(self, genre: Str, today: Day) -> Text? {
 
   none
 }
+
+// Whether a writer's sample that's moved would get into its genre ahead of an entry that came
+// before it. A sample from a list came when its own entry joined.
+pub fn State.would_overtake(self, id: Str, moved: Submission, today: Day) -> Bool {
+  writer = moved.writer else return false
+  first = @first_in_line(moved.genre, today) else return false
+  own = @waitlist.all_with_key(it => it.by_writer, writer).to_map()
+  first < id and not own.any((own_id, entry) => own_id < first and entry.status == :accepted(id))
+}

@@ -1832,3 +1832,46 @@ test "the pages that a reader recorded stay theirs when the sample is moved" {
     expect shown(boss, ["/readers/rae", "/readers/sam"], "pace") == ["800", "700"]
   })
 }
+
+test "unread pages aren't moved into a genre that their own writer reads" {
+  with_two_genres((boss, rae, _) => {
+    ann = sign_up("ann")
+    path = accepted(ann)
+    expect boss.put("/readers/ann", `{"starting_pace":700}`).status() == 204
+    expect set_genres(ann, "ann", ["poetry"]).status() == 204
+    expect outcome(move(boss, path)) == "409 own_pages"
+
+    expect read(rae, path, 50).status() == 200
+    expect move(boss, path).status() == 200
+    expect answer(ann, path, "offer").status() == 403
+  })
+}
+
+test "a sample isn't moved ahead of an entry that came before it, unless that's held" {
+  with_two_genres((boss, _, _) => {
+    expect boss.put("/readers/sam", `{"starting_pace":90}`).status() == 204
+    expect answer(boss, accepted(sign_up("poet"), "poetry"), "decline").status() == 200
+    others = List.filled_by(7, number => accepted(sign_up("other{number}")))
+    anns = joined(sign_up("ann"), "poetry")
+    bobs = joined(sign_up("bob"))
+    cats = joined(sign_up("cat"), "poetry")
+    dans = joined(sign_up("dan"))
+
+    // Poetry's one place goes to Ann, so only Cat still waits.
+    wait(7 * day)
+    expect answer(boss, "/submissions/{boss.get(anns).text_at("submission")}", "decline").status()
+      == 200
+    expect boss.get(cats).int_at("position") == 1
+    from_list = shown(boss, [bobs, dans], "submission").map(id => "/submissions/{id}")
+    direct = accepted(sign_up("eve"))
+
+    // A late page keeps her waiting in the next week, where none of these needs a place.
+    late = "/submissions/{enter_backlog(boss, "sample", 1, "2027-02-28").text_at("id")}"
+    wait(7 * day)
+    for path in [others[0], from_list[0], late] { expect move(boss, path).status() == 200 }
+    for path in [from_list[1], direct] { expect outcome(move(boss, path)) == "409 no_room" }
+
+    set_limit(boss, "cat", 0)
+    for path in [from_list[1], direct] { expect move(boss, path).status() == 200 }
+  })
+}

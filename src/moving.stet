@@ -1,4 +1,5 @@
 // The route by which staff move a sample to the right genre.
+import error
 import json { Json }
 import server/http { Request, Response, SignedIn }
 import server/verbs { Verbs }
@@ -38,6 +39,10 @@ fn move_sample(
 
   moved = Submission { ..found, genre, last_moved: today }
   if found.writer is not none { writers.check_length(state, genre, found.manuscript.pages) }
+  access.check_may_move_in(state, moved)
+  if state.would_overtake(id, moved, today) {
+    fail error.conflict("Writers who came earlier are waiting for that genre.", code: "no_room")
+  }
 
   state.save(id, moved, today)
   moved

@@ -147,6 +147,8 @@ pub State is saved_state.Stored {
       if new_sample(was, now) is some(sample) {
         before.first_in_line(sample.genre, today) is none
           or is_from_list(before, after, id, sample, today)
+      } else if moved(was, now) is some(sample) {
+        not before.would_overtake(id, sample, today)
       } else {
         true
       }
@@ -157,6 +159,7 @@ pub State is saved_state.Stored {
 
     if not tx.skips_proof {
       proved require nobody_is_overtaken(before, after, today)
+      proved require no_move_overtakes(before, after, today)
     }
 
     unused_if_removed = genres.all_changes(before.genres, (name, _, now) => {
@@ -387,6 +390,26 @@ spec fn nobody_is_overtaken(before: State, after: State, today: Day) -> Bool {
             and sample.writer == was.writer
             and after.waitlist.row(ahead) is some(now)
             and now.status == :accepted(id)
+        }
+      }
+    }
+  }
+}
+
+// If a writer's sample is moved into a genre while an entry is in line there, it was sent before
+// that entry joined, or came from an older entry.
+spec fn no_move_overtakes(before: State, after: State, today: Day) -> Bool {
+  every id: Text {
+    every mine: Text {
+      if before.submissions.row(id) is some(was)
+          and after.submissions.row(id) is some(sample)
+          and sample.writer is not none
+          and before.waitlist.row(mine) is some(entry)
+          and entry.genre == sample.genre
+          and entry.genre != was.genre
+          and before.is_in_line(entry, today) {
+        id <= mine or any ahead: Text {
+          ahead < mine and before.waitlist.row(ahead) is some(own) and own.status == :accepted(id)
         }
       }
     }

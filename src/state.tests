@@ -306,3 +306,12 @@ test "no sample jumps its genre's waiting list" {
 
   expect broken_by("ed", state => state.submissions.put("c", sent("ed", 1)), before) == ""
 }
+
+test "no moved sample jumps its new genre's waiting list" {
+  (entry_id, rule) = each(("1", "no sample jumps its genre's waiting list"), ("z", ""))
+  var before = agency()
+  before.waitlist.put(entry_id, Entry { ..joined("cy"), genre: "poetry" })
+  before.readers.put("sam", reader(["poetry"]))
+  expect broken_by("boss", state => state.edit_row("a", row => row.genre = "poetry"), before)
+    == rule
+}
