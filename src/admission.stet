@@ -5,7 +5,7 @@ import ./days { Day }
 import ./kept_room
 import ./outlook { Outlook }
 import ./plan { Batch, can_be_read }
-import ./planner
+import ./planner { Planner }
 import ./terms { Pages }
 
 pub type Kind = sample | full
@@ -72,4 +72,21 @@ fn with_sample(outlook: Outlook, kept: [Batch], sample: Arrival) -> List<Batch> 
   var batches = copy kept
   batches[sample.genre].pages += sample.pages + outlook.genres[sample.genre].terms.room_per_sample()
   batches
+}
+
+// Whether a moved sample's unread pages and kept room fit without taking time from anything else,
+// even if the rest doesn't all fit. Late pages take no planned time. The outlook leaves it out.
+pub fn has_time_for_moved(outlook: Outlook, unread: Batch) -> Bool {
+  own_room = outlook.genres[unread.genre].terms.room_per_sample()
+  kept = Batch { genre: unread.genre, due: outlook.days_to_answer(), pages: own_room }
+  added = [unread, kept].filter(batch => batch.due >= 0)
+  others = (outlook.waiting + outlook.kept()).sorted_by(batch => batch.due)
+
+  var planner = Planner(Outlook { ..outlook, waiting: others + added }.calendars(), others + added)
+  for at, batch in others { _ = planner.place(at, batch.pages) }
+  for at, batch in added {
+    if not planner.try_place(others.size + at, batch.pages) { return false }
+  }
+
+  true
 }

@@ -864,8 +864,23 @@ fn Trial.change_genre(edit self) {
   entry = @rng.choice(samples) else return
   at = @ledger.entries.find(entry) else panic("it was just listed")
   genre = 1 - entry.genre
-  expect move(@boss, entry.path, genre_names[genre]).status() == 200
-  @ledger.entries[at] = Entry { ..entry, genre, left_today: entry.left_today + [entry.genre] }
+  var hoped = copy @ledger, others = copy @ledger
+  hoped.entries[at] = Entry { ..entry, genre, left_today: entry.left_today + [entry.genre] }
+  _ = others.entries.remove(at)
+  late_pages = if entry.due < @ledger.today { entry.unread } else { 0 }
+  fits =
+    hoped.shortfall(with_kept_room: true) == others.shortfall(with_kept_room: true) + late_pages
+
+  result = outcome(move(@boss, entry.path, genre_names[genre]))
+  if entry.writer is not none and not fits {
+    expect result == "409 no_room"
+  } else if entry.writer is not none and entry.submitted / 7 == @ledger.today / 7 {
+    expect result is "200" | "409 no_room"  // It needs a place too, and a ledger has no allowances.
+  } else {
+    expect result == "200"
+  }
+
+  if result == "200" { @ledger = hoped }
 }
 
 fn Trial.change_reader(edit self) {
@@ -1873,5 +1888,66 @@ test "a sample isn't moved ahead of an entry that came before it, unless that's 
 
     set_limit(boss, "cat", 0)
     for path in [from_list[1], direct] { expect move(boss, path).status() == 200 }
+  })
+}
+
+test "a sample isn't moved into a genre whose week is full, until that week is over" {
+  with_two_genres((boss, _, _) => {
+    for number in 0..7 { _ = accepted(sign_up("other{number}"), "poetry") }
+    path = accepted(sign_up("ann"))
+    expect outcome(move(boss, path)) == "409 no_room"
+    expect by_genre(boss, "/allowances", "accepted") == (1, 7)
+
+    wait(7 * day)
+    expect move(boss, path).status() == 200
+  })
+}
+
+test "a writer's sample is moved only if it can be read by its own date, or is already late" {
+  with_two_genres((boss, rae, sam) => {
+    expect set_policy(boss, weeks: 1).status() == 204
+    path = accepted(sign_up("ann"))
+    expect set_policy(boss, weeks: 8).status() == 204
+    expect set_absence(sam, "sam", "2027-03-01", "2027-03-08").status() == 204
+    expect by_genre(boss, "/allowances", "remaining") == (6, 6)
+    expect outcome(move(boss, path)) == "409 no_room"
+
+    if each(true, false) { wait(8 * day) } else { expect read(rae, path, 50).status() == 200 }
+    expect move(boss, path).status() == 200
+  })
+}
+
+test "a sample that closes the intake can be moved to readers who have time for it" {
+  with_two_genres((boss, _, _) => {
+    path = accepted(sign_up("ann"))
+    expect boss.delete("/readers/rae").status() == 204
+    expect by_genre(boss, "/allowances", "remaining") == (0, 0)
+    expect move(boss, path).status() == 200
+    expect by_genre(boss, "/allowances", "remaining") == (0, 6)
+  })
+}
+
+test "the earlier backlog is moved even if there's no room for it" {
+  with_agency((boss, _) => {
+    path = "/submissions/{enter_backlog(boss, "sample", 60, "2027-04-01").text_at("id")}"
+    expect move(boss, path).status() == 200
+    expect by_genre(boss, "/capacity", "pages_at_risk") == (0, 60)
+  })
+}
+
+test "moves and a direct sample at once can't share a genre's last place" {
+  with_two_genres((boss, rae, _) => {
+    expect boss.put("/readers/sam", `{"starting_pace":90}`).status() == 204
+    (ann, bob) = (sign_up("ann"), sign_up("bob"))
+    paths = List.filled_by(2, _ => accepted(ann))
+    statuses = simulate(only: [], () => tasks.map_index(4, at => match at {
+      0 | 1 => move(boss, paths[at]).status()
+      2 => submit(bob, "poetry").status()
+      else => read(rae, paths[0], 20).status()
+    }))
+
+    expect statuses[..3].count(status => status == 409) == 2
+    expect by_genre(boss, "/allowances", "accepted") == (if statuses[2] == 201 { 2 } else { 1 }, 1)
+    expect ann.get(paths[0]).int_at("pages_read") == if statuses[3] == 200 { 20 } else { 0 }
   })
 }

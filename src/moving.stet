@@ -4,14 +4,19 @@ import json { Json }
 import server/http { Request, Response, SignedIn }
 import server/verbs { Verbs }
 import ./access
+import ./admission
 import ./days { Day }
-import ./state { database, State }
+import ./intake { Refusal }
+import ./plan { Batch }
+import ./snapshot
+import ./state { database, State, places_left }
 import ./submission { Submission }
 import ./views
 import ./writers
 
 pub fn add_routes(edit router: http.Router<Text>) {
-  router.write("POST /submissions/:id/move", move)
+  // This plans the whole queue in its change, which at its largest may need more than the default.
+  router.with(http.Options { cpu: 10s }, group => group.write("POST /submissions/:id/move", move))
 }
 
 data MoveForm is Json { genre: Text }
@@ -44,6 +49,21 @@ fn move_sample(
     fail error.conflict("Writers who came earlier are waiting for that genre.", code: "no_room")
   }
 
+  if found.writer is not none and not has_room(state.without(id), moved, today) {
+    fail Refusal.no_room.to_error()
+  }
+
   state.save(id, moved, today)
   moved
+}
+
+fn has_room(others: State, moved: Submission, today: Day) -> Bool {
+  needs_place = days.monday(moved.submitted) == days.monday(today)
+  if needs_place and places_left(others, moved.genre, today) <= 0 { return false }
+
+  admission.has_time_for_moved(snapshot.outlook(others, today), Batch {
+    genre: snapshot.genre_position(others, moved.genre),
+    due: moved.manuscript.due - today,
+    pages: moved.waiting_pages(),
+  })
 }

@@ -73,6 +73,14 @@ pub State is saved_state.Stored {
       not adds_sample or (shortfall is some(pages) and was_short_by(before, today, pages)),
     )
 
+    // A move that isn't plain has been refused above, and its genre may not exist to be planned.
+    moves_no_sample =
+      submissions.all_changes(before.submissions, (_, was, now) => moved(was, now)?.writer is none)
+    tx.guard_rule(
+      "a move never takes time that's promised or kept",
+      moves_no_sample or not moves_are_plain or fits_as_well(before, after, today),
+    )
+
     // A sample that was backdated, or entered at a later stage, would escape the other rules.
     samples_count = submissions.all_changes(before.submissions, (_, was, now) => {
       if new_sample(was, now) is some(sample) { is_counted(before, sample, today) } else { true }
@@ -96,6 +104,7 @@ pub State is saved_state.Stored {
     // This one is only proved, since working out the allowances again would slow every acceptance.
     if not tx.skips_proof {
       proved require is_within_allowances(before, after, today)
+      proved require moves_have_places(before, after, today)
     }
 
     if not tx.skips_proof {
@@ -267,6 +276,13 @@ fn was_short_by(before: State, today: Day, pages: Int) -> Bool {
     or (kept_room.shortfall(snapshot.outlook(before, today)) is some(earlier) and earlier >= pages)
 }
 
+// If every waiting page could be read in time, it still can, and no more kept room is missing.
+fn fits_as_well(before: State, after: State, today: Day) -> Bool {
+  pages =
+    kept_room.shortfall(snapshot.outlook(after, today)) else return not has_plan(before, today)
+  was_short_by(before, today, pages) or not has_plan(before, today)
+}
+
 // No genre gains more samples this week than it had places left.
 spec fn is_within_allowances(before: State, after: State, today: Day) -> Bool {
   every id: Text {
@@ -280,7 +296,19 @@ spec fn is_within_allowances(before: State, after: State, today: Day) -> Bool {
   }
 }
 
-fn places_left(state: State, genre: Str, today: Day) -> Int {
+// One of this week's samples is moved only to a genre that has a place, with that sample left out.
+spec fn moves_have_places(before: State, after: State, today: Day) -> Bool {
+  every id: Text {
+    if before.submissions.row(id) is some(was)
+        and after.submissions.row(id) is some(now)
+        and week_part(now, now.genre, today) > week_part(was, now.genre, today)
+        and places_left(before.without(id), now.genre, today) returns left {
+      left > 0
+    }
+  }
+}
+
+pub fn places_left(state: State, genre: Str, today: Day) -> Int {
   allowances.remaining(snapshot.outlook(state, today))[snapshot.genre_position(state, genre)]
 }
 

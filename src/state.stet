@@ -121,6 +121,13 @@ pub fn State.save(edit self, id: Str, submission: Submission, today: Day) {
   @submissions.put(id, submission)
 }
 
+// The agency as it would be if this submission had never come.
+pub fn State.without(self, id: Str) -> State {
+  var others = copy self
+  others.submissions.remove(id)
+  others
+}
+
 // The genres that a reader had at the start of a day.
 pub fn State.genres_on(self, id: Str, reader: Reader, day: Day) -> List<Text> {
   for change in @former_genres.all().under(id).from((id, day)) { return change.value() }

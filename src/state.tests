@@ -27,6 +27,13 @@ fn agency() -> State {
   state
 }
 
+// The same, and Sam can read 200 pages of poetry.
+fn agency_with_sam() -> State {
+  var state = agency()
+  state.readers.put("sam", reader(["poetry"]))
+  state
+}
+
 // The first rule that an edit breaks, or "" if it's allowed. Naming it keeps one rule from passing
 // another's test.
 fn broken_by(member: Str, make_edit: fn(edit State), before: State = agency()) -> Text {
@@ -62,7 +69,7 @@ test "a submission is never lost, and its date never moves" {
 test "a move changes only a sample's genre, to one that takes it" {
   rule = "a move changes only a sample's genre, to one that takes it"
   poem = Submission { ..sent("ann", 50), genre: "poetry" }
-  expect broken_by("boss", state => state.submissions.put("a", poem)) == ""
+  expect broken_by("boss", state => state.submissions.put("a", poem), agency_with_sam()) == ""
   expect broken_by("boss", state => state.edit_row("b", row => row.genre = "poetry")) == rule
 
   altered = each(
@@ -150,6 +157,15 @@ test "a sample never lessens the kept room that fits, when some of it doesn't" {
   // Now the poetry needs all of Rae's spare time too.
   before.readers.put("rae", reader(["crime", "poetry"]))
   expect broken_by("cy", state => state.submissions.put("c", sent("cy", 1)), before) == rule
+}
+
+test "a move never takes time that's promised or kept" {
+  var before = agency_with_sam()
+  (pages, stage) = (each(150, 151), each(Stage.full, Stage.full_requested))
+  before.genres.put("poetry", Genre { ..crime, full_pages: pages })
+  before.submissions.put("p", Submission { ..sent("di", pages, stage), genre: "poetry" })
+  expect broken_by("boss", state => state.edit_row("a", row => row.genre = "poetry"), before)
+    == if pages == 150 { "" } else { "a move never takes time that's promised or kept" }
 }
 
 test "a writer starts with a sample, dated today and not too long" {
@@ -309,9 +325,8 @@ test "no sample jumps its genre's waiting list" {
 
 test "no moved sample jumps its new genre's waiting list" {
   (entry_id, rule) = each(("1", "no sample jumps its genre's waiting list"), ("z", ""))
-  var before = agency()
+  var before = agency_with_sam()
   before.waitlist.put(entry_id, Entry { ..joined("cy"), genre: "poetry" })
-  before.readers.put("sam", reader(["poetry"]))
   expect broken_by("boss", state => state.edit_row("a", row => row.genre = "poetry"), before)
     == rule
 }
