@@ -1951,3 +1951,20 @@ test "moves and a direct sample at once can't share a genre's last place" {
     expect ann.get(paths[0]).int_at("pages_read") == if statuses[3] == 200 { 20 } else { 0 }
   })
 }
+
+test "whatever fails, a moved sample is in one genre, and uses its writer's limit once" {
+  set_time_limit(2m)
+  with_two_genres((boss, _, _) => {
+    ann = sign_up("ann")
+    path = accepted(ann)
+    sent = ann.get(path)
+    reply = simulate(() => move(boss, path))
+
+    genre = ann.get(path).text_at("genre")
+    if reply.end is :status(200) { expect genre == "poetry" }
+    expect by_genre(boss, "/allowances", "accepted")
+      == if genre == "crime" { (1, 0) } else { (0, 1) }
+    expect move(boss, path).body == sent.body.replace("crime", "poetry")
+    expect ann.get("/writers/ann/limit").int_at("used") == 1
+  })
+}

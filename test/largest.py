@@ -147,7 +147,7 @@ def check_short_promise(boss, ann):
     withdraw(ann, timed(ann, "POST", "/submissions", sample(GENRES[0]), 201))
 
 
-def draw_readers():
+def draw_readers(rng=rng):
     """Some cover everything, at about the queue's pace. The rest each cover a few genres."""
     wide, width = rng.randint(0, 50), rng.randint(1, 6)
     wide_pace = min(rng.randint(20_000, 40_000) // max(wide, 1), 14_000)
@@ -170,6 +170,24 @@ def try_sample(ann, genre):
     if has_place:
         withdraw(ann, reply)
     return has_place
+
+
+def check_moves(boss, ann):
+    """However the readers share the queue, a sample is moved unless nobody can take it."""
+    sent = call(ann, "POST", "/submissions", sample(GENRES[0]), 201)
+    path, moves = f"/submissions/{sent['id']}/move", 0
+    moves_rng = random.Random(2)
+    for _ in range(SHAPES):
+        reshape(boss, 16, draw_readers(moves_rng))
+        assert timed(boss, "POST", path, {"genre": GENRES[-1]}, 409)["error"] == "no_room"
+        genres = call(ann, "GET", "/allowances", None, 200)["genres"]
+        with_places = [genre["genre"] for genre in genres if genre["remaining"] > 0]
+        if with_places:
+            timed(boss, "POST", path, {"genre": moves_rng.choice(with_places)}, 200)
+            moves += 1
+
+    assert moves >= SHAPES // 4, "too few of the shapes had room"
+    withdraw(ann, sent)
 
 
 def check_drawn_shapes(boss, ann):
@@ -257,6 +275,7 @@ try:
     server = start()
     assert call(ann, "GET", path, None, 200)["stage"] == "full"
     check_short_promise(boss, ann)
+    check_moves(boss, ann)
     check_drawn_shapes(boss, ann)
     check_overfull_shapes(boss, ann)
     check_full_lists(boss, ann)
