@@ -38,6 +38,14 @@ fn move_sample(
   genre: Str,
   today: Day,
 ) -> Submission {
+  claim if fails or genre == found.genre { identical(state, old state) }
+  claim if succeeds { result.genre == genre }
+  claim if succeeds and genre != found.genre { state.submissions.row(id) == result }
+
+  // Entries stay as they were sent, and recorded pages stay their readers'.
+  claim identical(state.waitlist, (old state).waitlist)
+  claim identical(state.pages_read, (old state).pages_read)
+
   if found.stage is not :sample { fail views.wrong_stage(found) }
   _ = state.genre(genre)
   if genre == found.genre { return found }
