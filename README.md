@@ -3,7 +3,8 @@
 An HTTP service that sets how many submissions a literary agency accepts in each genre, from its
 readers' real pace and the pages already waiting. A writer gets either acceptance with an expected
 date, or an estimate of when to try again. Or they can join a genre's waiting list, and be accepted
-in turn. NOTES.md has the detailed rules and the open questions.
+in turn. Staff can move a sample that was sent to the wrong genre. NOTES.md has the detailed rules
+and the open questions.
 
 ## Running it
 
@@ -84,6 +85,7 @@ and the entry then shows the id of its `submission`:
 | `GET /queue` | readers, staff | open submissions, with the earliest due first |
 | `POST /submissions/:id/pages` | its genre's readers | `pages` just finished; record them before answering |
 | `POST /submissions/:id/answer` | its genre's readers, staff | `answer`: `decline`, `request_full` or `offer` |
+| `POST /submissions/:id/move` | staff | the `genre` that a sample belongs in. It keeps its dates, and a writer's gets `no_room` if that genre can't take it |
 | `GET /allowances` | members | each genre's allowance for this week, what's left, and how many are on its `waitlist` |
 | `POST /submissions` | members who aren't readers | `genre`, `title`, `pages` |
 | `GET /submissions` | members | their own |
@@ -112,25 +114,31 @@ most say nothing of a request that panics, which saves nothing.
   backlog is exempt.
 - No plan could have kept more of that room than was found (rule 5). This has a check of its own,
   which is proved to pass only if that's so.
+- If there was such a plan before a writer's sample is moved, there's one afterward, and no more of
+  the kept room is missing from it (rules 1, 2 and 5).
 - All the genres' remaining allowances fit in one such plan together.
 
 Each saved change is also checked for the limits on genres, readers and open submissions, and for
 removing a genre that's in use.
 
 **Proved for every route, and for the task that serves the lists:**
-- No sample takes a writer over their limit, or a genre over the allowance that it had left (rule 4).
-  How large that allowance should be is only tested.
+- No new sample takes a writer over their limit, or a genre over the allowance that it had left. A
+  writer's sample from this week is moved only to a genre that has a place, with that sample left
+  out (rule 4). How large an allowance should be is only tested.
 - A sample leaves its week's count exactly when it's withdrawn unread and unanswered, and takes no
-  other with it. No change to a sample takes it off its writer's count (rule 9).
+  other with it. If it's moved, it counts for the same week, in its new genre alone. No change to a
+  sample alters its writer's count (rules 9 and 14).
 - A writer's submission starts as a sample, dated today and no longer than its genre allows. Every
   accepted manuscript starts unread, is due in the policy's weeks, and is expected no later.
-- No submission is removed, and its writer, genre and title never change. Nor do a manuscript's
-  length and dates, until the requested full manuscript takes its place with its own (rule 6).
+- No submission is removed, and its writer and title never change. Nor do a manuscript's length and
+  dates, until the requested full manuscript takes its place with its own (rule 6).
+- Only staff change a submission's genre, and only at the `sample` stage. The new genre exists, and
+  allows the length of a writer's sample. Nothing else that it shows changes with it (rule 13).
 - Only its writer sends a submission, directly or by their entry, or withdraws it. Staff do so for
   the earlier backlog. Any other change is made by staff or a reader of its genre, and never by its
   writer (rule 7).
 - While an entry is waiting and isn't held, the only writer's sample that can enter its genre is its
-  own, or an older entry's (rule 10).
+  own, an older entry's, or one that was sent before it joined and is moved there (rule 10).
 - An entry is never removed or altered, and stops waiting at most once. If it's accepted, the same
   change adds one sample, with its writer, genre, title and pages (rule 11).
 - Only its writer adds an entry, and only they or staff make it leave.
@@ -149,6 +157,8 @@ removing a genre that's in use.
 - A plan is offered nothing on a day that the reader is away, and no more than the day's share of
   their pace. The pace itself is mostly only tested.
 - A refusal changes no stored data, so it can't use a writer's limit (rule 3).
+- A move that's refused, or that names the sample's own genre, changes nothing. No move changes an
+  entry, or the pages that a reader has recorded.
 - Joining and leaving change nothing but the list, so they can't either (rule 12).
 - A sample is refused for the limit exactly when its writer has used that up. Otherwise a full
   manuscript, or a sample that jumps no list, is accepted exactly when admission finds room.
@@ -161,6 +171,9 @@ removing a genre that's in use.
   library's maximum flow, and so are the allowances, including where the kept room doesn't all fit.
 - Gathering the readers' history, and most of the pace estimate. Over months of generated requests,
   the paces, counts and acceptances are compared with a plain ledger that shares no code with them.
+- What a move does to paces, and whether a moved sample fits, even while the agency is behind. Both
+  are compared with that ledger. Only examples show the order of a move's refusals, and that the
+  others refuse no more than they should.
 - The sizes and fairness of the allowances.
 - The expected date, which is compared with the day on which following the plan finishes the pages.
 - The reopening estimate, which is compared with what then happens to the stored queue. Where each
@@ -183,4 +196,4 @@ removing a genre that's in use.
   0.1 s, and the slowest about half a second, during which other writes wait. The longest search for
   a reopening date took about two and a half seconds, or with every list full, about four and a
   half. Entries are accepted one at a time, with other requests in between, so thousands take
-  minutes.
+  minutes. The slowest move took about a quarter of a second.
