@@ -1968,3 +1968,13 @@ test "whatever fails, a moved sample is in one genre, and uses its writer's limi
     expect ann.get("/writers/ann/limit").int_at("used") == 1
   })
 }
+
+test "a move is judged at the real paces, which the sample's own wait may have lowered" {
+  with_agency((boss, rae) => {
+    expect set_genres(rae, "rae", ["crime", "poetry"]).status() == 204
+    path = accepted(sign_up("ann"))
+    wait(14 * day)
+    expect rae.get("/readers/rae").int_at("pace") == 50
+    expect outcome(move(boss, path)) == "409 no_room"
+  })
+}

@@ -57,7 +57,7 @@ fn move_sample(
     fail error.conflict("Writers who came earlier are waiting for that genre.", code: "no_room")
   }
 
-  if found.writer is not none and not has_room(state.without(id), moved, today) {
+  if found.writer is not none and not has_room(state.without(id, today), moved, today) {
     fail Refusal.no_room.to_error()
   }
 

@@ -302,7 +302,7 @@ spec fn moves_have_places(before: State, after: State, today: Day) -> Bool {
     if before.submissions.row(id) is some(was)
         and after.submissions.row(id) is some(now)
         and week_part(now, now.genre, today) > week_part(was, now.genre, today)
-        and places_left(before.without(id), now.genre, today) returns left {
+        and places_left(before.without(id, today), now.genre, today) returns left {
       left > 0
     }
   }

@@ -121,10 +121,12 @@ pub fn State.save(edit self, id: Str, submission: Submission, today: Day) {
   @submissions.put(id, submission)
 }
 
-// The agency as it would be if this submission had never come.
-pub fn State.without(self, id: Str) -> State {
+// The agency without a sample's pages, kept room and place in the week. Its row isn't just removed,
+// since the days that it has waited still count toward the paces.
+pub fn State.without(self, id: Str, today: Day) -> State {
+  sample = @submissions.get(id) else panic("the sample is stored")
   var others = copy self
-  others.submissions.remove(id)
+  others.save(id, Submission { ..sample, stage: :withdrawn, freed_place: true }, today)
   others
 }
 
