@@ -124,7 +124,7 @@ removing a genre that's in use.
 **Proved for every route, and for the task that serves the lists:**
 - No new sample takes a writer over their limit, or a genre over the allowance that it had left. A
   writer's sample from this week is moved only to a genre that has a place, with that sample left
-  out (rule 4). How large an allowance should be is only tested.
+  out (rule 4). How it's left out, and how large an allowance should be, are only tested.
 - A sample leaves its week's count exactly when it's withdrawn unread and unanswered, and takes no
   other with it. If it's moved, it counts for the same week, in its new genre alone. No change to a
   sample alters its writer's count (rules 9 and 14).
