@@ -104,19 +104,23 @@ an `Idempotency-Key` header to make a submission, an entry or a record of pages 
 ## How sure it is
 
 The rules' numbers are those in NOTES.md. The proofs take the store and sign-in at their word, and
-most say nothing of a request that panics, which saves nothing.
+most say nothing of a request that panics, which saves nothing. They're about what's stored and
+planned. That a route stores what it was sent, and that a reply shows the stored values, is mostly
+only tested.
 
 **Checked at run time,** by a check that's proved to pass exactly the sound plans:
 - A manuscript is accepted only with a plan that gives every waiting page to a reader of its genre
   by its date, and promises no reader's day twice. For a sample, the plan also has its own kept
   room, and as much of the earlier kept room as was found to fit without it (rules 1, 2 and 5).
-  That's checked on admission, and again on every saved change, whichever route made it. The earlier
-  backlog is exempt.
+  That's checked whenever one is accepted, by any route.
 - No plan could have kept more of that room than was found (rule 5). This has a check of its own,
   which is proved to pass only if that's so.
-- If there was such a plan before a writer's sample is moved, there's one afterward, and no more of
-  the kept room is missing from it (rules 1, 2 and 5).
+- If every waiting page could be read in time before a writer's sample is moved, that's still so
+  afterward, and no more of the kept room fails to fit (rules 1, 2 and 5).
 - All the genres' remaining allowances fit in one such plan together.
+
+None of that keeps the agency on time afterward. Accepted pages can be put at risk by a lower pace,
+an absence, a reader who retires or changes genres, or entering or moving the earlier backlog.
 
 Each saved change is also checked for the limits on genres, readers and open submissions, and for
 removing a genre that's in use.
@@ -133,7 +137,8 @@ removing a genre that's in use.
 - No submission is removed, and its writer and title never change. Nor do a manuscript's length and
   dates, until the requested full manuscript takes its place with its own (rule 6).
 - Only staff change a submission's genre, and only at the `sample` stage. The new genre exists, and
-  allows the length of a writer's sample. Nothing else that it shows changes with it (rule 13).
+  allows the length of a writer's sample. Its writer, title, pages, pages read and dates stay as
+  they were (rule 13).
 - Only its writer sends a submission, directly or by their entry, or withdraws it. Staff do so for
   the earlier backlog. Any other change is made by staff or a reader of its genre, and never by its
   writer (rule 7).
@@ -150,25 +155,30 @@ removing a genre that's in use.
   its own would be left to the tests. In the same way, `views.of_entry` shows an entry only to its
   writer and staff.
 
+Those rules go by the stored limits, terms and readers, and who may change those is only tested.
+Readers choose their own genres, so rule 7 doesn't keep a submission from a reader who wants it.
+
 **Proved of the functions that the routes call:**
 - Plans start from every stored submission's unread pages and kept room, each counted once, and from
   each stored reader once, with their absences, today's pages and no genre that isn't theirs. A
   writer's count and a week's count have every stored sample that they should, and no other.
-- A plan is offered nothing on a day that the reader is away, and no more than the day's share of
-  their pace. The pace itself is mostly only tested.
+- A plan gives a reader nothing on a day that they're away, and no more than the day's share of
+  their pace. That it leaves out the time they've already used today is partly proved, and otherwise
+  tested. The pace itself is mostly only tested.
 - A refusal changes no stored data, so it can't use a writer's limit (rule 3).
 - A move that's refused, or that names the sample's own genre, changes nothing. No move changes an
   entry, or the pages that a reader has recorded.
-- Joining and leaving change nothing but the list, so they can't either (rule 12).
-- A sample is refused for the limit exactly when its writer has used that up. Otherwise a full
-  manuscript, or a sample that jumps no list, is accepted exactly when admission finds room.
+- Joining and leaving change nothing but the list, so they can't use a writer's limit (rule 12).
+- A sample that's otherwise allowed is refused for its writer's limit exactly when that's used up.
+- A manuscript that's sent is refused for lack of room only if the search for room finds none, or
+  it's a sample that would jump a list. That the search misses no room is only tested.
 - A waiting entry is held exactly when its writer is a reader or at their limit, or it's too long.
 - Looking up a submission gives the same row or refusal whether or not one that the caller may not
   see exists.
 
 **Only tested:**
-- That admission finds room whenever there is some. The search for a plan is compared with a
-  library's maximum flow, and so are the allowances, including where the kept room doesn't all fit.
+- That room is found whenever there is some. The search for a plan is compared with a library's
+  maximum flow, and so are the allowances, including where the kept room doesn't all fit.
 - Gathering the readers' history, and most of the pace estimate. Over months of generated requests,
   the paces, counts and acceptances are compared with a plain ledger that shares no code with them.
 - What a move does to paces, and whether a moved sample fits, even while the agency is behind. Both
@@ -189,7 +199,7 @@ removing a genre that's in use.
 - That no other reply tells another writer or a reader an entry's title or its writer.
 - That no other reply, count or cursor tells another writer a submission's title, its writer, or
   whether it had an offer or was declined. Timing isn't tested.
-- Who may see or edit a reader's record, a writer's limit and the agency's terms.
+- Who may enroll a reader, and see or edit a reader's record, a writer's limit or the agency's terms.
 - That readers who keep their pace and follow the plan are never late, over six simulated weeks.
 - Simultaneous requests, crashes and disk faults, and the built server at its largest size, under
   drawn promises, paces and genres, some of them overfull. There an acceptance usually took under
