@@ -75,3 +75,80 @@ Each of these was seen. They follow NOTES.md or are left open by it, but could h
    `list_full`. One account joined and left 3,000 times in two seconds, and such entries are kept.
 9. **A turn can slip when a hold ends.** At one place a week, Bob's `turn_on` went from 03-08 to
    03-15 when staff lifted the limit of the writer ahead of him.
+
+## 2027-01-08, at 0c0ac35
+
+A second look at the same code, where the review above didn't go. Four more bugs were found, and
+that review's three are still open. None loses data or breaks a numbered rule in NOTES.md.
+
+Tried on the built server, with nothing found: upgrading the data of three earlier builds, and going
+back to them, which is refused; a second server on the same data; one `Idempotency-Key` used by two
+writers, on two routes and across an upgrade; another list's cursor; 26 more names; five queues of
+9,900 one-page samples; and up to 200 estimates at once, with up to 6,000 entries. Every estimate
+was answered, and the slowest, one of 120 at once, took 8 s.
+
+Tried as uncommitted scenes: months of steady demand, readers who read on one day a week, changes
+around midnight, and a clock that goes back. In 60 small drawn agencies with shared readers and kept
+room, where readers followed the plan, no entry was accepted later than its `turn_on` in 50 days.
+
+The cases start as in the review above, and all of them ran on the simulated clock.
+
+### Bugs, worst first
+
+**1. A reader who reads 700 pages every week is rated at 3,100, and 66 answers are late.**
+- Input: crime's `full_percent` is 0. Each Monday writers send their samples, and then Rae reads and
+  declines 700 pages of them. For eight weeks 14 samples come, which empties her queue. From 04-26,
+  writers send samples each Monday until one is refused.
+- Right: her pace stays near 700, and no answer is late. SPEC.md sets the intake by the "readers'
+  real pace", and she has never read more or less in a week. NOTES.md lets a day that wasn't busy
+  raise a pace, but no owner would want that to make it four times what was ever read.
+- Seen: her pace rises by 300 a week, to 3,100 on 04-26, when 62 samples are accepted. In six weeks
+  231 are accepted, with no `pages_at_risk` until 06-07. Of those, 66 are answered late, by up to
+  three weeks, and nothing is accepted for eleven Mondays. It takes a queue that she empties on the
+  day. With `full_percent` 10, her pace reached 2,700 if she declined everything, and 962 if she
+  requested one in ten, and in those two runs nothing was late.
+
+**2. While the queue is full, a genre whose samples take less room shuts another out for good.**
+- Input: Rae reads both genres, and there's no Sam. Crime's `full_percent` is 25 and poetry's is 0.
+  Staff enter three backlog manuscripts of 1,900 crime pages, due on 04-26, which fill her time. Bob
+  joins crime's list. Each day two new writers send poetry samples, and then Rae reads and declines
+  100 pages in the queue's order.
+- Right: Bob is accepted within a week or two. NOTES.md says "Genres get equal numbers of samples as
+  far as their readers allow". A crime sample takes 150 pages of room and a poetry sample 50, so her
+  700 a week allow three of each.
+- Seen: after 140 days poetry has had 278 samples, and crime none. Bob is still at position 1 and
+  isn't held, and whenever he looked, his `turn_on` was two days away. It's the same if the poets
+  join their list, although all of them joined after him. When each poetry sample kept 5 pages,
+  which came free as she declined it, he was accepted within three weeks.
+
+**3. A `turn_on` can be three months too early, when everything that it supposes comes true.**
+- Input: as in bug 2, but 200 poets join their list just after Bob on 03-01, and after that nobody
+  joins, leaves or submits. Rae's pace stays 700, and she reads what the plan gives her.
+- Right: Bob is accepted by his `turn_on`. None of the reasons that README.md gives for a later turn
+  applies. Of trying only Mondays, it says just that "a turn may come sooner".
+- Seen: on 03-01 his `turn_on` is 03-15, and he's accepted on 06-11, 88 days after that. On every
+  Monday through 05-31 he's told that it's two weeks away.
+
+**4. A reader who changes genre is charged a whole day for pages that they could no longer read.**
+- Input: Ann's crime sample is accepted on 03-01. At 00:01 on 03-02, Rae and Sam swap genres. No
+  poetry is waiting, then or later.
+- Right: Rae's pace stays 700. NOTES.md counts the days when "pages in their genres waited all day",
+  and says that other days can't lower a pace. Pages waited in hers for one minute of 03-02.
+- Seen: her pace is 650 on 03-03, and still on 04-27. It's 700 again on 04-28.
+
+### For the owner to decide
+
+Each of these was seen. They follow NOTES.md, but could hurt someone.
+
+1. **An answer that's overdue goes unreported once its pages are read.** Rae read Ann's sample and
+   never answered. Forty-four days after its `due_on`, `GET /capacity` showed nothing at risk, and
+   new samples were accepted. The agency's promise is to answer.
+2. **Places that nobody wants aren't passed to a list.** Rae alone reads seven genres, and 30
+   writers join crime's list. One is accepted, six places stay unused in the other genres, and the
+   last writer's `turn_on` is 09-20, although Rae has time for seven samples a week.
+3. **A manuscript that's accepted just before midnight counts on that whole day.** At a pace of 245,
+   a full manuscript of 1,990 pages was accepted at 23:58. Three minutes later 30 pages were at
+   risk, and an idle poetry genre refused a sample, with `reopens_on` 05-03.
+4. **One long full manuscript can take another writer's kept room.** At a pace of 280, Rae requests
+   Ann's and Bob's. Ann's 2,000 pages are accepted, and Bob's 400, for which room was kept, get
+   `no_room` with a date three days later.
