@@ -1978,3 +1978,57 @@ test "a move is judged at the real paces, which the sample's own wait may have l
     expect outcome(move(boss, path)) == "409 no_room"
   })
 }
+
+fn set_terms(boss: TestClient, genre: Str, sample_pages: Int, full_pages: Int, full_percent: Int) {
+  form = json.object().put("sample_pages", sample_pages).put("full_pages", full_pages)
+  reply = boss.put("/genres/{genre}", form.put("full_percent", full_percent).finish())
+  expect reply.status() == 204
+}
+
+fn pace_of(reader: TestClient) -> Int { reader.get("/readers/{reader.name}").int_at("pace") }
+
+// Records this many pages in the queue's order, and declines what's finished.
+fn read_queue(reader: TestClient, pages: Int) {
+  var left = pages
+  while left > 0 {
+    next = reader.get("/queue?limit=1")
+    path = "/submissions/{next.text_at("submissions.0.id")}"
+    unread = next.int_at("submissions.0.pages") - next.int_at("submissions.0.pages_read")
+    expect read(reader, path, min(left, unread)).status() == 200
+    if left >= unread { expect answer(reader, path, "decline").status() == 200 }
+    left -= unread
+  }
+}
+
+test "a reader who does a week's reading in a day or two is rated at that week's pages" {
+  with_two_genres((boss, rae, _) => {
+    set_terms(boss, "crime", 50, 400, 0)
+    pages_by_weekday = each([700, 0, 0, 0, 0, 0, 0], [0, 690, 10, 0, 0, 0, 0])
+    for week in 0..8 {
+      for number in 0..14 { _ = accepted(sign_up("writer{week}-{number}")) }
+      for pages in pages_by_weekday {
+        read_queue(rae, pages)
+        wait(day)
+        expect pace_of(rae) == 700
+      }
+    }
+
+    expect remaining(rae).0 == 14
+  })
+}
+
+test "a pace rises only as far as the reader's best week" {
+  with_two_genres((boss, rae, _) => {
+    for _ in 0..2 {
+      expect enter_backlog(boss, "full", 2_000, "2027-04-26").status() == 201
+    }
+
+    paces = List.filled_by(14, _ => {
+      read_queue(rae, 200)
+      wait(day)
+      pace_of(rae)
+    })
+
+    expect paces[..5] == [700, 700, 700, 800, 950] and paces[13] == 1_400
+  })
+}
