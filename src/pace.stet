@@ -37,9 +37,21 @@ fn average(starting_pace: Size, counted: [PastDay]) -> Int {
 // A reader's recent days, in order, ending with the day `last`.
 pub data History { starting_pace: Size, days: List<PastDay>, last: Day }
 
+// The pages of the week that starts on `monday`, counting only the 56 days before `day`.
+spec fn History.pages_in_week(self, monday: Day, day: Day) -> Int {
+  range_list(0, @days.size).sum(at => {
+    on = @last + 1 - @days.size + at
+    counts = monday <= on < monday + 7 and day - 56 <= on < day
+    if counts and @days.get(at) is some(past_day) { Int(past_day.pages) } else { 0 }
+  })
+}
+
 // Their pace on the last day, or on a later one if they've had nothing to read since.
 pub fn History.pace_on(self, day: Day) -> Int {
   require day >= @last
+  claim result <= @starting_pace or any monday: Day {
+    (monday - 4) % 7 == 0 and result <= @pages_in_week(monday, day)  // Day 4 was a Monday.
+  }
 
   first = @last + 1 - @days.size
   var past = List<PastDay>()
