@@ -28,6 +28,8 @@
 13. Moving my sample changes only its genre. Its id, writer, title, pages, pages read and three
     dates stay as they were.
 14. A move never uses or gives back any of my own limit.
+15. My pace is never above both my starting pace and my best week of the last 56 days, since I was
+    last enrolled.
 
 ## Other rules
 Time and pace
@@ -37,6 +39,9 @@ Time and pace
   present and pages in their genres waited all day. Other days' pages can raise it but not lower it.
 - With fewer than 14 such days, the starting pace stands in for the missing ones. So it also comes
   back after a long idle spell or absence.
+- A pace is capped at the reader's best week, or their starting pace if that's higher. Their best
+  week is the most that they recorded from a Monday to its Sunday, counting only those 56 days. A
+  pace that an estimate foresees is capped in the same way, by the 56 days before the day it tries.
 - A pace is spread over all seven days of the week. Today counts, less what's been recorded today.
 - Finished pages are dated when they're recorded, and can't be taken back.
 - Readers choose their own genres, and then see and answer those submissions. Staff trust those whom

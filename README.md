@@ -50,6 +50,14 @@ and the entry then shows the id of its `submission`:
     api $boss PUT /readers/rae '{"starting_pace":700}'
     sleep 2; api $bob GET /waitlist/$id
 
+## What staff should know
+
+- A reader's pace is capped at their best week of the last 56 days, or their starting pace if that's
+  higher. The cap makes no allowance for absences, so a reader who was away for part of every week
+  may be rated below what they could read in a whole one.
+- A starting pace that's too high needs correcting by staff, with `PUT /readers/:name`. The cap never
+  goes below it, and it comes back whenever the reader has had too few busy days to go by.
+
 ## What the dates can't foresee
 
 `reopens_on` and `turn_on` are estimates, and hold no place.

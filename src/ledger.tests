@@ -64,9 +64,10 @@ pub fn Ledger.used(self, writer: Int, day: Int) -> Int {
 }
 
 pub fn Ledger.pace(self, reader: Reader) -> Int {
-  var full_days = List<Int>(), other_days = List<Int>()
+  var full_days = List<Int>(), other_days = List<Int>(), by_week = Map<Int, Int>()
   for day in max(@today - 56, 0)..@today {
     shift = reader.shifts[day]
+    by_week.get_or_insert(day / 7, 0) += shift.pages
     if shift.had_work and not reader.days_away.has(day) {
       full_days.push(shift.pages)
     } else if shift.pages > 0 {
@@ -74,7 +75,8 @@ pub fn Ledger.pace(self, reader: Reader) -> Int {
     }
   }
 
-  max(weekly(reader, full_days), weekly(reader, full_days + other_days))
+  uncapped = max(weekly(reader, full_days), weekly(reader, full_days + other_days))
+  min(uncapped, max(reader.starting_pace, by_week.values().max() else 0))
 }
 
 fn weekly(reader: Reader, pages: [Int]) -> Int {

@@ -1841,8 +1841,8 @@ test "a moved sample's days of waiting count for the readers who could have read
 
 test "the pages that a reader recorded stay theirs when the sample is moved" {
   with_two_genres((boss, rae, _) => {
-    path = "/submissions/{enter_backlog(boss, "sample", 400, "2027-04-01").text_at("id")}"
-    expect read(rae, path, 300).status() == 200 and move(boss, path).status() == 200
+    path = "/submissions/{enter_backlog(boss, "sample", 900, "2027-04-01").text_at("id")}"
+    expect read(rae, path, 800).status() == 200 and move(boss, path).status() == 200
     wait(day)
     expect shown(boss, ["/readers/rae", "/readers/sam"], "pace") == ["800", "700"]
   })
@@ -2001,10 +2001,11 @@ fn read_queue(reader: TestClient, pages: Int) {
 }
 
 test "a reader who does a week's reading in a day or two is rated at that week's pages" {
-  with_two_genres((boss, rae, _) => {
+  with_two_genres((boss, _, _) => {
     set_terms(boss, "crime", 50, 400, 0)
     pages_by_weekday = each([700, 0, 0, 0, 0, 0, 0], [0, 690, 10, 0, 0, 0, 0])
     for week in 0..8 {
+      rae = log_in("rae")  // A session doesn't last for eight weeks.
       for number in 0..14 { _ = accepted(sign_up("writer{week}-{number}")) }
       for pages in pages_by_weekday {
         read_queue(rae, pages)
@@ -2013,7 +2014,7 @@ test "a reader who does a week's reading in a day or two is rated at that week's
       }
     }
 
-    expect remaining(rae).0 == 14
+    expect remaining(log_in("rae")).0 == 14
   })
 }
 

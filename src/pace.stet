@@ -39,11 +39,16 @@ pub data History { starting_pace: Size, days: List<PastDay>, last: Day }
 
 // The pages of the week that starts on `monday`, counting only the 56 days before `day`.
 spec fn History.pages_in_week(self, monday: Day, day: Day) -> Int {
-  range_list(0, @days.size).sum(at => {
-    on = @last + 1 - @days.size + at
-    counts = monday <= on < monday + 7 and day - 56 <= on < day
-    if counts and @days.get(at) is some(past_day) { Int(past_day.pages) } else { 0 }
-  })
+  @pages_between(max(monday, day - 56), min(monday + 7, day))
+}
+
+spec fn History.pages_between(self, start: Int, end: Int) -> Int {
+  range_list(0, @days.size).sum(at => @part_between(at, start, end))
+}
+
+spec fn History.part_between(self, at: Int, start: Int, end: Int) -> Int {
+  is_between = start <= @last + 1 - @days.size + at < end
+  if is_between and @days.get(at) is some(day) { day.pages } else { 0 }
 }
 
 // Their pace on the last day, or on a later one if they've had nothing to read since.
@@ -53,13 +58,45 @@ pub fn History.pace_on(self, day: Day) -> Int {
     (monday - 4) % 7 == 0 and result <= @pages_in_week(monday, day)  // Day 4 was a Monday.
   }
 
+  // Without the cap, someone who empties their queue in a day would seem to read that much daily.
+  cap = max(@starting_pace, @best_week(day))
+  min(estimate(@starting_pace, @between(day - window_days, day)), cap)
+}
+
+fn History.best_week(self, day: Day) -> Int {
+  claim result == 0 or any monday: Day {
+    (monday - 4) % 7 == 0 and result == @pages_in_week(monday, day)
+  }
+
+  first = day - window_days
+  var best = 0
+  for start in days.monday(first)..day by 7 {
+    invariant best == 0 or any monday: Day {
+      (monday - 4) % 7 == 0 and best == @pages_in_week(monday, day)
+    }
+
+    week = @between(max(start, first), min(start + 7, day))
+    best = max(best, week.sum(past_day => Int(past_day.pages)))
+    prove week.sum(past_day => Int(past_day.pages)) == @pages_in_week(start, day)
+  }
+
+  best
+}
+
+// Their days from `start`, up to but not including `end`.
+fn History.between(self, start: Day, end: Day) -> List<PastDay> {
+  claim result.sum(day => Int(day.pages)) == @pages_between(start, end)
+
   first = @last + 1 - @days.size
   var past = List<PastDay>()
   for at, past_day in @days {
-    if day - window_days <= first + at < day { past.push(past_day) }
+    invariant past.sum(day => Int(day.pages))
+      == range_list(0, at).sum(earlier => @part_between(earlier, start, end))
+
+    if start <= first + at < end { past.push(past_day) }
   }
 
-  estimate(@starting_pace, past)
+  past
 }
 
 pub data Absence { first: Day, last: Day } where first <= last

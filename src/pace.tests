@@ -51,3 +51,12 @@ test "an absence lowers the weekly average, which is the same all week" {
   reader = Capacity { genres: [], pace: 400, absences: [away], read_today: 30 }
   expect reader.weekly_pages(monday + each(0..7), 4) == 300
 }
+
+test "the cap is the best Monday to Sunday, as far as it's in the 56 days before the pace's day" {
+  // From a Saturday to a Tuesday, so the first week has 700 pages and the second 600.
+  burst = [300, 400, 400, 200].map(pages => PastDay { pages, was_away: false, had_work: false })
+  history = History { starting_pace: 490, days: burst, last: monday + 8 }
+  expect history.pace_on(monday + each(9, 5 + 56)) == 700
+  expect history.pace_on(monday + each(6 + 56, 7 + 56)) == 600
+  expect history.pace_on(monday + 8 + 56) == 490
+}
