@@ -492,3 +492,100 @@ test "where only requests keep room, the lists' dates are what then happens" (se
     expect waitlist.turn(before, id, entry, monday) == accepted_on
   }
 }
+
+// Readers share genres and are never away, and the backlog fills their time. A sample takes
+// anything from a few pages to all that its readers can read within the promise.
+fn contested_agency(edit rng: random.Rng) -> State {
+  var state = random_agency(edit rng)
+  for id in state.readers.all().keys() {
+    genres = genre_names.filter(name => id == "0" or rng.below(4) > 0)
+    expect state.readers.update(id, reader => reader = Reader { ..reader, genres, absences: [] })
+  }
+
+  outlook = snapshot.outlook(state, monday)
+  due = monday + outlook.days_to_answer()
+  for genre, name in genre_names {
+    readers = outlook.calendars().filter(calendar => calendar.genres.has(genre))
+    most = min(readers.sum(calendar => calendar.pages.sum()), 4_000)
+    cost = [most, 2 + rng.below(most - 1), 2 + rng.below(100)][rng.below(3)]
+    terms = Genre { sample_pages: cost - cost / 2, full_pages: cost / 2, full_percent: 100 }
+    state.genres.put(name, terms)
+  }
+
+  for at, calendar in outlook.calendars() {
+    pages = calendar.pages.sum()
+    state.submissions.insert("a{at}", Submission {
+      writer: none,
+      genre: genre_names[calendar.genres.first() else continue],
+      title: "A",
+      submitted: monday,
+      stage: :full,
+      manuscript: Manuscript { pages, received: monday, due, expected: none },
+    })
+  }
+
+  state
+}
+
+// A new writer's sample at its genre's longest. The writer's id sorts after every earlier one.
+fn longest_sample(state: State, genre: Str) -> Sample {
+  writer = "b{(state.submissions.size() + state.waitlist.size()).zero_pad(5)}"
+  Sample { writer, genre, title: "A", pages: state.genre(genre).sample_pages }
+}
+
+// Returns the entry's id.
+fn join_longest(edit state: State, genre: Str, today: Day) -> Text {
+  sample = longest_sample(state, genre)
+  _ = waitlist.join(edit state, sample.writer, sample, sample.writer, today)
+  sample.writer
+}
+
+fn serve(edit state: State, today: Day) {
+  while waitlist.accept_next(edit state, "c{state.submissions.size().zero_pad(5)}", today) {}
+}
+
+fn work_and_decline(edit state: State, today: Day, edit rng: random.Rng) {
+  work_for_a_day(edit state, today, edit rng)
+  for (id, found) in state.submissions.all_by(it => it.open_by_due).to_list() {
+    if found.stage is :full_requested {
+      state.submissions.put(id, Submission { ..found, stage: :declined })
+    }
+  }
+}
+
+type Demand = daily | on_sundays | listed
+
+// One writer joins a list, and then the other genres' writers take every place that they can.
+fn gets_in_despite_demand(edit rng: random.Rng) -> Bool {
+  var state = contested_agency(edit rng)
+  own_genre = genre_names[rng.below(3)]
+  others =
+    genre_names.filter(name => name != own_genre).map(name => (name, Demand.all[rng.below(3)]))
+  mine = join_longest(edit state, own_genre, monday)
+
+  // That's time for each genre to go first, and then for each to have the whole queue read for it.
+  for today in monday..monday + 7 * (4 + 3 * (state.policy.response_weeks + 1)) {
+    for (genre, demand) in others {
+      if demand is :listed {
+        while state.list_size(genre) < 10 { _ = join_longest(edit state, genre, today) }
+      } else if demand is :daily or days.weekday(today) == 6 {
+        for _ in 0..20 {
+          sample = longest_sample(state, genre)
+          _ = accept_sample(edit state, sample.writer, sample, today) catch _ { break }
+        }
+      }
+    }
+
+    serve(edit state, today)
+    if state.list_size(own_genre) == 0 { break }
+    work_and_decline(edit state, today, edit rng)
+  }
+
+  state.waitlist.get(mine)?.status is some(:accepted(_))
+}
+
+test "while readers keep their pace, later samples can't keep an entry waiting" (seed: u64) {
+  set_time_limit(2m)
+  var rng = random.new(seed)
+  for _ in 0..20 { expect gets_in_despite_demand(edit rng) }
+}
