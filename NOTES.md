@@ -115,6 +115,14 @@ The waiting list
 - While a genre has a waiting entry that isn't held, a direct sample there gets `no_room`, even from
   that entry's writer, unless another refusal comes first. Full manuscripts and the earlier backlog
   never wait for a list.
+- An entry doesn't lose its genre's turn for lack of room. Places are handed out in turns, to the
+  genre that has had the fewest this week. If a genre has an entry that isn't held and no place for
+  it yet, and its turn fits in the week's reading but not in the queue, it keeps that part of the
+  week and as much of the room as there is. Later turns get only what fits beside that.
+- That isn't done if there would still be no room with only the requested full manuscripts' kept,
+  no pages waiting and all of today's time free.
+- The time is held back only from places. So it shows in allowances, refusals and estimates, and in
+  a move that needs a place. Other moves, full manuscripts and the earlier backlog may take it.
 - An accepted entry stays accepted, and shows the genre that was sent, whatever becomes of its
   sample. A waiting entry can't be moved.
 - Only its writer and staff see an entry. Others can tell how many are waiting, and from their own

@@ -3,6 +3,9 @@
 // Samples are handed out one at a time, to the genre that has had the fewest. Each has to fit
 // twice: behind the waiting pages and the kept room, so that it's answered in time, and in one
 // week's reading, so that a quiet agency doesn't fill its whole promise on a Monday.
+//
+// A waiting entry doesn't lose its genre's turn for lack of room. What room there is gets set aside
+// for it, so that it builds up instead of going to the later turns.
 import ./days
 import ./kept_room { KeptRoom }
 import ./outlook { Outlook }
@@ -67,7 +70,8 @@ fn hand_out(outlook: Outlook, edit room: KeptRoom) -> List<Int> {
   claim result.size == outlook.genres.size
 
   var week = Week(outlook), open = turn_order(outlook)
-  var counts = List.filled(outlook.genres.size, 0)
+  var counts = List.filled(outlook.genres.size, 0), set_aside = List<(Size, Int)>()
+  hopeful = worth_waiting_for(outlook)
   for round in 0..max_per_week {
     for genre in copy open {
       load = outlook.genres[genre]
@@ -79,14 +83,37 @@ fn hand_out(outlook: Outlook, edit room: KeptRoom) -> List<Int> {
           continue
         }
 
-        week.take_back(genre)
+        if counts[genre] == 0 and hopeful.has(genre) {
+          set_aside.push((genre, room.add_part(genre, load.terms.sample_cost())))
+        } else {
+          week.take_back(genre)
+        }
       }
 
       open.retain(other => other != genre)
     }
   }
 
+  // It's promised to nobody yet, so it has no part in the plan.
+  for (genre, pages) in set_aside { room.take_back(genre, pages) }
   counts
+}
+
+// The genres that have an entry in line, and would have room for it once everything that has
+// arrived was read and answered.
+fn worth_waiting_for(outlook: Outlook) -> List<Size> {
+  if outlook.genres.all(load => load.in_line_since is none) { return [] }
+
+  var room = kept_room.fit(outlook.cleared()) else panic("an empty queue is on time")
+  var genres = List<Size>()
+  for genre, load in outlook.genres {
+    if load.in_line_since is not none and room.try_add(genre, load.terms.sample_cost()) {
+      room.take_back(genre, load.terms.sample_cost())
+      genres.push(genre)
+    }
+  }
+
+  genres
 }
 
 // Only genres that are linked by shared readers compete. In each such group, the first turn moves

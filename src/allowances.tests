@@ -126,3 +126,50 @@ test "a genre that shares no reader with the others doesn't affect their allowan
   if each(false, true) { outlook.readers.push(reader([3], 700)) }
   expect remaining(outlook)[..3] == before
 }
+
+// Genre 0 goes first and has an entry in line. Its samples take 300 pages of room, and the other's
+// 100. They share a reader, who has time for this many more pages.
+fn contested(free_pages: Int) -> Outlook {
+  var outlook = agency(2, [reader([0, 1], 700)])
+  outlook.genres[0].terms.full_percent = 50
+  outlook.genres[0].in_line_since = monday
+  outlook.waiting = [Batch { genre: 0, due: 14, pages: 1_500 - free_pages }]
+  outlook
+}
+
+test "room builds up for an entry in its genre's turn, and the turns before it go ahead" {
+  expect [299, 300, 599].map(pages => remaining(contested(pages))) == [[0, 0], [1, 0], [1, 2]]
+  expect remaining(Outlook { ..contested(299), today: monday + 7 }) == [0, 1]
+
+  var outlook = contested(299)
+  outlook.genres[0].accepted_this_week = 1
+  expect remaining(outlook) == [0, 1]
+}
+
+test "an entry holds nothing back once its genre has had its share of the week" {
+  var outlook = contested(299)
+  outlook.genres[1].terms.full_percent = 0
+  outlook.genres[0].accepted_this_week = 1
+  outlook.genres[1].accepted_this_week = 3
+  expect remaining(outlook) == [0, 5]
+}
+
+test "a genre that shares an entry's reader carries on with another reader's time" {
+  var outlook = contested(299)
+  outlook.readers.push(reader([1], 140))
+  expect remaining(outlook) == [0, 3]
+}
+
+test "room builds up for an entry that waits for answers, but not for requested manuscripts" {
+  var outlook = Outlook { ..contested(0), waiting: [] }
+  outlook.genres[0].kept_pages = 1_201
+  outlook.genres[0].stalled_pages = 1_201
+  outlook.genres[0].requested_pages = 1_200
+  expect remaining(outlook) == [0, 0]
+
+  outlook.readers[0].read_today = 99
+  expect remaining(outlook) == [0, 0]
+
+  outlook.genres[0].requested_pages = 1_201
+  expect remaining(outlook) == [0, 2]
+}

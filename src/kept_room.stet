@@ -45,6 +45,15 @@ pub fn KeptRoom.try_add(edit self, genre: Size, pages: Int) -> Bool {
   fits
 }
 
+// Plans as many of these pages as fit, and returns how many that is.
+pub fn KeptRoom.add_part(edit self, genre: Size, pages: Int) -> Int {
+  @planner.place(@first_kept + genre, pages)
+}
+
+pub fn KeptRoom.take_back(edit self, genre: Size, pages: Int) {
+  @planner.release(@first_kept + genre, pages)
+}
+
 // `workload` is the waiting pages, and then each genre's kept room with what's been added to it.
 pub fn KeptRoom.check_plan(self, outlook: Outlook, workload: [Batch]) {
   claim can_be_read(outlook.calendars(), workload)

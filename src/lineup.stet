@@ -1,5 +1,6 @@
 // The waiting lists as an estimate sees them, and how it supposes that they're served.
 import ./allowances { Places }
+import ./days { Day }
 import ./outlook { Outlook }
 import ./plan { Batch }
 import ./terms { Pages }
@@ -8,7 +9,7 @@ import ./writer_limit { Usage }
 // What one estimate may spend on counting a day's places again, in the units of `effort`.
 const max_effort = 300_000
 
-pub data Waiter { id: Text, writer: Text, genre: Size, pages: Pages }
+pub data Waiter { id: Text, writer: Text, genre: Size, pages: Pages, joined: Day }
 
 pub data Lineup {
   waiters: List<Waiter> = [],        // The entries that aren't held today, with the oldest first.
@@ -35,16 +36,28 @@ fn Lineup.is_within_limits(self, outlook: Outlook, writer: Str) -> Bool {
 
 // Moves the entries that would be accepted on the outlook's day into its queue.
 pub fn Lineup.serve(edit self, edit outlook: Outlook) {
-  while @waiters.any(waiter => @is_within_limits(outlook, waiter.writer)) {
-    if @fill(edit outlook, allowances.foresee(outlook)) is :done { return }
+  var progress = Progress.count_again
+  loop {
+    @update_lines(edit outlook)
+    if progress is :done or outlook.genres.all(load => load.in_line_since is none) { return }
+    progress = @fill(edit outlook, allowances.foresee(outlook))
+  }
+}
+
+// Who is first in each line changes as entries are accepted, and as limits fill and come free.
+fn Lineup.update_lines(self, edit outlook: Outlook) {
+  for edit load in outlook.genres { load.in_line_since = none }
+  for waiter in @waiters {
+    is_first = outlook.genres[waiter.genre].in_line_since is none
+      and @is_within_limits(outlook, waiter.writer)
+    if is_first { outlook.genres[waiter.genre].in_line_since = waiter.joined }
   }
 }
 
 type Progress = done | count_again
 
-// The service counts the places afresh for each sample, which would be too slow here. A sample
-// takes one place and leaves the others as they were, unless room is short and it doesn't use all
-// of its pages. So only then are they counted again, for as long as there's effort left.
+// The service counts the places afresh for each sample, which would be too slow here. So they're
+// only counted again after one that may have changed them, for as long as there's effort left.
 fn Lineup.fill(edit self, edit outlook: Outlook, take places: Places) -> Progress {
   var at = 0
   while @waiters.get(at) is some(next) {
@@ -57,14 +70,24 @@ fn Lineup.fill(edit self, edit outlook: Outlook, take places: Places) -> Progres
     @accept(edit outlook, waiter)
     places.counts[waiter.genre] -= 1
 
-    leaves_room = waiter.pages < outlook.genres[waiter.genre].terms.sample_pages
-    if places.is_room_short and leaves_room and @effort_left > 0 {
+    if @effort_left > 0 and @may_have_changed(outlook, places, waiter) {
       @effort_left -= effort(outlook, places)
       return :count_again
     }
   }
 
   :done
+}
+
+// A sample usually takes one place, and leaves the others as they were. But where room is short, it
+// may leave some of its pages unused, or leave the next in line with no place, so that room is set
+// aside. And if it uses up its writer's limit, their other entries lose their turns.
+fn Lineup.may_have_changed(self, outlook: Outlook, left: Places, accepted: Waiter) -> Bool {
+  leaves_room = accepted.pages < outlook.genres[accepted.genre].terms.sample_pages
+  if left.is_room_short and (leaves_room or left.counts[accepted.genre] == 0) { return true }
+
+  not @is_within_limits(outlook, accepted.writer)
+    and @waiters.any(other => other.writer == accepted.writer)
 }
 
 // The manuscripts, readers' days and places that one count goes through.

@@ -78,6 +78,15 @@ pub fn State.first_in_line(self, genre: Str, today: Day) -> Text? {
   none
 }
 
+// The day on which that entry joined.
+pub fn State.in_line_since(self, genre: Str, today: Day) -> Day? {
+  claim (result is not none) == any id: Text {
+    @waitlist.row(id) is some(entry) and entry.genre == genre and @is_in_line(entry, today)
+  }
+
+  @waitlist.get(try @first_in_line(genre, today))?.joined
+}
+
 // Whether a writer's sample that's moved would get into its genre ahead of an entry that came
 // before it. A sample from a list came when its own entry joined.
 pub fn State.would_overtake(self, id: Str, moved: Submission, today: Day) -> Bool {

@@ -6,9 +6,11 @@ import ./terms { Genre, Weeks }
 
 pub data GenreLoad {
   terms: Genre,
-  kept_pages: Int = 0,     // The room that's kept for full manuscripts which haven't arrived.
-  stalled_pages: Int = 0,  // The part of that whose submissions have no pages left to read.
+  kept_pages: Int = 0,       // The room that's kept for full manuscripts which haven't arrived.
+  stalled_pages: Int = 0,    // The part of that whose submissions have no pages left to read.
+  requested_pages: Int = 0,  // The part of that whose full manuscripts have been requested.
   accepted_this_week: Int = 0,
+  in_line_since: Day? = none,  // When its oldest waiting entry that isn't held joined.
 }
 
 pub data Outlook {
@@ -51,4 +53,17 @@ pub fn Outlook.kept(self) -> List<Batch> {
     due: @days_to_answer(),
     pages: @genres[genre].kept_pages,
   })
+}
+
+// The agency once everything that has arrived is read and answered, when only requests keep room.
+// Today counts in full, or the answer to what could fit would change as each day's pages are read.
+pub fn Outlook.cleared(self) -> Outlook {
+  Outlook {
+    ..self,
+    genres: @genres.map(load => {
+      GenreLoad { ..load, kept_pages: load.requested_pages, stalled_pages: load.requested_pages }
+    }),
+    readers: @readers.map(reader => Capacity { ..reader, read_today: 0 }),
+    waiting: [],
+  }
 }

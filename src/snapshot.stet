@@ -91,6 +91,7 @@ fn workload(state: State, edit busy: BusyDays, today: Day) -> (List<GenreLoad>, 
   var loads = state.genres.all().to_list().map(((name, terms)) => GenreLoad {
     terms,
     accepted_this_week: state.accepted_in_week(name, today),
+    in_line_since: state.in_line_since(name, today),
   })
 
   ids = state.open_ids()
@@ -119,6 +120,7 @@ fn workload(state: State, edit busy: BusyDays, today: Day) -> (List<GenreLoad>, 
       busy.add_wait(open.genre, open.in_genre_since(), today + 1)
     } else {
       loads[genre].stalled_pages += kept_pages
+      if open.stage is :full_requested { loads[genre].requested_pages += kept_pages }
     }
   }
 
@@ -153,7 +155,7 @@ pub fn lineup(state: State, seen: Outlook) -> Lineup {
     if state.hold(entry, seen.today) is not none { continue }
 
     (writer, genre) = (entry.writer, position(names, entry.genre))
-    waiters.push(Waiter { id, writer, genre, pages: entry.pages })
+    waiters.push(Waiter { id, writer, genre, pages: entry.pages, joined: entry.joined })
     if not usages.has(writer) { usages[writer] = state.usage(writer, seen.today) }
   }
 

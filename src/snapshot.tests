@@ -31,6 +31,7 @@ test "an outlook has the unread pages by date, the kept room and the week's coun
   ]
   expect seen.genres.map(load => (load.kept_pages, load.accepted_this_week)) == [(500, 1), (150, 2)]
   expect seen.genres.map(load => load.stalled_pages) == [500, 50]
+  expect seen.genres.map(load => load.requested_pages) == [500, 0]
 }
 
 test "a pace counts the days on which work waited, for eight weeks" {
