@@ -30,6 +30,8 @@
 14. A move never uses or gives back any of my own limit.
 15. My pace is never above both my starting pace and my best week of the last 56 days, since I was
     last enrolled.
+16. While readers keep their pace, later samples in other genres can't keep my entry waiting for
+    good.
 
 ## Other rules
 Time and pace
@@ -121,6 +123,9 @@ The waiting list
   week and as much of the room as there is. Later turns get only what fits beside that.
 - That isn't done if there would still be no room with only the requested full manuscripts' kept,
   no pages waiting and all of today's time free.
+- The week's first turn goes to a genre that's overdue: its first such entry has waited, with no
+  sample accepted there, for as many whole weeks as there are linked genres. If several are, the one
+  that has waited longest goes first (rule 16).
 - The time is held back only from places. So it shows in allowances, refusals and estimates, and in
   a move that needs a place. Other moves, full manuscripts and the earlier backlog may take it.
 - An accepted entry stays accepted, and shows the genre that was sent, whatever becomes of its

@@ -6,7 +6,7 @@
 //
 // A waiting entry doesn't lose its genre's turn for lack of room. What room there is gets set aside
 // for it, so that it builds up instead of going to the later turns.
-import ./days
+import ./days { Day }
 import ./kept_room { KeptRoom }
 import ./outlook { Outlook }
 import ./plan { Batch, Calendar, can_be_read }
@@ -73,7 +73,8 @@ fn hand_out(outlook: Outlook, edit room: KeptRoom) -> List<Int> {
   var counts = List.filled(outlook.genres.size, 0), set_aside = List<(Size, Int)>()
   hopeful = worth_waiting_for(outlook)
   for round in 0..max_per_week {
-    for genre in copy open {
+    turns = if round == 0 { overdue_first(outlook, open) } else { copy open }
+    for genre in turns {
       load = outlook.genres[genre]
       if load.accepted_this_week > round { continue }
 
@@ -116,9 +117,8 @@ fn worth_waiting_for(outlook: Outlook) -> List<Size> {
   genres
 }
 
-// Only genres that are linked by shared readers compete. In each such group, the first turn moves
-// on each week, so that no genre always loses a tie.
-fn turn_order(outlook: Outlook) -> List<Size> {
+// Only genres that are linked by shared readers compete.
+fn linked_groups(outlook: Outlook) -> List<List<Size>> {
   var groups = List.filled_by(outlook.genres.size, genre => List.filled(1, Size(genre)))
   for reader in outlook.readers {
     linked = groups.filter(group => group.any(genre => reader.genres.has(genre)))
@@ -126,10 +126,31 @@ fn turn_order(outlook: Outlook) -> List<Size> {
     groups.push(linked.flat_map(group => group).sorted())
   }
 
+  groups
+}
+
+// In each group, the first turn moves on each week, so that no genre always loses a tie.
+fn turn_order(outlook: Outlook) -> List<Size> {
   week = days.monday(outlook.today).floor_div(7)
-  groups.flat_map(group => {
+  linked_groups(outlook).flat_map(group => {
     List.filled_by(group.size, turn => group[(week + turn).floor_mod(group.size)])
   })
+}
+
+// A genre is overdue if its entry has waited, with no sample there, for as many whole weeks as it
+// takes its group to go round. It then goes first, or room that takes weeks to build up could
+// always be used in the weeks when the others do.
+fn overdue_first(outlook: Outlook, order: [Size]) -> List<Size> {
+  var overdue = List<(Day, Size)>()
+  for group in linked_groups(outlook) {
+    for genre in group {
+      since = outlook.genres[genre].unserved_since() else continue
+      if since < days.monday(outlook.today) - 7 * group.size { overdue.push((since, genre)) }
+    }
+  }
+
+  first = overdue.sorted().map(((_, genre)) => genre)
+  first + order.filter(genre => not first.has(genre))
 }
 
 // One week's reading, and how much of it a sample of each genre takes.

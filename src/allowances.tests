@@ -173,3 +173,21 @@ test "room builds up for an entry that waits for answers, but not for requested 
   outlook.genres[0].requested_pages = 1_201
   expect remaining(outlook) == [0, 2]
 }
+
+test "a genre goes first once its entry has waited a whole round of weeks with no sample there" {
+  // There's one place a week, and it's genre 1's week.
+  var outlook = Outlook { ..agency(2, [reader([0, 1], 100)]), today: monday + 7 }
+  outlook.genres[0].in_line_since = monday - 7
+  expect remaining(outlook) == [0, 1]
+
+  outlook.genres[0].in_line_since = monday - 8
+  expect remaining(outlook) == [1, 0]
+
+  if each(true, false) {
+    outlook.genres[0].last_accepted = monday - 7
+  } else {
+    outlook.genres[1].in_line_since = monday - 9
+  }
+
+  expect remaining(outlook) == [0, 1]
+}

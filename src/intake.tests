@@ -589,3 +589,8 @@ test "while readers keep their pace, later samples can't keep an entry waiting" 
   var rng = random.new(seed)
   for _ in 0..20 { expect gets_in_despite_demand(edit rng) }
 }
+
+test "an entry gets in even if the other genres' weeks would use up what's built up in its own" {
+  var rng = random.new(1_746)
+  for _ in 0..20 { expect gets_in_despite_demand(edit rng) }
+}

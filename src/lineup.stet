@@ -102,6 +102,7 @@ fn Lineup.accept(edit self, edit outlook: Outlook, waiter: Waiter) {
   edit load = outlook.genres[waiter.genre]
   load.kept_pages += load.terms.room_per_sample()
   load.accepted_this_week += 1
+  load.last_accepted = outlook.today
 
   edit usage = @usages.get(waiter.writer) else panic("each waiter's writer has a usage")
   usage.accepted.push(outlook.today)

@@ -11,6 +11,13 @@ pub data GenreLoad {
   requested_pages: Int = 0,  // The part of that whose full manuscripts have been requested.
   accepted_this_week: Int = 0,
   in_line_since: Day? = none,  // When its oldest waiting entry that isn't held joined.
+  last_accepted: Day? = none,  // When it last had a sample that counts toward a week.
+}
+
+// The day since which its first entry in line has waited with no sample being accepted there.
+pub fn GenreLoad.unserved_since(self) -> Day? {
+  joined = try @in_line_since
+  if @last_accepted is some(day) { max(day, joined) } else { joined }
 }
 
 pub data Outlook {

@@ -92,6 +92,7 @@ fn workload(state: State, edit busy: BusyDays, today: Day) -> (List<GenreLoad>, 
     terms,
     accepted_this_week: state.accepted_in_week(name, today),
     in_line_since: state.in_line_since(name, today),
+    last_accepted: state.last_accepted(name),
   })
 
   ids = state.open_ids()

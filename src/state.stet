@@ -148,6 +148,14 @@ pub fn State.accepted_in_week(self, genre: Str, day: Day) -> Int {
   ids.size
 }
 
+pub fn State.last_accepted(self, genre: Str) -> Day? {
+  for newest in @submissions.all_by(it => it.by_week).under(genre).reversed() {
+    return newest.value().submitted
+  }
+
+  none
+}
+
 // It's counted from the submissions themselves, so there's no counter that a refusal could touch.
 pub fn State.usage(self, writer: Str, today: Day) -> Usage {
   claim result.limit == @limit_of(writer)

@@ -57,13 +57,17 @@ fn served(take state: State) -> State {
   state
 }
 
-// The rule as it's worded, in an agency that knows of no list: send each waiting entry's sample,
-// oldest first, and start again whenever one is accepted.
+// The rule as it's worded: send each waiting entry's sample, oldest first, and start again whenever
+// one is accepted. The agency knows only of the other genres' lists, which may hold time back.
 fn served_plainly(take state: State) -> State {
-  var entries = state.waitlist.all().values().filter(entry => entry.status is :waiting), at = 0
-  state.waitlist.clear()
-  while at < entries.size {
-    if try_sending(edit state, entries[at]) {
+  var entries = state.waitlist.all_by(it => it.waiting).to_list(), at = 0
+  while entries.get(at) is some((_, entry)) {
+    state.waitlist.clear()
+    for (id, other) in entries {
+      if other.genre != entry.genre { state.waitlist.insert(id, other) }
+    }
+
+    if try_sending(edit state, entry) {
       _ = entries.remove(at)
       at = 0
     } else {
