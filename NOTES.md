@@ -135,6 +135,7 @@ The waiting list
 - Every estimate supposes that the lists are served, without the entries that are held today, and
   that those samples are then read like any others. They're served today, on the days that an
   estimate from tomorrow would try, and on each day that this one tries, ahead of what was refused.
+  While room is set aside in a genre that shares a reader, they're served on every day.
 - In an estimate, a sample from the list uses its writer's limit, which may put off their other
   entries and their refused sample. That changes neither the days that are tried nor any pace.
 - `turn_on` tries today too, so an entry that's about to be accepted shows today.

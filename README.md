@@ -50,6 +50,9 @@ and the entry then shows the id of its `submission`:
     api $boss PUT /readers/rae '{"starting_pace":700}'
     sleep 2; api $bob GET /waitlist/$id
 
+If it's the queue that has no room for him, the time that comes free builds up for his entry, and
+genres that share his readers get only their own turns until there's enough.
+
 ## What staff should know
 
 - A reader's pace is capped at their best week of the last 56 days, or their starting pace if that's
@@ -70,9 +73,12 @@ and the entry then shows the id of its `submission`:
   puts off those behind it.
 - After the first possible week they try only Mondays, for a year, so a turn may come sooner.
 - A reopening date is exact only where no pages and no entries are waiting.
-- Where room is short, a short sample may leave enough for another on the same day. An estimate
-  looks for that only so many times: several hundred in a small agency, and a dozen or so at the
-  largest. After that, it leaves the spare room for the next day that it tries.
+- They suppose that the room which samples keep is needed. Declining frees it sooner, and where
+  genres compete, that can bring one's turn forward and put another's off.
+- Where room is short, a short sample may leave enough for another on the same day, and where genres
+  compete for it, each day's turns matter. An estimate counts those places again only so many times:
+  several hundred in a small agency, and a dozen or so at the largest. After that, it leaves the
+  spare room for the next day that it tries, so a later date may be off in either direction.
 
 ## Routes
 

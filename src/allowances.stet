@@ -49,25 +49,27 @@ pub fn remaining(outlook: Outlook) -> List<Int> {
 
 // The same, for a caller that has already fitted the kept room.
 pub fn remaining_beside(outlook: Outlook, take room: KeptRoom) -> List<Int> {
-  counts = hand_out(outlook, edit room)
+  counts = hand_out(outlook, edit room).counts
   room.check_plan(outlook, workload_with(outlook, room.batches, counts))
   counts
 }
 
-// Unless room is short, it's only the week that limits these counts.
-pub data Places { counts: List<Int>, is_room_short: Bool }
+pub data Places {
+  counts: List<Int>,
+  is_room_short: Bool,         // Unless it is, it's only the week that limits the counts.
+  is_contested: Bool = false,  // Whether room is set aside in a genre that shares a reader.
+}
 
 // The same counts for an estimate, which promises nothing and so checks no plan.
 pub fn foresee(outlook: Outlook) -> Places {
   var room = kept_room.fit(outlook)
     else return Places { counts: List.filled(outlook.genres.size, 0), is_room_short: true }
 
-  counts = hand_out(outlook, edit room)
-  Places { counts, is_room_short: room.has_run_out }
+  hand_out(outlook, edit room)
 }
 
-fn hand_out(outlook: Outlook, edit room: KeptRoom) -> List<Int> {
-  claim result.size == outlook.genres.size
+fn hand_out(outlook: Outlook, edit room: KeptRoom) -> Places {
+  claim result.counts.size == outlook.genres.size
 
   var week = Week(outlook), open = turn_order(outlook)
   var counts = List.filled(outlook.genres.size, 0), set_aside = List<(Size, Int)>()
@@ -97,7 +99,9 @@ fn hand_out(outlook: Outlook, edit room: KeptRoom) -> List<Int> {
 
   // It's promised to nobody yet, so it has no part in the plan.
   for (genre, pages) in set_aside { room.take_back(genre, pages) }
-  counts
+
+  is_contested = set_aside.any(((genre, _)) => not linked_groups(outlook).has([genre]))
+  Places { counts, is_room_short: room.has_run_out, is_contested }
 }
 
 // The genres that have an entry in line, and would have room for it once everything that has

@@ -484,12 +484,14 @@ test "where only requests keep room, the lists' dates are what then happens" (se
 
   expect sample_reopening(before, hopeful, monday) == reopened
   for (id, entry) in before.waitlist.all().to_list() {
-    accepted_on = match state.waitlist.get(id)?.status {
-      some(:accepted(sample_id)) => state.submissions.get(sample_id)?.submitted
-      else => none
-    }
+    expect waitlist.turn(before, id, entry, monday) == accepted_on(state, id)
+  }
+}
 
-    expect waitlist.turn(before, id, entry, monday) == accepted_on
+fn accepted_on(state: State, entry_id: Str) -> Day? {
+  match state.waitlist.get(entry_id)?.status {
+    some(:accepted(sample_id)) => state.submissions.get(sample_id)?.submitted
+    else => none
   }
 }
 
@@ -593,4 +595,45 @@ test "while readers keep their pace, later samples can't keep an entry waiting" 
 test "an entry gets in even if the other genres' weeks would use up what's built up in its own" {
   var rng = random.new(1_746)
   for _ in 0..20 { expect gets_in_despite_demand(edit rng) }
+}
+
+// Estimates that are made on Monday try every day of that week, and then only Mondays.
+fn next_day_tried(day: Day) -> Day {
+  if day <= monday + 7 { day } else { days.monday(day + 6) }
+}
+
+test "where genres compete for time and keep no room, the dates are what then happens" (seed: u64) {
+  var rng = random.new(seed)
+  var state = contested_agency(edit rng)
+  for id in state.readers.all().keys() {
+    expect state.readers.update(id, reader => reader.genres = genre_names)
+  }
+
+  for name in genre_names {
+    sample_pages = 20 + rng.below(if rng.below(3) == 0 { 1_000 } else { 200 })
+    state.genres.put(name, Genre { sample_pages, full_pages: 400, full_percent: 0 })
+  }
+
+  for _ in 0..rng.below(40) {
+    _ = join_longest(edit state, genre_names[rng.below(3)], monday)
+  }
+
+  (before, direct) = (copy state, longest_sample(state, "crime"))
+  var reopened: Day? = none
+  for today in monday..=monday + 7 * 52 {
+    serve(edit state, today)
+    if reopened is none and today > monday and next_day_tried(today) == today {
+      var tried = copy state
+      _ = accept_sample(edit tried, "new", direct, today) catch _ {}
+      if tried.submissions.has("new") { reopened = today }
+    }
+
+    work_and_decline(edit state, today, edit rng)
+  }
+
+  expect sample_reopening(before, direct, monday) == reopened
+  for (id, entry) in before.waitlist.all().to_list() {
+    expect waitlist.turn(before, id, entry, monday)
+      == accepted_on(state, id).map(day => next_day_tried(day))
+  }
 }

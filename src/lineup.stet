@@ -6,7 +6,7 @@ import ./plan { Batch }
 import ./terms { Pages }
 import ./writer_limit { Usage }
 
-// What one estimate may spend on counting a day's places again, in the units of `effort`.
+// What one estimate may spend on further counts of the places, in the units of `effort`.
 const max_effort = 300_000
 
 pub data Waiter { id: Text, writer: Text, genre: Size, pages: Pages, joined: Day }
@@ -16,6 +16,7 @@ pub data Lineup {
   usages: Map<Text, Usage> = Map(),  // Those of their writers.
   max_unread: Int? = none,           // This many fill the limit on open submissions.
   effort_left: Int = max_effort,
+  is_contested: Bool = false,  // As the places were when they were last counted.
 }
 
 pub fn Lineup.has(self, id: Str) -> Bool { @waiters.any(waiter => waiter.id == id) }
@@ -37,11 +38,23 @@ fn Lineup.is_within_limits(self, outlook: Outlook, writer: Str) -> Bool {
 // Moves the entries that would be accepted on the outlook's day into its queue.
 pub fn Lineup.serve(edit self, edit outlook: Outlook) {
   var progress = Progress.count_again
+  @is_contested = false
   loop {
     @update_lines(edit outlook)
     if progress is :done or outlook.genres.all(load => load.in_line_since is none) { return }
-    progress = @fill(edit outlook, allowances.foresee(outlook))
+
+    places = allowances.foresee(outlook)
+    @is_contested = places.is_contested
+    progress = @fill(edit outlook, places)
   }
+}
+
+// While genres compete for the time that comes free, who gets it depends on every day's turns.
+// Returns whether to serve tomorrow too, and if so takes the effort of its plan and its count.
+pub fn Lineup.try_add_day(edit self, outlook: Outlook) -> Bool {
+  if not @is_contested or @effort_left <= 0 { return false }
+  @effort_left -= 2 * effort(outlook)
+  true
 }
 
 // Who is first in each line changes as entries are accepted, and as limits fill and come free.
@@ -71,7 +84,7 @@ fn Lineup.fill(edit self, edit outlook: Outlook, take places: Places) -> Progres
     places.counts[waiter.genre] -= 1
 
     if @effort_left > 0 and @may_have_changed(outlook, places, waiter) {
-      @effort_left -= effort(outlook, places)
+      @effort_left -= effort(outlook) + places.counts.sum()
       return :count_again
     }
   }
@@ -90,9 +103,9 @@ fn Lineup.may_have_changed(self, outlook: Outlook, left: Places, accepted: Waite
     and @waiters.any(other => other.writer == accepted.writer)
 }
 
-// The manuscripts, readers' days and places that one count goes through.
-fn effort(outlook: Outlook, places: Places) -> Int {
-  outlook.waiting.size + outlook.readers.size * outlook.days_to_answer() + places.counts.sum()
+// The manuscripts and readers' days that one plan goes through. A count also has its places.
+fn effort(outlook: Outlook) -> Int {
+  outlook.waiting.size + outlook.readers.size * outlook.days_to_answer()
 }
 
 fn Lineup.accept(edit self, edit outlook: Outlook, waiter: Waiter) {

@@ -25,13 +25,11 @@ pub fn estimate(
   lineup.serve(edit outlook)
   for day in days_tried(outlook.today + 1) {
     if day >= first or lineup.waiters.is_empty() { break }
-    read_until(edit outlook, day)
-    lineup.serve(edit outlook)
+    serve_until(edit outlook, edit lineup, day)
   }
 
   for day in days_tried(first) {
-    read_until(edit outlook, day)
-    lineup.serve(edit outlook)
+    serve_until(edit outlook, edit lineup, day)
     if writer is some(id) and not lineup.allows(outlook, id, arrival.genre) { continue }
     if admission.expected_day(outlook, arrival) is not none { return day }
   }
@@ -47,8 +45,7 @@ pub fn turn(take outlook: Outlook, take lineup: Lineup, id: Str) -> Day? {
   if not lineup.has(id) { return outlook.today }
 
   for day in days_tried(outlook.today + 1) {
-    read_until(edit outlook, day)
-    lineup.serve(edit outlook)
+    serve_until(edit outlook, edit lineup, day)
     if not lineup.has(id) { return day }
   }
 
@@ -62,6 +59,16 @@ fn days_tried(first: Day) -> List<Day> {
   next_monday = days.monday(first) + 7
   List.filled_by(next_monday - first, ahead => first + ahead)
     + List.filled_by(weeks_searched, week => next_monday + 7 * week)
+}
+
+// Moves on to a later day and serves the lists, on the days in between too where that matters.
+fn serve_until(edit outlook: Outlook, edit lineup: Lineup, day: Day) {
+  while outlook.today < day {
+    tomorrow = outlook.today + 1
+    next = if tomorrow < day and lineup.try_add_day(outlook) { tomorrow } else { day }
+    read_until(edit outlook, next)
+    lineup.serve(edit outlook)
+  }
 }
 
 // Moves an outlook on to the start of a later day. The readers follow their plan, or while they're
