@@ -2118,3 +2118,20 @@ test "an entry that could never have room holds nothing back" {
     expect places_left(boss) == [0, 0, 7]
   })
 }
+
+test "a member who is named by an email address is treated like any other" {
+  with_two_genres((boss, _, _) => {
+    ann = sign_up("ann@example.com")
+    kill()
+    start([])
+
+    name = each("ann@example.com", "ann%40example.com")
+    set_limit(boss, name, 0)
+    expect [ann, sign_up("bob")].map(client => client.get("/writers/{name}/limit").status())
+      == [200, 403]
+    expect outcome(submit(ann)) == "409 writer_limit"
+
+    expect boss.put("/readers/{name}", `{"starting_pace":700}`).status() == 204
+    expect set_genres(ann, name, ["crime"]).status() == 204
+  })
+}
