@@ -2135,3 +2135,32 @@ test "a member who is named by an email address is treated like any other" {
     expect set_genres(ann, name, ["crime"]).status() == 204
   })
 }
+
+test "a name is either refused on joining, or reached by every route that takes one" (seed: u64) {
+  with_agency((boss, _) => {
+    var rng = random.new(seed)
+    pieces = `a,É,@,@b.co,.,..,/,\,%,%2F,%2e,;,?,#, ,+,:`.split(',').list()
+    drawn = List.filled_by(60, _ => {
+      List.filled_by(1 + rng.below(4), _ => pieces[rng.below(pieces.size)]).join("")
+    })
+
+    for name in Set.of(drawn) {
+      form = json.object().put("name", name).put("password", "a long password")
+      reply = anonymous().post("/join", form.finish())
+      if reply.status() == 400 { continue }
+
+      (member, segment) = (as_user("member").with_login(reply), name.percent_encode())
+      set_limit(boss, segment, 7)
+      expect member.get("/writers/{segment}/limit").int_at("limit") == 7
+      expect [
+        boss.delete("/writers/{segment}/limit"),
+        boss.put("/readers/{segment}", `{"starting_pace":700}`),
+        set_genres(member, segment, ["crime"]),
+        set_absence(member, segment, "2027-04-01", "2027-04-01"),
+        member.delete("/readers/{segment}/absences/2027-04-01"),
+        member.get("/readers/{segment}"),
+        boss.delete("/readers/{segment}"),
+      ].map(response => response.status()) == [204, 204, 204, 204, 204, 200, 204]
+    }
+  })
+}
