@@ -32,6 +32,7 @@
     last enrolled.
 16. While readers keep their pace, later samples in other genres can't keep my entry waiting for
     good.
+17. Staff can set the limit of anyone who joins.
 
 ## Other rules
 Time and pace
@@ -77,6 +78,8 @@ Allowances
 
 Writers
 - A limit belongs to an account, and nothing stops one person from opening several.
+- A member's name may look like an email address, and is then treated like any other. Joining gets
+  400 for one that couldn't be a segment of a path, such as `..` or one with a slash.
 - A sample that's withdrawn before it was answered, and before any of its pages were recorded, no
   longer counts toward its week's allowance or its `accepted`. Every other sample does, including
   any that was withdrawn under a build without this rule.

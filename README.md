@@ -60,6 +60,8 @@ genres that share his readers get only their own turns until there's enough.
   may be rated below what they could read in a whole one.
 - A starting pace that's too high needs correcting by staff, with `PUT /readers/:name`. The cap never
   goes below it, and it comes back whenever the reader has had too few busy days to go by.
+- A name never shows who owns an address. Anyone may join as `ann@example.com`, and nothing confirms
+  that it's theirs, so check whose account it is before you enroll it or raise its limit.
 
 ## What the dates can't foresee
 

@@ -6,17 +6,19 @@ import ./entry { Entry }
 import ./state { database, State, staff_role }
 import ./submission { Submission }
 
+// Here a name is only a name, even if it looks like an email address. Nobody confirms those, so
+// `by_name` would never find their members.
+fn id_named(name: Str) -> Text? { database.members().any_by_name(name)?.id }
+
 // The id of the member with this name.
-pub fn member_id(_: http.Staff<Text>, name: Str) -> Text {
-  error.found(database.members().by_name(name)).id
-}
+pub fn member_id(_: http.Staff<Text>, name: Str) -> Text { error.found(id_named(name)) }
 
 // The same, for a route that staff may use on anyone and others only on themselves.
 pub fn own_or_managed_id(by: MaybeStaff<Text>, name: Str) -> Text {
   claim if succeeds and by.staff is none { result == by.caller.id }
 
   if by.staff is some(staff) { return member_id(staff, name) }
-  if database.members().by_name(name)?.id != by.caller.id { fail error.forbidden() }
+  if id_named(name) != by.caller.id { fail error.forbidden() }
   by.caller.id
 }
 
