@@ -2164,3 +2164,23 @@ test "a name is either refused on joining, or reached by every route that takes 
     }
   })
 }
+
+test "a reader who follows the plan to the page keeps her pace, and every genre stays open" {
+  with_two_genres((boss, rae, _) => {
+    expect boss.put("/readers/rae", `{"starting_pace":246}`).status() == 204
+    ann = sign_up("ann")
+    path = accepted(ann)
+    expect answer(rae, path, "request_full").status() == 200
+    expect send_full(ann, path, 2_000).text_at("due_on") == "2027-04-26"
+
+    for _ in 0..8 {
+      (staff, reader) = (log_in("boss"), log_in("rae"))
+      for pages in [35, 35, 35, 35, 35, 35, 36] {
+        read_queue(reader, pages)
+        wait(day)
+        expect pace_of(reader) == 246 and remaining(staff).1 == 7
+        expect by_genre(staff, "/capacity", "pages_at_risk") == (0, 0)
+      }
+    }
+  })
+}
