@@ -60,3 +60,16 @@ test "the cap is the best Monday to Sunday, as far as it's in the 56 days before
   expect history.pace_on(monday + each(6 + 56, 7 + 56)) == 600
   expect history.pace_on(monday + 8 + 56) == 490
 }
+
+type Pace = Int where 0 <= it <= 14_000
+
+test "recording just what each day offers never changes a pace" (pace: Pace) {
+  reader = Capacity { genres: [], pace, absences: [], read_today: 0 }
+  first = monday + each(0..7)
+  var history = History { starting_pace: pace, days: [], last: first - 1 }
+  for day in first..first + 70 {
+    history.days.push(PastDay { pages: reader.pages_on(day), was_away: false, had_work: true })
+    history.last = day
+    expect history.pace_on(day + 1) == pace
+  }
+}
