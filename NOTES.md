@@ -40,6 +40,7 @@ Time and pace
   samples for each writer in 26 weeks. Changing it moves no date that was promised.
 - A reader's pace is their average over the 56 days before today, counting the days when they were
   present and pages in their genres waited all day. Other days' pages can raise it but not lower it.
+  It's rounded to the nearest page, with halves going up.
 - With fewer than 14 such days, the starting pace stands in for the missing ones. So it also comes
   back after a long idle spell or absence.
 - A pace is capped at the reader's best week, or their starting pace if that's higher. Their best

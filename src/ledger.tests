@@ -81,7 +81,8 @@ pub fn Ledger.pace(self, reader: Reader) -> Int {
 
 fn weekly(reader: Reader, pages: [Int]) -> Int {
   count = max(pages.size, 14)
-  (7 * pages.sum() + reader.starting_pace * (count - pages.size)) / count
+  total = 7 * pages.sum() + reader.starting_pace * (count - pages.size)
+  total / count + if 2 * (total % count) >= count { 1 } else { 0 }
 }
 
 // The pages that a reader has time for, from now through `last`.

@@ -11,14 +11,14 @@ const enough_days = 14
 // `had_work` means that pages in the reader's genres were waiting all day.
 pub data PastDay { pages: Size, was_away: Bool, had_work: Bool }
 
-// Pages in a week, rounded down.
+// Pages in a week, to the nearest page, with halves going up.
 //
 // A day on which the reader was away or ran out of work can raise their pace, but can't lower it.
 // Otherwise a quiet spell would lower the allowances, which would make it quieter still.
 pub fn estimate(starting_pace: Size, past: [PastDay]) -> Int {
   claim if past.all(day => day.was_away or not day.had_work) { result >= starting_pace }
   claim if past.size >= 14 and past.all(day => day.had_work and not day.was_away) {
-    result == 7 * past.sum(day => day.pages) / past.size
+    -past.size < 2 * (result * past.size - 7 * past.sum(day => day.pages)) <= past.size
   }
 
   busy = past.filter(day => day.is_busy())
@@ -31,7 +31,8 @@ fn PastDay.is_busy(self) -> Bool { @had_work and not @was_away }
 fn average(starting_pace: Size, counted: [PastDay]) -> Int {
   missing_days = max(enough_days - counted.size, 0)
   pages = counted.sum(day => Int(day.pages))
-  (7 * pages + starting_pace * missing_days) / (counted.size + missing_days)
+  (total, count) = (7 * pages + starting_pace * missing_days, counted.size + missing_days)
+  (2 * total + count) / (2 * count)
 }
 
 // A reader's recent days, in order, ending with the day `last`.

@@ -61,6 +61,11 @@ test "the cap is the best Monday to Sunday, as far as it's in the 56 days before
   expect history.pace_on(monday + 8 + 56) == 490
 }
 
+test "a pace is rounded to the nearest page, with halves going up" {
+  expect [1, 2, 3].map(extra => estimate(0, spell(27, 20) + spell(1, 20 + extra)))
+    == [140, 141, 141]
+}
+
 type Pace = Int where 0 <= it <= 14_000
 
 test "recording just what each day offers never changes a pace" (pace: Pace) {
