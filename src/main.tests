@@ -2184,3 +2184,24 @@ test "a reader who follows the plan to the page keeps her pace, and every genre 
     }
   })
 }
+
+fn enroll_again(boss: TestClient, name: Str, genres: [Text], pace: Int) {
+  expect boss.delete("/readers/{name}").status() == 204
+  form = json.object().put("starting_pace", pace).finish()
+  expect boss.put("/readers/{name}", form).status() == 204
+  expect set_genres(boss, name, genres).status() == 204
+}
+
+test "pages from before retiring use up that day, but count for nothing in the new pace" {
+  with_two_genres((boss, rae, _) => {
+    path = "/submissions/{enter_backlog(boss, "full", 2_000, "2027-04-26").text_at("id")}"
+    expect read(rae, path, 2_000).status() == 200
+    enroll_again(boss, "rae", ["crime"], 700)
+    expect submit(sign_up("ann")).text_at("expected_on") == "2027-03-02"
+
+    kill()
+    wait(day)
+    start([])
+    expect pace_of(rae) == 700 and crime_counts(boss) == [1, 6, 0]
+  })
+}
