@@ -25,6 +25,7 @@ pub data Reader {
   genres_this_morning: List<Int>,
   days_away: Set<Int> = Set(),
   shifts: List<Shift> = [Shift {}],  // One for each day so far, including today.
+  time_used_today: Int = 0,
 }
 
 pub data Ledger { today: Int = 0, weeks: Int, readers: List<Reader>, entries: List<Entry> = [] }
@@ -37,11 +38,23 @@ pub fn Ledger.end_day(edit self) {
     })
 
     reader.shifts.push(Shift {})
+    reader.time_used_today = 0
     reader.genres_this_morning = reader.genres
   }
 
   for edit entry in @entries { entry.left_today.clear() }
   @today += 1
+}
+
+// A reader is retired, enrolled again, and takes the same genres.
+pub fn Ledger.start_afresh(edit self, at: Size, starting_pace: Int) {
+  @readers[at] = Reader {
+    starting_pace,
+    genres: @readers[at].genres,
+    genres_this_morning: [],
+    shifts: List.filled(@today + 1, Shift {}),
+    time_used_today: @readers[at].time_used_today,
+  }
 }
 
 pub fn Ledger.waiting(self, genre: Int, due_by: Int = Int.max_value()) -> Int {
@@ -92,7 +105,7 @@ fn Ledger.time_until(self, reader: Reader, last: Int) -> Int {
   for day in @today..=last {
     if reader.days_away.has(day) { continue }
     share = pace * (day + 1) / 7 - pace * day / 7
-    total += if day == @today { max(share - reader.shifts[day].pages, 0) } else { share }
+    total += if day == @today { max(share - reader.time_used_today, 0) } else { share }
   }
 
   total

@@ -856,6 +856,7 @@ fn Trial.read(edit self, at: Size) {
     @ledger.entries[at].unread -= pages
     @ledger.entries[at].was_read = true
     @ledger.readers[reader].shifts[@ledger.today].pages += pages
+    @ledger.readers[reader].time_used_today += pages
   }
 }
 
@@ -893,6 +894,13 @@ fn Trial.change_reader(edit self) {
   away = @ledger.today - 5 + @rng.below(20)
   expect set_absence(client, client.name, date(away), date(away + 2)).status() == 204
   @ledger.readers[at].days_away.extend([away, away + 1, away + 2])
+}
+
+fn Trial.enroll_again(edit self) {
+  (at, pace) = (@rng.below(2), 100 + @rng.below(700))
+  genres = @ledger.readers[at].genres.map(genre => genre_names[genre])
+  enroll_again(@boss, @readers[at].name, genres, pace)
+  @ledger.start_afresh(at, pace)
 }
 
 fn Trial.pass_days(edit self) {
@@ -948,13 +956,15 @@ test "over some months, the server agrees with a plain ledger" (seed: u64) {
       writers,
     }
 
+    has_retirements = trial.rng.below(2) == 0  // In the other trials, histories outgrow 56 days.
     for _ in 0..120 {
-      match trial.rng.below(24) {
+      match trial.rng.below(25) {
         0..=4 => trial.send_sample()
         5 => trial.enter_backlog()
         6..=15 => trial.move_on()
         16 => trial.change_reader()
         17..=20 => trial.change_genre()
+        21 if has_retirements => trial.enroll_again()
         else => trial.pass_days()
       }
 
