@@ -2215,3 +2215,21 @@ test "pages from before retiring use up that day, but count for nothing in the n
     expect pace_of(rae) == 700 and crime_counts(boss) == [1, 6, 0]
   })
 }
+
+test "a reader's first day after being enrolled again counts as a new reader's does" {
+  with_two_genres((boss, rae, _) => {
+    for _ in 0..2 {
+      expect enter_backlog(boss, "full", 2_000, "2027-04-26").status() == 201
+    }
+
+    wait(day)
+    read_queue(rae, 1_000)
+    expect set_genres(rae, "rae", ["poetry"]).status() == 204
+    enroll_again(boss, "rae", ["crime"], 700)
+
+    (pages, pace) = each((0, 700), (800, 800))
+    read_queue(rae, pages)
+    wait(day)
+    expect pace_of(rae) == pace
+  })
+}

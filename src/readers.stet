@@ -32,7 +32,15 @@ fn enroll(caller: Staff<Text>, request: Request, name: Str, form: Enrollment) ->
   database.write(request, caller, (state, tx) => {
     if not state.readers.update(id, reader => { reader.starting_pace = form.starting_pace }) {
       joined = days.containing(tx.now)
-      state.readers.insert(id, Reader { name, joined, starting_pace: form.starting_pace })
+      state.readers.insert(id, Reader {
+        name,
+        joined,
+        starting_pace: form.starting_pace,
+        pages_before_joining: state.pages_read_on(id, joined),
+      })
+
+      // If they were retired today, the genres that they began it with went too.
+      state.former_genres.remove((id, joined))
     }
 
     http.empty(204)

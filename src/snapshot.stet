@@ -168,8 +168,9 @@ pub fn lineup(state: State, seen: Outlook) -> Lineup {
 fn history_of(state: State, id: Str, reader: Reader, busy: BusyDays, today: Day) -> History {
   var past = List<PastDay>()
   for day in max(reader.joined, today - pace.window_days)..=today {
+    left_out = if day == reader.joined { reader.pages_before_joining } else { 0 }
     past.push(PastDay {
-      pages: state.pages_read_on(id, day),
+      pages: state.pages_read_on(id, day) - left_out,
       was_away: reader.absences.any(absence => absence.covers(day)),
       had_work: busy.has(state.genres_on(id, reader, day), day),
     })

@@ -26,6 +26,9 @@ pub data Reader {
   starting_pace: StartingPace,  // Pages in a week, until their real pace is known.
   genres: List<Text> = [],
   absences: List<Absence> = [],
+
+  // What they had already recorded on the day that they joined, before being retired.
+  pages_before_joining: Size = 0,
 }
 
 pub data SubmissionIndexes {
