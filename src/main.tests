@@ -2233,3 +2233,26 @@ test "a reader's first day after being enrolled again counts as a new reader's d
     expect pace_of(rae) == pace
   })
 }
+
+// Sends a title as a sample, as an entry and as part of the backlog.
+fn send_title(boss: TestClient, writer: TestClient, title: Str) -> List<Reply> {
+  form = json.object().put("genre", "crime").put("title", title).put("kind", "full")
+  [
+    submit(writer, title: title),
+    join_list(writer, title: title),
+    boss.post("/backlog", form.put("pages", 50).put("due_on", "2027-04-26").finish()),
+  ]
+}
+
+test "a title of only white space is refused, and any other is kept as it was sent" {
+  with_two_genres((boss, _, _) => {
+    ann = sign_up("ann")
+    for title in ["", "   ", "\t\n", "\u{a0}\u{3000}"] {
+      for reply in send_title(boss, ann, title) { expect outcome(reply) == "400 bad_request" }
+    }
+
+    wait(moment)
+    expect ann.get("/writers/ann/limit").int_at("used") == 0
+    for reply in send_title(boss, ann, " A ") { expect reply.text_at("title") == " A " }
+  })
+}
