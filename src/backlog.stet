@@ -9,13 +9,13 @@ import ./access
 import ./admission { Kind }
 import ./days
 import ./state { database }
-import ./submission { Manuscript, Stage, Submission, Title }
+import ./submission { Manuscript, NewTitle, Stage, Submission }
 import ./terms { GenreName, Pages, max_weeks }
 import ./views
 
 pub fn add_routes(edit router: http.Router<Text>) { router.write("POST /backlog", enter) }
 
-data Entry is Json { genre: GenreName, title: Title, kind: Kind, pages: Pages, due_on: Date }
+data Entry is Json { genre: GenreName, title: NewTitle, kind: Kind, pages: Pages, due_on: Date }
 
 fn enter(caller: Staff<Text>, request: Request, entry: Entry) -> Response {
   Entry { genre, title, kind, pages, due_on } = entry

@@ -4,6 +4,9 @@ import ./terms { Genre, Pages }
 
 pub type Title = Text where 1 <= it.size <= 400
 
+// What a request may send. A title that's already stored may be blank.
+pub type NewTitle = Title where not it.is_blank(), "can't be blank"
+
 pub table Stage  | is_open: Bool | has_manuscript: Bool {
   sample         | true          | true
   full_requested | true          | false

@@ -122,3 +122,12 @@ test "a list isn't served past the limit on open submissions" {
   direct = Sample { ..sample, writer: "cat", genre: "essays" }
   expect intake.sample_reopening(state, direct, monday) == monday + 2
 }
+
+test "a stored entry whose title is blank is accepted with that title" {
+  var state = State {}
+  state.genres.put("crime", usual_terms)
+  rae = Reader { name: "rae", joined: monday, starting_pace: 700, genres: ["crime"] }
+  state.readers.put("rae", rae)
+  state.waitlist.insert("1", waiting("ann", "crime", 50, title: "   "))
+  expect served(state).submissions.all().values().map(sample => sample.title) == ["   "]
+}

@@ -8,7 +8,7 @@ import ./access { Viewer }
 import ./days { Day }
 import ./intake { Refusal, Sample }
 import ./state { database, State }
-import ./submission { Submission, Title }
+import ./submission { NewTitle, Submission }
 import ./terms { GenreName, Pages, SampleLimit }
 import ./views { SubmissionPage, SubmissionView, WantedPage }
 
@@ -28,7 +28,7 @@ pub fn add_routes(edit router: http.Router<Text>) {
   router.write("DELETE /writers/:name/limit", reset_limit)
 }
 
-pub data SampleForm { genre: GenreName, title: Title, pages: Pages }
+pub data SampleForm { genre: GenreName, title: NewTitle, pages: Pages }
 pub SampleForm is Json
 
 pub fn SampleForm.sent_by(self, writer: Str) -> Sample {
