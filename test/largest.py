@@ -264,6 +264,19 @@ def check_full_lists(boss, ann):
     assert len(counts) > 2, "requests waited for the whole list"
 
 
+def check_contested_lists(boss, ann):
+    """Every list is long, and samples are so large that room has to build up for them."""
+    terms = {"sample_pages": 2_000, "full_pages": 2_000, "full_percent": 2}
+    call_all((boss, "PUT", f"/genres/{genre}", terms, 204) for genre in GENRES)
+    genres = timed(ann, "GET", "/allowances", None, 200)["genres"]
+    assert all(genre["remaining"] == 0 for genre in genres)
+
+    first = call(boss, "GET", "/waitlist", None, 200)["entries"]
+    entry_id = next(each["id"] for each in first if each["genre"] != GENRES[-1])
+    assert timed(boss, "GET", f"/waitlist/{entry_id}", None, 200)["turn_on"]
+    assert timed(ann, "POST", "/submissions", sample(GENRES[-1]), 409)["reopens_on"] is None
+
+
 server = start()
 try:
     boss, ann = log_in("/login", "boss"), log_in("/join", "ann")
@@ -279,6 +292,7 @@ try:
     check_drawn_shapes(boss, ann)
     check_overfull_shapes(boss, ann)
     check_full_lists(boss, ann)
+    check_contested_lists(boss, ann)
 
     server.terminate()
     assert server.wait(30) == 0, "the server didn't stop cleanly"
