@@ -78,13 +78,37 @@ pub fn State.first_in_line(self, genre: Str, today: Day) -> Text? {
   none
 }
 
-// The day on which that entry joined.
-pub fn State.in_line_since(self, genre: Str, today: Day) -> Day? {
-  claim (result is not none) == any id: Text {
-    @waitlist.row(id) is some(entry) and entry.genre == genre and @is_in_line(entry, today)
+// By genre, the day on which that entry joined. Every outlook needs these, so a writer who is at
+// their limit has their samples counted only once, however many lists they're on.
+pub fn State.in_line_since(self, today: Day) -> Map<Text, Day> {
+  claim every genre, _ in result { @has_line(genre, today) }
+
+  var since = Map<Text, Day>(), at_limit = Set<Text>()
+  for name in @genres.all().keys() {
+    invariant every genre, _ in since { @has_line(genre, today) }
+
+    for id in @waitlist.all_with_key(it => it.waiting_by_genre, name).keys() {
+      invariant every genre, _ in since { @has_line(genre, today) }
+
+      entry = @waitlist.get(id) else panic("it was just listed")
+      if at_limit.has(entry.writer) { continue }
+
+      hold = @hold(entry, today) else {
+        since[entry.genre] = entry.joined
+        break
+      }
+
+      if hold is :writer_limit { at_limit.add(entry.writer) }
+    }
   }
 
-  @waitlist.get(try @first_in_line(genre, today))?.joined
+  since
+}
+
+spec fn State.has_line(self, genre: Str, today: Day) -> Bool {
+  any id: Text {
+    @waitlist.row(id) is some(entry) and entry.genre == genre and @is_in_line(entry, today)
+  }
 }
 
 // Whether a writer's sample that's moved would get into its genre ahead of an entry that came

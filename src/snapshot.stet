@@ -88,10 +88,11 @@ fn workload(state: State, edit busy: BusyDays, today: Day) -> (List<GenreLoad>, 
   }
 
   names = state.genres.all().keys()
+  in_line_since = state.in_line_since(today)
   var loads = state.genres.all().to_list().map(((name, terms)) => GenreLoad {
     terms,
     accepted_this_week: state.accepted_in_week(name, today),
-    in_line_since: state.in_line_since(name, today),
+    in_line_since: in_line_since.get(name),
     last_accepted: state.last_accepted(name),
   })
 

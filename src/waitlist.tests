@@ -131,3 +131,9 @@ test "a stored entry whose title is blank is accepted with that title" {
   state.waitlist.insert("1", waiting("ann", "crime", 50, title: "   "))
   expect served(state).submissions.all().values().map(sample => sample.title) == ["   "]
 }
+
+test "an outlook knows of a genre's list exactly when someone is first in line there" (seed: u64) {
+  state = agency_with_lists(seed)
+  expect snapshot.outlook(state, monday).genres.map(load => load.in_line_since is none)
+    == genre_names.map(name => state.first_in_line(name, monday) is none)
+}
