@@ -1,9 +1,12 @@
 # Notes
 
 ## Open questions
-- Should staff be able to move a writer's sample into a genre that has no place or no time for it,
-  or ahead of that genre's waiting list? The ticket doesn't say, and it would break rules 1, 2, 4, 5
-  or 10. For now those rules are kept, and such a move gets 409 `no_room` (see Moving a sample).
+- Should other genres keep their weekly share even while a genre is overdue? For now rule 16 comes
+  first, so they wait until its room has built up. If two linked genres have long lists of samples
+  that each take a month's reading, a third genre's writers get in only by joining its list.
+- Should a pace allow for which weekdays its reader was away? Rounding keeps it steady for a reader
+  who follows the plan every day. But at 246, one who's away on a Sunday, her day of 36 pages, can
+  still drop to 245, and a queue with no time to spare then closes every genre.
 
 ## Rules that must always hold
 1. My submission is accepted only if it, and everything else that's waiting, can be read on time by
@@ -41,6 +44,7 @@ Time and pace
 - A reader's pace is their average over the 56 days before today, counting the days when they were
   present and pages in their genres waited all day. Other days' pages can raise it but not lower it.
   It's rounded to the nearest page, with halves going up.
+- A day counts toward a pace by the genres that its reader had when it began.
 - With fewer than 14 such days, the starting pace stands in for the missing ones. So it also comes
   back after a long idle spell or absence.
 - A pace is capped at the reader's best week, or their starting pace if that's higher. Their best
@@ -114,7 +118,7 @@ The waiting list
   `list_full`. A `writer_limit` refusal has the date that a direct sample would get. A refused
   submission never joins by itself, and joining again after leaving starts at the back.
 - A writer may join while 10,000 submissions are open. The entry waits until one closes.
-- A waiting entry has no promise, keeps no room, and counts toward no limit, allowance or pace.
+- A waiting entry has no promise and no kept room, and counts toward no limit, `accepted` or pace.
 - The oldest entry, over all genres, whose sample would be accepted is accepted, until there's none.
   That starts within seconds of a change, a new day or a restart. Nothing is backdated.
 - An entry is held as the first of `is_reader`, `too_long` and `writer_limit` that would refuse its
@@ -126,8 +130,8 @@ The waiting list
   genre that has had the fewest this week. If a genre has an entry that isn't held and no place for
   it yet, and its turn fits in the week's reading but not in the queue, it keeps that part of the
   week and as much of the room as there is. Later turns get only what fits beside that.
-- That isn't done if there would still be no room with only the requested full manuscripts' kept,
-  no pages waiting and all of today's time free.
+- Nothing is set aside if the sample still wouldn't fit with no pages waiting, all of today's time
+  free, and room kept only for the full manuscripts that have been requested.
 - The week's first turn goes to a genre that's overdue: its first such entry has waited, with no
   sample accepted there, for as many whole weeks as there are linked genres. If several are, the one
   that has waited longest goes first (rule 16).
@@ -155,8 +159,8 @@ Moving a sample
 - Recorded pages stay their reader's, and a move changes no earlier day of anyone's pace. On the day
   of a move, the sample has waited all day only for readers who cover every genre that it was in.
 - Unread pages can't be moved into a genre that their own writer reads (409 `own_pages`, rule 1).
-- A writer's sample gets 409 `no_room`, with no estimate, in three cases. The earlier backlog never
-  does, just as when it's entered.
+- A writer's sample gets 409 `no_room`, with no estimate, in three cases, and staff may not override
+  it. The earlier backlog never does, just as when it's entered.
   - The new genre has a waiting entry that isn't held, and that joined before the sample was sent,
     or before the sample's own entry joined (rule 10).
   - It was received this week, and with it left out, the new genre has no place remaining (rule 4).
@@ -170,5 +174,7 @@ Sizes
 - A genre takes at most 500 samples a week. A manuscript has at most 2,000 pages, a title 400 bytes,
   and a promise 26 weeks. A writer's limit is at most 100, in up to 52 weeks, and a starting pace at
   most 14,000.
+- A new title that's all white space, including Unicode's wide and zero-width spaces, gets 400 as an
+  empty one does. Any other is kept exactly as it was sent, and so is one that's already stored.
 - A genre's name has up to 40 lower-case letters, digits and hyphens. It can be removed only when it
   has no readers, no open submissions and no waiting entries.

@@ -180,7 +180,10 @@ Readers choose their own genres, so rule 7 doesn't keep a submission from a read
   writer's count and a week's count have every stored sample that they should, and no other.
 - A plan gives a reader nothing on a day that they're away, and no more than the day's share of
   their pace. That it leaves out the time they've already used today is partly proved, and otherwise
-  tested. The pace itself is mostly only tested.
+  tested.
+- No pace, today's or a foreseen one, is above both the starting pace and the best week of the 56
+  days before, in the history that it's worked out from (rule 15). Gathering that history, which
+  leaves out pages from before retiring, is only tested, as is most of the rest of the pace.
 - A refusal changes no stored data, so it can't use a writer's limit (rule 3).
 - A move that's refused, or that names the sample's own genre, changes nothing. No move changes an
   entry, or the pages that a reader has recorded.
@@ -189,6 +192,7 @@ Readers choose their own genres, so rule 7 doesn't keep a submission from a read
 - A manuscript that's sent is refused for lack of room only if the search for room finds none, or
   it's a sample that would jump a list. That the search misses no room is only tested.
 - A waiting entry is held exactly when its writer is a reader or at their limit, or it's too long.
+- The search for entries to set room aside for never finds one that's held.
 - Looking up a submission gives the same row or refusal whether or not one that the caller may not
   see exists.
 
@@ -200,7 +204,10 @@ Readers choose their own genres, so rule 7 doesn't keep a submission from a read
 - What a move does to paces, and whether a moved sample fits, even while the agency is behind. Both
   are compared with that ledger. Only examples show the order of a move's refusals, and that the
   others refuse no more than they should.
-- The sizes and fairness of the allowances.
+- That recording just what each day offers never changes the pace of a reader who is never away.
+- The sizes and fairness of the allowances, and when room is set aside for an entry.
+- That other genres can't keep an entry waiting (rule 16). That's tried in drawn agencies with three
+  genres, shared readers and samples of any size, whose other writers take every place that they can.
 - The expected date, which is compared with the day on which following the plan finishes the pages.
 - The reopening estimate, which is compared with what then happens to the stored queue. Where each
   genre has one reader, that includes late pages and kept room. With shared readers it's for an
@@ -210,12 +217,13 @@ Readers choose their own genres, so rule 7 doesn't keep a submission from a read
   That's compared with trying every entry's sample in turn.
 - The refusals for joining, the limit of 200, the positions, and which word a hold shows.
 - The dates where entries are waiting. They're compared with what then happens where each genre has
-  one reader and only requests keep room. With shared readers and samples' kept room, only today's
-  turns are.
+  one reader and only requests keep room, and where all readers cover every genre and no room is
+  kept. With shared readers and samples' kept room, only today's turns and two examples are.
 - That no other reply tells another writer or a reader an entry's title or its writer.
 - That no other reply, count or cursor tells another writer a submission's title, its writer, or
   whether it had an offer or was declined. Timing isn't tested.
 - Who may enroll a reader, and see or edit a reader's record, a writer's limit or the agency's terms.
+- That every route reaches any name that can join (rule 17), and that a blank title is refused.
 - That readers who keep their pace and follow the plan are never late, over six simulated weeks.
 - Simultaneous requests, crashes and disk faults, and the built server at its largest size, under
   drawn promises, paces and genres, some of them overfull. There an acceptance usually took under

@@ -1,4 +1,4 @@
-// An entry on a genre's waiting list. Unlike a submission, it has no promise and takes no room.
+// An entry on a genre's waiting list. Unlike a submission, it has no promise and is in no plan.
 import ./days { Day }
 import ./submission { Title }
 import ./terms { GenreName, Pages }
