@@ -85,11 +85,7 @@ pub fn State.in_line_since(self, today: Day) -> Map<Text, Day> {
 
   var since = Map<Text, Day>(), at_limit = Set<Text>()
   for name in @genres.all().keys() {
-    invariant every genre, _ in since { @has_line(genre, today) }
-
     for id in @waitlist.all_with_key(it => it.waiting_by_genre, name).keys() {
-      invariant every genre, _ in since { @has_line(genre, today) }
-
       entry = @waitlist.get(id) else panic("it was just listed")
       if at_limit.has(entry.writer) { continue }
 

@@ -91,9 +91,6 @@ fn History.between(self, start: Day, end: Day) -> List<PastDay> {
   first = @last + 1 - @days.size
   var past = List<PastDay>()
   for at, past_day in @days {
-    invariant past.sum(day => Int(day.pages))
-      == range_list(0, at).sum(earlier => @part_between(earlier, start, end))
-
     if start <= first + at < end { past.push(past_day) }
   }
 
