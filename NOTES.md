@@ -56,8 +56,8 @@ Time and pace
   they enroll.
 - Readers may share a manuscript, since it's pages that are assigned.
 - Retiring a reader drops their genres and absences. If they're enrolled again, their pace starts
-  afresh. Pages and genres from earlier that day count for nothing in the new pace or its cap, though
-  the pages still use up that day's time.
+  afresh. Pages and genres from earlier that day count for nothing in the new pace or its cap,
+  though the pages still use up that day's time.
 - An absence may be recorded afterward. Absences, genre changes and retirements are never refused
   for putting pages at risk.
 

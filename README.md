@@ -58,8 +58,8 @@ genres that share his readers get only their own turns until there's enough.
 - A reader's pace is capped at their best week of the last 56 days, or their starting pace if that's
   higher. The cap makes no allowance for absences, so a reader who was away for part of every week
   may be rated below what they could read in a whole one.
-- A starting pace that's too high needs correcting by staff, with `PUT /readers/:name`. The cap never
-  goes below it, and it comes back whenever the reader has had too few busy days to go by.
+- A starting pace that's too high needs correcting by staff, with `PUT /readers/:name`. The cap
+  never goes below it, and it comes back whenever the reader has had too few busy days to go by.
 - A name never shows who owns an address. Anyone may join as `ann@example.com`, and nothing confirms
   that it's theirs, so check whose account it is before you enroll it or raise its limit.
 
@@ -207,7 +207,8 @@ Readers choose their own genres, so rule 7 doesn't keep a submission from a read
 - That recording just what each day offers never changes the pace of a reader who is never away.
 - The sizes and fairness of the allowances, and when room is set aside for an entry.
 - That other genres can't keep an entry waiting (rule 16). That's tried in drawn agencies with three
-  genres, shared readers and samples of any size, whose other writers take every place that they can.
+  genres, shared readers and samples of any size, whose other writers take every place that they
+  can.
 - The expected date, which is compared with the day on which following the plan finishes the pages.
 - The reopening estimate, which is compared with what then happens to the stored queue. Where each
   genre has one reader, that includes late pages and kept room. With shared readers it's for an
