@@ -1,41 +1,31 @@
 # Notes
 
-## Open questions
-- Should other genres keep their weekly share even while a genre is overdue? For now rule 16 comes
-  first, so they wait until its room has built up. If two linked genres have long lists of samples
-  that each take a month's reading, a third genre's writers get in only by joining its list.
-- Should a pace allow for which weekdays its reader was away? Rounding keeps it steady for a reader
-  who follows the plan every day. But at 246, one who's away on a Sunday, her day of 36 pages, can
-  still drop to 245, and a queue with no time to spare then closes every genre.
-
 ## Rules that must always hold
 1. My submission is accepted only if it, and everything else that's waiting, can be read on time by
    readers of the right genre, at their estimated pace.
 2. No page of a reader's time is promised twice, however many genres they cover, and none is
    promised while they're away.
-3. Being turned away for lack of room never uses up any of my own limit.
-4. No writer gets in more samples than their own limit, or than the genre's allowance for the week.
+3. I never get in more samples than my own limit, and only a sample's acceptance uses any of it.
+   Being turned away for lack of room, waiting on a list and leaving it never do. Withdrawing gives
+   none of it back, and a move neither uses nor gives back any.
+4. No sample gets in beyond its genre's allowance for the week. Withdrawing never frees more than
+   that sample's own place in the week's count.
 5. A new sample never lessens the room that can be kept for full manuscripts.
 6. The date that I was promised never moves, and my accepted submission is never lost, shortened or
-   retitled. Its expected date stays as it was given.
+   retitled. Its expected date stays as it was given. Moving my sample changes only its genre, so
+   its id, writer, title, pages, pages read and three dates stay as they were.
 7. No other writer can see or change my submission.
 8. If no pages and no entries are waiting, and nobody does anything, my refused sample is accepted
    on its reopening date, and on none of the earlier days that an estimate tries.
-9. Withdrawing never gives me back any of my own limit, and never frees more than that sample's own
-   place in the week's count.
-10. Nobody who came after me, by the list or directly, gets a sample into my genre while my entry is
-    waiting and isn't held.
-11. My entry becomes at most one sample, exactly as I sent it, and never after it has left, even
+9. Nobody who came after me, by the list or directly, gets a sample into my genre while my entry is
+   waiting and isn't held.
+10. My entry becomes at most one sample, exactly as I sent it, and never after it has left, even
     across crashes. Every rule for accepting a sample holds for it.
-12. Waiting or leaving never uses any of my own limit.
-13. Moving my sample changes only its genre. Its id, writer, title, pages, pages read and three
-    dates stay as they were.
-14. A move never uses or gives back any of my own limit.
-15. My pace is never above both my starting pace and my best week of the last 56 days, since I was
-    last enrolled.
-16. While readers keep their pace, later samples in other genres can't keep my entry waiting for
+11. While readers keep their pace, later samples in other genres can't keep my entry waiting for
     good.
-17. Staff can set the limit of anyone who joins.
+12. My pace is never above both my starting pace and my best week of the last 56 days, since I was
+    last enrolled.
+13. Staff can set the limit of anyone who joins.
 
 ## Other rules
 Time and pace
@@ -134,7 +124,7 @@ The waiting list
   free, and room kept only for the full manuscripts that have been requested.
 - The week's first turn goes to a genre that's overdue: its first such entry has waited, with no
   sample accepted there, for as many whole weeks as there are linked genres. If several are, the one
-  that has waited longest goes first (rule 16).
+  that has waited longest goes first (rule 11).
 - The time is held back only from places. So it shows in allowances, refusals and estimates, and in
   a move that needs a place. Other moves, full manuscripts and the earlier backlog may take it.
 - An accepted entry stays accepted, and shows the genre that was sent, whatever becomes of its
@@ -162,7 +152,7 @@ Moving a sample
 - A writer's sample gets 409 `no_room`, with no estimate, in three cases, and staff may not override
   it. The earlier backlog never does, just as when it's entered.
   - The new genre has a waiting entry that isn't held, and that joined before the sample was sent,
-    or before the sample's own entry joined (rule 10).
+    or before the sample's own entry joined (rule 9).
   - It was received this week, and with it left out, the new genre has no place remaining (rule 4).
   - Its unread pages and its kept room don't fit in the new genre without taking time from other
     waiting pages or kept room (rules 1, 2 and 5). Pages that are already late needn't fit.

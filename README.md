@@ -3,8 +3,7 @@
 An HTTP service that sets how many submissions a literary agency accepts in each genre, from its
 readers' real pace and the pages already waiting. A writer gets either acceptance with an expected
 date, or an estimate of when to try again. Or they can join a genre's waiting list, and be accepted
-in turn. Staff can move a sample that was sent to the wrong genre. NOTES.md has the detailed rules
-and the open questions.
+in turn. Staff can move a sample that was sent to the wrong genre. NOTES.md has the detailed rules.
 
 ## Running it
 
@@ -60,6 +59,12 @@ genres that share his readers get only their own turns until there's enough.
   may be rated below what they could read in a whole one.
 - A starting pace that's too high needs correcting by staff, with `PUT /readers/:name`. The cap
   never goes below it, and it comes back whenever the reader has had too few busy days to go by.
+- A pace makes no allowance for which weekdays its reader was away. At 246, one who's away on a
+  Sunday, her day of 36 pages, can drop to 245, and a queue with no time to spare then closes every
+  genre.
+- An overdue genre goes first, even if the genres that share its readers lose their week's share
+  while its room builds up. If two such genres have long lists of samples that each take a month's
+  reading, a third genre's writers get in only by joining its list.
 - A name never shows who owns an address. Anyone may join as `ann@example.com`, and nothing confirms
   that it's theirs, so check whose account it is before you enroll it or raise its limit.
 
@@ -144,24 +149,24 @@ removing a genre that's in use.
 **Proved for every route, and for the task that serves the lists:**
 - No new sample takes a writer over their limit, or a genre over the allowance that it had left. A
   writer's sample from this week is moved only to a genre that has a place, with that sample left
-  out (rule 4). How it's left out, and how large an allowance should be, are only tested.
+  out (rules 3 and 4). How it's left out, and how large an allowance should be, are only tested.
 - A sample leaves its week's count exactly when it's withdrawn unread and unanswered, and takes no
   other with it. If it's moved, it counts for the same week, in its new genre alone. No change to a
-  sample alters its writer's count (rules 9 and 14).
+  sample alters its writer's count (rules 3 and 4).
 - A writer's submission starts as a sample, dated today and no longer than its genre allows. Every
   accepted manuscript starts unread, is due in the policy's weeks, and is expected no later.
 - No submission is removed, and its writer and title never change. Nor do a manuscript's length and
   dates, until the requested full manuscript takes its place with its own (rule 6).
 - Only staff change a submission's genre, and only at the `sample` stage. The new genre exists, and
   allows the length of a writer's sample. Its writer, title, pages, pages read and dates stay as
-  they were (rule 13).
+  they were (rule 6).
 - Only its writer sends a submission, directly or by their entry, or withdraws it. Staff do so for
   the earlier backlog. Any other change is made by staff or a reader of its genre, and never by its
   writer (rule 7).
 - While an entry is waiting and isn't held, the only writer's sample that can enter its genre is its
-  own, an older entry's, or one that was sent before it joined and is moved there (rule 10).
+  own, an older entry's, or one that was sent before it joined and is moved there (rule 9).
 - An entry is never removed or altered, and stops waiting at most once. If it's accepted, the same
-  change adds one sample, with its writer, genre, title and pages (rule 11).
+  change adds one sample, with its writer, genre, title and pages (rule 10).
 - Only its writer adds an entry, and only they or staff make it leave.
 - Nobody comes to read a genre in which their own pages are waiting, so a plan never counts on a
   writer to read their own (rule 1). In data from a build without this rule, such a case lasts until
@@ -182,12 +187,12 @@ Readers choose their own genres, so rule 7 doesn't keep a submission from a read
   their pace. That it leaves out the time they've already used today is partly proved, and otherwise
   tested.
 - No pace, today's or a foreseen one, is above both the starting pace and the best week of the 56
-  days before, in the history that it's worked out from (rule 15). Gathering that history, which
+  days before, in the history that it's worked out from (rule 12). Gathering that history, which
   leaves out pages from before retiring, is only tested, as is most of the rest of the pace.
 - A refusal changes no stored data, so it can't use a writer's limit (rule 3).
 - A move that's refused, or that names the sample's own genre, changes nothing. No move changes an
   entry, or the pages that a reader has recorded.
-- Joining and leaving change nothing but the list, so they can't use a writer's limit (rule 12).
+- Joining and leaving change nothing but the list, so they can't use a writer's limit (rule 3).
 - A sample that's otherwise allowed is refused for its writer's limit exactly when that's used up.
 - A manuscript that's sent is refused for lack of room only if the search for room finds none, or
   it's a sample that would jump a list. That the search misses no room is only tested.
@@ -206,7 +211,7 @@ Readers choose their own genres, so rule 7 doesn't keep a submission from a read
   others refuse no more than they should.
 - That recording just what each day offers never changes the pace of a reader who is never away.
 - The sizes and fairness of the allowances, and when room is set aside for an entry.
-- That other genres can't keep an entry waiting (rule 16). That's tried in drawn agencies with three
+- That other genres can't keep an entry waiting (rule 11). That's tried in drawn agencies with three
   genres, shared readers and samples of any size, whose other writers take every place that they
   can.
 - The expected date, which is compared with the day on which following the plan finishes the pages.
@@ -224,7 +229,7 @@ Readers choose their own genres, so rule 7 doesn't keep a submission from a read
 - That no other reply, count or cursor tells another writer a submission's title, its writer, or
   whether it had an offer or was declined. Timing isn't tested.
 - Who may enroll a reader, and see or edit a reader's record, a writer's limit or the agency's terms.
-- That every route reaches any name that can join (rule 17), and that a blank title is refused.
+- That every route reaches any name that can join (rule 13), and that a blank title is refused.
 - That readers who keep their pace and follow the plan are never late, over six simulated weeks.
 - Simultaneous requests, crashes and disk faults, and the built server at its largest size, under
   drawn promises, paces and genres, some of them overfull. There an acceptance usually took under
