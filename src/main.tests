@@ -12,31 +12,17 @@ import server/scenarios {
 import server/two_worlds
 import ./fixtures
 import ./ledger { Entry, Ledger }
+import ./scenes/agencies {
+  line_up, with_agency, with_full_week, with_server, with_starting_policy, with_two_genres,
+}
+import ./scenes/requests {
+  accepted, add_genre, add_reader, answer, by_genre, crime_counts, enroll_again, enter_backlog,
+  join_list, joined, leave, listed, log_in, moment, move, outcome, pace_of, places_left, read,
+  read_queue, refusal, remaining, send_full, set_absence, set_genres, set_limit, set_policy,
+  set_terms, shown, shown_of_samples, sign_up, submit, withdraw,
+}
 
 with scenarios
-
-fn with_server(scene: fn()) {
-  scenarios.run(main, settings: ["ADMIN_NAME=boss", "ADMIN_PASSWORD=boss password"], scene)
-}
-
-fn sign_up(name: Str) -> TestClient {
-  as_user(name).with_login(anonymous().post("/join", "name={name}&password={name}+password", :form))
-}
-
-fn log_in(name: Str) -> TestClient {
-  as_user(name)
-    .with_login(anonymous().post("/login", "name={name}&password={name}+password", :form))
-}
-
-// A sample in this genre takes 100 pages of room: its own 50, and a tenth of a full manuscript.
-fn add_genre(boss: TestClient, name: Str) -> Reply {
-  boss.put("/genres/{name}", `{"sample_pages":50,"full_pages":500,"full_percent":10}`)
-}
-
-fn set_policy(boss: TestClient, weeks: Int, writer_limit: Int = 100) -> Reply {
-  form = json.object().put("response_weeks", weeks).put("writer_limit", writer_limit)
-  boss.put("/policy", form.put("limit_weeks", 4).finish())
-}
 
 test "staff set the policy, and anyone reads it" {
   with_server(() => {
@@ -70,31 +56,6 @@ test "there are at most 30 genres" {
     for number in 0..30 { expect add_genre(boss, "genre-{number}").status() == 204 }
     expect add_genre(boss, "one-more").status() == 409
     expect add_genre(boss, "genre-0").status() == 204
-  })
-}
-
-fn set_genres(client: TestClient, name: Str, genres: [Text]) -> Reply {
-  client.put("/readers/{name}/genres", json.object().put("genres", genres).finish())
-}
-
-fn add_reader(boss: TestClient, name: Str, genres: [Text], pace: Int) -> TestClient {
-  reader = sign_up(name)
-  expect boss.put("/readers/{name}", `{"starting_pace":` + "{pace}}").status() == 204
-  expect set_genres(reader, name, genres).status() == 204
-  reader
-}
-
-fn set_absence(client: TestClient, name: Str, first: Str, last: Str) -> Reply {
-  client.put("/readers/{name}/absences/{first}", json.object().put("last", last).finish())
-}
-
-// The agency answers in two weeks, and Rae reads 700 pages of crime a week, which is 7 samples.
-fn with_agency(scene: fn(TestClient, TestClient)) {
-  with_server(() => {
-    boss = log_in("boss")
-    expect set_policy(boss, weeks: 2).status() == 204
-    for genre in ["crime", "poetry"] { expect add_genre(boss, genre).status() == 204 }
-    scene(boss, add_reader(boss, "rae", ["crime"], 700))
   })
 }
 
@@ -147,12 +108,6 @@ test "a reader has at most 50 absences, not counting old ones" {
   })
 }
 
-// The samples that crime and poetry can still take this week.
-fn remaining(client: TestClient) -> (Int, Int) {
-  reply = client.get("/allowances")
-  (reply.int_at("genres.0.remaining"), reply.int_at("genres.1.remaining"))
-}
-
 test "allowances follow the readers' genres and absences" {
   with_agency((boss, rae) => {
     expect remaining(boss) == (7, 0)
@@ -163,23 +118,6 @@ test "allowances follow the readers' genres and absences" {
     expect set_absence(rae, "rae", "2027-03-01", "2027-03-31").status() == 204
     expect remaining(boss) == (2, 1)
   })
-}
-
-fn submit(
-  writer: TestClient,
-  genre: Str = "crime",
-  pages: Int = 50,
-  title: Str = "The Long Wait",
-) -> Reply {
-  form = json.object().put("genre", genre).put("title", title).put("pages", pages)
-  writer.post("/submissions", form.finish())
-}
-
-// Expects a sample to be accepted, and returns its path.
-fn accepted(writer: TestClient, genre: Str = "crime") -> Text {
-  reply = submit(writer, genre)
-  expect reply.status() == 201
-  "/submissions/{reply.text_at("id")}"
 }
 
 test "a writer gets an expected date, or once the week is full, a reopening estimate" {
@@ -267,14 +205,6 @@ test "staff give one writer a limit of their own" {
     expect boss.delete("/writers/ann/limit").status() == 204
     _ = accepted(ann)
   })
-}
-
-fn read(reader: TestClient, path: Str, pages: Int) -> Reply {
-  reader.post("{path}/pages", json.object().put("pages", pages).finish())
-}
-
-fn answer(reader: TestClient, path: Str, word: Str) -> Reply {
-  reader.post("{path}/answer", json.object().put("answer", word).finish())
 }
 
 test "a reader records pages and answers, which takes a submission off the queue" {
@@ -372,10 +302,6 @@ test "an idle spell leaves the pace and the allowance as they were" {
   })
 }
 
-fn send_full(writer: TestClient, path: Str, pages: Int) -> Reply {
-  writer.post("{path}/full", json.object().put("pages", pages).finish())
-}
-
 test "a requested full manuscript has room kept for it, and gets a promise of its own" {
   with_agency((boss, rae) => {
     expect set_policy(boss, weeks: 1, writer_limit: 1).status() == 204
@@ -444,17 +370,6 @@ test "withdrawing takes pages off the queue, but doesn't give back the limit" {
     expect ann.get("/writers/ann/limit").int_at("used") == 1
     expect remaining(ann) == (7, 0)
   })
-}
-
-fn enter_backlog(
-  staff: TestClient,
-  kind: Str,
-  pages: Int,
-  due_on: Str,
-  genre: Str = "crime",
-) -> Reply {
-  form = json.object().put("genre", genre).put("title", "Old").put("kind", kind)
-  staff.post("/backlog", form.put("pages", pages).put("due_on", due_on).finish())
 }
 
 test "an earlier backlog closes the intake until it's read, on the day that was estimated" {
@@ -1031,33 +946,6 @@ test "where genres share a reader, the intake reopens on the day that was estima
   })
 }
 
-// The agency answers in eight weeks, and a sample takes 90 pages of room. Rae reads 700 pages of
-// crime a week, which is 7 samples.
-fn with_starting_policy(scene: fn(TestClient, TestClient)) {
-  with_server(() => {
-    boss = log_in("boss")
-    terms = `{"sample_pages":50,"full_pages":400,"full_percent":10}`
-    for genre in ["crime", "essays", "poetry"] {
-      expect boss.put("/genres/{genre}", terms).status() == 204
-    }
-
-    scene(boss, add_reader(boss, "rae", ["crime"], 700))
-  })
-}
-
-// The samples that crime, essays and poetry can still take this week.
-fn places_left(client: TestClient) -> List<Int> {
-  reply = client.get("/allowances")
-  List.filled_by(3, genre => reply.int_at("genres.{genre}.remaining"))
-}
-
-// Expects a sample to be refused, and returns the reason and the reopening date.
-fn refusal(writer: TestClient, genre: Str = "crime") -> (Text, Text) {
-  reply = submit(writer, genre)
-  expect reply.status() == 409
-  (reply.text_at("error"), reply.json_at("reopens_on").replace(`"`, ""))
-}
-
 // Sam has time for 342 pages of poetry within the promise, and requests a manuscript of 400.
 fn overfill_poetry(boss: TestClient) {
   sam = add_reader(boss, "sam", ["poetry"], 42)
@@ -1162,8 +1050,6 @@ test "no date rests on a burst of reading that will have stopped counting by the
   })
 }
 
-fn withdraw(writer: TestClient, path: Str) -> Reply { writer.post("{path}/withdraw", "") }
-
 // Ann, Bob and Cat take all of crime's places, and Ann withdraws her three. Returns Bob's three.
 fn fill_and_withdraw(ann: TestClient, bob: TestClient) -> List<Text> {
   (anns, bobs) = (List.filled_by(3, _ => accepted(ann)), List.filled_by(3, _ => accepted(bob)))
@@ -1215,56 +1101,6 @@ test "a sample that's withdrawn twice at once frees one place, which only one wr
 
     expect statuses.map(pair => pair.0).sorted() == [200, 409]
     expect statuses.map(pair => pair.1).sorted() == [201, 409]
-  })
-}
-
-fn join_list(
-  writer: TestClient,
-  genre: Str = "crime",
-  pages: Int = 50,
-  title: Str = "The Long Wait",
-) -> Reply {
-  form = json.object().put("genre", genre).put("title", title).put("pages", pages)
-  writer.post("/waitlist", form.finish())
-}
-
-// Expects a writer to join a list, and returns the entry's path.
-fn joined(writer: TestClient, genre: Str = "crime", pages: Int = 50) -> Text {
-  reply = join_list(writer, genre, pages)
-  expect reply.status() == 201 and reply.text_at("status") == "waiting"
-  "/waitlist/{reply.text_at("id")}"
-}
-
-fn leave(client: TestClient, path: Str) -> Reply { client.post("{path}/leave", "") }
-
-// One field of each of these entries, without quotes.
-fn shown(client: TestClient, paths: [Text], field: Str) -> List<Text> {
-  paths.map(path => client.get(path).json_at(field).replace(`"`, ""))
-}
-
-fn listed(reply: Reply) -> List<Text> {
-  List.filled_by(reply.int_at("entries.size"), at => "/waitlist/{reply.text_at("entries.{at}.id")}")
-}
-
-// Crime's `accepted`, `remaining` and `waitlist`.
-fn crime_counts(client: TestClient) -> List<Int> {
-  reply = client.get("/allowances")
-  ["accepted", "remaining", "waitlist"].map(field => reply.int_at("genres.0.{field}"))
-}
-
-fn set_limit(boss: TestClient, name: Str, limit: Int) {
-  form = json.object().put("limit", limit).finish()
-  expect boss.put("/writers/{name}/limit", form).status() == 204
-}
-
-// Seven other writers have taken crime's places, and Rae has declined their samples unread.
-fn with_full_week(scene: fn(TestClient, TestClient)) {
-  with_starting_policy((boss, rae) => {
-    for number in 0..7 {
-      expect answer(rae, accepted(sign_up("other{number}")), "decline").status() == 200
-    }
-
-    scene(boss, rae)
   })
 }
 
@@ -1347,19 +1183,6 @@ test "a list takes 200 writers, and keeps its genre from being removed" {
     expect boss.delete("/genres/essays").status() == 204
     expect boss.get(paths[0]).text_at("genre") == "essays"
   })
-}
-
-// The lists are served within this time.
-const moment = 2s
-
-// One field of the sample that each of these entries became.
-fn shown_of_samples(client: TestClient, paths: [Text], field: Str) -> List<Text> {
-  shown(client, shown(client, paths, "submission").map(id => "/submissions/{id}"), field)
-}
-
-// Writers 1 to `count` join crime's list in order.
-fn line_up(count: Size) -> List<Text> {
-  List.filled_by(count, at => joined(sign_up("writer{at + 1}")))
 }
 
 test "a list is served in order when the week begins, with no request" {
@@ -1664,33 +1487,6 @@ test "no other writer, nor any reader, can tell an entry's title or its writer" 
   )
 }
 
-fn move(client: TestClient, path: Str, genre: Str = "poetry") -> Reply {
-  client.post("{path}/move", json.object().put("genre", genre).finish())
-}
-
-// A reply's status, and its error if it has one.
-fn outcome(reply: Reply) -> Text {
-  if reply.status() < 400 {
-    "{reply.status()}"
-  } else {
-    "{reply.status()} {reply.text_at("error")}"
-  }
-}
-
-// Rae reads crime and Sam reads poetry, at 7 samples a week each. There's no other genre.
-fn with_two_genres(scene: fn(TestClient, TestClient, TestClient)) {
-  with_starting_policy((boss, rae) => {
-    expect boss.delete("/genres/essays").status() == 204
-    scene(boss, rae, add_reader(boss, "sam", ["poetry"], 700))
-  })
-}
-
-// One field of a report, for crime and for poetry.
-fn by_genre(boss: TestClient, report: Str, field: Str) -> (Int, Int) {
-  reply = boss.get(report)
-  (reply.int_at("genres.0.{field}"), reply.int_at("genres.1.{field}"))
-}
-
 // A submission's `received_on`, `expected_on` and `due_on`.
 fn dates_of(reply: Reply) -> List<Text> {
   ["received_on", "expected_on", "due_on"].map(field => reply.text_at(field))
@@ -1989,27 +1785,6 @@ test "a move is judged at the real paces, which the sample's own wait may have l
   })
 }
 
-fn set_terms(boss: TestClient, genre: Str, sample_pages: Int, full_pages: Int, full_percent: Int) {
-  form = json.object().put("sample_pages", sample_pages).put("full_pages", full_pages)
-  reply = boss.put("/genres/{genre}", form.put("full_percent", full_percent).finish())
-  expect reply.status() == 204
-}
-
-fn pace_of(reader: TestClient) -> Int { reader.get("/readers/{reader.name}").int_at("pace") }
-
-// Records this many pages in the queue's order, and declines what's finished.
-fn read_queue(reader: TestClient, pages: Int) {
-  var left = pages
-  while left > 0 {
-    next = reader.get("/queue?limit=1")
-    path = "/submissions/{next.text_at("submissions.0.id")}"
-    unread = next.int_at("submissions.0.pages") - next.int_at("submissions.0.pages_read")
-    expect read(reader, path, min(left, unread)).status() == 200
-    if left >= unread { expect answer(reader, path, "decline").status() == 200 }
-    left -= unread
-  }
-}
-
 test "a reader who does a week's reading in a day or two is rated at that week's pages" {
   with_two_genres((boss, _, _) => {
     set_terms(boss, "crime", 50, 400, 0)
@@ -2193,13 +1968,6 @@ test "a reader who follows the plan to the page keeps her pace, and every genre 
       }
     }
   })
-}
-
-fn enroll_again(boss: TestClient, name: Str, genres: [Text], pace: Int) {
-  expect boss.delete("/readers/{name}").status() == 204
-  form = json.object().put("starting_pace", pace).finish()
-  expect boss.put("/readers/{name}", form).status() == 204
-  expect set_genres(boss, name, genres).status() == 204
 }
 
 test "pages from before retiring use up that day, but count for nothing in the new pace" {
