@@ -16,7 +16,7 @@ import ./scenes/agencies {
   line_up, with_agency, with_full_week, with_server, with_starting_policy, with_two_genres,
 }
 import ./scenes/requests {
-  accepted, add_genre, add_reader, answer, by_genre, crime_counts, enroll_again, enter_backlog,
+  accepted, add_reader, answer, by_genre, crime_counts, enroll, enroll_again, enter_backlog,
   join_list, joined, leave, listed, log_in, moment, move, outcome, pace_of, places_left, read,
   read_queue, refusal, remaining, send_full, set_absence, set_genres, set_limit, set_policy,
   set_terms, shown, shown_of_samples, sign_up, submit, withdraw,
@@ -39,9 +39,9 @@ test "staff set the policy, and anyone reads it" {
 test "staff add a genre, which outlasts a crash" {
   with_server(() => {
     boss = log_in("boss")
-    expect add_genre(sign_up("ann"), "crime").status() == 403
-    expect add_genre(boss, "Crime").status() == 404
-    expect add_genre(boss, "crime").status() == 204
+    expect set_terms(sign_up("ann"), "crime").status() == 403
+    expect set_terms(boss, "Crime").status() == 404
+    expect set_terms(boss, "crime", full_pages: 500).status() == 204
 
     kill()
     start([])
@@ -53,9 +53,9 @@ test "staff add a genre, which outlasts a crash" {
 test "there are at most 30 genres" {
   with_server(() => {
     boss = log_in("boss")
-    for number in 0..30 { expect add_genre(boss, "genre-{number}").status() == 204 }
-    expect add_genre(boss, "one-more").status() == 409
-    expect add_genre(boss, "genre-0").status() == 204
+    for number in 0..30 { expect set_terms(boss, "genre-{number}").status() == 204 }
+    expect set_terms(boss, "one-more").status() == 409
+    expect set_terms(boss, "genre-0").status() == 204
   })
 }
 
@@ -79,7 +79,7 @@ test "a reader records their genres and absences" {
 test "only staff enroll and retire readers, and nobody else sees or edits another reader" {
   with_agency((boss, rae) => {
     ann = sign_up("ann")
-    expect ann.put("/readers/ann", `{"starting_pace":1}`).status() == 403
+    expect enroll(ann, "ann", 1).status() == 403
     expect set_genres(ann, "ann", ["crime"]).status() == 404
     for other in [ann, add_reader(boss, "sam", ["crime"], 700)] {
       expect set_genres(other, "rae", []).status() == 403
@@ -89,7 +89,7 @@ test "only staff enroll and retire readers, and nobody else sees or edits anothe
       expect other.get("/readers/nobody").status() == 403
     }
 
-    expect boss.put("/readers/rae", `{"starting_pace":1}`).status() == 204
+    expect enroll(boss, "rae", 1).status() == 204
     expect rae.get("/readers/rae").json_at("genres") == `["crime"]`
 
     expect rae.delete("/readers/rae").status() == 403
@@ -195,10 +195,10 @@ test "a refusal for lack of room doesn't use the writer's limit" {
 test "staff give one writer a limit of their own" {
   with_agency((boss, _) => {
     ann = sign_up("ann")
-    expect ann.put("/writers/ann/limit", `{"limit":9}`).status() == 403
+    expect set_limit(ann, "ann", 9).status() == 403
     expect sign_up("bo").get("/writers/ann/limit").status() == 403
 
-    expect boss.put("/writers/ann/limit", `{"limit":0}`).status() == 204
+    expect set_limit(boss, "ann", 0).status() == 204
     refused = submit(ann)
     expect refused.text_at("error") == "writer_limit" and refused.json_at("reopens_on") == "null"
 
@@ -232,7 +232,7 @@ test "a writer takes on a genre only once their own pages are read, and can't an
   with_agency((boss, rae) => {
     ann = sign_up("ann")
     path = accepted(ann)
-    expect boss.put("/readers/ann", `{"starting_pace":700}`).status() == 204
+    expect enroll(boss, "ann", 700).status() == 204
     expect set_genres(ann, "ann", ["poetry"]).status() == 204
     for client in [ann, boss] {
       refused = set_genres(client, "ann", ["crime", "poetry"])
@@ -249,7 +249,7 @@ test "nothing is accepted while the only reader left for some pages is their own
   with_agency((boss, _) => {
     ann = sign_up("ann")
     _ = accepted(ann)
-    expect boss.put("/readers/ann", `{"starting_pace":700}`).status() == 204
+    expect enroll(boss, "ann", 700).status() == 204
     _ = set_genres(ann, "ann", ["crime"])
     expect boss.delete("/readers/rae").status() == 204
 
@@ -346,7 +346,7 @@ test "a full manuscript isn't accepted on the strength of its own writer's readi
     ann = sign_up("ann")
     path = accepted(ann)
     expect answer(rae, path, "request_full").status() == 200
-    expect boss.put("/readers/ann", `{"starting_pace":700}`).status() == 204
+    expect enroll(boss, "ann", 700).status() == 204
     expect set_genres(ann, "ann", ["crime"]).status() == 204
 
     // Rae has time for 1,500 pages, and Ann may not read any of these.
@@ -363,9 +363,8 @@ test "withdrawing takes pages off the queue, but doesn't give back the limit" {
   with_agency((boss, rae) => {
     ann = sign_up("ann")
     path = accepted(ann)
-    expect [sign_up("bo"), rae, boss, ann, ann].map(
-      client => client.post("{path}/withdraw", "").status()
-    ) == [404, 403, 403, 200, 409]
+    expect [sign_up("bo"), rae, boss, ann, ann].map(client => withdraw(client, path).status())
+      == [404, 403, 403, 200, 409]
     expect rae.get("/queue").int_at("submissions.size") == 0
     expect ann.get("/writers/ann/limit").int_at("used") == 1
     expect remaining(ann) == (7, 0)
@@ -397,7 +396,7 @@ test "staff act for the writers of the earlier backlog, which isn't part of the 
 
     expect answer(rae, path, "request_full").status() == 200
     expect send_full(boss, path, 400).text_at("due_on") == "2027-03-15"
-    expect boss.post("{path}/withdraw", "").status() == 200
+    expect withdraw(boss, path).status() == 200
   })
 }
 
@@ -448,7 +447,7 @@ test "a genre can be removed once it has no readers and no open submissions" {
 
 test "writers who submit at once can't share the last places" {
   with_agency((boss, rae) => {
-    expect boss.put("/readers/rae", `{"starting_pace":200}`).status() == 204
+    expect enroll(boss, "rae", 200).status() == 204
     expect set_genres(rae, "rae", ["crime", "poetry"]).status() == 204
     writers = ["ann", "bo", "cy", "di"].map(name => sign_up(name))
     statuses = simulate(only: [], () => tasks.map_index(4, at => {
@@ -500,8 +499,7 @@ test "whatever fails, an accepted sample is kept, and a retry uses the limit onl
 // The access test and the search share an agency among writers, each of whom is a customer.
 fn with_shared_agency(pace: Int, scene: fn()) {
   with_agency((boss, rae) => {
-    expect boss.put("/readers/rae", json.object().put("starting_pace", pace).finish()).status()
-      == 204
+    expect enroll(boss, "rae", pace).status() == 204
     expect set_absence(rae, "rae", "2027-05-01", "2027-05-02").status() == 204
     scene()
   })
@@ -510,8 +508,7 @@ fn with_shared_agency(pace: Int, scene: fn()) {
 fn set_up_customer(name: Str) -> Customer {
   (writer, spare, boss, rae) = (sign_up(name), log_in(name), log_in("boss"), log_in("rae"))
   paths = List.filled_by(2, _ => {
-    form = json.object().put("genre", "crime").put("title", "A book by {name}").put("pages", 5)
-    "/submissions/{writer.post("/submissions", form.finish()).text_at("id")}"
+    "/submissions/{submit(writer, pages: 5, title: "A book by {name}").text_at("id")}"
   })
 
   expect move(boss, paths[1], "crime").status() == 200
@@ -612,7 +609,7 @@ test "no other writer, nor a reader of another genre, can tell what's in a submi
       path = "/submissions/{reply.text_at("id")}"
       for outsider in [bo, sam] {
         expect outsider.get(path).status() == 404
-        expect outsider.post("{path}/withdraw", "").status() == 404
+        expect withdraw(outsider, path).status() == 404
         expect send_full(outsider, path, 400).status() == 404
         expect read(outsider, path, 1).status() == 404
         expect answer(outsider, path, "decline").status() == 404
@@ -653,8 +650,7 @@ test "a pace goes by the genres that the reader had at the time" {
 
 test "while full manuscripts that never come close the intake, no reopening date is given" {
   with_agency((boss, rae) => {
-    terms = `{"sample_pages":50,"full_pages":400,"full_percent":10}`
-    expect boss.put("/genres/crime", terms).status() == 204
+    expect set_terms(boss, "crime").status() == 204
     ann = sign_up("ann")
     paths = List.filled_by(4, _ => accepted(ann))
     for path in paths { expect answer(rae, path, "request_full").status() == 200 }
@@ -736,7 +732,7 @@ fn Trial.move_on(edit self) {
   if entry.unread > 0 and @rng.below(3) > 0 { return @read(at) }
 
   (reply, stage) = match @rng.below(4) {
-    0 => (sender.post("{entry.path}/withdraw", ""), "withdrawn")
+    0 => (withdraw(sender, entry.path), "withdrawn")
     1 | 2 if entry.stage == "sample" =>
       (answer(@boss, entry.path, "request_full"), "full_requested")
     else => (answer(@boss, entry.path, "decline"), "declined")
@@ -1043,7 +1039,7 @@ test "no date rests on a burst of reading that will have stopped counting by the
       expect read(rae, path, 50).status() == 200 and answer(rae, path, "decline").status() == 200
     }
 
-    expect boss.put("/readers/rae", `{"starting_pace":7}`).status() == 204
+    expect enroll(boss, "rae", 7).status() == 204
     wait(7 * day)
     expect places_left(ann)[0] == 1
     expect refusal(ann) == ("writer_limit", "null")
@@ -1092,7 +1088,7 @@ test "withdrawing frees no place once a sample has been answered or partly read"
 
 test "a sample that's withdrawn twice at once frees one place, which only one writer gets" {
   with_starting_policy((boss, _) => {
-    expect boss.put("/readers/rae", `{"starting_pace":90}`).status() == 204
+    expect enroll(boss, "rae", 90).status() == 204
     writers = ["ann", "bob", "cat"].map(name => sign_up(name))
     path = accepted(writers[0])
     statuses = simulate(only: [], () => tasks.map_index(2, at => {
@@ -1108,7 +1104,7 @@ test "joining has a sample's refusals, and then refuses a writer who is already 
   with_full_week((boss, rae) => {
     (ann, cat, dan) = (sign_up("ann"), sign_up("cat"), sign_up("dan"))
     _ = joined(ann)
-    set_limit(boss, "dan", 0)
+    expect set_limit(boss, "dan", 0).status() == 204
     replies = [
       join_list(ann),
       join_list(rae),
@@ -1126,9 +1122,9 @@ test "joining has a sample's refusals, and then refuses a writer who is already 
     ]
     expect replies[4].json_at("reopens_on") == "null"
 
-    set_limit(boss, "ann", 0)
+    expect set_limit(boss, "ann", 0).status() == 204
     expect join_list(ann).text_at("error") == "writer_limit"
-    set_limit(boss, "other0", 1)
+    expect set_limit(boss, "other0", 1).status() == 204
     expect join_list(log_in("other0")).text_at("reopens_on") == "2027-08-30"
 
     expect refusal(cat).0 == "no_room"
@@ -1240,10 +1236,9 @@ test "a held entry is passed over, and keeps its position" {
     })
 
     dans = joined(sign_up("dan"), pages: 30)
-    set_limit(boss, "ann", 0)
-    expect boss.put("/readers/bob", `{"starting_pace":700}`).status() == 204
-    terms = `{"sample_pages":40,"full_pages":400,"full_percent":10}`
-    expect boss.put("/genres/crime", terms).status() == 204
+    expect set_limit(boss, "ann", 0).status() == 204
+    expect enroll(boss, "bob", 700).status() == 204
+    expect set_terms(boss, "crime", sample_pages: 40).status() == 204
 
     wait(moment)
     expect answer(rae, "/submissions/{boss.get(dans).text_at("submission")}", "decline").status()
@@ -1266,7 +1261,7 @@ test "the oldest entry of all the genres goes first, and may use up its writer's
   with_starting_policy((boss, rae) => {
     _ = add_reader(boss, "sam", ["poetry"], 700)
     ann = sign_up("ann")
-    set_limit(boss, "ann", 1)
+    expect set_limit(boss, "ann", 1).status() == 204
     late = enter_backlog(boss, "sample", 1, "2027-02-28").text_at("id")
     paths: List<Text> = [joined(ann, "poetry"), joined(ann), joined(sign_up("bob"))]
     wait(moment)
@@ -1344,7 +1339,7 @@ test "whatever fails, a retried entry joins once and becomes one sample" {
 test "when writers leave, join and submit as a place comes free, it goes to the first who stays" {
   set_time_limit(2m)
   with_starting_policy((boss, _) => {
-    expect boss.put("/readers/rae", `{"starting_pace":90}`).status() == 204
+    expect enroll(boss, "rae", 90).status() == 204
     (ann, bob, cat, dan) = (sign_up("ann"), sign_up("bob"), sign_up("cat"), sign_up("dan"))
     (taken, anns, bobs) = (accepted(dan), joined(ann), joined(bob))
     delay = each(0s, 500ms)
@@ -1372,7 +1367,7 @@ test "a reopening date allows for the limit that the writer's own entry will use
     ann = sign_up("ann")
     _ = joined(ann)
     expect refusal(ann) == ("no_room", "2027-03-08")
-    set_limit(boss, "ann", 1)
+    expect set_limit(boss, "ann", 1).status() == 204
     expect refusal(ann) == ("no_room", "2027-09-06")
   })
 }
@@ -1380,10 +1375,9 @@ test "a reopening date allows for the limit that the writer's own entry will use
 test "a date supposes that the list is served while the writer waits for their limit" {
   with_full_week((boss, _) => {
     _ = line_up(14)
-    set_limit(boss, "other0", 1)
+    expect set_limit(boss, "other0", 1).status() == 204
     (weeks, reopens_on) = each((2, "2027-03-22"), (3, "2027-03-22"), (4, "2027-03-29"))
-    policy = json.object().put("response_weeks", 8).put("writer_limit", 3).put("limit_weeks", weeks)
-    expect boss.put("/policy", policy.finish()).status() == 204
+    expect set_policy(boss, weeks: 8, writer_limit: 3, limit_weeks: weeks).status() == 204
     expect refusal(log_in("other0")) == ("writer_limit", reopens_on)
   })
 }
@@ -1391,10 +1385,10 @@ test "a date supposes that the list is served while the writer waits for their l
 test "dates leave out an entry that's held today" {
   with_full_week((boss, _) => {
     (paths, ann) = (line_up(8), sign_up("ann"))
-    set_limit(boss, "writer1", 0)
+    expect set_limit(boss, "writer1", 0).status() == 204
     expect boss.get(paths[7]).text_at("turn_on") == "2027-03-08"
     expect refusal(ann) == ("no_room", "2027-03-15")
-    set_limit(boss, "writer2", 0)
+    expect set_limit(boss, "writer2", 0).status() == 204
     expect refusal(ann) == ("no_room", "2027-03-08")
   })
 }
@@ -1420,9 +1414,9 @@ test "any change that ends a hold or makes room has the list served" {
     path = joined(ann)
     cause = each(0..5)
     blocked = match cause {
-      0 => boss.put("/writers/ann/limit", `{"limit":0}`)
+      0 => set_limit(boss, "ann", 0)
       1 => set_policy(boss, weeks: 2, writer_limit: 0)
-      2 => boss.put("/readers/ann", `{"starting_pace":700}`)
+      2 => enroll(boss, "ann", 700)
       3 => set_genres(rae, "rae", [])
       else => set_absence(rae, "rae", "2027-03-01", "2027-04-01")
     }
@@ -1466,7 +1460,7 @@ test "no other writer, nor any reader, can tell an entry's title or its writer" 
     worlds => {
       (ann, bo, cy, rae) = (sign_up("ann"), sign_up("bo"), sign_up("cy"), log_in("rae"))
       sample = accepted(bo)
-      expect log_in("boss").put("/readers/rae", `{"starting_pace":0}`).status() == 204
+      expect enroll(log_in("boss"), "rae", 0).status() == 204
       reply = worlds.secretly_either(
         owner: ann,
         outsiders: [bo, rae],
@@ -1533,8 +1527,8 @@ test "a partly read sample takes its unread pages and its kept room with it" {
 
 test "a writer's sample has to be short enough for its new genre, and the backlog's doesn't" {
   with_two_genres((boss, _, _) => {
-    terms = `{"sample_pages":30,"full_pages":100,"full_percent":5}`
-    expect boss.put("/genres/poetry", terms).status() == 204
+    expect set_terms(boss, "poetry", sample_pages: 30, full_pages: 100, full_percent: 5).status()
+      == 204
     paths = [
       submit(sign_up("ann"), pages: 31),
       submit(sign_up("bob"), pages: 30),
@@ -1548,7 +1542,8 @@ test "a writer's sample has to be short enough for its new genre, and the backlo
     expect by_genre(boss, "/allowances", "accepted") == (1, 1)
 
     // Naming its own genre is no move, even if it's now too long for that.
-    expect boss.put("/genres/crime", terms).status() == 204
+    expect set_terms(boss, "crime", sample_pages: 30, full_pages: 100, full_percent: 5).status()
+      == 204
     expect move(boss, paths[0], "crime").status() == 200
   })
 }
@@ -1658,7 +1653,7 @@ test "unread pages aren't moved into a genre that their own writer reads" {
   with_two_genres((boss, rae, _) => {
     ann = sign_up("ann")
     path = accepted(ann)
-    expect boss.put("/readers/ann", `{"starting_pace":700}`).status() == 204
+    expect enroll(boss, "ann", 700).status() == 204
     expect set_genres(ann, "ann", ["poetry"]).status() == 204
     expect outcome(move(boss, path)) == "409 own_pages"
 
@@ -1670,7 +1665,7 @@ test "unread pages aren't moved into a genre that their own writer reads" {
 
 test "a sample isn't moved ahead of an entry that came before it, unless that's held" {
   with_two_genres((boss, _, _) => {
-    expect boss.put("/readers/sam", `{"starting_pace":90}`).status() == 204
+    expect enroll(boss, "sam", 90).status() == 204
     expect answer(boss, accepted(sign_up("poet"), "poetry"), "decline").status() == 200
     others = List.filled_by(7, number => accepted(sign_up("other{number}")))
     anns = joined(sign_up("ann"), "poetry")
@@ -1692,7 +1687,7 @@ test "a sample isn't moved ahead of an entry that came before it, unless that's 
     for path in [others[0], from_list[0], late] { expect move(boss, path).status() == 200 }
     for path in [from_list[1], direct] { expect outcome(move(boss, path)) == "409 no_room" }
 
-    set_limit(boss, "cat", 0)
+    expect set_limit(boss, "cat", 0).status() == 204
     for path in [from_list[1], direct] { expect move(boss, path).status() == 200 }
   })
 }
@@ -1743,7 +1738,7 @@ test "the earlier backlog is moved even if there's no room for it" {
 
 test "moves and a direct sample at once can't share a genre's last place" {
   with_two_genres((boss, rae, _) => {
-    expect boss.put("/readers/sam", `{"starting_pace":90}`).status() == 204
+    expect enroll(boss, "sam", 90).status() == 204
     (ann, bob) = (sign_up("ann"), sign_up("bob"))
     paths = List.filled_by(2, _ => accepted(ann))
     statuses = simulate(only: [], () => tasks.map_index(4, at => match at {
@@ -1787,7 +1782,7 @@ test "a move is judged at the real paces, which the sample's own wait may have l
 
 test "a reader who does a week's reading in a day or two is rated at that week's pages" {
   with_two_genres((boss, _, _) => {
-    set_terms(boss, "crime", 50, 400, 0)
+    expect set_terms(boss, "crime", full_percent: 0).status() == 204
     pages_by_weekday = each([700, 0, 0, 0, 0, 0, 0], [0, 690, 10, 0, 0, 0, 0])
     for week in 0..8 {
       rae = log_in("rae")  // A session doesn't last for eight weeks.
@@ -1823,8 +1818,8 @@ test "a pace rises only as far as the reader's best week" {
 // her time, and Bob is on crime's list. The scene gets staff, Rae and the path of Bob's entry.
 fn with_full_queue(scene: fn(TestClient, TestClient, Text)) {
   with_starting_policy((boss, rae) => {
-    set_terms(boss, "crime", 50, 400, 25)
-    set_terms(boss, "poetry", 50, 400, 0)
+    expect set_terms(boss, "crime", full_percent: 25).status() == 204
+    expect set_terms(boss, "poetry", full_percent: 0).status() == 204
     expect set_genres(rae, "rae", ["crime", "poetry"]).status() == 204
     for _ in 0..3 {
       expect enter_backlog(boss, "full", 1_900, "2027-04-26").status() == 201
@@ -1888,16 +1883,18 @@ test "an entry holds back no other readers' time, and none while it's held" {
     expect places_left(boss) == [0, 7, 0]
     expect refusal(sign_up("ann"), "poetry") == ("no_room", "2027-03-03")
 
-    set_limit(boss, "bob", 0)
+    expect set_limit(boss, "bob", 0).status() == 204
     expect places_left(boss) == [0, 7, 2]
   })
 }
 
 test "an entry that could never have room holds nothing back" {
   with_starting_policy((boss, rae) => {
-    set_terms(boss, "crime", 2_000, 2_000, 100)
-    set_terms(boss, "poetry", 50, 400, 0)
-    expect boss.put("/readers/rae", `{"starting_pace":350}`).status() == 204
+    expect set_terms(boss, "crime", sample_pages: 2_000, full_pages: 2_000, full_percent: 100)
+        .status()
+      == 204
+    expect set_terms(boss, "poetry", full_percent: 0).status() == 204
+    expect enroll(boss, "rae", 350).status() == 204
     expect set_genres(rae, "rae", ["crime", "poetry"]).status() == 204
     _ = joined(sign_up("bob"))
     expect places_left(boss) == [0, 0, 7]
@@ -1911,12 +1908,12 @@ test "a member who is named by an email address is treated like any other" {
     start([])
 
     name = each("ann@example.com", "ann%40example.com")
-    set_limit(boss, name, 0)
+    expect set_limit(boss, name, 0).status() == 204
     expect [ann, sign_up("bob")].map(client => client.get("/writers/{name}/limit").status())
       == [200, 403]
     expect outcome(submit(ann)) == "409 writer_limit"
 
-    expect boss.put("/readers/{name}", `{"starting_pace":700}`).status() == 204
+    expect enroll(boss, name, 700).status() == 204
     expect set_genres(ann, name, ["crime"]).status() == 204
   })
 }
@@ -1935,11 +1932,11 @@ test "a name is either refused on joining, or reached by every route that takes 
       if reply.status() == 400 { continue }
 
       (member, segment) = (as_user("member").with_login(reply), name.percent_encode())
-      set_limit(boss, segment, 7)
+      expect set_limit(boss, segment, 7).status() == 204
       expect member.get("/writers/{segment}/limit").int_at("limit") == 7
       expect [
         boss.delete("/writers/{segment}/limit"),
-        boss.put("/readers/{segment}", `{"starting_pace":700}`),
+        enroll(boss, segment, 700),
         set_genres(member, segment, ["crime"]),
         set_absence(member, segment, "2027-04-01", "2027-04-01"),
         member.delete("/readers/{segment}/absences/2027-04-01"),
@@ -1952,7 +1949,7 @@ test "a name is either refused on joining, or reached by every route that takes 
 
 test "a reader who follows the plan to the page keeps her pace, and every genre stays open" {
   with_two_genres((boss, rae, _) => {
-    expect boss.put("/readers/rae", `{"starting_pace":246}`).status() == 204
+    expect enroll(boss, "rae", 246).status() == 204
     ann = sign_up("ann")
     path = accepted(ann)
     expect answer(rae, path, "request_full").status() == 200
@@ -2004,11 +2001,10 @@ test "a reader's first day after being enrolled again counts as a new reader's d
 
 // Sends a title as a sample, as an entry and as part of the backlog.
 fn send_title(boss: TestClient, writer: TestClient, title: Str) -> List<Reply> {
-  form = json.object().put("genre", "crime").put("title", title).put("kind", "full")
   [
     submit(writer, title: title),
     join_list(writer, title: title),
-    boss.post("/backlog", form.put("pages", 50).put("due_on", "2027-04-26").finish()),
+    enter_backlog(boss, "full", 50, "2027-04-26", title: title),
   ]
 }
 

@@ -2,18 +2,22 @@
 // and clock, from Monday 2027-03-01.
 import server/scenarios { TestClient }
 import ../main
-import ./requests { accepted, add_genre, add_reader, answer, joined, log_in, set_policy, sign_up }
+import ./requests { accepted, add_reader, answer, joined, log_in, set_policy, set_terms, sign_up }
 
 pub fn with_server(scene: fn()) {
   scenarios.run(main.main, settings: ["ADMIN_NAME=boss", "ADMIN_PASSWORD=boss password"], scene)
 }
 
-// The agency answers in two weeks, and Rae reads 700 pages of crime a week, which is 7 samples.
+// The agency answers in two weeks, and a sample takes 100 pages of room. Rae reads 700 pages of
+// crime a week, which is 7 samples.
 pub fn with_agency(scene: fn(TestClient, TestClient)) {
   with_server(() => {
     boss = log_in("boss")
     expect set_policy(boss, weeks: 2).status() == 204
-    for genre in ["crime", "poetry"] { expect add_genre(boss, genre).status() == 204 }
+    for genre in ["crime", "poetry"] {
+      expect set_terms(boss, genre, full_pages: 500).status() == 204
+    }
+
     scene(boss, add_reader(boss, "rae", ["crime"], 700))
   })
 }
@@ -23,11 +27,7 @@ pub fn with_agency(scene: fn(TestClient, TestClient)) {
 pub fn with_starting_policy(scene: fn(TestClient, TestClient)) {
   with_server(() => {
     boss = log_in("boss")
-    terms = `{"sample_pages":50,"full_pages":400,"full_percent":10}`
-    for genre in ["crime", "essays", "poetry"] {
-      expect boss.put("/genres/{genre}", terms).status() == 204
-    }
-
+    for genre in ["crime", "essays", "poetry"] { expect set_terms(boss, genre).status() == 204 }
     scene(boss, add_reader(boss, "rae", ["crime"], 700))
   })
 }

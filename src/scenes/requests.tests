@@ -11,31 +11,35 @@ pub fn log_in(name: Str) -> TestClient {
     .with_login(anonymous().post("/login", "name={name}&password={name}+password", :form))
 }
 
-pub fn set_policy(boss: TestClient, weeks: Int, writer_limit: Int = 100) -> Reply {
+pub fn set_policy(
+  boss: TestClient,
+  weeks: Int,
+  writer_limit: Int = 100,
+  limit_weeks: Int = 4,
+) -> Reply {
   form = json.object().put("response_weeks", weeks).put("writer_limit", writer_limit)
-  boss.put("/policy", form.put("limit_weeks", 4).finish())
+  boss.put("/policy", form.put("limit_weeks", limit_weeks).finish())
 }
 
-// A sample in this genre takes 100 pages of room: its own 50, and a tenth of a full manuscript.
-pub fn add_genre(boss: TestClient, name: Str) -> Reply {
-  boss.put("/genres/{name}", `{"sample_pages":50,"full_pages":500,"full_percent":10}`)
-}
-
+// By default a sample takes 90 pages of room: its own 50, and a tenth of a full manuscript.
 pub fn set_terms(
   boss: TestClient,
   genre: Str,
-  sample_pages: Int,
-  full_pages: Int,
-  full_percent: Int,
-) {
+  sample_pages: Int = 50,
+  full_pages: Int = 400,
+  full_percent: Int = 10,
+) -> Reply {
   form = json.object().put("sample_pages", sample_pages).put("full_pages", full_pages)
-  reply = boss.put("/genres/{genre}", form.put("full_percent", full_percent).finish())
-  expect reply.status() == 204
+  boss.put("/genres/{genre}", form.put("full_percent", full_percent).finish())
 }
 
-pub fn set_limit(boss: TestClient, name: Str, limit: Int) {
-  form = json.object().put("limit", limit).finish()
-  expect boss.put("/writers/{name}/limit", form).status() == 204
+pub fn set_limit(boss: TestClient, name: Str, limit: Int) -> Reply {
+  boss.put("/writers/{name}/limit", json.object().put("limit", limit).finish())
+}
+
+// Makes a member a reader, or changes a reader's starting pace.
+pub fn enroll(boss: TestClient, name: Str, pace: Int) -> Reply {
+  boss.put("/readers/{name}", json.object().put("starting_pace", pace).finish())
 }
 
 pub fn set_genres(client: TestClient, name: Str, genres: [Text]) -> Reply {
@@ -80,8 +84,9 @@ pub fn enter_backlog(
   pages: Int,
   due_on: Str,
   genre: Str = "crime",
+  title: Str = "Old",
 ) -> Reply {
-  form = json.object().put("genre", genre).put("title", "Old").put("kind", kind)
+  form = json.object().put("genre", genre).put("title", title).put("kind", kind)
   staff.post("/backlog", form.put("pages", pages).put("due_on", due_on).finish())
 }
 
@@ -133,15 +138,14 @@ pub fn read_queue(reader: TestClient, pages: Int) {
 
 pub fn add_reader(boss: TestClient, name: Str, genres: [Text], pace: Int) -> TestClient {
   reader = sign_up(name)
-  expect boss.put("/readers/{name}", `{"starting_pace":` + "{pace}}").status() == 204
+  expect enroll(boss, name, pace).status() == 204
   expect set_genres(reader, name, genres).status() == 204
   reader
 }
 
 pub fn enroll_again(boss: TestClient, name: Str, genres: [Text], pace: Int) {
   expect boss.delete("/readers/{name}").status() == 204
-  form = json.object().put("starting_pace", pace).finish()
-  expect boss.put("/readers/{name}", form).status() == 204
+  expect enroll(boss, name, pace).status() == 204
   expect set_genres(boss, name, genres).status() == 204
 }
 
