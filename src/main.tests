@@ -16,10 +16,10 @@ import ./scenes/agencies {
   line_up, with_agency, with_full_week, with_server, with_starting_policy, with_two_genres,
 }
 import ./scenes/requests {
-  accepted, add_reader, answer, by_genre, crime_counts, enroll, enroll_again, enter_backlog,
-  join_list, joined, leave, listed, log_in, moment, move, outcome, pace_of, places_left, read,
-  read_queue, refusal, remaining, send_full, set_absence, set_genres, set_limit, set_policy,
-  set_terms, shown, shown_of_samples, sign_up, submit, withdraw,
+  accepted, add_reader, added, answer, by_genre, enroll, enroll_again, enter_backlog, join_list,
+  joined, leave, limit_used, listed, log_in, moment, move, outcome, pace_of, read, read_queue,
+  refusal, sample_of, send_full, set_absence, set_genres, set_limit, set_policy, set_terms, shown,
+  shown_of_samples, sign_up, submit, withdraw,
 }
 
 with scenarios
@@ -110,13 +110,13 @@ test "a reader has at most 50 absences, not counting old ones" {
 
 test "allowances follow the readers' genres and absences" {
   with_agency((boss, rae) => {
-    expect remaining(boss) == (7, 0)
+    expect by_genre(boss, :remaining) == [7, 0]
 
     _ = add_reader(boss, "sam", ["crime", "poetry"], 300)
-    expect remaining(boss) == (7, 3)
+    expect by_genre(boss, :remaining) == [7, 3]
 
     expect set_absence(rae, "rae", "2027-03-01", "2027-03-31").status() == 204
-    expect remaining(boss) == (2, 1)
+    expect by_genre(boss, :remaining) == [2, 1]
   })
 }
 
@@ -130,7 +130,7 @@ test "a writer gets an expected date, or once the week is full, a reopening esti
     }
 
     refused = submit(ann)
-    expect refused.status() == 409 and refused.text_at("error") == "no_room"
+    expect outcome(refused) == "409 no_room"
     expect refused.text_at("reopens_on") == "2027-03-08"
     expect ann.get("/allowances").json_at("genres.0")
       == `{"genre":"crime","allowance":7,"accepted":7,"remaining":0,"waitlist":0}`
@@ -159,7 +159,7 @@ test "an overdue page closes the intake" {
     ann = sign_up("ann")
     _ = accepted(ann)
     wait(15 * day)
-    expect remaining(ann) == (0, 0)
+    expect by_genre(ann, :remaining) == [0, 0]
     expect submit(ann).text_at("error") == "no_room"
   })
 }
@@ -179,14 +179,14 @@ test "a refusal for lack of room doesn't use the writer's limit" {
     expect set_policy(boss, weeks: 2, writer_limit: 1).status() == 204
     ann = sign_up("ann")
     for _ in 0..3 { expect submit(ann, "poetry").text_at("error") == "no_room" }
-    expect ann.get("/writers/ann/limit").int_at("used") == 0
+    expect limit_used(ann) == 0
 
     _ = accepted(ann)
     expect ann.get("/writers/ann/limit").body
       == `{"limit":1,"limit_weeks":4,"used":1,"free_on":"2027-03-29"}`
 
     refused = submit(ann)
-    expect refused.status() == 409 and refused.text_at("error") == "writer_limit"
+    expect outcome(refused) == "409 writer_limit"
     expect refused.text_at("reopens_on") == "2027-03-29"
     _ = accepted(sign_up("bo"))
   })
@@ -235,8 +235,7 @@ test "a writer takes on a genre only once their own pages are read, and can't an
     expect enroll(boss, "ann", 700).status() == 204
     expect set_genres(ann, "ann", ["poetry"]).status() == 204
     for client in [ann, boss] {
-      refused = set_genres(client, "ann", ["crime", "poetry"])
-      expect refused.status() == 409 and refused.text_at("error") == "own_pages"
+      expect outcome(set_genres(client, "ann", ["crime", "poetry"])) == "409 own_pages"
     }
 
     expect read(rae, path, 50).status() == 200
@@ -253,7 +252,7 @@ test "nothing is accepted while the only reader left for some pages is their own
     _ = set_genres(ann, "ann", ["crime"])
     expect boss.delete("/readers/rae").status() == 204
 
-    expect boss.get("/capacity").int_at("genres.0.pages_at_risk") == 50
+    expect by_genre(boss, :pages_at_risk)[0] == 50
     expect submit(sign_up("bo")).text_at("error") == "no_room"
   })
 }
@@ -289,16 +288,16 @@ test "a reader who is slower than they were said to be gets a smaller allowance"
       wait(day)
     }
 
-    expect rae.get("/readers/rae").int_at("pace") == 70
-    expect remaining(ann) == (0, 0)
+    expect pace_of(rae) == 70
+    expect by_genre(ann, :remaining) == [0, 0]
   })
 }
 
 test "an idle spell leaves the pace and the allowance as they were" {
   with_agency((_, rae) => {
     wait(21 * day)
-    expect rae.get("/readers/rae").int_at("pace") == 700
-    expect remaining(rae) == (7, 0)
+    expect pace_of(rae) == 700
+    expect by_genre(rae, :remaining) == [7, 0]
   })
 }
 
@@ -312,14 +311,14 @@ test "a requested full manuscript has room kept for it, and gets a promise of it
 
     // Today and the next week have 800 pages, and 500 of them are kept.
     wait(2 * day)
-    expect remaining(bo) == (3, 0)
+    expect by_genre(bo, :remaining) == [3, 0]
     for name in ["cy", "di", "ed"] { _ = accepted(sign_up(name)) }
     expect submit(bo).text_at("error") == "no_room"
 
     expect send_full(bo, path, 500).status() == 404 and send_full(rae, path, 500).status() == 403
     full = send_full(ann, path, 500)
     expect full.text_at("stage") == "full" and full.text_at("due_on") == "2027-03-10"
-    expect ann.get("/writers/ann/limit").int_at("used") == 1
+    expect limit_used(ann) == 1
 
     expect answer(rae, path, "request_full").text_at("error") == "wrong_stage"
     expect answer(rae, path, "offer").text_at("stage") == "offered"
@@ -350,8 +349,7 @@ test "a full manuscript isn't accepted on the strength of its own writer's readi
     expect set_genres(ann, "ann", ["crime"]).status() == 204
 
     // Rae has time for 1,500 pages, and Ann may not read any of these.
-    refused = send_full(ann, path, 2_000)
-    expect refused.status() == 403 and refused.text_at("error") == "is_reader"
+    expect outcome(send_full(ann, path, 2_000)) == "403 is_reader"
 
     expect set_genres(ann, "ann", ["poetry"]).status() == 204
     expect send_full(ann, path, 2_000).text_at("error") == "no_room"
@@ -366,8 +364,8 @@ test "withdrawing takes pages off the queue, but doesn't give back the limit" {
     expect [sign_up("bo"), rae, boss, ann, ann].map(client => withdraw(client, path).status())
       == [404, 403, 403, 200, 409]
     expect rae.get("/queue").int_at("submissions.size") == 0
-    expect ann.get("/writers/ann/limit").int_at("used") == 1
-    expect remaining(ann) == (7, 0)
+    expect limit_used(ann) == 1
+    expect by_genre(ann, :remaining) == [7, 0]
   })
 }
 
@@ -375,7 +373,7 @@ test "an earlier backlog closes the intake until it's read, on the day that was 
   with_agency((boss, rae) => {
     expect enter_backlog(rae, "full", 300, "2027-02-01").status() == 403
     expect enter_backlog(boss, "full", 300, "9999-12-31").status() == 400
-    path = "/submissions/{enter_backlog(boss, "full", 300, "2027-02-01").text_at("id")}"
+    path = added(enter_backlog(boss, "full", 300, "2027-02-01"))
 
     ann = sign_up("ann")
     for _ in 0..3 {
@@ -390,8 +388,8 @@ test "an earlier backlog closes the intake until it's read, on the day that was 
 
 test "staff act for the writers of the earlier backlog, which isn't part of the week's intake" {
   with_agency((boss, rae) => {
-    path = "/submissions/{enter_backlog(boss, "sample", 80, "2027-03-10").text_at("id")}"
-    expect remaining(boss) == (7, 0)
+    path = added(enter_backlog(boss, "sample", 80, "2027-03-10"))
+    expect by_genre(boss, :remaining) == [7, 0]
     expect sign_up("ann").get(path).status() == 404
 
     expect answer(rae, path, "request_full").status() == 200
@@ -457,8 +455,7 @@ test "writers who submit at once can't share the last places" {
     expect [statuses[0], statuses[2]].sorted() == [201, 409]
     expect [statuses[1], statuses[3]].sorted() == [201, 409]
     for at, writer in writers {
-      used = writer.get("/writers/{writer.name}/limit").int_at("used")
-      expect used == if statuses[at] == 201 { 1 } else { 0 }
+      expect limit_used(writer) == if statuses[at] == 201 { 1 } else { 0 }
     }
   })
 }
@@ -491,8 +488,8 @@ test "whatever fails, an accepted sample is kept, and a retry uses the limit onl
     }
 
     for client in keyed { expect submit(client).status() == 201 }
-    expect ann.get("/writers/ann/limit").int_at("used") == 2
-    expect remaining(ann) == (5, 0)
+    expect limit_used(ann) == 2
+    expect by_genre(ann, :remaining) == [5, 0]
   })
 }
 
@@ -507,9 +504,7 @@ fn with_shared_agency(pace: Int, scene: fn()) {
 
 fn set_up_customer(name: Str) -> Customer {
   (writer, spare, boss, rae) = (sign_up(name), log_in(name), log_in("boss"), log_in("rae"))
-  paths = List.filled_by(2, _ => {
-    "/submissions/{submit(writer, pages: 5, title: "A book by {name}").text_at("id")}"
-  })
+  paths = List.filled_by(2, _ => { added(submit(writer, pages: 5, title: "A book by {name}")) })
 
   expect move(boss, paths[1], "crime").status() == 200
   expect read(rae, paths[0], 2).status() == 200
@@ -630,7 +625,7 @@ test "no sequence of requests breaks a rule" (seed: request_search.Seed) {
 test "a pace goes by the genres that the reader had at the time" {
   with_agency((boss, rae) => {
     sam = add_reader(boss, "sam", ["poetry"], 700)
-    path = "/submissions/{enter_backlog(boss, "full", 2_000, "2027-08-01").text_at("id")}"
+    path = added(enter_backlog(boss, "full", 2_000, "2027-08-01"))
     for _ in 0..21 {
       expect read(rae, path, 20).status() == 200
       wait(day)
@@ -643,8 +638,8 @@ test "a pace goes by the genres that the reader had at the time" {
       expect set_genres(rae, "rae", genres).status() == 204
     }
 
-    expect sam.get("/readers/sam").int_at("pace") == 700
-    expect rae.get("/readers/rae").int_at("pace") == 140
+    expect pace_of(sam) == 700
+    expect pace_of(rae) == 140
   })
 }
 
@@ -682,7 +677,7 @@ type Trial {
 
 fn Trial.send_sample(edit self) {
   (writer, genre, pages) = (@rng.below(2), @rng.below(2), 1 + @rng.below(50))
-  places = @boss.get("/allowances").int_at("genres.{genre}.remaining")
+  places = by_genre(@boss, :remaining)[genre]
   reply = submit(@writers[writer], genre_names[genre], pages)
   if @ledger.used(writer, @ledger.today) >= trial_limit {
     expect reply.text_at("error") == "writer_limit"
@@ -702,8 +697,8 @@ fn Trial.enter_backlog(edit self) {
 }
 
 fn Trial.add_entry(edit self, reply: Reply, writer: Int?, genre: Int, unread: Int, due: Int) {
-  expect reply.status() == 201 and reply.text_at("due_on") == date(due)
-  (path, today) = ("/submissions/{reply.text_at("id")}", @ledger.today)
+  (path, today) = (added(reply), @ledger.today)
+  expect reply.text_at("due_on") == date(due)
   entry = Entry {
     path,
     writer,
@@ -928,14 +923,14 @@ test "a full manuscript queues behind the samples that came before it" {
 test "where genres share a reader, the intake reopens on the day that was estimated" {
   with_agency((boss, rae) => {
     (ann, sam) = (sign_up("ann"), add_reader(boss, "sam", ["crime", "poetry"], 700))
-    crime = enter_backlog(boss, "full", 1_400, "2027-03-14").text_at("id")
-    poetry = enter_backlog(boss, "full", 1_500, "2027-03-15", "poetry").text_at("id")
+    crime = added(enter_backlog(boss, "full", 1_400, "2027-03-14"))
+    poetry = added(enter_backlog(boss, "full", 1_500, "2027-03-15", "poetry"))
     refused = submit(ann, "poetry")
 
     // The crime is due first, but the poetry needs all of Sam's time.
     expect sam.get("/readers/sam").text_at("plan.0.genre") == "poetry"
-    expect read(sam, "/submissions/{poetry}", 100).status() == 200
-    expect read(rae, "/submissions/{crime}", 100).status() == 200
+    expect read(sam, poetry, 100).status() == 200
+    expect read(rae, crime, 100).status() == 200
     wait(day)
     _ = accepted(ann, "poetry")
     expect refused.text_at("reopens_on") == "2027-03-02"
@@ -951,7 +946,7 @@ fn overfill_poetry(boss: TestClient) {
 test "kept room that doesn't fit closes its own genre, and not one with other readers" {
   with_starting_policy((boss, _) => {
     overfill_poetry(boss)
-    expect places_left(boss) == [7, 0, 0]
+    expect by_genre(boss, :remaining) == [7, 0, 0]
 
     bob = sign_up("bob")
     expect refusal(bob, "poetry") == ("no_room", "null")
@@ -966,7 +961,7 @@ test "kept room that doesn't fit closes a genre that could only use the time tha
     overfill_poetry(boss)
     expect set_genres(boss, "sam", ["essays", "poetry"]).status() == 204
     _ = add_reader(boss, "tom", ["crime", "poetry"], 7)
-    expect places_left(boss) == [7, 0, 0]
+    expect by_genre(boss, :remaining) == [7, 0, 0]
   })
 }
 
@@ -974,7 +969,7 @@ test "a late page closes every genre, even one that carries on beside an overful
   with_starting_policy((boss, _) => {
     overfill_poetry(boss)
     expect enter_backlog(boss, "sample", 1, "2027-02-28", "poetry").status() == 201
-    expect places_left(boss) == [0, 0, 0]
+    expect by_genre(boss, :remaining) == [0, 0, 0]
     expect refusal(sign_up("bob")).0 == "no_room"
   })
 }
@@ -996,10 +991,10 @@ test "a reopening date foresees an idle reader's pace coming back" {
     expect refusal(sign_up("bob")) == ("no_room", "2027-05-03")
 
     wait(41 * day)
-    expect places_left(log_in("bob"))[0] == 0
+    expect by_genre(log_in("bob"), :remaining)[0] == 0
     wait(7 * day)
-    expect log_in("rae").get("/readers/rae").int_at("pace") == 300
-    expect places_left(log_in("bob"))[0] == 3
+    expect pace_of(log_in("rae")) == 300
+    expect by_genre(log_in("bob"), :remaining)[0] == 3
     _ = accepted(log_in("bob"))
   })
 }
@@ -1041,7 +1036,7 @@ test "no date rests on a burst of reading that will have stopped counting by the
 
     expect enroll(boss, "rae", 7).status() == 204
     wait(7 * day)
-    expect places_left(ann)[0] == 1
+    expect by_genre(ann, :remaining)[0] == 1
     expect refusal(ann) == ("writer_limit", "null")
   })
 }
@@ -1113,7 +1108,7 @@ test "joining has a sample's refusals, and then refuses a writer who is already 
       join_list(dan),
     ]
 
-    expect replies.map(reply => "{reply.status()} {reply.text_at("error")}") == [
+    expect replies.map(reply => outcome(reply)) == [
       "409 already_waiting",
       "403 is_reader",
       "400 too_long",
@@ -1128,7 +1123,8 @@ test "joining has a sample's refusals, and then refuses a writer who is already 
     expect join_list(log_in("other0")).text_at("reopens_on") == "2027-08-30"
 
     expect refusal(cat).0 == "no_room"
-    expect crime_counts(boss) == [7, 0, 1]
+    expect by_genre(boss, :accepted)[0] == 7 and by_genre(boss, :remaining)[0] == 0
+    expect by_genre(boss, :waitlist)[0] == 1
   })
 }
 
@@ -1152,7 +1148,7 @@ test "only its writer and staff see an entry, and one who leaves starts again at
     expect listed(ann.get("/waitlist")) == [second, first]
     expect listed(boss.get("/waitlist")) == [bobs, second]
     expect listed(rae.get("/waitlist")).is_empty()
-    expect ann.get("/writers/ann/limit").int_at("used") == 0
+    expect limit_used(ann) == 0
 
     for client in [ann, boss] {
       page = client.get("/waitlist?limit=1")
@@ -1170,8 +1166,7 @@ test "a list takes 200 writers, and keeps its genre from being removed" {
     expect boss.delete("/genres/essays").text_at("error") == "in_use"
 
     for number in 0..199 { paths.push(joined(sign_up("writer{number}"), "essays")) }
-    refused = join_list(sign_up("cat"), "essays")
-    expect refused.status() == 409 and refused.text_at("error") == "list_full"
+    expect outcome(join_list(sign_up("cat"), "essays")) == "409 list_full"
     expect join_list(log_in("bob"), "essays").text_at("error") == "already_waiting"
     _ = joined(log_in("cat"), "poetry")
 
@@ -1185,7 +1180,8 @@ test "a list is served in order when the week begins, with no request" {
   with_full_week((boss, _) => {
     paths = line_up(16)
     expect shown(boss, paths, "position") == List.filled_by(16, at => "{at + 1}")
-    expect crime_counts(boss) == [7, 0, 16]
+    expect by_genre(boss, :accepted)[0] == 7 and by_genre(boss, :remaining)[0] == 0
+    expect by_genre(boss, :waitlist)[0] == 16
     expect shown(boss, [paths[6], paths[7], paths[15]], "turn_on")
       == ["2027-03-08", "2027-03-15", "2027-03-22"]
     expect refusal(sign_up("ann")) == ("no_room", "2027-03-22")
@@ -1219,13 +1215,12 @@ test "a freed place goes to the list, and not to a direct sample" {
     wait(moment)
     expect shown_of_samples(ann, [anns], "due_on") == ["2027-04-26"]
     expect bob.get(bobs).int_at("position") == 1
-    refused = leave(ann, anns)
-    expect refused.status() == 409 and refused.text_at("error") == "wrong_stage"
+    expect outcome(leave(ann, anns)) == "409 wrong_stage"
 
-    expect withdraw(ann, "/submissions/{ann.get(anns).text_at("submission")}").status() == 200
+    expect withdraw(ann, sample_of(ann, anns)).status() == 200
     wait(moment)
     expect shown(boss, [anns, bobs], "status") == ["accepted", "accepted"]
-    expect ann.get("/writers/ann/limit").int_at("used") == 1
+    expect limit_used(ann) == 1
   })
 }
 
@@ -1241,8 +1236,7 @@ test "a held entry is passed over, and keeps its position" {
     expect set_terms(boss, "crime", sample_pages: 40).status() == 204
 
     wait(moment)
-    expect answer(rae, "/submissions/{boss.get(dans).text_at("submission")}", "decline").status()
-      == 200
+    expect answer(rae, sample_of(boss, dans), "decline").status() == 200
     expect shown(boss, held, "position") == ["1", "2", "3"]
     expect shown(boss, held, "held") == ["writer_limit", "is_reader", "too_long"]
     expect shown(boss, held, "turn_on") == ["null", "null", "null"]
@@ -1253,7 +1247,8 @@ test "a held entry is passed over, and keeps its position" {
     wait(7 * day)
     expect shown_of_samples(boss, held[..1], "received_on") == ["2027-03-08"]
     expect submit(sign_up("eve"), pages: 30).status() == 201
-    expect crime_counts(boss) == [2, 6, 2]
+    expect by_genre(boss, :accepted)[0] == 2 and by_genre(boss, :remaining)[0] == 6
+    expect by_genre(boss, :waitlist)[0] == 2
   })
 }
 
@@ -1262,13 +1257,13 @@ test "the oldest entry of all the genres goes first, and may use up its writer's
     _ = add_reader(boss, "sam", ["poetry"], 700)
     ann = sign_up("ann")
     expect set_limit(boss, "ann", 1).status() == 204
-    late = enter_backlog(boss, "sample", 1, "2027-02-28").text_at("id")
+    late = added(enter_backlog(boss, "sample", 1, "2027-02-28"))
     paths: List<Text> = [joined(ann, "poetry"), joined(ann), joined(sign_up("bob"))]
     wait(moment)
     expect shown(boss, paths, "status") == ["waiting", "waiting", "waiting"]
     expect shown(boss, paths, "turn_on") == ["2027-03-02", "2027-09-06", "2027-03-02"]
 
-    expect read(rae, "/submissions/{late}", 1).status() == 200
+    expect read(rae, late, 1).status() == 200
     wait(moment)
     expect shown(boss, paths, "status") == ["accepted", "waiting", "accepted"]
     expect shown(boss, paths, "position") == ["null", "1", "null"]
@@ -1286,7 +1281,8 @@ test "after a long stop, a list gets one week's places, and nothing is backdated
       wait(moment)
       expect shown_of_samples(boss, paths[..7], "received_on").all(on => on == "2027-03-17")
       expect shown_of_samples(boss, paths[..7], "due_on").all(on => on == "2027-05-12")
-      expect crime_counts(boss) == [7, 0, 3]
+      expect by_genre(boss, :accepted)[0] == 7 and by_genre(boss, :remaining)[0] == 0
+      expect by_genre(boss, :waitlist)[0] == 3
       kill()
     }
   })
@@ -1358,7 +1354,7 @@ test "when writers leave, join and submit as a place comes free, it goes to the 
     expect statuses[2] == 409 and statuses[3..].sorted() == [201, 409]
     expect shown(boss, [anns, bobs], "status").join(" ")
       == if has_left { "left accepted" } else { "accepted waiting" }
-    expect ann.get("/writers/ann/limit").int_at("used") == if has_left { 0 } else { 1 }
+    expect limit_used(ann) == if has_left { 0 } else { 1 }
   })
 }
 
@@ -1410,7 +1406,7 @@ test "a full manuscript's date allows for the samples that the list will add" {
 test "any change that ends a hold or makes room has the list served" {
   with_agency((boss, rae) => {
     ann = sign_up("ann")
-    late = enter_backlog(boss, "sample", 1, "2027-02-28").text_at("id")
+    late = added(enter_backlog(boss, "sample", 1, "2027-02-28"))
     path = joined(ann)
     cause = each(0..5)
     blocked = match cause {
@@ -1421,7 +1417,7 @@ test "any change that ends a hold or makes room has the list served" {
       else => set_absence(rae, "rae", "2027-03-01", "2027-04-01")
     }
 
-    expect blocked.status() == 204 and withdraw(boss, "/submissions/{late}").status() == 200
+    expect blocked.status() == 204 and withdraw(boss, late).status() == 200
     wait(moment)
     expect ann.get(path).text_at("status") == "waiting"
 
@@ -1496,9 +1492,9 @@ test "a moved sample keeps its dates and belongs to its new genre, also after a 
 
     for _ in 0..2 {
       expect ann.get(path).body == moved.body
-      expect by_genre(boss, "/allowances", "accepted") == (0, 1)
-      expect by_genre(boss, "/allowances", "remaining") == (7, 6)
-      expect ann.get("/writers/ann/limit").int_at("used") == 1
+      expect by_genre(boss, :accepted) == [0, 1]
+      expect by_genre(boss, :remaining) == [7, 6]
+      expect limit_used(ann) == 1
       expect sam.get("/queue").json_at("submissions") == "[{moved.body}]"
       expect rae.get(path).status() == 404
       kill()
@@ -1513,8 +1509,8 @@ test "a partly read sample takes its unread pages and its kept room with it" {
     path = accepted(ann)
     expect read(rae, path, 20).status() == 200
     expect move(boss, path).int_at("pages_read") == 20
-    expect by_genre(boss, "/capacity", "waiting_pages") == (0, 30)
-    expect by_genre(boss, "/capacity", "kept_pages") == (0, 40)
+    expect by_genre(boss, :waiting_pages) == [0, 30]
+    expect by_genre(boss, :kept_pages) == [0, 40]
 
     expect read(rae, path, 1).status() == 404 and answer(rae, path, "offer").status() == 404
     expect outcome(read(sam, path, 31)) == "409 too_many_pages"
@@ -1533,13 +1529,13 @@ test "a writer's sample has to be short enough for its new genre, and the backlo
       submit(sign_up("ann"), pages: 31),
       submit(sign_up("bob"), pages: 30),
       enter_backlog(boss, "sample", 60, "2027-04-01"),
-    ].map(reply => "/submissions/{reply.text_at("id")}")
+    ].map(reply => added(reply))
 
     expect paths.map(path => outcome(move(boss, path))) == ["400 too_long", "200", "200"]
     expect shown(boss, paths, "genre") == ["crime", "poetry", "poetry"]
-    expect by_genre(boss, "/capacity", "waiting_pages") == (31, 90)
-    expect by_genre(boss, "/capacity", "kept_pages") == (40, 10)
-    expect by_genre(boss, "/allowances", "accepted") == (1, 1)
+    expect by_genre(boss, :waiting_pages) == [31, 90]
+    expect by_genre(boss, :kept_pages) == [40, 10]
+    expect by_genre(boss, :accepted) == [1, 1]
 
     // Naming its own genre is no move, even if it's now too long for that.
     expect set_terms(boss, "crime", sample_pages: 30, full_pages: 100, full_percent: 5).status()
@@ -1561,7 +1557,7 @@ test "only staff move a submission, only as a sample, and only to a genre that e
 
     unmoved = move(boss, path, "crime")
     expect unmoved.status() == 200 and unmoved.body == sent.body
-    expect by_genre(boss, "/allowances", "accepted") == (1, 0)
+    expect by_genre(boss, :accepted) == [1, 0]
 
     expect answer(rae, path, "request_full").status() == 200
     for genre in ["poetry", "essays", "crime"] {
@@ -1580,13 +1576,14 @@ test "a move frees a place for the list, and an entry still shows the genre that
     expect move(boss, others[0]).status() == 200
     wait(moment)
     expect shown_of_samples(boss, [bobs], "received_on") == ["2027-03-01"]
-    expect crime_counts(boss) == [7, 0, 0]
+    expect by_genre(boss, :accepted)[0] == 7 and by_genre(boss, :remaining)[0] == 0
+    expect by_genre(boss, :waitlist)[0] == 0
 
     entry = boss.get(bobs)
     expect entry.text_at("genre") == "crime" and entry.text_at("status") == "accepted"
-    expect move(boss, "/submissions/{entry.text_at("submission")}").status() == 200
+    expect move(boss, sample_of(boss, bobs)).status() == 200
     expect boss.get(bobs).body == entry.body
-    expect by_genre(boss, "/allowances", "accepted") == (6, 2)
+    expect by_genre(boss, :accepted) == [6, 2]
   })
 }
 
@@ -1595,12 +1592,12 @@ test "a sample's place follows it there and back, and is freed if it's withdrawn
     ann = sign_up("ann")
     path = accepted(ann)
     for genre in ["poetry", "crime"] { expect move(boss, path, genre).status() == 200 }
-    expect by_genre(boss, "/allowances", "accepted") == (1, 0)
+    expect by_genre(boss, :accepted) == [1, 0]
 
     expect move(boss, path).status() == 200 and withdraw(ann, path).status() == 200
-    expect by_genre(boss, "/allowances", "accepted") == (0, 0)
-    expect by_genre(boss, "/allowances", "remaining") == (7, 7)
-    expect ann.get("/writers/ann/limit").int_at("used") == 1
+    expect by_genre(boss, :accepted) == [0, 0]
+    expect by_genre(boss, :remaining) == [7, 7]
+    expect limit_used(ann) == 1
   })
 }
 
@@ -1610,42 +1607,41 @@ test "a sample from last week takes none of this week's places when it's moved" 
     path = accepted(sign_up("ann"))
     wait(day)
     expect dates_of(move(boss, path)) == ["2027-03-07", "2027-03-07", "2027-05-02"]
-    expect by_genre(boss, "/allowances", "accepted") == (0, 0)
-    expect by_genre(boss, "/allowances", "remaining") == (7, 7)
+    expect by_genre(boss, :accepted) == [0, 0]
+    expect by_genre(boss, :remaining) == [7, 7]
   })
 }
 
 test "a moved sample's days of waiting count for the readers who could have read it then" {
-  with_two_genres((boss, _, _) => {
-    _ = add_reader(boss, "tom", ["crime", "poetry"], 700)
-    records: List<Text> = ["/readers/rae", "/readers/sam", "/readers/tom"]
+  with_two_genres((boss, rae, sam) => {
+    readers: List<TestClient> = [rae, sam, add_reader(boss, "tom", ["crime", "poetry"], 700)]
     path = accepted(sign_up("ann"))
 
     // Each whole day that it waits unread takes 50 off a pace.
     wait(5 * day)
-    expect shown(boss, records, "pace") == ["500", "700", "500"]
+    expect readers.map(reader => pace_of(reader)) == [500, 700, 500]
     expect move(boss, path).status() == 200
-    expect shown(boss, records, "pace") == ["500", "700", "500"]
+    expect readers.map(reader => pace_of(reader)) == [500, 700, 500]
 
     // Only Tom has it for the whole day of the move, and not even he does if it's answered then.
-    (days_left, paces) = each((0, "500 700 500"), (1, "500 700 450"), (3, "500 600 350"))
+    (days_left, paces) = each((0, [500, 700, 500]), (1, [500, 700, 450]), (3, [500, 600, 350]))
     wait(days_left * day)
-    expect shown(boss, records, "pace").join(" ") == paces
+    expect readers.map(reader => pace_of(reader)) == paces
     expect answer(boss, path, "decline").status() == 200
 
     kill()
     wait(2 * day)
     start([])
-    expect shown(boss, records, "pace").join(" ") == paces
+    expect readers.map(reader => pace_of(reader)) == paces
   })
 }
 
 test "the pages that a reader recorded stay theirs when the sample is moved" {
-  with_two_genres((boss, rae, _) => {
-    path = "/submissions/{enter_backlog(boss, "sample", 900, "2027-04-01").text_at("id")}"
+  with_two_genres((boss, rae, sam) => {
+    path = added(enter_backlog(boss, "sample", 900, "2027-04-01"))
     expect read(rae, path, 800).status() == 200 and move(boss, path).status() == 200
     wait(day)
-    expect shown(boss, ["/readers/rae", "/readers/sam"], "pace") == ["800", "700"]
+    expect pace_of(rae) == 800 and pace_of(sam) == 700
   })
 }
 
@@ -1675,14 +1671,13 @@ test "a sample isn't moved ahead of an entry that came before it, unless that's 
 
     // Poetry's one place goes to Ann, so only Cat still waits.
     wait(7 * day)
-    expect answer(boss, "/submissions/{boss.get(anns).text_at("submission")}", "decline").status()
-      == 200
+    expect answer(boss, sample_of(boss, anns), "decline").status() == 200
     expect boss.get(cats).int_at("position") == 1
-    from_list = shown(boss, [bobs, dans], "submission").map(id => "/submissions/{id}")
+    from_list = [bobs, dans].map(path => sample_of(boss, path))
     direct = accepted(sign_up("eve"))
 
     // A late page keeps her waiting in the next week, where none of these needs a place.
-    late = "/submissions/{enter_backlog(boss, "sample", 1, "2027-02-28").text_at("id")}"
+    late = added(enter_backlog(boss, "sample", 1, "2027-02-28"))
     wait(7 * day)
     for path in [others[0], from_list[0], late] { expect move(boss, path).status() == 200 }
     for path in [from_list[1], direct] { expect outcome(move(boss, path)) == "409 no_room" }
@@ -1697,7 +1692,7 @@ test "a sample isn't moved into a genre whose week is full, until that week is o
     for number in 0..7 { _ = accepted(sign_up("other{number}"), "poetry") }
     path = accepted(sign_up("ann"))
     expect outcome(move(boss, path)) == "409 no_room"
-    expect by_genre(boss, "/allowances", "accepted") == (1, 7)
+    expect by_genre(boss, :accepted) == [1, 7]
 
     wait(7 * day)
     expect move(boss, path).status() == 200
@@ -1710,7 +1705,7 @@ test "a writer's sample is moved only if it can be read by its own date, or is a
     path = accepted(sign_up("ann"))
     expect set_policy(boss, weeks: 8).status() == 204
     expect set_absence(sam, "sam", "2027-03-01", "2027-03-08").status() == 204
-    expect by_genre(boss, "/allowances", "remaining") == (6, 6)
+    expect by_genre(boss, :remaining) == [6, 6]
     expect outcome(move(boss, path)) == "409 no_room"
 
     if each(true, false) { wait(8 * day) } else { expect read(rae, path, 50).status() == 200 }
@@ -1722,17 +1717,17 @@ test "a sample that closes the intake can be moved to readers who have time for 
   with_two_genres((boss, _, _) => {
     path = accepted(sign_up("ann"))
     expect boss.delete("/readers/rae").status() == 204
-    expect by_genre(boss, "/allowances", "remaining") == (0, 0)
+    expect by_genre(boss, :remaining) == [0, 0]
     expect move(boss, path).status() == 200
-    expect by_genre(boss, "/allowances", "remaining") == (0, 6)
+    expect by_genre(boss, :remaining) == [0, 6]
   })
 }
 
 test "the earlier backlog is moved even if there's no room for it" {
   with_agency((boss, _) => {
-    path = "/submissions/{enter_backlog(boss, "sample", 60, "2027-04-01").text_at("id")}"
+    path = added(enter_backlog(boss, "sample", 60, "2027-04-01"))
     expect move(boss, path).status() == 200
-    expect by_genre(boss, "/capacity", "pages_at_risk") == (0, 60)
+    expect by_genre(boss, :pages_at_risk) == [0, 60]
   })
 }
 
@@ -1748,7 +1743,7 @@ test "moves and a direct sample at once can't share a genre's last place" {
     }))
 
     expect statuses[..3].count(status => status == 409) == 2
-    expect by_genre(boss, "/allowances", "accepted") == (if statuses[2] == 201 { 2 } else { 1 }, 1)
+    expect by_genre(boss, :accepted) == [if statuses[2] == 201 { 2 } else { 1 }, 1]
     expect ann.get(paths[0]).int_at("pages_read") == if statuses[3] == 200 { 20 } else { 0 }
   })
 }
@@ -1763,10 +1758,9 @@ test "whatever fails, a moved sample is in one genre, and uses its writer's limi
 
     genre = ann.get(path).text_at("genre")
     if reply.end is :status(200) { expect genre == "poetry" }
-    expect by_genre(boss, "/allowances", "accepted")
-      == if genre == "crime" { (1, 0) } else { (0, 1) }
+    expect by_genre(boss, :accepted) == if genre == "crime" { [1, 0] } else { [0, 1] }
     expect move(boss, path).body == sent.body.replace("crime", "poetry")
-    expect ann.get("/writers/ann/limit").int_at("used") == 1
+    expect limit_used(ann) == 1
   })
 }
 
@@ -1775,7 +1769,7 @@ test "a move is judged at the real paces, which the sample's own wait may have l
     expect set_genres(rae, "rae", ["crime", "poetry"]).status() == 204
     path = accepted(sign_up("ann"))
     wait(14 * day)
-    expect rae.get("/readers/rae").int_at("pace") == 50
+    expect pace_of(rae) == 50
     expect outcome(move(boss, path)) == "409 no_room"
   })
 }
@@ -1794,7 +1788,7 @@ test "a reader who does a week's reading in a day or two is rated at that week's
       }
     }
 
-    expect remaining(log_in("rae")).0 == 14
+    expect by_genre(log_in("rae"), :remaining)[0] == 14
   })
 }
 
@@ -1845,7 +1839,7 @@ test "direct samples in another genre don't shut an entry out, and still get the
     var poems = 0
     for days_in in 0..28 {
       for number in 0..2 {
-        has_place = places_left(boss)[2] > 0
+        has_place = by_genre(boss, :remaining)[2] > 0
         reply = submit(sign_up("poet{days_in}-{number}"), "poetry")
         expect outcome(reply) == if has_place { "201" } else { "409 no_room" }
         if has_place { poems += 1 }
@@ -1878,13 +1872,13 @@ test "later entries in another genre don't put an entry off past its date" {
 test "an entry holds back no other readers' time, and none while it's held" {
   with_full_queue((boss, rae, _) => {
     _ = add_reader(boss, "sam", ["essays"], 700)
-    expect places_left(boss) == [0, 7, 0]
+    expect by_genre(boss, :remaining) == [0, 7, 0]
     read_for_a_day(rae)
-    expect places_left(boss) == [0, 7, 0]
+    expect by_genre(boss, :remaining) == [0, 7, 0]
     expect refusal(sign_up("ann"), "poetry") == ("no_room", "2027-03-03")
 
     expect set_limit(boss, "bob", 0).status() == 204
-    expect places_left(boss) == [0, 7, 2]
+    expect by_genre(boss, :remaining) == [0, 7, 2]
   })
 }
 
@@ -1897,7 +1891,7 @@ test "an entry that could never have room holds nothing back" {
     expect enroll(boss, "rae", 350).status() == 204
     expect set_genres(rae, "rae", ["crime", "poetry"]).status() == 204
     _ = joined(sign_up("bob"))
-    expect places_left(boss) == [0, 0, 7]
+    expect by_genre(boss, :remaining) == [0, 0, 7]
   })
 }
 
@@ -1960,8 +1954,8 @@ test "a reader who follows the plan to the page keeps her pace, and every genre 
       for pages in [35, 35, 35, 35, 35, 35, 36] {
         read_queue(reader, pages)
         wait(day)
-        expect pace_of(reader) == 246 and remaining(staff).1 == 7
-        expect by_genre(staff, "/capacity", "pages_at_risk") == (0, 0)
+        expect pace_of(reader) == 246 and by_genre(staff, :remaining)[1] == 7
+        expect by_genre(staff, :pages_at_risk) == [0, 0]
       }
     }
   })
@@ -1969,7 +1963,7 @@ test "a reader who follows the plan to the page keeps her pace, and every genre 
 
 test "pages from before retiring use up that day, but count for nothing in the new pace" {
   with_two_genres((boss, rae, _) => {
-    path = "/submissions/{enter_backlog(boss, "full", 2_000, "2027-04-26").text_at("id")}"
+    path = added(enter_backlog(boss, "full", 2_000, "2027-04-26"))
     expect read(rae, path, 2_000).status() == 200
     enroll_again(boss, "rae", ["crime"], 700)
     expect submit(sign_up("ann")).text_at("expected_on") == "2027-03-02"
@@ -1977,7 +1971,9 @@ test "pages from before retiring use up that day, but count for nothing in the n
     kill()
     wait(day)
     start([])
-    expect pace_of(rae) == 700 and crime_counts(boss) == [1, 6, 0]
+    expect pace_of(rae) == 700
+    expect by_genre(boss, :accepted)[0] == 1 and by_genre(boss, :remaining)[0] == 6
+    expect by_genre(boss, :waitlist)[0] == 0
   })
 }
 
@@ -2016,7 +2012,7 @@ test "a title of only white space is refused, and any other is kept as it was se
     }
 
     wait(moment)
-    expect ann.get("/writers/ann/limit").int_at("used") == 0
+    expect limit_used(ann) == 0
     for reply in send_title(boss, ann, " A ") { expect reply.text_at("title") == " A " }
   })
 }

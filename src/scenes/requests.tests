@@ -102,12 +102,14 @@ pub fn join_list(
 
 pub fn leave(client: TestClient, path: Str) -> Reply { client.post("{path}/leave", "") }
 
-// Expects a sample to be accepted, and returns its path.
-pub fn accepted(writer: TestClient, genre: Str = "crime") -> Text {
-  reply = submit(writer, genre)
+// Expects a reply to have added a submission, and returns its path.
+pub fn added(reply: Reply) -> Text {
   expect reply.status() == 201
   "/submissions/{reply.text_at("id")}"
 }
+
+// Expects a sample to be accepted, and returns its path.
+pub fn accepted(writer: TestClient, genre: Str = "crime") -> Text { added(submit(writer, genre)) }
 
 // Expects a sample to be refused, and returns the reason and the reopening date.
 pub fn refusal(writer: TestClient, genre: Str = "crime") -> (Text, Text) {
@@ -158,44 +160,46 @@ pub fn outcome(reply: Reply) -> Text {
   }
 }
 
-// One field of each of these entries, without quotes.
+// One field of each of these entries or submissions, without quotes.
 pub fn shown(client: TestClient, paths: [Text], field: Str) -> List<Text> {
   paths.map(path => client.get(path).json_at(field).replace(`"`, ""))
 }
 
-// One field of the sample that each of these entries became.
-pub fn shown_of_samples(client: TestClient, paths: [Text], field: Str) -> List<Text> {
-  shown(client, shown(client, paths, "submission").map(id => "/submissions/{id}"), field)
+// The path of the sample that an entry became.
+pub fn sample_of(client: TestClient, path: Str) -> Text {
+  "/submissions/{client.get(path).text_at("submission")}"
 }
 
+// One field of the sample that each of these entries became.
+pub fn shown_of_samples(client: TestClient, paths: [Text], field: Str) -> List<Text> {
+  shown(client, paths.map(path => sample_of(client, path)), field)
+}
+
+// The paths of the entries in a reply.
 pub fn listed(reply: Reply) -> List<Text> {
   List.filled_by(reply.int_at("entries.size"), at => "/waitlist/{reply.text_at("entries.{at}.id")}")
 }
 
 pub fn pace_of(reader: TestClient) -> Int { reader.get("/readers/{reader.name}").int_at("pace") }
 
-// The samples that crime and poetry can still take this week.
-pub fn remaining(client: TestClient) -> (Int, Int) {
-  reply = client.get("/allowances")
-  (reply.int_at("genres.0.remaining"), reply.int_at("genres.1.remaining"))
+// How many samples count toward a writer's limit.
+pub fn limit_used(writer: TestClient) -> Int {
+  writer.get("/writers/{writer.name}/limit").int_at("used")
 }
 
-// The samples that crime, essays and poetry can still take this week.
-pub fn places_left(client: TestClient) -> List<Int> {
-  reply = client.get("/allowances")
-  List.filled_by(3, genre => reply.int_at("genres.{genre}.remaining"))
+pub table Figure | report: Str {
+  accepted       | "/allowances"
+  remaining      | "/allowances"
+  waitlist       | "/allowances"
+  waiting_pages  | "/capacity"
+  kept_pages     | "/capacity"
+  pages_at_risk  | "/capacity"
 }
 
-// Crime's `accepted`, `remaining` and `waitlist`.
-pub fn crime_counts(client: TestClient) -> List<Int> {
-  reply = client.get("/allowances")
-  ["accepted", "remaining", "waitlist"].map(field => reply.int_at("genres.0.{field}"))
-}
-
-// One field of a report, for crime and for poetry.
-pub fn by_genre(boss: TestClient, report: Str, field: Str) -> (Int, Int) {
-  reply = boss.get(report)
-  (reply.int_at("genres.0.{field}"), reply.int_at("genres.1.{field}"))
+// One figure for every genre, in the order of their names.
+pub fn by_genre(client: TestClient, figure: Figure) -> List<Int> {
+  reply = client.get(figure.report)
+  List.filled_by(reply.int_at("genres.size"), at => reply.int_at("genres.{at}.{figure.name}"))
 }
 
 // The lists are served within this time.
