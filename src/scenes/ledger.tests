@@ -1,5 +1,5 @@
-// A slow, plain record of an agency, which main.tests keeps beside the server. It's written from
-// NOTES.md and shares no code with the server, so that a slip in one isn't in the other.
+// A slow, plain record of an agency, which ledger_trial.tests keeps beside the server. It's written
+// from the rules' words and shares no code with the server, so a slip in one isn't in the other.
 //
 // There are two genres, 0 and 1, which have the terms of `with_agency`. Day 0 is a Monday.
 
