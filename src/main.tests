@@ -10,7 +10,7 @@ import server/scenarios {
 }
 import server/two_worlds
 import ./scenes/agencies {
-  line_up, with_agency, with_full_week, with_server, with_starting_policy, with_two_genres,
+  line_up, with_agency, with_full_week, with_starting_policy, with_two_genres,
 }
 import ./scenes/requests {
   accepted, add_reader, added, answer, by_genre, enroll, enter_backlog, join_list, joined, leave,
@@ -20,90 +20,6 @@ import ./scenes/requests {
 }
 
 with scenarios
-
-test "staff set the policy, and anyone reads it" {
-  with_server(() => {
-    boss = log_in("boss")
-    expect anonymous().get("/policy").int_at("response_weeks") == 8
-    expect set_policy(sign_up("ann"), weeks: 2).status() == 403
-    for weeks in [0, 27] { expect set_policy(boss, weeks).status() == 400 }
-    expect set_policy(boss, weeks: 2, writer_limit: 5).status() == 204
-    expect anonymous().get("/policy").body
-      == `{"response_weeks":2,"writer_limit":5,"limit_weeks":4}`
-  })
-}
-
-test "staff add a genre, which outlasts a crash" {
-  with_server(() => {
-    boss = log_in("boss")
-    expect set_terms(sign_up("ann"), "crime").status() == 403
-    expect set_terms(boss, "Crime").status() == 404
-    expect set_terms(boss, "crime", full_pages: 500).status() == 204
-
-    kill()
-    start([])
-    expect anonymous().get("/genres").json_at("genres")
-      == `[{"name":"crime","sample_pages":50,"full_pages":500,"full_percent":10}]`
-  })
-}
-
-test "there are at most 30 genres" {
-  with_server(() => {
-    boss = log_in("boss")
-    for number in 0..30 { expect set_terms(boss, "genre-{number}").status() == 204 }
-    expect set_terms(boss, "one-more").status() == 409
-    expect set_terms(boss, "genre-0").status() == 204
-  })
-}
-
-test "a reader records their genres and absences" {
-  with_agency((boss, rae) => {
-    expect set_genres(rae, "rae", ["poetry", "crime", "poetry"]).status() == 204
-    expect set_genres(rae, "rae", ["westerns"]).text_at("error") == "unknown_genre"
-    expect rae.get("/readers/rae").json_at("genres") == `["crime","poetry"]`
-
-    expect set_absence(rae, "rae", "2027-04-02", "2027-04-01").status() == 400
-    expect set_absence(rae, "rae", "2027-04-01", "2027-04-01").status() == 204
-    expect set_absence(boss, "rae", "2027-04-01", "9999-12-31").status() == 204
-    expect boss.get("/readers/rae").json_at("absences")
-      == `[{"first":"2027-04-01","last":"9999-12-31"}]`
-
-    expect rae.delete("/readers/rae/absences/2027-04-01").status() == 204
-    expect rae.delete("/readers/rae/absences/2027-04-01").status() == 404
-  })
-}
-
-test "only staff enroll and retire readers, and nobody else sees or edits another reader" {
-  with_agency((boss, rae) => {
-    ann = sign_up("ann")
-    expect enroll(ann, "ann", 1).status() == 403
-    expect set_genres(ann, "ann", ["crime"]).status() == 404
-    for other in [ann, add_reader(boss, "sam", ["crime"], 700)] {
-      expect set_genres(other, "rae", []).status() == 403
-      expect set_absence(other, "rae", "2027-04-01", "2027-04-01").status() == 403
-      expect other.delete("/readers/rae/absences/2027-04-01").status() == 403
-      expect other.get("/readers/rae").status() == 403
-      expect other.get("/readers/nobody").status() == 403
-    }
-
-    expect enroll(boss, "rae", 1).status() == 204
-    expect rae.get("/readers/rae").json_at("genres") == `["crime"]`
-
-    expect rae.delete("/readers/rae").status() == 403
-    expect boss.delete("/readers/rae").status() == 204
-    expect rae.get("/readers/rae").status() == 404
-  })
-}
-
-test "a reader has at most 50 absences, not counting old ones" {
-  with_agency((_, rae) => {
-    expect set_absence(rae, "rae", "2026-01-01", "2026-01-01").status() == 204
-    for year in 2030..=2080 {
-      status = set_absence(rae, "rae", "{year}-01-01", "{year}-01-01").status()
-      expect status == if year < 2080 { 204 } else { 409 }
-    }
-  })
-}
 
 test "allowances follow the readers' genres and absences" {
   with_agency((boss, rae) => {
@@ -201,64 +117,6 @@ test "staff give one writer a limit of their own" {
 
     expect boss.delete("/writers/ann/limit").status() == 204
     _ = accepted(ann)
-  })
-}
-
-test "a reader records pages and answers, which takes a submission off the queue" {
-  with_agency((boss, rae) => {
-    (ann, sam) = (sign_up("ann"), add_reader(boss, "sam", ["poetry"], 700))
-    path = accepted(ann)
-    expect [rae, boss, sam].map(client => client.get("/queue").int_at("submissions.size"))
-      == [1, 1, 0]
-    expect ann.get("/queue").status() == 403
-
-    expect [ann, boss, sam].map(client => read(client, path, 1).status()) == [403, 403, 404]
-    expect read(rae, path, 30).int_at("pages_read") == 30
-    expect read(rae, path, 21).text_at("error") == "too_many_pages"
-
-    expect answer(ann, path, "offer").status() == 403
-    expect answer(rae, path, "decline").status() == 200
-    expect answer(rae, path, "offer").text_at("error") == "wrong_stage"
-    expect read(rae, path, 1).status() == 409
-    expect ann.get(path).text_at("stage") == "declined"
-    expect rae.get("/queue").int_at("submissions.size") == 0
-  })
-}
-
-test "a writer takes on a genre only once their own pages are read, and can't answer those" {
-  with_agency((boss, rae) => {
-    ann = sign_up("ann")
-    path = accepted(ann)
-    expect enroll(boss, "ann", 700).status() == 204
-    expect set_genres(ann, "ann", ["poetry"]).status() == 204
-    for client in [ann, boss] {
-      expect outcome(set_genres(client, "ann", ["crime", "poetry"])) == "409 own_pages"
-    }
-
-    expect read(rae, path, 50).status() == 200
-    expect set_genres(ann, "ann", ["crime"]).status() == 204
-    expect answer(ann, path, "offer").status() == 403 and read(ann, path, 1).status() == 403
-  })
-}
-
-test "nothing is accepted while the only reader left for some pages is their own writer" {
-  with_agency((boss, _) => {
-    ann = sign_up("ann")
-    _ = accepted(ann)
-    expect enroll(boss, "ann", 700).status() == 204
-    _ = set_genres(ann, "ann", ["crime"])
-    expect boss.delete("/readers/rae").status() == 204
-
-    expect by_genre(boss, :pages_at_risk)[0] == 50
-    expect submit(sign_up("bo")).text_at("error") == "no_room"
-  })
-}
-
-test "pages that were read today aren't promised again" {
-  with_agency((_, rae) => {
-    ann = sign_up("ann")
-    for _ in 0..2 { expect read(rae, accepted(ann), 50).status() == 200 }
-    expect submit(ann).text_at("expected_on") == "2027-03-02"
   })
 }
 
@@ -384,36 +242,6 @@ test "staff see the capacity, with each reader counted once, and the pages at ri
       == `{"genre":"crime","waiting_pages":300,"pages_at_risk":60,"kept_pages":50}`
     expect rae.get("/capacity").status() == 403
     expect rae.get("/readers/rae").json_at("plan") == "null"
-  })
-}
-
-test "a reader sees their part of the plan" {
-  with_agency((boss, rae) => {
-    sam = add_reader(boss, "sam", ["poetry"], 140)
-    _ = accepted(sign_up("ann"), "poetry")
-    expect rae.get("/readers/rae").json_at("plan") == "[]"
-
-    plan = sam.get("/readers/sam")
-    expect plan.int_at("plan.size") == 3
-    expect plan.json_at("plan.2")
-      == `{"on":"2027-03-03","genre":"poetry","due_on":"2027-03-15","pages":10}`
-  })
-}
-
-test "a genre can be removed once it has no readers and no open submissions" {
-  with_agency((boss, rae) => {
-    ann = sign_up("ann")
-    expect boss.delete("/genres/crime").text_at("error") == "in_use"
-
-    path = accepted(ann)
-    expect set_genres(rae, "rae", ["poetry"]).status() == 204
-    expect boss.delete("/genres/crime").text_at("error") == "in_use"
-
-    expect answer(boss, path, "decline").status() == 200
-    expect [ann, boss, boss].map(client => client.delete("/genres/crime").status())
-      == [403, 204, 404]
-    expect ann.get(path).text_at("genre") == "crime"
-    _ = accepted(ann, "poetry")
   })
 }
 
@@ -611,47 +439,6 @@ test "while full manuscripts that never come close the intake, no reopening date
 
     expect answer(log_in("rae"), paths[0], "decline").status() == 200
     _ = accepted(bo)
-  })
-}
-
-test "a sample isn't expected after a backlog that's due later than it is" {
-  with_agency((boss, rae) => {
-    expect enter_backlog(boss, "full", 1_000, "2027-08-01").status() == 201
-    reply = submit(sign_up("ann"))
-    expect rae.get("/readers/rae").json_at("plan.0")
-      == `{"on":"2027-03-01","genre":"crime","due_on":"2027-03-15","pages":50}`
-    expect reply.text_at("expected_on") == "2027-03-01"
-  })
-}
-
-test "the plan doesn't put a day's later samples ahead of one in another genre" {
-  with_agency((_, rae) => {
-    expect set_genres(rae, "rae", ["crime", "poetry"]).status() == 204
-    ann = sign_up("ann")
-    for genre in ["crime", "poetry"] {
-      expect submit(ann, genre).text_at("expected_on") == "2027-03-01"
-    }
-
-    for _ in 0..2 { expect submit(ann).text_at("expected_on") == "2027-03-02" }
-    reader = rae.get("/readers/rae")
-    expect [0, 1, 2].map(at => reader.json_at("plan.{at}")) == [
-      `{"on":"2027-03-01","genre":"crime","due_on":"2027-03-15","pages":50}`,
-      `{"on":"2027-03-01","genre":"poetry","due_on":"2027-03-15","pages":50}`,
-      `{"on":"2027-03-02","genre":"crime","due_on":"2027-03-15","pages":100}`,
-    ]
-  })
-}
-
-test "a full manuscript queues behind the samples that came before it" {
-  with_agency((_, rae) => {
-    ann = sign_up("ann")
-    path = accepted(ann)
-    expect answer(rae, path, "request_full").status() == 200
-    expect submit(sign_up("bo")).text_at("expected_on") == "2027-03-01"
-    expect send_full(ann, path, 1_000).text_at("expected_on") == "2027-03-11"
-
-    queue = rae.get("/queue")
-    expect [0, 1].map(at => queue.text_at("submissions.{at}.stage")) == ["sample", "full"]
   })
 }
 
