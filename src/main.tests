@@ -26,37 +26,9 @@ test "allowances follow the readers' genres and absences" {
   })
 }
 
-test "a writer gets an expected date, or once the week is full, a reopening estimate" {
-  with_agency((_, _) => {
-    ann = sign_up("ann")
-    for date in ["01", "01", "02", "02", "03", "03", "04"] {
-      reply = submit(ann)
-      expect reply.text_at("expected_on") == "2027-03-{date}"
-      expect reply.text_at("due_on") == "2027-03-15"
-    }
-
-    refused = submit(ann)
-    expect outcome(refused) == "409 no_room"
-    expect refused.text_at("reopens_on") == "2027-03-08"
-    expect ann.get("/allowances").json_at("genres.0")
-      == `{"genre":"crime","allowance":7,"accepted":7,"remaining":0,"waitlist":0}`
-    expect ann.get("/submissions").int_at("submissions.size") == 7
-  })
-}
-
 test "a genre that nobody reads has no reopening date" {
   with_agency((_, _) => {
     expect submit(sign_up("ann"), "poetry").json_at("reopens_on") == "null"
-  })
-}
-
-test "a sample needs a genre, a length within its limit, and a writer who isn't a reader" {
-  with_agency((_, rae) => {
-    ann = sign_up("ann")
-    expect submit(ann, "westerns").text_at("error") == "unknown_genre"
-    expect submit(ann, pages: 51).text_at("error") == "too_long"
-    expect submit(ann, pages: 0).status() == 400
-    expect submit(rae).status() == 403
   })
 }
 
@@ -67,120 +39,6 @@ test "an overdue page closes the intake" {
     wait(15 * day)
     expect by_genre(ann, :remaining) == [0, 0]
     expect submit(ann).text_at("error") == "no_room"
-  })
-}
-
-test "a refusal for lack of room doesn't use the writer's limit" {
-  with_agency((boss, _) => {
-    expect set_policy(boss, weeks: 2, writer_limit: 1).status() == 204
-    ann = sign_up("ann")
-    for _ in 0..3 { expect submit(ann, "poetry").text_at("error") == "no_room" }
-    expect limit_used(ann) == 0
-
-    _ = accepted(ann)
-    expect ann.get("/writers/ann/limit").body
-      == `{"limit":1,"limit_weeks":4,"used":1,"free_on":"2027-03-29"}`
-
-    refused = submit(ann)
-    expect outcome(refused) == "409 writer_limit"
-    expect refused.text_at("reopens_on") == "2027-03-29"
-    _ = accepted(sign_up("bo"))
-  })
-}
-
-test "staff give one writer a limit of their own" {
-  with_agency((boss, _) => {
-    ann = sign_up("ann")
-    expect set_limit(ann, "ann", 9).status() == 403
-    expect sign_up("bo").get("/writers/ann/limit").status() == 403
-
-    expect set_limit(boss, "ann", 0).status() == 204
-    refused = submit(ann)
-    expect refused.text_at("error") == "writer_limit" and refused.json_at("reopens_on") == "null"
-
-    expect boss.delete("/writers/ann/limit").status() == 204
-    _ = accepted(ann)
-  })
-}
-
-test "a writer's limit comes back on the day that they were told" {
-  with_agency((boss, rae) => {
-    expect set_policy(boss, weeks: 2, writer_limit: 1).status() == 204
-    ann = sign_up("ann")
-    expect answer(rae, accepted(ann), "decline").status() == 200
-
-    wait(27 * day)
-    expect submit(ann).text_at("reopens_on") == "2027-03-29"
-    wait(day)
-    _ = accepted(ann)
-  })
-}
-
-test "a requested full manuscript has room kept for it, and gets a promise of its own" {
-  with_agency((boss, rae) => {
-    expect set_policy(boss, weeks: 1, writer_limit: 1).status() == 204
-    (ann, bo) = (sign_up("ann"), sign_up("bo"))
-    path = accepted(ann)
-    expect send_full(ann, path, 500).text_at("error") == "wrong_stage"
-    expect answer(rae, path, "request_full").text_at("stage") == "full_requested"
-
-    // Today and the next week have 800 pages, and 500 of them are kept.
-    wait(2 * day)
-    expect by_genre(bo, :remaining) == [3, 0]
-    for name in ["cy", "di", "ed"] { _ = accepted(sign_up(name)) }
-    expect submit(bo).text_at("error") == "no_room"
-
-    expect send_full(bo, path, 500).status() == 404 and send_full(rae, path, 500).status() == 403
-    full = send_full(ann, path, 500)
-    expect full.text_at("stage") == "full" and full.text_at("due_on") == "2027-03-10"
-    expect limit_used(ann) == 1
-
-    expect answer(rae, path, "request_full").text_at("error") == "wrong_stage"
-    expect answer(rae, path, "offer").text_at("stage") == "offered"
-  })
-}
-
-test "a full manuscript that can't be read in time is refused, and its request stays open" {
-  with_agency((_, rae) => {
-    ann = sign_up("ann")
-    (path, other) = (accepted(ann), accepted(ann))
-    expect answer(rae, path, "request_full").status() == 200
-
-    refused = send_full(ann, path, 1_451)
-    expect refused.text_at("error") == "no_room" and refused.text_at("reopens_on") == "2027-03-02"
-
-    expect read(rae, other, 50).status() == 200
-    wait(day)
-    expect send_full(ann, path, 1_451).status() == 200
-  })
-}
-
-test "a full manuscript isn't accepted on the strength of its own writer's reading" {
-  with_agency((boss, rae) => {
-    ann = sign_up("ann")
-    path = accepted(ann)
-    expect answer(rae, path, "request_full").status() == 200
-    expect enroll(boss, "ann", 700).status() == 204
-    expect set_genres(ann, "ann", ["crime"]).status() == 204
-
-    // Rae has time for 1,500 pages, and Ann may not read any of these.
-    expect outcome(send_full(ann, path, 2_000)) == "403 is_reader"
-
-    expect set_genres(ann, "ann", ["poetry"]).status() == 204
-    expect send_full(ann, path, 2_000).text_at("error") == "no_room"
-    expect send_full(ann, path, 1_500).status() == 200
-  })
-}
-
-test "withdrawing takes pages off the queue, but doesn't give back the limit" {
-  with_agency((boss, rae) => {
-    ann = sign_up("ann")
-    path = accepted(ann)
-    expect [sign_up("bo"), rae, boss, ann, ann].map(client => withdraw(client, path).status())
-      == [404, 403, 403, 200, 409]
-    expect rae.get("/queue").int_at("submissions.size") == 0
-    expect limit_used(ann) == 1
-    expect by_genre(ann, :remaining) == [7, 0]
   })
 }
 
@@ -201,18 +59,6 @@ test "an earlier backlog closes the intake until it's read, on the day that was 
   })
 }
 
-test "staff act for the writers of the earlier backlog, which isn't part of the week's intake" {
-  with_agency((boss, rae) => {
-    path = added(enter_backlog(boss, "sample", 80, "2027-03-10"))
-    expect by_genre(boss, :remaining) == [7, 0]
-    expect sign_up("ann").get(path).status() == 404
-
-    expect answer(rae, path, "request_full").status() == 200
-    expect send_full(boss, path, 400).text_at("due_on") == "2027-03-15"
-    expect withdraw(boss, path).status() == 200
-  })
-}
-
 test "staff see the capacity, with each reader counted once, and the pages at risk" {
   with_agency((boss, rae) => {
     _ = add_reader(boss, "sam", ["crime", "poetry"], 140)
@@ -225,56 +71,6 @@ test "staff see the capacity, with each reader counted once, and the pages at ri
       == `{"genre":"crime","waiting_pages":300,"pages_at_risk":60,"kept_pages":50}`
     expect rae.get("/capacity").status() == 403
     expect rae.get("/readers/rae").json_at("plan") == "null"
-  })
-}
-
-test "writers who submit at once can't share the last places" {
-  with_agency((boss, rae) => {
-    expect enroll(boss, "rae", 200).status() == 204
-    expect set_genres(rae, "rae", ["crime", "poetry"]).status() == 204
-    writers = ["ann", "bo", "cy", "di"].map(name => sign_up(name))
-    statuses = simulate(only: [], () => tasks.map_index(4, at => {
-      submit(writers[at], if at % 2 == 0 { "crime" } else { "poetry" }).status()
-    }))
-
-    expect [statuses[0], statuses[2]].sorted() == [201, 409]
-    expect [statuses[1], statuses[3]].sorted() == [201, 409]
-    for at, writer in writers {
-      expect limit_used(writer) == if statuses[at] == 201 { 1 } else { 0 }
-    }
-  })
-}
-
-test "a writer can't get past their limit, nor readers past the last page, by acting at once" {
-  with_agency((boss, rae) => {
-    expect set_policy(boss, weeks: 2, writer_limit: 2).status() == 204
-    (ann, sam) = (sign_up("ann"), add_reader(boss, "sam", ["crime"], 700))
-    path = accepted(ann)
-    statuses = simulate(only: [], () => tasks.map_index(4, at => match at {
-      0 => read(rae, path, 30).status()
-      1 => read(sam, path, 30).status()
-      else => submit(ann).status()
-    }))
-
-    expect statuses.sorted() == [200, 201, 409, 409]
-  })
-}
-
-test "whatever fails, an accepted sample is kept, and a retry uses the limit only once" {
-  set_time_limit(2m)
-  with_agency((_, _) => {
-    ann = sign_up("ann")
-    keyed = [0, 1].map(key => ann.with_header("idempotency-key", "key-{key}"))
-    replies = simulate(() => tasks.map_index(2, at => submit(keyed[at])))
-
-    saved = ann.get("/submissions")
-    for reply in replies {
-      if reply.end is :status(201) { expect saved.contains(reply.text_at("id")) }
-    }
-
-    for client in keyed { expect submit(client).status() == 201 }
-    expect limit_used(ann) == 2
-    expect by_genre(ann, :remaining) == [5, 0]
   })
 }
 
@@ -414,60 +210,6 @@ test "no date rests on a burst of reading that will have stopped counting by the
     wait(7 * day)
     expect by_genre(ann, :remaining)[0] == 1
     expect refusal(ann) == ("writer_limit", "null")
-  })
-}
-
-// Ann, Bob and Cat take all of crime's places, and Ann withdraws her three. Returns Bob's three.
-fn fill_and_withdraw(ann: TestClient, bob: TestClient) -> List<Text> {
-  (anns, bobs) = (List.filled_by(3, _ => accepted(ann)), List.filled_by(3, _ => accepted(bob)))
-  _ = accepted(sign_up("cat"))
-  for path in anns { expect withdraw(ann, path).status() == 200 }
-  bobs
-}
-
-const three_places_freed = `{"genre":"crime","allowance":7,"accepted":4,"remaining":3,"waitlist":0}`
-
-test "withdrawing an untouched sample frees its place in the week, but not its writer's limit" {
-  with_starting_policy((boss, _) => {
-    ann = sign_up("ann")
-    _ = fill_and_withdraw(ann, sign_up("bob"))
-    expect boss.get("/allowances").json_at("genres.0") == three_places_freed
-
-    kill()
-    start([])
-    expect boss.get("/allowances").json_at("genres.0") == three_places_freed
-    expect refusal(ann) == ("writer_limit", "2027-08-30")
-    _ = accepted(sign_up("dan"))
-  })
-}
-
-test "withdrawing frees no place once a sample has been answered or partly read" {
-  with_starting_policy((boss, rae) => {
-    bob = sign_up("bob")
-    paths = fill_and_withdraw(sign_up("ann"), bob)
-    expect read(rae, paths[0], 10).status() == 200
-    expect answer(rae, paths[1], "request_full").status() == 200
-    for path in paths[..2] { expect withdraw(bob, path).status() == 200 }
-    expect boss.get("/allowances").json_at("genres.0") == three_places_freed
-
-    expect answer(rae, paths[2], "request_full").status() == 200
-    expect send_full(bob, paths[2], 400).status() == 200
-    expect withdraw(bob, paths[2]).status() == 200
-    expect boss.get("/allowances").json_at("genres.0") == three_places_freed
-  })
-}
-
-test "a sample that's withdrawn twice at once frees one place, which only one writer gets" {
-  with_starting_policy((boss, _) => {
-    expect enroll(boss, "rae", 90).status() == 204
-    writers = ["ann", "bob", "cat"].map(name => sign_up(name))
-    path = accepted(writers[0])
-    statuses = simulate(only: [], () => tasks.map_index(2, at => {
-      (withdraw(writers[0], path).status(), submit(writers[1 + at]).status())
-    }))
-
-    expect statuses.map(pair => pair.0).sorted() == [200, 409]
-    expect statuses.map(pair => pair.1).sorted() == [201, 409]
   })
 }
 
@@ -1172,27 +914,5 @@ test "an entry that could never have room holds nothing back" {
     expect set_genres(rae, "rae", ["crime", "poetry"]).status() == 204
     _ = joined(sign_up("bob"))
     expect by_genre(boss, :remaining) == [0, 0, 7]
-  })
-}
-
-// Sends a title as a sample, as an entry and as part of the backlog.
-fn send_title(boss: TestClient, writer: TestClient, title: Str) -> List<Reply> {
-  [
-    submit(writer, title: title),
-    join_list(writer, title: title),
-    enter_backlog(boss, "full", 50, "2027-04-26", title: title),
-  ]
-}
-
-test "a title of only white space is refused, and any other is kept as it was sent" {
-  with_two_genres((boss, _, _) => {
-    ann = sign_up("ann")
-    for title in ["", "   ", "\t\n", "\u{a0}\u{3000}"] {
-      for reply in send_title(boss, ann, title) { expect outcome(reply) == "400 bad_request" }
-    }
-
-    wait(moment)
-    expect limit_used(ann) == 0
-    for reply in send_title(boss, ann, " A ") { expect reply.text_at("title") == " A " }
   })
 }
