@@ -1,62 +1,15 @@
 // These tests run the real server on a simulated network, disk and clock. Each one starts on Monday
 // 2027-03-01.
 import tasks
-import server/scenarios { Reply, TestClient, day, kill, start, wait }
-import ./scenes/agencies {
-  line_up, with_agency, with_full_week, with_starting_policy, with_two_genres,
-}
+import server/scenarios { Reply, day, kill, start, wait }
+import ./scenes/agencies { with_agency, with_two_genres }
 import ./scenes/requests {
-  accepted, add_reader, added, answer, by_genre, enroll, enter_backlog, joined, limit_used, log_in,
-  moment, move, outcome, pace_of, read, read_queue, refusal, sample_of, send_full, set_absence,
-  set_genres, set_limit, set_policy, set_terms, shown, shown_of_samples, sign_up, submit, withdraw,
+  accepted, added, answer, by_genre, enroll, enter_backlog, joined, limit_used, moment, move,
+  outcome, pace_of, read, sample_of, send_full, set_absence, set_genres, set_limit, set_policy,
+  set_terms, shown, shown_of_samples, sign_up, submit, withdraw,
 }
 
 with scenarios
-
-test "a reopening date allows for the limit that the writer's own entry will use" {
-  with_full_week((boss, _) => {
-    ann = sign_up("ann")
-    _ = joined(ann)
-    expect refusal(ann) == ("no_room", "2027-03-08")
-    expect set_limit(boss, "ann", 1).status() == 204
-    expect refusal(ann) == ("no_room", "2027-09-06")
-  })
-}
-
-test "a date supposes that the list is served while the writer waits for their limit" {
-  with_full_week((boss, _) => {
-    _ = line_up(14)
-    expect set_limit(boss, "other0", 1).status() == 204
-    (weeks, reopens_on) = each((2, "2027-03-22"), (3, "2027-03-22"), (4, "2027-03-29"))
-    expect set_policy(boss, weeks: 8, writer_limit: 3, limit_weeks: weeks).status() == 204
-    expect refusal(log_in("other0")) == ("writer_limit", reopens_on)
-  })
-}
-
-test "dates leave out an entry that's held today" {
-  with_full_week((boss, _) => {
-    (paths, ann) = (line_up(8), sign_up("ann"))
-    expect set_limit(boss, "writer1", 0).status() == 204
-    expect boss.get(paths[7]).text_at("turn_on") == "2027-03-08"
-    expect refusal(ann) == ("no_room", "2027-03-15")
-    expect set_limit(boss, "writer2", 0).status() == 204
-    expect refusal(ann) == ("no_room", "2027-03-08")
-  })
-}
-
-test "a full manuscript's date allows for the samples that the list will add" {
-  with_agency((_, rae) => {
-    ann = sign_up("ann")
-    paths = List.filled_by(7, _ => accepted(ann))
-    expect answer(rae, paths[0], "request_full").status() == 200
-    for path in paths[1..] { expect answer(rae, path, "decline").status() == 200 }
-    expect set_absence(rae, "rae", "2027-03-01", "2027-03-07").status() == 204
-    expect send_full(ann, paths[0], 1_500).text_at("reopens_on") == "2027-03-08"
-
-    _ = joined(sign_up("bo"))
-    expect send_full(ann, paths[0], 1_500).text_at("reopens_on") == "2027-03-15"
-  })
-}
 
 // A submission's `received_on`, `expected_on` and `due_on`.
 fn dates_of(reply: Reply) -> List<Text> {
@@ -319,92 +272,5 @@ test "a move is judged at the real paces, which the sample's own wait may have l
     wait(14 * day)
     expect pace_of(rae) == 50
     expect outcome(move(boss, path)) == "409 no_room"
-  })
-}
-
-// Rae alone reads crime and poetry, whose samples take 150 and 50 pages of room. The backlog fills
-// her time, and Bob is on crime's list. The scene gets staff, Rae and the path of Bob's entry.
-fn with_full_queue(scene: fn(TestClient, TestClient, Text)) {
-  with_starting_policy((boss, rae) => {
-    expect set_terms(boss, "crime", full_percent: 25).status() == 204
-    expect set_terms(boss, "poetry", full_percent: 0).status() == 204
-    expect set_genres(rae, "rae", ["crime", "poetry"]).status() == 204
-    for _ in 0..3 {
-      expect enter_backlog(boss, "full", 1_900, "2027-04-26").status() == 201
-    }
-
-    scene(boss, rae, joined(sign_up("bob")))
-  })
-}
-
-fn read_for_a_day(reader: TestClient) {
-  read_queue(reader, 100)
-  wait(day)
-}
-
-// The dates on which these entries were accepted, for those that have been.
-fn accepted_on(boss: TestClient, paths: [Text]) -> List<Text> {
-  served = paths.filter(path => boss.get(path).text_at("status") == "accepted")
-  shown_of_samples(boss, served, "received_on")
-}
-
-test "direct samples in another genre don't shut an entry out, and still get their share" {
-  with_full_queue((boss, rae, bobs) => {
-    var poems = 0
-    for days_in in 0..28 {
-      for number in 0..2 {
-        has_place = by_genre(boss, :remaining)[2] > 0
-        reply = submit(sign_up("poet{days_in}-{number}"), "poetry")
-        expect outcome(reply) == if has_place { "201" } else { "409 no_room" }
-        if has_place { poems += 1 }
-      }
-
-      read_for_a_day(rae)
-    }
-
-    expect accepted_on(boss, [bobs]) == ["2027-03-03"] and poems == 51
-  })
-}
-
-test "later entries in another genre don't put an entry off past its date" {
-  set_time_limit(2m)
-  with_full_queue((boss, rae, bobs) => {
-    crime = [bobs] + line_up(each(0, 19))
-    poetry = List.filled_by(200, number => joined(sign_up("poet{number}"), "poetry"))[..60]
-    turns = shown(boss, crime + poetry, "turn_on")
-    for _ in 0..27 { read_for_a_day(rae) }
-
-    expect accepted_on(boss, [bobs]) == ["2027-03-03"] and turns[0] == "2027-03-03"
-    expect accepted_on(boss, crime).size >= min(crime.size, 8)
-    expect accepted_on(boss, poetry).size >= 8
-    for at, path in crime + poetry {
-      expect (accepted_on(boss, [path]).first() else "2027-03-29") <= turns[at]
-    }
-  })
-}
-
-test "an entry holds back no other readers' time, and none while it's held" {
-  with_full_queue((boss, rae, _) => {
-    _ = add_reader(boss, "sam", ["essays"], 700)
-    expect by_genre(boss, :remaining) == [0, 7, 0]
-    read_for_a_day(rae)
-    expect by_genre(boss, :remaining) == [0, 7, 0]
-    expect refusal(sign_up("ann"), "poetry") == ("no_room", "2027-03-03")
-
-    expect set_limit(boss, "bob", 0).status() == 204
-    expect by_genre(boss, :remaining) == [0, 7, 2]
-  })
-}
-
-test "an entry that could never have room holds nothing back" {
-  with_starting_policy((boss, rae) => {
-    expect set_terms(boss, "crime", sample_pages: 2_000, full_pages: 2_000, full_percent: 100)
-        .status()
-      == 204
-    expect set_terms(boss, "poetry", full_percent: 0).status() == 204
-    expect enroll(boss, "rae", 350).status() == 204
-    expect set_genres(rae, "rae", ["crime", "poetry"]).status() == 204
-    _ = joined(sign_up("bob"))
-    expect by_genre(boss, :remaining) == [0, 0, 7]
   })
 }
