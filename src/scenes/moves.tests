@@ -1,9 +1,8 @@
-// These tests run the real server on a simulated network, disk and clock. Each one starts on Monday
-// 2027-03-01.
+// Moving a sample to another genre. What that does to a pace is in paces.tests.
 import tasks
 import server/scenarios { Reply, day, kill, start, wait }
-import ./scenes/agencies { with_agency, with_two_genres }
-import ./scenes/requests {
+import ./agencies { with_agency, with_two_genres }
+import ./requests {
   accepted, added, answer, by_genre, enroll, enter_backlog, joined, limit_used, moment, move,
   outcome, pace_of, read, sample_of, send_full, set_absence, set_genres, set_limit, set_policy,
   set_terms, shown, shown_of_samples, sign_up, submit, withdraw,
