@@ -1,6 +1,6 @@
 // Sending a full manuscript that has been requested.
 import server/scenarios { day, wait }
-import ./agencies { with_agency }
+import ./agencies { with_agency, with_two_genres }
 import ./requests {
   accepted, added, answer, by_genre, enroll, enter_backlog, limit_used, outcome, read, send_full,
   set_genres, set_policy, sign_up, submit, withdraw,
@@ -44,6 +44,19 @@ test "a full manuscript that can't be read in time is refused, and its request s
     expect read(rae, other, 50).status() == 200
     wait(day)
     expect send_full(ann, path, 1_451).status() == 200
+  })
+}
+
+test "a long full manuscript may use the room that was kept for another writer's" {
+  with_two_genres((boss, rae, _) => {
+    expect enroll(boss, "rae", 280).status() == 204
+    (ann, bob) = (sign_up("ann"), sign_up("bob"))
+    (anns, bobs) = (accepted(ann), accepted(bob))
+    for path in [anns, bobs] { expect answer(rae, path, "request_full").status() == 200 }
+
+    expect send_full(ann, anns, 2_000).status() == 200
+    refused = send_full(bob, bobs, 400)
+    expect outcome(refused) == "409 no_room" and refused.text_at("reopens_on") == "2027-03-04"
   })
 }
 

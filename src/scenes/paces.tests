@@ -3,7 +3,8 @@ import server/scenarios { TestClient, day, kill, start, wait }
 import ./agencies { with_agency, with_two_genres }
 import ./requests {
   accepted, add_reader, added, answer, by_genre, enroll, enroll_again, enter_backlog, log_in, move,
-  pace_of, read, read_queue, send_full, set_genres, set_policy, set_terms, sign_up, submit,
+  pace_of, read, read_queue, send_full, set_absence, set_genres, set_policy, set_terms, sign_up,
+  submit,
 }
 
 with scenarios
@@ -48,6 +49,39 @@ test "a reader who follows the plan to the page keeps her pace, and every genre 
         expect by_genre(staff, :pages_at_risk) == [0, 0]
       }
     }
+  })
+}
+
+test "a pace makes no allowance for which weekdays its reader was away" {
+  with_two_genres((boss, rae, _) => {
+    expect enroll(boss, "rae", 246).status() == 204
+    expect set_absence(rae, "rae", "2027-03-07", "2027-03-07").status() == 204
+    expect enter_backlog(boss, "full", 2_000, "2027-06-09").status() == 201
+
+    var paces: List<Int> = [pace_of(rae)]
+    for pages in [35, 35, 35, 35, 35, 35, 0, 35, 35, 35, 35, 35, 35, 36] {
+      read_queue(rae, pages)
+      wait(day)
+      paces.push(pace_of(rae))
+    }
+
+    expect paces == List.filled(10, 246) + [245, 245, 245, 245, 246]
+  })
+}
+
+test "an absence that's recorded afterward restores a pace, until it's canceled" {
+  with_two_genres((boss, rae, _) => {
+    _ = accepted(sign_up("ann"))
+    wait(15 * day)
+    expect pace_of(rae) == 0
+    expect by_genre(boss, :pages_at_risk) == [50, 0] and by_genre(boss, :remaining) == [0, 0]
+
+    expect set_absence(rae, "rae", "2027-03-02", "2027-03-15").status() == 204
+    expect pace_of(rae) == 700
+    expect by_genre(boss, :pages_at_risk) == [0, 0] and by_genre(boss, :remaining) == [7, 7]
+
+    expect rae.delete("/readers/rae/absences/2027-03-02").status() == 204
+    expect pace_of(rae) == 0
   })
 }
 
@@ -103,6 +137,17 @@ test "a pace goes by the genres that the reader had at the time" {
 
     expect pace_of(sam) == 700
     expect pace_of(rae) == 140
+  })
+}
+
+test "a day counts toward a pace by the genres that its reader began it with" {
+  with_two_genres((_, rae, sam) => {
+    _ = accepted(sign_up("ann"))
+    wait(day)
+    expect set_genres(rae, "rae", ["poetry"]).status() == 204
+    expect set_genres(sam, "sam", ["crime"]).status() == 204
+    wait(day)
+    expect pace_of(rae) == 650 and pace_of(sam) == 700
   })
 }
 

@@ -1,6 +1,6 @@
 // The queue and the plan, and how readers work through them.
 import server/scenarios
-import ./agencies { with_agency }
+import ./agencies { with_agency, with_two_genres }
 import ./requests {
   accepted, add_reader, answer, enter_backlog, read, send_full, set_genres, sign_up, submit,
 }
@@ -87,5 +87,19 @@ test "a full manuscript queues behind the samples that came before it" {
 
     queue = rae.get("/queue")
     expect [0, 1].map(at => queue.text_at("submissions.{at}.stage")) == ["sample", "full"]
+  })
+}
+
+test "the earlier backlog is due within 26 weeks" {
+  with_two_genres((boss, _, _) => {
+    expect enter_backlog(boss, "full", 400, "2027-08-30").status() == 201
+    expect enter_backlog(boss, "full", 400, "2027-08-31").status() == 400
+  })
+}
+
+test "the queue is shown from 1 to 200 submissions at a time" {
+  with_two_genres((_, rae, _) => {
+    expect [0, 1, 200, 201].map(limit => rae.get("/queue?limit={limit}").status())
+      == [400, 200, 200, 400]
   })
 }

@@ -1,6 +1,6 @@
 // Enrolling readers, and their genres and absences.
 import server/scenarios
-import ./agencies { with_agency }
+import ./agencies { with_agency, with_two_genres }
 import ./requests {
   accepted, add_reader, answer, by_genre, enroll, outcome, read, set_absence, set_genres, sign_up,
   submit,
@@ -44,6 +44,16 @@ test "only staff enroll and retire readers, and nobody else sees or edits anothe
     expect rae.delete("/readers/rae").status() == 403
     expect boss.delete("/readers/rae").status() == 204
     expect rae.get("/readers/rae").status() == 404
+  })
+}
+
+test "retiring drops a reader's genres and absences" {
+  with_two_genres((boss, rae, _) => {
+    expect set_absence(rae, "rae", "2027-04-01", "2027-04-09").status() == 204
+    expect boss.delete("/readers/rae").status() == 204
+    expect enroll(boss, "rae", 350).status() == 204
+    expect rae.get("/readers/rae").body
+      == `{"name":"rae","genres":[],"absences":[],"starting_pace":350,"pace":350,"plan":[]}`
   })
 }
 

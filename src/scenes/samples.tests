@@ -59,6 +59,16 @@ test "a title of only white space is refused, and any other is kept as it was se
   })
 }
 
+test "a title has at most 400 bytes, and a zero-width space is white space" {
+  with_two_genres((_, _, _) => {
+    (ann, longest) = (sign_up("ann"), "é".repeat(200))
+    expect submit(ann, title: longest).status() == 201
+    for title in [longest + "a", "\u{200b}"] {
+      expect outcome(submit(ann, title: title)) == "400 bad_request"
+    }
+  })
+}
+
 test "writers who submit at once can't share the last places" {
   with_agency((boss, rae) => {
     expect enroll(boss, "rae", 200).status() == 204

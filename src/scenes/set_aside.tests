@@ -2,8 +2,8 @@
 import server/scenarios { TestClient, day, wait }
 import ./agencies { line_up, with_starting_policy }
 import ./requests {
-  add_reader, by_genre, enroll, enter_backlog, joined, outcome, read_queue, refusal, set_genres,
-  set_limit, set_terms, shown, shown_of_samples, sign_up, submit,
+  add_reader, by_genre, enroll, enter_backlog, joined, log_in, outcome, read_queue, refusal,
+  set_genres, set_limit, set_terms, shown, shown_of_samples, sign_up, submit,
 }
 
 with scenarios
@@ -66,6 +66,24 @@ test "later entries in another genre don't put an entry off past its date" {
     for at, path in crime + poetry {
       expect (accepted_on(boss, [path]).first() else "2027-03-29") <= turns[at]
     }
+  })
+}
+
+test "an overdue genre goes first, even if a linked genre loses its week's share" {
+  with_full_queue((boss, _, bobs) => {
+    expect set_terms(boss, "crime", sample_pages: 2_000, full_pages: 2_000, full_percent: 100)
+        .status()
+      == 204
+    var poems_by_week = List.filled(8, 0)
+    for days_in in 0..56 {
+      var number = 0
+      while submit(sign_up("poet{days_in}-{number}"), "poetry").status() == 201 { number += 1 }
+      poems_by_week[days_in / 7] += number
+      read_for_a_day(log_in("rae"))
+    }
+
+    expect poems_by_week == [0, 14, 0, 0, 0, 0, 0, 14]
+    expect accepted_on(log_in("boss"), [bobs]) == ["2027-04-17"]
   })
 }
 
