@@ -2,6 +2,7 @@ import ./fixtures { agency, monday, overfull_agency, random_agency, reader }
 import ./flow
 import ./pace { Absence }
 import ./terms
+import ./turns { max_per_week, turn_order }
 
 test "a genre takes one week's reading, with room for full manuscripts" {
   var outlook = agency(1, [reader([0], 700)])
