@@ -1,13 +1,11 @@
 // The waiting lists as an estimate sees them, and how it supposes that they're served.
 import ./allowances { Places }
 import ./days { Day }
+import ./effort { Budget }
 import ./outlook { Outlook }
 import ./plan { Batch }
 import ./terms { Pages }
 import ./writer_limit { Usage }
-
-// What one estimate may spend on further counts of the places, in the units of `effort`.
-const max_effort = 300_000
 
 pub data Waiter { id: Text, writer: Text, genre: Size, pages: Pages, joined: Day }
 
@@ -15,7 +13,7 @@ pub data Lineup {
   waiters: List<Waiter> = [],        // The entries that aren't held today, with the oldest first.
   usages: Map<Text, Usage> = Map(),  // Those of their writers.
   max_unread: Int? = none,           // This many fill the limit on open submissions.
-  effort_left: Int = max_effort,
+  budget: Budget = Budget.new(),
   is_contested: Bool = false,  // As the places were when they were last counted.
 }
 
@@ -36,25 +34,49 @@ fn Lineup.is_within_limits(self, outlook: Outlook, writer: Str) -> Bool {
 }
 
 // Moves the entries that would be accepted on the outlook's day into its queue.
+//
+// The service counts the places afresh for each sample, which would be too slow here. So they're
+// only counted again after one that may have changed them, for as long as the budget lasts.
 pub fn Lineup.serve(edit self, edit outlook: Outlook) {
-  var progress = Progress.count_again
   @is_contested = false
-  loop {
-    @update_lines(edit outlook)
-    if progress is :done or outlook.genres.all(load => load.in_line_since is none) { return }
+  var places = @count_places(edit outlook) else return
+  var at = 0
+  while @waiters.get(at) is some(next) {
+    if places.counts[next.genre] == 0 or not @is_within_limits(outlook, next.writer) {
+      at += 1
+      continue
+    }
 
-    places = allowances.foresee(outlook)
-    @is_contested = places.is_contested
-    progress = @fill(edit outlook, places)
+    waiter = @waiters.remove(at)
+    @accept(edit outlook, waiter)
+    places.counts[waiter.genre] -= 1
+
+    if not @budget.is_spent() and @may_have_changed(outlook, places, waiter) {
+      @budget.spend(outlook, :recount(places.counts.sum()))
+      places = @count_places(edit outlook) else return
+      at = 0
+    }
   }
+
+  @update_lines(edit outlook)
 }
 
 // While genres compete for the time that comes free, who gets it depends on every day's turns.
-// Returns whether to serve tomorrow too, and if so takes the effort of its plan and its count.
+// Returns whether to serve tomorrow too, and if so pays for that.
 pub fn Lineup.try_add_day(edit self, outlook: Outlook) -> Bool {
-  if not @is_contested or @effort_left <= 0 { return false }
-  @effort_left -= 2 * effort(outlook)
+  if not @is_contested or @budget.is_spent() { return false }
+  @budget.spend(outlook, :extra_day)
   true
+}
+
+// It's none if nobody is in line for them.
+fn Lineup.count_places(edit self, edit outlook: Outlook) -> Places? {
+  @update_lines(edit outlook)
+  if outlook.genres.all(load => load.in_line_since is none) { return none }
+
+  places = allowances.foresee(outlook)
+  @is_contested = places.is_contested
+  places
 }
 
 // Who is first in each line changes as entries are accepted, and as limits fill and come free.
@@ -67,31 +89,6 @@ fn Lineup.update_lines(self, edit outlook: Outlook) {
   }
 }
 
-type Progress = done | count_again
-
-// The service counts the places afresh for each sample, which would be too slow here. So they're
-// only counted again after one that may have changed them, for as long as there's effort left.
-fn Lineup.fill(edit self, edit outlook: Outlook, take places: Places) -> Progress {
-  var at = 0
-  while @waiters.get(at) is some(next) {
-    if places.counts[next.genre] == 0 or not @is_within_limits(outlook, next.writer) {
-      at += 1
-      continue
-    }
-
-    waiter = @waiters.remove(at)
-    @accept(edit outlook, waiter)
-    places.counts[waiter.genre] -= 1
-
-    if @effort_left > 0 and @may_have_changed(outlook, places, waiter) {
-      @effort_left -= effort(outlook) + places.counts.sum()
-      return :count_again
-    }
-  }
-
-  :done
-}
-
 // A sample usually takes one place, and leaves the others as they were. But where room is short, it
 // may leave some of its pages unused, or leave the next in line with no place, so that room is set
 // aside. And if it uses up its writer's limit, their other entries lose their turns.
@@ -101,11 +98,6 @@ fn Lineup.may_have_changed(self, outlook: Outlook, left: Places, accepted: Waite
 
   not @is_within_limits(outlook, accepted.writer)
     and @waiters.any(other => other.writer == accepted.writer)
-}
-
-// The manuscripts and readers' days that one plan goes through. A count also has its places.
-fn effort(outlook: Outlook) -> Int {
-  outlook.waiting.size + outlook.readers.size * outlook.days_to_answer()
 }
 
 fn Lineup.accept(edit self, edit outlook: Outlook, waiter: Waiter) {
