@@ -44,6 +44,7 @@ spec fn State.is_in_line(self, entry: Entry, today: Day) -> Bool {
 // It's worked out each time, since a hold can end with nothing but the passing of a day.
 pub fn State.hold(self, entry: Entry, today: Day) -> Hold? {
   claim (result is none) == (entry.status is not :waiting or @is_in_line(entry, today))
+  claim if result == :writer_limit { @has_used_limit(entry.writer, today) }
 
   if entry.status is not :waiting { return none }
   if @readers.has(entry.writer) { return :is_reader }
@@ -55,56 +56,72 @@ pub fn State.hold(self, entry: Entry, today: Day) -> Hold? {
 
 // The id of a genre's oldest waiting entry that isn't held.
 pub fn State.first_in_line(self, genre: Str, today: Day) -> Text? {
-  claim if result is some(first) {
-    @waitlist.row(first) is some(entry) and entry.genre == genre and @is_in_line(entry, today)
-  }
-
+  claim if result is some(first) { @is_in_line_at(first, genre, today) }
   claim every id: Text {
-    if @waitlist.row(id) is some(entry) and entry.genre == genre and @is_in_line(entry, today) {
-      result is some(first) and first <= id
-    }
+    if @is_in_line_at(id, genre, today) { result is some(first) and first <= id }
   }
 
-  ids = @waitlist.all_with_key(it => it.waiting_by_genre, genre).keys()
-  for done, id in ids {
-    invariant every earlier in ids[..done] {
-      @waitlist.row(earlier) is some(held) and not @is_in_line(held, today)
-    }
-
-    entry = @waitlist.get(id) else panic("it was just listed")
-    if @hold(entry, today) is none { return id }
-  }
-
-  none
+  var at_limit = Set<Text>()
+  @find_first(genre, today, edit at_limit)
 }
 
-// By genre, the day on which that entry joined. Every outlook needs these, so a writer who is at
-// their limit has their samples counted only once, however many lists they're on.
+// By genre, the day on which that entry joined.
 pub fn State.in_line_since(self, today: Day) -> Map<Text, Day> {
-  claim every genre, _ in result { @has_line(genre, today) }
+  claim every genre: Text { result.has(genre) == @has_line(genre, today) }
 
   var since = Map<Text, Day>(), at_limit = Set<Text>()
-  for name in @genres.all().keys() {
-    for id in @waitlist.all_with_key(it => it.waiting_by_genre, name).keys() {
-      entry = @waitlist.get(id) else panic("it was just listed")
-      if at_limit.has(entry.writer) { continue }
-
-      hold = @hold(entry, today) else {
-        since[entry.genre] = entry.joined
-        break
-      }
-
-      if hold is :writer_limit { at_limit.add(entry.writer) }
+  names = @genres.all().keys()
+  for done, name in names {
+    invariant every writer in at_limit { @has_used_limit(writer, today) }
+    invariant every genre: Text {
+      since.has(genre) == (names[..done].has(genre) and @has_line(genre, today))
     }
+
+    id = @find_first(name, today, edit at_limit) else continue
+    entry = @waitlist.get(id) else panic("it was just found")
+    since[name] = entry.joined
   }
 
   since
 }
 
-spec fn State.has_line(self, genre: Str, today: Day) -> Bool {
-  any id: Text {
-    @waitlist.row(id) is some(entry) and entry.genre == genre and @is_in_line(entry, today)
+// The walk behind both of those. `at_limit` remembers the writers who were found to be at their
+// limit, so that an outlook counts their samples only once, however many lists they're on.
+fn State.find_first(self, genre: Str, today: Day, edit at_limit: Set<Text>) -> Text? {
+  proved require every writer in at_limit { @has_used_limit(writer, today) }
+  claim every writer in at_limit { @has_used_limit(writer, today) }
+  claim if result is some(first) { @is_in_line_at(first, genre, today) }
+  claim every id: Text {
+    if @is_in_line_at(id, genre, today) { result is some(first) and first <= id }
   }
+
+  ids = @waitlist.all_with_key(it => it.waiting_by_genre, genre).keys()
+  for done, id in ids {
+    invariant every writer in at_limit { @has_used_limit(writer, today) }
+    invariant every earlier in ids[..done] {
+      @waitlist.row(earlier) is some(held) and not @is_in_line(held, today)
+    }
+
+    entry = @waitlist.get(id) else panic("it was just listed")
+    if at_limit.has(entry.writer) { continue }
+
+    hold = @hold(entry, today) else return id
+    if hold is :writer_limit { at_limit.add(entry.writer) }
+  }
+
+  none
+}
+
+spec fn State.has_used_limit(self, writer: Str, today: Day) -> Bool {
+  @recent_samples(writer, today) >= @limit_of(writer)
+}
+
+spec fn State.is_in_line_at(self, id: Str, genre: Str, today: Day) -> Bool {
+  @waitlist.row(id) is some(entry) and entry.genre == genre and @is_in_line(entry, today)
+}
+
+spec fn State.has_line(self, genre: Str, today: Day) -> Bool {
+  any id: Text { @is_in_line_at(id, genre, today) }
 }
 
 // Whether a writer's sample that's moved would get into its genre ahead of an entry that came
