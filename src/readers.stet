@@ -10,8 +10,9 @@ import ./days
 import ./outlook { Outlook }
 import ./pace { Absence }
 import ./planner
+import ./reader_history
 import ./snapshot
-import ./state { database, Reader, StartingPace, State }
+import ./state { database, StartingPace, State }
 import ./terms { GenreName }
 
 const max_absences = 50
@@ -31,16 +32,7 @@ fn enroll(caller: Staff<Text>, request: Request, name: Str, form: Enrollment) ->
   id = access.member_id(caller, name)
   database.write(request, caller, (state, tx) => {
     if not state.readers.update(id, reader => { reader.starting_pace = form.starting_pace }) {
-      joined = days.containing(tx.now)
-      state.readers.insert(id, Reader {
-        name,
-        joined,
-        starting_pace: form.starting_pace,
-        pages_before_joining: state.pages_read_on(id, joined),
-      })
-
-      // If they were retired today, the genres that they began it with went too.
-      state.former_genres.remove((id, joined))
+      reader_history.start(edit state, id, name, form.starting_pace, days.containing(tx.now))
     }
 
     http.empty(204)
@@ -120,11 +112,7 @@ fn set_genres(by: MaybeStaff<Text>, request: Request, name: Str, form: GenresFor
     for genre in genres { _ = state.genre(genre) }
     access.check_may_take_on(state, id, genres)
 
-    today = days.containing(tx.now)
-    if not state.former_genres.has((id, today)) {
-      state.former_genres.put((id, today), reader.genres)
-    }
-
+    reader_history.note_genres(edit state, id, reader, days.containing(tx.now))
     reader.genres = genres
     state.readers.put(id, reader)
     http.empty(204)

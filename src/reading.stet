@@ -5,6 +5,7 @@ import server/http { MaybeStaff, Request, Response, SignedIn }
 import server/verbs { Verbs }
 import ./access
 import ./days
+import ./reader_history
 import ./state { database }
 import ./submission { Answer }
 import ./terms { Pages }
@@ -47,7 +48,7 @@ fn record_pages(caller: SignedIn<Text>, request: Request, id: Str, form: PagesFo
 
     today = days.containing(tx.now)
     state.save(id, found, today)
-    state.pages_read.put((tx.user_id, today), state.pages_read_on(tx.user_id, today) + form.pages)
+    reader_history.note_pages(edit state, tx.user_id, form.pages, today)
     http.json_of(200, views.of(state, viewer, id, found))
   })
 }

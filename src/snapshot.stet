@@ -3,9 +3,10 @@
 import ./days { Day }
 import ./lineup { Lineup, Waiter }
 import ./outlook { GenreLoad, Outlook }
-import ./pace { Capacity, History, PastDay }
+import ./pace { Capacity }
 import ./plan { Batch, pages_due }
-import ./state { Reader, State, kept_part, max_open_submissions, unread_part }
+import ./reader_history { BusyDays }
+import ./state { State, kept_part, max_open_submissions, unread_part }
 import ./writer_limit { Usage }
 
 pub fn genre_position(state: State, name: Str) -> Size {
@@ -51,18 +52,18 @@ pub fn outlook(state: State, today: Day) -> Outlook {
       }
   }
 
-  var busy = BusyDays(state, today)
-  (loads, waiting) = workload(state, edit busy, today)
+  Workload { loads, waiting, open_waits } = workload(state, today)
+  busy = BusyDays(state, open_waits, today)
   names = state.genres.all().keys()
   readers = state.readers.all().to_list().map(((id, reader)) => {
     positions = reader.genres.map(name => position(names, name))
     is_idle = not waiting.any(batch => positions.has(batch.genre))
-    history = history_of(state, id, reader, busy, today)
+    history = reader_history.gather(state, id, reader, busy, today)
     Capacity {
       genres: positions,
       pace: history.pace_on(today),
       absences: reader.absences,
-      read_today: state.pages_read_on(id, today),
+      read_today: reader_history.pages_on(state, id, today),
       idle_history: if is_idle { history } else { none },
     }
   })
@@ -70,20 +71,25 @@ pub fn outlook(state: State, today: Day) -> Outlook {
   Outlook { today, response_weeks: state.policy.response_weeks, genres: loads, readers, waiting }
 }
 
-// Goes through the open submissions once, for each genre's load, the unread pages, and the days on
-// which those have waited.
-fn workload(state: State, edit busy: BusyDays, today: Day) -> (List<GenreLoad>, List<Batch>) {
+data Workload {
+  loads: List<GenreLoad>,
+  waiting: List<Batch>,
+  open_waits: Map<Text, Day>,  // By genre, when the oldest of its unread pages came into it.
+}
+
+// There may be 10,000 open submissions, so this goes through them only once.
+fn workload(state: State, today: Day) -> Workload {
   spec genres = state.genres.entries()
-  claim result.0.size == genres.size
+  claim result.loads.size == genres.size
   claim every at, (name, terms) in genres {
-    result.0[at].terms == terms
-      and result.0[at].kept_pages == state.kept_room(name, terms)
-      and result.0[at].accepted_this_week == state.accepted_in_week(name, today)
+    result.loads[at].terms == terms
+      and result.loads[at].kept_pages == state.kept_room(name, terms)
+      and result.loads[at].accepted_this_week == state.accepted_in_week(name, today)
   }
 
   claim every at, (name, _) in genres {
     every due: Day {
-      pages_due(result.1, at, due - today) == state.unread_pages(name, due)
+      pages_due(result.waiting, at, due - today) == state.unread_pages(name, due)
     }
   }
 
@@ -97,7 +103,7 @@ fn workload(state: State, edit busy: BusyDays, today: Day) -> (List<GenreLoad>, 
   })
 
   ids = state.open_ids()
-  var waiting = List<Batch>()
+  var waiting = List<Batch>(), open_waits = Map<Text, Day>()
   for done, id in ids {
     invariant loads.size == genres.size
     invariant every at, (name, terms) in genres {
@@ -119,7 +125,8 @@ fn workload(state: State, edit busy: BusyDays, today: Day) -> (List<GenreLoad>, 
     loads[genre].kept_pages += kept_pages
     if open.waiting_pages() > 0 {
       waiting.push(Batch { genre, due: open.manuscript.due - today, pages: open.waiting_pages() })
-      busy.add_wait(open.genre, open.in_genre_since(), today + 1)
+      edit oldest = open_waits.get_or_insert(open.genre, open.in_genre_since())
+      oldest = min(oldest, open.in_genre_since())
     } else {
       loads[genre].stalled_pages += kept_pages
       if open.stage is :full_requested { loads[genre].requested_pages += kept_pages }
@@ -140,7 +147,7 @@ fn workload(state: State, edit busy: BusyDays, today: Day) -> (List<GenreLoad>, 
     state.rest_add_nothing(ids, row => unread_part(row, name, due))
   }
 
-  (loads, waiting)
+  Workload { loads, waiting, open_waits }
 }
 
 // How many manuscripts may have unread pages in an estimate. The open submissions that have none
@@ -163,53 +170,4 @@ pub fn lineup(state: State, seen: Outlook) -> Lineup {
 
   if waiters.is_empty() { return Lineup {} }
   Lineup { waiters, usages, max_unread: max_unread(state, seen) }
-}
-
-// It ends with today, as that will count if nothing more happens.
-fn history_of(state: State, id: Str, reader: Reader, busy: BusyDays, today: Day) -> History {
-  var past = List<PastDay>()
-  for day in max(reader.joined, today - pace.window_days)..=today {
-    left_out = if day == reader.joined { reader.pages_before_joining } else { 0 }
-    past.push(PastDay {
-      pages: state.pages_read_on(id, day) - left_out,
-      was_away: reader.absences.any(absence => absence.covers(day)),
-      had_work: busy.has(state.genres_on(id, reader, day), day),
-    })
-  }
-
-  History { starting_pace: reader.starting_pace, days: past, last: today }
-}
-
-// For each genre, whether pages were waiting all day, on the days that set the pace and today.
-type BusyDays {
-  first: Day,
-  by_genre: Map<Text, List<Bool>> = Map(),
-  splits: Map<Day, Set<List<Text>>> = Map(),  // Genres among which a moved sample waited all day.
-}
-
-// Starts with the waits that have ended, and the days that a move has split.
-fn BusyDays.new(state: State, today: Day) -> BusyDays {
-  var busy = BusyDays { first: today - pace.window_days }
-  for row in state.ended_waits.all().from(busy.first).through(today) {
-    (ended, genre) = row.key()
-    busy.add_wait(genre, row.value(), ended)
-  }
-
-  for row in state.split_waits.all().from(busy.first).through(today) {
-    busy.splits.get_or_insert(row.key().0, Set()).add(row.value())
-  }
-
-  busy
-}
-
-// Marks the days in between, since the wait took only part of its first and last.
-fn BusyDays.add_wait(edit self, genre: Str, began: Day, ended: Day) {
-  edit marks = @by_genre.get_or_insert_by(genre, () => List.filled(pace.window_days + 1, false))
-  for day in max(began + 1, @first)..ended { marks[day - @first] = true }
-}
-
-fn BusyDays.has(self, genres: [Text], day: Day) -> Bool {
-  genres.any(genre => @by_genre.get(genre) is some(marks) and marks[day - @first])
-    or (@splits.get(day) is some(splits)
-      and splits.any(split => split.all(genre => genres.has(genre))))
 }

@@ -1,4 +1,5 @@
 import ./fixtures { monday, usual_terms }
+import ./state { Reader }
 import ./submission { Manuscript, Stage, Submission }
 
 fn add(edit state: State, genre: Str, stage: Stage, received: Day, pages_read: Size = 0) {

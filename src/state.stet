@@ -12,6 +12,7 @@ import ./kept_room
 import ./pace { Absence }
 import ./plan { can_be_read }
 import ./planner
+import ./reader_history
 import ./snapshot
 import ./submission { Manuscript, Submission, can_follow }
 import ./terms { Genre, Policy, SampleLimit }
@@ -60,6 +61,7 @@ pub type State {
   pub genres: store.Table<Text, Genre> = store.Table(),    // by name
   pub readers: store.Table<Text, Reader> = store.Table(),  // by member id
 
+  // The next four are the readers' history, which reader_history.stet explains.
   // By reader, and a day on which their genres changed: those that they began the day with.
   pub former_genres: store.Table<(Text, Day), List<Text>> = store.Table(),
   pub pages_read: store.Table<(Text, Day), Size> = store.Table(),  // by reader and day
@@ -69,6 +71,7 @@ pub type State {
 
   // By day, and a sample that was moved on that day and waited for all of it: the genres it was in.
   pub split_waits: store.Table<(Day, Text), List<Text>> = store.Table(),
+
   pub writer_limits: store.Table<Text, SampleLimit> = store.Table(),  // those that staff have set
   pub submissions: store.Table<Text, Submission, store.InMemory, SubmissionIndexes> = store.Table(),
   pub waitlist: store.Table<Text, Entry, store.InMemory, EntryIndexes> = store.Table(),
@@ -103,25 +106,9 @@ pub fn State.open_ids(self) -> List<Text> {
 
 pub fn State.open_count(self) -> Int { @submissions.all_by(it => it.open_by_due).count() }
 
-// Saves an edited submission. If its pages have stopped waiting in their genre, it notes how long
-// they did, since a reader's pace depends on which days had work.
+// Saves an edited submission. A reader's pace depends on how long its pages waited.
 pub fn State.save(edit self, id: Str, submission: Submission, today: Day) {
-  if @submissions.get(id) is some(before)
-      and before.waiting_pages() > 0
-      and (submission.waiting_pages() == 0 or submission.genre != before.genre) {
-    since = before.in_genre_since()
-    key = (today, before.genre)
-    @ended_waits.put(key, min(since, @ended_waits.get(key) else since))
-
-    if submission.waiting_pages() > 0 and before.manuscript.received < today {
-      var genres = @split_waits.get((today, id)) else [before.genre]
-      genres.push_unique(submission.genre)
-      @split_waits.put((today, id), genres)
-    } else {
-      @split_waits.remove((today, id))
-    }
-  }
-
+  reader_history.note_edit(edit self, id, submission, today)
   @submissions.put(id, submission)
 }
 
@@ -132,16 +119,6 @@ pub fn State.without(self, id: Str, today: Day) -> State {
   var others = copy self
   others.save(id, Submission { ..sample, stage: :withdrawn, freed_place: true }, today)
   others
-}
-
-// The genres that a reader had at the start of a day.
-pub fn State.genres_on(self, id: Str, reader: Reader, day: Day) -> List<Text> {
-  for change in @former_genres.all().under(id).from((id, day)) { return change.value() }
-  reader.genres
-}
-
-pub fn State.pages_read_on(self, reader: Str, day: Day) -> Size {
-  @pages_read.get((reader, day)) else 0
 }
 
 pub fn State.accepted_in_week(self, genre: Str, day: Day) -> Int {
