@@ -76,8 +76,8 @@ pub fn sample_reopening(state: State, sample: Sample, today: Day) -> Day? {
   outlook = snapshot.outlook(state, today)
   if snapshot.max_unread(state, outlook) <= 0 { return none }
 
-  lineup = snapshot.lineup(state, outlook)
-  reopening.estimate(outlook, sample.arrival(state), first, lineup, sample.writer)
+  forecast = snapshot.forecast(state, outlook)
+  reopening.estimate(outlook, sample.arrival(state), first, forecast, sample.writer)
 }
 
 // Takes the full manuscript that was requested for a submission, with a promise of its own. It
@@ -124,8 +124,8 @@ pub fn accept_full(
 
 pub fn full_reopening(state: State, requested: Submission, pages: Pages, today: Day) -> Day? {
   outlook = snapshot.outlook(state, today)
-  lineup = snapshot.lineup(state, outlook)
-  reopening.estimate(outlook, full_arrival(state, requested, pages), today + 1, lineup)
+  forecast = snapshot.forecast(state, outlook)
+  reopening.estimate(outlook, full_arrival(state, requested, pages), today + 1, forecast)
 }
 
 fn full_arrival(state: State, requested: Submission, pages: Pages) -> Arrival {

@@ -19,7 +19,7 @@ import ./reading
 import ./reports
 import ./serving
 import ./state { database, staff_role }
-import ./waiting
+import ./waitlist_routes
 import ./writers
 
 fn add_routes(edit router: http.Router<Text>) {
@@ -30,7 +30,7 @@ fn add_routes(edit router: http.Router<Text>) {
   readers.add_routes(edit router)
   reading.add_routes(edit router)
   reports.add_routes(edit router)
-  waiting.add_routes(edit router)
+  waitlist_routes.add_routes(edit router)
   writers.add_routes(edit router)
   router.background(() => serving.run())
   router.health("/healthz", () => true)

@@ -3,7 +3,7 @@
 // Readers who have pages waiting keep today's pace, and the others' goes where their history leads.
 import ./admission { Arrival }
 import ./days { Day }
-import ./lineup { Lineup }
+import ./waitlist_forecast { Forecast }
 import ./outlook { Outlook }
 import ./plan { Calendar }
 import ./planner { Planner }
@@ -16,21 +16,21 @@ pub fn estimate(
   take outlook: Outlook,
   arrival: Arrival,
   first: Day,
-  take lineup: Lineup = Lineup {},
+  take forecast: Forecast = Forecast {},
   writer: Text? = none,
 ) -> Day? {
   require first > outlook.today
   claim if result is some(day) { day >= first }
 
-  lineup.serve(edit outlook)
+  forecast.serve(edit outlook)
   for day in days_tried(outlook.today + 1) {
-    if day >= first or lineup.waiters.is_empty() { break }
-    serve_until(edit outlook, edit lineup, day)
+    if day >= first or forecast.waiters.is_empty() { break }
+    serve_until(edit outlook, edit forecast, day)
   }
 
   for day in days_tried(first) {
-    serve_until(edit outlook, edit lineup, day)
-    if writer is some(id) and not lineup.allows(outlook, id, arrival.genre) { continue }
+    serve_until(edit outlook, edit forecast, day)
+    if writer is some(id) and not forecast.allows(outlook, id, arrival.genre) { continue }
     if admission.expected_day(outlook, arrival) is not none { return day }
   }
 
@@ -38,15 +38,15 @@ pub fn estimate(
 }
 
 // The day on which the entry with this id is expected to be accepted.
-pub fn turn(take outlook: Outlook, take lineup: Lineup, id: Str) -> Day? {
-  require lineup.has(id)
+pub fn turn(take outlook: Outlook, take forecast: Forecast, id: Str) -> Day? {
+  require forecast.has(id)
 
-  lineup.serve(edit outlook)
-  if not lineup.has(id) { return outlook.today }
+  forecast.serve(edit outlook)
+  if not forecast.has(id) { return outlook.today }
 
   for day in days_tried(outlook.today + 1) {
-    serve_until(edit outlook, edit lineup, day)
-    if not lineup.has(id) { return day }
+    serve_until(edit outlook, edit forecast, day)
+    if not forecast.has(id) { return day }
   }
 
   none
@@ -62,12 +62,12 @@ fn days_tried(first: Day) -> List<Day> {
 }
 
 // Moves on to a later day and serves the lists, on the days in between too where that matters.
-fn serve_until(edit outlook: Outlook, edit lineup: Lineup, day: Day) {
+fn serve_until(edit outlook: Outlook, edit forecast: Forecast, day: Day) {
   while outlook.today < day {
     tomorrow = outlook.today + 1
-    next = if tomorrow < day and lineup.try_add_day(outlook) { tomorrow } else { day }
+    next = if tomorrow < day and forecast.try_add_day(outlook) { tomorrow } else { day }
     read_until(edit outlook, next)
-    lineup.serve(edit outlook)
+    forecast.serve(edit outlook)
   }
 }
 

@@ -1,7 +1,7 @@
 // Turns the stored rows into the Outlook that decisions are made from. Genres and readers take
 // their positions from the order of their keys.
 import ./days { Day }
-import ./lineup { Lineup, Waiter }
+import ./waitlist_forecast { Forecast, Waiter }
 import ./outlook { GenreLoad, Outlook }
 import ./pace { Capacity }
 import ./plan { Batch, pages_due }
@@ -157,7 +157,7 @@ pub fn max_unread(state: State, seen: Outlook) -> Int {
 }
 
 // `seen` is today's outlook.
-pub fn lineup(state: State, seen: Outlook) -> Lineup {
+pub fn forecast(state: State, seen: Outlook) -> Forecast {
   names = state.genres.all().keys()
   var waiters = List<Waiter>(), usages = Map<Text, Usage>()
   for (id, entry) in state.waitlist.all_by(it => it.waiting).to_list() {
@@ -168,6 +168,6 @@ pub fn lineup(state: State, seen: Outlook) -> Lineup {
     if not usages.has(writer) { usages[writer] = state.usage(writer, seen.today) }
   }
 
-  if waiters.is_empty() { return Lineup {} }
-  Lineup { waiters, usages, max_unread: max_unread(state, seen) }
+  if waiters.is_empty() { return Forecast {} }
+  Forecast { waiters, usages, max_unread: max_unread(state, seen) }
 }

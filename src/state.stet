@@ -1,5 +1,5 @@
 // The stored data. rules.stet has the rules that every change to it has to pass.
-part lists, rules, totals
+part rules, totals, waitlist_lookups
 part rules/callers, rules/limits, rules/promises, rules/room, rules/sizes, rules/waitlist
 
 import error

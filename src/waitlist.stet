@@ -80,6 +80,6 @@ pub fn turn(state: State, id: Str, entry: Entry, today: Day) -> Day? {
   if entry.status is not :waiting or state.hold(entry, today) is not none { return none }
 
   outlook = snapshot.outlook(state, today)
-  lineup = snapshot.lineup(state, outlook)
-  reopening.turn(outlook, lineup, id)
+  forecast = snapshot.forecast(state, outlook)
+  reopening.turn(outlook, forecast, id)
 }

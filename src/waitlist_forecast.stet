@@ -9,7 +9,7 @@ import ./writer_limit { Usage }
 
 pub data Waiter { id: Text, writer: Text, genre: Size, pages: Pages, joined: Day }
 
-pub data Lineup {
+pub data Forecast {
   waiters: List<Waiter> = [],        // The entries that aren't held today, with the oldest first.
   usages: Map<Text, Usage> = Map(),  // Those of their writers.
   max_unread: Int? = none,           // This many fill the limit on open submissions.
@@ -17,17 +17,17 @@ pub data Lineup {
   is_contested: Bool = false,  // As the places were when they were last counted.
 }
 
-pub fn Lineup.has(self, id: Str) -> Bool { @waiters.any(waiter => waiter.id == id) }
+pub fn Forecast.has(self, id: Str) -> Bool { @waiters.any(waiter => waiter.id == id) }
 
 // Whether the lists leave a writer free to send a direct sample on the outlook's day.
-pub fn Lineup.allows(self, outlook: Outlook, writer: Str, genre: Size) -> Bool {
+pub fn Forecast.allows(self, outlook: Outlook, writer: Str, genre: Size) -> Bool {
   @is_within_limits(outlook, writer)
     and not @waiters.any(
       waiter => waiter.genre == genre and @is_within_limits(outlook, waiter.writer)
     )
 }
 
-fn Lineup.is_within_limits(self, outlook: Outlook, writer: Str) -> Bool {
+fn Forecast.is_within_limits(self, outlook: Outlook, writer: Str) -> Bool {
   if @max_unread is some(most) and outlook.waiting.size >= most { return false }
   usage = @usages.get(writer) else return true
   usage.used(outlook.today) < usage.limit
@@ -37,7 +37,7 @@ fn Lineup.is_within_limits(self, outlook: Outlook, writer: Str) -> Bool {
 //
 // The service counts the places afresh for each sample, which would be too slow here. So they're
 // only counted again after one that may have changed them, for as long as the budget lasts.
-pub fn Lineup.serve(edit self, edit outlook: Outlook) {
+pub fn Forecast.serve(edit self, edit outlook: Outlook) {
   @is_contested = false
   var places = @count_places(edit outlook) else return
   var at = 0
@@ -63,14 +63,14 @@ pub fn Lineup.serve(edit self, edit outlook: Outlook) {
 
 // While genres compete for the time that comes free, who gets it depends on every day's turns.
 // Returns whether to serve tomorrow too, and if so pays for that.
-pub fn Lineup.try_add_day(edit self, outlook: Outlook) -> Bool {
+pub fn Forecast.try_add_day(edit self, outlook: Outlook) -> Bool {
   if not @is_contested or @budget.is_spent() { return false }
   @budget.spend(outlook, :extra_day)
   true
 }
 
 // It's none if nobody is in line for them.
-fn Lineup.count_places(edit self, edit outlook: Outlook) -> Places? {
+fn Forecast.count_places(edit self, edit outlook: Outlook) -> Places? {
   @update_lines(edit outlook)
   if outlook.genres.all(load => load.in_line_since is none) { return none }
 
@@ -80,7 +80,7 @@ fn Lineup.count_places(edit self, edit outlook: Outlook) -> Places? {
 }
 
 // Who is first in each line changes as entries are accepted, and as limits fill and come free.
-fn Lineup.update_lines(self, edit outlook: Outlook) {
+fn Forecast.update_lines(self, edit outlook: Outlook) {
   for edit load in outlook.genres { load.in_line_since = none }
   for waiter in @waiters {
     is_first = outlook.genres[waiter.genre].in_line_since is none
@@ -92,7 +92,7 @@ fn Lineup.update_lines(self, edit outlook: Outlook) {
 // A sample usually takes one place, and leaves the others as they were. But where room is short, it
 // may leave some of its pages unused, or leave the next in line with no place, so that room is set
 // aside. And if it uses up its writer's limit, their other entries lose their turns.
-fn Lineup.may_have_changed(self, outlook: Outlook, left: Places, accepted: Waiter) -> Bool {
+fn Forecast.may_have_changed(self, outlook: Outlook, left: Places, accepted: Waiter) -> Bool {
   leaves_room = accepted.pages < outlook.genres[accepted.genre].terms.sample_pages
   if left.is_room_short and (leaves_room or left.counts[accepted.genre] == 0) { return true }
 
@@ -100,7 +100,7 @@ fn Lineup.may_have_changed(self, outlook: Outlook, left: Places, accepted: Waite
     and @waiters.any(other => other.writer == accepted.writer)
 }
 
-fn Lineup.accept(edit self, edit outlook: Outlook, waiter: Waiter) {
+fn Forecast.accept(edit self, edit outlook: Outlook, waiter: Waiter) {
   new = Batch { genre: waiter.genre, due: outlook.days_to_answer(), pages: waiter.pages }
   outlook.waiting.insert(outlook.waiting.partition_point(batch => batch.due <= new.due), new)
 
