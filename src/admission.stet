@@ -19,15 +19,15 @@ pub fn expected_day(outlook: Outlook, arrival: Arrival) -> Day? {
   // A full manuscript may use the room that was kept. A sample leaves all of it that fits, and
   // adds its own.
   claim if result is not none and arrival.kind is :full {
-    can_be_read(outlook.calendars(), outlook.waiting + [new])
+    can_be_read(outlook.calendars(), outlook.unread + [new])
   }
 
   claim if result is not none and arrival.kind is :sample {
     kept_room.fit(outlook) is some(kept)
-      and is_most(outlook.calendars(), outlook.waiting, outlook.kept(), kept.batches)
+      and is_most(outlook.calendars(), outlook.unread, outlook.kept(), kept.batches)
       and can_be_read(
         outlook.calendars(),
-        outlook.waiting + with_sample(outlook, kept.batches, arrival),
+        outlook.unread + with_sample(outlook, kept.batches, arrival),
       )
   }
 
@@ -36,7 +36,7 @@ pub fn expected_day(outlook: Outlook, arrival: Arrival) -> Day? {
   }
 
   (genre, due, calendars) = (arrival.genre, outlook.days_to_answer(), outlook.calendars())
-  batches = outlook.waiting + [Batch { genre, due, pages: arrival.pages }]
+  batches = outlook.unread + [Batch { genre, due, pages: arrival.pages }]
   plan = try planner.find_plan(calendars, batches)
   if arrival.kind is :sample and not has_place(outlook, arrival) { return none }
 
@@ -54,7 +54,7 @@ fn has_place(outlook: Outlook, sample: Arrival) -> Bool {
   own_room = outlook.genres[sample.genre].terms.room_per_sample()
   if not tried.try_add(sample.genre, sample.pages + own_room) { return false }
 
-  tried.check_plan(outlook, outlook.waiting + with_sample(outlook, room.batches, sample))
+  tried.check_plan(outlook, outlook.unread + with_sample(outlook, room.batches, sample))
   allowances.remaining_beside(outlook, room)[sample.genre] > 0
 }
 
@@ -80,9 +80,9 @@ pub fn has_time_for_moved(outlook: Outlook, unread: Batch) -> Bool {
   own_room = outlook.genres[unread.genre].terms.room_per_sample()
   kept = Batch { genre: unread.genre, due: outlook.days_to_answer(), pages: own_room }
   added = [unread, kept].filter(batch => batch.due >= 0)
-  others = (outlook.waiting + outlook.kept()).sorted_by(batch => batch.due)
+  others = (outlook.unread + outlook.kept()).sorted_by(batch => batch.due)
 
-  var planner = Planner(Outlook { ..outlook, waiting: others + added }.calendars(), others + added)
+  var planner = Planner(Outlook { ..outlook, unread: others + added }.calendars(), others + added)
   for at, batch in others { _ = planner.place(at, batch.pages) }
   for at, batch in added {
     if not planner.try_place(others.size + at, batch.pages) { return false }

@@ -9,7 +9,7 @@ test "a sample is expected after the pages that are ahead of it" {
   var outlook = agency(2, [reader([0, 1], 700)])
   expect expected_day(outlook, sample) == monday
 
-  outlook.waiting = [Batch { genre: 1, due: 14, pages: 360 }]
+  outlook.unread = [Batch { genre: 1, due: 14, pages: 360 }]
   expect expected_day(outlook, sample) == monday + 4
 
   outlook.readers[0].absences = [Absence { first: monday + 1, last: monday + 2 }]
@@ -18,7 +18,7 @@ test "a sample is expected after the pages that are ahead of it" {
 
 test "another reader's queue doesn't delay a sample" {
   var outlook = agency(2, [reader([0], 700), reader([1], 700)])
-  outlook.waiting = [Batch { genre: 1, due: 14, pages: 1_400 }]
+  outlook.unread = [Batch { genre: 1, due: 14, pages: 1_400 }]
   expect expected_day(outlook, sample) == monday
 }
 
@@ -39,7 +39,7 @@ test "the week's allowance stops a sample, but not a full manuscript" {
 
 test "a shorter promise doesn't bring forward the dates of earlier pages" {
   var outlook = agency(1, [reader([0], 700)])
-  outlook.waiting = [Batch { genre: 0, due: 40, pages: 3_000 }]
+  outlook.unread = [Batch { genre: 0, due: 40, pages: 3_000 }]
   expect expected_day(outlook, sample) is some(day) and day <= monday + 14
 }
 

@@ -13,8 +13,8 @@ import ./turns { Turns }
 // The waiting pages and the kept room, with these counts of new samples at their longest.
 fn workload_with(outlook: Outlook, kept: [Batch], counts: [Int]) -> List<Batch> {
   require kept.size == outlook.genres.size and counts.size == outlook.genres.size
-  spec first_kept = outlook.waiting.size
-  claim result.size == first_kept + outlook.genres.size and result[..first_kept] == outlook.waiting
+  spec first_kept = outlook.unread.size
+  claim result.size == first_kept + outlook.genres.size and result[..first_kept] == outlook.unread
   claim every genre, load in outlook.genres {
     result[first_kept + genre].genre == kept[genre].genre
       and result[first_kept + genre].due == kept[genre].due
@@ -28,7 +28,7 @@ fn workload_with(outlook: Outlook, kept: [Batch], counts: [Int]) -> List<Batch> 
     batches[genre].pages += counts[genre] * load.terms.sample_cost()
   }
 
-  outlook.waiting + batches
+  outlook.unread + batches
 }
 
 pub fn remaining(outlook: Outlook) -> List<Int> {

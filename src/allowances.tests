@@ -29,7 +29,7 @@ test "genres take turns to win a tie" {
 test "waiting pages and kept room come off the allowance" {
   // Today and the next 14 days have 1,500 pages.
   var outlook = agency(1, [reader([0], 700)])
-  outlook.waiting = [Batch { genre: 0, due: 14, pages: 1_000 }]
+  outlook.unread = [Batch { genre: 0, due: 14, pages: 1_000 }]
   expect remaining(outlook) == [5]
 
   outlook.genres[0].kept_pages = 201
@@ -44,7 +44,7 @@ test "an absence lowers the allowance" {
 
 test "a late page closes every genre" {
   var outlook = agency(2, [reader([0], 700), reader([1], 700)])
-  outlook.waiting = [Batch { genre: 0, due: -1, pages: 1 }]
+  outlook.unread = [Batch { genre: 0, due: -1, pages: 1 }]
   expect remaining(outlook) == [0, 0]
 }
 
@@ -56,7 +56,7 @@ test "a slow genre takes one sample a week, if that can be answered in time" {
 test "room that a long sample can't use is left for shorter ones" {
   var outlook = agency(2, [reader([0, 1], 700)])
   outlook.genres[1].terms = terms.Genre { sample_pages: 10, full_pages: 1, full_percent: 0 }
-  outlook.waiting = [Batch { genre: 0, due: 14, pages: 1_410 }]
+  outlook.unread = [Batch { genre: 0, due: 14, pages: 1_410 }]
   expect remaining(outlook) == [0, 9]
 }
 
@@ -76,7 +76,7 @@ test "using one genre's allowance leaves the others' as they were" (seed: u64) {
     edit load = later.genres[genre]
     load.accepted_this_week += 1
     load.kept_pages += load.terms.room_per_sample()
-    later.waiting.push(Batch {
+    later.unread.push(Batch {
       genre,
       due: outlook.days_to_answer(),
       pages: load.terms.sample_pages,
@@ -134,7 +134,7 @@ fn contested(free_pages: Int) -> Outlook {
   var outlook = agency(2, [reader([0, 1], 700)])
   outlook.genres[0].terms.full_percent = 50
   outlook.genres[0].in_line_since = monday
-  outlook.waiting = [Batch { genre: 0, due: 14, pages: 1_500 - free_pages }]
+  outlook.unread = [Batch { genre: 0, due: 14, pages: 1_500 - free_pages }]
   outlook
 }
 
@@ -162,7 +162,7 @@ test "a genre that shares an entry's reader carries on with another reader's tim
 }
 
 test "room builds up for an entry that waits for answers, but not for requested manuscripts" {
-  var outlook = Outlook { ..contested(0), waiting: [] }
+  var outlook = Outlook { ..contested(0), unread: [] }
   outlook.genres[0].kept_pages = 1_201
   outlook.genres[0].stalled_pages = 1_201
   outlook.genres[0].requested_pages = 1_200

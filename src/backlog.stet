@@ -15,10 +15,16 @@ import ./views
 
 pub fn add_routes(edit router: http.Router<Text>) { router.write("POST /backlog", enter) }
 
-data Entry is Json { genre: GenreName, title: NewTitle, kind: Kind, pages: Pages, due_on: Date }
+data BacklogForm is Json {
+  genre: GenreName,
+  title: NewTitle,
+  kind: Kind,
+  pages: Pages,
+  due_on: Date,
+}
 
-fn enter(caller: Staff<Text>, request: Request, entry: Entry) -> Response {
-  Entry { genre, title, kind, pages, due_on } = entry
+fn enter(caller: Staff<Text>, request: Request, form: BacklogForm) -> Response {
+  BacklogForm { genre, title, kind, pages, due_on } = form
   database.write(request, caller, (state, tx) => {
     _ = state.genre(genre)
     (today, due) = (days.containing(tx.now), due_on.day_number())

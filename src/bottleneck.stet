@@ -50,12 +50,12 @@ pub spec fn is_part_of(part: [Batch], wanted: [Batch]) -> Bool {
 // No part of the wanted room that can be read along with the waiting pages is larger than `kept`.
 pub spec fn is_most(
   calendars: [Calendar],
-  waiting: [Batch],
+  unread: [Batch],
   wanted: [Batch],
   kept: [Batch],
 ) -> Bool {
   is_part_of(kept, wanted) and every other: List<Batch> {
-    if is_part_of(other, wanted) and can_be_read(calendars, waiting + other) {
+    if is_part_of(other, wanted) and can_be_read(calendars, unread + other) {
       other.sum(batch => batch.pages) <= kept.sum(batch => batch.pages)
     }
   }
@@ -65,12 +65,12 @@ pub spec fn is_most(
 pub fn Bottleneck.explains(
   self,
   calendars: [Calendar],
-  waiting: [Batch],
+  unread: [Batch],
   wanted: [Batch],
   kept: [Batch],
 ) -> Bool {
   require kept.size == wanted.size
-  claim if result { is_most(calendars, waiting, wanted, kept) }
+  claim if result { is_most(calendars, unread, wanted, kept) }
 
   for at, batch in kept {
     if batch.genre != wanted[at].genre or batch.due != wanted[at].due { return false }
@@ -78,17 +78,17 @@ pub fn Bottleneck.explains(
     if batch.pages < wanted[at].pages and not @covers(batch.genre, batch.due) { return false }
   }
 
-  pages = waiting.sum(batch => @pages_in(batch)) + kept.sum(batch => @pages_in(batch))
+  pages = unread.sum(batch => @pages_in(batch)) + kept.sum(batch => @pages_in(batch))
   if pages < @time(calendars) { return false }
 
   prove every other: List<Batch> {
     every plan: List<Assignment> {
-      if is_part_of(other, wanted) and is_sound(calendars, waiting + other, plan) {
+      if is_part_of(other, wanted) and is_sound(calendars, unread + other, plan) {
         other.sum(batch => batch.pages) <= kept.sum(batch => batch.pages)
       }
     }
   } by {
-    @limits_pages(calendars, waiting + other, plan)
+    @limits_pages(calendars, unread + other, plan)
     @limits_the_rest(other, kept)
   }
 

@@ -6,10 +6,10 @@ const calendars: List<Calendar> = [
 
 // Genre 1's waiting pages take all of reader 1's first day, and 3 pages of reader 0's.
 fn explains(cut_offs: [Int], kept_pages: Int) -> Bool {
-  waiting = Batch { genre: 1, due: 0, pages: 8 }
+  unread = Batch { genre: 1, due: 0, pages: 8 }
   wanted = Batch { genre: 0, due: 1, pages: 50 }
   kept = Batch { ..wanted, pages: kept_pages }
-  Bottleneck { cut_offs }.explains(calendars, [waiting], [wanted], [kept])
+  Bottleneck { cut_offs }.explains(calendars, [unread], [wanted], [kept])
 }
 
 test "a bottleneck has to be full, and to cover the room that wasn't kept" {

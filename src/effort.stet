@@ -15,7 +15,7 @@ pub fn Budget.new() -> Budget { Budget { left: max_effort } }
 pub fn Budget.is_spent(self) -> Bool { @left <= 0 }
 
 pub fn Budget.spend(edit self, outlook: Outlook, work: Work) {
-  one_plan = outlook.waiting.size + outlook.readers.size * outlook.days_to_answer()
+  one_plan = outlook.unread.size + outlook.readers.size * outlook.days_to_answer()
   @left -= match work {
     :recount(places) => one_plan + places
     :extra_day => 2 * one_plan

@@ -17,7 +17,7 @@ pub fn reader(genres: [Size], pace: Size) -> Capacity {
 // An agency with nothing waiting, which answers in two weeks.
 pub fn agency(genre_count: Size, readers: [Capacity]) -> Outlook {
   genres = List.filled(genre_count, GenreLoad { terms: usual_terms })
-  Outlook { today: monday, response_weeks: 2, genres, readers, waiting: [] }
+  Outlook { today: monday, response_weeks: 2, genres, readers, unread: [] }
 }
 
 // A small agency with three genres, which may be anything from idle to late.
@@ -43,7 +43,7 @@ pub fn random_agency(seed: u64) -> Outlook {
     }
   })
 
-  waiting = List.filled_by(rng.below(6), _ => Batch {
+  unread = List.filled_by(rng.below(6), _ => Batch {
     genre: rng.below(3),
     due: rng.below(22) - 1,
     pages: 1 + rng.below(200),
@@ -54,7 +54,7 @@ pub fn random_agency(seed: u64) -> Outlook {
     response_weeks: 1 + rng.below(3),
     genres,
     readers,
-    waiting: waiting.sorted_by(batch => batch.due),
+    unread: unread.sorted_by(batch => batch.due),
   }
 }
 

@@ -34,12 +34,12 @@ pub fn most_pages(calendars: [Calendar], batches: [Batch]) -> Int {
 // Whether the waiting pages and these counts of new samples can all be read in time, with the
 // samples' own kept room, and as much of the earlier kept room as could be without them.
 pub fn has_room(outlook: Outlook, counts: [Int]) -> Bool {
-  (calendars, waiting, kept) = (outlook.calendars(), outlook.waiting, outlook.kept())
+  (calendars, unread, kept) = (outlook.calendars(), outlook.unread, outlook.kept())
   new = kept.map(batch => {
     Batch { ..batch, pages: counts[batch.genre] * outlook.genres[batch.genre].terms.sample_cost() }
   })
 
-  most_pages(calendars, waiting + new) == (waiting + new).sum(batch => batch.pages)
-    and most_pages(calendars, waiting + new + kept)
-      == most_pages(calendars, waiting + kept) + new.sum(batch => batch.pages)
+  most_pages(calendars, unread + new) == (unread + new).sum(batch => batch.pages)
+    and most_pages(calendars, unread + new + kept)
+      == most_pages(calendars, unread + kept) + new.sum(batch => batch.pages)
 }

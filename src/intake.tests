@@ -57,7 +57,7 @@ fn carry_out(
     left -= count
     if found.waiting_pages() == 0 {
       wants_full = found.stage is :sample and rng.below(10) == 0
-      expect found.move_to(if wants_full { :full_requested } else { :declined })
+      expect found.advance_to(if wants_full { :full_requested } else { :declined })
     }
 
     state.submissions.put(id, found)
@@ -70,10 +70,9 @@ fn carry_out(
 // holds.
 fn work_for_a_day(edit state: State, today: Day, edit rng: random.Rng) {
   outlook = snapshot.outlook(state, today)
-  plan =
-    planner.find_plan(outlook.calendars(), outlook.waiting) else panic("the agency fell behind")
+  plan = planner.find_plan(outlook.calendars(), outlook.unread) else panic("the agency fell behind")
   for work in plan.filter(work => work.day == 0) {
-    batch = outlook.waiting[work.batch]
+    batch = outlook.unread[work.batch]
     carry_out(edit state, genre_names[batch.genre], today + batch.due, work.pages, today, edit rng)
   }
 
@@ -88,7 +87,7 @@ fn work_for_a_day(edit state: State, today: Day, edit rng: random.Rng) {
 
 // Whether the requested manuscripts alone are what leaves no genre with room for a sample.
 fn is_closed_by_requests(state: State, today: Day) -> Bool {
-  var idle = Outlook { ..snapshot.outlook(state, today), waiting: [] }
+  var idle = Outlook { ..snapshot.outlook(state, today), unread: [] }
   var requested = copy idle
   for edit load in idle.genres { load.kept_pages = 0 }
   for edit load in requested.genres { load.kept_pages = load.stalled_pages }
@@ -141,10 +140,10 @@ test "a flood goes on in the other genres when one has a request that can never 
 // The day on which each waiting manuscript is finished, if the readers follow Monday's plan.
 fn finishing_days(take state: State, edit rng: random.Rng) -> Map<Text, Day> {
   outlook = snapshot.outlook(state, monday)
-  plan = planner.find_plan(outlook.calendars(), outlook.waiting) else panic("it's on time")
+  plan = planner.find_plan(outlook.calendars(), outlook.unread) else panic("it's on time")
   var finished = Map<Text, Day>()
   for work in plan.sorted_by(work => work.day) {
-    (batch, day) = (outlook.waiting[work.batch], monday + work.day)
+    (batch, day) = (outlook.unread[work.batch], monday + work.day)
     carry_out(edit state, genre_names[batch.genre], monday + batch.due, work.pages, day, edit rng)
     for (id, found) in state.submissions.all().to_list() {
       if found.waiting_pages() == 0 and not finished.has(id) { finished[id] = day }
@@ -261,7 +260,7 @@ fn read_in_order(edit state: State, today: Day) {
 
       var found = copy queued
       expect found.read(count)
-      if found.waiting_pages() == 0 { expect found.move_to(:declined) }
+      if found.waiting_pages() == 0 { expect found.advance_to(:declined) }
       state.save(id, found, today)
       left -= count
     }
@@ -320,7 +319,7 @@ fn full_agency(edit rng: random.Rng) -> State {
     })
 
     outlook = snapshot.outlook(state, monday)
-    if planner.find_plan(outlook.calendars(), outlook.waiting) is none {
+    if planner.find_plan(outlook.calendars(), outlook.unread) is none {
       state.submissions.remove(id)
     }
   }
@@ -331,9 +330,9 @@ fn full_agency(edit rng: random.Rng) -> State {
 // The readers keep their pace, and follow the plan that they're given on `first`.
 fn follow_plan(edit state: State, first: Day, last: Day, edit rng: random.Rng) {
   outlook = snapshot.outlook(state, first)
-  plan = planner.find_plan(outlook.calendars(), outlook.waiting) else panic("it's on time")
+  plan = planner.find_plan(outlook.calendars(), outlook.unread) else panic("it's on time")
   for work in plan.filter(work => first + work.day <= last) {
-    batch = outlook.waiting[work.batch]
+    batch = outlook.unread[work.batch]
     carry_out(edit state, genre_names[batch.genre], first + batch.due, work.pages, last, edit rng)
   }
 
@@ -390,7 +389,7 @@ fn idle_agency(today: Day, edit rng: random.Rng) -> State {
     }
 
     state.submissions.insert("{id}", sent)
-    expect sent.move_to(stages[rng.below(4)])
+    expect sent.advance_to(stages[rng.below(4)])
     state.save("{id}", sent, max(received, recent_day(today, edit rng)))
   }
 

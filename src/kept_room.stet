@@ -9,7 +9,7 @@ import ./planner { Planner }
 
 pub type KeptRoom {
   pub readonly batches: List<Batch>,  // The part that fits, for each genre.
-  planner: Planner,                   // Its batches are the waiting ones, and then those.
+  planner: Planner,                   // Its batches are the unread pages, and then those.
   first_kept: Size,
   pub readonly has_run_out: Bool = false,  // Whether `try_add` has refused any pages.
 }
@@ -18,12 +18,12 @@ pub type KeptRoom {
 // time.
 pub fn fit(outlook: Outlook) -> KeptRoom? {
   claim if result is some(room) {
-    is_most(outlook.calendars(), outlook.waiting, outlook.kept(), room.batches)
+    is_most(outlook.calendars(), outlook.unread, outlook.kept(), room.batches)
   }
 
-  (calendars, wanted, first_kept) = (outlook.calendars(), outlook.kept(), outlook.waiting.size)
+  (calendars, wanted, first_kept) = (outlook.calendars(), outlook.kept(), outlook.unread.size)
   var batches = wanted.map(batch => Batch { ..batch, pages: 0 })
-  var planner = Planner(calendars, outlook.waiting + batches)
+  var planner = Planner(calendars, outlook.unread + batches)
   if not planner.place_all_late() { return none }
 
   for genre, batch in wanted {
@@ -31,7 +31,7 @@ pub fn fit(outlook: Outlook) -> KeptRoom? {
   }
 
   stuck = wanted.filter(batch => not batches.has(batch))
-  if not planner.bottleneck(stuck).explains(calendars, outlook.waiting, wanted, batches) {
+  if not planner.bottleneck(stuck).explains(calendars, outlook.unread, wanted, batches) {
     panic("more room could have been kept")
   }
 
@@ -67,11 +67,11 @@ pub fn KeptRoom.check_plan(self, outlook: Outlook, workload: [Batch]) {
 pub fn shortfall(outlook: Outlook) -> Int? {
   claim if result is some(pages) {
     fit(outlook) is some(room)
-      and can_be_read(outlook.calendars(), outlook.waiting + room.batches)
+      and can_be_read(outlook.calendars(), outlook.unread + room.batches)
       and pages == outlook.kept().sum(batch => batch.pages) - room.batches.sum(batch => batch.pages)
   }
 
   room = try fit(outlook)
-  room.check_plan(outlook, outlook.waiting + room.batches)
+  room.check_plan(outlook, outlook.unread + room.batches)
   outlook.kept().sum(batch => batch.pages) - room.batches.sum(batch => batch.pages)
 }

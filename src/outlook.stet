@@ -25,7 +25,7 @@ pub data Outlook {
   response_weeks: Weeks,
   genres: List<GenreLoad>,
   readers: List<Capacity>,
-  waiting: List<Batch>,  // Each manuscript's unread pages, in the queue's order.
+  unread: List<Batch>,  // Each manuscript's unread pages, in the queue's order.
 }
 
 // What arrives today is due in this many days.
@@ -41,7 +41,7 @@ pub fn Outlook.calendars(self) -> List<Calendar> {
       and every ahead, pages in calendar.pages { pages <= @readers[at].pages_on(@today + ahead) }
   }
 
-  last_due = max(@days_to_answer(), @waiting.map(batch => batch.due).max() else 0)
+  last_due = max(@days_to_answer(), @unread.map(batch => batch.due).max() else 0)
   @readers.map(reader => reader.calendar(@today, @today + last_due))
 }
 
@@ -71,6 +71,6 @@ pub fn Outlook.cleared(self) -> Outlook {
       GenreLoad { ..load, kept_pages: load.requested_pages, stalled_pages: load.requested_pages }
     }),
     readers: @readers.map(reader => Capacity { ..reader, read_today: 0 }),
-    waiting: [],
+    unread: [],
   }
 }

@@ -11,11 +11,11 @@ const enough_days = 14
 // `had_work` means that pages in the reader's genres were waiting all day.
 pub data PastDay { pages: Size, was_away: Bool, had_work: Bool }
 
-// Pages in a week, to the nearest page, with halves going up.
+// Pages in a week, to the nearest page, with halves going up. `History.pace_on` adds the cap.
 //
 // A day on which the reader was away or ran out of work can raise their pace, but can't lower it.
 // Otherwise a quiet spell would lower the allowances, which would make it quieter still.
-pub fn estimate(starting_pace: Size, past: [PastDay]) -> Int {
+pub fn uncapped(starting_pace: Size, past: [PastDay]) -> Int {
   claim if past.all(day => day.was_away or not day.had_work) { result >= starting_pace }
   claim if past.size >= 14 and past.all(day => day.had_work and not day.was_away) {
     -past.size < 2 * (result * past.size - 7 * past.sum(day => day.pages)) <= past.size
@@ -61,7 +61,7 @@ pub fn History.pace_on(self, day: Day) -> Int {
 
   // Without the cap, someone who empties their queue in a day would seem to read that much daily.
   cap = max(@starting_pace, @best_week(day))
-  min(estimate(@starting_pace, @between(day - window_days, day)), cap)
+  min(uncapped(@starting_pace, @between(day - window_days, day)), cap)
 }
 
 fn History.best_week(self, day: Day) -> Int {

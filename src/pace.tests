@@ -10,28 +10,28 @@ fn spell(
 }
 
 test "the real pace takes over from the starting pace in two weeks" {
-  expect estimate(700, []) == 700
-  expect estimate(700, spell(7, 20)) == 420
-  expect estimate(700, spell(14, 20)) == 140
+  expect uncapped(700, []) == 700
+  expect uncapped(700, spell(7, 20)) == 420
+  expect uncapped(700, spell(14, 20)) == 140
 }
 
 test "days without reading lower the pace only if the reader was there and had work" {
-  expect estimate(700, spell(14, 20) + spell(14, 0)) == 70
-  expect estimate(700, spell(14, 20) + spell(14, 0, was_away: true)) == 140
-  expect estimate(700, spell(14, 20) + spell(14, 0, had_work: false)) == 140
+  expect uncapped(700, spell(14, 20) + spell(14, 0)) == 70
+  expect uncapped(700, spell(14, 20) + spell(14, 0, was_away: true)) == 140
+  expect uncapped(700, spell(14, 20) + spell(14, 0, had_work: false)) == 140
 }
 
 test "pages that were read while away count, and so does their day" {
-  expect estimate(700, spell(14, 20) + spell(14, 40, was_away: true)) == 210
+  expect uncapped(700, spell(14, 20) + spell(14, 40, was_away: true)) == 210
 }
 
 test "a trickle of samples that are read at once doesn't lower the pace" {
-  expect estimate(700, spell(56, 10, had_work: false)) == 700
-  expect estimate(700, spell(14, 50) + spell(14, 10, had_work: false)) == 350
+  expect uncapped(700, spell(56, 10, had_work: false)) == 700
+  expect uncapped(700, spell(14, 50) + spell(14, 10, had_work: false)) == 350
 }
 
 test "a manuscript that's recorded all at once, on its last day, counts in full" {
-  expect estimate(700, spell(19, 0) + spell(1, 400, had_work: false)) == 140
+  expect uncapped(700, spell(19, 0) + spell(1, 400, had_work: false)) == 140
 }
 
 test "a calendar leaves out absences and what was read today" {
@@ -62,7 +62,7 @@ test "the cap is the best Monday to Sunday, as far as it's in the 56 days before
 }
 
 test "a pace is rounded to the nearest page, with halves going up" {
-  expect [1, 2, 3].map(extra => estimate(0, spell(27, 20) + spell(1, 20 + extra)))
+  expect [1, 2, 3].map(extra => uncapped(0, spell(27, 20) + spell(1, 20 + extra)))
     == [140, 141, 141]
 }
 

@@ -6,10 +6,10 @@ import ./plan { Assignment, Batch, Calendar, is_sound, passes_check }
 
 data Slot { reader: Size, day: Size }
 data Booking { batch: Size, pages: Int }
-data Day { spare: Int, bookings: List<Booking> = [] }
+data DiaryDay { spare: Int, bookings: List<Booking> = [] }
 
 // One reader's days. All of those before `first_spare` are full.
-data Diary { genres: List<Size>, days: List<Day>, first_spare: Size = 0 }
+data Diary { genres: List<Size>, days: List<DiaryDay>, first_spare: Size = 0 }
 
 // A batch that a search has reached. Except in the first link, it holds pages in a slot that an
 // earlier link's batch could use.
@@ -41,7 +41,7 @@ pub fn Planner.new(calendars: [Calendar], batches: [Batch]) -> Planner {
 
   var diaries = calendars.map(calendar => Diary {
     genres: calendar.genres,
-    days: calendar.pages.map(spare => Day { spare }),
+    days: calendar.pages.map(spare => DiaryDay { spare }),
   })
 
   for edit diary in diaries { diary.skip_full_days() }
@@ -317,7 +317,7 @@ fn Planner.book(edit self, slot: Slot, batch: Size, pages: Int) {
   diary.skip_full_days()
 }
 
-fn Day.pages_of(self, batch: Size) -> Int {
+fn DiaryDay.pages_of(self, batch: Size) -> Int {
   @bookings.sum(booking => if booking.batch == batch { booking.pages } else { 0 })
 }
 

@@ -86,10 +86,10 @@ fn show(by: MaybeStaff<Text>, request: Request, name: Str) -> ReaderView {
 
 // One reader's part of the plan. It's none if no plan reads everything in time.
 fn plan_for(outlook: Outlook, reader: Size, genre_names: [Text]) -> List<PlannedReading>? {
-  plan = try planner.find_plan(outlook.calendars(), outlook.waiting)
+  plan = try planner.find_plan(outlook.calendars(), outlook.unread)
   var totals = Map<(Size, Size, Int), Int>()
   for work in plan.filter(work => work.reader == reader) {
-    batch = outlook.waiting[work.batch]
+    batch = outlook.unread[work.batch]
     totals.get_or_insert((work.day, batch.genre, batch.due), 0) += work.pages
   }
 

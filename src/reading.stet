@@ -59,7 +59,7 @@ fn answer(caller: SignedIn<Text>, request: Request, id: Str, form: AnswerForm) -
   database.write(request, caller, (state, tx) => {
     viewer = access.viewer_in(tx)
     var found = access.submission(state, viewer, id, :answer)
-    if not found.move_to(form.answer.stage) { fail views.wrong_stage(found) }
+    if not found.advance_to(form.answer.stage) { fail views.wrong_stage(found) }
     state.save(id, found, days.containing(tx.now))
     http.json_of(200, views.of(state, viewer, id, found))
   })

@@ -84,12 +84,12 @@ fn read_until(edit outlook: Outlook, day: Day) {
   follow_plan(edit outlook, day, edit time_left)
 
   var reading = Planner.for_one_period(time_left, outlook.genres.size)
-  for edit batch in outlook.waiting {
+  for edit batch in outlook.unread {
     batch.pages -= reading.place(batch.genre, batch.pages)
     batch.due -= day - outlook.today
   }
 
-  outlook.waiting.retain(batch => batch.pages > 0)
+  outlook.unread.retain(batch => batch.pages > 0)
 
   is_new_week = days.monday(day) != days.monday(outlook.today)
   for genre, edit load in outlook.genres {
@@ -108,15 +108,15 @@ fn read_until(edit outlook: Outlook, day: Day) {
 // Takes what's planned before `day` off the waiting pages and the readers' time. Readers are given
 // a genre and a date, and take those pages in the queue's order.
 fn follow_plan(edit outlook: Outlook, day: Day, edit time_left: [Calendar]) {
-  plan = planner.find_plan(outlook.calendars(), outlook.waiting) else return
+  plan = planner.find_plan(outlook.calendars(), outlook.unread) else return
   var planned = Map<(Size, Int), Int>()
   for work in plan.filter(work => outlook.today + work.day < day) {
-    batch = outlook.waiting[work.batch]
+    batch = outlook.unread[work.batch]
     planned.get_or_insert((batch.genre, batch.due), 0) += work.pages
     time_left[work.reader].pages[0] -= work.pages
   }
 
-  for edit batch in outlook.waiting {
+  for edit batch in outlook.unread {
     edit left = planned.get((batch.genre, batch.due)) else continue
     taken = min(left, batch.pages)
     batch.pages -= taken

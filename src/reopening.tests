@@ -12,10 +12,10 @@ test "a used allowance reopens next Monday" {
 
 test "the intake reopens once late pages have been read" {
   var outlook = agency(2, [reader([0], 700), reader([1], 700)])
-  outlook.waiting = [Batch { genre: 1, due: -3, pages: 250 }]
+  outlook.unread = [Batch { genre: 1, due: -3, pages: 250 }]
   expect estimate(outlook, sample, monday + 1) == monday + 3
 
-  outlook.waiting[0].pages = 2_000
+  outlook.unread[0].pages = 2_000
   expect estimate(outlook, sample, monday + 1) == monday + 21
 }
 
@@ -27,7 +27,7 @@ test "a genre reopens when its reader will be back in time" {
 
 test "a full manuscript fits once enough of the queue has been read" {
   var outlook = agency(1, [reader([0], 700)])
-  outlook.waiting = [Batch { genre: 0, due: 14, pages: 1_300 }]
+  outlook.unread = [Batch { genre: 0, due: 14, pages: 1_300 }]
   expect estimate(outlook, Arrival { genre: 0, kind: :full, pages: 500 }, monday + 1) == monday + 3
 }
 
@@ -45,7 +45,7 @@ test "reading frees the room that unread samples keep, but not stalled room" {
 
 test "a shared reader's other genre delays the reopening, or with stalled room prevents it" {
   var outlook = agency(2, [reader([0, 1], 700)])
-  outlook.waiting = [Batch { genre: 1, due: 14, pages: 1_000 }]
+  outlook.unread = [Batch { genre: 1, due: 14, pages: 1_000 }]
   outlook.genres[1].kept_pages = 700
   outlook.genres[1].stalled_pages = 700
   expect estimate(outlook, sample, monday + 1) == monday + 3
@@ -71,25 +71,23 @@ test "looking ahead never reads more than the readers can" (seed: u64) {
   expect 0 <= workload(before) - workload(after) <= capacity
 }
 
-fn workload(outlook: Outlook) -> Int {
-  (outlook.waiting + outlook.kept()).sum(batch => batch.pages)
-}
+fn workload(outlook: Outlook) -> Int { (outlook.unread + outlook.kept()).sum(batch => batch.pages) }
 
 test "looking ahead never has an agency that's on time fall behind" (seed: u64) {
   var outlook = random_agency(seed)
   if not is_on_time(outlook) { return }
 
   // This leaves no time to spare in one genre, which is when the order of reading matters.
-  outlook.waiting.push(Batch { genre: 0, due: 21, pages: 0 })
-  var filled = Planner(outlook.calendars(), outlook.waiting)
+  outlook.unread.push(Batch { genre: 0, due: 21, pages: 0 })
+  var filled = Planner(outlook.calendars(), outlook.unread)
   expect filled.place_all()
-  last = outlook.waiting.size - 1
-  outlook.waiting[last].pages = filled.place(last, 1_000_000)
+  last = outlook.unread.size - 1
+  outlook.unread[last].pages = filled.place(last, 1_000_000)
 
   read_until(edit outlook, outlook.today + each(1, 7))
   expect is_on_time(outlook)
 }
 
 fn is_on_time(outlook: Outlook) -> Bool {
-  planner.find_plan(outlook.calendars(), outlook.waiting) is not none
+  planner.find_plan(outlook.calendars(), outlook.unread) is not none
 }

@@ -64,8 +64,8 @@ fn show_capacity(_: Staff<Text>, request: Request) -> CapacityReport {
       genres.push(GenreWorkload { genre, kept_pages: outlook.genres[at].kept_pages })
     }
 
-    var planner = Planner(outlook.calendars(), outlook.waiting)
-    for at, batch in outlook.waiting {
+    var planner = Planner(outlook.calendars(), outlook.unread)
+    for at, batch in outlook.unread {
       genres[batch.genre].waiting_pages += batch.pages
       genres[batch.genre].pages_at_risk += batch.pages - planner.place(at, batch.pages)
     }

@@ -31,7 +31,7 @@ pub fn outlook(state: State, today: Day) -> Outlook {
   // Every unread page of every stored submission is there, once, with its genre and its date.
   claim every at, (name, _) in genres {
     every due: Day {
-      pages_due(result.waiting, at, due - today) == state.unread_pages(name, due)
+      pages_due(result.unread, at, due - today) == state.unread_pages(name, due)
     }
   }
 
@@ -52,12 +52,12 @@ pub fn outlook(state: State, today: Day) -> Outlook {
       }
   }
 
-  Workload { loads, waiting, open_waits } = workload(state, today)
+  Workload { loads, unread, open_waits } = workload(state, today)
   busy = BusyDays(state, open_waits, today)
   names = state.genres.all().keys()
   readers = state.readers.all().to_list().map(((id, reader)) => {
     positions = reader.genres.map(name => position(names, name))
-    is_idle = not waiting.any(batch => positions.has(batch.genre))
+    is_idle = not unread.any(batch => positions.has(batch.genre))
     history = reader_history.gather(state, id, reader, busy, today)
     Capacity {
       genres: positions,
@@ -68,12 +68,12 @@ pub fn outlook(state: State, today: Day) -> Outlook {
     }
   })
 
-  Outlook { today, response_weeks: state.policy.response_weeks, genres: loads, readers, waiting }
+  Outlook { today, response_weeks: state.policy.response_weeks, genres: loads, readers, unread }
 }
 
 data Workload {
   loads: List<GenreLoad>,
-  waiting: List<Batch>,
+  unread: List<Batch>,
   open_waits: Map<Text, Day>,  // By genre, when the oldest of its unread pages came into it.
 }
 
@@ -89,7 +89,7 @@ fn workload(state: State, today: Day) -> Workload {
 
   claim every at, (name, _) in genres {
     every due: Day {
-      pages_due(result.waiting, at, due - today) == state.unread_pages(name, due)
+      pages_due(result.unread, at, due - today) == state.unread_pages(name, due)
     }
   }
 
@@ -103,7 +103,7 @@ fn workload(state: State, today: Day) -> Workload {
   })
 
   ids = state.open_ids()
-  var waiting = List<Batch>(), open_waits = Map<Text, Day>()
+  var unread = List<Batch>(), open_waits = Map<Text, Day>()
   for done, id in ids {
     invariant loads.size == genres.size
     invariant every at, (name, terms) in genres {
@@ -114,7 +114,7 @@ fn workload(state: State, today: Day) -> Workload {
 
     invariant every at, (name, _) in genres {
       every due: Day {
-        pages_due(waiting, at, due - today)
+        pages_due(unread, at, due - today)
           == state.total_of(ids[..done], row => unread_part(row, name, due))
       }
     }
@@ -124,7 +124,7 @@ fn workload(state: State, today: Day) -> Workload {
     kept_pages = open.kept_pages(loads[genre].terms)
     loads[genre].kept_pages += kept_pages
     if open.waiting_pages() > 0 {
-      waiting.push(Batch { genre, due: open.manuscript.due - today, pages: open.waiting_pages() })
+      unread.push(Batch { genre, due: open.manuscript.due - today, pages: open.waiting_pages() })
       edit oldest = open_waits.get_or_insert(open.genre, open.in_genre_since())
       oldest = min(oldest, open.in_genre_since())
     } else {
@@ -147,13 +147,13 @@ fn workload(state: State, today: Day) -> Workload {
     state.rest_add_nothing(ids, row => unread_part(row, name, due))
   }
 
-  Workload { loads, waiting, open_waits }
+  Workload { loads, unread, open_waits }
 }
 
 // How many manuscripts may have unread pages in an estimate. The open submissions that have none
 // left to read never close there, so they take up the rest of the limit on open ones.
 pub fn max_unread(state: State, seen: Outlook) -> Int {
-  max_open_submissions - (state.open_count() - seen.waiting.size)
+  max_open_submissions - (state.open_count() - seen.unread.size)
 }
 
 // `seen` is today's outlook.

@@ -25,7 +25,7 @@ test "an outlook has the unread pages by date, the kept room and the week's coun
   add(edit state, "crime", :withdrawn, monday + 1)
 
   seen = outlook(state, monday + 2)
-  expect seen.waiting == [
+  expect seen.unread == [
     Batch { genre: 0, due: -8, pages: 50 },
     Batch { genre: 1, due: 12, pages: 50 },
     Batch { genre: 1, due: 12, pages: 30 },

@@ -94,7 +94,7 @@ pub fn Submission.read(edit self, pages: Pages) -> Bool {
 }
 
 // Returns false if it can't go to that stage from this one.
-pub fn Submission.move_to(edit self, stage: Stage) -> Bool {
+pub fn Submission.advance_to(edit self, stage: Stage) -> Bool {
   if not can_follow(@stage, stage) { return false }
   if @stage is :sample and stage is :withdrawn and @manuscript.pages_read == 0 {
     @freed_place = true

@@ -28,7 +28,7 @@ pub fn Forecast.allows(self, outlook: Outlook, writer: Str, genre: Size) -> Bool
 }
 
 fn Forecast.is_within_limits(self, outlook: Outlook, writer: Str) -> Bool {
-  if @max_unread is some(most) and outlook.waiting.size >= most { return false }
+  if @max_unread is some(most) and outlook.unread.size >= most { return false }
   usage = @usages.get(writer) else return true
   usage.used(outlook.today) < usage.limit
 }
@@ -102,7 +102,7 @@ fn Forecast.may_have_changed(self, outlook: Outlook, left: Places, accepted: Wai
 
 fn Forecast.accept(edit self, edit outlook: Outlook, waiter: Waiter) {
   new = Batch { genre: waiter.genre, due: outlook.days_to_answer(), pages: waiter.pages }
-  outlook.waiting.insert(outlook.waiting.partition_point(batch => batch.due <= new.due), new)
+  outlook.unread.insert(outlook.unread.partition_point(batch => batch.due <= new.due), new)
 
   edit load = outlook.genres[waiter.genre]
   load.kept_pages += load.terms.room_per_sample()

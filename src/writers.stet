@@ -103,7 +103,7 @@ fn withdraw(caller: SignedIn<Text>, request: Request, id: Str) -> Response {
   database.write(request, caller, (state, tx) => {
     viewer = access.viewer_in(tx)
     var found = access.submission(state, viewer, id, :send_or_withdraw)
-    if not found.move_to(:withdrawn) { fail views.wrong_stage(found) }
+    if not found.advance_to(:withdrawn) { fail views.wrong_stage(found) }
     state.save(id, found, days.containing(tx.now))
     http.json_of(200, views.of(state, viewer, id, found))
   })

@@ -35,10 +35,10 @@ inline fn guard_room(before: State, after: State, today: Day, edit tx: Tx) {
 
 fn has_plan(state: State, today: Day) -> Bool {
   spec seen = snapshot.outlook(state, today)
-  claim if result { can_be_read(seen.calendars(), seen.waiting) }
+  claim if result { can_be_read(seen.calendars(), seen.unread) }
 
   outlook = snapshot.outlook(state, today)
-  planner.find_plan(outlook.calendars(), outlook.waiting) is not none
+  planner.find_plan(outlook.calendars(), outlook.unread) is not none
 }
 
 // Whether at least this many kept pages already didn't fit.

@@ -3,7 +3,7 @@
 //
 // There are two genres, 0 and 1, which have the terms of `with_agency`. Day 0 is a Monday.
 
-pub data Entry {
+pub data Submission {
   path: Text,
   writer: Int?,  // It's none for the earlier backlog.
   genre: Int,
@@ -28,13 +28,18 @@ pub data Reader {
   time_used_today: Int = 0,
 }
 
-pub data Ledger { today: Int = 0, weeks: Int, readers: List<Reader>, entries: List<Entry> = [] }
+pub data Ledger {
+  today: Int = 0,
+  weeks: Int,
+  readers: List<Reader>,
+  submissions: List<Submission> = [],
+}
 
 pub fn Ledger.end_day(edit self) {
-  waited = @entries.filter(entry => entry.unread > 0 and entry.received < @today)
+  waited = @submissions.filter(sent => sent.unread > 0 and sent.received < @today)
   for edit reader in @readers {
-    reader.shifts[@today].had_work = waited.any(entry => {
-      (entry.left_today + [entry.genre]).all(genre => reader.genres_this_morning.has(genre))
+    reader.shifts[@today].had_work = waited.any(sent => {
+      (sent.left_today + [sent.genre]).all(genre => reader.genres_this_morning.has(genre))
     })
 
     reader.shifts.push(Shift {})
@@ -42,7 +47,7 @@ pub fn Ledger.end_day(edit self) {
     reader.genres_this_morning = reader.genres
   }
 
-  for edit entry in @entries { entry.left_today.clear() }
+  for edit sent in @submissions { sent.left_today.clear() }
   @today += 1
 }
 
@@ -58,22 +63,22 @@ pub fn Ledger.start_afresh(edit self, at: Size, starting_pace: Int) {
 }
 
 pub fn Ledger.waiting(self, genre: Int, due_by: Int = Int.max_value()) -> Int {
-  @entries.sum(entry => if entry.genre == genre and entry.due <= due_by { entry.unread } else { 0 })
+  @submissions.sum(sent => if sent.genre == genre and sent.due <= due_by { sent.unread } else { 0 })
 }
 
 pub fn Ledger.kept(self, genre: Int) -> Int {
-  50 * @entries.count(entry => entry.genre == genre and entry.stage == "sample")
-    + 500 * @entries.count(entry => entry.genre == genre and entry.stage == "full_requested")
+  50 * @submissions.count(sent => sent.genre == genre and sent.stage == "sample")
+    + 500 * @submissions.count(sent => sent.genre == genre and sent.stage == "full_requested")
 }
 
 pub fn Ledger.accepted_this_week(self, genre: Int) -> Int {
-  sent = @entries.filter(entry => entry.writer is not none and entry.genre == genre)
-  sent.count(entry => entry.submitted / 7 == @today / 7 and not entry.was_withdrawn_untouched)
+  by_writers = @submissions.filter(sent => sent.writer is not none and sent.genre == genre)
+  by_writers.count(sent => sent.submitted / 7 == @today / 7 and not sent.was_withdrawn_untouched)
 }
 
 // A writer's samples in the four weeks up to a day.
 pub fn Ledger.used(self, writer: Int, day: Int) -> Int {
-  @entries.count(entry => entry.writer == writer and day - entry.submitted < 28)
+  @submissions.count(sent => sent.writer == writer and day - sent.submitted < 28)
 }
 
 pub fn Ledger.pace(self, reader: Reader) -> Int {
@@ -115,7 +120,7 @@ fn Ledger.time_until(self, reader: Reader, last: Int) -> Int {
 // any cut-off in each genre, by which what's due by then exceeds their readers' time.
 pub fn Ledger.shortfall(self, with_kept_room: Bool) -> Int {
   promised = @today + 7 * @weeks
-  cut_offs = [Int.min_value(), promised] + @entries.map(entry => entry.due)
+  cut_offs = [Int.min_value(), promised] + @submissions.map(sent => sent.due)
   var most = 0
   for by_genre in cut_offs.flat_map(first => cut_offs.map(second => [first, second])) {
     due = [0, 1].sum(genre => {

@@ -3,7 +3,7 @@ import random
 import time
 import server/scenarios { Reply, TestClient, day, wait }
 import ../fixtures
-import ./ledger { Entry, Ledger }
+import ./ledger { Submission, Ledger }
 import ./agencies { with_agency }
 import ./requests {
   add_reader, added, answer, by_genre, enroll_again, enter_backlog, log_in, move, outcome, read,
@@ -36,7 +36,7 @@ fn Trial.send_sample(edit self) {
     expect reply.text_at("error") == "no_room"
   } else {
     missing_room = @ledger.shortfall(with_kept_room: true)
-    @add_entry(reply, writer, genre, pages, @ledger.today + 7 * @ledger.weeks)
+    @add_submission(reply, writer, genre, pages, @ledger.today + 7 * @ledger.weeks)
     expect @ledger.shortfall(with_kept_room: false) == 0
     expect @ledger.shortfall(with_kept_room: true) == missing_room
   }
@@ -44,13 +44,13 @@ fn Trial.send_sample(edit self) {
 
 fn Trial.enter_backlog(edit self) {
   (pages, due) = (1 + @rng.below(400), @ledger.today + @rng.below(30))
-  @add_entry(enter_backlog(@boss, "sample", pages, date(due)), none, 0, pages, due)
+  @add_submission(enter_backlog(@boss, "sample", pages, date(due)), none, 0, pages, due)
 }
 
-fn Trial.add_entry(edit self, reply: Reply, writer: Int?, genre: Int, unread: Int, due: Int) {
+fn Trial.add_submission(edit self, reply: Reply, writer: Int?, genre: Int, unread: Int, due: Int) {
   (path, today) = (added(reply), @ledger.today)
   expect reply.text_at("due_on") == date(due)
-  entry = Entry {
+  sent = Submission {
     path,
     writer,
     genre,
@@ -61,41 +61,46 @@ fn Trial.add_entry(edit self, reply: Reply, writer: Int?, genre: Int, unread: In
     due,
   }
 
-  @ledger.entries.push(entry)
+  @ledger.submissions.push(sent)
 }
 
 // Takes the next step for one of the open submissions.
 fn Trial.move_on(edit self) {
   open = List
-    .filled_by(@ledger.entries.size, at => at)
-    .filter(at => @ledger.entries[at].stage is "sample" | "full_requested" | "full")
+    .filled_by(@ledger.submissions.size, at => at)
+    .filter(at => @ledger.submissions[at].stage is "sample" | "full_requested" | "full")
   if open.is_empty() { return }
 
   at = open[@rng.below(open.size)]
-  entry = @ledger.entries[at]
-  sender = if entry.writer is some(writer) { @writers[writer] } else { @boss }
-  if entry.stage == "full_requested" and @rng.below(4) > 0 { return @send_full(sender, at) }
-  if entry.unread > 0 and @rng.below(3) > 0 { return @read(at) }
+  sent = @ledger.submissions[at]
+  sender = if sent.writer is some(writer) { @writers[writer] } else { @boss }
+  if sent.stage == "full_requested" and @rng.below(4) > 0 { return @send_full(sender, at) }
+  if sent.unread > 0 and @rng.below(3) > 0 { return @read(at) }
 
   (reply, stage) = match @rng.below(4) {
-    0 => (withdraw(sender, entry.path), "withdrawn")
-    1 | 2 if entry.stage == "sample" =>
-      (answer(@boss, entry.path, "request_full"), "full_requested")
-    else => (answer(@boss, entry.path, "decline"), "declined")
+    0 => (withdraw(sender, sent.path), "withdrawn")
+    1 | 2 if sent.stage == "sample" => (answer(@boss, sent.path, "request_full"), "full_requested")
+    else => (answer(@boss, sent.path, "decline"), "declined")
   }
 
   expect reply.text_at("stage") == stage
-  was_withdrawn_untouched = stage == "withdrawn" and entry.stage == "sample" and not entry.was_read
-  @ledger.entries[at] = Entry { ..entry, stage, unread: 0, was_withdrawn_untouched }
+  was_withdrawn_untouched = stage == "withdrawn" and sent.stage == "sample" and not sent.was_read
+  @ledger.submissions[at] = Submission { ..sent, stage, unread: 0, was_withdrawn_untouched }
 }
 
 fn Trial.send_full(edit self, sender: TestClient, at: Size) {
   (unread, received) = (1 + @rng.below(1_500), @ledger.today)
   var hoped = copy @ledger
   due = received + 7 * @ledger.weeks
-  hoped.entries[at] = Entry { ..hoped.entries[at], stage: "full", unread, received, due }
+  hoped.submissions[at] = Submission {
+    ..hoped.submissions[at],
+    stage: "full",
+    unread,
+    received,
+    due,
+  }
 
-  reply = send_full(sender, hoped.entries[at].path, unread)
+  reply = send_full(sender, hoped.submissions[at].path, unread)
   if hoped.shortfall(with_kept_room: false) == 0 {
     expect reply.text_at("due_on") == date(due)
     @ledger = hoped
@@ -105,34 +110,34 @@ fn Trial.send_full(edit self, sender: TestClient, at: Size) {
 }
 
 fn Trial.read(edit self, at: Size) {
-  (reader, entry) = (@rng.below(2), @ledger.entries[at])
-  pages = min(1 + @rng.below(400), entry.unread)
-  is_suitable = @ledger.readers[reader].genres.has(entry.genre)
-  expect read(@readers[reader], entry.path, pages).status() == if is_suitable { 200 } else { 404 }
+  (reader, sent) = (@rng.below(2), @ledger.submissions[at])
+  pages = min(1 + @rng.below(400), sent.unread)
+  is_suitable = @ledger.readers[reader].genres.has(sent.genre)
+  expect read(@readers[reader], sent.path, pages).status() == if is_suitable { 200 } else { 404 }
   if is_suitable {
-    @ledger.entries[at].unread -= pages
-    @ledger.entries[at].was_read = true
+    @ledger.submissions[at].unread -= pages
+    @ledger.submissions[at].was_read = true
     @ledger.readers[reader].shifts[@ledger.today].pages += pages
     @ledger.readers[reader].time_used_today += pages
   }
 }
 
 fn Trial.change_genre(edit self) {
-  samples = @ledger.entries.filter(entry => entry.stage == "sample")
-  entry = @rng.choice(samples) else return
-  at = @ledger.entries.find(entry) else panic("it was just listed")
-  genre = 1 - entry.genre
+  samples = @ledger.submissions.filter(sent => sent.stage == "sample")
+  sent = @rng.choice(samples) else return
+  at = @ledger.submissions.find(sent) else panic("it was just listed")
+  genre = 1 - sent.genre
   var hoped = copy @ledger, others = copy @ledger
-  hoped.entries[at] = Entry { ..entry, genre, left_today: entry.left_today + [entry.genre] }
-  _ = others.entries.remove(at)
-  late_pages = if entry.due < @ledger.today { entry.unread } else { 0 }
+  hoped.submissions[at] = Submission { ..sent, genre, left_today: sent.left_today + [sent.genre] }
+  _ = others.submissions.remove(at)
+  late_pages = if sent.due < @ledger.today { sent.unread } else { 0 }
   fits =
     hoped.shortfall(with_kept_room: true) == others.shortfall(with_kept_room: true) + late_pages
 
-  result = outcome(move(@boss, entry.path, genre_names[genre]))
-  if entry.writer is not none and not fits {
+  result = outcome(move(@boss, sent.path, genre_names[genre]))
+  if sent.writer is not none and not fits {
     expect result == "409 no_room"
-  } else if entry.writer is not none and entry.submitted / 7 == @ledger.today / 7 {
+  } else if sent.writer is not none and sent.submitted / 7 == @ledger.today / 7 {
     expect result is "200" | "409 no_room"  // It needs a place too, and a ledger has no allowances.
   } else {
     expect result == "200"
