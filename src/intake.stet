@@ -1,11 +1,12 @@
 // Accepts manuscripts into the stored queue, or says why not and until when.
 import error
+import json { Json }
 import ./admission { Arrival }
 import ./days { Day }
 import ./reopening
 import ./snapshot
 import ./state { State, max_open_submissions }
-import ./submission { Manuscript, Submission, Title }
+import ./submission { Manuscript, NewTitle, Submission, Title }
 import ./terms { GenreName, Pages }
 
 pub type Refusal = no_room | writer_limit
@@ -23,6 +24,21 @@ pub data Sample {
   title: Title,
   pages: Pages,
   entry: Text? = none,  // The id of its waiting entry. It's none if it was sent directly.
+}
+
+// The body of a request that sends a sample, or puts it on a waiting list.
+pub data SampleForm { genre: GenreName, title: NewTitle, pages: Pages }
+pub SampleForm is Json
+
+pub fn SampleForm.sent_by(self, writer: Str) -> Sample {
+  Sample { writer, genre: @genre, title: @title, pages: @pages }
+}
+
+pub fn check_length(state: State, genre: Str, pages: Pages) {
+  longest = state.genre(genre).sample_pages
+  if pages > longest {
+    fail error.bad_request("A sample can have at most {longest} pages.", code: "too_long")
+  }
 }
 
 // The caller has checked that the genre exists, and takes a sample of this length.

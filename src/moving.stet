@@ -12,7 +12,6 @@ import ./snapshot
 import ./state { database, State, places_left }
 import ./submission { Submission }
 import ./views
-import ./writers
 
 pub fn add_routes(edit router: http.Router<Text>) {
   // This plans the whole queue in its change, which at its largest may need more than the default.
@@ -51,7 +50,7 @@ fn move_sample(
   if genre == found.genre { return found }
 
   moved = Submission { ..found, genre, last_moved: today }
-  if found.writer is not none { writers.check_length(state, genre, found.manuscript.pages) }
+  if found.writer is not none { intake.check_length(state, genre, found.manuscript.pages) }
   access.check_may_move_in(state, moved)
   if state.would_overtake(id, moved, today) {
     fail error.conflict("Writers who came earlier are waiting for that genre.", code: "no_room")

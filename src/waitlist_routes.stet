@@ -5,10 +5,11 @@ import server/verbs { Verbs }
 import ./access { Viewer }
 import ./days { Day }
 import ./entry { Entry }
+import ./intake { SampleForm }
+import ./refusals
 import ./state { database, State }
 import ./views { EntryView, WantedPage }
 import ./waitlist
-import ./writers { SampleForm }
 
 pub fn add_routes(edit router: http.Router<Text>) {
   // An estimate plans the whole queue many times, which may need more than the default.
@@ -25,13 +26,13 @@ fn join(caller: SignedIn<Text>, request: Request, form: SampleForm) -> Response 
   database.write(request, caller, (state, tx) => {
     sample = form.sent_by(tx.user_id)
     access.check_may_submit(state, tx.user_id)
-    writers.check_length(state, sample.genre, sample.pages)
+    intake.check_length(state, sample.genre, sample.pages)
     member = tx.members.get(tx.user_id) else panic("a change checks that its caller is a member")
     (id, today) = (tx.new_id(), days.containing(tx.now))
     entry = waitlist.join(edit state, id, sample, member.name, today)
     Created(views.of_entry(state, access.viewer_in(tx), id, entry, today)).respond()
   }) catch e {
-    writers.refuse_sample(request, e, form.sent_by(caller.id))
+    refusals.refuse_sample(request, e, form.sent_by(caller.id))
   }
 }
 

@@ -1,15 +1,15 @@
 // The routes by which writers submit, and follow what they've sent.
-import error
 import json { Json }
 import time { Date }
 import server/http { Created, MaybeStaff, Reply, Request, Response, SignedIn, Staff }
 import server/verbs { Verbs }
 import ./access { Viewer }
-import ./days { Day }
-import ./intake { Refusal, Sample }
+import ./days
+import ./intake { SampleForm }
+import ./refusals
 import ./state { database, State }
-import ./submission { NewTitle, Submission }
-import ./terms { GenreName, Pages, SampleLimit }
+import ./submission { Submission }
+import ./terms { Pages, SampleLimit }
 import ./views { SubmissionPage, SubmissionView, WantedPage }
 
 pub fn add_routes(edit router: http.Router<Text>) {
@@ -28,18 +28,11 @@ pub fn add_routes(edit router: http.Router<Text>) {
   router.write("DELETE /writers/:name/limit", reset_limit)
 }
 
-pub data SampleForm { genre: GenreName, title: NewTitle, pages: Pages }
-pub SampleForm is Json
-
-pub fn SampleForm.sent_by(self, writer: Str) -> Sample {
-  Sample { writer, genre: @genre, title: @title, pages: @pages }
-}
-
 fn submit(caller: SignedIn<Text>, request: Request, form: SampleForm) -> Response {
   database.write(request, caller, (state, tx) => {
     sample = form.sent_by(tx.user_id)
     access.check_may_submit(state, tx.user_id)
-    check_length(state, sample.genre, sample.pages)
+    intake.check_length(state, sample.genre, sample.pages)
     id = tx.new_id()
     accepted = intake.accept_sample(edit state, id, sample, days.containing(tx.now)) catch refusal {
       fail refusal.to_error()
@@ -47,21 +40,7 @@ fn submit(caller: SignedIn<Text>, request: Request, form: SampleForm) -> Respons
 
     Created(views.of(state, access.viewer_in(tx), id, accepted)).respond()
   }) catch e {
-    refuse_sample(request, e, form.sent_by(caller.id))
-  }
-}
-
-pub fn refuse_sample(request: Request, failure: error.Error, sample: Sample) -> Response {
-  refuse(request, failure, (state, today) => {
-    check_length(state, sample.genre, sample.pages)
-    intake.sample_reopening(state, sample, today)
-  })
-}
-
-pub fn check_length(state: State, genre: Str, pages: Pages) {
-  longest = state.genre(genre).sample_pages
-  if pages > longest {
-    fail error.bad_request("A sample can have at most {longest} pages.", code: "too_long")
+    refusals.refuse_sample(request, e, form.sent_by(caller.id))
   }
 }
 
@@ -85,7 +64,7 @@ fn send_full(by: MaybeStaff<Text>, request: Request, id: Str, form: FullForm) ->
 
     http.json_of(200, views.of(state, viewer, id, accepted))
   }) catch e {
-    refuse(request, e, (state, today) => {
+    refusals.refuse(request, e, (state, today) => {
       requested = requested_full(state, access.viewer_for(by), id)
       intake.full_reopening(state, requested, form.pages, today)
     })
@@ -107,23 +86,6 @@ fn withdraw(caller: SignedIn<Text>, request: Request, id: Str) -> Response {
     state.save(id, found, days.containing(tx.now))
     http.json_of(200, views.of(state, viewer, id, found))
   })
-}
-
-data RefusalView { error: Refusal, message: Text, reopens_on: Date? }
-RefusalView is Json { writes_null = true }
-
-// Adds a reopening estimate to a refusal, and passes any other failure on. The estimate is worked
-// out after the change has ended, so that other writes don't wait for it.
-fn refuse(
-  request: Request,
-  failure: error.Error,
-  reopening: pure fn(State, Day) -> Day? fails error.Error,
-) -> Response {
-  refusal = Refusal.from_name(failure.client_code()) else fail failure
-  today = days.containing(Clock.now())
-  reopens_on = database.read(request, state => reopening(state, today)).map(day => days.date(day))
-  view = RefusalView { error: refusal, message: failure.public_message(), reopens_on }
-  http.json(409, json.encode(view))
 }
 
 // The caller's own submissions, from the newest day back.
