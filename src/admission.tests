@@ -1,4 +1,4 @@
-import ./fixtures { agency, monday, overfull_agency, random_agency, reader }
+import ./fixtures { agency, monday, overfull_outlook, random_outlook, reader }
 import ./pace { Absence }
 
 const sample = Arrival { genre: 0, kind: :sample, pages: 50 }
@@ -44,7 +44,7 @@ test "a shorter promise doesn't bring forward the dates of earlier pages" {
 }
 
 test "a sample is accepted exactly when its genre has allowance left" (seed: u64) {
-  outlook = each(random_agency(seed), overfull_agency(seed))
+  outlook = each(random_outlook(seed), overfull_outlook(seed))
   for genre, count in allowances.remaining(outlook) {
     longest = Arrival { genre, kind: :sample, pages: outlook.genres[genre].terms.sample_pages }
     expect (expected_day(outlook, longest) is not none) == (count > 0)

@@ -1,4 +1,4 @@
-import ./fixtures { agency, monday, overfull_agency, random_agency, reader }
+import ./fixtures { agency, monday, overfull_outlook, random_outlook, reader }
 import ./flow
 import ./pace { Absence }
 import ./terms
@@ -67,7 +67,7 @@ test "no genre takes more than 500 samples in a week" {
 }
 
 test "using one genre's allowance leaves the others' as they were" (seed: u64) {
-  outlook = each(random_agency(seed), overfull_agency(seed))
+  outlook = each(random_outlook(seed), overfull_outlook(seed))
   before = remaining(outlook)
   for genre, count in before {
     if count == 0 { continue }
@@ -107,7 +107,7 @@ fn planned_afresh(outlook: Outlook) -> List<Int> {
 }
 
 test "within the week's reading, there's a place for each sample that has room" (seed: u64) {
-  outlook = each(random_agency(seed), overfull_agency(seed))
+  outlook = each(random_outlook(seed), overfull_outlook(seed))
   expect remaining(outlook) == planned_afresh(outlook)
 }
 
@@ -118,7 +118,7 @@ test "two genres that share a reader take turns, however many others there are" 
 }
 
 test "a genre that shares no reader with the others doesn't affect their allowances" (seed: u64) {
-  var outlook = random_agency(seed)
+  var outlook = random_outlook(seed)
   outlook.today += 7 * each(0..3)
   before = remaining(outlook)
 

@@ -21,7 +21,7 @@ pub fn agency(genre_count: Size, readers: [Capacity]) -> Outlook {
 }
 
 // A small agency with three genres, which may be anything from idle to late.
-pub fn random_agency(seed: u64) -> Outlook {
+pub fn random_outlook(seed: u64) -> Outlook {
   var rng = random.new(seed)
   genres = List.filled_by(3, _ => GenreLoad {
     terms: Genre {
@@ -59,8 +59,8 @@ pub fn random_agency(seed: u64) -> Outlook {
 }
 
 // The same, with requests for full manuscripts that are often more than their readers can fit in.
-pub fn overfull_agency(seed: u64) -> Outlook {
-  var outlook = random_agency(seed), rng = random.new(~seed)
+pub fn overfull_outlook(seed: u64) -> Outlook {
+  var outlook = random_outlook(seed), rng = random.new(~seed)
   for _ in 0..1 + rng.below(2) {
     edit load = outlook.genres[rng.below(3)]
     requested = rng.below(2_000)

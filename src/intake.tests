@@ -5,6 +5,7 @@ import ./flow
 import ./outlook { Outlook }
 import ./pace { Absence }
 import ./planner
+import ./rows { reader_of, sent }
 import ./state { Reader }
 import ./submission { Stage }
 import ./terms { Genre, Percent }
@@ -25,13 +26,10 @@ fn random_agency(edit rng: random.Rng) -> State {
 
   for id in 0..3 {
     first = monday + rng.below(40)
-    state.readers.put("{id}", Reader {
-      name: "{id}",
-      joined: monday,
-      starting_pace: 7 * (20 + rng.below(60)),
-      genres: [genre_names[id], genre_names[rng.below(3)]],
-      absences: [Absence { first, last: first + rng.below(10) }],
-    })
+    pace = 7 * (20 + rng.below(60))
+    genres: List<Text> = [genre_names[id], genre_names[rng.below(3)]]
+    away = Absence { first, last: first + rng.below(10) }
+    state.readers.put("{id}", reader_of(genres, pace, [away]))
   }
 
   state
@@ -122,7 +120,7 @@ fn flood(seed: u64) {
     work_for_a_day(edit state, today, edit rng)
     expect state.submissions.all()
       .values()
-      .all(sent => sent.waiting_pages() == 0 or sent.manuscript.due > today)
+      .all(row => row.waiting_pages() == 0 or row.manuscript.due > today)
   }
 
   expect state.submissions.size() >= open_days / 7
@@ -158,14 +156,8 @@ fn add_backlog(edit state: State, edit rng: random.Rng) {
   stages: List<Stage> = [:sample, :full_requested, :full]
   for number in 0..rng.below(7) {
     due = monday + 7 * (1 + rng.below(5))
-    state.submissions.insert("a{number}", Submission {
-      writer: none,
-      genre: genre_names[rng.below(3)],
-      title: "A",
-      submitted: monday,
-      stage: stages[rng.below(3)],
-      manuscript: Manuscript { pages: 1 + rng.below(300), received: monday, due, expected: none },
-    })
+    (genre, stage) = (genre_names[rng.below(3)], stages[rng.below(3)])
+    state.submissions.insert("a{number}", sent(none, 1 + rng.below(300), stage, genre, due))
   }
 }
 
@@ -214,34 +206,17 @@ fn crowded_agency(edit rng: random.Rng, full_percent: Percent) -> State {
   for name in genre_names[..2] {
     state.genres.put(name, Genre { sample_pages: 50, full_pages: 400, full_percent })
     first = monday + rng.below(20)
-    state.readers.put(name, Reader {
-      name,
-      joined: monday,
-      starting_pace: 700,
-      genres: [name],
-      absences: [Absence { first, last: first + rng.below(10) }],
-    })
+    away = Absence { first, last: first + rng.below(10) }
+    state.readers.put(name, reader_of([name], 700, [away]))
   }
 
   stages: List<Stage> = [:sample, :full_requested, :full]
   for id in 0..rng.below(14) {
     pages = 1 + rng.below(500)
-    manuscript = Manuscript {
-      pages,
-      pages_read: if rng.below(4) == 0 { pages } else { 0 },
-      received: monday,
-      due: monday - 2 + rng.below(20),
-      expected: none,
-    }
-
-    state.submissions.insert("{id}", Submission {
-      writer: none,
-      genre: genre_names[rng.below(2)],
-      title: "A",
-      submitted: monday,
-      stage: stages[rng.below(3)],
-      manuscript,
-    })
+    pages_read = if rng.below(4) == 0 { pages } else { 0 }
+    due = monday - 2 + rng.below(20)
+    (genre, stage) = (genre_names[rng.below(2)], stages[rng.below(3)])
+    state.submissions.insert("{id}", sent(none, pages, stage, genre, due, pages_read: pages_read))
   }
 
   state
@@ -309,14 +284,8 @@ fn full_agency(edit rng: random.Rng) -> State {
 
   for number in 0..30 {
     (id, due) = (number.zero_pad(2), monday + rng.below(22))
-    state.submissions.insert(id, Submission {
-      writer: none,
-      genre: genre_names[rng.below(3)],
-      title: "A",
-      submitted: monday,
-      stage: :full,
-      manuscript: Manuscript { pages: 1 + rng.below(400), received: monday, due, expected: none },
-    })
+    genre = genre_names[rng.below(3)]
+    state.submissions.insert(id, sent(none, 1 + rng.below(400), :full, genre, due))
 
     outlook = snapshot.outlook(state, monday)
     if planner.find_plan(outlook.calendars(), outlook.unread) is none {
@@ -379,18 +348,12 @@ fn idle_agency(today: Day, edit rng: random.Rng) -> State {
   stages: List<Stage> = [:declined, :offered, :withdrawn, :full_requested]
   for id in 0..rng.below(8) {
     received = recent_day(today, edit rng)
-    var sent = Submission {
-      writer: if rng.below(3) == 0 { hopeful.writer } else { "{id}" },
-      genre: genre_names[rng.below(3)],
-      title: "A",
-      submitted: received,
-      stage: :sample,
-      manuscript: Manuscript { pages: 20, received, due: received + 21, expected: received },
-    }
-
-    state.submissions.insert("{id}", sent)
-    expect sent.advance_to(stages[rng.below(4)])
-    state.save("{id}", sent, max(received, recent_day(today, edit rng)))
+    writer = if rng.below(3) == 0 { hopeful.writer } else { "{id}" }
+    var row =
+      sent(writer, 20, :sample, genre_names[rng.below(3)], due: received + 21, received: received)
+    state.submissions.insert("{id}", row)
+    expect row.advance_to(stages[rng.below(4)])
+    state.save("{id}", row, max(received, recent_day(today, edit rng)))
   }
 
   state
@@ -429,19 +392,11 @@ test "if nothing waits or happens, a sample gets in on its reopening date, and n
 test "there's no date while requests alone fill the limit on open submissions" {
   var state = State {}
   for name in genre_names { state.genres.put(name, fixtures.usual_terms) }
-  rae = Reader { name: "rae", joined: monday, starting_pace: 700, genres: ["crime"] }
-  state.readers.put("rae", rae)
+  state.readers.put("rae", reader_of(["crime"], 700))
 
   (count, reopens_on) = each((9_999, some(monday + 1)), (10_000, none))
   for id in 0..count {
-    state.submissions.insert("{id}", Submission {
-      writer: none,
-      genre: "poetry",
-      title: "A",
-      submitted: monday,
-      stage: :full_requested,
-      manuscript: Manuscript { pages: 1, received: monday, due: monday, expected: none },
-    })
+    state.submissions.insert("{id}", sent(none, 1, :full_requested, "poetry", due: monday))
   }
 
   expect sample_reopening(state, hopeful, monday) == reopens_on
@@ -514,15 +469,8 @@ fn contested_agency(edit rng: random.Rng) -> State {
   }
 
   for at, calendar in outlook.calendars() {
-    pages = calendar.pages.sum()
-    state.submissions.insert("a{at}", Submission {
-      writer: none,
-      genre: genre_names[calendar.genres.first() else continue],
-      title: "A",
-      submitted: monday,
-      stage: :full,
-      manuscript: Manuscript { pages, received: monday, due, expected: none },
-    })
+    genre = genre_names[calendar.genres.first() else continue]
+    state.submissions.insert("a{at}", sent(none, calendar.pages.sum(), :full, genre, due))
   }
 
   state

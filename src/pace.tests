@@ -1,4 +1,4 @@
-const monday = 20_878  // 2027-03-01
+import ./fixtures { monday }
 
 fn spell(
   length: Size,

@@ -1,4 +1,4 @@
-import ./fixtures { agency, monday, random_agency, reader }
+import ./fixtures { agency, monday, random_outlook, reader }
 import ./pace { Absence }
 import ./plan { Batch }
 
@@ -63,7 +63,7 @@ test "there's no estimate for a genre without readers, or for more than fits in 
 }
 
 test "looking ahead never reads more than the readers can" (seed: u64) {
-  before = random_agency(seed)
+  before = random_outlook(seed)
   var after = copy before
   read_until(edit after, before.today + 5)
 
@@ -74,7 +74,7 @@ test "looking ahead never reads more than the readers can" (seed: u64) {
 fn workload(outlook: Outlook) -> Int { (outlook.unread + outlook.kept()).sum(batch => batch.pages) }
 
 test "looking ahead never has an agency that's on time fall behind" (seed: u64) {
-  var outlook = random_agency(seed)
+  var outlook = random_outlook(seed)
   if not is_on_time(outlook) { return }
 
   // This leaves no time to spare in one genre, which is when the order of reading matters.

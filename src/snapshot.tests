@@ -1,28 +1,20 @@
 import ./fixtures { monday, usual_terms }
-import ./state { Reader }
-import ./submission { Manuscript, Stage, Submission }
-
-fn add(edit state: State, genre: Str, stage: Stage, received: Day, pages_read: Size = 0) {
-  manuscript = Manuscript { pages: 50, pages_read, received, due: received + 14, expected: none }
-  state.submissions.insert("{state.submissions.size()}", Submission {
-    writer: "ann",
-    genre,
-    title: "A",
-    submitted: received,
-    stage,
-    manuscript,
-  })
-}
+import ./rows { reader_of, sent }
+import ./submission { Submission }
 
 test "an outlook has the unread pages by date, the kept room and the week's count" {
   var state = State {}
   for name in ["poetry", "crime"] { state.genres.put(name, usual_terms) }
-  add(edit state, "poetry", :sample, monday)
-  add(edit state, "poetry", :sample, monday, pages_read: 20)
-  add(edit state, "poetry", :sample, monday - 1, pages_read: 50)
-  add(edit state, "crime", :full, monday - 20)
-  add(edit state, "crime", :full_requested, monday - 20)
-  add(edit state, "crime", :withdrawn, monday + 1)
+  for id, row in [
+    sent("ann", 50, :sample, "poetry", due: monday + 14),
+    sent("ann", 50, :sample, "poetry", due: monday + 14, pages_read: 20),
+    sent("ann", 50, :sample, "poetry", due: monday + 13, received: monday - 1, pages_read: 50),
+    sent("ann", 50, :full, "crime", due: monday - 6, received: monday - 20),
+    sent("ann", 50, :full_requested, "crime", due: monday - 6, received: monday - 20),
+    sent("ann", 50, :withdrawn, "crime", due: monday + 15, received: monday + 1),
+  ] {
+    state.submissions.insert("{id}", row)
+  }
 
   seen = outlook(state, monday + 2)
   expect seen.unread == [
@@ -38,15 +30,10 @@ test "an outlook has the unread pages by date, the kept room and the week's coun
 test "a pace counts the days on which work waited, for eight weeks" {
   var state = State {}
   for name in ["poetry", "crime"] { state.genres.put(name, usual_terms) }
-  state.readers.put("rae", Reader {
-    name: "rae",
-    joined: monday,
-    starting_pace: 1_400,
-    genres: ["crime"],
-  })
-
-  add(edit state, "crime", :sample, monday)
-  add(edit state, "poetry", :sample, monday)
+  state.readers.put("rae", reader_of(["crime"], 1_400))
+  for id, genre in ["crime", "poetry"] {
+    state.submissions.insert("{id}", sent("ann", 50, :sample, genre, due: monday + 14))
+  }
 
   // Each whole day that the sample waits unread replaces a fourteenth of the starting pace.
   expect [0, 1, 2, 5].map(ahead => outlook(state, monday + ahead).readers[0].pace)

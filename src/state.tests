@@ -2,26 +2,21 @@
 // rule were weakened.
 import ./entry { Status }
 import ./fixtures { monday }
+import ./rows { entry_by, reader_of, sent }
 import ./submission { Stage }
 
 // A sample keeps no room in this genre, and a requested full manuscript keeps 20 pages.
 const crime = Genre { sample_pages: 200, full_pages: 20, full_percent: 0 }
 
-fn sent(writer: Text?, pages: Int, stage: Stage = :sample) -> Submission {
-  manuscript = Manuscript { pages, received: monday, due: monday + 7, expected: monday + 1 }
-  Submission { writer, genre: "crime", title: "A", submitted: monday, stage, manuscript }
-}
-
-fn reader(genres: [Text]) -> Reader {
-  Reader { name: "rae", joined: monday, starting_pace: 175, genres }
-}
+// That's 200 pages within a promise of a week.
+const weekly_pages = 175
 
 // Rae can read 200 pages within the promise of a week. Ann's sample takes 50, and Bo's full
 // manuscript is requested.
 fn agency() -> State {
   var state = State { policy: Policy { response_weeks: 1 } }
   for name in ["crime", "poetry"] { state.genres.put(name, crime) }
-  state.readers.put("rae", reader(["crime"]))
+  state.readers.put("rae", reader_of(["crime"], weekly_pages))
   state.submissions.put("a", sent("ann", 50))
   state.submissions.put("b", sent("bo", 50, :full_requested))
   state
@@ -30,7 +25,7 @@ fn agency() -> State {
 // The same, and Sam can read 200 pages of poetry.
 fn agency_with_sam() -> State {
   var state = agency()
-  state.readers.put("sam", reader(["poetry"]))
+  state.readers.put("sam", reader_of(["poetry"], weekly_pages))
   state
 }
 
@@ -68,7 +63,7 @@ test "a submission is never lost, and its date never moves" {
 
 test "a move changes only a sample's genre, to one that takes it" {
   rule = "a move changes only a sample's genre, to one that takes it"
-  poem = Submission { ..sent("ann", 50), genre: "poetry" }
+  poem = sent("ann", 50, genre: "poetry")
   expect broken_by("boss", state => state.submissions.put("a", poem), agency_with_sam()) == ""
   expect broken_by("boss", state => state.edit_row("b", row => row.genre = "poetry")) == rule
 
@@ -146,16 +141,16 @@ test "a sample never lessens the kept room that fits, when some of it doesn't" {
   rule = "a sample never takes the room that's kept"
   var before = agency()
   before.genres.put("poetry", Genre { ..crime, full_pages: 400 })
-  before.readers.put("sam", reader(["poetry"]))
-  before.submissions.put("p", Submission { ..sent("di", 50, :full_requested), genre: "poetry" })
+  before.readers.put("sam", reader_of(["poetry"], weekly_pages))
+  before.submissions.put("p", sent("di", 50, :full_requested, genre: "poetry"))
   expect broken_by("cy", state => state.submissions.put("c", sent("cy", 130)), before) == ""
   expect broken_by("cy", state => state.submissions.put("c", sent("cy", 131)), before) == rule
 
-  poem = Submission { ..sent("cy", 1), genre: "poetry" }
+  poem = sent("cy", 1, genre: "poetry")
   expect broken_by("cy", state => state.submissions.put("c", poem), before) == rule
 
   // Now the poetry needs all of Rae's spare time too.
-  before.readers.put("rae", reader(["crime", "poetry"]))
+  before.readers.put("rae", reader_of(["crime", "poetry"], weekly_pages))
   expect broken_by("cy", state => state.submissions.put("c", sent("cy", 1)), before) == rule
 }
 
@@ -163,7 +158,7 @@ test "a move never takes time that's promised or kept" {
   var before = agency_with_sam()
   (pages, stage) = (each(150, 151), each(Stage.full, Stage.full_requested))
   before.genres.put("poetry", Genre { ..crime, full_pages: pages })
-  before.submissions.put("p", Submission { ..sent("di", pages, stage), genre: "poetry" })
+  before.submissions.put("p", sent("di", pages, stage, genre: "poetry"))
   expect broken_by("boss", state => state.edit_row("a", row => row.genre = "poetry"), before)
     == if pages == 150 { "" } else { "a move never takes time that's promised or kept" }
 }
@@ -192,8 +187,8 @@ test "no writer goes over their limit" {
 // Those who may make an edit. Sam reads another genre, and Ann has become a reader of her own.
 fn allowed_to(make_edit: fn(edit State)) -> List<Text> {
   var before = agency()
-  before.readers.put("sam", reader(["poetry"]))
-  before.readers.put("ann", reader(["crime"]))
+  before.readers.put("sam", reader_of(["poetry"], weekly_pages))
+  before.readers.put("ann", reader_of(["crime"], weekly_pages))
   before.submissions.put("old", sent(none, 1))
 
   members: List<Text> = ["", "ann", "bo", "cy", "rae", "sam", "boss"]
@@ -223,40 +218,30 @@ test "a genre that's in use isn't removed" {
     == "a genre that's in use isn't removed"
 
   var before = agency()
-  before.waitlist.put("1", Entry { ..joined("cy"), genre: "poetry" })
+  before.waitlist.put("1", entry_by("cy", genre: "poetry"))
   expect broken_by("boss", state => state.genres.remove("poetry"), before)
     == "a genre that's in use isn't removed"
 }
 
 test "there are at most 50 readers and 10,000 open submissions" {
   extra = each(0, 1)
-  expect broken_by("boss", state => for n in 0..49 + extra { state.readers.put("{n}", reader([])) })
-    == if extra == 0 { "" } else { "There are too many readers." }
+  expect broken_by(
+    "boss",
+    state => for n in 0..49 + extra { state.readers.put("{n}", reader_of([], weekly_pages)) },
+  ) == if extra == 0 { "" } else { "There are too many readers." }
   expect broken_by(
     "boss",
     state => for n in 0..9_998 + extra { state.submissions.put("{n}", sent(none, 1)) },
   ) == if extra == 0 { "" } else { "There are too many open submissions." }
 }
 
-fn joined(writer: Str, status: Status = :waiting) -> Entry {
-  Entry {
-    writer,
-    writer_name: writer,
-    genre: "crime",
-    title: "A",
-    pages: 1,
-    joined: monday,
-    status,
-  }
-}
-
 // Cy and then Di are waiting, Ed has left, and Ann's entry became her sample.
 fn agency_with_list() -> State {
   var state = agency()
-  state.waitlist.put("1", joined("cy"))
-  state.waitlist.put("2", joined("di"))
-  state.waitlist.put("3", joined("ed", :left))
-  state.waitlist.put("4", joined("ann", :accepted("a")))
+  state.waitlist.put("1", entry_by("cy"))
+  state.waitlist.put("2", entry_by("di"))
+  state.waitlist.put("3", entry_by("ed", :left))
+  state.waitlist.put("4", entry_by("ann", :accepted("a")))
   state
 }
 
@@ -267,21 +252,21 @@ fn broken_by_entry(member: Str, id: Str, entry: Entry) -> Text {
 test "an entry stays as it was sent, and stops waiting only once" {
   rule = "an entry stays as it was sent, and stops waiting only once"
   expect broken_by("cy", state => state.waitlist.remove("1"), agency_with_list()) == rule
-  expect broken_by_entry("cy", "1", Entry { ..joined("cy"), title: "B" }) == rule
-  expect broken_by_entry("cy", "1", Entry { ..joined("cy", :left), pages: 2 }) == rule
-  expect broken_by_entry("ed", "3", joined("ed")) == rule
-  expect broken_by_entry("ed", "3", joined("ed", :accepted("c"))) == rule
-  expect broken_by_entry("ed", "5", joined("ed", :left)) == rule
+  expect broken_by_entry("cy", "1", entry_by("cy", title: "B")) == rule
+  expect broken_by_entry("cy", "1", entry_by("cy", :left, pages: 2)) == rule
+  expect broken_by_entry("ed", "3", entry_by("ed")) == rule
+  expect broken_by_entry("ed", "3", entry_by("ed", :accepted("c"))) == rule
+  expect broken_by_entry("ed", "5", entry_by("ed", :left)) == rule
 
   status = each(Status.waiting, Status.left, Status.accepted("c"))
-  expect broken_by_entry("ann", "4", joined("ann", status)) == rule
+  expect broken_by_entry("ann", "4", entry_by("ann", status)) == rule
 }
 
 test "only its writer adds an entry, and only they or staff end it" {
   rule = "only its writer adds an entry, and only they or staff end it"
   member = each("", "cy", "ed", "rae", "boss")
-  expect broken_by_entry(member, "5", joined("ed")) == if member == "ed" { "" } else { rule }
-  expect broken_by_entry(member, "1", joined("cy", :left))
+  expect broken_by_entry(member, "5", entry_by("ed")) == if member == "ed" { "" } else { rule }
+  expect broken_by_entry(member, "1", entry_by("cy", :left))
     == if member is "cy" | "boss" { "" } else { rule }
 }
 
@@ -300,7 +285,7 @@ test "an accepted entry was first in line, and is a new sample" {
   expect broken_by_serving("", ["1"], sent("cy", 1)) == ""
   expect broken_by_serving("", ["1", "2"], sent("cy", 1)) == rule
   expect broken_by_serving("di", ["2"], sent("di", 1)) == rule
-  expect broken_by_entry("", "1", joined("cy", :accepted(each("a", "c")))) == rule
+  expect broken_by_entry("", "1", entry_by("cy", :accepted(each("a", "c")))) == rule
 }
 
 test "the service sends a sample only as its writer put it on the list" {
@@ -326,7 +311,7 @@ test "no sample jumps its genre's waiting list" {
 test "no moved sample jumps its new genre's waiting list" {
   (entry_id, rule) = each(("1", "no sample jumps its genre's waiting list"), ("z", ""))
   var before = agency_with_sam()
-  before.waitlist.put(entry_id, Entry { ..joined("cy"), genre: "poetry" })
+  before.waitlist.put(entry_id, entry_by("cy", genre: "poetry"))
   expect broken_by("boss", state => state.edit_row("a", row => row.genre = "poetry"), before)
     == rule
 }

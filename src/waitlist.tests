@@ -1,19 +1,10 @@
 import random
 import ./fixtures { monday, usual_terms }
-import ./state { Reader }
-import ./submission { Manuscript, Stage, Submission }
+import ./rows { entry_by, reader_of, sent }
+import ./submission { Stage }
 import ./terms { Genre }
 
 const genre_names: List<Text> = ["crime", "essays", "poetry"]
-
-fn backlog(genre: Str, stage: Stage, pages: Int, due: Day) -> Submission {
-  manuscript = Manuscript { pages, received: monday, due, expected: none }
-  Submission { writer: none, genre, title: "A", submitted: monday, stage, manuscript }
-}
-
-fn waiting(writer: Str, genre: Str, pages: Int, title: Str = "A") -> Entry {
-  Entry { writer, writer_name: writer, genre, title, pages, joined: monday, status: :waiting }
-}
 
 // The readers share genres and are often short of room. Writers wait in several genres, and some
 // are held for each reason, or have left.
@@ -28,21 +19,17 @@ fn agency_with_lists(seed: u64) -> State {
     }
 
     state.genres.put(name, terms)
-    state.readers.put("{at}", Reader {
-      name,
-      joined: monday,
-      starting_pace: 300 + rng.below(400),
-      genres: [name, genre_names[rng.below(3)]],
-    })
+    pace = 300 + rng.below(400)
+    state.readers.put("{at}", reader_of([name, genre_names[rng.below(3)]], pace))
 
     stage: Stage = if rng.below(3) == 0 { :full_requested } else { :full }
-    state.submissions.insert("a{at}", backlog(name, stage, 1 + rng.below(700), monday + 7))
+    state.submissions.insert("a{at}", sent(none, 1 + rng.below(700), stage, genre: name))
   }
 
   for writer in 0..12 { state.writer_limits.put("{writer}", rng.below(4)) }
   for number in 0..rng.below(40) {
     (id, writer, genre) = (number.zero_pad(2), "{rng.below(12)}", genre_names[rng.below(3)])
-    var entry = waiting(writer, genre, 1 + rng.below(60), title: id)
+    var entry = entry_by(writer, genre: genre, pages: 1 + rng.below(60), title: id)
     if state.is_waiting(writer, genre) { entry.status = :left }
     state.waitlist.insert(id, entry)
   }
@@ -104,13 +91,12 @@ test "an entry's turn is today exactly when it's about to be accepted" (seed: u6
 test "a list isn't served past the limit on open submissions" {
   var state = State {}
   for name in genre_names { state.genres.put(name, usual_terms) }
-  rae = Reader { name: "rae", joined: monday, starting_pace: 700, genres: ["crime", "essays"] }
-  state.readers.put("rae", rae)
+  state.readers.put("rae", reader_of(["crime", "essays"], 700))
   for id in 0..9_999 {
-    state.submissions.insert("{id}", backlog("poetry", :full_requested, 1, monday))
+    state.submissions.insert("{id}", sent(none, 1, :full_requested, "poetry", due: monday))
   }
 
-  state.waitlist.insert("1", waiting("ann", "crime", 50))
+  state.waitlist.insert("1", entry_by("ann", pages: 50))
   state = served(state)
   expect state.open_count() == 10_000
 
@@ -126,9 +112,8 @@ test "a list isn't served past the limit on open submissions" {
 test "a stored entry whose title is blank is accepted with that title" {
   var state = State {}
   state.genres.put("crime", usual_terms)
-  rae = Reader { name: "rae", joined: monday, starting_pace: 700, genres: ["crime"] }
-  state.readers.put("rae", rae)
-  state.waitlist.insert("1", waiting("ann", "crime", 50, title: "   "))
+  state.readers.put("rae", reader_of(["crime"], 700))
+  state.waitlist.insert("1", entry_by("ann", pages: 50, title: "   "))
   expect served(state).submissions.all().values().map(sample => sample.title) == ["   "]
 }
 
