@@ -11,53 +11,9 @@ import ./waitlist
 import ./simulations/agencies {
   contested_agency, crowded_agency, full_agency, genre_names, hopeful, idle_agency, random_agency,
 }
-
-// Reads one assignment's pages from the submissions in its batch, and answers those that it
-// finishes.
-fn carry_out(
-  edit state: State,
-  genre: Str,
-  due: Day,
-  pages: Int,
-  today: Day,
-  edit rng: random.Rng,
-) {
-  var left = pages
-  for id in state.submissions.all_by(it => it.open_by_due).under(due).keys() {
-    var found = state.submissions.get(id) else panic("it was just listed")
-    count = min(left, found.waiting_pages())
-    if found.genre != genre or count == 0 { continue }
-
-    expect found.read(count)
-    left -= count
-    if found.waiting_pages() == 0 {
-      wants_full = found.stage is :sample and rng.below(10) == 0
-      expect found.advance_to(if wants_full { :full_requested } else { :declined })
-    }
-
-    state.submissions.put(id, found)
-  }
-
-  expect left == 0
-}
-
-// Readers follow the plan, and put any time that's left into other reading, so that their pace
-// holds.
-fn work_for_a_day(edit state: State, today: Day, edit rng: random.Rng) {
-  outlook = snapshot.outlook(state, today)
-  plan = planner.find_plan(outlook.calendars(), outlook.unread) else panic("the agency fell behind")
-  for work in plan.filter(work => work.day == 0) {
-    batch = outlook.unread[work.batch]
-    carry_out(edit state, genre_names[batch.genre], today + batch.due, work.pages, today, edit rng)
-  }
-
-  for id, reader in state.readers.all().values() {
-    is_away = reader.absences.any(absence => absence.first <= today <= absence.last)
-    pages = if is_away { 0 } else { reader.starting_pace / 7 }
-    expect plan.sum(work => if work.reader == id and work.day == 0 { work.pages } else { 0 })
-      <= pages
-    state.pages_read.put(("{id}", today), pages)
-  }
+import ./simulations/steps {
+  carry_out, follow_plan, join_longest, longest_sample, read_in_order, serve, work_and_decline,
+  work_for_a_day, would_accept,
 }
 
 // Whether the requested manuscripts alone are what leaves no genre with room for a sample.
@@ -176,26 +132,6 @@ test "following the plan finishes a new manuscript on the day that it's expected
   }
 }
 
-// Each reader keeps their pace, takes the earliest dates first, and declines what they finish.
-fn read_in_order(edit state: State, today: Day) {
-  for (reader_id, reader) in state.readers.all().to_list() {
-    if reader.absences.any(absence => absence.first <= today <= absence.last) { continue }
-
-    var left = reader.starting_pace / 7
-    state.pages_read.put((reader_id, today), left)
-    for (id, queued) in state.submissions.all_by(it => it.open_by_due).to_list() {
-      count = min(left, queued.waiting_pages())
-      if count == 0 or not reader.genres.has(queued.genre) { continue }
-
-      var found = copy queued
-      expect found.read(count)
-      if found.waiting_pages() == 0 { expect found.advance_to(:declined) }
-      state.save(id, found, today)
-      left -= count
-    }
-  }
-}
-
 // What then happens: the first day on which a writer gets in, if they come back every day this week
 // and then on each Monday. Twelve weeks are enough to read all of a crowded agency's queue.
 fn first_day_in(take state: State, sample: Sample) -> Day? {
@@ -224,23 +160,6 @@ test "where samples keep room too, a writer who comes back on the day is accepte
   if estimate is some(day) {
     for today in monday..day { read_in_order(edit state, today) }
     expect accept_sample(edit state, "new", hopeful, day) succeeds
-  }
-}
-
-// The readers keep their pace, and follow the plan that they're given on `first`.
-fn follow_plan(edit state: State, first: Day, last: Day, edit rng: random.Rng) {
-  outlook = snapshot.outlook(state, first)
-  plan = planner.find_plan(outlook.calendars(), outlook.unread) else panic("it's on time")
-  for work in plan.filter(work => first + work.day <= last) {
-    batch = outlook.unread[work.batch]
-    carry_out(edit state, genre_names[batch.genre], first + batch.due, work.pages, last, edit rng)
-  }
-
-  for (id, reader) in state.readers.all().to_list() {
-    for day in first..=last {
-      is_away = reader.absences.any(absence => absence.first <= day <= absence.last)
-      if not is_away { state.pages_read.put((id, day), reader.starting_pace / 7) }
-    }
   }
 }
 
@@ -322,11 +241,9 @@ test "where only requests keep room, the lists' dates are what then happens" (se
   var reopened: Day? = none
   for today in monday..=monday + 7 * 52 {
     if today <= monday + 7 or days.weekday(today) == 0 {
-      while waitlist.accept_next(edit state, "a{state.submissions.size().zero_pad(2)}", today) {}
-      if today > monday and reopened is none {
-        var tried = copy state
-        _ = accept_sample(edit tried, "new", hopeful, today) catch _ {}
-        if tried.submissions.has("new") { reopened = today }
+      serve(edit state, today)
+      if today > monday and reopened is none and would_accept(state, hopeful, today) {
+        reopened = today
       }
     }
 
@@ -343,32 +260,6 @@ fn accepted_on(state: State, entry_id: Str) -> Day? {
   match state.waitlist.get(entry_id)?.status {
     some(:accepted(sample_id)) => state.submissions.get(sample_id)?.submitted
     else => none
-  }
-}
-
-// A new writer's sample at its genre's longest. The writer's id sorts after every earlier one.
-fn longest_sample(state: State, genre: Str) -> Sample {
-  writer = "b{(state.submissions.size() + state.waitlist.size()).zero_pad(5)}"
-  Sample { writer, genre, title: "A", pages: state.genre(genre).sample_pages }
-}
-
-// Returns the entry's id.
-fn join_longest(edit state: State, genre: Str, today: Day) -> Text {
-  sample = longest_sample(state, genre)
-  _ = waitlist.join(edit state, sample.writer, sample, sample.writer, today)
-  sample.writer
-}
-
-fn serve(edit state: State, today: Day) {
-  while waitlist.accept_next(edit state, "c{state.submissions.size().zero_pad(5)}", today) {}
-}
-
-fn work_and_decline(edit state: State, today: Day, edit rng: random.Rng) {
-  work_for_a_day(edit state, today, edit rng)
-  for (id, found) in state.submissions.all_by(it => it.open_by_due).to_list() {
-    if found.stage is :full_requested {
-      state.submissions.put(id, Submission { ..found, stage: :declined })
-    }
   }
 }
 
@@ -439,11 +330,8 @@ test "where genres compete for time and keep no room, the dates are what then ha
   var reopened: Day? = none
   for today in monday..=monday + 7 * 52 {
     serve(edit state, today)
-    if reopened is none and today > monday and next_day_tried(today) == today {
-      var tried = copy state
-      _ = accept_sample(edit tried, "new", direct, today) catch _ {}
-      if tried.submissions.has("new") { reopened = today }
-    }
+    is_tried = today > monday and next_day_tried(today) == today
+    if is_tried and reopened is none and would_accept(state, direct, today) { reopened = today }
 
     work_and_decline(edit state, today, edit rng)
   }

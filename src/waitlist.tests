@@ -1,6 +1,7 @@
 import random
 import ./fixtures { monday, usual_terms }
 import ./rows { entry_by, reader_of, sent }
+import ./simulations/steps { next_id, serve }
 import ./submission { Stage }
 import ./terms { Genre }
 
@@ -37,13 +38,6 @@ fn agency_with_lists(seed: u64) -> State {
   state
 }
 
-fn next_id(state: State) -> Text { "b{state.submissions.size().zero_pad(5)}" }
-
-fn served(take state: State) -> State {
-  while accept_next(edit state, next_id(state), monday) {}
-  state
-}
-
 // The rule as it's worded: send each waiting entry's sample, oldest first, and start again whenever
 // one is accepted. The agency knows only of the other genres' lists, which may hold time back.
 fn served_plainly(take state: State) -> State {
@@ -75,14 +69,16 @@ fn try_sending(edit state: State, entry: Entry) -> Bool {
 }
 
 test "serving accepts the same samples, in the same order, as trying every entry" (seed: u64) {
-  state = agency_with_lists(seed)
-  expect served(copy state).submissions.all().to_list()
-    == served_plainly(state).submissions.all().to_list()
+  var state = agency_with_lists(seed)
+  expected = served_plainly(copy state)
+  serve(edit state, monday)
+  expect state.submissions.all().to_list() == expected.submissions.all().to_list()
 }
 
 test "an entry's turn is today exactly when it's about to be accepted" (seed: u64) {
   before = agency_with_lists(seed)
-  after = served(copy before)
+  var after = copy before
+  serve(edit after, monday)
   for (id, entry) in before.waitlist.all().to_list() {
     expect (turn(before, id, entry, monday) == monday) == (after.waitlist.get(id) != entry)
   }
@@ -97,7 +93,7 @@ test "a list isn't served past the limit on open submissions" {
   }
 
   state.waitlist.insert("1", entry_by("ann", pages: 50))
-  state = served(state)
+  serve(edit state, monday)
   expect state.open_count() == 10_000
 
   sample = Sample { writer: "bob", genre: "crime", title: "A", pages: 50 }
@@ -114,7 +110,8 @@ test "a stored entry whose title is blank is accepted with that title" {
   state.genres.put("crime", usual_terms)
   state.readers.put("rae", reader_of(["crime"], 700))
   state.waitlist.insert("1", entry_by("ann", pages: 50, title: "   "))
-  expect served(state).submissions.all().values().map(sample => sample.title) == ["   "]
+  serve(edit state, monday)
+  expect state.submissions.all().values().map(sample => sample.title) == ["   "]
 }
 
 test "an outlook knows of a genre's list exactly when someone is first in line there" (seed: u64) {
