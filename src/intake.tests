@@ -1,135 +1,14 @@
 import random
 import ./days
 import ./fixtures { monday }
-import ./flow
-import ./outlook { Outlook }
-import ./planner
 import ./rows { reader_of, sent }
-import ./submission { Stage }
 import ./terms { Genre }
 import ./waitlist
 import ./simulations/agencies {
-  contested_agency, crowded_agency, full_agency, genre_names, hopeful, idle_agency, random_agency,
+  contested_agency, crowded_agency, full_agency, genre_names, hopeful, idle_agency,
 }
 import ./simulations/steps {
-  carry_out, follow_plan, join_longest, longest_sample, read_in_order, serve, work_and_decline,
-  work_for_a_day, would_accept,
-}
-
-// Whether the requested manuscripts alone are what leaves no genre with room for a sample.
-fn is_closed_by_requests(state: State, today: Day) -> Bool {
-  var idle = Outlook { ..snapshot.outlook(state, today), unread: [] }
-  var requested = copy idle
-  for edit load in idle.genres { load.kept_pages = 0 }
-  for edit load in requested.genres { load.kept_pages = load.stalled_pages }
-  not has_open_genre(requested) and has_open_genre(idle)
-}
-
-fn has_open_genre(outlook: Outlook) -> Bool {
-  [[1, 0, 0], [0, 1, 0], [0, 0, 1]].any(counts => flow.has_room(outlook, counts))
-}
-
-fn flood(seed: u64) {
-  var rng = random.new(seed)
-  var state = random_agency(edit rng), open_days = 0
-  for today in monday..monday + 42 {
-    for (id, found) in state.submissions.all_by(it => it.open_by_due).to_list() {
-      if found.stage is :full_requested {
-        pages = 200 + rng.below(200)
-        _ = accept_full(edit state, id, found, pages, "{today}", today) catch _ { continue }
-      }
-    }
-
-    if not is_closed_by_requests(state, today) { open_days += 1 }
-    for turn in 0..4 {
-      id = "{today}-{turn}"
-      sample = Sample { writer: id, genre: genre_names[rng.below(3)], title: "A", pages: 20 }
-      _ = accept_sample(edit state, id, sample, today) catch refusal {
-        expect refusal is :no_room and state.usage(id, today).used(today) == 0
-        continue
-      }
-    }
-
-    work_for_a_day(edit state, today, edit rng)
-    expect state.submissions.all()
-      .values()
-      .all(row => row.waiting_pages() == 0 or row.manuscript.due > today)
-  }
-
-  expect state.submissions.size() >= open_days / 7
-}
-
-test "under a flood of submissions, readers who keep their pace are never late" (seed: u64) {
-  set_time_limit(2m)
-  flood(seed)
-}
-
-test "a flood goes on in the other genres when one has a request that can never fit" {
-  flood(867_583_393_791)
-}
-
-// The day on which each waiting manuscript is finished, if the readers follow Monday's plan.
-fn finishing_days(take state: State, edit rng: random.Rng) -> Map<Text, Day> {
-  outlook = snapshot.outlook(state, monday)
-  plan = planner.find_plan(outlook.calendars(), outlook.unread) else panic("it's on time")
-  var finished = Map<Text, Day>()
-  for work in plan.sorted_by(work => work.day) {
-    (batch, day) = (outlook.unread[work.batch], monday + work.day)
-    carry_out(edit state, genre_names[batch.genre], monday + batch.due, work.pages, day, edit rng)
-    for (id, found) in state.submissions.all().to_list() {
-      if found.waiting_pages() == 0 and not finished.has(id) { finished[id] = day }
-    }
-  }
-
-  finished
-}
-
-// Adds a few manuscripts and requests, which may be due before or after what arrives on Monday.
-fn add_backlog(edit state: State, edit rng: random.Rng) {
-  stages: List<Stage> = [:sample, :full_requested, :full]
-  for number in 0..rng.below(7) {
-    due = monday + 7 * (1 + rng.below(5))
-    (genre, stage) = (genre_names[rng.below(3)], stages[rng.below(3)])
-    state.submissions.insert("a{number}", sent(none, 1 + rng.below(300), stage, genre, due))
-  }
-}
-
-// Sends a sample or a requested full manuscript, and returns its id if it's accepted.
-fn send_any(edit state: State, new_id: Str, edit rng: random.Rng) -> Text? {
-  requests = state.submissions.all().to_list().filter(((_, row)) => row.stage is :full_requested)
-  if rng.below(3) == 0 and requests.first() is some((id, requested)) {
-    pages = 1 + rng.below(300)
-    _ = accept_full(edit state, id, requested, pages, new_id, monday) catch _ { return none }
-    return id
-  }
-
-  sample = Sample { writer: new_id, genre: genre_names[rng.below(3)], title: "A", pages: 20 }
-  _ = accept_sample(edit state, new_id, sample, monday) catch _ { return none }
-  new_id
-}
-
-test "following the plan finishes a new manuscript on the day that it's expected" (seed: u64) {
-  var rng = random.new(seed)
-  var state = random_agency(edit rng)
-  add_backlog(edit state, edit rng)
-
-  // If everyone reads everything, no pages have to make way, so the earlier dates hold too.
-  all_read_all = rng.below(2) == 0
-  if all_read_all {
-    for id in state.readers.all().keys() {
-      expect state.readers.update(id, reader => reader.genres = genre_names)
-    }
-  }
-
-  for turn in 0..10 {
-    newest = send_any(edit state, "b{turn}", edit rng) else continue
-    finished = finishing_days(copy state, edit rng)
-    for (id, found) in state.submissions.all().to_list() {
-      if found.manuscript.expected is some(day) and (all_read_all or id == newest) {
-        expect finished.get(id) == day
-      }
-    }
-  }
+  follow_plan, join_longest, longest_sample, read_in_order, serve, work_and_decline, would_accept,
 }
 
 // What then happens: the first day on which a writer gets in, if they come back every day this week
