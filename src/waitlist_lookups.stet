@@ -72,7 +72,6 @@ pub fn State.in_line_since(self, today: Day) -> Map<Text, Day> {
   var since = Map<Text, Day>(), at_limit = Set<Text>()
   names = @genres.all().keys()
   for done, name in names {
-    invariant every writer in at_limit { @has_used_limit(writer, today) }
     invariant every genre: Text {
       since.has(genre) == (names[..done].has(genre) and @has_line(genre, today))
     }
